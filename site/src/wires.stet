@@ -1,0 +1,92 @@
+// Exact geometry. Every track has a thin wire along its middle, and this module decides whether a
+// marble's center could meet one. It uses whole numbers, so every GPU gives the same answer.
+
+// Coordinates are counted in grains. With this limit, a cross product fits in a GPU's 32 bits.
+pub const last_grain = 32767
+
+pub type Grains = i32 where 0 <= it <= last_grain
+pub data Spot { x: Grains, y: Grains }
+pub data Wire { from: Spot, to: Spot }
+
+type Gap = i32 where -last_grain <= it <= last_grain
+data Offset { x: Gap, y: Gap }
+
+fn Spot.seen_from(self, eye: Spot) -> Offset { Offset { x: @x - eye.x, y: @y - eye.y } }
+
+fn cross(a: Offset, b: Offset) -> i32 { a.x * b.y - a.y * b.x }
+
+fn have_one_sign(a: i32, b: i32, c: i32, d: i32) -> Bool {
+  min(min(a, b), min(c, d)) > 0 or max(max(a, b), max(c, d)) < 0
+}
+
+// Whether a point that goes from `start` to `end` is sure to miss a wire that meanwhile goes from
+// `before` to `after`. It is if the wire stays wholly above, below or beside the point, or if the
+// point stays on one side of the wire.
+pub fn stays_clear(start: Spot, end: Spot, before: Wire, after: Wire) -> Bool {
+  (a, b) = (before.from.seen_from(start), before.to.seen_from(start))
+  (c, d) = (after.from.seen_from(end), after.to.seen_from(end))
+  have_one_sign(a.x, b.x, c.x, d.x)
+    or have_one_sign(a.y, b.y, c.y, d.y)
+    or have_one_sign(cross(a, b), cross(a, d), cross(c, b), cross(c, d))
+}
+
+// A fraction of the way from one thing to another, given as a weight for each.
+pub spec data Blend { first: Int, second: Int }
+
+spec fn Blend.is_valid(self) -> Bool { @first >= 0 and @second >= 0 and @first + @second > 0 }
+
+// The weighted sum is never divided by the weights, so nothing is rounded.
+spec fn Blend.of(self, first: Int, second: Int) -> Int { @first * first + @second * second }
+
+// This is what `stays_clear` means: at no instant of the move is the point on any part of the wire.
+pub proof fn clear_means_never_touching(
+  start: Spot,
+  end: Spot,
+  before: Wire,
+  after: Wire,
+  instant: Blend,
+  part: Blend,
+) {
+  require instant.is_valid() and part.is_valid() and stays_clear(start, end, before, after)
+
+  spec from_x = instant.of(before.from.x - start.x, after.from.x - end.x)
+  spec from_y = instant.of(before.from.y - start.y, after.from.y - end.y)
+  spec to_x = instant.of(before.to.x - start.x, after.to.x - end.x)
+  spec to_y = instant.of(before.to.y - start.y, after.to.y - end.y)
+  claim part.of(from_x, to_x) != 0 or part.of(from_y, to_y) != 0
+
+  spec (a, b) = (before.from.seen_from(start), before.to.seen_from(start))
+  spec (c, d) = (after.from.seen_from(end), after.to.seen_from(end))
+  keeps_sign(instant, a.x, c.x)
+  keeps_sign(instant, b.x, d.x)
+  keeps_sign(part, from_x, to_x)
+  keeps_sign(instant, a.y, c.y)
+  keeps_sign(instant, b.y, d.y)
+  keeps_sign(part, from_y, to_y)
+
+  // The side that the point is on at any instant is a blend of the four that were tested.
+  spec (early, late) = (instant.of(cross(a, b), cross(a, d)), instant.of(cross(c, b), cross(c, d)))
+  prove from_x * to_y - from_y * to_x == instant.of(early, late)
+  keeps_sign(instant, cross(a, b), cross(a, d))
+  keeps_sign(instant, cross(c, b), cross(c, d))
+  keeps_sign(instant, early, late)
+  touching_is_on_neither_side(part, from_x, from_y, to_x, to_y)
+}
+
+proof fn keeps_sign(blend: Blend, a: Int, b: Int) {
+  require blend.is_valid()
+  claim if a > 0 and b > 0 { blend.of(a, b) > 0 }
+  claim if a < 0 and b < 0 { blend.of(a, b) < 0 }
+}
+
+proof fn touching_is_on_neither_side(part: Blend, from_x: Int, from_y: Int, to_x: Int, to_y: Int) {
+  require part.is_valid()
+  claim if part.of(from_x, to_x) == 0 and part.of(from_y, to_y) == 0 {
+    from_x * to_y == from_y * to_x
+  }
+
+  spec side = from_x * to_y - from_y * to_x
+  prove part.first * side == part.of(from_x, to_x) * to_y - part.of(from_y, to_y) * to_x
+  prove part.second * side == part.of(from_y, to_y) * from_x - part.of(from_x, to_x) * from_y
+  keeps_sign(part, side, side)
+}
