@@ -1,0 +1,12 @@
+test "the ranking puts the worst first, breaks a tie by slot, and leaves out the blameless" {
+  var book = Ledger()
+  expect book.ranking().is_empty()
+
+  book.charge(9, 2)
+  book.charge(4, 2)
+  book.charge(5, 0)
+  book.charge(7, 1)
+  book.charge(7, 2)
+  expect book.ranking().map(share => (share.slot, share.spills)) == [(7, 3), (4, 2), (9, 2)]
+  expect book.spills == 7
+}

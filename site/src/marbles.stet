@@ -1,0 +1,126 @@
+// The rules for one marble. Physics can only propose a move, and other modules can't write these
+// fields, so the rules hold whatever the physics does.
+import ./ledger { Slot }
+import ./room { grains_per_unit }
+import ./tracks { Layer, Track }
+import ./wires { Spot }
+
+pub type Place = run | lift | tray
+
+// `looping` is the loop whose front layer the marble is in, if there is one.
+pub type Marble {
+  pub readonly place: Place = :lift,
+  pub readonly spot: Spot = Spot { x: 0, y: 0 },
+  pub readonly last_touched: Slot = ledger.spout,
+  pub looping: Slot? = none,
+}
+  // Whatever is counted as in the tray really is below its rim.
+  claim if @place == :tray { is_below_rim(@spot) }
+
+pub fn Marble.new() -> Marble { Marble {} }
+
+fn is_below_rim(spot: Spot) -> Bool { spot.y > room.tray_rim * grains_per_unit }
+
+fn is_in_room(spot: Spot) -> Bool {
+  room.left_edge * grains_per_unit <= spot.x <= room.right_edge * grains_per_unit
+    and spot.y <= room.height * grains_per_unit
+}
+
+pub fn Marble.layer_at(self, slot: Int) -> Layer {
+  if @looping is some(inside) and inside == slot { :front } else { :back }
+}
+
+// Goes straight to the goal, or else stays put and returns false.
+pub fn Marble.roll_to(edit self, goal: Spot, wall: [Track]) -> Bool {
+  spec was = old self
+  spec is_way_clear = every slot in 0..wall.size {
+    wall[slot].lets_pass(was.spot, goal, was.layer_at(slot))
+  }
+
+  claim result == (is_way_clear and is_in_room(goal) and (was.place != :tray or is_below_rim(goal)))
+  claim @spot == (if result { goal } else { was.spot })
+  claim @place == was.place and @last_touched == was.last_touched
+
+  if not is_in_room(goal) or (@place == :tray and not is_below_rim(goal)) { return false }
+  for slot, track in wall {
+    if track.blocks(@spot, goal, @layer_at(slot)) { return false }
+  }
+
+  @spot = goal
+  true
+}
+
+pub fn Marble.touch(edit self, slot: Slot) {
+  claim identical(self, Marble { ..old self, last_touched: slot })
+
+  @last_touched = slot
+}
+
+// When a piece is taken down, the next one in its slot mustn't be blamed for what it did.
+pub fn Marble.forget(edit self, slot: Slot) {
+  claim @last_touched
+    == (if old @last_touched == slot { ledger.taken_down } else { old @last_touched })
+  claim @place == old @place and @spot == old @spot
+
+  if @last_touched == slot { @last_touched = ledger.taken_down }
+}
+
+// If the marble has just fallen off the run, puts it in the tray and returns the piece to charge.
+pub fn Marble.spill(edit self) -> Slot? {
+  spec has_fallen = old @place == :run and is_below_rim(old @spot)
+  claim if has_fallen {
+    @place == :tray and result == some(old @last_touched) and @spot == old @spot
+  }
+
+  claim if not has_fallen { result is none and identical(self, old self) }
+
+  if @place != :run or not is_below_rim(@spot) { return none }
+  @place = :tray
+  @last_touched
+}
+
+// No piece is charged twice for one fall, wherever the marble rolls afterward.
+pub proof fn is_charged_once(marble: Marble, goal: Spot, wall: [Track]) {
+  claim not is_charged_twice(marble, goal, wall)
+}
+
+spec fn is_charged_twice(marble: Marble, goal: Spot, wall: [Track]) -> Bool {
+  var fallen = marble
+  first = fallen.spill()
+  _ = fallen.roll_to(goal, wall)
+  second = fallen.spill()
+  first is not none and second is not none
+}
+
+pub fn Marble.can_board(self, is_tray_open: Bool) -> Bool {
+  is_beside_lift =
+    @spot.x < room.mouth_edge * grains_per_unit and @spot.y > room.mouth_top * grains_per_unit
+  match @place {
+    :run => is_beside_lift and not is_below_rim(@spot)
+    :tray => is_beside_lift and is_tray_open
+    :lift => false
+  }
+}
+
+pub fn Marble.board(edit self, is_tray_open: Bool) -> Bool {
+  claim result == (old self).can_board(is_tray_open)
+  claim @place == (if result { Place.lift } else { old @place }) and @spot == old @spot
+
+  // A marble that has fallen can't slip into the lift without being charged.
+  claim if result and is_below_rim(@spot) { old @place == :tray }
+
+  if not @can_board(is_tray_open) { return false }
+  @place = :lift
+  true
+}
+
+// Starts a marble that's in the lift on a new run, with a clean record.
+pub fn Marble.pour(edit self, spot: Spot) {
+  claim if old @place == :lift {
+    @place == :run and @spot == spot and @last_touched == ledger.spout
+  } else {
+    identical(self, old self)
+  }
+
+  if @place == :lift { self = Marble { place: :run, spot } }
+}

@@ -1,0 +1,35 @@
+import ./tracks { Rail }
+import ./wires { Wire }
+
+fn at(x: i32, y: i32) -> Spot { Spot { x: x * grains_per_unit, y: y * grains_per_unit } }
+
+fn poured_at(spot: Spot) -> Marble {
+  var marble = Marble()
+  marble.pour(spot)
+  marble
+}
+
+test "no leap is long enough to carry a marble through a track" {
+  wire = Wire { from: at(400, 500), to: at(600, 520) }
+  var track = Track()
+  track.add(Rail { wire, plan: wire })
+  var marble = poured_at(at(500, 10))
+  expect not marble.roll_to(at(500, 1000), [track]) and marble.spot == at(500, 10)
+  expect marble.roll_to(at(601, 10), [track]) and marble.roll_to(at(601, 1000), [track])
+  expect marble.spot == at(601, 1000)
+}
+
+test "a spill is charged to the last piece touched, and waits in the tray until that's open" {
+  var marble = poured_at(at(500, 890))
+  marble.touch(3)
+  marble.touch(8)
+  expect marble.spill() is none
+  expect marble.roll_to(at(130, 891), [])
+  expect marble.spill() == 8 and marble.place == :tray
+  expect not marble.board(false) and marble.board(true) and marble.place == :lift
+}
+
+test "a marble boards the lift at its mouth, and nowhere else" {
+  expect poured_at(at(130, 850)).can_board(false)
+  expect not poured_at(each(at(130, 700), at(150, 850))).can_board(true)
+}

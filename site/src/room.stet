@@ -1,0 +1,16 @@
+// The measurements of the kitchen wall, in units of about a millimeter. y runs down.
+
+pub const width = 1600
+pub const height = 1060
+pub const grains_per_unit = 16
+
+// Marbles stay between the lift's shaft on the left and a cupboard on the right.
+pub const left_edge = 120
+pub const right_edge = 1580
+
+// A marble that falls below the tray's rim has spilled.
+pub const tray_rim = 890
+
+// The lift's mouth is in the side of its shaft, just above the tray.
+pub const mouth_top = 770
+pub const mouth_edge = 140
