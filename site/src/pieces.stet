@@ -1,0 +1,124 @@
+// The things in the kitchen drawer, and their shapes.
+import json { Json }
+import shading { Vec2, direction, vec2 }
+import ./room
+import ./strokes { Stroke, arc, line }
+
+// `bounce` is the share of its speed that a perfectly elastic marble keeps when it hits the piece.
+// The piece's handle, by which it's turned, is `reach` from its center.
+pub table Kind  | label: Str | bounce: F32 | reach: F32 {
+  ramp          | "Ramp"     | 0.3         | 150
+  spoon         | "Spoon"    | 0.2         | 115
+  funnel        | "Funnel"   | 0.2         | 110
+  tube          | "Tube"     | 0.25        | 120
+  bend          | "Bend"     | 0.2         | 75
+  loop_the_loop | "Loop"     | 0.15        | 150
+  spatula       | "Spatula"  | 1.0         | 170
+  cup           | "Cup"      | 0.15        | 70
+  orange        | "Orange"   | 0.6         | 40
+}
+
+pub Kind is Json
+
+pub type Across = Int where room.left_edge <= it <= room.right_edge
+pub type Down = Int where 0 <= it <= room.tray_rim
+pub type Degrees = Int where -180 <= it <= 180
+pub type Percent = Int where 70 <= it <= 160
+
+// Unless it's flipped, a piece is made for marbles that come from the left.
+pub data Piece {
+  kind: Kind,
+  x: Across,
+  y: Down,
+  angle: Degrees = 0,
+  size: Percent = 100,
+  is_flipped: Bool = false,
+}
+
+pub Piece is Json
+
+// Where a piece is. `facing` is the direction of its x axis, and `mirror` is -1 if it's flipped.
+pub data Pose { at: Vec2, facing: Vec2 = vec2(1, 0), mirror: F32 = 1 }
+
+pub fn Pose.to_wall(self, local: Vec2) -> Vec2 {
+  @at + vec2(local.x * @mirror, local.y).rotate(@facing)
+}
+
+pub fn Pose.to_local(self, point: Vec2) -> Vec2 {
+  offset = point - @at
+  vec2(offset.dot(@facing) * @mirror, @facing.cross(offset))
+}
+
+pub fn Piece.pose(self) -> Pose {
+  Pose {
+    at: vec2(F32(@x), F32(@y)),
+    facing: direction(F32(@angle).to_radians()),
+    mirror: if @is_flipped { -1 } else { 1 },
+  }
+}
+
+pub fn Piece.scale(self) -> F32 { F32(@size) / 100 }
+
+pub const loop_radius: F32 = 68
+pub const tube_radius: F32 = 25
+pub const orange_radius: F32 = 34
+
+// The piece's shape in its own coordinates. A spatula and a cup swing about the origin.
+pub fn Piece.strokes(self) -> List<Stroke> {
+  scale = @scale()
+  match @kind {
+    :ramp => path([vec2(-150, 0), vec2(150, 0)], scale)
+    :spoon => spoon(scale)
+    :funnel => path([vec2(-105, -65), vec2(-31, 25), vec2(-29, 60)], scale)
+      + path([vec2(105, -65), vec2(31, 25), vec2(29, 60)], scale)
+    :tube => tube_side(scale, -1) + tube_side(scale, 1)
+    :bend => bend(scale)
+    :loop_the_loop => loop_the_loop(scale)
+    :spatula => path([vec2(0, 0), vec2(170, 0)], scale)
+    :cup => path([vec2(-42, -52), vec2(-28, 34), vec2(52, 34), vec2(70, -52)], scale)
+    :orange => [arc(Vec2.zero(), orange_radius * scale, 0, 360)]
+  }
+}
+
+pub fn path(corners: [Vec2], scale: F32 = 1) -> List<Stroke> {
+  List.filled_by(corners.size - 1, k => line(corners[k] * scale, corners[k + 1] * scale))
+}
+
+// A tube gets longer but no wider, and has a flared mouth.
+fn tube_side(scale: F32, side: F32) -> List<Stroke> {
+  (end, y) = (120 * scale, tube_radius * side)
+  path([vec2(-end, y * 1.5), vec2(36 - end, y), vec2(end, y)])
+}
+
+fn spoon(scale: F32) -> List<Stroke> {
+  bowl = arc(vec2(50, -70) * scale, 100 * scale, 58, 120)
+  [bowl, line(bowl.to, bowl.to + vec2(-0.866, -0.5) * (150 * scale))]
+}
+
+fn bend(scale: F32) -> List<Stroke> {
+  outer = arc(Vec2.zero(), 75 * scale, -90, 90)
+  [
+    outer,
+    arc(Vec2.zero(), 14 * scale, -90, 90),
+    line(vec2(-50, -87) * scale, outer.from),
+    line(outer.to, vec2(-50, 77) * scale),
+  ]
+}
+
+fn loop_the_loop(scale: F32) -> List<Stroke> {
+  radius = loop_radius * scale
+  [
+    line(vec2(-150 * scale, radius), vec2(150 * scale, radius)),
+    arc(Vec2.zero(), radius, 0, 90, depth: :back),
+    arc(Vec2.zero(), radius, 180, 360),
+    arc(Vec2.zero(), radius, 90, 180, depth: :front),
+  ]
+}
+
+// How far a point on the wall is from the piece. The hollow in its middle counts as part of it.
+pub fn Piece.distance_to(self, point: Vec2) -> F32 {
+  local = @pose().to_local(point)
+  var least = max(local.length() - 40 * @scale(), 12)
+  for stroke in @strokes() { least = min(least, (local - stroke.nearest(local)).length()) }
+  least
+}

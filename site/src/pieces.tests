@@ -1,0 +1,22 @@
+test "every piece's wires fit in a track, and lie well inside its strokes" {
+  piece = Piece { kind: Kind.all[each(0..Kind.all.size)], x: 500, y: 500, size: each(70, 160) }
+  expect piece.strokes().sum(stroke => stroke.chords().size) <= 24
+  for stroke in piece.strokes() {
+    for chord in stroke.chords() {
+      halfway = chord.0.mix(chord.1, 0.5)
+      expect (halfway - stroke.nearest(halfway)).length() < strokes.half_width / 2
+    }
+  }
+}
+
+test "a piece is flipped and then turned clockwise" {
+  pose = Piece { kind: :ramp, x: 500, y: 300, angle: 90, is_flipped: true }.pose()
+  expect (pose.to_wall(vec2(10, 2)) - vec2(498, 290)).length() < 0.001
+  expect (pose.to_local(vec2(498, 290)) - vec2(10, 2)).length() < 0.001
+}
+
+test "the nearest point of an arc is on the curve, or else at its nearer end" {
+  quarter = arc(Vec2.zero(), 10, 0, 90)
+  expect (quarter.nearest(vec2(3, 4)) - vec2(6, 8)).length() < 0.001
+  expect quarter.nearest(vec2(8, -5)) == quarter.from and quarter.nearest(vec2(-5, 8)) == quarter.to
+}
