@@ -14,3 +14,12 @@ pub const tray_rim = 890
 // The lift's mouth is in the side of its shaft, just above the tray.
 pub const mouth_top = 770
 pub const mouth_edge = 140
+
+// A chute leads down to the mouth. A run is complete if it ends over this.
+pub const chute_start = 400
+pub const chute_top = 828
+pub const chute_bottom = 878
+
+// The tray's floor slopes down toward the lift.
+pub const tray_shallow_floor = 985
+pub const tray_deep_floor = 1052

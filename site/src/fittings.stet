@@ -1,0 +1,74 @@
+// A piece as the GPU sees it, with its lists unpacked into arrays.
+import shading { Vec2, vec2 }
+import ./layout { Layout }
+import ./ledger
+import ./pieces { Kind, Piece, Pose }
+import ./room
+import ./strokes { Stroke }
+import ./tracks { Depth, RailCount, most_rails }
+
+const most_strokes = 6
+
+pub type StrokeCount = Int where 0 <= it <= most_strokes
+pub data Chord { from: Vec2 = Vec2.zero(), to: Vec2 = Vec2.zero(), depth: Depth = :full }
+
+// An empty slot has no kind, and nor do the room's fixtures. `home` is where the layout puts the
+// piece, and `low` and `high` are the corners of its box, in its own coordinates.
+pub data Fitting {
+  kind: Kind? = none,
+  home: Pose = Pose { at: Vec2.zero() },
+  scale: F32 = 1,
+  bounce: F32 = 0.15,
+  strokes: [Stroke; most_strokes] = [strokes.line(Vec2.zero(), Vec2.zero()); most_strokes],
+  stroke_count: StrokeCount = 0,
+  chords: [Chord; most_rails] = [Chord {}; most_rails],
+  chord_count: RailCount = 0,
+  low: Vec2 = Vec2.zero(),
+  high: Vec2 = Vec2.zero(),
+}
+
+// A fitting for every slot. The spout has no shape of its own, so the fixtures use its slot.
+pub fn for_layout(wall: Layout) -> List<Fitting> {
+  List.filled_by(ledger.slot_count, slot => {
+    if slot == ledger.spout { return Fitting {}.shaped(fixtures()) }
+    piece = wall.get(slot) else return Fitting {}
+    Fitting.of(piece)
+  })
+}
+
+pub fn Fitting.of(piece: Piece) -> Fitting {
+  Fitting {
+    kind: piece.kind,
+    home: piece.pose(),
+    scale: piece.scale(),
+    bounce: piece.kind.bounce,
+  }.shaped(piece.strokes())
+}
+
+pub const tray_floor = strokes.line(
+  vec2(room.left_edge, room.tray_deep_floor),
+  vec2(room.right_edge, room.tray_shallow_floor),
+)
+
+pub const chute =
+  strokes.line(vec2(room.left_edge, room.chute_bottom), vec2(room.chute_start, room.chute_top))
+
+fn fixtures() -> List<Stroke> {
+  sides =
+    pieces.path([tray_floor.from, vec2(room.left_edge, 0), vec2(room.right_edge, 0), tray_floor.to])
+  sides + [tray_floor, chute]
+}
+
+fn Fitting.shaped(take self, shape: [Stroke]) -> Fitting {
+  for stroke in shape {
+    @strokes[@stroke_count] = stroke
+    @stroke_count += 1
+    for (from, to) in stroke.chords() {
+      @chords[@chord_count] = Chord { from, to, depth: stroke.depth }
+      @chord_count += 1
+      (@low, @high) = (@low.min(from).min(to), @high.max(from).max(to))
+    }
+  }
+
+  self
+}
