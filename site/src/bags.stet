@@ -1,0 +1,24 @@
+// The bags of marbles that a run can be tested with.
+
+// The larger the crowd, the smaller its marbles, so that they all fit in the tray. The spout pours
+// a row of `lanes` marbles once every `beat` steps.
+pub table Bag | count: Size | radius: F32 | lanes: u32 | beat: u32 {
+  single      | 1           | 9           | 1          | 10
+  handful     | 50          | 8           | 1          | 18
+  jar         | 500         | 5           | 3          | 7
+  bucket      | 5_000       | 2.2         | 10         | 3
+  flood       | 50_000      | 1           | 45         | 1
+}
+
+// `grip` is the coefficient of friction, and `drag` is the share of its speed that the air takes
+// from a marble in a second.
+pub table Material | label: Str | mass: F32 | bounce: F32 | grip: F32 | drag: F32 {
+  glass            | "Glass"    | 1         | 0.92        | 0.3       | 0.025
+  wood             | "Wood"     | 0.45      | 0.55        | 0.55      | 0.06
+  steel            | "Steel"    | 2         | 0.76        | 0.25      | 0.01
+}
+
+// With no material chosen, a bag has all three, in layers like sand in a bottle.
+pub fn Bag.material_of(self, number: Size, chosen: Material?) -> Material {
+  chosen else Material.all[number / @count.ceil_div(36) % 3]
+}

@@ -1,0 +1,72 @@
+// What happens between a marble and the pieces on the wall.
+import shading { Vec2 }
+import ./bodies { Body }
+import ./fittings { Fitting }
+import ./ledger { Slot }
+import ./pieces
+import ./room
+import ./strokes { half_width }
+import ./tracks { Track }
+
+// No marble can touch a piece from farther than this outside the box around its wires.
+const reach = 16 * room.grains_per_unit
+
+// A marble that has sunk into a piece is eased out by this share of the overlap in each tick.
+const easing: F32 = 0.35
+
+// Bounces a marble off every piece that it's touching, and then moves it.
+pub fn roll(edit body: Body, radius: F32, fittings: [Fitting], wall: [Track]) {
+  var nudge = Vec2.zero()
+  for slot in 0..ledger.slot_count {
+    if wall[slot].is_near(body.marble.spot, body.marble.spot, reach) {
+      nudge += meet(edit body, radius, slot, fittings[slot])
+    }
+  }
+
+  body.advance(nudge, radius, wall)
+}
+
+// Returns how far to ease the marble out of the piece.
+fn meet(edit body: Body, radius: F32, slot: Slot, fitting: Fitting) -> Vec2 {
+  (position, pose) = (body.position(), fitting.home)
+  local = pose.to_local(position)
+  var nudge = Vec2.zero()
+  for stroke in fitting.strokes[..fitting.stroke_count] {
+    nearest = stroke.nearest(local)
+    overlap = radius + half_width - (local - nearest).length()
+    if overlap <= 0 or not tracks.stops(stroke.depth, body.marble.layer_at(slot)) { continue }
+
+    normal = (position - pose.to_wall(nearest)).normalize_or_zero()
+    body.bounce(normal, Vec2.zero(), fitting.bounce)
+    nudge += normal * (min(overlap, half_width) * easing)
+    if fitting.kind is not none { body.marble.touch(slot) }
+  }
+
+  nudge
+}
+
+// A marble comes to a loop's front layer as it goes over the top, or once it has fallen back to the
+// bottom, where the two layers meet. It stays there until it's clear of the ring.
+pub fn follow_loops(edit body: Body, radius: F32, fittings: [Fitting]) {
+  var looping: Slot? = none
+  for slot in 0..ledger.most_pieces {
+    fitting = fittings[slot]
+    if fitting.kind != :loop_the_loop { continue }
+
+    (pose, ring) = (fitting.home, pieces.loop_radius * fitting.scale)
+    at = pose.to_local(body.position())
+    has_stalled = at.y > ring * 0.5
+      and at.x.abs() < ring * 0.3
+      and body.velocity.dot(pose.facing) * pose.mirror < stalling_speed
+    is_in_front = match body.marble.layer_at(slot) {
+      :front => at.length() < ring + half_width + radius
+      :back => at.length() < ring and (at.y < 0 or has_stalled)
+    }
+
+    if is_in_front { looping = slot }
+  }
+
+  body.marble.looping = looping
+}
+
+const stalling_speed: F32 = 120

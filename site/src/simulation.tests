@@ -1,0 +1,69 @@
+import shading { Vec2, vec2 }
+import ./pieces { Piece }
+
+// One marble, let go by hand.
+fn drop(
+  hung: [Piece],
+  at: Vec2,
+  velocity: Vec2 = Vec2.zero(),
+  material: Material = :glass,
+) -> Simulation {
+  var run = Simulation(Layout.of(hung), :single, material)
+  run.bodies.each((_, edit body) => body.pour(at, velocity))
+  run
+}
+
+// The first marble after each step.
+fn film(take run: Simulation, steps: Size) -> List<Body> {
+  List.filled_by(steps, _ => {
+    run.step()
+    run.bodies.items()[0]
+  })
+}
+
+test "a marble rolls down a ramp without slipping, at five sevenths of a slide's pace" {
+  ramp = Piece { kind: :ramp, x: 800, y: 400, angle: 20, size: 160 }
+  body = film(drop([ramp], ramp.pose().to_wall(vec2(-200, -13)), material: :steel), 60)[59]
+
+  // 420 × sin 20° × 5/7 is 102.6.
+  expect body.velocity.length().is_near(102.6, 1.5)
+  expect body.spin.is_near(102.6, 1.5) and body.marble.last_touched == 0
+}
+
+test "a spinning marble that's dropped on a level ramp runs off the way it spins" {
+  var run = drop([Piece { kind: :ramp, x: 800, y: 400 }], vec2(800, 380))
+  run.bodies.each((_, edit body) => body.spin = -140)
+  expect film(run, 60)[59].velocity.x.is_near(-40, 2)
+}
+
+test "a spatula bounces glass highest, then steel, then wood" {
+  materials: List<Material> = [:glass, :steel, :wood]
+  peaks = materials.map(material => {
+    frames = film(
+      drop([Piece { kind: :spatula, x: 700, y: 600 }], vec2(800, 390), material: material),
+      130,
+    )
+    frames[65..].map(body => body.marble.spot.y / 16).min() else panic("there are frames")
+  })
+
+  expect 390 < peaks[0] < 500 and peaks[0] + 20 < peaks[1] and peaks[1] + 20 < peaks[2]
+}
+
+test "a fast marble goes over the top of a loop, a slow one doesn't, and both come out beyond it" {
+  (is_fast, is_flipped) = (each(true, false), each(true, false))
+  ring = Piece {
+    kind: :loop_the_loop,
+    x: 800,
+    y: 400,
+    angle: if is_flipped { -6 } else { 6 },
+    is_flipped,
+  }
+
+  pose = ring.pose()
+  speed: F32 = if is_fast { 520 } else { 200 }
+  frames =
+    film(drop([ring], pose.to_wall(vec2(-140, 55)), pose.facing * (speed * pose.mirror)), 480)
+  route = frames.map(body => pose.to_local(body.position()))
+  expect route.any(at => at.y < -50 and at.x.abs() < 20) == is_fast
+  expect route.any(at => at.x > 140 and at.y.is_near(55, 2))
+}
