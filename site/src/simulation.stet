@@ -3,6 +3,7 @@ import gpu
 import ./bags { Bag, Material }
 import ./bodies { Body, spot_at }
 import ./contacts
+import ./crowd { Crowd }
 import ./fittings { Fitting }
 import ./layout { Layout }
 import ./tracks { Rail, Track }
@@ -11,6 +12,7 @@ import ./wires { Wire }
 pub type Simulation {
   pub readonly bag: Bag,
   pub readonly bodies: gpu.Buffer<Body>,
+  crowd: Crowd,
   fittings: gpu.Buffer<Fitting>,
   tracks: gpu.Buffer<Track>,
 }
@@ -22,6 +24,7 @@ pub fn Simulation.new(wall: Layout, bag: Bag, material: Material?) -> Simulation
     bodies: gpu.Buffer.of(List.filled_by(bag.count, k => Body {
       material: bag.material_of(k, material),
     })),
+    crowd: Crowd(bag.count, bag.radius),
     fittings: gpu.Buffer.of(fitted),
     tracks: gpu.Buffer.of(fitted.map(track_of)),
   }
@@ -50,8 +53,12 @@ pub fn Simulation.step(edit self) {
 
 fn Simulation.tick(edit self) {
   radius = @bag.radius
-  @bodies.each((_, edit body) => {
+  @crowd.jostle(@bodies)
+  @bodies.each((k, edit body) => {
     if body.marble.place == :lift { return }
+    knock = @crowd.knocks.items()[k]
+    body.velocity += knock.velocity
+    body.spin += knock.spin
     body.fall()
     contacts.roll(edit body, radius, @fittings.items(), @tracks.items())
   })

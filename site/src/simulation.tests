@@ -67,3 +67,18 @@ test "a fast marble goes over the top of a loop, a slow one doesn't, and both co
   expect route.any(at => at.y < -50 and at.x.abs() < 20) == is_fast
   expect route.any(at => at.x > 140 and at.y.is_near(55, 2))
 }
+
+test "a steel marble knocks a wooden one away faster than it came, and momentum is kept" {
+  var run = Simulation(Layout.of([]), :handful, none)
+  run.bodies.each((k, edit body) => {
+    body.material = if k == 0 { :steel } else { :wood }
+    if k == 0 { body.pour(vec2(500, 300), vec2(150, 0)) }
+    if k == 1 { body.pour(vec2(520, 300), Vec2.zero()) }
+  })
+
+  for _ in 0..6 { run.step() }
+
+  (steel, wood) = (run.bodies.items()[0].velocity.x, run.bodies.items()[1].velocity.x)
+  expect steel < 120 and wood > 160
+  expect (steel * 2 + wood * 0.45).is_near(300, 1)
+}

@@ -1,0 +1,37 @@
+import shading { random, vec2 }
+
+fn scattered(seed: Int) -> Body {
+  var body = Body { material: :glass }
+  body.pour(
+    vec2(300 + random(2 * seed) * 90, 300 + random(2 * seed + 1) * 90),
+    direction(F32(seed % 9)) * 40,
+  )
+  body
+}
+
+test "the grid finds the same knocks as trying every pair" (seed: u8) {
+  all = List.filled_by(60, k => scattered(Int(seed) * 60 + k))
+  var crowd = Crowd(all.size, 4)
+  crowd.jostle(gpu.Buffer.of(all))
+  for k, body in all {
+    var expected = Vec2.zero()
+    for j, other in all {
+      apart = body.position() - other.position()
+      if j != k and apart.length() < 8 {
+        expected += from_one(
+          body,
+          other,
+          apart.normalize() else direction(F32(k)),
+          8 - apart.length(),
+        ).velocity
+      }
+    }
+
+    expect (crowd.knocks.items()[k].velocity - expected).length() < 0.01
+  }
+}
+
+test "a spinning marble turns its neighbor the other way, as gears do" {
+  spinning = Body { material: :wood, spin: 100 }
+  expect from_one(Body { material: :wood }, spinning, vec2(1, 0), 0.1).spin < 0
+}
