@@ -2,6 +2,7 @@
 import math { tau }
 import shading { Vec2, clamp, vec2 }
 import ./bags { Material }
+import ./lift { Seat }
 import ./marbles { Marble }
 import ./room { grains_per_unit }
 import ./tracks { Track }
@@ -29,6 +30,7 @@ pub data Body {
   velocity: Vec2 = Vec2.zero(),
   spin: F32 = 0,
   angle: F32 = 0,
+  seat: Seat = Seat {},
 }
 
 pub fn spot_at(point: Vec2) -> Spot {

@@ -23,3 +23,7 @@ pub const chute_bottom = 878
 // The tray's floor slopes down toward the lift.
 pub const tray_shallow_floor = 985
 pub const tray_deep_floor = 1052
+
+// The lift ends in an upturned bottle, whose spout pours the marbles onto the run.
+pub const spout_x = 265
+pub const spout_y = 196

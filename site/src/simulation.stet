@@ -1,32 +1,51 @@
 // A bag of marbles on a run. The marbles stay on the GPU, and each loop here runs there.
 import gpu
+import shading { vec2 }
 import ./bags { Bag, Material }
 import ./bodies { Body, spot_at }
 import ./contacts
 import ./crowd { Crowd }
 import ./fittings { Fitting }
 import ./layout { Layout }
+import ./lift { Timetable }
+import ./tally { Tally }
 import ./tracks { Rail, Track }
 import ./wires { Wire }
 
+// `queued` is a single counter of the seats that are taken in the lift, and `tickets` has its value
+// for each marble that's boarding.
 pub type Simulation {
   pub readonly bag: Bag,
   pub readonly bodies: gpu.Buffer<Body>,
+  pub readonly timetable: Timetable,
+  pub readonly steps: u32 = 0,
+  pub is_tray_open: Bool = true,
   crowd: Crowd,
   fittings: gpu.Buffer<Fitting>,
   tracks: gpu.Buffer<Track>,
+  queued: gpu.Buffer<u32>,
+  tickets: gpu.Buffer<u32?>,
+  outcomes: gpu.Buffer<u32>,
 }
 
 pub fn Simulation.new(wall: Layout, bag: Bag, material: Material?) -> Simulation {
   fitted = fittings.for_layout(wall)
+  timetable = Timetable(bag)
+  all = List.filled_by(bag.count, k => Body {
+    material: bag.material_of(k, material),
+    seat: timetable.first_seat(u32(k)),
+  })
+
   Simulation {
     bag,
-    bodies: gpu.Buffer.of(List.filled_by(bag.count, k => Body {
-      material: bag.material_of(k, material),
-    })),
+    bodies: gpu.Buffer.of(all),
+    timetable,
     crowd: Crowd(bag.count, bag.radius),
     fittings: gpu.Buffer.of(fitted),
     tracks: gpu.Buffer.of(fitted.map(track_of)),
+    queued: gpu.Buffer.of([timetable.first_queue(bag.count)]),
+    tickets: gpu.Buffer<u32?>.filled(bag.count, none),
+    outcomes: tally.no_outcomes(),
   }
 }
 
@@ -44,11 +63,56 @@ fn track_of(fitting: Fitting) -> Track {
   track
 }
 
+pub fn Simulation.take_tally(edit self) -> Tally {
+  Tally(@bodies, replace(edit @outcomes, tally.no_outcomes()))
+}
+
 // Moves everything on by a sixtieth of a second.
 pub fn Simulation.step(edit self) {
-  radius = @bag.radius
-  @bodies.each((_, edit body) => contacts.follow_loops(edit body, radius, @fittings.items()))
+  @end_runs()
+  @work_lift()
   for _ in 0..bodies.ticks_per_step { @tick() }
+  @steps = @steps +% 1
+}
+
+// Counts each marble that has spilled, or is about to board the lift from the run.
+fn Simulation.end_runs(edit self) {
+  @bodies.edit_items(
+    (edit all) => @outcomes.edit_items((edit outcomes) => count_outcomes(edit all, edit outcomes))
+  )
+}
+
+fn count_outcomes(edit all: [Body], edit outcomes: [u32]) {
+  gpu.each_index(all.size, k => {
+    is_home = all[k].marble.can_board(is_tray_open: false)
+    outcome: Int = if is_home { tally.home } else { all[k].marble.spill() else return }
+    gpu.combine_at(edit outcomes, outcome, 1, (a, b) => a +% b)
+  })
+}
+
+fn Simulation.work_lift(edit self) {
+  (timetable, is_tray_open, steps) = (@timetable, @is_tray_open, @steps)
+  @queued.scatter_and_fetch_into(
+    edit @tickets,
+    (a, b) => a +% b,
+    k => if @bodies.items()[k].marble.can_board(is_tray_open) { (0, 1) } else { none },
+  )
+  @bodies.each((k, edit body) => {
+    if @tickets.items()[k] is some(ticket) and body.marble.board(is_tray_open) {
+      body.seat = timetable.seat(ticket)
+    }
+
+    if body.marble.place != :lift {
+      contacts.follow_loops(edit body, timetable.radius, @fittings.items())
+    } else if body.seat.step() {
+      // No two marbles leave the spout in quite the same way.
+      wobble = shading.random(steps *% 64 +% body.seat.lane) * 6 - 3
+      body.pour(timetable.outlet(body.seat.lane), vec2(wobble, lift.pouring_speed))
+    }
+  })
+
+  departed = @timetable.step()
+  @queued.each((_, edit queued) => queued -= min(queued, departed))
 }
 
 fn Simulation.tick(edit self) {

@@ -1,5 +1,7 @@
 import shading { Vec2, vec2 }
+import ./ledger
 import ./pieces { Piece }
+import ./tally { Census, Report }
 
 // One marble, let go by hand.
 fn drop(
@@ -81,4 +83,52 @@ test "a steel marble knocks a wooden one away faster than it came, and momentum 
   (steel, wood) = (run.bodies.items()[0].velocity.x, run.bodies.items()[1].velocity.x)
   expect steel < 120 and wood > 160
   expect (steel * 2 + wood * 0.45).is_near(300, 1)
+}
+
+fn report_after(edit run: Simulation, seconds: Int) -> Report {
+  for _ in 0..seconds * 60 { run.step() }
+  await run.take_tally().read()
+}
+
+test "a marble that lands in the chute rides the lift, and is poured again" {
+  var run = Simulation(Layout.of([]), :single, none)
+  riding = await report_after(edit run, 4)
+  expect riding.census == Census { in_lift: 1 } and riding.finishes == 1
+  falling = await report_after(edit run, 3)
+  expect falling.census == Census { on_run: 1 } and falling.finishes == 0
+}
+
+const astray = [
+  Piece { kind: :ramp, x: 330, y: 330, angle: 30 },
+  Piece { kind: :ramp, x: 640, y: 520, angle: 20, size: 160 },
+]
+
+test "a spill is charged to the last piece touched, and is only returned when the tray is open" {
+  var run = Simulation(Layout.of(astray), :single, none)
+  run.is_tray_open = false
+  spilled = await report_after(edit run, 30)
+  expect spilled.census == Census { in_tray: 1 }
+    and spilled.spills[1] == 1
+    and spilled.spills.sum() == 1
+
+  run.is_tray_open = true
+  returned = await report_after(edit run, 3)
+  expect returned.census == Census { in_lift: 1 } and returned.finishes == 0
+}
+
+test "a marble that spills without touching a piece is charged to the spout" {
+  var run = drop([], vec2(1500, 300), vec2(400, 0))
+  expect (await report_after(edit run, 3)).spills[ledger.spout] == 1
+}
+
+test "while the tray is shut, the blame adds up to the marbles in it" {
+  var run = Simulation(Layout.of(astray), :handful, none), blame = 0
+  run.is_tray_open = false
+  for _ in 0..10 {
+    report = await report_after(edit run, 1)
+    blame += report.spills.sum()
+    expect blame == report.census.in_tray == 50 - report.census.on_run - report.census.in_lift
+  }
+
+  expect blame > 20
 }

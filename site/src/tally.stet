@@ -1,0 +1,36 @@
+// Counting marbles on the GPU, and bringing the counts back to the page.
+import gpu
+import ./bodies { Body }
+import ./ledger
+import ./marbles { Place }
+
+pub data Census { on_run: Int = 0, in_lift: Int = 0, in_tray: Int = 0 }
+
+// There's a counter for each slot's spills, and then one for the marbles that made it home.
+pub const home = ledger.slot_count
+
+pub fn no_outcomes() -> gpu.Buffer<u32> { gpu.Buffer.filled(home + 1, u32(0)) }
+
+// Where the marbles were at one instant, and how their runs have ended since the last tally.
+pub type Tally { places: gpu.Buffer<u32>, outcomes: gpu.Buffer<u32> }
+pub data Report { census: Census, spills: List<u32>, finishes: Int }
+
+pub fn Tally.new(all: gpu.Buffer<Body>, take outcomes: gpu.Buffer<u32>) -> Tally {
+  var places = gpu.Buffer.filled(Place.all.size, u32(0))
+  places.scatter(all.size, (a, b) => a +% b, k => (Int(all.items()[k].marble.place), 1))
+  Tally { places, outcomes }
+}
+
+pub fn Tally.read(self) -> Report { Report.of(await @places.read(), await @outcomes.read()) }
+
+fn Report.of(places: [u32], outcomes: [u32]) -> Report {
+  Report {
+    census: Census {
+      on_run: places[Int(Place.run)],
+      in_lift: places[Int(Place.lift)],
+      in_tray: places[Int(Place.tray)],
+    },
+    spills: outcomes[..home],
+    finishes: outcomes[home],
+  }
+}
