@@ -26,9 +26,19 @@ task find_gpu {
 task play {
   run while @has_gpu == true and @screen is some(canvas)
 
-  world = World(runs.grand_tour())
+  var world = World(runs.grand_tour(), :jar, none)
+  var last_frame = await Window.next_frame(), unspent = 0.25
   loop {
-    _ = await Window.next_frame()
+    now = await Window.next_frame()
+
+    // A hidden tab gets no frames, so the gap is limited.
+    unspent = min(unspent + (now - last_frame) * 0.06, 3.25)
+    last_frame = now
+    while unspent >= 1.0 {
+      world.step()
+      unspent -= 1.0
+    }
+
     graphics.resize_to_display(canvas)
     size = vec2(F32(canvas.width) / F32(max(canvas.height, 1)), 1) * (room.height + 40)
     world.draw(canvas, Camera2d { top_left: (vec2(room.width, room.height) - size) / 2, size })

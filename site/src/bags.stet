@@ -4,9 +4,9 @@
 // a row of `lanes` marbles once every `beat` steps.
 pub table Bag | count: Size | radius: F32 | lanes: u32 | beat: u32 {
   single      | 1           | 9           | 1          | 10
-  handful     | 50          | 8           | 1          | 18
-  jar         | 500         | 5           | 3          | 7
-  bucket      | 5_000       | 2.2         | 10         | 3
+  handful     | 100         | 7.5         | 1          | 14
+  jar         | 1_000       | 4.2         | 3          | 5
+  bucket      | 10_000      | 1.9         | 11         | 2
   flood       | 50_000      | 1           | 45         | 1
 }
 

@@ -25,6 +25,7 @@ const least_bounce: F32 = 25
 // speed of its surface, clockwise.
 pub data Body {
   marble: Marble = Marble(),
+  number: u32 = 0,
   material: Material,
   slack: Vec2 = Vec2.zero(),
   velocity: Vec2 = Vec2.zero(),
@@ -44,6 +45,9 @@ pub fn spot_at(point: Vec2) -> Spot {
 fn point_at(spot: Spot) -> Vec2 { vec2(F32(spot.x), F32(spot.y)) / grains_per_unit }
 
 pub fn Body.position(self) -> Vec2 { point_at(@marble.spot) + @slack }
+
+// The largest glass marble has a mass of 1.
+pub fn Body.mass(self, radius: F32) -> F32 { @material.mass * radius * radius / 81 }
 
 pub fn Body.pour(edit self, at: Vec2, velocity: Vec2) {
   @marble.pour(spot_at(at))

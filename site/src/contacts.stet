@@ -2,11 +2,14 @@
 import shading { Vec2 }
 import ./bodies { Body }
 import ./fittings { Fitting }
+import ./hinges
 import ./ledger { Slot }
+import ./marbles { Marble }
 import ./pieces
+import ./rig { Mount, Rig }
 import ./room
 import ./strokes { half_width }
-import ./tracks { Track }
+import ./tracks
 
 // No marble can touch a piece from farther than this outside the box around its wires.
 const reach = 16 * room.grains_per_unit
@@ -14,35 +17,60 @@ const reach = 16 * room.grains_per_unit
 // A marble that has sunk into a piece is eased out by this share of the overlap in each tick.
 const easing: F32 = 0.35
 
+// The torque that a marble puts on the last hinged piece that it met.
+pub data Kick { slot: Slot = 0, torque: F32 = 0 }
+
 // Bounces a marble off every piece that it's touching, and then moves it.
-pub fn roll(edit body: Body, radius: F32, fittings: [Fitting], wall: [Track]) {
-  var nudge = Vec2.zero()
+pub fn roll(edit body: Body, radius: F32, wall: Rig) -> Kick {
+  var nudge = Vec2.zero(), kick = Kick {}
   for slot in 0..ledger.slot_count {
-    if wall[slot].is_near(body.marble.spot, body.marble.spot, reach) {
-      nudge += meet(edit body, radius, slot, fittings[slot])
+    if not wall.tracks.items()[slot].is_near(body.marble.spot, body.marble.spot, reach) { continue }
+
+    fitting = wall.fitting(slot)
+    mount = wall.mounts.items()[slot]
+    before = body.velocity
+    nudge += meet(edit body, radius, slot, fitting, mount)
+    if hinges.swings(fitting.kind) and body.velocity != before {
+      force = (before - body.velocity) * (body.mass(radius) / bodies.tick_seconds)
+      kick = Kick {
+        slot,
+        torque: (body.position() - mount.pose.at).cross(force) * mount.pose.mirror,
+      }
     }
   }
 
-  body.advance(nudge, radius, wall)
+  body.advance(nudge, radius, wall.tracks.items())
+  kick
 }
 
 // Returns how far to ease the marble out of the piece.
-fn meet(edit body: Body, radius: F32, slot: Slot, fitting: Fitting) -> Vec2 {
-  (position, pose) = (body.position(), fitting.home)
-  local = pose.to_local(position)
+fn meet(edit body: Body, radius: F32, slot: Slot, fitting: Fitting, mount: Mount) -> Vec2 {
+  position = body.position()
+  local = mount.pose.to_local(position)
   var nudge = Vec2.zero()
   for stroke in fitting.strokes[..fitting.stroke_count] {
     nearest = stroke.nearest(local)
     overlap = radius + half_width - (local - nearest).length()
     if overlap <= 0 or not tracks.stops(stroke.depth, body.marble.layer_at(slot)) { continue }
 
-    normal = (position - pose.to_wall(nearest)).normalize_or_zero()
-    body.bounce(normal, Vec2.zero(), fitting.bounce)
+    contact = mount.pose.to_wall(nearest)
+    normal = (position - contact).normalize_or_zero()
+    body.bounce(
+      normal,
+      (contact - mount.last_pose.to_wall(nearest)) / bodies.tick_seconds,
+      fitting.bounce,
+    )
     nudge += normal * (min(overlap, half_width) * easing)
     if fitting.kind is not none { body.marble.touch(slot) }
   }
 
   nudge
+}
+
+// Whether a marble is in the way of a piece's next move.
+pub fn holds(marble: Marble, slot: Slot, wall: Rig) -> Bool {
+  wall.mounts.items()[slot].is_moving
+    and wall.tracks.items()[slot].would_sweep(marble.spot, marble.layer_at(slot))
 }
 
 // A marble comes to a loop's front layer as it goes over the top, or once it has fallen back to the

@@ -5,7 +5,7 @@ import ./bags { Bag }
 import ./room
 
 // The ride from the foot of the lift to the spout takes this many steps.
-pub const ride_steps = 200
+pub const ride_steps = 256
 
 pub const pouring_speed: F32 = 130
 
@@ -49,10 +49,12 @@ pub fn Timetable.outlet(self, lane: u32) -> Vec2 {
   vec2(room.spout_x + side * F32(lane - lane / 2) * @radius * 2.15, room.spout_y)
 }
 
+pub fn Seat.has_arrived(self) -> Bool { @ridden >= ride_steps }
+
 // Returns true when it's time to be poured.
 pub fn Seat.step(edit self) -> Bool {
   if @wait == 0 { return true }
   @wait -= 1
-  if @ridden < ride_steps { @ridden += 1 }
+  if not @has_arrived() { @ridden += 1 }
   false
 }

@@ -75,7 +75,7 @@ pub fn Piece.strokes(self) -> List<Stroke> {
     :bend => bend(scale)
     :loop_the_loop => loop_the_loop(scale)
     :spatula => path([vec2(0, 0), vec2(170, 0)], scale)
-    :cup => path([vec2(-42, -52), vec2(-28, 34), vec2(52, 34), vec2(70, -52)], scale)
+    :cup => path([vec2(-42, -52), vec2(-28, 31), vec2(52, 37), vec2(70, -52)], scale)
     :orange => [arc(Vec2.zero(), orange_radius * scale, 0, 360)]
   }
 }

@@ -2,36 +2,36 @@
 import gpu
 import shading { vec2 }
 import ./bags { Bag, Material }
-import ./bodies { Body, spot_at }
+import ./bodies { Body }
 import ./contacts
-import ./crowd { Crowd }
-import ./fittings { Fitting }
+import ./crowd { Crowd, Knock }
+import ./hinges
 import ./layout { Layout }
+import ./ledger
 import ./lift { Timetable }
+import ./rig { Feedback, Rig }
 import ./tally { Tally }
-import ./tracks { Rail, Track }
-import ./wires { Wire }
 
 // `queued` is a single counter of the seats that are taken in the lift, and `tickets` has its value
 // for each marble that's boarding.
 pub type Simulation {
   pub readonly bag: Bag,
   pub readonly bodies: gpu.Buffer<Body>,
+  pub readonly rig: Rig,
   pub readonly timetable: Timetable,
   pub readonly steps: u32 = 0,
   pub is_tray_open: Bool = true,
   crowd: Crowd,
-  fittings: gpu.Buffer<Fitting>,
-  tracks: gpu.Buffer<Track>,
+  feedback: gpu.Buffer<Feedback>,
   queued: gpu.Buffer<u32>,
   tickets: gpu.Buffer<u32?>,
   outcomes: gpu.Buffer<u32>,
 }
 
 pub fn Simulation.new(wall: Layout, bag: Bag, material: Material?) -> Simulation {
-  fitted = fittings.for_layout(wall)
   timetable = Timetable(bag)
   all = List.filled_by(bag.count, k => Body {
+    number: u32(k),
     material: bag.material_of(k, material),
     seat: timetable.first_seat(u32(k)),
   })
@@ -41,26 +41,12 @@ pub fn Simulation.new(wall: Layout, bag: Bag, material: Material?) -> Simulation
     bodies: gpu.Buffer.of(all),
     timetable,
     crowd: Crowd(bag.count, bag.radius),
-    fittings: gpu.Buffer.of(fitted),
-    tracks: gpu.Buffer.of(fitted.map(track_of)),
+    rig: Rig(wall),
+    feedback: rig.no_feedback(),
     queued: gpu.Buffer.of([timetable.first_queue(bag.count)]),
     tickets: gpu.Buffer<u32?>.filled(bag.count, none),
     outcomes: tally.no_outcomes(),
   }
-}
-
-fn track_of(fitting: Fitting) -> Track {
-  var track = Track()
-  for chord in fitting.chords[..fitting.chord_count] {
-    wire = Wire {
-      from: spot_at(fitting.home.to_wall(chord.from)),
-      to: spot_at(fitting.home.to_wall(chord.to)),
-    }
-
-    track.add(Rail { wire, plan: wire, depth: chord.depth })
-  }
-
-  track
 }
 
 pub fn Simulation.take_tally(edit self) -> Tally {
@@ -103,7 +89,7 @@ fn Simulation.work_lift(edit self) {
     }
 
     if body.marble.place != :lift {
-      contacts.follow_loops(edit body, timetable.radius, @fittings.items())
+      contacts.follow_loops(edit body, timetable.radius, @rig.fittings.items())
     } else if body.seat.step() {
       // No two marbles leave the spout in quite the same way.
       wobble = shading.random(steps *% 64 +% body.seat.lane) * 6 - 3
@@ -115,15 +101,40 @@ fn Simulation.work_lift(edit self) {
   @queued.each((_, edit queued) => queued -= min(queued, departed))
 }
 
+// Pieces and marbles take turns to move, so each is checked against the other standing still.
 fn Simulation.tick(edit self) {
+  @move_marbles()
+  @rig.tick(edit @feedback, hinges.counterweight(@bag.count))
+}
+
+fn Simulation.move_marbles(edit self) {
   radius = @bag.radius
   @crowd.jostle(@bodies)
-  @bodies.each((k, edit body) => {
-    if body.marble.place == :lift { return }
-    knock = @crowd.knocks.items()[k]
-    body.velocity += knock.velocity
-    body.spin += knock.spin
+  @bodies.edit_items((edit all) => @feedback.edit_items((edit feedback) => {
+    roll_each(edit all, edit feedback, @crowd.knocks.items(), radius, @rig)
+  }))
+}
+
+fn roll_each(edit all: [Body], edit feedback: [Feedback], knocks: [Knock], radius: F32, wall: Rig) {
+  gpu.each_index(all.size, k => {
+    if all[k].marble.place == :lift { return }
+
+    var body = all[k]
+    body.velocity += knocks[k].velocity
+    body.spin += knocks[k].spin
     body.fall()
-    contacts.roll(edit body, radius, @fittings.items(), @tracks.items())
+    kick = contacts.roll(edit body, radius, wall)
+    all[k] = body
+
+    torque = i32(kick.torque.round().to_int_clamped(-1_000_000_000, 1_000_000_000))
+    if torque != 0 {
+      gpu.combine_at(edit feedback, kick.slot, Feedback { torque }, (a, b) => a.plus(b))
+    }
+
+    for slot in 0..ledger.most_pieces {
+      if contacts.holds(body.marble, slot, wall) {
+        gpu.combine_at(edit feedback, slot, Feedback { holds: 1 }, (a, b) => a.plus(b))
+      }
+    }
   })
 }

@@ -1,5 +1,4 @@
 import shading { Vec2, vec2 }
-import ./ledger
 import ./pieces { Piece }
 import ./tally { Census, Report }
 
@@ -92,7 +91,7 @@ fn report_after(edit run: Simulation, seconds: Int) -> Report {
 
 test "a marble that lands in the chute rides the lift, and is poured again" {
   var run = Simulation(Layout.of([]), :single, none)
-  riding = await report_after(edit run, 4)
+  riding = await report_after(edit run, 5)
   expect riding.census == Census { in_lift: 1 } and riding.finishes == 1
   falling = await report_after(edit run, 3)
   expect falling.census == Census { on_run: 1 } and falling.finishes == 0
@@ -127,8 +126,35 @@ test "while the tray is shut, the blame adds up to the marbles in it" {
   for _ in 0..10 {
     report = await report_after(edit run, 1)
     blame += report.spills.sum()
-    expect blame == report.census.in_tray == 50 - report.census.on_run - report.census.in_lift
+    expect blame == report.census.in_tray == 100 - report.census.on_run - report.census.in_lift
   }
 
   expect blame > 20
+}
+
+// How far the first piece has swung after each step.
+fn swings(take run: Simulation, steps: Size) -> List<F32> {
+  List.filled_by(steps, _ => {
+    run.step()
+    run.rig.mounts.items()[0].stance.swing
+  })
+}
+
+test "a spatula dips under a marble, and springs back past its rest" {
+  is_flipped = each(false, true)
+  spatula = Piece { kind: :spatula, x: if is_flipped { 940 } else { 660 }, y: 600, is_flipped }
+  angles = swings(drop([spatula], vec2(800, 390)), 90)
+  expect angles[50] == 0 and angles[65] > 0.04 and angles[78] < -0.02
+}
+
+test "a cup holds its first marbles, tips once it has filled, and rights itself" {
+  cup = Piece { kind: :cup, x: 255, y: 300, size: each(70, 100) }
+  angles = swings(Simulation(Layout.of([cup]), :handful, each(Material.wood, Material.steel)), 720)
+  tipped = angles.find_where(angle => angle > 2) else panic("it never tipped")
+  expect tipped > 80 and angles[tipped..].any(angle => angle < 0.1)
+}
+
+test "a lone marble isn't stranded in a cup" {
+  cup = Piece { kind: :cup, x: 255, y: 300, size: each(70, 160) }
+  expect swings(Simulation(Layout.of([cup]), :single, :wood), 400).any(angle => angle > 2)
 }

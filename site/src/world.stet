@@ -2,27 +2,39 @@
 import browser
 import gpu
 import graphics { Frame, RenderPass, Texture }
-import shading { Camera2d, Vec2, vec2 }
+import shading { Camera2d, Quad, Vec2, vec2 }
+import ./art/balls
 import ./art/kitchen
+import ./art/machine
 import ./art/utensils
-import ./fittings { Fitting }
+import ./bags { Bag, Material }
 import ./layout { Layout }
+import ./ledger { Slot }
+import ./simulation { Simulation }
 
 // Everything stands about the same distance from the wall, so its shadow falls this far from it.
 const shadow_offset = vec2(5, 9)
 
-pub type World { fittings: gpu.Buffer<Fitting> }
+pub type World { pub run: Simulation, parts: gpu.Buffer<machine.Part>, slots: gpu.Buffer<Slot> }
 
-pub fn World.new(wall: Layout) -> World {
-  World { fittings: gpu.Buffer.of(fittings.for_layout(wall)) }
+pub fn World.new(wall: Layout, bag: Bag, material: Material?) -> World {
+  World {
+    run: Simulation(wall, bag, material),
+    parts: gpu.Buffer.of(machine.Part.all),
+    slots: gpu.Buffer.of(List.filled_by(ledger.most_pieces, slot => Slot(slot))),
+  }
 }
+
+pub fn World.step(edit self) { @run.step() }
 
 pub fn World.draw(self, canvas: HTMLCanvasElement, camera: Camera2d) {
   var frame = Frame.new(canvas)
   pixel = camera.size.y / F32(frame.height)
   things = frame.render_to_texture(frame.width, frame.height, shading.transparent, (edit pass) => {
     pass.camera = camera
-    @draw_pieces(edit pass, pixel)
+    @draw_back(edit pass, pixel)
+    @draw_marbles(edit pass, pixel)
+    @draw_front(edit pass, pixel)
   })
 
   frame.render_to_screen(shading.black, (edit pass) => {
@@ -35,12 +47,63 @@ pub fn World.draw(self, canvas: HTMLCanvasElement, camera: Camera2d) {
   })
 }
 
-fn World.draw_pieces(self, edit pass: RenderPass, pixel: F32) {
+fn World.draw_back(self, edit pass: RenderPass, pixel: F32) {
+  steps = @run.steps
+  rig = @run.rig
   pass.draw_quads(
-    @fittings,
+    @parts,
     :premultiplied,
-    fitting => utensils.quad(fitting, fitting.home),
-    (here, fitting) => utensils.color_at(fitting, fitting.home, here.position_2d(), pixel),
+    machine.quad,
+    (here, part) => machine.behind_marbles(part, here.position_2d(), pixel, steps),
+  )
+  pass.draw_quads(
+    @slots,
+    :premultiplied,
+    slot => utensils.quad(rig.fitting(slot), rig.pose(slot)),
+    (here, slot) => utensils.color_at(rig.fitting(slot), rig.pose(slot), here.position_2d(), pixel),
+  )
+}
+
+fn World.draw_marbles(self, edit pass: RenderPass, pixel: F32) {
+  (bag, steps) = (@run.bag, @run.steps)
+  extent = bag.radius + pixel / 2
+  pass.draw_quads(
+    @run.bodies,
+    :premultiplied,
+    body => {
+      is_riding = body.marble.place == :lift
+      Quad.square(
+        if is_riding { machine.rider_position(body, bag, steps) } else { body.position() },
+        extent,
+      )
+    },
+    (here, body) => balls.color_at(
+      body,
+      (here.uv * 2 - 1) * (extent / bag.radius),
+      pixel / bag.radius,
+    ),
+  )
+}
+
+fn World.draw_front(self, edit pass: RenderPass, pixel: F32) {
+  (steps, is_tray_open) = (@run.steps, @run.is_tray_open)
+  rig = @run.rig
+  pass.draw_quads(
+    @parts,
+    :premultiplied,
+    machine.quad,
+    (here, part) => machine.before_marbles(part, here.position_2d(), pixel, steps, is_tray_open),
+  )
+  pass.draw_quads(
+    @slots,
+    :premultiplied,
+    slot => utensils.quad(rig.fitting(slot), rig.pose(slot)),
+    (here, slot) => utensils.front_color_at(
+      rig.fitting(slot),
+      rig.pose(slot),
+      here.position_2d(),
+      pixel,
+    ),
   )
 }
 
