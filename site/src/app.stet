@@ -26,7 +26,7 @@ task find_gpu {
 task play {
   run while @has_gpu == true and @screen is some(canvas)
 
-  var world = World(runs.grand_tour(), :jar, none)
+  var world = World(runs.Run.grand_tour.layout(), :jar, none)
   var last_frame = await Window.next_frame(), unspent = 0.25
   loop {
     now = await Window.next_frame()

@@ -14,6 +14,6 @@ test "a piece is drawn where it hangs, on a wall of blue tiles" {
   tab.visit("/")
   wait(50ms)
   (orange, tile) =
-    (tab.color_at(css("canvas"), 350.0, 348.0), tab.color_at(css("canvas"), 350.0, 400.0))
+    (tab.color_at(css("canvas"), 327.0, 376.0), tab.color_at(css("canvas"), 200.0, 330.0))
   expect orange.r > 200 and tile.r < 50 < tile.b
 }

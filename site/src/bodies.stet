@@ -22,7 +22,7 @@ const top_speed: F32 = 900
 const least_bounce: F32 = 25
 
 // `slack` is the fraction of a grain between the marble's spot and its position. `spin` is the
-// speed of its surface, clockwise.
+// speed of its surface, clockwise. It `is_crossing` while it passes in front of a loop's way in.
 pub data Body {
   marble: Marble = Marble(),
   number: u32 = 0,
@@ -31,6 +31,7 @@ pub data Body {
   velocity: Vec2 = Vec2.zero(),
   spin: F32 = 0,
   angle: F32 = 0,
+  is_crossing: Bool = false,
   seat: Seat = Seat {},
 }
 

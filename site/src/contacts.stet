@@ -76,7 +76,7 @@ pub fn holds(marble: Marble, slot: Slot, wall: Rig) -> Bool {
 // A marble comes to a loop's front layer as it goes over the top, or once it has fallen back to the
 // bottom, where the two layers meet. It stays there until it's clear of the ring.
 pub fn follow_loops(edit body: Body, radius: F32, fittings: [Fitting]) {
-  var looping: Slot? = none
+  var looping: Slot? = none, is_crossing = false
   for slot in 0..ledger.most_pieces {
     fitting = fittings[slot]
     if fitting.kind != :loop_the_loop { continue }
@@ -91,10 +91,10 @@ pub fn follow_loops(edit body: Body, radius: F32, fittings: [Fitting]) {
       :back => at.length() < ring and (at.y < 0 or has_stalled)
     }
 
-    if is_in_front { looping = slot }
+    if is_in_front { (looping, is_crossing) = (slot, at.y > ring * 0.2) }
   }
 
-  body.marble.looping = looping
+  (body.marble.looping, body.is_crossing) = (looping, is_crossing)
 }
 
 const stalling_speed: F32 = 120

@@ -11,8 +11,11 @@ const fewest_bins = 64
 
 // Each tick undoes this share of an overlap, and this share of a slip. Every contact pushes at
 // once, so with much more, a deep pile would shake itself apart.
-const stiffness: F32 = 0.42
+const stiffness: F32 = 0.33
 const traction: F32 = 0.35
+
+// Marbles grip each other far less than they grip a track, or a crowd would grind to a halt.
+const polish: F32 = 0.125
 
 // A contact stops pushing at this speed, so that a crush can't shoot marbles across the room.
 const fastest_parting: F32 = 260
@@ -111,7 +114,7 @@ fn from_neighbors(number: Size, all: [Body], grid: Grid, counts: [u32], members:
       other = members[bin * bin_size + rank]
       apart = position - all[other].position()
       if other == number or apart.length() >= grid.cell_size { continue }
-      if body.marble.looping != all[other].marble.looping { continue }
+      if pass_each_other(body, all[other]) { continue }
 
       // Two marbles at the very same point part in whichever directions their numbers give.
       normal = apart.normalize() else direction(F32(number % 64))
@@ -123,18 +126,22 @@ fn from_neighbors(number: Size, all: [Body], grid: Grid, counts: [u32], members:
   total
 }
 
+fn pass_each_other(a: Body, b: Body) -> Bool {
+  (a.is_crossing or b.is_crossing) and a.marble.looping != b.marble.looping
+}
+
 // A contact is a stiff, damped spring with friction. The other marble works out the same impulse
 // from its own side, so momentum is kept.
 fn from_one(body: Body, other: Body, normal: Vec2, overlap: F32) -> Knock {
   relative = body.velocity - other.velocity
   parting = relative.dot(normal)
-  damping = 0.42 - 0.36 * body.material.bounce * other.material.bounce
+  damping = 0.52 - 0.34 * body.material.bounce * other.material.bounce
   spring = stiffness * overlap / tick_seconds - damping * parting
   push = max(min(spring, (fastest_parting - parting) / 2), 0)
 
   along = normal.perpendicular()
   slip = relative.dot(along) - body.spin - other.spin
-  rub = bodies.friction(slip * traction, push * body.material.grip * other.material.grip)
+  rub = bodies.friction(slip * traction, push * body.material.grip * other.material.grip * polish)
   share = other.material.mass / (body.material.mass + other.material.mass)
   Knock {
     velocity: (normal * push + along * rub) * share,

@@ -7,7 +7,7 @@ import ./room
 // The ride from the foot of the lift to the spout takes this many steps.
 pub const ride_steps = 256
 
-pub const pouring_speed: F32 = 130
+pub const pouring_speed: F32 = 420
 
 // `ridden` counts the steps since the marble boarded, and `wait` those until it's poured.
 pub data Seat { lane: u32 = 0, ridden: u32 = 0, wait: u32 = 0 }

@@ -11,7 +11,7 @@ pub table Kind  | label: Str | bounce: F32 | reach: F32 {
   spoon         | "Spoon"    | 0.2         | 115
   funnel        | "Funnel"   | 0.2         | 110
   tube          | "Tube"     | 0.25        | 120
-  bend          | "Bend"     | 0.2         | 75
+  bowl          | "Bowl"     | 0.2         | 75
   loop_the_loop | "Loop"     | 0.15        | 150
   spatula       | "Spatula"  | 1.0         | 170
   cup           | "Cup"      | 0.15        | 70
@@ -61,6 +61,7 @@ pub fn Piece.scale(self) -> F32 { F32(@size) / 100 }
 
 pub const loop_radius: F32 = 68
 pub const tube_radius: F32 = 25
+pub const bowl_radius: F32 = 75
 pub const orange_radius: F32 = 34
 
 // The piece's shape in its own coordinates. A spatula and a cup swing about the origin.
@@ -72,7 +73,7 @@ pub fn Piece.strokes(self) -> List<Stroke> {
     :funnel => path([vec2(-105, -65), vec2(-31, 25), vec2(-29, 60)], scale)
       + path([vec2(105, -65), vec2(31, 25), vec2(29, 60)], scale)
     :tube => tube_side(scale, -1) + tube_side(scale, 1)
-    :bend => bend(scale)
+    :bowl => [arc(Vec2.zero(), bowl_radius * scale, 0, 180)]
     :loop_the_loop => loop_the_loop(scale)
     :spatula => path([vec2(0, 0), vec2(170, 0)], scale)
     :cup => path([vec2(-42, -52), vec2(-28, 31), vec2(52, 37), vec2(70, -52)], scale)
@@ -93,16 +94,6 @@ fn tube_side(scale: F32, side: F32) -> List<Stroke> {
 fn spoon(scale: F32) -> List<Stroke> {
   bowl = arc(vec2(50, -70) * scale, 100 * scale, 58, 120)
   [bowl, line(bowl.to, bowl.to + vec2(-0.866, -0.5) * (150 * scale))]
-}
-
-fn bend(scale: F32) -> List<Stroke> {
-  outer = arc(Vec2.zero(), 75 * scale, -90, 90)
-  [
-    outer,
-    arc(Vec2.zero(), 14 * scale, -90, 90),
-    line(vec2(-50, -87) * scale, outer.from),
-    line(outer.to, vec2(-50, 77) * scale),
-  ]
 }
 
 fn loop_the_loop(scale: F32) -> List<Stroke> {

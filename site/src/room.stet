@@ -16,9 +16,9 @@ pub const mouth_top = 770
 pub const mouth_edge = 140
 
 // A chute leads down to the mouth. A run is complete if it ends over this.
-pub const chute_start = 400
-pub const chute_top = 828
-pub const chute_bottom = 878
+pub const chute_start = 380
+pub const chute_top = 856
+pub const chute_bottom = 884
 
 // The tray's floor slopes down toward the lift.
 pub const tray_shallow_floor = 985

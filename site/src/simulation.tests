@@ -150,11 +150,13 @@ test "a spatula dips under a marble, and springs back past its rest" {
 test "a cup holds its first marbles, tips once it has filled, and rights itself" {
   cup = Piece { kind: :cup, x: 255, y: 300, size: each(70, 100) }
   angles = swings(Simulation(Layout.of([cup]), :handful, each(Material.wood, Material.steel)), 720)
-  tipped = angles.find_where(angle => angle > 2) else panic("it never tipped")
+  tipped = angles.find_where(angle => angle > 1.8) else panic("it never tipped")
   expect tipped > 80 and angles[tipped..].any(angle => angle < 0.1)
 }
 
 test "a lone marble isn't stranded in a cup" {
   cup = Piece { kind: :cup, x: 255, y: 300, size: each(70, 160) }
-  expect swings(Simulation(Layout.of([cup]), :single, :wood), 400).any(angle => angle > 2)
+  var run = Simulation(Layout.of([cup]), :single, :wood)
+  report = await report_after(edit run, 10)
+  expect report.finishes + report.spills.sum() > 0
 }

@@ -5,27 +5,38 @@ import graphics { Frame, RenderPass, Texture }
 import shading { Camera2d, Quad, Vec2, vec2 }
 import ./art/balls
 import ./art/kitchen
+import ./art/light { over }
 import ./art/machine
 import ./art/utensils
 import ./bags { Bag, Material }
 import ./layout { Layout }
 import ./ledger { Slot }
 import ./simulation { Simulation }
+import ./trails { Trails }
 
 // Everything stands about the same distance from the wall, so its shadow falls this far from it.
 const shadow_offset = vec2(5, 9)
 
-pub type World { pub run: Simulation, parts: gpu.Buffer<machine.Part>, slots: gpu.Buffer<Slot> }
+pub type World {
+  pub run: Simulation,
+  chalk: Trails,
+  parts: gpu.Buffer<machine.Part>,
+  slots: gpu.Buffer<Slot>,
+}
 
 pub fn World.new(wall: Layout, bag: Bag, material: Material?) -> World {
   World {
     run: Simulation(wall, bag, material),
+    chalk: Trails(),
     parts: gpu.Buffer.of(machine.Part.all),
     slots: gpu.Buffer.of(List.filled_by(ledger.most_pieces, slot => Slot(slot))),
   }
 }
 
-pub fn World.step(edit self) { @run.step() }
+pub fn World.step(edit self) {
+  @run.step()
+  @chalk.mark(@run.bodies, @run.bag, @run.steps)
+}
 
 pub fn World.draw(self, canvas: HTMLCanvasElement, camera: Camera2d) {
   var frame = Frame.new(canvas)
@@ -40,9 +51,12 @@ pub fn World.draw(self, canvas: HTMLCanvasElement, camera: Camera2d) {
   frame.render_to_screen(shading.black, (edit pass) => {
     pass.camera = camera
     pass.fill(here => {
-      wall = kitchen.wall(here.position_2d(), pixel) * (1 - 0.62 * shadow(things, here.uv, camera))
-      thing = things.load(here.column(), here.row())
-      thing.rgb() + wall * (1 - thing.a)
+      at = here.position_2d()
+      wall = over(@chalk.color_at(at), kitchen.wall(at, pixel).opaque())
+      over(
+        things.load(here.column(), here.row()),
+        wall * (1 - 0.62 * shadow(things, here.uv, camera)),
+      ).rgb()
     })
   })
 }

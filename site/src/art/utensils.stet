@@ -7,7 +7,7 @@ import ../strokes { half_width }
 import ./light { box, bulge, glossy, matte, metal, over, paint, stripes }
 
 const cardboard = rgb(0.62, 0.42, 0.23)
-const pasta = rgb(1, 0.68, 0.16)
+const china_blue = rgb(0.05, 0.17, 0.6)
 const mint = rgb(0.2, 0.75, 0.42)
 const peel = rgb(1, 0.27, 0.01)
 const glass = rgb(0.6, 0.82, 0.88)
@@ -66,7 +66,7 @@ fn rim(kind: Kind, at: Vec2, offset: Vec2, pixel: F32) -> Rgba {
     :spoon => metal(light.steel, normal)
     :funnel => glossy(mint, normal)
     :tube => matte(cardboard * 1.2, normal)
-    :bend => matte(pasta, normal)
+    :bowl => glossy(light.cream, normal)
     :loop_the_loop => metal(light.copper, normal)
     :spatula => glossy(light.cherry, normal)
     :cup => glossy(glass, normal)
@@ -82,7 +82,7 @@ fn far_side(kind: Kind, at: Vec2, scale: F32, pixel: F32) -> Rgba {
     :spoon => spoon(at / scale, pixel / scale)
     :funnel => funnel(at / scale, pixel / scale)
     :tube => towel_tube(at, 120 * scale, pixel)
-    :bend => macaroni(at / scale, pixel / scale)
+    :bowl => mixing_bowl(at / scale, pixel / scale)
     :loop_the_loop => sieve(at / scale, pixel / scale)
     :spatula => spatula(at / scale, pixel / scale)
     :cup => measuring_cup(at / scale, pixel / scale)
@@ -154,16 +154,10 @@ fn towel_tube(at: Vec2, half_length: F32, pixel: F32) -> Rgba {
   )
 }
 
-fn macaroni(at: Vec2, pixel: F32) -> Rgba {
-  spoke = vec2(max(at.x, 0), at.y)
-  across = (spoke.length() - 45) / 32
-  ridges = 0.42 + cos(across * 15) * 0.06
-  normal = bulge(spoke.normalize_or_zero() * clamp(across, -1, 1) * -0.8)
-  paint(
-    matte(pasta * ridges, normal),
-    box(vec2(min(at.x, 0), across * 32), vec2(34, 32), 12),
-    pixel,
-  )
+fn mixing_bowl(at: Vec2, pixel: F32) -> Rgba {
+  hollow = bulge(at / max(at.length(), pieces.bowl_radius) * -0.8)
+  glaze = light.cream.mix(china_blue, shading.saturate(0.5 + (stripes(at.y - 4, 22) - 5.5) / pixel))
+  paint(matte(glaze * 0.5, hollow), max(at.length() - pieces.bowl_radius, -at.y), pixel)
 }
 
 fn sieve(at: Vec2, pixel: F32) -> Rgba {
