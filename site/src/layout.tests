@@ -12,7 +12,7 @@ test "only pieces that share a kind are numbered" {
   wall = Layout.of([ramp, cup, ramp])
   slots: List<Slot> = [0, 1, 2, ledger.spout, ledger.taken_down]
   expect slots.map(slot => wall.name_of(slot))
-    == ["Ramp 1", "Cup", "Ramp 2", "The spout", "A piece now gone"]
+    == ["Ramp 1", "Cup", "Ramp 2", "Touched no piece", "A piece now gone"]
 }
 
 test "a piece can be picked by its edge or by its hollow" {

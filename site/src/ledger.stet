@@ -53,3 +53,18 @@ pub fn Ledger.ranking(self) -> List<Share> {
   shares.sort_by(share => -share.spills)
   shares
 }
+
+// The piece on the wall that has spilled most, if any has spilled at all.
+pub fn Ledger.worst_piece(self) -> Slot? {
+  claim (result is none) == every slot in 0..most_pieces { @blame[slot] == 0 }
+  claim if result is some(worst) {
+    worst < most_pieces and every slot in 0..most_pieces { @blame[slot] <= @blame[worst] }
+  }
+
+  var leader: Slot = 0
+  for slot in 0..most_pieces {
+    if @blame[slot] > @blame[leader] { leader = slot }
+  }
+
+  if @blame[leader] > 0 { leader } else { none }
+}

@@ -10,3 +10,11 @@ test "the ranking puts the worst first, breaks a tie by slot, and leaves out the
   expect book.ranking().map(share => (share.slot, share.spills)) == [(7, 3), (4, 2), (9, 2)]
   expect book.spills == 7
 }
+
+test "only a piece on the wall can be the worst" {
+  var book = Ledger()
+  book.charge(each(spout, taken_down), 9)
+  expect book.worst_piece() is none
+  book.charge(4, 1)
+  expect book.worst_piece() == 4
+}

@@ -106,10 +106,19 @@ fn loop_the_loop(scale: F32) -> List<Stroke> {
   ]
 }
 
-// How far a point on the wall is from the piece. The hollow in its middle counts as part of it.
-pub fn Piece.distance_to(self, point: Vec2) -> F32 {
+fn Piece.nearest(self, point: Vec2) -> Vec2 {
   local = @pose().to_local(point)
-  var least = max(local.length() - 40 * @scale(), 12)
-  for stroke in @strokes() { least = min(least, (local - stroke.nearest(local)).length()) }
-  least
+  candidates = @strokes().map(stroke => stroke.nearest(local))
+  @pose().to_wall(
+    candidates.min_by(near => (near - local).length().bits()) else panic("every piece has a stroke")
+  )
 }
+
+// How far a point on the wall is from the piece. The hollow in its middle is almost part of it.
+pub fn Piece.distance_to(self, point: Vec2) -> F32 {
+  from_hollow = max((point - @pose().at).length() - 40 * @scale(), 12)
+  min(from_hollow, (point - @nearest(point)).length())
+}
+
+// Where a label can point at the piece from below.
+pub fn Piece.underside(self) -> Vec2 { @nearest(@pose().at + vec2(0, 200)) }

@@ -2,7 +2,7 @@
 import browser
 import gpu
 import graphics { Frame, RenderPass, Texture }
-import shading { Camera2d, Quad, Vec2, vec2 }
+import shading { Camera2d, Quad, Rgb, Vec2, vec2 }
 import ./art/balls
 import ./art/kitchen
 import ./art/light { over }
@@ -16,6 +16,8 @@ import ./trails { Trails }
 
 // Everything stands about the same distance from the wall, so its shadow falls this far from it.
 const shadow_offset = vec2(5, 9)
+
+const blame_color = shading.rgb(1, 0.04, 0.02)
 
 pub type World {
   pub run: Simulation,
@@ -38,7 +40,7 @@ pub fn World.step(edit self) {
   @chalk.mark(@run.bodies, @run.bag, @run.steps)
 }
 
-pub fn World.draw(self, canvas: HTMLCanvasElement, camera: Camera2d) {
+pub fn World.draw(self, canvas: HTMLCanvasElement, camera: Camera2d, worst: Slot?) {
   var frame = Frame.new(canvas)
   pixel = camera.size.y / F32(frame.height)
   things = frame.render_to_texture(frame.width, frame.height, shading.transparent, (edit pass) => {
@@ -58,6 +60,8 @@ pub fn World.draw(self, canvas: HTMLCanvasElement, camera: Camera2d) {
         wall * (1 - 0.62 * shadow(things, here.uv, camera)),
       ).rgb()
     })
+
+    if worst is some(slot) { @outline(edit pass, slot, blame_color) }
   })
 }
 
@@ -117,6 +121,18 @@ fn World.draw_front(self, edit pass: RenderPass, pixel: F32) {
       rig.pose(slot),
       here.position_2d(),
       pixel,
+    ),
+  )
+}
+
+fn World.outline(self, edit pass: RenderPass, slot: Slot, color: Rgb) {
+  rig = @run.rig
+  pass.draw_quads(
+    gpu.Buffer.of([color]),
+    :add,
+    _ => utensils.quad(rig.fitting(slot), rig.pose(slot)),
+    (here, glow) => glow.with_alpha(
+      utensils.halo(rig.fitting(slot), rig.pose(slot), here.position_2d())
     ),
   )
 }

@@ -24,7 +24,7 @@ pub fn quad(fitting: Fitting, pose: Pose) -> Quad {
 }
 
 // The way from the middle of the nearest stroke to a point on the wall.
-pub fn offset_from_rim(fitting: Fitting, pose: Pose, point: Vec2) -> Vec2 {
+fn offset_from_rim(fitting: Fitting, pose: Pose, point: Vec2) -> Vec2 {
   at = pose.to_local(point)
   var nearest = vec2(9999, 9999)
   for stroke in fitting.strokes[..fitting.stroke_count] {
@@ -33,6 +33,12 @@ pub fn offset_from_rim(fitting: Fitting, pose: Pose, point: Vec2) -> Vec2 {
   }
 
   point - pose.to_wall(nearest)
+}
+
+// The strength of a glow around the rim.
+pub fn halo(fitting: Fitting, pose: Pose, point: Vec2) -> F32 {
+  distance = offset_from_rim(fitting, pose, point).length()
+  smoothstep(2, 5, distance) * smoothstep(26, 0, distance).powi(3) * 0.6
 }
 
 pub fn color_at(fitting: Fitting, pose: Pose, point: Vec2, pixel: F32) -> Rgba {

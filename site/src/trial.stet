@@ -1,0 +1,38 @@
+// The test that's under way: which marbles are being poured, and how they've fared.
+import ./bags { Bag, Material }
+import ./ledger { Ledger }
+import ./tally { Census, Tally }
+
+pub var bag = Bag.jar
+pub var material: Material? = none
+pub var is_tray_open = true
+
+// This goes up whenever a fresh bag is to be poured.
+pub var attempt = 0
+
+pub var census = Census { in_lift: Bag.jar.count }
+pub var book = Ledger()
+pub var finishes = 0
+
+pub fn pour(chosen_bag: Bag, chosen_material: Material?) {
+  (@bag, @material) = (chosen_bag, chosen_material)
+  @attempt += 1
+  @census = Census { in_lift: chosen_bag.count }
+  clear_results()
+}
+
+pub fn open_tray(is_open: Bool) { @is_tray_open = is_open }
+
+pub fn clear_results() {
+  record.stop()
+  (@book, @finishes) = (Ledger(), 0)
+}
+
+pub action record(take counted: Tally) {
+  queue if running
+
+  report = await counted.read()
+  @census = report.census
+  @finishes += report.finishes
+  for slot, spills in report.spills { @book.charge(slot, spills) }
+}
