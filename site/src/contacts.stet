@@ -22,10 +22,11 @@ pub data Kick { slot: Slot = 0, torque: F32 = 0 }
 
 // Bounces a marble off every piece that it's touching, and then moves it.
 pub fn roll(edit body: Body, radius: F32, wall: Rig) -> Kick {
-  var nudge = Vec2.zero(), kick = Kick {}
-  for slot in 0..ledger.slot_count {
-    if not wall.tracks.items()[slot].is_near(body.marble.spot, body.marble.spot, reach) { continue }
-
+  spot = body.marble.spot
+  var nudge = Vec2.zero(), kick = Kick {}, unchecked: Size = 0
+  loop {
+    slot = tracks.next_near(wall.tracks.items(), unchecked, spot, spot, margin: reach) else break
+    unchecked = slot + 1
     fitting = wall.fitting(slot)
     mount = wall.mounts.items()[slot]
     before = body.velocity
@@ -67,10 +68,18 @@ fn meet(edit body: Body, radius: F32, slot: Slot, fitting: Fitting, mount: Mount
   nudge
 }
 
-// Whether a marble is in the way of a piece's next move.
-pub fn holds(marble: Marble, slot: Slot, wall: Rig) -> Bool {
-  wall.mounts.items()[slot].is_moving
-    and wall.tracks.items()[slot].would_sweep(marble.spot, marble.layer_at(slot))
+// Calls `hold` for each piece whose next move the marble is in the way of.
+pub fn hold_pieces(marble: Marble, wall: Rig, hold: fn(Size)) {
+  var unchecked: Size = 0
+  loop {
+    slot = tracks.next_near(wall.tracks.items(), unchecked, marble.spot, marble.spot) else break
+    if wall.mounts.items()[slot].is_moving
+        and wall.tracks.items()[slot].would_sweep(marble.spot, marble.layer_at(slot)) {
+      hold(slot)
+    }
+
+    unchecked = slot + 1
+  }
 }
 
 // A marble comes to a loop's front layer as it goes over the top, or once it has fallen back to the
@@ -94,7 +103,8 @@ pub fn follow_loops(edit body: Body, radius: F32, fittings: [Fitting]) {
     if is_in_front { (looping, is_crossing) = (slot, at.y > ring * 0.2) }
   }
 
-  (body.marble.looping, body.is_crossing) = (looping, is_crossing)
+  body.marble.set_loop(looping)
+  body.is_crossing = is_crossing
 }
 
 const stalling_speed: F32 = 120

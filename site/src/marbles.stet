@@ -12,10 +12,10 @@ pub type Marble {
   pub readonly place: Place = :lift,
   pub readonly spot: Spot = Spot { x: 0, y: 0 },
   pub readonly last_touched: Slot = ledger.spout,
-  pub looping: Slot? = none,
+  pub readonly looping: Slot? = none,
 }
   // Whatever is counted as in the tray really is below its rim.
-  claim if @place == :tray { is_below_rim(@spot) }
+  where place != :tray or is_below_rim(spot)
 
 pub fn Marble.new() -> Marble { Marble {} }
 
@@ -30,6 +30,8 @@ pub fn Marble.layer_at(self, slot: Int) -> Layer {
   if @looping is some(inside) and inside == slot { :front } else { :back }
 }
 
+pub fn Marble.set_loop(edit self, slot: Slot?) { @looping = slot }
+
 // Goes straight to the goal, or else stays put and returns false.
 pub fn Marble.roll_to(edit self, goal: Spot, wall: [Track]) -> Bool {
   spec was = old self
@@ -42,8 +44,11 @@ pub fn Marble.roll_to(edit self, goal: Spot, wall: [Track]) -> Bool {
   claim @place == was.place and @last_touched == was.last_touched
 
   if not is_in_room(goal) or (@place == :tray and not is_below_rim(goal)) { return false }
-  for slot, track in wall {
-    if track.blocks(@spot, goal, @layer_at(slot)) { return false }
+  var unchecked: Size = 0
+  loop {
+    slot = tracks.next_near(wall, unchecked, @spot, goal) else break
+    if wall[slot].blocks(@spot, goal, @layer_at(slot)) { return false }
+    unchecked = slot + 1
   }
 
   @spot = goal

@@ -72,7 +72,8 @@ pub fn Rig.tick(edit self, edit feedback: gpu.Buffer<Feedback>, tipping_load: F3
 }
 
 fn Mount.tick(edit self, edit track: Track, fitting: Fitting, heard: Feedback, tipping_load: F32) {
-  (is_held, was_moving) = (heard.holds > 0, @is_moving)
+  is_held = heard.holds > 0
+  if @is_moving { track.advance(is_held) }
   @last_pose = @pose
   if is_held { @hinge.speed = 0 } else { (@stance, @pose) = (@plan, @plan.pose()) }
 
@@ -88,12 +89,10 @@ fn Mount.tick(edit self, edit track: Track, fitting: Fitting, heard: Feedback, t
   }
 
   @is_moving = @plan != @stance
-  if @is_moving or was_moving {
-    planned = @plan.pose()
+  if not @is_moving { return }
 
-    // Marbles only check a piece that's moving, so the plan of one at rest is never carried out.
-    track = track.advanced(is_held or not was_moving, k => wire_at(fitting.chords[k], planned))
-  }
+  planned = @plan.pose()
+  for k in 0..track.count { track.plan(k, wire_at(fitting.chords[k], planned)) }
 }
 
 fn wire_at(chord: Chord, pose: Pose) -> Wire {

@@ -7,7 +7,6 @@ import ./contacts
 import ./crowd { Crowd, Knock }
 import ./hinges
 import ./layout { Layout }
-import ./ledger
 import ./lift { Timetable }
 import ./rig { Feedback, Rig }
 import ./tally { Tally }
@@ -131,10 +130,8 @@ fn roll_each(edit all: [Body], edit feedback: [Feedback], knocks: [Knock], radiu
       gpu.combine_at(edit feedback, kick.slot, Feedback { torque }, (a, b) => a.plus(b))
     }
 
-    for slot in 0..ledger.most_pieces {
-      if contacts.holds(body.marble, slot, wall) {
-        gpu.combine_at(edit feedback, slot, Feedback { holds: 1 }, (a, b) => a.plus(b))
-      }
-    }
+    contacts.hold_pieces(body.marble, wall, slot => {
+      gpu.combine_at(edit feedback, slot, Feedback { holds: 1 }, (a, b) => a.plus(b))
+    })
   })
 }

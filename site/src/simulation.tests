@@ -1,4 +1,5 @@
 import shading { Vec2, vec2 }
+import ./ledger
 import ./pieces { Piece }
 import ./tally { Census, Report }
 

@@ -20,7 +20,10 @@ pub data Rail { wire: Wire, plan: Wire, depth: Depth = :full }
 
 data Bounds { low: Spot, high: Spot }
 
-spec fn Bounds.holds(self, wire: Wire) -> Bool {
+const origin = Spot { x: 0, y: 0 }
+const no_bounds = Bounds { low: Spot { x: wires.last_grain, y: wires.last_grain }, high: origin }
+
+fn Bounds.holds(self, wire: Wire) -> Bool {
   @low.x <= min(wire.from.x, wire.to.x)
     and max(wire.from.x, wire.to.x) <= @high.x
     and @low.y <= min(wire.from.y, wire.to.y)
@@ -42,19 +45,11 @@ pub type Track {
   pub readonly rails: [Rail; most_rails],
   pub readonly count: RailCount,
   bounds: Bounds,
-}
-  claim every k in 0..@count {
-    @bounds.holds(@rails[k].wire) and @bounds.holds(@rails[k].plan)
-  }
+} where rails[..count].all(rail => bounds.holds(rail.wire) and bounds.holds(rail.plan))
 
 pub fn Track.new() -> Track {
-  (origin, far) = (Spot { x: 0, y: 0 }, Spot { x: wires.last_grain, y: wires.last_grain })
   unused = Wire { from: origin, to: origin }
-  Track {
-    rails: [Rail { wire: unused, plan: unused }; most_rails],
-    count: 0,
-    bounds: Bounds { low: far, high: origin },
-  }
+  Track { rails: [Rail { wire: unused, plan: unused }; most_rails], count: 0, bounds: no_bounds }
 }
 
 pub fn Track.add(edit self, rail: Rail) {
@@ -65,34 +60,63 @@ pub fn Track.add(edit self, rail: Rail) {
   @count += 1
 }
 
-// Carries out the last plan unless it's held, and makes the next. So a wire only ever makes a move
-// that the marbles have had the chance to refuse.
-pub fn Track.advanced(self, is_held: Bool, next_plan: pure fn(RailCount) -> Wire) -> Track {
-  claim result.count == @count
+// Carries out the plan, or drops it if it's held. This is the only way to move a wire.
+pub fn Track.advance(edit self, is_held: Bool) {
+  spec was = old @rails
+  claim @count == old @count
   claim every k in 0..@count {
-    result.rails[k].wire == (if is_held { @rails[k].wire } else { @rails[k].plan })
-      and result.rails[k].depth == @rails[k].depth
+    @rails[k].wire == (if is_held { was[k].wire } else { was[k].plan })
+      and @rails[k].depth == was[k].depth
   }
 
-  var moved = Track()
+  var bounds = no_bounds
   for k in 0..@count {
-    rail = @rails[k]
-    moved.add(Rail {
-      ..rail,
-      wire: if is_held { rail.wire } else { rail.plan },
-      plan: next_plan(k),
-    })
+    wire = if is_held { @rails[k].wire } else { @rails[k].plan }
+    @rails[k] = Rail { wire, plan: wire, depth: @rails[k].depth }
+    bounds = bounds.around(wire)
   }
 
-  moved
+  @bounds = bounds
+}
+
+pub fn Track.plan(edit self, rail: Size, wire: Wire) {
+  claim @count == old @count and every k in 0..@count { @rails[k].wire == (old @rails)[k].wire }
+
+  @bounds = @bounds.around(wire)
+  @rails[rail].plan = wire
 }
 
 // Whether a path comes within `margin` of the box around the track.
-pub fn Track.is_near(self, start: Spot, end: Spot, margin: wires.Grains = 0) -> Bool {
+fn Track.is_near(self, start: Spot, end: Spot, margin: wires.Grains = 0) -> Bool {
   max(start.x, end.x) + margin >= @bounds.low.x
     and min(start.x, end.x) - margin <= @bounds.high.x
     and max(start.y, end.y) + margin >= @bounds.low.y
     and min(start.y, end.y) - margin <= @bounds.high.y
+}
+
+// The first track from `first` on that's near a path. With this search in a loop of its own, a
+// GPU's threads do the costly part together, even when their marbles are near different tracks.
+pub fn next_near(
+  wall: [Track],
+  first: Size,
+  start: Spot,
+  end: Spot,
+  margin: wires.Grains = 0,
+) -> Size? {
+  claim if result is some(found) { first <= found < wall.size }
+  claim every skipped in first..(result else wall.size) {
+    wall[skipped].lets_pass(start, end, :back) and wall[skipped].lets_pass(start, end, :front)
+  }
+
+  claim every skipped in first..(result else wall.size) {
+    wall[skipped].spares(end, :back) and wall[skipped].spares(end, :front)
+  }
+
+  for slot in first..wall.size {
+    if wall[slot].is_near(start, end, margin: margin) { return slot }
+  }
+
+  none
 }
 
 pub spec fn Track.lets_pass(self, start: Spot, end: Spot, layer: Layer) -> Bool {
@@ -104,7 +128,6 @@ pub spec fn Track.lets_pass(self, start: Spot, end: Spot, layer: Layer) -> Bool 
 pub fn Track.blocks(self, start: Spot, end: Spot, layer: Layer) -> Bool {
   claim result == not @lets_pass(start, end, layer)
 
-  if not @is_near(start, end) { return false }
   for k in 0..@count {
     rail = @rails[k]
     if stops(rail.depth, layer) and not stays_clear(start, end, rail.wire, rail.wire) {
@@ -115,13 +138,16 @@ pub fn Track.blocks(self, start: Spot, end: Spot, layer: Layer) -> Bool {
   false
 }
 
+pub spec fn Track.spares(self, spot: Spot, layer: Layer) -> Bool {
+  every k in 0..@count {
+    if stops(@rails[k].depth, layer) { stays_clear(spot, spot, @rails[k].wire, @rails[k].plan) }
+  }
+}
+
 // Whether the planned move could carry a wire over a marble that's at this spot.
 pub fn Track.would_sweep(self, spot: Spot, layer: Layer) -> Bool {
-  claim result == any k in 0..@count {
-    stops(@rails[k].depth, layer) and not stays_clear(spot, spot, @rails[k].wire, @rails[k].plan)
-  }
+  claim result == not @spares(spot, layer)
 
-  if not @is_near(spot, spot) { return false }
   for k in 0..@count {
     rail = @rails[k]
     if stops(rail.depth, layer) and not stays_clear(spot, spot, rail.wire, rail.plan) {

@@ -18,6 +18,9 @@ test "an ordinary rail stops both layers, and each half of a loop stops its own"
 
 test "a track that's held stays where it is, and one that isn't follows its plan" {
   expect shelf(:full).would_sweep(below, :back) and not shelf(:full).would_sweep(above, :back)
-  expect shelf(:full).advanced(true, _ => shelf_at(120)).blocks(above, below, :back)
-  expect not shelf(:full).advanced(false, _ => shelf_at(120)).blocks(above, below, :back)
+
+  var track = shelf(:full)
+  is_held = each(true, false)
+  track.advance(is_held)
+  expect track.blocks(above, below, :back) == is_held
 }
