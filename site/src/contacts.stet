@@ -5,8 +5,9 @@ import ./fittings { Fitting }
 import ./hinges
 import ./ledger { Slot }
 import ./marbles { Marble }
+import ./mounts { Mount }
 import ./pieces
-import ./rig { Mount, Rig }
+import ./rig { Rig }
 import ./room
 import ./strokes { half_width }
 import ./tracks

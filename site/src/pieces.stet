@@ -57,6 +57,10 @@ pub fn Piece.pose(self) -> Pose {
   }
 }
 
+pub fn Piece.has_shape_of(self, other: Piece) -> Bool {
+  @kind == other.kind and @size == other.size and @is_flipped == other.is_flipped
+}
+
 pub fn Piece.scale(self) -> F32 { F32(@size) / 100 }
 
 pub const loop_radius: F32 = 68

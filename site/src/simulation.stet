@@ -8,7 +8,8 @@ import ./crowd { Crowd, Knock }
 import ./hinges
 import ./layout { Layout }
 import ./lift { Timetable }
-import ./rig { Feedback, Rig }
+import ./mounts { Feedback }
+import ./rig { Rig }
 import ./tally { Tally }
 
 // `queued` is a single counter of the seats that are taken in the lift, and `tickets` has its value
@@ -20,6 +21,7 @@ pub type Simulation {
   pub readonly timetable: Timetable,
   pub readonly steps: u32 = 0,
   pub is_tray_open: Bool = true,
+  hung: Layout,
   crowd: Crowd,
   feedback: gpu.Buffer<Feedback>,
   queued: gpu.Buffer<u32>,
@@ -40,12 +42,31 @@ pub fn Simulation.new(wall: Layout, bag: Bag, material: Material?) -> Simulation
     bodies: gpu.Buffer.of(all),
     timetable,
     crowd: Crowd(bag.count, bag.radius),
+    hung: wall,
     rig: Rig(wall),
     feedback: rig.no_feedback(),
     queued: gpu.Buffer.of([timetable.first_queue(bag.count)]),
     tickets: gpu.Buffer<u32?>.filled(bag.count, none),
     outcomes: tally.no_outcomes(),
   }
+}
+
+// Brings the pieces into line with a changed layout. While time stands still, they can't glide.
+pub fn Simulation.rearrange(edit self, wall: Layout, can_glide: Bool = true) {
+  for slot, entry in wall.slots {
+    before = @hung.slots[slot]
+    if entry == before { continue }
+
+    if can_glide and entry is some(piece) and before is some(was) and piece.has_shape_of(was) {
+      @rig.steer(slot, piece)
+    } else {
+      @rig.rehang(slot, entry)
+    }
+
+    if entry?.kind != before?.kind { @bodies.each((_, edit body) => body.marble.forget(slot)) }
+  }
+
+  @hung = wall
 }
 
 pub fn Simulation.take_tally(edit self) -> Tally {

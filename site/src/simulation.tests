@@ -161,3 +161,48 @@ test "a lone marble isn't stranded in a cup" {
   report = await report_after(edit run, 10)
   expect report.finishes + report.spills.sum() > 0
 }
+
+// `count` marbles of the jar are put on the run by hand, and the rest stay in the lift.
+fn placed(hung: [Piece], count: Size, place: pure fn(Size) -> Vec2) -> Simulation {
+  var run = Simulation(Layout.of(hung), :jar, none)
+  run.bodies.each((k, edit body) => {
+    if k < count { body.pour(place(k), Vec2.zero()) } else { body.seat.wait = 1_000_000 }
+  })
+
+  run
+}
+
+test "no marble gets out of a ring that's crammed with four times what fits, and then dragged about" {
+  ring = Piece { kind: :orange, x: 800, y: 400 }
+  var run = placed([ring], 200, k => vec2(800, 400) + shading.direction(F32(k)) * F32(k % 25))
+  for step in 0..90 {
+    run.rearrange(Layout.of([Piece { ..ring, x: 800 + min(step, 90 - step) * 5, angle: step / 2 }]))
+    run.step()
+    mount = run.rig.mounts.items()[0]
+    expect mount.is_on_wall()
+    expect run.bodies.items()[..200].all(body => (body.position() - mount.pose.at).length() < 34.1)
+  }
+}
+
+test "marbles that are pinched hold a piece back, until it gives up and comes off the wall" {
+  (ring, press) = (Piece { kind: :orange, x: 800, y: 400 }, Piece { kind: :ramp, x: 800, y: 410 })
+  var run = placed([ring, press], 3, k => vec2(792 + 8 * F32(k), 424)), was_held = false
+  run.rearrange(Layout.of([ring, Piece { ..press, y: 445 }]))
+  while run.rig.mounts.items()[1].is_on_wall() {
+    mount = run.rig.mounts.items()[1]
+    was_held = was_held or mount.ticks_jammed > 0
+    expect run.steps < 600
+    expect run.bodies.items()[..3].all(body => mount.pose.at.y - 0.07 < body.position().y < 434.07)
+    run.step()
+  }
+
+  for _ in 0..10 { run.step() }
+  expect was_held and run.rig.pose(1).at == vec2(800, 445) and run.rig.tracks.items()[1].count == 1
+}
+
+test "a new piece isn't blamed for a marble that left the one it replaced" {
+  var run = drop([Piece { kind: :ramp, x: 800, y: 400, angle: 30 }], vec2(800, 380))
+  for _ in 0..30 { run.step() }
+  run.rearrange(Layout.of([Piece { kind: :cup, x: 300, y: 300 }]))
+  expect (await report_after(edit run, 3)).spills[ledger.taken_down] == 1
+}

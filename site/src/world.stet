@@ -78,7 +78,10 @@ fn World.draw_back(self, edit pass: RenderPass, pixel: F32) {
     @slots,
     :premultiplied,
     slot => utensils.quad(rig.fitting(slot), rig.pose(slot)),
-    (here, slot) => utensils.color_at(rig.fitting(slot), rig.pose(slot), here.position_2d(), pixel),
+    (here, slot) => {
+      color = utensils.color_at(rig.fitting(slot), rig.pose(slot), here.position_2d(), pixel)
+      if rig.mounts.items()[slot].is_on_wall() { color } else { color * 0.5 }
+    },
   )
 }
 
