@@ -1,10 +1,25 @@
-// The page: the wall, and the results beside it.
+// The page: the wall, the drawer below it, and the results beside it.
+import widgets/shortcuts
+import widgets/toasts
+import widgets/tooltips
+import ./commands
+import ./drawer { Drawer }
 import ./panel { Panel }
 import ./stage { Stage }
 
+var listener = shortcuts.Listener()
+
 view Page() {
-  <main class="dark">
+  <main
+    class="dark"
+    on.keydown={
+      if @listener.press(event, commands.listed) is some(command) { commands.obey(command) }
+    }
+  >
     <Stage/>
+    <Drawer/>
     <Panel/>
+    <toasts.ToastList/>
+    <tooltips.Tooltips/>
   </main>
 }

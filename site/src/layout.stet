@@ -53,3 +53,28 @@ pub fn Layout.name_of(self, slot: Slot) -> Text {
   if @slots.count(other => other?.kind == piece.kind) == 1 { return piece.kind.label }
   "{piece.kind.label} {@slots[..=slot].count(other => other?.kind == piece.kind)}"
 }
+
+// The pieces in turn, starting again after the last.
+pub fn Layout.piece_after(self, slot: Slot?) -> Slot? {
+  first = if slot is some(current) { current + 1 } else { 0 }
+  for next in first..first + most_pieces {
+    if @slots[next % most_pieces] is not none { return next % most_pieces }
+  }
+
+  none
+}
+
+// The point that's farthest from every piece, out of a few in the middle of the wall.
+pub fn Layout.clear_space(self) -> Vec2 {
+  points = List.filled_by(35, k => shading.vec2(F32(500 + k % 7 * 140), F32(240 + k / 7 * 120)))
+  points.max_by(point => @elbow_room(point).to_int_clamped()) else panic("there are points")
+}
+
+fn Layout.elbow_room(self, point: Vec2) -> F32 {
+  var least = F32.infinity()
+  for entry in @slots {
+    if entry is some(piece) { least = min(least, piece.distance_to(point)) }
+  }
+
+  least
+}

@@ -5,7 +5,7 @@ import ./room
 import ./strokes { Stroke, arc, line }
 
 // `bounce` is the share of its speed that a perfectly elastic marble keeps when it hits the piece.
-// The piece's handle, by which it's turned, is `reach` from its center.
+// `reach` is how far the piece extends to the right of its center.
 pub table Kind  | label: Str | bounce: F32 | reach: F32 {
   ramp          | "Ramp"     | 0.3         | 150
   spoon         | "Spoon"    | 0.2         | 115
@@ -20,10 +20,13 @@ pub table Kind  | label: Str | bounce: F32 | reach: F32 {
 
 pub Kind is Json
 
+const smallest = 70
+const largest = 160
+
 pub type Across = Int where room.left_edge <= it <= room.right_edge
 pub type Down = Int where 0 <= it <= room.tray_rim
 pub type Degrees = Int where -180 <= it <= 180
-pub type Percent = Int where 70 <= it <= 160
+pub type Percent = Int where smallest <= it <= largest
 
 // Unless it's flipped, a piece is made for marbles that come from the left.
 pub data Piece {
@@ -126,3 +129,38 @@ pub fn Piece.distance_to(self, point: Vec2) -> F32 {
 
 // Where a label can point at the piece from below.
 pub fn Piece.underside(self) -> Vec2 { @nearest(@pose().at + vec2(0, 200)) }
+
+// Where the knob is by which a person turns the piece.
+pub fn Piece.knob(self) -> Vec2 { @pose().to_wall(vec2(@kind.reach * @scale() + 36, 0)) }
+
+// A piece as it comes out of the drawer, tilted so that marbles will run along it.
+pub fn Piece.fresh(kind: Kind) -> Piece {
+  Piece {
+    kind,
+    x: room.left_edge,
+    y: 0,
+    angle: if kind is :ramp | :tube | :loop_the_loop { 8 } else { 0 },
+  }
+}
+
+pub fn Piece.moved_to(self, point: Vec2) -> Piece {
+  Piece {
+    ..self,
+    x: point.x.round().to_int_clamped(room.left_edge, room.right_edge),
+    y: point.y.round().to_int_clamped(0, room.tray_rim),
+  }
+}
+
+pub fn Piece.moved_by(self, offset: Vec2) -> Piece { @moved_to(@pose().at + offset) }
+
+pub fn Piece.turned(self, degrees: Degrees) -> Piece {
+  Piece { ..self, angle: (@angle + degrees + 180).floor_mod(360) - 180 }
+}
+
+pub fn Piece.flipped(self) -> Piece {
+  Piece { ..self, angle: -@angle, is_flipped: not @is_flipped }
+}
+
+pub fn Piece.resized(self, percent: Int) -> Piece {
+  Piece { ..self, size: (@size + percent).clamp(smallest, largest) }
+}

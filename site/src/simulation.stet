@@ -17,11 +17,11 @@ import ./tally { Tally }
 pub type Simulation {
   pub readonly bag: Bag,
   pub readonly bodies: gpu.Buffer<Body>,
+  pub readonly hung: Layout,
   pub readonly rig: Rig,
   pub readonly timetable: Timetable,
   pub readonly steps: u32 = 0,
   pub is_tray_open: Bool = true,
-  hung: Layout,
   crowd: Crowd,
   feedback: gpu.Buffer<Feedback>,
   queued: gpu.Buffer<u32>,

@@ -1,10 +1,10 @@
-// The canvas, which runs the world and draws it, and the labels that float over it.
+// The canvas, which runs the world and draws it.
 import browser
 import gpu
 import graphics
-import shading { vec2 }
+import ./labels { Labels }
+import ./pointer
 import ./trial
-import ./viewpoint { Viewpoint }
 import ./workshop
 import ./world { World }
 
@@ -13,7 +13,6 @@ const ms_between_tallies = 250.0
 
 var screen: HTMLCanvasElement? = none
 var has_gpu: Bool? = none
-var eye = Viewpoint {}
 
 // A browser may take its GPU away, as after a long sleep, and then have none for a while.
 task find_gpu {
@@ -42,7 +41,7 @@ task play {
     // A slow GPU makes the world run slowly, and doesn't fall ever further behind.
     unspent = min(unspent + (now - last_frame) * steps_per_ms, 2.25)
     last_frame = now
-    kitchen.run.is_tray_open = trial.is_tray_open
+    catch_up(edit kitchen)
     while unspent >= 1.0 {
       kitchen.step()
       unspent -= 1.0
@@ -57,10 +56,20 @@ task play {
   }
 }
 
+// The old run's spills say nothing about a changed one, so the count starts again.
+fn catch_up(edit kitchen: World) {
+  kitchen.run.is_tray_open = trial.is_tray_open
+  if kitchen.run.hung == workshop.wall { return }
+
+  kitchen.run.rearrange(workshop.wall)
+  _ = kitchen.run.take_tally()
+  trial.clear_results()
+}
+
 fn show(kitchen: World, canvas: HTMLCanvasElement) {
   graphics.resize_to_display(canvas)
-  @eye.canvas = vec2(F32(max(canvas.client_width, 1)), F32(max(canvas.client_height, 1)))
-  kitchen.draw(canvas, @eye.camera(), trial.book.worst_piece())
+  pointer.measure(canvas)
+  kitchen.draw(canvas, pointer.eye.camera(), trial.book.worst_piece(), workshop.selected)
 }
 
 pub view Stage() {
@@ -68,19 +77,15 @@ pub view Stage() {
     <canvas
       role="img"
       aria-label="A marble run on a kitchen wall, with a lift on the left and a spill tray below"
+      class.over-piece={pointer.is_over_piece}
+      class.dragging={workshop.is_dragging}
       on.mount={@screen = element}
+      on.pointerdown={pointer.press(event)}
+      on.pointermove={pointer.move(event)}
+      on.pointerup={pointer.lift()}
+      on.pointercancel={pointer.lift()}
     ></canvas>
-    <Accusation/>
+    <Labels/>
     if @has_gpu == false { <p class="alert">"This page needs WebGPU."</p> }
   </div>
-}
-
-view Accusation() {
-  slot = trial.book.worst_piece() else return
-  piece = workshop.wall.get(slot) else return
-  at = @eye.to_page(piece.underside())
-
-  <p class="accusation" style.left="{at.x}px" style.top="{at.y}px">
-    "Most go astray here: " <b>{trial.book.blame[slot].with_commas()}</b>
-  </p>
 }

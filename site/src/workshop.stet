@@ -1,4 +1,110 @@
-// The run that's being built.
+// The run that's being built, and every way of changing it.
+import shading { Vec2, vec2 }
+import storage
+import extra/undo
+import widgets/toasts
+import ./layout { Layout }
+import ./ledger { Slot }
+import ./pieces { Kind, Piece }
 import ./runs { Run }
 
-pub var wall = Run.grand_tour.layout()
+// `piece` and `point` are as they were when the drag began, and `before` is what Undo brings back.
+data Grip { slot: Slot, piece: Piece, point: Vec2, is_turning: Bool, before: Layout }
+
+live saved = storage.slot("run", Run.grand_tour.layout(), on.outside_change: adopt_saved())
+
+pub var wall: Layout = @saved.value
+pub var selected: Slot? = none
+pub var history = undo.History<Layout>.new()
+var grip: Grip? = none
+
+pub live selected_piece: Piece? = if @selected is some(slot) { @wall.get(slot) } else { none }
+pub live is_dragging = @grip is not none
+
+// Another tab has changed the run, and Undo mustn't erase its work.
+fn adopt_saved() {
+  (@wall, @selected, @grip) = (@saved.value, none, none)
+  @history.clear()
+}
+
+fn keep_change(before: Layout) {
+  if @wall == before { return }
+  @history.record(before)
+  @saved.set(@wall)
+}
+
+// Makes a change as one step that can be undone. It ends any drag first.
+fn change_to(changed: Layout) {
+  let_go()
+  keep_change(replace(edit @wall, changed))
+}
+
+pub fn select(slot: Slot?) { @selected = slot }
+
+pub fn select_next() { @selected = @wall.piece_after(@selected) }
+
+pub fn start_from(run: Run) {
+  change_to(run.layout())
+  @selected = none
+}
+
+// With none, the piece is taken down.
+pub fn replace_selected(piece: Piece?) {
+  var changed = copy @wall
+  changed.set(@selected else return, piece)
+  change_to(changed)
+}
+
+pub fn go_back() {
+  let_go()
+  if @history.undo(edit @wall) { @saved.set(@wall) }
+}
+
+pub fn go_forward() {
+  let_go()
+  if @history.redo(edit @wall) { @saved.set(@wall) }
+}
+
+// Hangs a new piece in a clear space.
+pub fn add(kind: Kind) {
+  take_out(kind, @wall.clear_space())
+  let_go()
+}
+
+// Hangs a new piece, and begins to drag it.
+pub fn take_out(kind: Kind, point: Vec2) {
+  let_go()
+  before = copy @wall
+  piece = Piece.fresh(kind).moved_to(point)
+  slot = @wall.hang(piece) else {
+    toasts.show("The wall holds {ledger.most_pieces} pieces. Take one down first.")
+    return
+  }
+
+  (@selected, @grip) = (slot, Grip { slot, piece, point, is_turning: false, before })
+}
+
+// Takes hold of the knob or the piece that's at a point, and returns false if there's neither.
+pub fn grab(point: Vec2, reach: F32) -> Bool {
+  is_turning = @selected_piece is some(chosen) and (chosen.knob() - point).length() < reach
+  slot = (if is_turning { @selected } else { @wall.piece_near(point, reach) }) else return false
+  piece = @wall.get(slot) else return false
+  (@selected, @grip) = (slot, Grip { slot, piece, point, is_turning, before: @wall })
+  true
+}
+
+pub fn drag_to(point: Vec2) {
+  held = @grip else return
+  center = held.piece.pose().at
+  (from, to) = (held.point - center, point - center)
+  turn = from.cross(to).atan2(from.dot(to)).to_degrees().round().to_int_clamped(-180, 180)
+  @wall.set(
+    held.slot,
+    if held.is_turning { held.piece.turned(turn) } else { held.piece.moved_by(to - from) },
+  )
+}
+
+pub fn let_go() {
+  held = @grip.take() else return
+  keep_change(held.before)
+}

@@ -18,6 +18,7 @@ import ./trails { Trails }
 const shadow_offset = vec2(5, 9)
 
 const blame_color = shading.rgb(1, 0.04, 0.02)
+const choice_color = shading.rgb(1, 0.8, 0.4)
 
 pub type World {
   pub run: Simulation,
@@ -40,7 +41,7 @@ pub fn World.step(edit self) {
   @chalk.mark(@run.bodies, @run.bag, @run.steps)
 }
 
-pub fn World.draw(self, canvas: HTMLCanvasElement, camera: Camera2d, worst: Slot?) {
+pub fn World.draw(self, canvas: HTMLCanvasElement, camera: Camera2d, worst: Slot?, chosen: Slot?) {
   var frame = Frame.new(canvas)
   pixel = camera.size.y / F32(frame.height)
   things = frame.render_to_texture(frame.width, frame.height, shading.transparent, (edit pass) => {
@@ -62,6 +63,7 @@ pub fn World.draw(self, canvas: HTMLCanvasElement, camera: Camera2d, worst: Slot
     })
 
     if worst is some(slot) { @outline(edit pass, slot, blame_color) }
+    if chosen is some(slot) { @outline(edit pass, slot, choice_color) }
   })
 }
 

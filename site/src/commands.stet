@@ -1,0 +1,60 @@
+// What the buttons and the keys do. One table feeds both, and the help sheet too.
+import shading { vec2 }
+import widgets/shortcuts
+import ./pieces { Piece }
+import ./workshop
+
+pub table Command | label: Str              | keys: Str {
+  next_piece      | "Choose the next piece" | "n"
+  left            | "Nudge left"            | "left"
+  right           | "Nudge right"           | "right"
+  up              | "Nudge up"              | "up"
+  down            | "Nudge down"            | "down"
+  turn_left       | "Turn left"             | "q"
+  turn_right      | "Turn right"            | "e"
+  flip            | "Flip"                  | "f"
+  shrink          | "Smaller"               | "s"
+  grow            | "Larger"                | "l"
+  remove          | "Take down"             | "backspace"
+  undo            | "Undo"                  | "mod+z"
+  redo            | "Redo"                  | "mod+shift+z"
+}
+
+pub const listed = Command.all.map(id => shortcuts.Command { id, label: id.label, keys: id.keys })
+
+pub fn obey(command: Command) {
+  match command {
+    :next_piece => workshop.select_next()
+    :remove => workshop.replace_selected(none)
+    :undo => workshop.go_back()
+    :redo => workshop.go_forward()
+    else => workshop.replace_selected(adjusted(workshop.selected_piece else return, command))
+  }
+}
+
+fn adjusted(piece: Piece, command: Command) -> Piece {
+  match command {
+    :left => piece.moved_by(vec2(-3, 0))
+    :right => piece.moved_by(vec2(3, 0))
+    :up => piece.moved_by(vec2(0, -3))
+    :down => piece.moved_by(vec2(0, 3))
+    :turn_left => piece.turned(-2)
+    :turn_right => piece.turned(2)
+    :flip => piece.flipped()
+    :shrink => piece.resized(-10)
+    :grow => piece.resized(10)
+    else => piece
+  }
+}
+
+pub view Tool(command: Command, children: view(), ...button) {
+  <button
+    class="icon ghost"
+    aria-label={command.label}
+    data-tip={command.label}
+    on.click={obey(command)}
+    ...
+  >
+    children()
+  </button>
+}

@@ -1,0 +1,64 @@
+.banner {
+  position: absolute;
+  top: 1.5rem;
+  left: 50%;
+  display: flex;
+  align-items: center;
+  margin: 0;
+  padding: 0.15rem 0.4rem;
+  translate: -50%;
+  border-radius: 2rem;
+  background: #17110dd9;
+  white-space: nowrap;
+}
+
+.banner b { padding-inline: 0.6rem; }
+.hint { padding: 0.35rem 1rem; background: #17110d80; color: #ffe2b3; pointer-events: none; }
+
+@media (max-width: 760px) {
+  .banner { top: auto; bottom: 0.2rem; }
+}
+
+.knob {
+  position: absolute;
+  display: grid;
+  place-items: center;
+  width: 1.75rem;
+  height: 1.75rem;
+  translate: -50% -50%;
+  border-radius: 50%;
+  background: #ffe2b3;
+  box-shadow: 2px 4px 8px #0008;
+  color: #241505;
+  pointer-events: none;
+}
+
+.accusation {
+  position: absolute;
+  margin: 0;
+  padding: 0.2rem 0.65rem;
+  translate: -50% 1.3rem;
+  border-radius: 0.5rem;
+  background: var(--tomato);
+  box-shadow: 2px 4px 8px #0007;
+  color: white;
+  font-size: 0.8rem;
+  white-space: nowrap;
+  pointer-events: none;
+}
+
+.accusation::before {
+  content: "";
+  position: absolute;
+  bottom: 100%;
+  left: calc(50% - 0.45rem);
+  border: solid transparent;
+  border-width: 0 0.45rem 0.7rem;
+  border-bottom-color: var(--tomato);
+}
+
+@media (prefers-reduced-motion: no-preference) {
+  .accusation { animation: jab 0.6s ease-in-out infinite alternate; }
+}
+
+@keyframes jab { to { translate: -50% 1.65rem; } }
