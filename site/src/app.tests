@@ -34,6 +34,8 @@ fn color(tab: BrowserTab, x: F64, y: F64) -> TestColor {
   tab.color_at(canvas, left, top)
 }
 
+fn is_orange(seen: TestColor) -> Bool { seen.r > 230 and seen.r > seen.g > seen.b }
+
 fn is_tile(seen: TestColor) -> Bool { seen.r < 60 and seen.r < seen.g < 100 and seen.b < 100 }
 
 test "the page says when there's no WebGPU" {
@@ -44,7 +46,7 @@ test "the first run is drawn, and a new bag starts in the lift" {
   set_time_limit(5m)
   tab = open_kitchen()
   look(tab)
-  expect color(tab, 654, 732).r > 200 and is_tile(color(tab, 400, 660))
+  expect is_orange(color(tab, 654, 732)) and is_tile(color(tab, 400, 660))
 
   tab.click("100")
   expect tab.texts(css(".census dd")) == ["0", "100", "0"]
@@ -127,4 +129,16 @@ test "two tabs build on the same run, and neither can undo the other's work" {
   second.click("Spoon")
   expect saved_piece(first, 11)?.kind == :cup and saved_piece(first, 12)?.kind == :spoon
   expect first.is_disabled("Undo") and second.is_enabled("Undo")
+}
+
+test "zooming magnifies the wall about its middle, and dragging the bare wall pans it" {
+  set_time_limit(5m)
+  tab = open_kitchen()
+  tab.click("Zoom in")
+  look(tab)
+  expect is_orange(color(tab, 508, 934))
+
+  point_at(tab, 300, 700)
+  drag_to(tab, 700, 600)
+  expect is_orange(color(tab, 908, 834)) and is_tile(color(tab, 508, 834))
 }

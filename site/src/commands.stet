@@ -2,6 +2,7 @@
 import shading { vec2 }
 import widgets/shortcuts
 import ./pieces { Piece }
+import ./pointer
 import ./workshop
 
 pub table Command | label: Str              | keys: Str {
@@ -18,6 +19,8 @@ pub table Command | label: Str              | keys: Str {
   remove          | "Take down"             | "backspace"
   undo            | "Undo"                  | "mod+z"
   redo            | "Redo"                  | "mod+shift+z"
+  zoom_in         | "Zoom in"               | "plus"
+  zoom_out        | "Zoom out"              | "-"
 }
 
 pub const listed = Command.all.map(id => shortcuts.Command { id, label: id.label, keys: id.keys })
@@ -28,6 +31,8 @@ pub fn obey(command: Command) {
     :remove => workshop.replace_selected(none)
     :undo => workshop.go_back()
     :redo => workshop.go_forward()
+    :zoom_in => pointer.zoom(2)
+    :zoom_out => pointer.zoom(0.5)
     else => workshop.replace_selected(adjusted(workshop.selected_piece else return, command))
   }
 }

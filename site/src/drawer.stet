@@ -26,6 +26,10 @@ pub view Drawer() {
       <Tool command={:redo} disabled={not workshop.history.can_redo()}>
         <Icon name={icons.redo_2}/>
       </Tool>
+      <Tool command={:zoom_out} disabled={pointer.eye.zoom == 1}>
+        <Icon name={icons.zoom_out}/>
+      </Tool>
+      <Tool command={:zoom_in}><Icon name={icons.zoom_in}/></Tool>
     </div>
   </div>
 }

@@ -1,6 +1,7 @@
 // What a mouse or a finger does on the wall.
 import browser
 import shading { Vec2, vec2 }
+import extra/gestures
 import ./viewpoint { Viewpoint }
 import ./workshop
 
@@ -10,6 +11,10 @@ const reach_pixels: F32 = 18
 pub var eye = Viewpoint {}
 pub var is_over_piece = false
 var canvas_corner = Vec2.zero()
+var panning = gestures.Pointers.new()
+
+// The id of the pointer that's holding a piece.
+var holder: Int? = none
 
 pub fn measure(canvas: HTMLCanvasElement) {
   box = canvas.get_bounding_client_rect()
@@ -23,14 +28,42 @@ pub fn wall_point(event: PointerEvent) -> Vec2 {
 
 fn reach() -> F32 { max(reach_pixels / @eye.pixels_per_unit(), 20) }
 
+// A press on a piece drags that, and one on the bare wall moves the view.
 pub fn press(event: PointerEvent) {
-  if event.button != 0 { return }
-  if not workshop.grab(wall_point(event), reach()) { workshop.select(none) }
+  if event.button != 0 or @holder is not none { return }
+  if @panning.count() == 0 and workshop.grab(wall_point(event), reach()) {
+    @holder = event.id
+  } else {
+    @panning.press(event)
+  }
 }
 
 pub fn move(event: PointerEvent) {
   @is_over_piece = workshop.wall.piece_near(wall_point(event), reach()) is not none
-  workshop.drag_to(wall_point(event))
+  if @holder == event.id { workshop.drag_to(wall_point(event)) }
+  if @panning.move(event) is some(motion) { follow(motion) }
 }
 
-pub fn lift() { workshop.let_go() }
+pub fn lift(event: PointerEvent) {
+  if @panning.lift(event) { workshop.select(none) }
+  cancel(event)
+}
+
+pub fn cancel(event: PointerEvent) {
+  @panning.cancel(event)
+  if @holder != event.id { return }
+  @holder = none
+  workshop.let_go()
+}
+
+pub fn wheel(event: PointerEvent) {
+  event.prevent_default()
+  follow(gestures.wheel(event, always_zooms: true))
+}
+
+pub fn zoom(scale: F32) { @eye.follow(@eye.canvas / 2, @eye.canvas / 2, scale) }
+
+fn follow(motion: gestures.Motion) {
+  to = vec2(F32(motion.x), F32(motion.y))
+  @eye.follow(to - vec2(F32(motion.dx), F32(motion.dy)), to, F32(motion.scale))
+}

@@ -82,8 +82,9 @@ pub view Stage() {
       on.mount={@screen = element}
       on.pointerdown={pointer.press(event)}
       on.pointermove={pointer.move(event)}
-      on.pointerup={pointer.lift()}
-      on.pointercancel={pointer.lift()}
+      on.pointerup={pointer.lift(event)}
+      on.pointercancel={pointer.cancel(event)}
+      on.wheel={pointer.wheel(event)}
     ></canvas>
     <Labels/>
     if @has_gpu == false { <p class="alert">"This page needs WebGPU."</p> }
