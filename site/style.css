@@ -10,6 +10,8 @@
 
 body { margin: 0; background: #1b1512; }
 
+button[aria-pressed="true"] { border-color: transparent; background: #f0a63c; color: #241505; }
+
 main {
   display: grid;
   grid-template: "stage panel" minmax(0, 1fr) "drawer panel" auto / minmax(0, 1fr) 19rem;

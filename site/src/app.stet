@@ -19,6 +19,7 @@ view Page() {
     <Stage/>
     <Drawer/>
     <Panel/>
+    <commands.Help/>
     <toasts.ToastList/>
     <tooltips.Tooltips/>
   </main>

@@ -142,3 +142,17 @@ test "zooming magnifies the wall about its middle, and dragging the bare wall pa
   drag_to(tab, 700, 600)
   expect is_orange(color(tab, 908, 834)) and is_tile(color(tab, 508, 834))
 }
+
+test "nothing is poured during a pause, and a quarter as much in slow motion" {
+  set_time_limit(5m)
+  tab = open_kitchen()
+  tab.click("Pause")
+  tab.click("100")
+  wait(600ms)
+  expect tab.texts(css(".census dd")) == ["0", "100", "0"]
+
+  tab.click("Slow motion")
+  tab.click("Pause")
+  wait(1600ms)
+  expect tab.texts(css(".census dd")) == ["2", "98", "0"]
+}

@@ -12,6 +12,9 @@ import ./wires { Spot, last_grain }
 pub const ticks_per_step = 8
 pub const tick_seconds: F32 = 1.0 / 480.0
 
+// `steps` counts those that have begun, and the latest has `ticks_left` to go.
+pub data Time { steps: u32 = 0, ticks_left: u32 = 0 }
+
 // This is far below the real thing, so that the eye can follow a marble.
 pub const gravity: F32 = 420
 

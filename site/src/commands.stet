@@ -1,8 +1,10 @@
 // What the buttons and the keys do. One table feeds both, and the help sheet too.
 import shading { vec2 }
+import widgets/dialog
 import widgets/shortcuts
 import ./pieces { Piece }
 import ./pointer
+import ./trial
 import ./workshop
 
 pub table Command | label: Str              | keys: Str {
@@ -19,11 +21,16 @@ pub table Command | label: Str              | keys: Str {
   remove          | "Take down"             | "backspace"
   undo            | "Undo"                  | "mod+z"
   redo            | "Redo"                  | "mod+shift+z"
+  pause           | "Pause"                 | "p"
+  slow_motion     | "Slow motion"           | "m"
+  help            | "Help"                  | "?"
   zoom_in         | "Zoom in"               | "plus"
   zoom_out        | "Zoom out"              | "-"
 }
 
 pub const listed = Command.all.map(id => shortcuts.Command { id, label: id.label, keys: id.keys })
+
+var shows_help = false
 
 pub fn obey(command: Command) {
   match command {
@@ -31,6 +38,9 @@ pub fn obey(command: Command) {
     :remove => workshop.replace_selected(none)
     :undo => workshop.go_back()
     :redo => workshop.go_forward()
+    :pause => trial.toggle_pause()
+    :slow_motion => trial.toggle_slow_motion()
+    :help => @shows_help = true
     :zoom_in => pointer.zoom(2)
     :zoom_out => pointer.zoom(0.5)
     else => workshop.replace_selected(adjusted(workshop.selected_piece else return, command))
@@ -62,4 +72,18 @@ pub view Tool(command: Command, children: view(), ...button) {
   >
     children()
   </button>
+}
+
+pub view Help() {
+  if not @shows_help { return }
+  <dialog.Dialog aria-label="How to play" on.close={@shows_help = false}>
+    <h2>"How to play"</h2>
+    <p>"Get the marbles from the bottle to the checkered chute, and then try a bigger bag."</p>
+    <p>
+      "Drag a piece to move it, or its knob to turn it. Move it gently and it pushes marbles along. "
+      "Snatch it, and it comes off the wall. Scroll or pinch to zoom in."
+    </p>
+    <shortcuts.Sheet commands={listed}/>
+    <button class="primary" on.click={@shows_help = false}>"Close"</button>
+  </dialog.Dialog>
 }

@@ -6,6 +6,7 @@ import ./fittings { Fitting }
 import ./pieces { Kind, Piece }
 import ./pointer
 import ./runs { Run }
+import ./trial
 import ./workshop
 
 pub view Drawer() {
@@ -30,6 +31,9 @@ pub view Drawer() {
         <Icon name={icons.zoom_out}/>
       </Tool>
       <Tool command={:zoom_in}><Icon name={icons.zoom_in}/></Tool>
+      <Tool command={:slow_motion} aria-pressed={trial.is_slow}><Icon name={icons.snail}/></Tool>
+      <Tool command={:pause} aria-pressed={trial.is_paused}><Icon name={icons.pause}/></Tool>
+      <Tool command={:help}><Icon name={icons.info}/></Tool>
     </div>
   </div>
 }

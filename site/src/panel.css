@@ -6,7 +6,6 @@ h2 { color: var(--muted-foreground); font: 600 0.7rem var(--font-sans); letter-s
 
 .choices { display: flex; gap: 3px; }
 .choices button { flex: auto; gap: 0.3rem; padding-inline: 0.3rem; font-size: 0.8rem; }
-.choices button[aria-pressed="true"] { border-color: transparent; background: #f0a63c; color: #241505; }
 
 .marble { width: 0.75rem; height: 0.75rem; border-radius: 50%; background: radial-gradient(circle at 35% 30%, white, var(--tint) 45%, #222 110%); }
 .glass { --tint: #22c3f5; }

@@ -2,7 +2,7 @@
 import gpu
 import shading { vec2 }
 import ./bags { Bag, Material }
-import ./bodies { Body }
+import ./bodies { Body, Time, ticks_per_step }
 import ./contacts
 import ./crowd { Crowd, Knock }
 import ./hinges
@@ -20,7 +20,7 @@ pub type Simulation {
   pub readonly hung: Layout,
   pub readonly rig: Rig,
   pub readonly timetable: Timetable,
-  pub readonly steps: u32 = 0,
+  pub readonly time: Time = Time {},
   pub is_tray_open: Bool = true,
   crowd: Crowd,
   feedback: gpu.Buffer<Feedback>,
@@ -75,10 +75,20 @@ pub fn Simulation.take_tally(edit self) -> Tally {
 
 // Moves everything on by a sixtieth of a second.
 pub fn Simulation.step(edit self) {
-  @end_runs()
-  @work_lift()
-  for _ in 0..bodies.ticks_per_step { @tick() }
-  @steps = @steps +% 1
+  for _ in 0..ticks_per_step { @tick() }
+}
+
+// Pieces and marbles take turns to move, so each is checked against the other standing still.
+pub fn Simulation.tick(edit self) {
+  if @time.ticks_left == 0 {
+    @end_runs()
+    @work_lift()
+    @time = Time { steps: @time.steps +% 1, ticks_left: ticks_per_step }
+  }
+
+  @move_marbles()
+  @rig.tick(edit @feedback, hinges.counterweight(@bag.count))
+  @time.ticks_left -= 1
 }
 
 // Counts each marble that has spilled, or is about to board the lift from the run.
@@ -97,7 +107,7 @@ fn count_outcomes(edit all: [Body], edit outcomes: [u32]) {
 }
 
 fn Simulation.work_lift(edit self) {
-  (timetable, is_tray_open, steps) = (@timetable, @is_tray_open, @steps)
+  (timetable, is_tray_open, steps) = (@timetable, @is_tray_open, @time.steps)
   @queued.scatter_and_fetch_into(
     edit @tickets,
     (a, b) => a +% b,
@@ -119,12 +129,6 @@ fn Simulation.work_lift(edit self) {
 
   departed = @timetable.step()
   @queued.each((_, edit queued) => queued -= min(queued, departed))
-}
-
-// Pieces and marbles take turns to move, so each is checked against the other standing still.
-fn Simulation.tick(edit self) {
-  @move_marbles()
-  @rig.tick(edit @feedback, hinges.counterweight(@bag.count))
 }
 
 fn Simulation.move_marbles(edit self) {

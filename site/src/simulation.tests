@@ -191,7 +191,7 @@ test "marbles that are pinched hold a piece back, until it gives up and comes of
   while run.rig.mounts.items()[1].is_on_wall() {
     mount = run.rig.mounts.items()[1]
     was_held = was_held or mount.ticks_jammed > 0
-    expect run.steps < 600
+    expect run.time.steps < 600
     expect run.bodies.items()[..3].all(body => mount.pose.at.y - 0.07 < body.position().y < 434.07)
     run.step()
   }

@@ -8,7 +8,8 @@ import ./trial
 import ./workshop
 import ./world { World }
 
-const steps_per_ms = 0.06
+const ticks_per_ms = 0.48
+const most_ticks_per_frame = 16.5
 const ms_between_tallies = 250.0
 
 var screen: HTMLCanvasElement? = none
@@ -33,17 +34,17 @@ task play {
 
   trial.clear_results()
   var kitchen = World(workshop.wall, trial.bag, trial.material)
-  var last_frame = await Window.next_frame(), unspent = 0.25
+  var last_frame = await Window.next_frame(), unspent = 0.5
   var last_tally = last_frame
   loop {
     now = await Window.next_frame()
 
     // A slow GPU makes the world run slowly, and doesn't fall ever further behind.
-    unspent = min(unspent + (now - last_frame) * steps_per_ms, 2.25)
+    unspent = min(unspent + (now - last_frame) * ticks_per_ms * trial.pace, most_ticks_per_frame)
     last_frame = now
     catch_up(edit kitchen)
     while unspent >= 1.0 {
-      kitchen.step()
+      kitchen.tick()
       unspent -= 1.0
     }
 
@@ -61,7 +62,7 @@ fn catch_up(edit kitchen: World) {
   kitchen.run.is_tray_open = trial.is_tray_open
   if kitchen.run.hung == workshop.wall { return }
 
-  kitchen.run.rearrange(workshop.wall)
+  kitchen.run.rearrange(workshop.wall, can_glide: not trial.is_paused)
   _ = kitchen.run.take_tally()
   trial.clear_results()
 }

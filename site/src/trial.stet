@@ -6,6 +6,9 @@ import ./tally { Census, Tally }
 pub var bag = Bag.jar
 pub var material: Material? = none
 pub var is_tray_open = true
+pub var is_paused = false
+pub var is_slow = false
+pub live pace = if @is_paused { 0.0 } else if @is_slow { 0.25 } else { 1.0 }
 
 // This goes up whenever a fresh bag is to be poured.
 pub var attempt = 0
@@ -22,6 +25,10 @@ pub fn pour(chosen_bag: Bag, chosen_material: Material?) {
 }
 
 pub fn open_tray(is_open: Bool) { @is_tray_open = is_open }
+
+pub fn toggle_pause() { @is_paused = not @is_paused }
+
+pub fn toggle_slow_motion() { @is_slow = not @is_slow }
 
 pub fn clear_results() {
   record.stop()

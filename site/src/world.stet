@@ -36,9 +36,9 @@ pub fn World.new(wall: Layout, bag: Bag, material: Material?) -> World {
   }
 }
 
-pub fn World.step(edit self) {
-  @run.step()
-  @chalk.mark(@run.bodies, @run.bag, @run.steps)
+pub fn World.tick(edit self) {
+  @run.tick()
+  if @run.time.ticks_left == 0 { @chalk.mark(@run.bodies, @run.bag, @run.time.steps) }
 }
 
 pub fn World.draw(self, canvas: HTMLCanvasElement, camera: Camera2d, worst: Slot?, chosen: Slot?) {
@@ -68,13 +68,13 @@ pub fn World.draw(self, canvas: HTMLCanvasElement, camera: Camera2d, worst: Slot
 }
 
 fn World.draw_back(self, edit pass: RenderPass, pixel: F32) {
-  steps = @run.steps
+  time = @run.time
   rig = @run.rig
   pass.draw_quads(
     @parts,
     :premultiplied,
     machine.quad,
-    (here, part) => machine.behind_marbles(part, here.position_2d(), pixel, steps),
+    (here, part) => machine.behind_marbles(part, here.position_2d(), pixel, time),
   )
   pass.draw_quads(
     @slots,
@@ -88,7 +88,7 @@ fn World.draw_back(self, edit pass: RenderPass, pixel: F32) {
 }
 
 fn World.draw_marbles(self, edit pass: RenderPass, pixel: F32) {
-  (bag, steps) = (@run.bag, @run.steps)
+  (bag, time) = (@run.bag, @run.time)
   extent = bag.radius + pixel / 2
   pass.draw_quads(
     @run.bodies,
@@ -96,7 +96,7 @@ fn World.draw_marbles(self, edit pass: RenderPass, pixel: F32) {
     body => {
       is_riding = body.marble.place == :lift
       Quad.square(
-        if is_riding { machine.rider_position(body, bag, steps) } else { body.position() },
+        if is_riding { machine.rider_position(body, bag, time) } else { body.position() },
         extent,
       )
     },
@@ -109,13 +109,13 @@ fn World.draw_marbles(self, edit pass: RenderPass, pixel: F32) {
 }
 
 fn World.draw_front(self, edit pass: RenderPass, pixel: F32) {
-  (steps, is_tray_open) = (@run.steps, @run.is_tray_open)
+  (time, is_tray_open) = (@run.time, @run.is_tray_open)
   rig = @run.rig
   pass.draw_quads(
     @parts,
     :premultiplied,
     machine.quad,
-    (here, part) => machine.before_marbles(part, here.position_2d(), pixel, steps, is_tray_open),
+    (here, part) => machine.before_marbles(part, here.position_2d(), pixel, time, is_tray_open),
   )
   pass.draw_quads(
     @slots,

@@ -3,7 +3,7 @@ import shading {
   Quad, Rgba, Vec2, abs, clamp, modulo, noise, random, rgb, saturate, smoothstep, transparent, vec2,
 }
 import ../bags { Bag }
-import ../bodies { Body }
+import ../bodies { Body, Time, ticks_per_step }
 import ../fittings
 import ../room
 import ../strokes { Stroke, half_width }
@@ -22,9 +22,14 @@ const bottle_breadth: F32 = 112
 const bottle_height: F32 = 136
 const pale_glass = rgb(0.55, 0.85, 0.9)
 
+fn unfinished(time: Time) -> F32 { F32(time.ticks_left) / ticks_per_step }
+
 // How far below `y` the next scoop is.
-fn next_scoop(y: F32, steps: u32) -> F32 {
-  modulo(-F32(steps % steps_between_scoops) * scoop_speed - y, scoop_spacing)
+fn next_scoop(y: F32, time: Time) -> F32 {
+  modulo(
+    -(F32(time.steps % steps_between_scoops) - unfinished(time)) * scoop_speed - y,
+    scoop_spacing,
+  )
 }
 
 fn breadth_at(height: F32) -> F32 {
@@ -32,10 +37,10 @@ fn breadth_at(height: F32) -> F32 {
 }
 
 // Where to draw a marble that's in the lift. It hops on a scoop, rides up, and joins the queue.
-pub fn rider_position(body: Body, bag: Bag, steps: u32) -> Vec2 {
-  (boarded_at, ridden) = (body.position(), F32(body.seat.ridden))
-  scoop_y =
-    boarded_at.y + next_scoop(boarded_at.y, steps -% body.seat.ridden) - ridden * scoop_speed
+pub fn rider_position(body: Body, bag: Bag, time: Time) -> Vec2 {
+  (boarded_at, ridden) = (body.position(), F32(body.seat.ridden) - unfinished(time))
+  boarding_time = Time { steps: time.steps -% body.seat.ridden }
+  scoop_y = boarded_at.y + next_scoop(boarded_at.y, boarding_time) - ridden * scoop_speed
   across = random(body.number) * 2 - 1
   heap = random(body.number +% 70_000) * (1 - across * across) * (4.5 - bag.radius) * 12
   in_scoop = vec2(
@@ -72,18 +77,18 @@ pub fn quad(part: Part) -> Quad {
   Quad.rectangle(low.mix(high, 0.5).to_f32(), (high - low).to_f32(), 0)
 }
 
-pub fn behind_marbles(part: Part, at: Vec2, pixel: F32, steps: u32) -> Rgba {
+pub fn behind_marbles(part: Part, at: Vec2, pixel: F32, time: Time) -> Rgba {
   match part {
-    :shaft => if at.x < room.left_edge { shaft(at, pixel, steps) } else { chute(at, pixel) }
+    :shaft => if at.x < room.left_edge { shaft(at, pixel, time) } else { chute(at, pixel) }
     :bottle => paint(pale_glass * 0.35, bottle_edge(at), pixel) * 0.25
     :tray => tray(at, pixel)
   }
 }
 
-pub fn before_marbles(part: Part, at: Vec2, pixel: F32, steps: u32, is_tray_open: Bool) -> Rgba {
+pub fn before_marbles(part: Part, at: Vec2, pixel: F32, time: Time, is_tray_open: Bool) -> Rgba {
   match part {
     :shaft => if at.x < 135 {
-      over(posts(at, pixel, is_tray_open), scoop(at, pixel, steps))
+      over(posts(at, pixel, is_tray_open), scoop(at, pixel, time))
     } else {
       transparent
     }
@@ -101,14 +106,14 @@ fn rod(stroke: Stroke, at: Vec2, pixel: F32) -> Rgba {
   )
 }
 
-fn shaft(at: Vec2, pixel: F32, steps: u32) -> Rgba {
+fn shaft(at: Vec2, pixel: F32, time: Time) -> Rgba {
   board = paint(light.wood(vec2(at.y, at.x) * 0.5) * 0.09, abs(at.x - shaft_middle) - 54, pixel)
-  link = box(vec2(at.x - shaft_middle, stripes(next_scoop(at.y, steps), 25)), vec2(4.5, 13), 4.5)
+  link = box(vec2(at.x - shaft_middle, stripes(next_scoop(at.y, time), 25)), vec2(4.5, 13), 4.5)
   over(paint(light.steel * 0.22, abs(link) - 1.2, pixel), board)
 }
 
-fn scoop(at: Vec2, pixel: F32, steps: u32) -> Rgba {
-  depth = scoop_spacing / 2 - next_scoop(at.y - scoop_spacing / 2, steps)
+fn scoop(at: Vec2, pixel: F32, time: Time) -> Rgba {
+  depth = scoop_spacing / 2 - next_scoop(at.y - scoop_spacing / 2, time)
   offset = vec2((at.x - shaft_middle) / 40, depth / 22)
   bowl = paint(
     metal(light.copper, bulge(vec2(clamp(offset.x, -1, 1), offset.y - 0.5) * 0.8)),
