@@ -206,3 +206,9 @@ test "a new piece isn't blamed for a marble that left the one it replaced" {
   run.rearrange(Layout.of([Piece { kind: :cup, x: 300, y: 300 }]))
   expect (await report_after(edit run, 3)).spills[ledger.taken_down] == 1
 }
+
+test "a piece that's hung exactly over a marble's center doesn't pin it there" {
+  var run = drop([], vec2(800, 400))
+  run.rearrange(Layout.of([Piece { kind: :spatula, x: 700, y: 400 }]))
+  expect (await report_after(edit run, 3)).census == Census { in_tray: 1 }
+}

@@ -119,9 +119,17 @@ pub fn next_near(
   none
 }
 
+// A marble can never roll onto a wire, but a piece may be hung right over one. That marble is on
+// neither side yet, so it may leave by either.
+fn Rail.lets_pass(self, start: Spot, end: Spot, layer: Layer) -> Bool {
+  not stops(@depth, layer) or stays_clear(start, end, @wire, @wire) or start.is_on(@wire)
+}
+
 pub spec fn Track.lets_pass(self, start: Spot, end: Spot, layer: Layer) -> Bool {
   every k in 0..@count {
-    if stops(@rails[k].depth, layer) { stays_clear(start, end, @rails[k].wire, @rails[k].wire) }
+    if stops(@rails[k].depth, layer) and not start.is_on(@rails[k].wire) {
+      stays_clear(start, end, @rails[k].wire, @rails[k].wire)
+    }
   }
 }
 
@@ -129,10 +137,7 @@ pub fn Track.blocks(self, start: Spot, end: Spot, layer: Layer) -> Bool {
   claim result == not @lets_pass(start, end, layer)
 
   for k in 0..@count {
-    rail = @rails[k]
-    if stops(rail.depth, layer) and not stays_clear(start, end, rail.wire, rail.wire) {
-      return true
-    }
+    if not @rails[k].lets_pass(start, end, layer) { return true }
   }
 
   false

@@ -30,6 +30,17 @@ pub fn stays_clear(start: Spot, end: Spot, before: Wire, after: Wire) -> Bool {
     or have_one_sign(cross(a, b), cross(a, d), cross(c, b), cross(c, d))
 }
 
+pub fn Spot.is_on(self, wire: Wire) -> Bool {
+  spec from = wire.from
+  spec to = wire.to
+  spec is_in_line = (to.x - from.x) * (@y - from.y) == (to.y - from.y) * (@x - from.x)
+  spec is_between =
+    min(from.x, to.x) <= @x <= max(from.x, to.x) and min(from.y, to.y) <= @y <= max(from.y, to.y)
+  claim result == (is_in_line and is_between)
+
+  not stays_clear(self, self, wire, wire)
+}
+
 // A fraction of the way from one thing to another, given as a weight for each.
 pub spec data Blend { first: Int, second: Int }
 
