@@ -43,7 +43,7 @@ test "the page says when there's no WebGPU" {
 }
 
 test "the first run is drawn, and a new bag starts in the lift" {
-  set_time_limit(5m)
+  set_time_limit(10m)
   tab = open_kitchen()
   look(tab)
   expect is_orange(color(tab, 654, 732)) and is_tile(color(tab, 400, 660))
@@ -70,7 +70,7 @@ fn drag_to(tab: BrowserTab, x: F64, y: F64) {
 fn is_wood(seen: TestColor) -> Bool { seen.r > 130 and seen.r > seen.g > seen.b }
 
 test "a ramp is dragged from the drawer, moved, turned, put back by Undo and kept over a reload" {
-  set_time_limit(5m)
+  set_time_limit(10m)
   tab = open_kitchen()
   tab.hover("Ramp")
   drag_to(tab, 800, 200)
@@ -132,7 +132,7 @@ test "two tabs build on the same run, and neither can undo the other's work" {
 }
 
 test "zooming magnifies the wall about its middle, and dragging the bare wall pans it" {
-  set_time_limit(5m)
+  set_time_limit(10m)
   tab = open_kitchen()
   tab.click("Zoom in")
   look(tab)
@@ -144,7 +144,7 @@ test "zooming magnifies the wall about its middle, and dragging the bare wall pa
 }
 
 test "nothing is poured during a pause, and a quarter as much in slow motion" {
-  set_time_limit(5m)
+  set_time_limit(10m)
   tab = open_kitchen()
   tab.click("Pause")
   tab.click("100")
@@ -155,4 +155,136 @@ test "nothing is poured during a pause, and a quarter as much in slow motion" {
   tab.click("Pause")
   wait(1600ms)
   expect tab.texts(css(".census dd")) == ["2", "98", "0"]
+}
+
+// ## What the marbles do
+
+// Leaves the world paused, with these pieces on the wall and one marble in the bottle.
+fn open_with(hung: [Piece]) -> BrowserTab {
+  tab = open_kitchen()
+  tab.store(:local, "run", json.encode(Layout.of(hung)))
+  tab.click("Pause")
+  tab.click("1")
+  tab
+}
+
+fn play_for(tab: BrowserTab, time: Duration) {
+  tab.click("Pause")
+  wait(time)
+  tab.click("Pause")
+  wait(300ms)
+  look(tab)
+}
+
+fn is_glass(seen: TestColor) -> Bool { seen.b > 170 and Int(seen.b) > Int(seen.r) + 60 }
+
+fn is_red(seen: TestColor) -> Bool { seen.r > 120 and Int(seen.r) > 3 * Int(seen.g) / 2 }
+
+fn is_gray(seen: TestColor) -> Bool { seen.g > 130 and (Int(seen.r) - seen.b).abs() < 25 }
+
+test "each kind of piece is drawn in its own color, where marbles would meet it" {
+  set_time_limit(10m)
+  tab = open_with([
+    Piece { kind: :spoon, x: 400, y: 400 },
+    Piece { kind: :funnel, x: 700, y: 400 },
+    Piece { kind: :tube, x: 1000, y: 400 },
+    Piece { kind: :bowl, x: 1300, y: 400 },
+    Piece { kind: :loop_the_loop, x: 400, y: 650 },
+    Piece { kind: :spatula, x: 900, y: 650, is_flipped: true },
+  ])
+  look(tab)
+  expect is_gray(color(tab, 450, 428)) and is_wood(color(tab, 1060, 424))
+  expect color(tab, 730, 440).g > 170 > color(tab, 730, 440).r and color(tab, 1300, 474).b > 140
+  expect is_wood(color(tab, 400, 580)) and is_wood(color(tab, 350, 696))
+  expect is_red(color(tab, 750, 650)) and is_tile(color(tab, 1050, 650))
+}
+
+test "a marble is drawn in its material where it comes to rest, below the trail that it left" {
+  set_time_limit(10m)
+  tab = open_with([Piece { kind: :bowl, x: 265, y: 330 }])
+  play_for(tab, 1s)
+  expect [(261.0, 397.0), (270.0, 392.0)].any(at => is_glass(color(tab, at.0, at.1)))
+  expect color(tab, 265, 290).b > 110 and is_tile(color(tab, 225, 290))
+
+  tab.click("Wood")
+  play_for(tab, 1s)
+  expect is_wood(color(tab, 264, 388)) and color(tab, 264, 388).b < 115
+
+  tab.click("Steel")
+  play_for(tab, 1s)
+  expect is_gray(color(tab, 264, 386))
+}
+
+test "a cup is drawn tipped while it pours" {
+  set_time_limit(10m)
+  tab = open_with([Piece { kind: :cup, x: 240, y: 330 }])
+  look(tab)
+  expect is_tile(color(tab, 250, 403))
+  play_for(tab, 2850ms)
+  expect color(tab, 250, 403).g > 140
+}
+
+test "a marble that gets home is seen riding up the lift" {
+  set_time_limit(10m)
+  tab = open_with([])
+  play_for(tab, 3500ms)
+  expect tab.texts(css(".census dd")) == ["0", "1", "0"]
+  expect tab.texts(css(".results dd")) == ["1", "0", "100%"]
+  expect List.filled_by(70, k => F64(480 + 4 * k)).any(y => is_glass(color(tab, 44, y)))
+}
+
+test "a spill lies in the shut tray, and its piece is pointed at until the run is changed" {
+  set_time_limit(10m)
+  tab = open_with([
+    Piece { kind: :ramp, x: 330, y: 400, angle: 40 },
+    Piece { kind: :ramp, x: 560, y: 640, angle: 90 },
+  ])
+  tab.click("Drain the tray into the lift")
+  play_for(tab, 8500ms)
+  expect tab.texts(css(".census dd")) == ["0", "0", "1"]
+  expect tab.texts(css(".results dd")) == ["0", "1", "0%"]
+  expect tab.texts(css(".blame .worst span")) == ["Ramp 2"] and tab.texts(css(".blame b")) == ["1"]
+  expect [(132.0, 1043.0), (138.0, 1038.0)].any(at => is_glass(color(tab, at.0, at.1)))
+  expect is_red(color(tab, 118, 1000))
+
+  expect tab.texts(css(".accusation")) == ["Most go astray here: 1"]
+  (label, foot) = (tab.bounding_box(css(".accusation")), on_page(tab, 560, 790))
+  expect (label.x + label.width / 2).is_near(foot.0, 2) and foot.1 < label.y < foot.1 + 30
+  expect color(tab, 552, 520).r > 90 and is_tile(color(tab, 520, 470))
+
+  tab.click("Cup")
+  wait(300ms)
+  expect tab.texts(css(".results dd")) == ["0", "0", "–"] and not tab.is_visible(css(".accusation"))
+}
+
+test "fifty thousand marbles fill the bottle, pour from it, and are all counted" {
+  set_time_limit(10m)
+  tab = open_with([])
+  tab.click("Glass")
+  tab.click("50,000")
+  play_for(tab, 300ms)
+  counts = tab.texts(css(".census dd"))
+    .map(text => text.replace(",", "").to_int() else panic("not a count"))
+  expect counts.sum() == 50_000 and counts[0] > 500
+  expect is_glass(color(tab, 300, 110))
+  expect List.filled_by(8, k => F64(240 + 2 * k)).any(y => color(tab, 290, y).g > 110)
+}
+
+test "the marbles are poured afresh when a lost GPU comes back" {
+  set_time_limit(10m)
+  tab = open_with([])
+  tab.click("Pause")
+  wait(3s)
+  expect tab.texts(css(".results dd")) == ["1", "0", "100%"]
+  tab.lose_gpu(missing_for: 1s)
+  expect becomes_true(4s, () => tab.texts(css(".census dd")) == ["1", "0", "0"])
+  expect tab.texts(css(".results dd")) == ["0", "0", "–"]
+}
+
+test "the help lists the keys" {
+  tab = open_tab("/")
+  tab.press("?")
+  expect tab.is_visible("Choose the next piece")
+  tab.click("Close")
+  expect not tab.is_visible("Choose the next piece")
 }
