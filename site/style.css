@@ -21,3 +21,9 @@ main {
 @media (max-width: 760px) {
   main { grid-template: "stage" min(80vw, 75dvh) "drawer" auto "panel" auto / minmax(0, 1fr); height: auto; }
 }
+
+button.ghost:not([aria-pressed="true"]) { color: #f3e3cc; }
+
+dialog { width: 40rem; max-width: calc(100vw - 2rem); }
+dl.shortcuts { display: block; columns: 15rem; column-gap: 2rem; }
+dl.shortcuts > * { break-inside: avoid; }
