@@ -30,7 +30,11 @@ pub fn Marble.layer_at(self, slot: Int) -> Layer {
   if @looping is some(inside) and inside == slot { :front } else { :back }
 }
 
-pub fn Marble.set_loop(edit self, slot: Slot?) { @looping = slot }
+pub fn Marble.set_loop(edit self, slot: Slot?) {
+  claim identical(self, Marble { ..old self, looping: slot })
+
+  @looping = slot
+}
 
 // Goes straight to the goal, or else stays put and returns false.
 pub fn Marble.roll_to(edit self, goal: Spot, wall: [Track]) -> Bool {

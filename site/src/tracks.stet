@@ -15,6 +15,9 @@ pub table stops(depth: Depth, layer: Layer) -> Bool {
   _      | _      => true
 }
 
+claim every layer: Layer { stops(:full, layer) }
+claim stops(:back, :back) and stops(:front, :front)
+
 // `plan` is where the wire will be after the next tick, unless a marble holds it back.
 pub data Rail { wire: Wire, plan: Wire, depth: Depth = :full }
 
