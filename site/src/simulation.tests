@@ -212,3 +212,22 @@ test "a piece that's hung exactly over a marble's center doesn't pin it there" {
   run.rearrange(Layout.of([Piece { kind: :spatula, x: 700, y: 400 }]))
   expect (await report_after(edit run, 3)).census == Census { in_tray: 1 }
 }
+
+test "a bounce off the room's wall doesn't take the blame from a piece" {
+  var run = drop([Piece { kind: :ramp, x: 1380, y: 400 }], vec2(1500, 387), velocity: vec2(400, 0))
+  expect (await report_after(edit run, 3)).spills[0] == 1
+}
+
+test "a marble's pattern turns clockwise as it rolls to the right, a radian for each radius" {
+  var run = drop([Piece { kind: :ramp, x: 800, y: 400 }], vec2(800, 387), velocity: vec2(45, 0))
+  run.bodies.each((_, edit body) => body.spin = 45)
+  body = film(run, 24)[23]
+  expect body.position().x.is_near(818, 0.2) and body.angle.is_near(2, 0.03)
+}
+
+test "the lift keeps its pace, lap after lap" {
+  // A lap is a fall of about two and a half seconds, and a ride of a little over four.
+  var run = Simulation(Layout.of([]), :single, none)
+  _ = await report_after(edit run, 140)
+  expect 20 <= (await report_after(edit run, 140)).finishes <= 22
+}
