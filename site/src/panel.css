@@ -29,4 +29,4 @@ dd { color: var(--tint, inherit); font-size: 1.2rem; font-weight: 600; }
 .blame .worst i { background: var(--tomato); }
 
 .legend { display: flex; align-items: center; gap: 0.5rem; margin-top: auto; font-size: 0.75rem; }
-.legend span { flex: 1; height: 0.4rem; border-radius: 1rem; background: linear-gradient(to right, #3b4496, #b13c8c, #eea158); }
+.legend span { flex: 1; height: 0.4rem; border-radius: 1rem; background: linear-gradient(to right, #3b4496, #9c3380, #cc8442); }

@@ -56,8 +56,8 @@ pub fn Trails.color_at(self, point: Vec2) -> Rgba {
   if cell_at(point) is none { return shading.transparent }
   traffic = ln(1 + @specks_at(point)) / 8
   color = rgb(0.1, 0.1, 0.6)
-    .mix(rgb(0.62, 0.05, 0.34), smoothstep(0.15, 0.55, traffic))
-    .mix(rgb(0.95, 0.42, 0.1), smoothstep(0.6, 1, traffic))
+    .mix(rgb(0.46, 0.03, 0.27), smoothstep(0.15, 0.55, traffic))
+    .mix(rgb(0.72, 0.27, 0.05), smoothstep(0.6, 1, traffic))
   color.opaque() * min(traffic * 1.1, 0.75)
 }
 

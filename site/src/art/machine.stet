@@ -42,15 +42,18 @@ pub fn rider_position(body: Body, bag: Bag, time: Time) -> Vec2 {
   boarding_time = Time { steps: time.steps -% body.seat.ridden }
   scoop_y = boarded_at.y + next_scoop(boarded_at.y, boarding_time) - ridden * scoop_speed
   across = random(body.number) * 2 - 1
-  heap = random(body.number +% 70_000) * (1 - across * across) * (4.5 - bag.radius) * 12
+  loft = random(body.number +% 70_000)
+  heap = loft * loft * (1 - across * across) * (4.5 - bag.radius) * 8
   in_scoop = vec2(
     shaft_middle + across * (36 - bag.radius),
     max(scoop_y, shaft_top) - bag.radius * 0.6 - max(heap, 0),
   )
 
-  toss = if body.seat.has_arrived() { 1 } else { saturate((shaft_top - scoop_y) / 180) }
+  // Some fly for longer than others, so that a scoopful lands as a shower.
+  flight = saturate((shaft_top - scoop_y) / (110 + 70 * loft))
+  toss = if body.seat.has_arrived() { 1 } else { flight }
   in_bottle = queue_position(body.seat.wait, across, bag)
-  arch = vec2(0, toss * (toss - 1) * (in_bottle.y - 10))
+  arch = vec2(120, 10 - in_bottle.y) * (toss * (1 - toss))
   boarded_at.mix(in_scoop, smoothstep(0, 12, ridden)).mix(in_bottle, toss) + arch
 }
 
