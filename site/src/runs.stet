@@ -29,7 +29,7 @@ const grand_tour: List<Piece> = [
   Piece { kind: :ramp, x: 770, y: 816, angle: -6, size: 130 },
   Piece { kind: :ramp, x: 478, y: 846, angle: -3, size: 70 },
   Piece { kind: :orange, x: 650, y: 722, size: 80 },
-  Piece { kind: :bowl, x: 1450, y: 770, size: 110 },
+  Piece { kind: :bowl, x: 1450, y: 770, angle: -40, size: 110 },
 ]
 
 const fruit_salad: List<Piece> = [
