@@ -75,8 +75,9 @@ pub proof fn clear_means_never_touching(
   keeps_sign(instant, b.y, d.y)
   keeps_sign(part, from_y, to_y)
 
-  // The side that the point is on at any instant is a blend of the four that were tested.
   spec (early, late) = (instant.of(cross(a, b), cross(a, d)), instant.of(cross(c, b), cross(c, d)))
+
+  // The side that the point is on at any instant is a blend of the four that were tested.
   prove from_x * to_y - from_y * to_x == instant.of(early, late)
   keeps_sign(instant, cross(a, b), cross(a, d))
   keeps_sign(instant, cross(c, b), cross(c, d))
@@ -98,6 +99,4 @@ proof fn touching_is_on_neither_side(part: Blend, from_x: Int, from_y: Int, to_x
 
   spec side = from_x * to_y - from_y * to_x
   prove part.first * side == part.of(from_x, to_x) * to_y - part.of(from_y, to_y) * to_x
-  prove part.second * side == part.of(from_y, to_y) * from_x - part.of(from_x, to_x) * from_y
-  keeps_sign(part, side, side)
 }
