@@ -17,6 +17,7 @@ pub table stops(depth: Depth, layer: Layer) -> Bool {
 
 claim every layer: Layer { stops(:full, layer) }
 claim stops(:back, :back) and stops(:front, :front)
+claim not stops(:back, :front) and not stops(:front, :back)
 
 // `plan` is where the wire will be after the next tick, unless a marble holds it back.
 pub data Rail { wire: Wire, plan: Wire, depth: Depth = :full }
@@ -51,12 +52,16 @@ pub type Track {
 } where rails[..count].all(rail => bounds.holds(rail.wire) and bounds.holds(rail.plan))
 
 pub fn Track.new() -> Track {
+  claim result.count == 0
+
   unused = Wire { from: origin, to: origin }
   Track { rails: [Rail { wire: unused, plan: unused }; most_rails], count: 0, bounds: no_bounds }
 }
 
 pub fn Track.add(edit self, rail: Rail) {
   require @count < most_rails
+  claim @count == old @count + 1 and @rails[old @count] == rail
+  claim every k in 0..old @count { @rails[k] == (old @rails)[k] }
 
   @bounds = @bounds.around(rail.wire).around(rail.plan)
   @rails[@count] = rail
@@ -69,6 +74,7 @@ pub fn Track.advance(edit self, is_held: Bool) {
   claim @count == old @count
   claim every k in 0..@count {
     @rails[k].wire == (if is_held { was[k].wire } else { was[k].plan })
+      and @rails[k].plan == @rails[k].wire
       and @rails[k].depth == was[k].depth
   }
 
@@ -83,7 +89,11 @@ pub fn Track.advance(edit self, is_held: Bool) {
 }
 
 pub fn Track.plan(edit self, rail: Size, wire: Wire) {
-  claim @count == old @count and every k in 0..@count { @rails[k].wire == (old @rails)[k].wire }
+  spec was = old @rails
+  claim @count == old @count
+  claim every k in 0..@count {
+    @rails[k] == (if k == rail { Rail { ..was[k], plan: wire } } else { was[k] })
+  }
 
   @bounds = @bounds.around(wire)
   @rails[rail].plan = wire
