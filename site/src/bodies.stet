@@ -6,7 +6,7 @@ import ./lift { Seat }
 import ./marbles { Marble }
 import ./room { grains_per_unit }
 import ./tracks { Track }
-import ./wires { Spot, last_grain }
+import ./wires { Spot }
 
 // The world takes 60 steps a second, and each step is made of ticks.
 pub const ticks_per_step = 8
@@ -39,10 +39,10 @@ pub data Body {
 }
 
 pub fn spot_at(point: Vec2) -> Spot {
-  grains = point * grains_per_unit + 0.5
+  grains = (point * grains_per_unit + 0.5).map(shading.floor)
   Spot {
-    x: i32(grains.x.to_int_clamped(0, last_grain)),
-    y: i32(grains.y.to_int_clamped(0, last_grain)),
+    x: i32(grains.x.to_int_clamped(wires.least_x, wires.most_x)),
+    y: i32(grains.y.to_int_clamped(wires.least_y, wires.most_y)),
   }
 }
 

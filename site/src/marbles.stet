@@ -23,7 +23,7 @@ fn is_below_rim(spot: Spot) -> Bool { spot.y > room.tray_rim * grains_per_unit }
 
 fn is_in_room(spot: Spot) -> Bool {
   room.left_edge * grains_per_unit <= spot.x <= room.right_edge * grains_per_unit
-    and spot.y <= room.height * grains_per_unit
+    and 0 <= spot.y <= room.height * grains_per_unit
 }
 
 pub fn Marble.layer_at(self, slot: Int) -> Layer {

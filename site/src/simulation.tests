@@ -231,3 +231,10 @@ test "the lift keeps its pace, lap after lap" {
   _ = await report_after(edit run, 140)
   expect 20 <= (await report_after(edit run, 140)).finishes <= 22
 }
+
+test "a marble rolls down a ramp that sticks out of the room, and stops on nothing above it" {
+  ramp = Piece { kind: :ramp, x: 150, y: 500, angle: 30, size: 160 }
+  frames = film(drop([ramp], vec2(135, 400)), 120)
+  expect frames.all(body => body.velocity != Vec2.zero())
+  expect frames[119].position().x > 300 and frames[119].marble.last_touched == 0
+}

@@ -25,7 +25,11 @@ pub data Rail { wire: Wire, plan: Wire, depth: Depth = :full }
 data Bounds { low: Spot, high: Spot }
 
 const origin = Spot { x: 0, y: 0 }
-const no_bounds = Bounds { low: Spot { x: wires.last_grain, y: wires.last_grain }, high: origin }
+
+const no_bounds = Bounds {
+  low: Spot { x: wires.most_x, y: wires.most_y },
+  high: Spot { x: wires.least_x, y: wires.least_y },
+}
 
 fn Bounds.holds(self, wire: Wire) -> Bool {
   @low.x <= min(wire.from.x, wire.to.x)

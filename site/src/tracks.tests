@@ -1,4 +1,4 @@
-fn shelf_at(y: wires.Grains) -> Wire { Wire { from: Spot { x: 100, y }, to: Spot { x: 200, y } } }
+fn shelf_at(y: wires.Y) -> Wire { Wire { from: Spot { x: 100, y }, to: Spot { x: 200, y } } }
 
 fn shelf(depth: Depth) -> Track {
   var track = Track()

@@ -1,14 +1,23 @@
 // Exact geometry. Every track has a thin wire along its middle, and this module decides whether a
 // marble's center could meet one. It uses whole numbers, so every GPU gives the same answer.
 
-// Coordinates are counted in grains. With this limit, a cross product fits in a GPU's 32 bits.
-pub const last_grain = 32767
+// Coordinates are counted in grains. With no more than this between two spots, a cross product fits
+// in a GPU's 32 bits.
+const widest_gap = 32767
 
-pub type Grains = i32 where 0 <= it <= last_grain
-pub data Spot { x: Grains, y: Grains }
+// A piece may stick out of the room on any side, so the spots go beyond it.
+pub const least_x = -2816
+pub const least_y = -8192
+pub const most_x = least_x + widest_gap
+pub const most_y = least_y + widest_gap
+
+pub type Grains = i32 where 0 <= it <= widest_gap
+pub type X = i32 where least_x <= it <= most_x
+pub type Y = i32 where least_y <= it <= most_y
+pub data Spot { x: X, y: Y }
 pub data Wire { from: Spot, to: Spot }
 
-type Gap = i32 where -last_grain <= it <= last_grain
+type Gap = i32 where -widest_gap <= it <= widest_gap
 data Offset { x: Gap, y: Gap }
 
 fn Spot.seen_from(self, eye: Spot) -> Offset { Offset { x: @x - eye.x, y: @y - eye.y } }

@@ -1,4 +1,4 @@
-fn spot(x: Grains, y: Grains) -> Spot { Spot { x, y } }
+fn spot(x: X, y: Y) -> Spot { Spot { x, y } }
 
 const slope = Wire { from: spot(100, 100), to: spot(200, 200) }
 
@@ -8,7 +8,8 @@ test "a point can't cross a wire, land on it or clip its tip" {
   expect not can_move(spot(150, 149), spot(150, 151))
   expect not can_move(spot(150, 149), spot(150, 150))
   expect not can_move(spot(200, 190), spot(200, 210))
-  expect not can_move(spot(last_grain, 0), spot(0, 150))
+  expect not can_move(spot(most_x, 0), spot(0, 150))
+  expect not can_move(spot(most_x, least_y), spot(least_x, 911))
 }
 
 test "a point can skim along a wire, and pass just beyond its end" {
