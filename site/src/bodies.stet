@@ -25,7 +25,8 @@ const top_speed: F32 = 900
 const least_bounce: F32 = 25
 
 // `slack` is the fraction of a grain between the marble's spot and its position. `spin` is the
-// speed of its surface, clockwise. It `is_crossing` while it passes in front of a loop's way in.
+// speed of its surface, clockwise. It `is_crossing` while it passes in front of a loop's way in. It
+// `is_backing_out` after every other move that's refused.
 pub data Body {
   marble: Marble = Marble(),
   number: u32 = 0,
@@ -35,6 +36,7 @@ pub data Body {
   spin: F32 = 0,
   angle: F32 = 0,
   is_crossing: Bool = false,
+  is_backing_out: Bool = false,
   seat: Seat = Seat {},
 }
 
@@ -87,7 +89,9 @@ pub fn Body.advance(edit self, nudge: Vec2, radius: F32, wall: [Track]) {
   @velocity *= top_speed / max(@velocity.length(), top_speed)
   @angle = shading.modulo(@angle + @spin / radius * tick_seconds, tau)
   goal = @position() + @velocity * tick_seconds + nudge
-  if @marble.roll_to(spot_at(goal), wall) {
+  has_moved = @marble.roll_to(spot_at(goal), wall)
+  @is_backing_out = not has_moved and not @is_backing_out
+  if has_moved {
     @slack = (goal - point_at(@marble.spot)).map(rest => clamp(rest, -half_grain, half_grain))
   } else {
     @velocity = Vec2.zero()

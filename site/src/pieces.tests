@@ -4,7 +4,9 @@ test "every piece's wires fit in a track, and lie well inside its strokes" {
   for stroke in piece.strokes() {
     for chord in stroke.chords() {
       halfway = chord.0.mix(chord.1, 0.5)
-      expect (halfway - stroke.nearest(halfway)).length() < strokes.half_width / 2
+      expect (halfway - stroke.nearest(halfway)).length()
+        < strokes.widest_sag
+        <= strokes.half_width / 2
     }
   }
 }

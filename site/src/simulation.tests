@@ -1,6 +1,6 @@
 import shading { Vec2, vec2 }
 import ./ledger
-import ./pieces { Piece }
+import ./pieces { Kind, Piece }
 import ./tally { Census, Report }
 
 // One marble, let go by hand.
@@ -237,4 +237,42 @@ test "a marble rolls down a ramp that sticks out of the room, and stops on nothi
   frames = film(drop([ramp], vec2(135, 400)), 120)
   expect frames.all(body => body.velocity != Vec2.zero())
   expect frames[119].position().x > 300 and frames[119].marble.last_touched == 0
+}
+
+// The first `count` marbles of a bag. Small marbles are the easiest to force into a rim, and a
+// whole bag of them would take too long.
+fn part_of(bag: Bag, count: Size, hung: [Piece]) -> Simulation {
+  var run = Simulation(Layout.of(hung), bag, none)
+  run.bodies = gpu.Buffer.of(List.filled_by(count, k => Body {
+    ..run.bodies.items()[k],
+    material: Material.all[k % 3],
+  }))
+
+  run.crowd = Crowd(count, bag.radius)
+  run.tickets = gpu.Buffer<u32?>.filled(count, none)
+  run.queued = gpu.Buffer.of([run.timetable.first_queue(count)])
+  run
+}
+
+test "marbles that any kind of piece is hung over all work their way out of its rim" {
+  piece = Piece { kind: Kind.all[each(0..Kind.all.size)], x: 800, y: 400, angle: 7, size: 160 }
+  chords =
+    piece.strokes().filter(stroke => stroke.depth == :full).flat_map(stroke => stroke.chords())
+
+  // They're strung along the wires, and miss them by anything from a grain's width to two units.
+  places = List.filled_by(120, k => {
+    (from, to) = chords[k % chords.size]
+    miss =
+      (to - from).normalize_or_zero().perpendicular() * ((shading.random(k) * 2 - 1).powi(3) * 2)
+    piece.pose().to_wall(from.mix(to, F32(k + 1) / 121) + miss)
+  })
+
+  var run = part_of(:flood, places.size, [])
+  run.bodies.each((k, edit body) => body.pour(places[k], Vec2.zero()))
+  run.rearrange(Layout.of([piece]))
+  for _ in 0..10 { run.step() }
+  for body in run.bodies.items() {
+    at = piece.pose().to_local(body.position())
+    expect piece.strokes().all(rim => rim.depth != :full or (at - rim.nearest(at)).length() > 2)
+  }
 }

@@ -9,6 +9,9 @@ pub const half_width: F32 = 4
 // An arc's wires each turn through no more than this many radians.
 const longest_turn: F32 = 0.36
 
+// No wire is as far as this from the middle of its stroke.
+pub const widest_sag: F32 = 2
+
 // A stroke with no radius is straight. An arc bulges from its center toward `middle`, and turns
 // clockwise through `sweep` radians.
 pub data Stroke {
