@@ -66,7 +66,8 @@ fn meet(edit body: Body, radius: F32, slot: Slot, fitting: Fitting, mount: Mount
     // A wire isn't quite in the middle of its rim. A marble that's between the two would be eased
     // against the wire for ever, so it hops back over the middle and leaves by that side.
     is_pinned = body.is_backing_out and overlap > radius + half_width - strokes.widest_sag
-    nudge += normal * (if is_pinned { -strokes.widest_sag } else { min(overlap, half_width) * easing })
+    nudge += normal
+      * (if is_pinned { -strokes.widest_sag } else { min(overlap, half_width) * easing })
     if fitting.kind is not none { body.marble.touch(slot) }
   }
 

@@ -1,7 +1,10 @@
+import random
 import shading { Vec2, vec2 }
 import ./ledger
 import ./pieces { Kind, Piece }
+import ./referee { Referee }
 import ./tally { Census, Report }
+import ./tracks { Layer }
 
 // One marble, let go by hand.
 fn drop(
@@ -274,5 +277,127 @@ test "marbles that any kind of piece is hung over all work their way out of its 
   for body in run.bodies.items() {
     at = piece.pose().to_local(body.position())
     expect piece.strokes().all(rim => rim.depth != :full or (at - rim.nearest(at)).length() > 2)
+  }
+}
+
+// ## Crowds under a referee
+
+// Turns and moves a piece so that one of its strokes lies level across a point.
+fn laid_across(point: Vec2, kind: Kind, stroke: Size, is_upside_down: Bool) -> Piece {
+  upright = Piece { kind, x: 800, y: 400 }
+  chords = upright.strokes()[stroke].chords()
+  (from, to) = chords[chords.size / 2]
+  along = if is_upside_down { from - to } else { to - from }
+  level = upright.turned(-along.y.atan2(along.x).to_degrees().to_int_clamped(-180, 180))
+  level.moved_by(
+    point - level.pose().to_wall(from.mix(to, if kind == :spatula { 0.15 } else { 0.5 }))
+  )
+}
+
+// A bounce keeps a marble off the wires unless it's pinched. So the marbles are shut in a ring, and
+// the piece is dragged down through it. Which of the two they sink into depends on the order.
+fn presses_from(press: Piece, bag: Bag, slot: Size, layer: Layer) -> Int {
+  ring = Piece { kind: :orange, x: 800, y: 400, size: 70 }
+  var hung = [ring, ring]
+  hung[slot] = press
+  var run = part_of(bag, 60, hung)
+  run.bodies.each((k, edit body) => {
+    body.pour(vec2(800, 406) + shading.direction(F32(k)) * F32(k % 11), Vec2.zero())
+    if layer == :front { body.marble.set_loop(slot) }
+  })
+
+  var referee = Referee(run)
+  for step in 0..24 {
+    hung[slot] = press.moved_by(vec2(0, F32(min(step * 4, 40))))
+    referee.drag(Layout.of(hung))
+    referee.play(1)
+  }
+
+  referee.presses
+}
+
+test "no marble is crushed through any stroke of any kind of piece, from either side" {
+  set_time_limit(120s)
+  kind = Kind.all[each(0..Kind.all.size)]
+  shape = Piece.fresh(kind).strokes()
+  stroke = each(0..shape.size)
+  layer: Layer = if shape[stroke].depth == :front { :front } else { :back }
+  var presses = 0
+  for is_upside_down in [false, true] {
+    press = laid_across(vec2(800, 390), kind, stroke, is_upside_down)
+    for (bag, slot) in [(Bag.jar, 1), (Bag.flood, 0), (Bag.flood, 1)] {
+      presses += presses_from(press, bag, slot, layer)
+    }
+  }
+
+  expect presses > 100
+}
+
+test "no marble passes through a cup or a spatula that swings under a crowd" {
+  set_time_limit(120s)
+  (kind, bag) = (each(Kind.cup, Kind.spatula), each(Bag.jar, Bag.bucket))
+  swinging = Piece { kind, x: if kind == :cup { 255 } else { 160 }, y: 300, size: 70 }
+
+  // The bowl keeps the marbles where the piece has to swing through them.
+  bowl = Piece { kind: :bowl, x: 255, y: if kind == :cup { 300 } else { 265 }, size: 80 }
+  var referee = Referee(part_of(bag, 400, [swinging, bowl])), widest: F32 = 0
+  for _ in 0..240 {
+    referee.play(1)
+    widest = max(widest, referee.run.rig.mounts.items()[0].stance.swing)
+  }
+
+  expect widest > (if kind == :cup { 1.8 } else { 0.1 })
+}
+
+// Throws the marbles at the pieces from all sides, in clumps that burst.
+fn pelt(edit run: Simulation, hung: [Piece], seed: u32) {
+  var rng = random.new(seed), all: List<Body> = copy run.bodies.items()
+  var (at, velocity) = (Vec2.zero(), Vec2.zero())
+  for k in 0..all.size {
+    if k % 30 == 0 {
+      piece = hung[k / 30 % hung.size]
+      chords = piece.strokes().flat_map(stroke => stroke.chords())
+      (from, to) = chords[rng.below(chords.size)]
+      heading = shading.direction(F32(rng.below(628)) / 100)
+      at = piece.pose().to_wall(from.mix(to, F32(rng.float()))) - heading * 20
+      velocity = heading * F32(300 + rng.below(600))
+    }
+
+    scatter = vec2(F32(rng.float()), F32(rng.float())) * (run.bag.radius * 3)
+    all[k].pour(at.max(vec2(125, 5)).min(vec2(1540, 850)) + scatter, velocity)
+  }
+
+  run.bodies = gpu.Buffer.of(all)
+}
+
+// Pieces of any kind, size and angle in a heap, which may be in any corner of the room.
+fn random_wall(seed: u32) -> List<Piece> {
+  var rng = random.new(seed)
+  corner = vec2(F32(rng.below(4) * 460), F32(rng.below(3) * 380 - 60))
+  List.filled_by(
+    8,
+    _ => Piece {
+      kind: Kind.all[rng.below(Kind.all.size)],
+      x: 800,
+      y: 400,
+      angle: rng.below(361) - 180,
+      size: 70 + rng.below(91),
+      is_flipped: rng.below(2) == 1,
+    }.moved_to(corner + vec2(F32(rng.below(350)), F32(rng.below(300)))),
+  )
+}
+
+test "the rules hold on any wall, while its pieces are dragged about" (seed: u32, bag: Bag) {
+  set_time_limit(120s)
+  var hung = random_wall(seed), rng = random.new(seed)
+  var run = part_of(bag, min(bag.count, 120), hung)
+  pelt(edit run, hung, seed)
+  var referee = Referee(run)
+  for _ in 0..12 {
+    edit piece = hung[rng.below(hung.size)]
+    pull = vec2(F32(rng.below(61) - 30), F32(rng.below(61) - 30))
+    piece = piece.moved_by(pull).turned(rng.below(17) - 8)
+    referee.drag(Layout.of(hung))
+    referee.play(5)
   }
 }

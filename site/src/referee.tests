@@ -1,0 +1,159 @@
+// A referee that follows every marble through every tick, and holds it to the rules. It goes by the
+// shapes that are drawn, with geometry of its own, and never looks at the wires.
+import math { tau }
+import shading { Vec2 }
+import ./bodies { Body }
+import ./layout { Layout }
+import ./ledger { most_pieces }
+import ./mounts { Mount }
+import ./simulation { Simulation }
+import ./strokes { Stroke }
+import ./tracks { Layer }
+
+// How far clockwise a point is from the start of an arc.
+fn turn_to(arc: Stroke, point: Vec2) -> F32 {
+  (from, to) = (arc.from - arc.center, point - arc.center)
+  shading.modulo(from.cross(to).atan2(from.dot(to)), tau)
+}
+
+fn is_beside(stroke: Stroke, point: Vec2) -> Bool {
+  if stroke.radius > 0 { return turn_to(stroke, point) <= stroke.sweep }
+  span = stroke.to - stroke.from
+  (point - stroke.from).dot(span) >= 0 and (point - stroke.to).dot(span) <= 0
+}
+
+// The distance from the stroke's whole line or circle, with a sign for the side.
+fn height_over(stroke: Stroke, point: Vec2) -> F32 {
+  if stroke.radius > 0 { return (point - stroke.center).length() - stroke.radius }
+  (stroke.to - stroke.from).normalize_or_zero().cross(point - stroke.from)
+}
+
+fn distance_to(stroke: Stroke, point: Vec2) -> F32 {
+  if is_beside(stroke, point) { return height_over(stroke, point).abs() }
+  min((point - stroke.from).length(), (point - stroke.to).length())
+}
+
+fn is_crossed(stroke: Stroke, start: Vec2, end: Vec2) -> Bool {
+  (first, last) = (height_over(stroke, start), height_over(stroke, end))
+  (first > 0) != (last > 0) and is_beside(stroke, start.mix(end, first / (first - last)))
+}
+
+// A piece's rim, in its own coordinates, as the marbles of one layer meet it.
+data Rim { strokes: List<Stroke> }
+
+fn Rim.distance_to(self, point: Vec2) -> F32 {
+  var least = F32.infinity()
+  for stroke in @strokes { least = min(least, distance_to(stroke, point)) }
+  least
+}
+
+fn Rim.crossings(self, start: Vec2, end: Vec2) -> Int {
+  @strokes.count(stroke => is_crossed(stroke, start, end))
+}
+
+// No part of the piece is within 20 of a point that's farther than `extent` from its origin.
+data Shape { back: Rim, front: Rim, extent: F32 }
+
+fn Shape.of(all: [Stroke]) -> Shape {
+  var extent: F32 = 0
+  for stroke in all {
+    extent = max(extent, max(stroke.from.length(), stroke.to.length()))
+    extent = max(extent, stroke.center.length() + stroke.radius)
+  }
+
+  Shape {
+    back: Rim { strokes: all.filter(stroke => stroke.depth != :front) },
+    front: Rim { strokes: all.filter(stroke => stroke.depth != :back) },
+    extent: extent + 20,
+  }
+}
+
+// A crush can press a marble's center past the middle of a curved rim, by up to this much. One
+// that gets any farther has passed through.
+const deepest: F32 = 2
+
+// A marble is `unsided` if it found itself inside a rim, by being poured there, by changing layer
+// or by having the piece hung over it. It may then leave by either side.
+type Side = near | far | unsided
+
+// What's known of one marble and one piece.
+data Encounter { side: Side = :unsided, layer: Layer = :back }
+
+// `presses` counts the times that a marble's center was within a unit of a rim's middle, so that a
+// test can tell that more than a bounce was holding the marbles back.
+pub type Referee {
+  pub run: Simulation,
+  pub readonly presses: Int = 0,
+  fouls: List<Text> = [],
+  shapes: List<Shape>,
+  encounters: List<Encounter>,
+}
+
+fn shapes_of(wall: Layout) -> List<Shape> {
+  wall.slots.map(entry => Shape.of(entry.map(piece => piece.strokes()) else []))
+}
+
+pub fn Referee.new(take run: Simulation) -> Referee {
+  shapes = shapes_of(run.hung)
+  encounters = List.filled(run.bodies.size * most_pieces, Encounter {})
+  Referee { run, shapes, encounters }
+}
+
+// Moves pieces, as a hand does. They keep their kinds and sizes.
+pub fn Referee.drag(edit self, wall: Layout) { @run.rearrange(wall) }
+
+pub fn Referee.play(edit self, steps: Size) {
+  for _ in 0..steps * bodies.ticks_per_step {
+    @tick()
+    expect @fouls == []
+  }
+}
+
+fn Referee.tick(edit self) {
+  earlier: List<Body> = @run.bodies.items()
+  hung: List<Mount> = @run.rig.mounts.items()
+  @run.tick()
+  for slot in 0..most_pieces {
+    if @run.hung.slots[slot] is none { continue }
+    for number, before in earlier { @follow(number, before, slot, hung[slot]) }
+  }
+}
+
+// In a tick the marble moves, and then the piece does.
+fn Referee.follow(edit self, number: Size, before: Body, slot: Size, was: Mount) {
+  after = @run.bodies.items()[number]
+  mount = @run.rig.mounts.items()[slot]
+  shape = @shapes[slot]
+  edit met = @encounters[number * most_pieces + slot]
+  is_riding = before.marble.place == :lift or after.marble.place == :lift
+  if is_riding or not was.is_on_wall() or not mount.is_on_wall() {
+    met = Encounter {}
+    return
+  }
+
+  start = was.pose.to_local(before.position())
+  middle = was.pose.to_local(after.position())
+  end = mount.pose.to_local(after.position())
+  if min(start.length(), end.length()) > shape.extent and (end - start).length() < 20 {
+    met = Encounter { side: :near }
+    return
+  }
+
+  layer = after.marble.layer_at(slot)
+  rim = if layer == :front { shape.front } else { shape.back }
+  if layer != met.layer { met = Encounter { side: :unsided, layer } }
+  if met.side == :unsided {
+    if rim.distance_to(start) <= deepest { return }
+    met.side = :near
+  }
+
+  if (rim.crossings(start, middle) + rim.crossings(middle, end)) % 2 == 1 {
+    met.side = if met.side == :near { :far } else { :near }
+  }
+
+  distance = rim.distance_to(end)
+  if distance < 1 { @presses += 1 }
+  if met.side == :far and distance > deepest {
+    @fouls.push("marble {number} passed through piece {slot} in step {@run.time.steps}")
+  }
+}
