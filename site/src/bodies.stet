@@ -25,8 +25,8 @@ const top_speed: F32 = 900
 const least_bounce: F32 = 25
 
 // `slack` is the fraction of a grain between the marble's spot and its position. `spin` is the
-// speed of its surface, clockwise. It `is_crossing` while it passes in front of a loop's way in. It
-// `is_backing_out` after every other move that's refused.
+// speed of its surface, clockwise. `crossings` has a bit for each loop whose way in it's passing in
+// front of. It `is_backing_out` after every other move that's refused.
 pub data Body {
   marble: Marble = Marble(),
   number: u32 = 0,
@@ -35,7 +35,7 @@ pub data Body {
   velocity: Vec2 = Vec2.zero(),
   spin: F32 = 0,
   angle: F32 = 0,
-  is_crossing: Bool = false,
+  crossings: u32 = 0,
   is_backing_out: Bool = false,
   seat: Seat = Seat {},
 }
@@ -57,7 +57,7 @@ pub fn Body.mass(self, radius: F32) -> F32 { @material.mass * radius * radius / 
 
 pub fn Body.pour(edit self, at: Vec2, velocity: Vec2) {
   @marble.pour(spot_at(at))
-  (@slack, @velocity, @spin) = (Vec2.zero(), velocity, 0)
+  (@slack, @velocity, @spin, @crossings) = (Vec2.zero(), velocity, 0, 0)
 }
 
 pub fn Body.fall(edit self) {

@@ -90,13 +90,16 @@ pub fn hold_pieces(marble: Marble, wall: Rig, hold: fn(Size)) {
 
 // A marble comes to a loop's front layer as it goes over the top, or once it has fallen back to the
 // bottom, where the two layers meet. It stays there until it's clear of the ring.
-pub fn follow_loops(edit body: Body, radius: F32, fittings: [Fitting]) {
-  var looping: Slot? = none, is_crossing = false
+pub fn follow_loops(edit body: Body, radius: F32, wall: Rig) {
+  body.crossings = 0
   for slot in 0..ledger.most_pieces {
-    fitting = fittings[slot]
-    if fitting.kind != :loop_the_loop { continue }
+    fitting = wall.fitting(slot)
+    if fitting.kind != :loop_the_loop {
+      body.marble.set_layer(slot, :back)
+      continue
+    }
 
-    (pose, ring) = (fitting.home, pieces.loop_radius * fitting.scale)
+    (pose, ring) = (wall.pose(slot), pieces.loop_radius * fitting.scale)
     at = pose.to_local(body.position())
     has_stalled = at.y > ring * 0.5
       and at.x.abs() < ring * 0.3
@@ -106,11 +109,9 @@ pub fn follow_loops(edit body: Body, radius: F32, fittings: [Fitting]) {
       :back => at.length() < ring and (at.y < 0 or has_stalled)
     }
 
-    if is_in_front { (looping, is_crossing) = (slot, at.y > ring * 0.2) }
+    body.marble.set_layer(slot, if is_in_front { :front } else { :back })
+    if is_in_front and at.y > ring * 0.2 { body.crossings |= marbles.bit(slot) }
   }
-
-  body.marble.set_loop(looping)
-  body.is_crossing = is_crossing
 }
 
 const stalling_speed: F32 = 120

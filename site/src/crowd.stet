@@ -127,7 +127,7 @@ fn from_neighbors(number: Size, all: [Body], grid: Grid, counts: [u32], members:
 }
 
 fn pass_each_other(a: Body, b: Body) -> Bool {
-  (a.is_crossing or b.is_crossing) and a.marble.looping != b.marble.looping
+  (a.crossings | b.crossings) & (a.marble.fronts ^ b.marble.fronts) != 0
 }
 
 // A contact is a stiff, damped spring with friction. The other marble works out the same impulse

@@ -1,4 +1,6 @@
 import shading { random, vec2 }
+import ./ledger { Slot }
+import ./marbles
 
 fn scattered(seed: Int) -> Body {
   var body = Body { material: :glass }
@@ -34,4 +36,15 @@ test "the grid finds the same knocks as trying every pair" (seed: u8) {
 test "a spinning marble turns its neighbor the other way, as gears do" {
   spinning = Body { material: :wood, spin: 100 }
   expect from_one(Body { material: :wood }, spinning, vec2(1, 0), 0.1).spin < 0
+}
+
+test "two marbles only pass each other at a loop that one is crossing and the other isn't in" {
+  (behind, other) = (Body { material: :glass }, Slot(each(0, 29)))
+  var crossing = Body { ..behind, crossings: marbles.bit(3) }
+  crossing.marble.set_layer(3, :front)
+  expect pass_each_other(crossing, behind) and pass_each_other(behind, crossing)
+
+  var in_both = Body { ..crossing, crossings: 0 }
+  in_both.marble.set_layer(other, :front)
+  expect not pass_each_other(crossing, in_both) and not pass_each_other(in_both, behind)
 }

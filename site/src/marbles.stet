@@ -7,12 +7,13 @@ import ./wires { Spot }
 
 pub type Place = run | lift | tray
 
-// `looping` is the loop whose front layer the marble is in, if there is one.
+// Loops may overlap, so `fronts` has a bit for each slot, which is set while the marble is in the
+// front layer of the loop there.
 pub type Marble {
   pub readonly place: Place = :lift,
   pub readonly spot: Spot = Spot { x: 0, y: 0 },
   pub readonly last_touched: Slot = ledger.spout,
-  pub readonly looping: Slot? = none,
+  pub readonly fronts: u32 = 0,
 }
   // Whatever is counted as in the tray really is below its rim.
   where place != :tray or is_below_rim(spot)
@@ -27,13 +28,20 @@ fn is_in_room(spot: Spot) -> Bool {
 }
 
 pub fn Marble.layer_at(self, slot: Int) -> Layer {
-  if @looping is some(inside) and inside == slot { :front } else { :back }
+  if Slot.of(slot) is some(known) and @fronts & bit(known) != 0 { :front } else { :back }
 }
 
-pub fn Marble.set_loop(edit self, slot: Slot?) {
-  claim identical(self, Marble { ..old self, looping: slot })
+pub fn bit(slot: Slot) -> u32 { u32(1) << slot }
 
-  @looping = slot
+pub fn Marble.set_layer(edit self, slot: Slot, layer: Layer) {
+  claim @layer_at(slot) == layer
+  claim every other: Int {
+    other == slot or @layer_at(other) == (old self).layer_at(other)
+  }
+
+  claim identical(self, Marble { ..old self, fronts: @fronts })
+
+  @fronts = if layer == :front { @fronts | bit(slot) } else { @fronts & ~bit(slot) }
 }
 
 // Goes straight to the goal, or else stays put and returns false.
@@ -44,8 +52,7 @@ pub fn Marble.roll_to(edit self, goal: Spot, wall: [Track]) -> Bool {
   }
 
   claim result == (is_way_clear and is_in_room(goal) and (was.place != :tray or is_below_rim(goal)))
-  claim @spot == (if result { goal } else { was.spot })
-  claim @place == was.place and @last_touched == was.last_touched
+  claim identical(self, Marble { ..was, spot: if result { goal } else { was.spot } })
 
   if not is_in_room(goal) or (@place == :tray and not is_below_rim(goal)) { return false }
   var unchecked: Size = 0
@@ -69,7 +76,7 @@ pub fn Marble.touch(edit self, slot: Slot) {
 pub fn Marble.forget(edit self, slot: Slot) {
   claim @last_touched
     == (if old @last_touched == slot { ledger.taken_down } else { old @last_touched })
-  claim @place == old @place and @spot == old @spot
+  claim identical(self, Marble { ..old self, last_touched: @last_touched })
 
   if @last_touched == slot { @last_touched = ledger.taken_down }
 }
@@ -78,7 +85,7 @@ pub fn Marble.forget(edit self, slot: Slot) {
 pub fn Marble.spill(edit self) -> Slot? {
   spec has_fallen = old @place == :run and is_below_rim(old @spot)
   claim if has_fallen {
-    @place == :tray and result == some(old @last_touched) and @spot == old @spot
+    identical(self, Marble { ..old self, place: :tray }) and result == some(old @last_touched)
   }
 
   claim if not has_fallen { result is none and identical(self, old self) }
@@ -126,7 +133,10 @@ pub fn Marble.board(edit self, is_tray_open: Bool) -> Bool {
 // Starts a marble that's in the lift on a new run, with a clean record.
 pub fn Marble.pour(edit self, spot: Spot) {
   claim if old @place == :lift {
-    @place == :run and @spot == spot and @last_touched == ledger.spout
+    @place == :run
+      and @spot == spot
+      and @last_touched == ledger.spout
+      and every slot: Int { @layer_at(slot) == :back }
   } else {
     identical(self, old self)
   }

@@ -7,8 +7,11 @@ import ./layout { Layout }
 import ./ledger { most_pieces }
 import ./mounts { Mount }
 import ./simulation { Simulation }
-import ./strokes { Stroke }
+import ./strokes { Stroke, half_width }
 import ./tracks { Layer }
+
+// The referee's sums may be rounded another way than the simulation's.
+const slack: F32 = 0.002
 
 // How far clockwise a point is from the start of an arc.
 fn turn_to(arc: Stroke, point: Vec2) -> F32 {
@@ -51,8 +54,9 @@ fn Rim.crossings(self, start: Vec2, end: Vec2) -> Int {
   @strokes.count(stroke => is_crossed(stroke, start, end))
 }
 
-// No part of the piece is within 20 of a point that's farther than `extent` from its origin.
-data Shape { back: Rim, front: Rim, extent: F32 }
+// No part of the piece is within 20 of a point that's farther than `extent` from its origin. Only a
+// loop has a `ring`, which is its radius.
+data Shape { back: Rim, front: Rim, extent: F32, ring: F32? }
 
 fn Shape.of(all: [Stroke]) -> Shape {
   var extent: F32 = 0
@@ -65,7 +69,21 @@ fn Shape.of(all: [Stroke]) -> Shape {
     back: Rim { strokes: all.filter(stroke => stroke.depth != :front) },
     front: Rim { strokes: all.filter(stroke => stroke.depth != :back) },
     extent: extent + 20,
+    ring: all.first_where(stroke => stroke.depth != :full)?.radius,
   }
+}
+
+// Whether a marble that was in one layer of a loop may be in the other now. `at` is where it was
+// when a step began, and near a boundary it may go either way.
+fn may_change(was: Layer, at: Vec2, ring: F32, radius: F32) -> Bool {
+  if was == :front { return at.length() > ring + half_width + radius - slack }
+  is_at_bottom = at.y > ring / 2 - slack and at.x.abs() < ring * 0.3 + slack
+  at.length() < ring + slack and (at.y < slack or is_at_bottom)
+}
+
+fn must_change(was: Layer, at: Vec2, ring: F32, radius: F32) -> Bool {
+  if was == :front { return at.length() > ring + half_width + radius + slack }
+  at.length() < ring - slack and at.y < -slack
 }
 
 // A crush can press a marble's center past the middle of a curved rim, by up to this much. One
@@ -115,8 +133,31 @@ fn Referee.tick(edit self) {
   @run.tick()
   for slot in 0..most_pieces {
     if @run.hung.slots[slot] is none { continue }
-    for number, before in earlier { @follow(number, before, slot, hung[slot]) }
+    for number, before in earlier {
+      @check_layer(number, before, slot, hung[slot])
+      @follow(number, before, slot, hung[slot])
+    }
   }
+}
+
+// A marble's layer at one loop depends on where that loop is just now, and on no other piece.
+fn Referee.check_layer(edit self, number: Size, before: Body, slot: Size, was: Mount) {
+  after = @run.bodies.items()[number]
+  if before.marble.place == :lift or after.marble.place == :lift { return }
+
+  (from, to) = (before.marble.layer_at(slot), after.marble.layer_at(slot))
+  var is_right = to == :back
+  if @shapes[slot].ring is some(ring) {
+    (at, radius) = (was.pose.to_local(before.position()), @run.bag.radius)
+    has_step_begun = @run.time.ticks_left == bodies.ticks_per_step - 1
+    is_right = if from == to {
+      not has_step_begun or not must_change(from, at, ring, radius)
+    } else {
+      may_change(from, at, ring, radius)
+    }
+  }
+
+  if not is_right { @fouls.push("marble {number} is in the wrong layer at piece {slot}") }
 }
 
 // In a tick the marble moves, and then the piece does.

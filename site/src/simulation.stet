@@ -119,7 +119,7 @@ fn Simulation.work_lift(edit self) {
     }
 
     if body.marble.place != :lift {
-      contacts.follow_loops(edit body, timetable.radius, @rig.fittings.items())
+      contacts.follow_loops(edit body, timetable.radius, @rig)
     } else if body.seat.step() {
       // No two marbles leave the spout in quite the same way.
       wobble = shading.random(steps *% 64 +% body.seat.lane) * 6 - 3

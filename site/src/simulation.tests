@@ -303,7 +303,7 @@ fn presses_from(press: Piece, bag: Bag, slot: Size, layer: Layer) -> Int {
   var run = part_of(bag, 60, hung)
   run.bodies.each((k, edit body) => {
     body.pour(vec2(800, 406) + shading.direction(F32(k)) * F32(k % 11), Vec2.zero())
-    if layer == :front { body.marble.set_loop(slot) }
+    body.marble.set_layer(slot, layer)
   })
 
   var referee = Referee(run)
@@ -400,4 +400,53 @@ test "the rules hold on any wall, while its pieces are dragged about" (seed: u32
     referee.drag(Layout.of(hung))
     referee.play(5)
   }
+}
+
+test "a marble that has gone over the top of a loop stays in it, though it passes through another" {
+  ring = Piece { kind: :loop_the_loop, x: 800, y: 400, size: 160 }
+
+  // The marble comes in by this one's open quarter, and through its upper half.
+  other = Piece { kind: :loop_the_loop, x: 705, y: 420, angle: 180, size: 70 }
+  hung: List<Piece> = each([ring, other], [other, ring])
+  frames = film(drop(hung, vec2(770, 380), velocity: vec2(-300, 300)), 20)
+  expect frames.all(body => (body.position() - ring.pose().at).length() < 109)
+  expect frames.any(body => body.marble.layer_at(0) == :front and body.marble.layer_at(1) == :front)
+}
+
+test "a crowd is stopped by the rims of loops that overlap, and of one that's dragged" {
+  set_time_limit(120s)
+  (bag, count, is_dragged) = (each(Bag.jar, Bag.flood), each(1, 3), each(false, true))
+  var hung = List.filled_by(count, k => Piece {
+    kind: :loop_the_loop,
+    x: 800 + k * 25,
+    y: 400 + k * 16,
+    angle: 6,
+    size: 110 - k * 20,
+  })
+
+  // They come in along the first loop's floor, and some are too slow to get over its top.
+  entrance = hung[0].pose()
+  var run = part_of(bag, 150, hung)
+  run.bodies.each((k, edit body) => {
+    at = vec2(F32(k / 5) * -8.5 - 80, 65 - F32(k % 5) * 8.5)
+    body.pour(entrance.to_wall(at), entrance.facing * F32(700 - k * 3))
+  })
+
+  var referee = Referee(run), went_over = Set<u32>()
+  for step in 0..120 {
+    if is_dragged and step % 15 == 0 {
+      hung[0] = hung[0].moved_by(vec2(if step % 30 == 0 { 35 } else { -35 }, 0))
+      referee.drag(Layout.of(hung))
+    }
+
+    referee.play(1)
+    for body in referee.run.bodies.items() {
+      for slot, ring in hung {
+        at = referee.run.rig.pose(slot).to_local(body.position())
+        if at.length() < 68 * ring.scale() and at.y < -20 { went_over.add(body.number) }
+      }
+    }
+  }
+
+  expect went_over.size >= 10 and referee.run.rig.mounts.items()[0].is_on_wall()
 }
