@@ -4,7 +4,7 @@ import ./bodies { Body }
 import ./fittings { Fitting }
 import ./hinges
 import ./ledger { Slot }
-import ./marbles { Marble }
+import ./marbles
 import ./mounts { Mount }
 import ./pieces
 import ./rig { Rig }
@@ -23,6 +23,8 @@ pub data Kick { slot: Slot = 0, torque: F32 = 0 }
 
 // Bounces a marble off every piece that it's touching, and then moves it.
 pub fn roll(edit body: Body, radius: F32, wall: Rig) -> Kick {
+  claim body.marble.has_rolled_from(old body.marble, wall.tracks.items())
+
   spot = body.marble.spot
   var nudge = Vec2.zero(), kick = Kick {}, unchecked: Size = 0
   loop {
@@ -72,20 +74,6 @@ fn meet(edit body: Body, radius: F32, slot: Slot, fitting: Fitting, mount: Mount
   }
 
   nudge
-}
-
-// Calls `hold` for each piece whose next move the marble is in the way of.
-pub fn hold_pieces(marble: Marble, wall: Rig, hold: fn(Size)) {
-  var unchecked: Size = 0
-  loop {
-    slot = tracks.next_near(wall.tracks.items(), unchecked, marble.spot, marble.spot) else break
-    if wall.mounts.items()[slot].is_moving
-        and wall.tracks.items()[slot].would_sweep(marble.spot, marble.layer_at(slot)) {
-      hold(slot)
-    }
-
-    unchecked = slot + 1
-  }
 }
 
 // A marble comes to a loop's front layer as it goes over the top, or once it has fallen back to the

@@ -66,6 +66,32 @@ pub fn Marble.roll_to(edit self, goal: Spot, wall: [Track]) -> Bool {
   true
 }
 
+// Whether the marble is in the way of the next move of the piece in a slot.
+pub spec fn Marble.objects_to(self, wall: [Track], slot: Int) -> Bool {
+  wall[slot].is_moving and not wall[slot].spares(@spot, @layer_at(slot))
+}
+
+// The first piece from `first` on that has to be held for this marble.
+pub fn Marble.next_objection(self, wall: [Track], first: Size) -> Size? {
+  claim if result is some(found) { first <= found < wall.size and @objects_to(wall, found) }
+  claim every skipped in first..(result else wall.size) { not @objects_to(wall, skipped) }
+
+  var unchecked = first
+  loop {
+    slot = try tracks.next_near(wall, unchecked, @spot, @spot)
+    if wall[slot].is_moving and wall[slot].would_sweep(@spot, @layer_at(slot)) { return slot }
+    unchecked = slot + 1
+  }
+}
+
+// Whether a marble has gone from `earlier` to here without meeting a wire, and has changed neither
+// its place nor its layers on the way.
+pub spec fn Marble.has_rolled_from(self, earlier: Marble, wall: [Track]) -> Bool {
+  @place == earlier.place and @fronts == earlier.fronts and every slot in 0..wall.size {
+    wall[slot].lets_pass(earlier.spot, @spot, earlier.layer_at(slot))
+  }
+}
+
 pub fn Marble.touch(edit self, slot: Slot) {
   claim identical(self, Marble { ..old self, last_touched: slot })
 

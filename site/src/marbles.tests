@@ -33,3 +33,26 @@ test "a marble boards the lift at its mouth, and nowhere else" {
   expect poured_at(at(130, 850)).can_board(false)
   expect not poured_at(each(at(130, 700), at(150, 850))).can_board(true)
 }
+
+test "a marble objects to each piece that would sweep it in its own layer, and to no other" {
+  shelf = Wire { from: at(400, 500), to: at(600, 500) }
+  (past, short) =
+    (Wire { from: at(400, 520), to: at(600, 520) }, Wire { ..shelf, to: at(600, 505) })
+  rails = [
+    Rail { wire: shelf, plan: shelf },
+    Rail { wire: shelf, plan: past },
+    Rail { wire: shelf, plan: short },
+    Rail { wire: shelf, plan: past, depth: :front },
+    Rail { wire: shelf, plan: past, depth: :front },
+  ]
+  wall = rails.map(rail => {
+    var track = Track()
+    track.add(rail)
+    track
+  })
+
+  var marble = poured_at(at(500, 510))
+  marble.set_layer(4, :front)
+  expect marble.next_objection(wall, 0) == 1 and marble.next_objection(wall, 2) == 4
+  expect marble.next_objection(wall, 5) is none
+}

@@ -13,11 +13,11 @@ import ./wires { Wire }
 const patience = 70
 
 // What the marbles did to a piece in one tick. A GPU can only add up whole numbers from many
-// threads, so the torque is rounded. `holds` counts the marbles that are in the way.
+// threads, so the torque is rounded. `holds` is 1 if any marble is in the way.
 pub data Feedback { torque: i32 = 0, holds: u32 = 0 }
 
 pub fn Feedback.plus(self, other: Feedback) -> Feedback {
-  Feedback { torque: @torque +% other.torque, holds: @holds +% other.holds }
+  Feedback { torque: @torque +% other.torque, holds: max(@holds, other.holds) }
 }
 
 // `anchor` is where a piece hangs, and `swing` is how far it has turned on its hinge.
@@ -33,7 +33,6 @@ pub data Mount {
   pose: Pose,
   last_pose: Pose,
   hinge: Hinge = Hinge {},
-  is_moving: Bool = false,
   ticks_jammed: u32 = 0,
   ticks_off_wall: u32 = 0,
 }
@@ -52,6 +51,11 @@ pub fn Mount.tick(
   heard: Feedback,
   tipping_load: F32,
 ) {
+  claim if (old self).is_on_wall() { track.has_obeyed(old track, heard.holds > 0) }
+
+  // A piece that's on the wall never loses its wires.
+  claim if (old self).is_on_wall() and @is_on_wall() { track.count == (old track).count }
+
   (home, anchor) = (fitting.home, @stance.anchor)
   lag = (home.at - anchor.at).length() + (home.facing - anchor.facing).length() * 150
   @ticks_jammed = if heard.holds > 0 and lag > 0 { @ticks_jammed +% 1 } else { 0 }
@@ -68,7 +72,7 @@ pub fn Mount.tick(
 }
 
 fn Mount.advance(edit self, edit track: Track, is_held: Bool) {
-  if @is_moving { track.advance(is_held) }
+  track.advance(is_held)
   @last_pose = @pose
   if is_held { @hinge.speed = 0 } else { (@stance, @pose) = (@plan, @plan.pose()) }
 }
@@ -79,8 +83,7 @@ fn Mount.plan_move(edit self, edit track: Track, fitting: Fitting, torque: F32, 
     swing: @hinge.swing(fitting.kind, fitting.scale, @stance.swing, torque, tipping_load),
   }
 
-  @is_moving = @plan != @stance
-  if not @is_moving { return }
+  if @plan == @stance { return }
 
   planned = @plan.pose()
   for k in 0..track.count { track.plan(k, wire_at(fitting.chords[k], planned)) }

@@ -157,7 +157,9 @@ fn Referee.check_layer(edit self, number: Size, before: Body, slot: Size, was: M
     }
   }
 
-  if not is_right { @fouls.push("marble {number} is in the wrong layer at piece {slot}") }
+  if not is_right {
+    @fouls.push("marble {number} is in the wrong layer at piece {slot}")
+  }
 }
 
 // In a tick the marble moves, and then the piece does.

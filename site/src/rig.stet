@@ -31,11 +31,29 @@ pub fn no_feedback() -> gpu.Buffer<Feedback> { gpu.Buffer.filled(slot_count, Fee
 
 // Answers the feedback, and clears it for the next tick.
 pub fn Rig.tick(edit self, edit feedback: gpu.Buffer<Feedback>, tipping_load: F32) {
-  @mounts.each_with(edit @tracks, (slot, edit mount, edit track) => {
-    mount.tick(edit track, @fittings.items()[slot], feedback.items()[slot], tipping_load)
-  })
+  @mounts.edit_items((edit hung) => @tracks.edit_items((edit wall) => {
+    tick_each(edit hung, edit wall, @fittings.items(), feedback.items(), tipping_load)
+  }))
 
   feedback.each((_, edit heard) => heard = Feedback {})
+}
+
+fn tick_each(
+  edit hung: [Mount],
+  edit wall: [Track],
+  fitted: [Fitting],
+  feedback: [Feedback],
+  tipping_load: F32,
+) {
+  claim every slot in 0..hung.size {
+    if (old hung)[slot].is_on_wall() {
+      wall[slot].has_obeyed((old wall)[slot], feedback[slot].holds > 0)
+    }
+  }
+
+  gpu.each_index(hung.size, slot => {
+    hung[slot].tick(edit wall[slot], fitted[slot], feedback[slot], tipping_load)
+  })
 }
 
 // Has a piece make its own way to a new place.

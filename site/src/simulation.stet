@@ -8,9 +8,11 @@ import ./crowd { Crowd, Knock }
 import ./hinges
 import ./layout { Layout }
 import ./lift { Timetable }
+import ./marbles { Marble }
 import ./mounts { Feedback }
 import ./rig { Rig }
 import ./tally { Tally }
+import ./tracks { Track }
 
 // `queued` is a single counter of the seats that are taken in the lift, and `tickets` has its value
 // for each marble that's boarding.
@@ -139,8 +141,40 @@ fn Simulation.move_marbles(edit self) {
   }))
 }
 
+// Whether each of the first `count` pieces is held, if the marble objects to its move.
+spec fn is_heard(marble: Marble, wall: [Track], feedback: [Feedback], count: Int) -> Bool {
+  every slot in 0..count {
+    if marble.place != :lift and marble.objects_to(wall, slot) {
+      slot < feedback.size and feedback[slot].holds > 0
+    }
+  }
+}
+
+// This joins what `roll_each` claims to what the rig's tick does. Once the marbles have been heard,
+// a piece that obeys carries no wire over any of them.
+pub proof fn no_piece_sweeps_a_marble(
+  marble: Marble,
+  wall: [Track],
+  feedback: [Feedback],
+  slot: Size,
+  moved: Track,
+) {
+  require slot < wall.size == feedback.size and marble.place != :lift
+  require is_heard(marble, wall, feedback, wall.size)
+  require moved.has_obeyed(wall[slot], feedback[slot].holds > 0)
+  claim moved.has_spared(wall[slot], marble.spot, marble.layer_at(slot))
+}
+
 fn roll_each(edit all: [Body], edit feedback: [Feedback], knocks: [Knock], radius: F32, wall: Rig) {
+  spec rails = wall.tracks.items()
+  claim every k in 0..all.size { all[k].marble.has_rolled_from((old all)[k].marble, rails) }
+
+  // A piece is held whenever a marble objects.
+  claim every k in 0..all.size { is_heard(all[k].marble, rails, feedback, rails.size) }
+
   gpu.each_index(all.size, k => {
+    invariant every done in 0..k { is_heard(all[done].marble, rails, feedback, rails.size) }
+
     if all[k].marble.place == :lift { return }
 
     var body = all[k]
@@ -155,8 +189,14 @@ fn roll_each(edit all: [Body], edit feedback: [Feedback], knocks: [Knock], radiu
       gpu.combine_at(edit feedback, kick.slot, Feedback { torque }, (a, b) => a.plus(b))
     }
 
-    contacts.hold_pieces(body.marble, wall, slot => {
+    var unchecked: Size = 0
+    loop {
+      invariant every done in 0..k { is_heard(all[done].marble, rails, feedback, rails.size) }
+      invariant unchecked <= rails.size and is_heard(body.marble, rails, feedback, unchecked)
+
+      slot = body.marble.next_objection(wall.tracks.items(), unchecked) else break
       gpu.combine_at(edit feedback, slot, Feedback { holds: 1 }, (a, b) => a.plus(b))
-    })
+      unchecked = slot + 1
+    }
   })
 }

@@ -48,12 +48,17 @@ fn Bounds.around(self, wire: Wire) -> Bounds {
 
 pub type RailCount = Int where 0 <= it <= most_rails
 
-// The bounds let a marble skip the many tracks that it's nowhere near.
+// The bounds let a marble skip the many tracks that it's nowhere near, and `is_moving` those that
+// have nothing planned.
 pub type Track {
   pub readonly rails: [Rail; most_rails],
   pub readonly count: RailCount,
+  pub readonly is_moving: Bool = false,
   bounds: Bounds,
-} where rails[..count].all(rail => bounds.holds(rail.wire) and bounds.holds(rail.plan))
+}
+  where rails[..count].all(rail => {
+    bounds.holds(rail.wire) and bounds.holds(rail.plan) and (is_moving or rail.plan == rail.wire)
+  })
 
 pub fn Track.new() -> Track {
   claim result.count == 0
@@ -67,6 +72,7 @@ pub fn Track.add(edit self, rail: Rail) {
   claim @count == old @count + 1 and @rails[old @count] == rail
   claim every k in 0..old @count { @rails[k] == (old @rails)[k] }
 
+  @is_moving = @is_moving or rail.plan != rail.wire
   @bounds = @bounds.around(rail.wire).around(rail.plan)
   @rails[@count] = rail
   @count += 1
@@ -75,13 +81,14 @@ pub fn Track.add(edit self, rail: Rail) {
 // Carries out the plan, or drops it if it's held. This is the only way to move a wire.
 pub fn Track.advance(edit self, is_held: Bool) {
   spec was = old @rails
-  claim @count == old @count
+  claim @count == old @count and not @is_moving
   claim every k in 0..@count {
     @rails[k].wire == (if is_held { was[k].wire } else { was[k].plan })
       and @rails[k].plan == @rails[k].wire
       and @rails[k].depth == was[k].depth
   }
 
+  if not @is_moving { return }
   var bounds = no_bounds
   for k in 0..@count {
     wire = if is_held { @rails[k].wire } else { @rails[k].plan }
@@ -89,7 +96,7 @@ pub fn Track.advance(edit self, is_held: Bool) {
     bounds = bounds.around(wire)
   }
 
-  @bounds = bounds
+  (@bounds, @is_moving) = (bounds, false)
 }
 
 pub fn Track.plan(edit self, rail: Size, wire: Wire) {
@@ -99,7 +106,7 @@ pub fn Track.plan(edit self, rail: Size, wire: Wire) {
     @rails[k] == (if k == rail { Rail { ..was[k], plan: wire } } else { was[k] })
   }
 
-  @bounds = @bounds.around(wire)
+  (@bounds, @is_moving) = (@bounds.around(wire), true)
   @rails[rail].plan = wire
 }
 
@@ -178,4 +185,23 @@ pub fn Track.would_sweep(self, spot: Spot, layer: Layer) -> Bool {
   }
 
   false
+}
+
+// Whether no wire that stops this layer has met a spot, on its way from where it was in `earlier`.
+pub spec fn Track.has_spared(self, earlier: Track, spot: Spot, layer: Layer) -> Bool {
+  every k in 0..min(@count, earlier.count) {
+    (before, after) = (earlier.rails[k], @rails[k])
+    after.depth == before.depth
+      and (after.wire == before.wire
+        or not stops(before.depth, layer)
+        or stays_clear(spot, spot, before.wire, after.wire))
+  }
+}
+
+// Whether each wire that's left has made just the move that was planned, or none if it was held.
+pub spec fn Track.has_obeyed(self, earlier: Track, is_held: Bool) -> Bool {
+  @count <= earlier.count and every k in 0..@count {
+    (before, after) = (earlier.rails[k], @rails[k])
+    after.depth == before.depth and after.wire == (if is_held { before.wire } else { before.plan })
+  }
 }
