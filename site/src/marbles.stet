@@ -44,17 +44,19 @@ pub fn Marble.set_layer(edit self, slot: Slot, layer: Layer) {
   @fronts = if layer == :front { @fronts | bit(slot) } else { @fronts & ~bit(slot) }
 }
 
-// Goes straight to the goal, or else stays put and returns false.
+// Goes straight to the goal, or else stays put and returns false. Spills are only counted once a
+// step, so a marble that has fallen past the rim has to stay there even before it's been counted.
 pub fn Marble.roll_to(edit self, goal: Spot, wall: [Track]) -> Bool {
   spec was = old self
   spec is_way_clear = every slot in 0..wall.size {
     wall[slot].lets_pass(was.spot, goal, was.layer_at(slot))
   }
 
-  claim result == (is_way_clear and is_in_room(goal) and (was.place != :tray or is_below_rim(goal)))
+  claim result
+    == (is_way_clear and is_in_room(goal) and (not is_below_rim(was.spot) or is_below_rim(goal)))
   claim identical(self, Marble { ..was, spot: if result { goal } else { was.spot } })
 
-  if not is_in_room(goal) or (@place == :tray and not is_below_rim(goal)) { return false }
+  if not is_in_room(goal) or (is_below_rim(@spot) and not is_below_rim(goal)) { return false }
   var unchecked: Size = 0
   loop {
     slot = tracks.next_near(wall, unchecked, @spot, goal) else break
@@ -92,10 +94,12 @@ pub spec fn Marble.has_rolled_from(self, earlier: Marble, wall: [Track]) -> Bool
   }
 }
 
+// A marble that's below the rim has spilled already, so what it hits there isn't to blame.
 pub fn Marble.touch(edit self, slot: Slot) {
-  claim identical(self, Marble { ..old self, last_touched: slot })
+  spec culprit = if is_below_rim(old @spot) { old @last_touched } else { slot }
+  claim identical(self, Marble { ..old self, last_touched: culprit })
 
-  @last_touched = slot
+  if not is_below_rim(@spot) { @last_touched = slot }
 }
 
 // When a piece is taken down, the next one in its slot mustn't be blamed for what it did.
@@ -132,6 +136,20 @@ spec fn is_charged_twice(marble: Marble, goal: Spot, wall: [Track]) -> Bool {
   _ = fallen.roll_to(goal, wall)
   second = fallen.spill()
   first is not none and second is not none
+}
+
+// A fall can't go uncharged, or be charged to another piece, whatever happens before the count.
+pub proof fn is_charged_for_its_fall(marble: Marble, met: Slot, goal: Spot, wall: [Track]) {
+  require marble.place == :run and is_below_rim(marble.spot)
+  claim charge_after(marble, met, goal, wall) == some(marble.last_touched)
+}
+
+spec fn charge_after(marble: Marble, met: Slot, goal: Spot, wall: [Track]) -> Slot? {
+  var fallen = marble
+  fallen.touch(met)
+  _ = fallen.roll_to(goal, wall)
+  _ = fallen.board(true)
+  fallen.spill()
 }
 
 pub fn Marble.can_board(self, is_tray_open: Bool) -> Bool {

@@ -4,10 +4,14 @@ import math { tau }
 import shading { Vec2 }
 import ./bodies { Body }
 import ./layout { Layout }
-import ./ledger { most_pieces }
+import ./ledger { Slot, most_pieces, slot_count }
+import ./marbles { Place }
 import ./mounts { Mount }
+import ./pieces { Piece }
+import ./room
 import ./simulation { Simulation }
 import ./strokes { Stroke, half_width }
+import ./tally { Census }
 import ./tracks { Layer }
 
 // The referee's sums may be rounded another way than the simulation's.
@@ -97,12 +101,24 @@ type Side = near | far | unsided
 // What's known of one marble and one piece.
 data Encounter { side: Side = :unsided, layer: Layer = :back }
 
-// `presses` counts the times that a marble's center was within a unit of a rim's middle, so that a
-// test can tell that more than a bounce was holding the marbles back.
+// What's known of one marble's run. There's one suspect, unless it's too close to say whether the
+// marble has touched another piece since. `boarded` is the step in which it got into the lift.
+data Record { suspects: List<Int> = [ledger.spout], boarded: u32 = 0 }
+
+// `blame` and `finishes` are the referee's own count. `presses` counts the times that a marble's
+// center was within a unit of a rim's middle, so that a test can tell that more than a bounce was
+// holding the marbles back.
 pub type Referee {
   pub run: Simulation,
   pub readonly presses: Int = 0,
+  pub readonly blame: List<Int> = List.filled(slot_count, 0),
+  pub readonly finishes: Int = 0,
+  pub readonly drained: Int = 0,
+  reported_blame: List<Int> = List.filled(slot_count, 0),
+  reported_finishes: Int = 0,
+  latest_poured: u32 = 0,
   fouls: List<Text> = [],
+  records: List<Record>,
   shapes: List<Shape>,
   encounters: List<Encounter>,
 }
@@ -114,11 +130,24 @@ fn shapes_of(wall: Layout) -> List<Shape> {
 pub fn Referee.new(take run: Simulation) -> Referee {
   shapes = shapes_of(run.hung)
   encounters = List.filled(run.bodies.size * most_pieces, Encounter {})
-  Referee { run, shapes, encounters }
+  records = List.filled(run.bodies.size, Record {})
+  Referee { run, shapes, encounters, records }
 }
 
-// Moves pieces, as a hand does. They keep their kinds and sizes.
+// Moves a piece, as a hand does. It keeps its kind and its size.
 pub fn Referee.drag(edit self, wall: Layout) { @run.rearrange(wall) }
+
+// Takes a piece down, and hangs one of another kind in its slot.
+pub fn Referee.swap(edit self, slot: Slot, piece: Piece) {
+  var wall = copy @run.hung
+  wall.set(slot, piece)
+  @run.rearrange(wall)
+  @shapes = shapes_of(wall)
+  for number, edit record in @records {
+    record.suspects = record.suspects.map(other => if other == slot { ledger.taken_down } else { other })
+    @encounters[number * most_pieces + slot] = Encounter {}
+  }
+}
 
 pub fn Referee.play(edit self, steps: Size) {
   for _ in 0..steps * bodies.ticks_per_step {
@@ -127,17 +156,101 @@ pub fn Referee.play(edit self, steps: Size) {
   }
 }
 
+// Takes a tally, as the page does, and compares the totals so far with the referee's own.
+pub fn Referee.audit(edit self) {
+  report = await @run.take_tally().read()
+  for slot, spills in report.spills { @reported_blame[slot] += spills }
+  @reported_finishes += report.finishes
+  expect @reported_blame == @blame and @reported_finishes == @finishes
+  expect report.census == Census { on_run: @count(:run), in_lift: @count(:lift), in_tray: @count(:tray) }
+}
+
+pub fn Referee.count(self, place: Place) -> Int {
+  @run.bodies.items().count(body => body.marble.place == place)
+}
+
 fn Referee.tick(edit self) {
   earlier: List<Body> = @run.bodies.items()
   hung: List<Mount> = @run.rig.mounts.items()
   @run.tick()
+  var lanes = Set<u32>()
+  for number, before in earlier { @check_place(number, before, edit lanes) }
   for slot in 0..most_pieces {
     if @run.hung.slots[slot] is none { continue }
     for number, before in earlier {
       @check_layer(number, before, slot, hung[slot])
       @follow(number, before, slot, hung[slot])
+      @note_touch(number, before, slot, hung[slot])
     }
   }
+}
+
+fn has_fallen(body: Body) -> Bool { body.marble.spot.y > room.tray_rim * room.grains_per_unit }
+
+fn Referee.has_step_begun(self) -> Bool { @run.time.ticks_left == bodies.ticks_per_step - 1 }
+
+// `lanes` has those of the spout that a marble has already been poured from in this tick.
+fn Referee.check_place(edit self, number: Size, before: Body, edit lanes: Set<u32>) {
+  after = @run.bodies.items()[number]
+  (from, to) = (before.marble.place, after.marble.place)
+  has_step_begun = @has_step_begun()
+  edit record = @records[number]
+  if from == :lift {
+    if to == :lift { return }
+    is_in_turn = record.boarded >= @latest_poured and not lanes.has(before.seat.lane)
+    if to != :run or not is_in_turn { @fouls.push("marble {number} was poured out of turn") }
+    lanes.add(before.seat.lane)
+    (@latest_poured, record) = (record.boarded, Record {})
+    return
+  }
+
+  (spot, grains) = (before.marble.spot, room.grains_per_unit)
+  is_at_mouth = spot.x < room.mouth_edge * grains and spot.y > room.mouth_top * grains
+  expected: Place = if not has_step_begun {
+    from
+  } else if is_at_mouth and (@run.is_tray_open or not has_fallen(before)) {
+    :lift
+  } else if has_fallen(before) {
+    :tray
+  } else {
+    :run
+  }
+
+  if to != expected { @fouls.push("marble {number} is in the {to}, and not the {expected}") }
+  if has_fallen(before) and not has_fallen(after) { @fouls.push("marble {number} left the tray") }
+  if to == :lift {
+    record.boarded = @run.time.steps
+    if has_fallen(before) { @drained += 1 } else { @finishes += 1 }
+  }
+
+  if from == :run and to != :run and has_fallen(before) {
+    charged = before.marble.last_touched
+    @blame[charged] += 1
+    if not record.suspects.has(charged) {
+      @fouls.push("marble {number} blames {charged}, and last touched one of {record.suspects}")
+    }
+  }
+}
+
+// A touch counts until the marble falls past the tray's rim. Of two at once, the later slot's does.
+fn Referee.note_touch(edit self, number: Size, before: Body, slot: Size, was: Mount) {
+  after = @run.bodies.items()[number]
+  if after.marble.place != :run or not was.is_on_wall() { return }
+
+  is_poured = before.marble.place == :lift
+  if has_fallen(before) and not is_poured { return }
+
+  // A marble is poured at the nearest grain to its outlet.
+  doubt: F32 = if is_poured { 0.05 } else { slack }
+  at = was.pose.to_local(if is_poured { @run.timetable.outlet(before.seat.lane) } else { before.position() })
+  shape = @shapes[slot]
+  if at.length() > shape.extent { return }
+
+  rim = if after.marble.layer_at(slot) == :front { shape.front } else { shape.back }
+  gap = rim.distance_to(at) - half_width - @run.bag.radius
+  edit suspects = @records[number].suspects
+  if gap < -doubt { suspects.clear() }
+  if gap < doubt and not suspects.has(slot) { suspects.push(slot) }
 }
 
 // A marble's layer at one loop depends on where that loop is just now, and on no other piece.
@@ -149,9 +262,8 @@ fn Referee.check_layer(edit self, number: Size, before: Body, slot: Size, was: M
   var is_right = to == :back
   if @shapes[slot].ring is some(ring) {
     (at, radius) = (was.pose.to_local(before.position()), @run.bag.radius)
-    has_step_begun = @run.time.ticks_left == bodies.ticks_per_step - 1
     is_right = if from == to {
-      not has_step_begun or not must_change(from, at, ring, radius)
+      not @has_step_begun() or not must_change(from, at, ring, radius)
     } else {
       may_change(from, at, ring, radius)
     }

@@ -387,18 +387,30 @@ fn random_wall(seed: u32) -> List<Piece> {
   )
 }
 
-test "the rules hold on any wall, while its pieces are dragged about" (seed: u32, bag: Bag) {
+test "the rules hold on any wall, while its pieces are dragged about and replaced" (
+  seed: u32,
+  bag: Bag,
+  is_tray_open: Bool,
+) {
   set_time_limit(120s)
   var hung = random_wall(seed), rng = random.new(seed)
   var run = part_of(bag, min(bag.count, 120), hung)
   pelt(edit run, hung, seed)
+  run.is_tray_open = is_tray_open
   var referee = Referee(run)
-  for _ in 0..12 {
-    edit piece = hung[rng.below(hung.size)]
+  for round in 0..12 {
+    slot = rng.below(hung.size)
+    edit piece = hung[slot]
+    if round % 4 == 3 {
+      piece.kind = Kind.all[(Int(piece.kind) + 1 + rng.below(8)) % Kind.all.size]
+      referee.swap(slot, piece)
+    }
+
     pull = vec2(F32(rng.below(61) - 30), F32(rng.below(61) - 30))
     piece = piece.moved_by(pull).turned(rng.below(17) - 8)
     referee.drag(Layout.of(hung))
     referee.play(5)
+    referee.audit()
   }
 }
 
@@ -449,4 +461,104 @@ test "a crowd is stopped by the rims of loops that overlap, and of one that's dr
   }
 
   expect went_over.size >= 10 and referee.run.rig.mounts.items()[0].is_on_wall()
+}
+
+// ## Blame
+
+// The first ramp throws the stream at the rest, which scatter it.
+const scattering = [
+  Piece { kind: :ramp, x: 330, y: 400, angle: 40 },
+  Piece { kind: :orange, x: 560, y: 620, size: 80 },
+  Piece { kind: :ramp, x: 480, y: 760, angle: 50, size: 70 },
+  Piece { kind: :spatula, x: 660, y: 760, angle: 35 },
+]
+
+test "a crowd that spills and drains, lap after lap, is charged each time to the last piece touched" {
+  set_time_limit(120s)
+  var referee = Referee(part_of(:bucket, 150, scattering))
+  for _ in 0..25 {
+    referee.play(60)
+    referee.audit()
+  }
+
+  expect referee.drained > 100 and referee.blame.sum() > 150
+  expect referee.blame.sum() == referee.drained + referee.count(:tray)
+  expect referee.blame.count(spills => spills > 0) >= 3
+}
+
+test "a marble that's wedged between two pieces, and then dropped, is charged to just one" {
+  left = Piece { kind: :ramp, x: 680, y: 400, angle: 45 }
+  hung: List<Piece> =
+    each([left, Piece { ..left.flipped(), x: 900 }], [Piece { ..left.flipped(), x: 900 }, left])
+  var referee = Referee(drop(hung, vec2(790, 485)))
+  referee.play(60)
+  expect (referee.run.bodies.items()[0].position() - vec2(790, 491.6)).length() < 0.2
+
+  // Both are snatched away before it can move.
+  var wall = Layout.of(hung)
+  for slot in 0..2 {
+    wall.set(slot, Piece { ..hung[slot], y: 100 })
+    referee.drag(wall)
+  }
+
+  referee.play(120)
+  referee.audit()
+  expect referee.blame[1] == 1 and referee.blame.sum() == 1
+}
+
+test "a marble that leaves two pieces in turn is charged to the one that it left last" {
+  // It rolls along the floor and under the tip of the other piece, which brushes its top.
+  floor = Piece { kind: :ramp, x: 800, y: 400 }
+  is_floor_last = each(true, false)
+  brush = Piece { kind: :ramp, x: if is_floor_last { 700 } else { 810 }, y: 375, size: 100 }
+  hung: List<Piece> = each([floor, brush], [brush, floor])
+  var referee = Referee(drop(hung, vec2(820, 387.5), velocity: vec2(500, 0)))
+  referee.play(150)
+  referee.audit()
+  culprit = hung.find(if is_floor_last { floor } else { brush }) else panic("it's on the wall")
+  expect referee.blame[culprit] == 1 and referee.blame.sum() == 1
+}
+
+// ## Pieces across the tray's rim
+
+test "a marble that dips below the rim has spilled, whatever it hits there and however soon" {
+  // The spatula is so close under the rim that it could bounce a marble out within a step.
+  above = Piece { kind: :ramp, x: 600, y: 300, angle: 90, size: 70 }
+  below = Piece { kind: :spatula, x: 560, y: 890, angle: 16 }
+  height = F32(each(0..8))
+  var referee = Referee(drop([above, below], vec2(612.5, 390 + height), velocity: vec2(0, 400)))
+  referee.run.is_tray_open = false
+  referee.play(90)
+  referee.audit()
+  expect referee.blame[0] == 1 and referee.blame.sum() == 1 and referee.count(:tray) == 1
+}
+
+test "a bowl across the rim keeps its spills in the tray, and they drain once it's lifted away" {
+  set_time_limit(120s)
+  bowl = Piece { kind: :bowl, x: 420, y: 880 }
+  var run = part_of(:jar, 40, [bowl])
+  run.bodies.each(
+    (k, edit body) => body.pour(vec2(F32(390 + k % 8 * 9), F32(840 + k / 8 * 9)), Vec2.zero())
+  )
+  var referee = Referee(run)
+  referee.play(180)
+  referee.audit()
+  expect referee.count(:tray) == 40 and referee.blame.sum() == 40 and referee.drained == 0
+
+  // They can't be lifted back over the rim, so they jam the bowl, which comes off the wall.
+  var has_come_off = false
+  for step in 0..120 {
+    referee.drag(Layout.of([Piece { ..bowl, y: 880 - step }]))
+    referee.play(1)
+    has_come_off = has_come_off or not referee.run.rig.mounts.items()[0].is_on_wall()
+  }
+
+  // They're kept in the lift, or some would be poured and spill again before the last had drained.
+  for _ in 0..30 {
+    referee.play(60)
+    referee.run.bodies.each((_, edit body) => body.seat.wait = 1_000)
+  }
+
+  referee.audit()
+  expect has_come_off and referee.blame.sum() == 40 and referee.drained == 40
 }
