@@ -55,17 +55,29 @@ pub fn Simulation.new(wall: Layout, bag: Bag, material: Material?) -> Simulation
 
 // Brings the pieces into line with a changed layout. While time stands still, they can't glide.
 pub fn Simulation.rearrange(edit self, wall: Layout, can_glide: Bool = true) {
+  // A hand changes one piece at a time. If more have changed, they're the pieces of another run,
+  // even where one is of the same kind as the last in its slot.
+  var changes = 0
+  for slot, entry in wall.slots {
+    if entry != @hung.slots[slot] { changes += 1 }
+  }
+
   for slot, entry in wall.slots {
     before = @hung.slots[slot]
     if entry == before { continue }
 
-    if can_glide and entry is some(piece) and before is some(was) and piece.has_shape_of(was) {
+    is_replaced = changes > 1 or entry?.kind != before?.kind
+    if can_glide
+        and not is_replaced
+        and entry is some(piece)
+        and before is some(was)
+        and piece.has_shape_of(was) {
       @rig.steer(slot, piece)
     } else {
       @rig.rehang(slot, entry)
     }
 
-    if entry?.kind != before?.kind { @bodies.each((_, edit body) => body.marble.forget(slot)) }
+    if is_replaced { @bodies.each((_, edit body) => body.marble.forget(slot)) }
   }
 
   @hung = wall

@@ -562,3 +562,16 @@ test "a bowl across the rim keeps its spills in the tray, and they drain once it
   referee.audit()
   expect has_come_off and referee.blame.sum() == 40 and referee.drained == 40
 }
+
+test "a piece of another run isn't blamed for what its like did in the old one" {
+  hung = [Piece { kind: :ramp, x: 800, y: 400, angle: 30 }, Piece { kind: :cup, x: 300, y: 300 }]
+  var run = drop(hung, vec2(800, 380))
+  for _ in 0..30 { run.step() }
+
+  // A hand changes one piece at a time, and then it's still the same ramp.
+  is_another_run = each(true, false)
+  moved = Piece { kind: :ramp, x: 1300, y: 200 }
+  run.rearrange(Layout.of(if is_another_run { [moved] } else { [moved, hung[1]] }))
+  spills = (await report_after(edit run, 3)).spills
+  expect spills[if is_another_run { ledger.taken_down } else { 0 }] == 1 and spills.sum() == 1
+}
