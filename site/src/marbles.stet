@@ -111,9 +111,11 @@ pub fn Marble.forget(edit self, slot: Slot) {
   if @last_touched == slot { @last_touched = ledger.taken_down }
 }
 
+pub spec fn Marble.has_fallen(self) -> Bool { @place == :run and is_below_rim(@spot) }
+
 // If the marble has just fallen off the run, puts it in the tray and returns the piece to charge.
 pub fn Marble.spill(edit self) -> Slot? {
-  spec has_fallen = old @place == :run and is_below_rim(old @spot)
+  spec has_fallen = (old self).has_fallen()
   claim if has_fallen {
     identical(self, Marble { ..old self, place: :tray }) and result == some(old @last_touched)
   }
@@ -140,7 +142,7 @@ spec fn is_charged_twice(marble: Marble, goal: Spot, wall: [Track]) -> Bool {
 
 // A fall can't go uncharged, or be charged to another piece, whatever happens before the count.
 pub proof fn is_charged_for_its_fall(marble: Marble, met: Slot, goal: Spot, wall: [Track]) {
-  require marble.place == :run and is_below_rim(marble.spot)
+  require marble.has_fallen()
   claim charge_after(marble, met, goal, wall) == some(marble.last_touched)
 }
 

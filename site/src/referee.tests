@@ -144,7 +144,8 @@ pub fn Referee.swap(edit self, slot: Slot, piece: Piece) {
   @run.rearrange(wall)
   @shapes = shapes_of(wall)
   for number, edit record in @records {
-    record.suspects = record.suspects.map(other => if other == slot { ledger.taken_down } else { other })
+    record.suspects =
+      record.suspects.map(other => if other == slot { ledger.taken_down } else { other })
     @encounters[number * most_pieces + slot] = Encounter {}
   }
 }
@@ -162,7 +163,8 @@ pub fn Referee.audit(edit self) {
   for slot, spills in report.spills { @reported_blame[slot] += spills }
   @reported_finishes += report.finishes
   expect @reported_blame == @blame and @reported_finishes == @finishes
-  expect report.census == Census { on_run: @count(:run), in_lift: @count(:lift), in_tray: @count(:tray) }
+  expect report.census
+    == Census { on_run: @count(:run), in_lift: @count(:lift), in_tray: @count(:tray) }
 }
 
 pub fn Referee.count(self, place: Place) -> Int {
@@ -216,7 +218,10 @@ fn Referee.check_place(edit self, number: Size, before: Body, edit lanes: Set<u3
     :run
   }
 
-  if to != expected { @fouls.push("marble {number} is in the {to}, and not the {expected}") }
+  if to != expected {
+    @fouls.push("marble {number} is in the {to}, and not the {expected}")
+  }
+
   if has_fallen(before) and not has_fallen(after) { @fouls.push("marble {number} left the tray") }
   if to == :lift {
     record.boarded = @run.time.steps
@@ -242,7 +247,9 @@ fn Referee.note_touch(edit self, number: Size, before: Body, slot: Size, was: Mo
 
   // A marble is poured at the nearest grain to its outlet.
   doubt: F32 = if is_poured { 0.05 } else { slack }
-  at = was.pose.to_local(if is_poured { @run.timetable.outlet(before.seat.lane) } else { before.position() })
+  at = was.pose.to_local(
+    if is_poured { @run.timetable.outlet(before.seat.lane) } else { before.position() }
+  )
   shape = @shapes[slot]
   if at.length() > shape.extent { return }
 

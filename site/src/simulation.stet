@@ -7,8 +7,9 @@ import ./contacts
 import ./crowd { Crowd, Knock }
 import ./hinges
 import ./layout { Layout }
+import ./ledger
 import ./lift { Timetable }
-import ./marbles { Marble }
+import ./marbles { Marble, Place }
 import ./mounts { Feedback }
 import ./rig { Rig }
 import ./tally { Tally }
@@ -112,7 +113,25 @@ fn Simulation.end_runs(edit self) {
   )
 }
 
+spec fn falls_from(slot: Int, all: [Body]) -> Int {
+  all.count(body => body.marble.has_fallen() and body.marble.last_touched == slot)
+}
+
 fn count_outcomes(edit all: [Body], edit outcomes: [u32]) {
+  spec was = old all
+
+  // Each fall is charged once, to the last piece touched, and nothing else is charged.
+  claim every slot in 0..ledger.slot_count {
+    if slot < outcomes.size {
+      outcomes[slot] == ((old outcomes)[slot] + falls_from(slot, was)) % 0x1_0000_0000
+    }
+  }
+
+  claim every k in 0..all.size {
+    all[k].marble.place
+      == (if was[k].marble.has_fallen() { Place.tray } else { was[k].marble.place })
+  }
+
   gpu.each_index(all.size, k => {
     is_home = all[k].marble.can_board(is_tray_open: false)
     outcome: Int = if is_home { tally.home } else { all[k].marble.spill() else return }

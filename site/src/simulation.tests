@@ -1,6 +1,5 @@
 import random
 import shading { Vec2, vec2 }
-import ./ledger
 import ./pieces { Kind, Piece }
 import ./referee { Referee }
 import ./tally { Census, Report }

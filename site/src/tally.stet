@@ -17,8 +17,21 @@ pub data Report { census: Census, spills: List<u32>, finishes: Int }
 
 pub fn Tally.new(all: gpu.Buffer<Body>, take outcomes: gpu.Buffer<u32>) -> Tally {
   var places = gpu.Buffer.filled(Place.all.size, u32(0))
-  places.scatter(all.size, (a, b) => a +% b, k => (Int(all.items()[k].marble.place), 1))
+  places.edit_items((edit counts) => count_places(all.items(), edit counts))
   Tally { places, outcomes }
+}
+
+fn count_places(all: [Body], edit counts: [u32]) {
+  // Each marble is counted once, in the place where it is.
+  claim if (old counts) == [0, 0, 0] and all.size <= u32.max_value() {
+    counts[0] + counts[1] + counts[2] == all.size and every place: Place {
+      counts[Int(place)] == all.count(body => body.marble.place == place)
+    }
+  }
+
+  gpu.each_index(all.size, k => {
+    gpu.combine_at(edit counts, Int(all[k].marble.place), 1, (a, b) => a +% b)
+  })
 }
 
 pub fn Tally.read(self) -> Report { Report.of(await @places.read(), await @outcomes.read()) }
