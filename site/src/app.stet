@@ -6,6 +6,9 @@ import ./commands
 import ./drawer { Drawer }
 import ./panel { Panel }
 import ./stage { Stage }
+import ./trial { Courier, PromptCourier }
+
+with Courier = PromptCourier {}
 
 var listener = shortcuts.Listener()
 

@@ -288,3 +288,45 @@ test "the help lists the keys" {
   tab.click("Close")
   expect not tab.is_visible("Choose the next piece")
 }
+
+// ## Counts that come back late
+
+// While it's stalled, this holds up the first count that has a spill in it, and all those behind.
+shared type SlowCourier { is_stalled: Bool = true }
+
+SlowCourier is Courier {
+  fn carry(self, spills: Int) -> Courier.carry {
+    if spills > 0 and @is_stalled { :timed_out } else { :delivered }
+  }
+}
+
+const deflector = Piece { kind: :ramp, x: 330, y: 300, angle: 55 }
+
+fn figures(tab: BrowserTab, selector: Str) -> List<Int> {
+  tab.texts(css(selector)).filter_map(text => text.replace(",", "").to_int())
+}
+
+type Change = nothing | run | bag
+
+test "spills that are on their way back count only if the run and the bag are still the same"
+    with Courier = SlowCourier {} {
+  set_time_limit(10m)
+  tab = open_with([deflector])
+  tab.click("Drain the tray into the lift")
+  tab.click("100")
+  tab.click("Pause")
+  wait(2100ms)
+  tab.click("Pause")
+  wait(300ms)
+  expect tab.texts(css(".results dd")) == ["0", "0", "–"]
+
+  change = each(Change.nothing, Change.run, Change.bag)
+  if change == :run { tab.click("Cup") }
+  if change == :bag { tab.click("1") }
+  Courier.is_stalled = false
+  wait(300ms)
+  (census, spilled) = (figures(tab, ".census dd"), figures(tab, ".results dd")[1])
+  if change == :bag { expect census == [0, 1, 0] } else { expect census[2] >= 3 }
+  expect spilled == (if change == :nothing { census[2] } else { 0 })
+  expect figures(tab, ".blame b").sum() == spilled
+}
