@@ -330,3 +330,13 @@ test "spills that are on their way back count only if the run and the bag are st
   expect spilled == (if change == :nothing { census[2] } else { 0 })
   expect figures(tab, ".blame b").sum() == spilled
 }
+
+test "a change to the run wipes the blame, even while the GPU is away" {
+  set_time_limit(10m)
+  tab = open_with([deflector])
+  tab.click("Pause")
+  expect becomes_true(3s, () => tab.texts(css(".blame span")) == ["Ramp"])
+  tab.lose_gpu(missing_for: 1m)
+  start_from(tab, "Switchback")
+  expect tab.texts(css(".results dd")) == ["0", "0", "–"] and not tab.is_visible(css(".accusation"))
+}

@@ -3,6 +3,7 @@ import browser
 import gpu
 import graphics
 import ./labels { Labels }
+import ./ledger
 import ./pointer
 import ./trial
 import ./workshop
@@ -26,6 +27,18 @@ task find_gpu {
 
     await sleep(2s)
   }
+}
+
+// There are no frames while the GPU is away, and the old blame mustn't point at new pieces then.
+task forget_old_run {
+  restart on workshop.wall
+
+  trial.clear_results()
+}
+
+// Only a piece that's on the wall is ever blamed by name.
+tested claim every slot in 0..ledger.most_pieces {
+  trial.book.blame[slot] == 0 or workshop.wall.slots[slot] is not none
 }
 
 task play {
