@@ -168,11 +168,16 @@ fn open_with(hung: [Piece]) -> BrowserTab {
   tab
 }
 
-fn play_for(tab: BrowserTab, time: Duration) {
+// The last wait is for a count of where the marbles stopped.
+fn run_for(tab: BrowserTab, time: Duration) {
   tab.click("Pause")
   wait(time)
   tab.click("Pause")
   wait(300ms)
+}
+
+fn play_for(tab: BrowserTab, time: Duration) {
+  run_for(tab, time)
   look(tab)
 }
 
@@ -314,10 +319,7 @@ test "spills that are on their way back count only if the run and the bag are st
   tab = open_with([deflector])
   tab.click("Drain the tray into the lift")
   tab.click("100")
-  tab.click("Pause")
-  wait(2100ms)
-  tab.click("Pause")
-  wait(300ms)
+  run_for(tab, 2100ms)
   expect tab.texts(css(".results dd")) == ["0", "0", "–"]
 
   change = each(Change.nothing, Change.run, Change.bag)
@@ -339,4 +341,47 @@ test "a change to the run wipes the blame, even while the GPU is away" {
   tab.lose_gpu(missing_for: 1m)
   start_from(tab, "Switchback")
   expect tab.texts(css(".results dd")) == ["0", "0", "–"] and not tab.is_visible(css(".accusation"))
+}
+
+// ## A flood on the GPU
+
+// Returns how many have spilled, and how many are in the tray.
+fn expect_books_to_balance(tab: BrowserTab, steps: Int) -> (Int, Int) {
+  (census, results) = (figures(tab, ".census dd"), figures(tab, ".results dd"))
+  (home, spilled) = (results[0], results[1])
+
+  // Each step pours 40 marbles, and each of those is still running, got home or has spilled.
+  expect census[0] + home + spilled == 40 * steps
+
+  (names, shares) = (tab.texts(css(".blame span")), figures(tab, ".blame b"))
+  expect census.sum() == 50_000 and shares.sum() == spilled
+  expect names.sorted() == ["Orange", "Ramp 1", "Ramp 2", "Touched no piece"]
+  expect shares == shares.sorted().reversed()
+
+  worst = names.find_where(name => name != "Touched no piece") else panic("there are pieces")
+  expect tab.texts(css(".blame .worst span")) == [names[worst]]
+  expect tab.texts(css(".accusation b")) == [shares[worst].with_commas()]
+  (spilled, census[2])
+}
+
+test "in a flood, the blame of several pieces adds up to the tray, and is kept as that drains" {
+  set_time_limit(15m)
+
+  // No marble gets near the cup. The last ramp hangs across the rim, and aims at the tray's gate.
+  tab = open_with([
+    Piece { kind: :cup, x: 1400, y: 200 },
+    Piece { kind: :ramp, x: 300, y: 300, angle: 58 },
+    Piece { kind: :orange, x: 560, y: 720, size: 70 },
+    Piece { kind: :ramp, x: 480, y: 890, angle: -55, size: 70 },
+  ])
+  tab.click("Drain the tray into the lift")
+  tab.click("50,000")
+  run_for(tab, 2s)
+  (spilled, in_tray) = expect_books_to_balance(tab, 120)
+  expect spilled == in_tray > 500
+
+  tab.click("Drain the tray into the lift")
+  run_for(tab, 500ms)
+  (spilled_later, in_tray_later) = expect_books_to_balance(tab, 150)
+  expect spilled_later > spilled and in_tray_later < spilled_later - 20
 }
