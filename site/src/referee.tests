@@ -3,6 +3,7 @@
 import math { tau }
 import shading { Vec2 }
 import ./bodies { Body }
+import ./fittings
 import ./layout { Layout }
 import ./ledger { Slot, most_pieces, slot_count }
 import ./marbles { Place }
@@ -123,13 +124,15 @@ pub type Referee {
   encounters: List<Encounter>,
 }
 
+// The chute and the tray's floor are tracks too, though they're never blamed.
 fn shapes_of(wall: Layout) -> List<Shape> {
   wall.slots.map(entry => Shape.of(entry.map(piece => piece.strokes()) else []))
+    + [Shape.of([fittings.chute, fittings.tray_floor])]
 }
 
 pub fn Referee.new(take run: Simulation) -> Referee {
   shapes = shapes_of(run.hung)
-  encounters = List.filled(run.bodies.size * most_pieces, Encounter {})
+  encounters = List.filled(run.bodies.size * slot_count, Encounter {})
   records = List.filled(run.bodies.size, Record {})
   Referee { run, shapes, encounters, records }
 }
@@ -146,7 +149,7 @@ pub fn Referee.swap(edit self, slot: Slot, piece: Piece) {
   for number, edit record in @records {
     record.suspects =
       record.suspects.map(other => if other == slot { ledger.taken_down } else { other })
-    @encounters[number * most_pieces + slot] = Encounter {}
+    @encounters[number * slot_count + slot] = Encounter {}
   }
 }
 
@@ -175,8 +178,9 @@ fn Referee.tick(edit self) {
   earlier: List<Body> = @run.bodies.items()
   hung: List<Mount> = @run.rig.mounts.items()
   @run.tick()
-  var lanes = Set<u32>()
-  for number, before in earlier { @check_place(number, before, edit lanes) }
+  var row = Row { after: @latest_poured }
+  for number, before in earlier { @check_place(number, before, edit row) }
+  for number, before in earlier { @follow(number, before, ledger.spout, hung[ledger.spout]) }
   for slot in 0..most_pieces {
     if @run.hung.slots[slot] is none { continue }
     for number, before in earlier {
@@ -191,18 +195,20 @@ fn has_fallen(body: Body) -> Bool { body.marble.spot.y > room.tray_rim * room.gr
 
 fn Referee.has_step_begun(self) -> Bool { @run.time.ticks_left == bodies.ticks_per_step - 1 }
 
-// `lanes` has those of the spout that a marble has already been poured from in this tick.
-fn Referee.check_place(edit self, number: Size, before: Body, edit lanes: Set<u32>) {
+// The marbles that are poured in one tick. None of them may have boarded before the step `after`.
+data Row { after: u32, lanes: Set<u32> = Set() }
+
+fn Referee.check_place(edit self, number: Size, before: Body, edit row: Row) {
   after = @run.bodies.items()[number]
   (from, to) = (before.marble.place, after.marble.place)
   has_step_begun = @has_step_begun()
   edit record = @records[number]
   if from == :lift {
     if to == :lift { return }
-    is_in_turn = record.boarded >= @latest_poured and not lanes.has(before.seat.lane)
+    is_in_turn = record.boarded >= row.after and not row.lanes.has(before.seat.lane)
     if to != :run or not is_in_turn { @fouls.push("marble {number} was poured out of turn") }
-    lanes.add(before.seat.lane)
-    (@latest_poured, record) = (record.boarded, Record {})
+    row.lanes.add(before.seat.lane)
+    (@latest_poured, record) = (max(@latest_poured, record.boarded), Record {})
     return
   }
 
@@ -286,7 +292,7 @@ fn Referee.follow(edit self, number: Size, before: Body, slot: Size, was: Mount)
   after = @run.bodies.items()[number]
   mount = @run.rig.mounts.items()[slot]
   shape = @shapes[slot]
-  edit met = @encounters[number * most_pieces + slot]
+  edit met = @encounters[number * slot_count + slot]
   is_riding = before.marble.place == :lift or after.marble.place == :lift
   if is_riding or not was.is_on_wall() or not mount.is_on_wall() {
     met = Encounter {}
