@@ -14,34 +14,59 @@ Those that miss land in the spill tray.
 ```
 stet run      # serves it at http://127.0.0.1:8080
 stet prove    # proves the claims
-stet test     # takes a few minutes, since the page's tests draw in software
+stet test     # takes about ten minutes, since the page's tests draw in software
 ```
 
 ## Its rules
 
+There are three kinds of check below. **Proved** holds for every input. **Proved of the source** is
+proved too, and `stet prove` fails if it's broken, but Stet doesn't promise it on a browser's GPU,
+since that code also works with floats. The rest is **only tested**.
+
+Much of that testing is done by a referee, in referee.tests. It follows every marble through every
+tick, against the shapes that are drawn, and works out each touch, spill and finish for itself. It
+runs on the CPU, with up to 400 marbles of any size, on chosen walls and on random ones.
+
 **Every marble is on the run, in the lift or in the spill tray.** A marble's place is one of those
 three by its type, and one in the tray is always below the tray's rim.
-- Proved: rolling never changes a marble's place, only a marble in the lift can be poured, and one
-  that's below the rim can only board the lift by way of the tray.
-- Only tested: that the three counts on the page add up to the bag, and that the lift pours marbles
-  in order and never two in one place.
+- Proved: rolling never changes a marble's place, and never brings one back above the rim. Only a
+  marble in the lift can be poured, and one that's below the rim can only board the lift by way of
+  the tray.
+- Proved of the source: the loop that counts the places counts each marble once, where it is.
+- Only tested: where a marble boards, and that the lift pours marbles in order and never two in one
+  place. Every page test checks, after each event, that the three counts add up to the bag.
 
 **No marble passes through a track.** Each piece has thin wires along the middle of its rim, kept in
-whole numbers. Physics only proposes a marble's move, and an exact check decides.
+whole numbers. Physics only proposes a marble's move, and an exact check decides. Then each piece
+makes the move that it planned, unless a marble has objected.
 - Proved: a marble's center that's off a wire of its layer never rolls onto or across it, however far
-  it's asked to go. A move within the room is only refused by that check or by the tray's rim. If a
-  piece's planned move would carry such a wire over a marble's center, the check for that says so,
-  and the wires of a piece that's held stay where they are.
-- Only tested: that the wires lie inside the pieces, that the check lets ordinary moves through,
-  which layer a marble is in, and that the marbles' objections reach the piece in time. A marble's
-  edge can sink into a rim in a crush.
+  it's asked to go. A move within the room is only refused by that check or by the tray's rim.
+- Proved: a marble objects to every planned move that would carry such a wire over its center, and a
+  piece that obeys the objections carries no wire over a marble. Adding a wire or planning its move
+  changes no other, and a piece that's held keeps its wires where they are.
+- Proved: a marble is poured in the back layer, and setting its layer at one loop leaves it as it was
+  at every other.
+- Proved of the source: in the marbles' turn, each moves only as that check allows, and a piece is
+  marked as held whenever a marble objects. In the pieces' turn, each that stays on the wall keeps
+  all its wires, and obeys its mark.
+- Only tested: that a tick takes those two turns in order, with the same marks. That the wires lie
+  inside the drawn pieces and move with them, that the check lets ordinary moves through, and when a
+  marble changes layer. The referee watches crowds that are crushed against each stroke of each kind
+  of piece, that swing a cup or a spatula, and that go through overlapping loops.
+- A marble's edge can sink into a rim in a crush. On a curve, its center can get up to 2 units past
+  the middle of the rim, which is 8 thick.
 
 **Each spill is charged to the last piece that the marble touched, so the blame adds up to the
 spills.**
-- Proved: a marble on the run that's found below the rim is charged once, to the last piece that it
-  was told it touched. The ledger's blame adds up to its spills, and so does the ranked list. No piece
-  has spilled more than the one that's named as the worst.
-- Only tested: noticing a touch, adding up the charges on the GPU, and showing them on the page.
+- Proved: a marble on the run that has fallen below the rim is charged once, to the last piece that it
+  was told it touched before it fell, whatever it meets down there. The ledger's blame adds up to its
+  spills, and so does the ranked list. No piece has spilled more than the one that's named as the
+  worst.
+- Proved of the source: the loop that counts spills adds one to the right piece's counter for each
+  fall, and adds nothing else to it. A counter has 32 bits, and is emptied four times a second.
+- Only tested: noticing a touch, forgetting a piece that's gone, bringing the counts back and showing
+  them. On the page, that's tried with the first 6,000 marbles of a bag of 50,000, with the tray shut
+  and then open, and with counts that come back after the run or the bag has changed.
 
 Spin, bounces, collisions, loops, springs, trails, editing and the picture are only tested. It has
 only been run on a software GPU, so its frame rate on a real one hasn't been measured.
@@ -51,14 +76,20 @@ only been run on a software GPU, so its frame rate on a real one hasn't been mea
 - A larger bag has smaller marbles, so that all of them fit in the tray.
 - In a flood, many marbles ride on the others and spill without touching any piece. They have a row
   of their own in the blame, as do those whose last piece was taken down before they landed. The
-  room's walls and the chute aren't pieces.
+  room's walls and the chute aren't pieces. When several pieces change at once, as they do for another
+  run, each counts as taken down.
+- A marble that leaves two pieces at the same instant is charged to just one, whichever has the later
+  slot on the wall.
+- A marble has spilled as soon as its center passes the tray's rim, and it can't get back over. So a
+  piece that hangs across the rim is only blamed for what it touches above it. Marbles that it
+  catches below count as in the tray, and stay there until they roll off or it's moved.
 - Changing the run or the bag starts the count again. Only a new bag wipes the trails.
 - A loop has to cross itself, so its way out is a layer in front of its way in. Each of its two lower
-  quarters only stops the marbles in its own layer.
+  quarters only stops the marbles in its own layer. Where loops overlap, a marble has a layer at each.
 - A piece that's dragged gently pushes marbles along. One that's snatched or jammed comes off the
   wall, and isn't a track until it's hung again. A piece that's added, flipped, resized or moved in a
-  pause is hung afresh too. Marbles that it lands on roll out by the nearer side, or by either if
-  they're exactly on a wire.
+  pause is hung afresh too. Marbles that it lands on roll out on their side of its wire, or on
+  either if they're exactly on it.
 - The tray drains into the lift unless its gate is shut. The wall holds 30 pieces.
 
 ## The code
