@@ -42,7 +42,7 @@ makes the move that it planned, unless a marble has objected.
 - Proved: a marble's center that's off a wire of its layer never rolls onto or across it, however far
   it's asked to go. A move within the room is only refused by that check or by the tray's rim.
 - Proved: a marble objects to every planned move that would carry such a wire over its center, and a
-  piece that obeys the objections carries no wire over a marble. Adding a wire or planning its move
+  piece that obeys the objections carries none over a marble. Adding a wire or planning its move
   changes no other, and a piece that's held keeps its wires where they are.
 - Proved: a marble is poured in the back layer, and setting its layer at one loop leaves it as it was
   at every other.
