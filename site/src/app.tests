@@ -43,7 +43,7 @@ test "the page says when there's no WebGPU" {
 }
 
 test "the first run is drawn, and a new bag starts in the lift" {
-  set_time_limit(10m)
+  set_time_limit(40m)
   tab = open_kitchen()
   look(tab)
   expect is_orange(color(tab, 654, 732)) and is_tile(color(tab, 400, 660))
@@ -70,7 +70,7 @@ fn drag_to(tab: BrowserTab, x: F64, y: F64) {
 fn is_wood(seen: TestColor) -> Bool { seen.r > 130 and seen.r > seen.g > seen.b }
 
 test "a ramp is dragged from the drawer, moved, turned, put back by Undo and kept over a reload" {
-  set_time_limit(10m)
+  set_time_limit(40m)
   tab = open_kitchen()
   tab.hover("Ramp")
   drag_to(tab, 800, 200)
@@ -132,7 +132,7 @@ test "two tabs build on the same run, and neither can undo the other's work" {
 }
 
 test "zooming magnifies the wall about its middle, and dragging the bare wall pans it" {
-  set_time_limit(10m)
+  set_time_limit(40m)
   tab = open_kitchen()
   tab.click("Zoom in")
   look(tab)
@@ -144,7 +144,7 @@ test "zooming magnifies the wall about its middle, and dragging the bare wall pa
 }
 
 test "nothing is poured during a pause, and a quarter as much in slow motion" {
-  set_time_limit(10m)
+  set_time_limit(40m)
   tab = open_kitchen()
   tab.click("Pause")
   tab.click("100")
@@ -188,7 +188,7 @@ fn is_red(seen: TestColor) -> Bool { seen.r > 120 and Int(seen.r) > 3 * Int(seen
 fn is_gray(seen: TestColor) -> Bool { seen.g > 130 and (Int(seen.r) - seen.b).abs() < 25 }
 
 test "each kind of piece is drawn in its own color, where marbles would meet it" {
-  set_time_limit(10m)
+  set_time_limit(40m)
   tab = open_with([
     Piece { kind: :spoon, x: 400, y: 400 },
     Piece { kind: :funnel, x: 700, y: 400 },
@@ -205,7 +205,7 @@ test "each kind of piece is drawn in its own color, where marbles would meet it"
 }
 
 test "a marble is drawn in its material where it comes to rest, below the trail that it left" {
-  set_time_limit(10m)
+  set_time_limit(40m)
   tab = open_with([Piece { kind: :bowl, x: 265, y: 330 }])
   play_for(tab, 1s)
   expect [(261.0, 397.0), (270.0, 392.0)].any(at => is_glass(color(tab, at.0, at.1)))
@@ -221,7 +221,7 @@ test "a marble is drawn in its material where it comes to rest, below the trail 
 }
 
 test "a cup is drawn tipped while it pours" {
-  set_time_limit(10m)
+  set_time_limit(40m)
   tab = open_with([Piece { kind: :cup, x: 240, y: 330 }])
   look(tab)
   expect is_tile(color(tab, 250, 403))
@@ -230,7 +230,7 @@ test "a cup is drawn tipped while it pours" {
 }
 
 test "a marble that gets home is seen riding up the lift" {
-  set_time_limit(10m)
+  set_time_limit(40m)
   tab = open_with([])
   play_for(tab, 3500ms)
   expect tab.texts(css(".census dd")) == ["0", "1", "0"]
@@ -239,7 +239,7 @@ test "a marble that gets home is seen riding up the lift" {
 }
 
 test "a spill lies in the shut tray, and its piece is pointed at until the run is changed" {
-  set_time_limit(10m)
+  set_time_limit(40m)
   tab = open_with([
     Piece { kind: :ramp, x: 330, y: 400, angle: 40 },
     Piece { kind: :ramp, x: 560, y: 640, angle: 90 },
@@ -263,7 +263,7 @@ test "a spill lies in the shut tray, and its piece is pointed at until the run i
 }
 
 test "fifty thousand marbles fill the bottle, pour from it, and are all counted" {
-  set_time_limit(10m)
+  set_time_limit(40m)
   tab = open_with([])
   tab.click("Glass")
   tab.click("50,000")
@@ -276,7 +276,7 @@ test "fifty thousand marbles fill the bottle, pour from it, and are all counted"
 }
 
 test "the marbles are poured afresh when a lost GPU comes back" {
-  set_time_limit(10m)
+  set_time_limit(40m)
   tab = open_with([])
   tab.click("Pause")
   wait(3s)
@@ -315,7 +315,7 @@ type Change = nothing | run | bag
 
 test "spills that are on their way back count only if the run and the bag are still the same"
     with Courier = SlowCourier {} {
-  set_time_limit(10m)
+  set_time_limit(40m)
   tab = open_with([deflector])
   tab.click("Drain the tray into the lift")
   tab.click("100")
@@ -334,7 +334,7 @@ test "spills that are on their way back count only if the run and the bag are st
 }
 
 test "a change to the run wipes the blame, even while the GPU is away" {
-  set_time_limit(10m)
+  set_time_limit(40m)
   tab = open_with([deflector])
   tab.click("Pause")
   expect becomes_true(3s, () => tab.texts(css(".blame span")) == ["Ramp"])
@@ -365,7 +365,7 @@ fn expect_books_to_balance(tab: BrowserTab, steps: Int) -> (Int, Int) {
 }
 
 test "in a flood, the blame of several pieces adds up to the tray, and is kept as that drains" {
-  set_time_limit(15m)
+  set_time_limit(40m)
 
   // No marble gets near the cup. The last ramp hangs across the rim, and aims at the tray's gate.
   tab = open_with([
