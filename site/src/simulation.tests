@@ -72,6 +72,14 @@ test "a fast marble goes over the top of a loop, a slow one doesn't, and both co
   expect route.any(at => at.x > 140 and at.y.is_near(55, 2))
 }
 
+test "a marble that gets just over halfway up a loop rolls back down the rim that it came up" {
+  ring = Piece { kind: :loop_the_loop, x: 800, y: 400 }
+  frames = film(drop([ring], vec2(660, 455), velocity: vec2(280, 0)), 150)
+  route = frames.map(body => body.position() - ring.pose().at)
+  peak = route.find_where(at => at.y < 0) else panic("it didn't get halfway up")
+  expect route[peak..].all(at => at.length() < 56) and route[peak..].any(at => at.x < 0)
+}
+
 test "a steel marble knocks a wooden one away faster than it came, and momentum is kept" {
   var run = Simulation(Layout.of([]), :handful, none)
   run.bodies.each((k, edit body) => {
