@@ -99,8 +99,9 @@ const deepest: F32 = 2
 // or by having the piece hung over it. It may then leave by either side.
 type Side = near | far | unsided
 
-// What's known of one marble and one piece.
-data Encounter { side: Side = :unsided, layer: Layer = :back }
+// What's known of one marble and one piece. It `is_up_a_side` of a loop from when it's seen in the
+// upper half until it next comes to the middle, whether that's at the top or the bottom.
+data Encounter { side: Side = :unsided, layer: Layer = :back, is_up_a_side: Bool = false }
 
 // What's known of one marble's run. There's one suspect, unless it's too close to say whether the
 // marble has touched another piece since. `boarded` is the step in which it got into the lift.
@@ -186,6 +187,7 @@ fn Referee.tick(edit self) {
     for number, before in earlier {
       @check_layer(number, before, slot, hung[slot])
       @follow(number, before, slot, hung[slot])
+      @watch_sides(number, before, slot, hung[slot])
       @note_touch(number, before, slot, hung[slot])
     }
   }
@@ -287,6 +289,24 @@ fn Referee.check_layer(edit self, number: Size, before: Body, slot: Size, was: M
   }
 }
 
+// Each side of a loop is drawn as one rim from top to bottom, and the ways in and out are both past
+// the middle. So a marble that's up a side can't get out on that side, whatever its layer is.
+fn Referee.watch_sides(edit self, number: Size, before: Body, slot: Size, was: Mount) {
+  ring = @shapes[slot].ring else return
+  if before.marble.place == :lift or not was.is_on_wall() { return }
+
+  at = was.pose.to_local(before.position())
+  is_seen_aloft = @has_step_begun() and at.y < -slack and at.length() < ring - deepest
+  edit met = @encounters[number * slot_count + slot]
+  if at.x.abs() < ring * 0.3 + slack {
+    met.is_up_a_side = false
+  } else if is_seen_aloft {
+    met.is_up_a_side = true
+  } else if met.is_up_a_side and at.length() > ring + deepest {
+    @fouls.push("marble {number} fell through the side of loop {slot}")
+  }
+}
+
 // In a tick the marble moves, and then the piece does.
 fn Referee.follow(edit self, number: Size, before: Body, slot: Size, was: Mount) {
   after = @run.bodies.items()[number]
@@ -309,7 +329,7 @@ fn Referee.follow(edit self, number: Size, before: Body, slot: Size, was: Mount)
 
   layer = after.marble.layer_at(slot)
   rim = if layer == :front { shape.front } else { shape.back }
-  if layer != met.layer { met = Encounter { side: :unsided, layer } }
+  if layer != met.layer { met = Encounter { ..met, side: :unsided, layer } }
   if met.side == :unsided {
     if rim.distance_to(start) <= deepest { return }
     met.side = :near

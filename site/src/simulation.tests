@@ -432,6 +432,33 @@ test "a marble that has gone over the top of a loop stays in it, though it passe
   expect frames.any(body => body.marble.layer_at(0) == :front and body.marble.layer_at(1) == :front)
 }
 
+test "a marble that's sent round a loop, either way and at any speed, never falls out of its side" (
+  seed: u32,
+  bag: Bag,
+  is_flipped: Bool,
+  is_backward: Bool,
+) {
+  set_time_limit(120s)
+  var rng = random.new(seed)
+  ring = Piece {
+    kind: :loop_the_loop,
+    x: 800,
+    y: 400,
+    angle: rng.below(121) - 60,
+    size: 70 + rng.below(91),
+    is_flipped,
+  }
+
+  // It starts on the floor, in the middle of the ring.
+  pose = ring.pose()
+  start = pose.to_wall(vec2(0, 68 * ring.scale() - 4 - bag.radius))
+  speed = F32(150 + rng.below(400)) * (if is_backward { -pose.mirror } else { pose.mirror })
+  var run = part_of(bag, 1, [ring])
+  run.bodies.each((_, edit body) => body.pour(start, pose.facing * speed))
+  var referee = Referee(run)
+  referee.play(120)
+}
+
 test "a crowd is stopped by the rims of loops that overlap, and of one that's dragged" {
   set_time_limit(120s)
   (bag, count, is_dragged) = (each(Bag.jar, Bag.flood), each(1, 3), each(false, true))
