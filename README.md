@@ -85,7 +85,9 @@ only been run on a software GPU, so its frame rate on a real one hasn't been mea
   catches below count as in the tray, and stay there until they roll off or it's moved.
 - Changing the run or the bag starts the count again. Only a new bag wipes the trails.
 - A loop has to cross itself, so its way out is a layer in front of its way in. Each of its two lower
-  quarters only stops the marbles in its own layer. Where loops overlap, a marble has a layer at each.
+  quarters only stops the marbles in its own layer. A marble changes layer as it goes over the top,
+  or if it stalls at the bottom, so one that doesn't get round rolls back down the side that it came
+  up. Where loops overlap, a marble has a layer at each.
 - A piece that's dragged gently pushes marbles along. One that's snatched or jammed comes off the
   wall, and isn't a track until it's hung again. A piece that's added, flipped, resized or moved in a
   pause is hung afresh too. Marbles that it lands on roll out on their side of its wire, or on

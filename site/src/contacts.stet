@@ -76,8 +76,9 @@ fn meet(edit body: Body, radius: F32, slot: Slot, fitting: Fitting, mount: Mount
   nudge
 }
 
-// A marble comes to a loop's front layer as it goes over the top, or once it has fallen back to the
-// bottom, where the two layers meet. It stays there until it's clear of the ring.
+// In the upper half of a loop, a marble is in the layer of the quarter that's below it, so it
+// changes as it goes over the top. It also comes to the front if it stalls at the bottom, where the
+// two layers meet, and stays there until it's clear of the ring.
 pub fn follow_loops(edit body: Body, radius: F32, wall: Rig) {
   body.crossings = 0
   for slot in 0..ledger.most_pieces {
@@ -92,9 +93,12 @@ pub fn follow_loops(edit body: Body, radius: F32, wall: Rig) {
     has_stalled = at.y > ring * 0.5
       and at.x.abs() < ring * 0.3
       and body.velocity.dot(pose.facing) * pose.mirror < stalling_speed
-    is_in_front = match body.marble.layer_at(slot) {
-      :front => at.length() < ring + half_width + radius
-      :back => at.length() < ring and (at.y < 0 or has_stalled)
+    is_in_front = if at.length() < ring and at.y < 0 {
+      at.x < 0
+    } else if body.marble.layer_at(slot) == :front {
+      at.length() < ring + half_width + radius
+    } else {
+      at.length() < ring and has_stalled
     }
 
     body.marble.set_layer(slot, if is_in_front { :front } else { :back })

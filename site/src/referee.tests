@@ -81,14 +81,15 @@ fn Shape.of(all: [Stroke]) -> Shape {
 // Whether a marble that was in one layer of a loop may be in the other now. `at` is where it was
 // when a step began, and near a boundary it may go either way.
 fn may_change(was: Layer, at: Vec2, ring: F32, radius: F32) -> Bool {
-  if was == :front { return at.length() > ring + half_width + radius - slack }
   is_at_bottom = at.y > ring / 2 - slack and at.x.abs() < ring * 0.3 + slack
-  at.length() < ring + slack and (at.y < slack or is_at_bottom)
+  must_change(was, at, ring, radius, margin: -slack)
+    or (was == :back and at.length() < ring + slack and is_at_bottom)
 }
 
-fn must_change(was: Layer, at: Vec2, ring: F32, radius: F32) -> Bool {
-  if was == :front { return at.length() > ring + half_width + radius + slack }
-  at.length() < ring - slack and at.y < -slack
+fn must_change(was: Layer, at: Vec2, ring: F32, radius: F32, margin: F32 = slack) -> Bool {
+  is_aloft = at.length() < ring - margin and at.y < -margin
+  if was == :back { return is_aloft and at.x < -margin }
+  (is_aloft and at.x > margin) or at.length() > ring + half_width + radius + margin
 }
 
 // A crush can press a marble's center past the middle of a curved rim, by up to this much. One

@@ -77,7 +77,10 @@ test "a marble that gets just over halfway up a loop rolls back down the rim tha
   frames = film(drop([ring], vec2(660, 455), velocity: vec2(280, 0)), 150)
   route = frames.map(body => body.position() - ring.pose().at)
   peak = route.find_where(at => at.y < 0) else panic("it didn't get halfway up")
-  expect route[peak..].all(at => at.length() < 56) and route[peak..].any(at => at.x < 0)
+  expect route[peak..].any(at => at.x < 0)
+
+  // At the bottom it steps down to the floor, which is just outside the ring.
+  expect route[peak..].all(at => at.length() < 56 or (at.x.abs() < 21 and at.y < 55.1))
 }
 
 test "a steel marble knocks a wooden one away faster than it came, and momentum is kept" {
