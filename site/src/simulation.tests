@@ -2,6 +2,7 @@ import random
 import shading { Vec2, vec2 }
 import ./pieces { Kind, Piece }
 import ./referee { Referee }
+import ./room
 import ./tally { Census, Report }
 import ./tracks { Layer }
 
@@ -288,6 +289,25 @@ test "marbles that any kind of piece is hung over all work their way out of its 
     at = piece.pose().to_local(body.position())
     expect piece.strokes().all(rim => rim.depth != :full or (at - rim.nearest(at)).length() > 2)
   }
+}
+
+// ## The way into the lift
+
+test "a ramp that's stood across the lift's mouth keeps every marble out" {
+  barrier = Piece { kind: :ramp, x: each(room.left_edge, 130), y: 800, angle: 90 }
+  bag = each(Bag.single, Bag.flood)
+  var run = part_of(bag, min(bag.count, 40), [barrier])
+  expect (await report_after(edit run, 8)).finishes == 0
+
+  run.rearrange(Layout.of([]))
+  expect (await report_after(edit run, 3)).finishes == run.bodies.size
+}
+
+test "a marble that flies in under the chute has spilled, and hasn't got home" {
+  var run = part_of(:flood, 1, [])
+  run.bodies.each((_, edit body) => body.pour(vec2(142, 888), vec2(-200, 0)))
+  report = await report_after(edit run, 1)
+  expect report.finishes == 0 and report.spills.sum() == 1
 }
 
 // ## Crowds under a referee
