@@ -150,7 +150,7 @@ spec fn charge_after(marble: Marble, met: Slot, goal: Spot, wall: [Track]) -> Sl
   var fallen = marble
   fallen.touch(met)
   _ = fallen.roll_to(goal, wall)
-  _ = fallen.board(true)
+  _ = fallen.board(true, wall)
   fallen.spill()
 }
 
@@ -164,12 +164,24 @@ pub fn Marble.can_board(self, is_tray_open: Bool) -> Bool {
   }
 }
 
-pub fn Marble.board(edit self, is_tray_open: Bool) -> Bool {
+// Where a marble that boards goes into the side of the lift's shaft.
+fn doorway(spot: Spot) -> Spot { Spot { x: room.left_edge * grains_per_unit, y: spot.y } }
+
+pub fn Marble.board(edit self, is_tray_open: Bool, wall: [Track]) -> Bool {
   claim result == (old self).can_board(is_tray_open)
   claim @place == (if result { Place.lift } else { old @place }) and @spot == old @spot
 
   // A marble that has fallen can't slip into the lift without being charged.
   claim if result and is_below_rim(@spot) { old @place == :tray }
+
+  // No marble boards through a piece, or gets home from under the chute.
+  claim if result {
+    every slot in 0..min(wall.size, ledger.most_pieces) {
+      wall[slot].lets_pass(@spot, doorway(@spot), @layer_at(slot))
+    }
+  }
+
+  claim if result and old @place == :run { @spot.y < room.chute_bottom * grains_per_unit }
 
   if not @can_board(is_tray_open) { return false }
   @place = :lift

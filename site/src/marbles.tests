@@ -26,7 +26,7 @@ test "a spill is charged to the last piece touched, and waits in the tray until 
   expect marble.spill() is none
   expect marble.roll_to(at(130, 891), [])
   expect marble.spill() == 8 and marble.place == :tray
-  expect not marble.board(false) and marble.board(true) and marble.place == :lift
+  expect not marble.board(false, []) and marble.board(true, []) and marble.place == :lift
 }
 
 test "a marble boards the lift at its mouth, and nowhere else" {

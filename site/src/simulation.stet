@@ -147,7 +147,8 @@ fn Simulation.work_lift(edit self) {
     k => if @bodies.items()[k].marble.can_board(is_tray_open) { (0, 1) } else { none },
   )
   @bodies.each((k, edit body) => {
-    if @tickets.items()[k] is some(ticket) and body.marble.board(is_tray_open) {
+    if @tickets.items()[k] is some(ticket)
+        and body.marble.board(is_tray_open, @rig.tracks.items()) {
       body.seat = timetable.seat(ticket)
     }
 
