@@ -41,6 +41,8 @@ whole numbers. Physics only proposes a marble's move, and an exact check decides
 makes the move that it planned, unless a marble has objected.
 - Proved: a marble's center that's off a wire of its layer never rolls onto or across it, however far
   it's asked to go. A move within the room is only refused by that check or by the tray's rim.
+- Proved: no marble boards the lift with such a wire of a piece between it and the shaft, and none gets
+  home from lower down than the foot of the chute.
 - Proved: a marble objects to every planned move that would carry such a wire over its center, and a
   piece that obeys the objections carries none over a marble. Adding a wire or planning its move
   changes no other, and a piece that's held keeps its wires where they are.
@@ -92,6 +94,7 @@ only been run on a software GPU, so its frame rate on a real one hasn't been mea
   wall, and isn't a track until it's hung again. A piece that's added, flipped, resized or moved in a
   pause is hung afresh too. Marbles that it lands on roll out on their side of its wire, or on
   either if they're exactly on it.
+- A marble boards the lift from within 20 units of the shaft, unless a piece is in the way.
 - The tray drains into the lift unless its gate is shut. The wall holds 30 pieces.
 
 ## The code

@@ -44,6 +44,18 @@ pub fn Marble.set_layer(edit self, slot: Slot, layer: Layer) {
   @fronts = if layer == :front { @fronts | bit(slot) } else { @fronts & ~bit(slot) }
 }
 
+// Whether the marble could go straight to the goal without meeting a wire of its layer.
+fn Marble.has_clear_way(self, goal: Spot, wall: [Track]) -> Bool {
+  claim result == every slot in 0..wall.size { wall[slot].lets_pass(@spot, goal, @layer_at(slot)) }
+
+  var unchecked: Size = 0
+  loop {
+    slot = tracks.next_near(wall, unchecked, @spot, goal) else return true
+    if wall[slot].blocks(@spot, goal, @layer_at(slot)) { return false }
+    unchecked = slot + 1
+  }
+}
+
 // Goes straight to the goal, or else stays put and returns false. Spills are only counted once a
 // step, so a marble that has fallen past the rim has to stay there even before it's been counted.
 pub fn Marble.roll_to(edit self, goal: Spot, wall: [Track]) -> Bool {
@@ -57,13 +69,7 @@ pub fn Marble.roll_to(edit self, goal: Spot, wall: [Track]) -> Bool {
   claim identical(self, Marble { ..was, spot: if result { goal } else { was.spot } })
 
   if not is_in_room(goal) or (is_below_rim(@spot) and not is_below_rim(goal)) { return false }
-  var unchecked: Size = 0
-  loop {
-    slot = tracks.next_near(wall, unchecked, @spot, goal) else break
-    if wall[slot].blocks(@spot, goal, @layer_at(slot)) { return false }
-    unchecked = slot + 1
-  }
-
+  if not @has_clear_way(goal, wall) { return false }
   @spot = goal
   true
 }
@@ -154,21 +160,24 @@ spec fn charge_after(marble: Marble, met: Slot, goal: Spot, wall: [Track]) -> Sl
   fallen.spill()
 }
 
-pub fn Marble.can_board(self, is_tray_open: Bool) -> Bool {
-  is_beside_lift =
-    @spot.x < room.mouth_edge * grains_per_unit and @spot.y > room.mouth_top * grains_per_unit
-  match @place {
-    :run => is_beside_lift and not is_below_rim(@spot)
-    :tray => is_beside_lift and is_tray_open
-    :lift => false
-  }
-}
-
 // Where a marble that boards goes into the side of the lift's shaft.
 fn doorway(spot: Spot) -> Spot { Spot { x: room.left_edge * grains_per_unit, y: spot.y } }
 
+// Only pieces can bar the way, and not the room's own wall, which has a wire across the doorway.
+pub fn Marble.can_board(self, is_tray_open: Bool, wall: [Track]) -> Bool {
+  is_beside_lift =
+    @spot.x < room.mouth_edge * grains_per_unit and @spot.y > room.mouth_top * grains_per_unit
+  is_at_opening = match @place {
+    :run => is_beside_lift and @spot.y < room.chute_bottom * grains_per_unit
+    :tray => is_beside_lift and is_tray_open
+    :lift => false
+  }
+
+  is_at_opening and @has_clear_way(doorway(@spot), wall[..min(wall.size, ledger.most_pieces)])
+}
+
 pub fn Marble.board(edit self, is_tray_open: Bool, wall: [Track]) -> Bool {
-  claim result == (old self).can_board(is_tray_open)
+  claim result == (old self).can_board(is_tray_open, wall)
   claim @place == (if result { Place.lift } else { old @place }) and @spot == old @spot
 
   // A marble that has fallen can't slip into the lift without being charged.
@@ -183,7 +192,7 @@ pub fn Marble.board(edit self, is_tray_open: Bool, wall: [Track]) -> Bool {
 
   claim if result and old @place == :run { @spot.y < room.chute_bottom * grains_per_unit }
 
-  if not @can_board(is_tray_open) { return false }
+  if not @can_board(is_tray_open, wall) { return false }
   @place = :lift
   true
 }

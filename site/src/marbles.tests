@@ -30,8 +30,8 @@ test "a spill is charged to the last piece touched, and waits in the tray until 
 }
 
 test "a marble boards the lift at its mouth, and nowhere else" {
-  expect poured_at(at(130, 850)).can_board(false)
-  expect not poured_at(each(at(130, 700), at(150, 850))).can_board(true)
+  expect poured_at(at(130, 850)).can_board(false, [])
+  expect not poured_at(each(at(130, 700), at(150, 850))).can_board(true, [])
 }
 
 test "a marble objects to each piece that would sweep it in its own layer, and to no other" {

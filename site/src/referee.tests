@@ -1,7 +1,7 @@
 // A referee that follows every marble through every tick, and holds it to the rules. It goes by the
 // shapes that are drawn, with geometry of its own, and never looks at the wires.
 import math { tau }
-import shading { Vec2 }
+import shading { Vec2, vec2 }
 import ./bodies { Body }
 import ./fittings
 import ./layout { Layout }
@@ -181,7 +181,7 @@ fn Referee.tick(edit self) {
   hung: List<Mount> = @run.rig.mounts.items()
   @run.tick()
   var row = Row { after: @latest_poured }
-  for number, before in earlier { @check_place(number, before, edit row) }
+  for number, before in earlier { @check_place(number, before, hung, edit row) }
   for number, before in earlier { @follow(number, before, ledger.spout, hung[ledger.spout]) }
   for slot in 0..most_pieces {
     if @run.hung.slots[slot] is none { continue }
@@ -201,10 +201,53 @@ fn Referee.has_step_begun(self) -> Bool { @run.time.ticks_left == bodies.ticks_p
 // The marbles that are poured in one tick. None of them may have boarded before the step `after`.
 data Row { after: u32, lanes: Set<u32> = Set() }
 
-fn Referee.check_place(edit self, number: Size, before: Body, edit row: Row) {
+// What lies on the level line from a marble to the lift's shaft. It's `doubtful` where that line
+// only grazes a rim, or ends inside one.
+type Way = clear | doubtful | barred
+
+fn Referee.way_to_shaft(self, body: Body, hung: [Mount]) -> Way {
+  var way = Way.clear
+  for slot in 0..most_pieces {
+    if not hung[slot].is_on_wall() { continue }
+    shape = @shapes[slot]
+    rim = if body.marble.layer_at(slot) == :front { shape.front } else { shape.back }
+    lines = [F32(-0.2), 0.2].map(lift => List.filled_by(41, k => {
+      from = body.position() + vec2(0, lift)
+      hung[slot].pose.to_local(from.mix(vec2(room.left_edge, from.y), F32(k) / 40))
+    }))
+
+    if lines.all(line => rim.parts(line)) { return :barred }
+    if lines[0].any(point => rim.distance_to(point) < deepest + 0.5) { way = :doubtful }
+  }
+
+  way
+}
+
+// Whether the ends of a line of points are well clear of the rim, and on opposite sides of it.
+fn Rim.parts(self, line: [Vec2]) -> Bool {
+  var crossings = 0
+  for k in 1..line.size { crossings += @crossings(line[k - 1], line[k]) }
+  crossings % 2 == 1 and min(@distance_to(line[0]), @distance_to(line[line.size - 1])) > deepest
+}
+
+fn Referee.should_board(self, body: Body, hung: [Mount], has_boarded: Bool) -> Bool {
+  (spot, grains) = (body.marble.spot, room.grains_per_unit)
+  is_at_mouth = spot.x < room.mouth_edge * grains and spot.y > room.mouth_top * grains
+  is_open = if has_fallen(body) { @run.is_tray_open } else { spot.y < room.chute_bottom * grains }
+  if body.marble.place == :lift or not is_at_mouth or not is_open { return false }
+
+  match @way_to_shaft(body, hung) {
+    :clear => true
+    :doubtful => has_boarded
+    :barred => false
+  }
+}
+
+fn Referee.check_place(edit self, number: Size, before: Body, hung: [Mount], edit row: Row) {
   after = @run.bodies.items()[number]
   (from, to) = (before.marble.place, after.marble.place)
   has_step_begun = @has_step_begun()
+  should_board = has_step_begun and @should_board(before, hung, has_boarded: to == :lift)
   edit record = @records[number]
   if from == :lift {
     if to == :lift { return }
@@ -215,11 +258,9 @@ fn Referee.check_place(edit self, number: Size, before: Body, edit row: Row) {
     return
   }
 
-  (spot, grains) = (before.marble.spot, room.grains_per_unit)
-  is_at_mouth = spot.x < room.mouth_edge * grains and spot.y > room.mouth_top * grains
   expected: Place = if not has_step_begun {
     from
-  } else if is_at_mouth and (@run.is_tray_open or not has_fallen(before)) {
+  } else if should_board {
     :lift
   } else if has_fallen(before) {
     :tray

@@ -108,16 +108,16 @@ pub fn Simulation.tick(edit self) {
 
 // Counts each marble that has spilled, or is about to board the lift from the run.
 fn Simulation.end_runs(edit self) {
-  @bodies.edit_items(
-    (edit all) => @outcomes.edit_items((edit outcomes) => count_outcomes(edit all, edit outcomes))
-  )
+  @bodies.edit_items((edit all) => @outcomes.edit_items((edit outcomes) => {
+    count_outcomes(edit all, edit outcomes, @rig.tracks.items())
+  }))
 }
 
 spec fn falls_from(slot: Int, all: [Body]) -> Int {
   all.count(body => body.marble.has_fallen() and body.marble.last_touched == slot)
 }
 
-fn count_outcomes(edit all: [Body], edit outcomes: [u32]) {
+fn count_outcomes(edit all: [Body], edit outcomes: [u32], wall: [Track]) {
   spec was = old all
 
   // Each fall is charged once, to the last piece touched, and nothing else is charged.
@@ -133,7 +133,7 @@ fn count_outcomes(edit all: [Body], edit outcomes: [u32]) {
   }
 
   gpu.each_index(all.size, k => {
-    is_home = all[k].marble.can_board(is_tray_open: false)
+    is_home = all[k].marble.can_board(is_tray_open: false, wall: wall)
     outcome: Int = if is_home { tally.home } else { all[k].marble.spill() else return }
     gpu.combine_at(edit outcomes, outcome, 1, (a, b) => a +% b)
   })
@@ -144,7 +144,10 @@ fn Simulation.work_lift(edit self) {
   @queued.scatter_and_fetch_into(
     edit @tickets,
     (a, b) => a +% b,
-    k => if @bodies.items()[k].marble.can_board(is_tray_open) { (0, 1) } else { none },
+    k => {
+      marble = @bodies.items()[k].marble
+      if marble.can_board(is_tray_open, @rig.tracks.items()) { (0, 1) } else { none }
+    },
   )
   @bodies.each((k, edit body) => {
     if @tickets.items()[k] is some(ticket)

@@ -444,6 +444,30 @@ test "the rules hold on any wall, while its pieces are dragged about and replace
   }
 }
 
+test "marbles board the lift past any piece that's by its mouth or the tray's gate, and never through it" (
+  seed: u32,
+  kind: Kind,
+  bag: Bag,
+) {
+  set_time_limit(120s)
+  var rng = random.new(seed)
+  piece = Piece {
+    kind,
+    x: 120 + rng.below(40),
+    y: 790 + rng.below(101),
+    angle: rng.below(361) - 180,
+  }
+
+  var run = part_of(bag, min(bag.count, 30), [piece])
+  run.bodies.each((k, edit body) => {
+    body.pour(vec2(F32(130 + k % 3 * 20), F32(780 + k / 3 * 25)), vec2(-200, 0))
+  })
+
+  var referee = Referee(run)
+  referee.play(30)
+  referee.audit()
+}
+
 test "a marble that has gone over the top of a loop stays in it, though it passes through another" {
   ring = Piece { kind: :loop_the_loop, x: 800, y: 400, size: 160 }
 
