@@ -99,6 +99,21 @@ fn start_from(tab: BrowserTab, run: Str) {
   tab.click(run)
 }
 
+fn saved_pieces(tab: BrowserTab) -> List<Piece> {
+  List.filled_by(30, slot => saved_piece(tab, slot)).filter_map(piece => piece)
+}
+
+test "a piece that's dragged out of the drawer and back again is hung once" {
+  tab = open_tab("/")
+  start_from(tab, "Bare wall")
+  tab.hover("Ramp")
+  tab.pointer_down()
+  tab.point_at(canvas, 300, 200)
+  tab.point_at("Ramp", 20, 20)
+  tab.pointer_up()
+  expect saved_pieces(tab).size == 1
+}
+
 test "a piece can be chosen, adjusted and taken down by keys alone" {
   tab = open_tab("/")
   for key in ["n", "n", "right", "up", "up", "e", "l", "f"] { tab.press(key) }
