@@ -114,6 +114,30 @@ test "a piece that's dragged out of the drawer and back again is hung once" {
   expect saved_pieces(tab).size == 1
 }
 
+test "each press in the drawer hangs one piece, as one step to undo, wherever the pointer goes" {
+  set_time_limit(10m)
+  tab = open_tab("/")
+  start_from(tab, "Bare wall")
+  stops: List<Text> = [canvas, "Ramp", "Cup", css("h1")]
+  for via in stops {
+    for end in stops {
+      tab.hover("Ramp")
+      tab.pointer_down()
+      tab.point_at(via, 20, 10)
+      tab.point_at(end, 22, 12)
+      tab.pointer_up()
+      expect saved_pieces(tab).size == 1
+
+      // What came before mustn't swallow a plain press, or one by a key.
+      tab.press_in("Ramp", "enter")
+      tab.click("Ramp")
+      expect saved_pieces(tab).size == 3
+      for _ in 0..3 { tab.click("Undo") }
+      expect saved_pieces(tab) == []
+    }
+  }
+}
+
 test "a piece can be chosen, adjusted and taken down by keys alone" {
   tab = open_tab("/")
   for key in ["n", "n", "right", "up", "up", "e", "l", "f"] { tab.press(key) }
