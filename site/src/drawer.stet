@@ -38,7 +38,8 @@ pub view Drawer() {
   </div>
 }
 
-type Handling = idle | pressed | dragged
+// A browser follows a drag with a click, so it stays `dropped` until the next press.
+type Handling = idle | pressed | dragged | dropped
 
 // A piece can be dragged up to the wall, or clicked to have it hung in a clear space.
 view Utensil(kind: Kind) {
@@ -53,7 +54,8 @@ view Utensil(kind: Kind) {
   }
 
   fn drop() {
-    if replace(edit @handling, :idle) == :dragged { workshop.let_go() }
+    if @handling == :dragged { workshop.let_go() }
+    @handling = if @handling == :dragged { :dropped } else { :idle }
   }
 
   <button
@@ -62,7 +64,7 @@ view Utensil(kind: Kind) {
     on.pointermove={drag(event)}
     on.pointerup={drop()}
     on.pointercancel={drop()}
-    on.click={if event.click_count == 0 or event.y >= 0.0 { workshop.add(kind) }}
+    on.click={if event.click_count == 0 or @handling != :dropped { workshop.add(kind) }}
   >
     <Sketch kind={kind}/>
     {kind.label}
