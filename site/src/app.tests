@@ -196,6 +196,22 @@ test "nothing is poured during a pause, and a quarter as much in slow motion" {
   expect tab.texts(css(".census dd")) == ["2", "98", "0"]
 }
 
+// ## Two hands at once
+
+const shelf = Piece { kind: :ramp, x: 1200, y: 600 }
+
+test "a cup that one finger brings from the drawer is saved, though another taps the wall" {
+  set_time_limit(40m)
+  tab = open_with([shelf])
+  tab.finger_down("Cup", 20, 20, finger: 1)
+  tab.finger_move(canvas, 200, 200, finger: 1)
+  (left, top) = on_page(tab, 1200, 600)
+  tab.finger_down(canvas, left, top, finger: 2)
+  tab.finger_up(finger: 2)
+  tab.finger_up(finger: 1)
+  expect saved_pieces(tab).map(piece => piece.kind) == [:ramp, :cup]
+}
+
 // ## What the marbles do
 
 // Leaves the world paused, with these pieces on the wall and one marble in the bottle.
