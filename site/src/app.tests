@@ -212,6 +212,64 @@ test "a cup that one finger brings from the drawer is saved, though another taps
   expect saved_pieces(tab).map(piece => piece.kind) == [:ramp, :cup]
 }
 
+// A finger takes a piece of its own kind to `goal`, from the wall if it `was` there, and otherwise
+// from the drawer.
+data Errand { finger: Int, goal: Piece, was: Piece? }
+
+fn carry_out(tab: BrowserTab, errand: Errand, step: Int) {
+  finger = errand.finger
+  if step == 2 {
+    tab.finger_up(finger: finger)
+  } else if (if step == 0 { errand.was } else { errand.goal }) is some(piece) {
+    (left, top) = on_page(tab, F64(piece.x), F64(piece.y))
+    if step == 0 {
+      tab.finger_down(canvas, left, top, finger: finger)
+    } else {
+      tab.finger_move(canvas, left, top, finger: finger)
+    }
+  } else {
+    tab.finger_down(errand.goal.kind.label, 20, 20, finger: finger)
+  }
+}
+
+test "however two fingers take turns, each piece ends where its own finger put it, or is left alone" {
+  set_time_limit(40m)
+  tab = open_with([])
+  (cup, bowl) = (Piece { kind: :cup, x: 400, y: 300 }, Piece { kind: :bowl, x: 1200, y: 300 })
+  for sources in 0..3 {
+    errands = [
+      Errand {
+        finger: 1,
+        goal: cup,
+        was: if sources > 0 { Piece { ..cup, y: 600 } } else { none },
+      },
+      Errand {
+        finger: 2,
+        goal: bowl,
+        was: if sources > 1 { Piece { ..bowl, y: 600 } } else { none },
+      },
+    ]
+
+    // Each finger goes down, moves and lifts. A bit of `turns` says whose step comes next.
+    for turns in 0..64 {
+      if u32(turns).count_ones() != 3 { continue }
+      tab.store(:local, "run", json.encode(Layout.of(errands.filter_map(errand => errand.was))))
+      var steps = [0, 0]
+      for k in 0..6 {
+        hand = (turns >> k) & 1
+        carry_out(tab, errands[hand], steps[hand])
+        steps[hand] += 1
+      }
+
+      hung = saved_pieces(tab)
+      ends = errands.map(errand => hung.first_where(piece => piece.kind == errand.goal.kind))
+      for hand, errand in errands { expect ends[hand] == errand.goal or ends[hand] == errand.was }
+      expect hung.size == ends.count(end => end is not none) and (hung.has(cup) or hung.has(bowl))
+      if turns == 0b000111 or turns == 0b111000 { expect hung.has(cup) and hung.has(bowl) }
+    }
+  }
+}
+
 // ## What the marbles do
 
 // Leaves the world paused, with these pieces on the wall and one marble in the bottle.

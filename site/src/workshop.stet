@@ -21,6 +21,9 @@ var grip: Grip? = none
 pub live selected_piece: Piece? = if @selected is some(slot) { @wall.get(slot) } else { none }
 pub live is_dragging = @grip is not none
 
+// Nothing on the wall is unsaved, unless it's in someone's hand.
+tested claim @grip is not none or @wall == @saved.value
+
 // Another tab has changed the run, and Undo mustn't erase its work.
 fn adopt_saved() {
   (@wall, @selected, @grip) = (@saved.value, none, none)
