@@ -94,6 +94,7 @@ only been run on a software GPU, so its frame rate on a real one hasn't been mea
   wall, and isn't a track until it's hung again. A piece that's added, flipped, resized or moved in a
   pause is hung afresh too. Marbles that it lands on roll out on their side of its wire, or on
   either if they're exactly on it.
+- One piece is held at a time. While it is, other fingers can't drag anything.
 - A marble boards the lift from within 20 units of the shaft, unless a piece is in the way.
 - The tray drains into the lift unless its gate is shut. The wall holds 30 pieces.
 

@@ -38,33 +38,34 @@ pub view Drawer() {
   </div>
 }
 
-// A browser follows a drag with a click, so it stays `dropped` until the next press.
-type Handling = idle | pressed | dragged | dropped
+// A browser follows a drag with a click, so it stays `dragged` until the next press.
+type Handling = idle | pressed | dragged
 
 // A piece can be dragged up to the wall, or clicked to have it hung in a clear space.
 view Utensil(kind: Kind) {
   var handling = Handling.idle
 
   fn drag(event: PointerEvent) {
-    if @handling == :dragged { workshop.drag_to(pointer.wall_point(event)) }
     if @handling == :pressed and event.y < 0.0 {
       @handling = :dragged
-      workshop.take_out(kind, pointer.wall_point(event))
+      workshop.take_out(event.id, kind, pointer.wall_point(event))
     }
+
+    workshop.drag_to(event.id, pointer.wall_point(event))
   }
 
-  fn drop() {
-    if @handling == :dragged { workshop.let_go() }
-    @handling = if @handling == :dragged { :dropped } else { :idle }
+  fn drop(event: PointerEvent) {
+    if @handling == :pressed { @handling = :idle }
+    workshop.let_go(event.id)
   }
 
   <button
     class="plain utensil {kind.name}"
     on.pointerdown={if event.button == 0 { @handling = :pressed }}
     on.pointermove={drag(event)}
-    on.pointerup={drop()}
-    on.pointercancel={drop()}
-    on.click={if event.click_count == 0 or @handling != :dropped { workshop.add(kind) }}
+    on.pointerup={drop(event)}
+    on.pointercancel={drop(event)}
+    on.click={if event.click_count == 0 or @handling != :dragged { workshop.add(kind) }}
   >
     <Sketch kind={kind}/>
     {kind.label}

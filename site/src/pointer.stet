@@ -13,9 +13,6 @@ pub var is_over_piece = false
 var canvas_corner = Vec2.zero()
 var panning = gestures.Pointers.new()
 
-// The id of the pointer that's holding a piece.
-var holder: Int? = none
-
 pub fn measure(canvas: HTMLCanvasElement) {
   box = canvas.get_bounding_client_rect()
   @canvas_corner = vec2(F32(box.left), F32(box.top))
@@ -30,17 +27,14 @@ fn reach() -> F32 { max(reach_pixels / @eye.pixels_per_unit(), 20) }
 
 // A press on a piece drags that, and one on the bare wall moves the view.
 pub fn press(event: PointerEvent) {
-  if event.button != 0 or @holder is not none { return }
-  if @panning.count() == 0 and workshop.grab(wall_point(event), reach()) {
-    @holder = event.id
-  } else {
-    @panning.press(event)
-  }
+  if event.button != 0 or workshop.is_dragging { return }
+  if @panning.count() == 0 and workshop.grab(event.id, wall_point(event), reach()) { return }
+  @panning.press(event)
 }
 
 pub fn move(event: PointerEvent) {
   @is_over_piece = workshop.wall.piece_near(wall_point(event), reach()) is not none
-  if @holder == event.id { workshop.drag_to(wall_point(event)) }
+  workshop.drag_to(event.id, wall_point(event))
   if @panning.move(event) is some(motion) { follow(motion) }
 }
 
@@ -51,9 +45,7 @@ pub fn lift(event: PointerEvent) {
 
 pub fn cancel(event: PointerEvent) {
   @panning.cancel(event)
-  if @holder != event.id { return }
-  @holder = none
-  workshop.let_go()
+  workshop.let_go(event.id)
 }
 
 pub fn wheel(event: PointerEvent) {

@@ -8,8 +8,9 @@ import ./ledger { Slot }
 import ./pieces { Kind, Piece }
 import ./runs { Run }
 
+// One piece is held at a time, and `hand` is the id of the only pointer that can move or drop it.
 // `piece` and `point` are as they were when the drag began, and `before` is what Undo brings back.
-data Grip { slot: Slot, piece: Piece, point: Vec2, is_turning: Bool, before: Layout }
+data Grip { hand: Int, slot: Slot, piece: Piece, point: Vec2, is_turning: Bool, before: Layout }
 
 live saved = storage.slot("run", Run.grand_tour.layout(), on.outside_change: adopt_saved())
 
@@ -38,7 +39,7 @@ fn keep_change(before: Layout) {
 
 // Makes a change as one step that can be undone. It ends any drag first.
 fn change_to(changed: Layout) {
-  let_go()
+  end_drag()
   keep_change(replace(edit @wall, changed))
 }
 
@@ -59,45 +60,51 @@ pub fn replace_selected(piece: Piece?) {
 }
 
 pub fn go_back() {
-  let_go()
+  end_drag()
   if @history.undo(edit @wall) { @saved.set(@wall) }
 }
 
 pub fn go_forward() {
-  let_go()
+  end_drag()
   if @history.redo(edit @wall) { @saved.set(@wall) }
 }
 
 // Hangs a new piece in a clear space.
 pub fn add(kind: Kind) {
-  take_out(kind, @wall.clear_space())
-  let_go()
+  var changed = copy @wall
+  @selected = hang_on(edit changed, Piece.fresh(kind).moved_to(@wall.clear_space())) else return
+  change_to(changed)
 }
 
 // Hangs a new piece, and begins to drag it.
-pub fn take_out(kind: Kind, point: Vec2) {
-  let_go()
+pub fn take_out(hand: Int, kind: Kind, point: Vec2) {
+  if @is_dragging { return }
   before = copy @wall
   piece = Piece.fresh(kind).moved_to(point)
-  slot = @wall.hang(piece) else {
-    toasts.show("The wall holds {ledger.most_pieces} pieces. Take one down first.")
-    return
-  }
-
-  (@selected, @grip) = (slot, Grip { slot, piece, point, is_turning: false, before })
+  slot = hang_on(edit @wall, piece) else return
+  (@selected, @grip) = (slot, Grip { hand, slot, piece, point, is_turning: false, before })
 }
 
-// Takes hold of the knob or the piece that's at a point, and returns false if there's neither.
-pub fn grab(point: Vec2, reach: F32) -> Bool {
+fn hang_on(edit layout: Layout, piece: Piece) -> Slot? {
+  slot = layout.hang(piece)
+  if slot is none { toasts.show("The wall holds {ledger.most_pieces} pieces. Take one down first.") }
+  slot
+}
+
+// Takes hold of the knob or the piece that's at a point, and returns false if it can't.
+pub fn grab(hand: Int, point: Vec2, reach: F32) -> Bool {
+  if @is_dragging { return false }
   is_turning = @selected_piece is some(chosen) and (chosen.knob() - point).length() < reach
   slot = (if is_turning { @selected } else { @wall.piece_near(point, reach) }) else return false
   piece = @wall.get(slot) else return false
-  (@selected, @grip) = (slot, Grip { slot, piece, point, is_turning, before: @wall })
+  (@selected, @grip) = (slot, Grip { hand, slot, piece, point, is_turning, before: @wall })
   true
 }
 
-pub fn drag_to(point: Vec2) {
+pub fn drag_to(hand: Int, point: Vec2) {
   held = @grip else return
+  if held.hand != hand { return }
+
   center = held.piece.pose().at
   (from, to) = (held.point - center, point - center)
   turn = from.cross(to).atan2(from.dot(to)).to_degrees().round().to_int_clamped(-180, 180)
@@ -107,7 +114,11 @@ pub fn drag_to(point: Vec2) {
   )
 }
 
-pub fn let_go() {
+pub fn let_go(hand: Int) {
+  if @grip?.hand == hand { end_drag() }
+}
+
+fn end_drag() {
   held = @grip.take() else return
   keep_change(held.before)
 }
