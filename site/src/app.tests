@@ -114,6 +114,17 @@ test "a piece that's dragged out of the drawer and back again is hung once" {
   expect saved_pieces(tab).size == 1
 }
 
+test "a piece that's drawn slowly out of the drawer is hung where the pointer lets go" {
+  set_time_limit(40m)
+  tab = open_with([])
+  tab.hover("Ramp")
+  tab.pointer_down()
+  tab.point_at("Ramp", 20, -2)
+  point_at(tab, 800, 400)
+  tab.pointer_up()
+  expect saved_pieces(tab).map(piece => (piece.x, piece.y)) == [(800, 400)]
+}
+
 test "each press in the drawer hangs one piece, as one step to undo, wherever the pointer goes" {
   set_time_limit(10m)
   tab = open_tab("/")
