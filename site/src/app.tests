@@ -125,6 +125,33 @@ test "a piece that's drawn slowly out of the drawer is hung where the pointer le
   expect saved_pieces(tab).map(piece => (piece.x, piece.y)) == [(800, 400)]
 }
 
+test "a dragged piece ends up in the same place, whichever way the pointer went" {
+  set_time_limit(40m)
+  tab = open_with([])
+
+  // These are in the drawer's edge, the tray, the shaft, the cupboard, the ceiling and the wall.
+  detours = [
+    (90.0, 1110.0), (700.0, 950.0), (40.0, 500.0), (1596.0, 500.0), (700.0, -30.0), (500.0, 500.0),
+  ]
+  for (x, y) in detours {
+    tab.hover("Cup")
+    tab.pointer_down()
+    point_at(tab, x, y)
+    point_at(tab, 800, 860)
+    tab.pointer_up()
+    expect saved_pieces(tab) == [Piece { kind: :cup, x: 800, y: 860 }]
+
+    // On the wall, it keeps its distance from the point that it was taken by.
+    point_at(tab, 810, 840)
+    tab.pointer_down()
+    point_at(tab, x, y)
+    point_at(tab, 410, 280)
+    tab.pointer_up()
+    expect saved_pieces(tab) == [Piece { kind: :cup, x: 400, y: 300 }]
+    tab.click("Take down")
+  }
+}
+
 test "each press in the drawer hangs one piece, as one step to undo, wherever the pointer goes" {
   set_time_limit(10m)
   tab = open_tab("/")
