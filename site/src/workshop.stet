@@ -9,7 +9,7 @@ import ./pieces { Kind, Piece }
 import ./runs { Run }
 
 // One piece is held at a time, and `hand` is the id of the only pointer that can move or drop it.
-// `piece` and `point` are as they were when the drag began, and `before` is what Undo brings back.
+// `piece` is as it was when it was taken by `point`, and `before` is what Undo brings back.
 data Grip { hand: Int, slot: Slot, piece: Piece, point: Vec2, is_turning: Bool, before: Layout }
 
 live saved = storage.slot("run", Run.grand_tour.layout(), on.outside_change: adopt_saved())
@@ -76,18 +76,22 @@ pub fn add(kind: Kind) {
   change_to(changed)
 }
 
-// Hangs a new piece, and begins to drag it.
+// Hangs a new piece as near to a point as the room allows, and begins to drag it by its middle.
 pub fn take_out(hand: Int, kind: Kind, point: Vec2) {
   if @is_dragging { return }
   before = copy @wall
   piece = Piece.fresh(kind).moved_to(point)
   slot = hang_on(edit @wall, piece) else return
-  (@selected, @grip) = (slot, Grip { hand, slot, piece, point, is_turning: false, before })
+  @selected = slot
+  @grip = Grip { hand, slot, piece, point: piece.pose().at, is_turning: false, before }
 }
 
 fn hang_on(edit layout: Layout, piece: Piece) -> Slot? {
   slot = layout.hang(piece)
-  if slot is none { toasts.show("The wall holds {ledger.most_pieces} pieces. Take one down first.") }
+  if slot is none {
+    toasts.show("The wall holds {ledger.most_pieces} pieces. Take one down first.")
+  }
+
   slot
 }
 
