@@ -1,4 +1,5 @@
 import json
+import shading { Vec2, vec2 }
 import test_tabs { BrowserTab, TestColor, becomes_true, css, open_blank_tab, open_tab, wait }
 import ./layout { Layout }
 import ./pieces { Piece }
@@ -17,9 +18,11 @@ fn open_kitchen() -> BrowserTab {
   tab
 }
 
-// At this window's size the canvas is 800 pixels wide, so the wall is shown at half scale.
+// The room is fitted in the middle of the canvas. In the usual window, that's at half scale.
 fn on_page(tab: BrowserTab, x: F64, y: F64) -> (F64, F64) {
-  (x / 2, (y - 530 + tab.bounding_box(canvas).height) / 2)
+  box = tab.bounding_box(canvas)
+  scale = min(box.width / 1600, box.height / 1100)
+  ((x - 800) * scale + box.width / 2, (y - 530) * scale + box.height / 2)
 }
 
 // Drawing in software is slow, so it's only turned on for the frames that a test looks at.
@@ -232,6 +235,30 @@ test "nothing is poured during a pause, and a quarter as much in slow motion" {
   tab.click("Pause")
   wait(1600ms)
   expect tab.texts(css(".census dd")) == ["2", "98", "0"]
+}
+
+// ## On a phone
+
+fn resize(tab: BrowserTab, width: Int, height: Int) {
+  tab.resize(width, height)
+  wait(50ms)
+}
+
+fn slide(tab: BrowserTab, from: Vec2, to: Vec2) {
+  point_at(tab, F64(from.x), F64(from.y))
+  tab.pointer_down()
+  point_at(tab, F64(to.x), F64(to.y))
+  tab.pointer_up()
+}
+
+test "on a phone, a small orange that's chosen can be dragged by its middle" {
+  set_time_limit(40m)
+  orange = Piece { kind: :orange, x: 800, y: 400, size: 80 }
+  tab = open_with([orange])
+  resize(tab, 390, 800)
+  tab.press("n")
+  slide(tab, vec2(800, 400), vec2(500, 600))
+  expect saved_pieces(tab) == [Piece { ..orange, x: 500, y: 600 }]
 }
 
 // ## Two hands at once
