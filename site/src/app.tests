@@ -2,7 +2,7 @@ import json
 import shading { Vec2, vec2 }
 import test_tabs { BrowserTab, TestColor, becomes_true, css, open_blank_tab, open_tab, wait }
 import ./layout { Layout }
-import ./pieces { Piece }
+import ./pieces { Kind, Piece }
 
 with test_tabs
 
@@ -259,6 +259,25 @@ test "on a phone, a small orange that's chosen can be dragged by its middle" {
   tab.press("n")
   slide(tab, vec2(800, 400), vec2(500, 600))
   expect saved_pieces(tab) == [Piece { ..orange, x: 500, y: 600 }]
+}
+
+test "in any window, the smallest of any piece moves by its middle and turns by its knob" {
+  set_time_limit(40m)
+  tab = open_with([])
+  for (width, height) in [(1104, 700), (320, 600)] {
+    resize(tab, width, height)
+    for kind in Kind.all {
+      piece = Piece { kind, x: 800, y: 400, size: 70 }
+      tab.store(:local, "run", json.encode(Layout.of([piece])))
+      tab.press("n")
+      slide(tab, vec2(800, 400), vec2(500, 300))
+      moved = Piece { ..piece, x: 500, y: 300 }
+      expect saved_pieces(tab) == [moved]
+
+      slide(tab, moved.knob(), vec2(500, 700))
+      expect saved_pieces(tab) == [moved.turned(90)]
+    }
+  }
 }
 
 // ## Two hands at once
