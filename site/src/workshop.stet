@@ -98,7 +98,10 @@ fn hang_on(edit layout: Layout, piece: Piece) -> Slot? {
 // Takes hold of the knob or the piece that's at a point, and returns false if it can't.
 pub fn grab(hand: Int, point: Vec2, reach: F32) -> Bool {
   if @is_dragging { return false }
-  is_turning = @selected_piece is some(chosen) and (chosen.knob() - point).length() < reach
+
+  // On a small screen, the knob is within reach from much of its piece, so the nearer one is taken.
+  is_turning = @selected_piece is some(chosen)
+    and (chosen.knob() - point).length() < min(reach, chosen.distance_to(point))
   slot = (if is_turning { @selected } else { @wall.piece_near(point, reach) }) else return false
   piece = @wall.get(slot) else return false
   (@selected, @grip) = (slot, Grip { hand, slot, piece, point, is_turning, before: @wall })
