@@ -459,6 +459,23 @@ test "a spill lies in the shut tray, and its piece is pointed at until the run i
   expect tab.texts(css(".results dd")) == ["0", "0", "–"] and not tab.is_visible(css(".accusation"))
 }
 
+fn is_label_in_view(tab: BrowserTab) -> Bool {
+  (label, stage) = (tab.bounding_box(css(".accusation")), tab.bounding_box(canvas))
+  stage.x <= label.x
+    and label.x + label.width <= stage.x + stage.width
+    and stage.y <= label.y
+    and label.y + label.height <= stage.y + stage.height
+}
+
+test "the worst piece is pointed at, though it hangs down into the tray" {
+  set_time_limit(40m)
+  tab = open_with([deflector, Piece { kind: :ramp, x: 620, y: 890, angle: 90, size: 160 }])
+  resize(tab, 1440, 700)
+  tab.click("Pause")
+  expect becomes_true(3s, () => tab.texts(css(".blame span")) == ["Ramp 2"])
+  expect is_label_in_view(tab)
+}
+
 test "fifty thousand marbles fill the bottle, pour from it, and are all counted" {
   set_time_limit(40m)
   tab = open_with([])
