@@ -476,6 +476,29 @@ test "the worst piece is pointed at, though it hangs down into the tray" {
   expect is_label_in_view(tab)
 }
 
+test "the whole label is in view, in any window, when the worst piece is at either side" {
+  set_time_limit(40m)
+  on_left = [Piece { kind: :ramp, x: 200, y: 300, angle: 50, size: 160 }]
+  on_right = [
+    Piece { kind: :ramp, x: 420, y: 330, angle: 25, size: 160 },
+    Piece { kind: :ramp, x: 850, y: 530, angle: 15, size: 160 },
+    Piece { kind: :ramp, x: 1450, y: 780, angle: 90 },
+  ]
+
+  tab = open_with([])
+  for (hung, name) in [(on_left[..], "Ramp"), (on_right[..], "Ramp 3")] {
+    tab.store(:local, "run", json.encode(Layout.of(hung)))
+    tab.click("1")
+    tab.click("Pause")
+    expect becomes_true(6s, () => tab.texts(css(".blame span")) == [name])
+    tab.click("Pause")
+    for (width, height) in [(320, 600), (390, 800), (800, 700), (1104, 700)] {
+      resize(tab, width, height)
+      expect is_label_in_view(tab)
+    }
+  }
+}
+
 test "fifty thousand marbles fill the bottle, pour from it, and are all counted" {
   set_time_limit(40m)
   tab = open_with([])

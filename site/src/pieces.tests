@@ -22,3 +22,11 @@ test "the nearest point of an arc is on the curve, or else at its nearer end" {
   expect (quarter.nearest(vec2(3, 4)) - vec2(6, 8)).length() < 0.001
   expect quarter.nearest(vec2(8, -5)) == quarter.from and quarter.nearest(vec2(-5, 8)) == quarter.to
 }
+
+test "a label points at a piece from inside the room, and no lower than the tray's rim" (
+  piece: Piece,
+) {
+  at = piece.underside()
+  expect room.left_edge <= at.x <= room.right_edge and 0 <= at.y <= room.tray_rim
+  expect piece.distance_to(at) < 80
+}
