@@ -37,7 +37,7 @@
   position: absolute;
   margin: 0;
   padding: 0.2rem 0.65rem;
-  translate: -50% 1.3rem;
+  translate: calc(-1 * var(--tip)) 1.3rem;
   border-radius: 0.5rem;
   background: var(--tomato);
   box-shadow: 2px 4px 8px #0007;
@@ -51,7 +51,7 @@
   content: "";
   position: absolute;
   bottom: 100%;
-  left: calc(50% - 0.45rem);
+  left: calc(var(--tip) - 0.45rem);
   border: solid transparent;
   border-width: 0 0.45rem 0.7rem;
   border-bottom-color: var(--tomato);
@@ -61,4 +61,4 @@
   .accusation { animation: jab 0.6s ease-in-out infinite alternate; }
 }
 
-@keyframes jab { to { translate: -50% 1.65rem; } }
+@keyframes jab { to { translate: calc(-1 * var(--tip)) 1.65rem; } }

@@ -1,9 +1,13 @@
 // What floats over the wall: the pointer to the worst piece, and the tools for the chosen one.
 import icons { Icon }
+import shading
 import ./commands { Tool }
 import ./pointer
 import ./trial
 import ./workshop
+
+// In pixels. It's enough for a count in the millions.
+const half_label: F32 = 100
 
 pub view Labels() {
   <Accusation/>
@@ -23,9 +27,15 @@ view Accusation() {
   piece = workshop.wall.get(slot) else return
   at = pointer.eye.to_page(piece.underside())
 
-  <p class="accusation" style.left="{at.x}px" style.top="{at.y}px">
+  <p class="accusation" style.left="{at.x}px" style.top="{at.y}px" style.--tip="{tip_at(at.x)}%">
     "Most go astray here: " <b>{trial.book.blame[slot].with_commas()}</b>
   </p>
+}
+
+// How far along the label its tip is. Near a side of the picture it slides over, to stay in view.
+fn tip_at(x: F32) -> F32 {
+  short_by = max(half_label - (pointer.eye.canvas.x - x), 0) - max(half_label - x, 0)
+  shading.clamp(50 + 50 * short_by / half_label, 8, 94)
 }
 
 view PieceTools(name: Str) {

@@ -28,5 +28,8 @@ test "a label points at a piece from inside the room, and no lower than the tray
 ) {
   at = piece.underside()
   expect room.left_edge <= at.x <= room.right_edge and 0 <= at.y <= room.tray_rim
-  expect piece.distance_to(at) < 80
+
+  // It points at the rim, unless the piece is hung so that its rim is all outside.
+  is_inside = room.left_edge + 130 < piece.x < room.right_edge - 130 and 130 < piece.y < 760
+  expect (at - piece.nearest(at)).length() < 2 or (at == piece.pose().at and not is_inside)
 }
