@@ -531,6 +531,12 @@ test "the help lists the keys" {
   expect not tab.is_visible("Choose the next piece")
 }
 
+test "the + key zooms in" {
+  tab = open_tab("/")
+  tab.press("+")
+  expect tab.is_enabled("Zoom out")
+}
+
 // ## Counts that come back late
 
 // While it's stalled, this holds up the first count that has a spill in it, and all those behind.
