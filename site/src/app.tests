@@ -1,6 +1,7 @@
 import json
 import shading { Vec2, vec2 }
 import test_tabs { BrowserTab, TestColor, becomes_true, css, open_blank_tab, open_tab, wait }
+import ./commands { Command }
 import ./layout { Layout }
 import ./pieces { Kind, Piece }
 
@@ -535,6 +536,23 @@ test "the + key zooms in" {
   tab = open_tab("/")
   tab.press("+")
   expect tab.is_enabled("Zoom out")
+}
+
+// All that a key could change. The knob moves with the view.
+fn state_of(tab: BrowserTab) -> (Text, Text?, Text?) {
+  knob = if tab.count(css(".knob")) > 0 { tab.attribute(css(".knob"), "style") } else { none }
+  (tab.screen(), tab.stored(:local, "run"), knob)
+}
+
+test "every key that the help lists does something, when it's typed as a person would" {
+  set_time_limit(10m)
+  command = Command.all[each(0..Command.all.size)]
+  tab = open_tab("/")
+  for key in ["n", "e", "e", "ctrl+z"] { tab.press(key) }
+  tab.press_in("Zoom in", "enter")
+  before = state_of(tab)
+  tab.press(command.keys.replace("mod", "ctrl").replace("plus", "+"))
+  expect state_of(tab) != before
 }
 
 // ## Counts that come back late
