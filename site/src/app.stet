@@ -16,7 +16,7 @@ view Page() {
   <main
     class="dark"
     on.keydown={
-      if @listener.press(event, commands.listed) is some(command) { commands.obey(command) }
+      if @listener.press(event, commands.heard) is some(command) { commands.obey(command) }
     }
   >
     <Stage/>

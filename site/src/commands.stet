@@ -28,7 +28,11 @@ pub table Command | label: Str              | keys: Str {
   zoom_out        | "Zoom out"              | "-"
 }
 
-pub const listed = Command.all.map(id => shortcuts.Command { id, label: id.label, keys: id.keys })
+const listed = Command.all.map(id => shortcuts.Command { id, label: id.label, keys: id.keys })
+
+// On many keyboards + is typed with Shift, and a listener takes that for another shortcut.
+pub const heard =
+  listed + [shortcuts.Command { id: Command.zoom_in, label: "Zoom in", keys: "shift+plus" }]
 
 var shows_help = false
 
