@@ -26,6 +26,14 @@ fn on_page(tab: BrowserTab, x: F64, y: F64) -> (F64, F64) {
   ((x - 800) * scale + box.width / 2, (y - 530) * scale + box.height / 2)
 }
 
+fn is_in_view(tab: BrowserTab, target: Str) -> Bool {
+  (box, stage) = (tab.bounding_box(target), tab.bounding_box(canvas))
+  stage.x <= box.x
+    and box.x + box.width <= stage.x + stage.width
+    and stage.y <= box.y
+    and box.y + box.height <= stage.y + stage.height
+}
+
 // Drawing in software is slow, so it's only turned on for the frames that a test looks at.
 fn look(tab: BrowserTab) {
   tab.set_gpu_drawing(true)
@@ -222,6 +230,20 @@ test "zooming magnifies the wall about its middle, and dragging the bare wall pa
   point_at(tab, 300, 700)
   drag_to(tab, 700, 600)
   expect is_orange(color(tab, 908, 834)) and is_tile(color(tab, 508, 834))
+}
+
+test "the view can be moved by keys alone" {
+  set_time_limit(40m)
+  tab = open_with([Piece { kind: :orange, x: 1450, y: 150 }])
+  for key in ["n", "+"] { tab.press(key) }
+  expect not is_in_view(tab, css(".knob"))
+
+  for _ in 0..8 {
+    tab.press("shift+right")
+    tab.press("shift+up")
+  }
+
+  expect is_in_view(tab, css(".knob"))
 }
 
 test "nothing is poured during a pause, and a quarter as much in slow motion" {
@@ -460,21 +482,13 @@ test "a spill lies in the shut tray, and its piece is pointed at until the run i
   expect tab.texts(css(".results dd")) == ["0", "0", "–"] and not tab.is_visible(css(".accusation"))
 }
 
-fn is_label_in_view(tab: BrowserTab) -> Bool {
-  (label, stage) = (tab.bounding_box(css(".accusation")), tab.bounding_box(canvas))
-  stage.x <= label.x
-    and label.x + label.width <= stage.x + stage.width
-    and stage.y <= label.y
-    and label.y + label.height <= stage.y + stage.height
-}
-
 test "the worst piece is pointed at, though it hangs down into the tray" {
   set_time_limit(40m)
   tab = open_with([deflector, Piece { kind: :ramp, x: 620, y: 890, angle: 90, size: 160 }])
   resize(tab, 1440, 700)
   tab.click("Pause")
   expect becomes_true(3s, () => tab.texts(css(".blame span")) == ["Ramp 2"])
-  expect is_label_in_view(tab)
+  expect is_in_view(tab, css(".accusation"))
 }
 
 test "the whole label is in view, in any window, when the worst piece is at either side" {
@@ -495,7 +509,7 @@ test "the whole label is in view, in any window, when the worst piece is at eith
     tab.click("Pause")
     for (width, height) in [(320, 600), (390, 800), (800, 700), (1104, 700)] {
       resize(tab, width, height)
-      expect is_label_in_view(tab)
+      expect is_in_view(tab, css(".accusation"))
     }
   }
 }
