@@ -246,6 +246,39 @@ test "the view can be moved by keys alone" {
   expect is_in_view(tab, css(".knob"))
 }
 
+// Where the corner of the room is in the canvas, going by the knob that's at (876, 400).
+fn room_corner(tab: BrowserTab, scale: F64) -> (F64, F64) {
+  (knob, stage) = (tab.bounding_box(css(".knob")), tab.bounding_box(canvas))
+  (
+    knob.x + knob.width / 2 - stage.x - 876 * scale,
+    knob.y + knob.height / 2 - stage.y - 400 * scale,
+  )
+}
+
+test "at every zoom, keys reach each edge of the room, and don't move the chosen piece" {
+  set_time_limit(40m)
+  orange = Piece { kind: :orange, x: 800, y: 400 }
+  tab = open_with([orange])
+  tab.press("n")
+  stage = tab.bounding_box(canvas)
+  for zoom in [2, 4, 8, 12] {
+    tab.press("+")
+    scale = F64(zoom) / 2
+    far = (stage.width - 1600 * scale, stage.height - 1060 * scale)
+    for (across, down, corner) in [("left", "up", (0.0, 0.0)), ("right", "down", far)] {
+      for _ in 0..4 * zoom {
+        tab.press("shift+{across}")
+        tab.press("shift+{down}")
+      }
+
+      (x, y) = room_corner(tab, scale)
+      expect x.is_near(corner.0, 1) and y.is_near(corner.1, 1)
+    }
+  }
+
+  expect saved_pieces(tab) == [orange]
+}
+
 test "nothing is poured during a pause, and a quarter as much in slow motion" {
   set_time_limit(40m)
   tab = open_kitchen()
