@@ -26,6 +26,10 @@ pub table Command | label: Str              | keys: Str {
   help            | "Help"                  | "?"
   zoom_in         | "Zoom in"               | "plus"
   zoom_out        | "Zoom out"              | "-"
+  look_left       | "Look left"             | "shift+left"
+  look_right      | "Look right"            | "shift+right"
+  look_up         | "Look up"               | "shift+up"
+  look_down       | "Look down"             | "shift+down"
 }
 
 const listed = Command.all.map(id => shortcuts.Command { id, label: id.label, keys: id.keys })
@@ -47,6 +51,10 @@ pub fn obey(command: Command) {
     :help => @shows_help = true
     :zoom_in => pointer.zoom(2)
     :zoom_out => pointer.zoom(0.5)
+    :look_left => pointer.look(vec2(-1, 0))
+    :look_right => pointer.look(vec2(1, 0))
+    :look_up => pointer.look(vec2(0, -1))
+    :look_down => pointer.look(vec2(0, 1))
     else => workshop.replace_selected(adjusted(workshop.selected_piece else return, command))
   }
 }

@@ -55,6 +55,9 @@ pub fn wheel(event: PointerEvent) {
 
 pub fn zoom(scale: F32) { @eye.follow(@eye.canvas / 2, @eye.canvas / 2, scale) }
 
+// Moves the view by a quarter of the picture.
+pub fn look(toward: Vec2) { @eye.follow(@eye.canvas * toward / 4, Vec2.zero(), 1) }
+
 fn follow(motion: gestures.Motion) {
   to = vec2(F32(motion.x), F32(motion.y))
   @eye.follow(to - vec2(F32(motion.dx), F32(motion.dy)), to, F32(motion.scale))
