@@ -202,6 +202,15 @@ test "a piece can be chosen, adjusted and taken down by keys alone" {
   expect saved_piece(tab, 1) is none
 }
 
+test "a look in the menu of runs doesn't lose a run that was built by hand" {
+  tab = open_tab("/")
+  for key in ["n", "e"] { tab.press(key) }
+  built = saved_pieces(tab)
+  start_from(tab, "Switchback")
+  tab.reload()
+  expect saved_pieces(tab) == built
+}
+
 test "a full wall says so" {
   tab = open_tab("/")
   start_from(tab, "Bare wall")
