@@ -4,6 +4,7 @@ import test_tabs { BrowserTab, TestColor, becomes_true, css, open_blank_tab, ope
 import ./commands { Command }
 import ./layout { Layout }
 import ./pieces { Kind, Piece }
+import ./runs { Run }
 
 with test_tabs
 
@@ -209,6 +210,29 @@ test "a look in the menu of runs doesn't lose a run that was built by hand" {
   start_from(tab, "Switchback")
   tab.reload()
   expect saved_pieces(tab) == built
+}
+
+test "any run replaces a ready-made one at once, and any other only if the person agrees" (
+  chosen: Run,
+  first: Run,
+  added: Piece?,
+  agrees: Bool,
+) {
+  set_time_limit(10m)
+  var before = first.layout()
+  if added is some(piece) { _ = before.hang(piece) }
+  tab = open_tab("/")
+  tab.store(:local, "run", json.encode(before))
+  start_from(tab, chosen.label)
+  if added is not none {
+    expect tab.stored(:local, "run") == json.encode(before)
+    tab.click(if agrees { "Replace it" } else { "Keep it" })
+  }
+
+  after = if agrees or added is none { chosen.layout() } else { before }
+  expect tab.stored(:local, "run") == json.encode(after)
+  tab.press("ctrl+z")
+  expect tab.stored(:local, "run") == json.encode(before)
 }
 
 test "a full wall says so" {
