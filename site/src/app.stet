@@ -1,4 +1,5 @@
 // The page: the wall, the drawer below it, and the results beside it.
+import widgets/dialog
 import widgets/shortcuts
 import widgets/toasts
 import widgets/tooltips
@@ -23,6 +24,7 @@ view Page() {
     <Drawer/>
     <Panel/>
     <commands.Help/>
+    <dialog.ConfirmDialog/>
     <toasts.ToastList/>
     <tooltips.Tooltips/>
   </main>

@@ -681,6 +681,7 @@ test "a change to the run wipes the blame, even while the GPU is away" {
   expect becomes_true(3s, () => tab.texts(css(".blame span")) == ["Ramp"])
   tab.lose_gpu(missing_for: 1m)
   start_from(tab, "Switchback")
+  tab.click("Replace it")
   expect tab.texts(css(".results dd")) == ["0", "0", "–"] and not tab.is_visible(css(".accusation"))
 }
 

@@ -2,6 +2,7 @@
 import shading { Vec2, vec2 }
 import storage
 import extra/undo
+import widgets/dialog
 import widgets/toasts
 import ./layout { Layout }
 import ./ledger { Slot }
@@ -47,9 +48,23 @@ pub fn select(slot: Slot?) { @selected = slot }
 
 pub fn select_next() { @selected = @wall.piece_after(@selected) }
 
-pub fn start_from(run: Run) {
+pub action start_from(run: Run) {
+  skip if running
+
+  if not await may_replace_wall() { return }
   change_to(run.layout())
   @selected = none
+}
+
+fn may_replace_wall() -> Bool {
+  if Run.all.any(run => run.layout() == @wall) { return true }
+  await dialog.confirm(
+    "Replace your run?",
+    detail: "Undo can bring it back, but not after this page is closed or reloaded.",
+    accept: "Replace it",
+    decline: "Keep it",
+    is_destructive: true,
+  )
 }
 
 // With none, the piece is taken down.
