@@ -184,13 +184,22 @@ fn Referee.tick(edit self) {
   for number, before in earlier { @check_place(number, before, hung, edit row) }
   for number, before in earlier { @follow(number, before, ledger.spout, hung[ledger.spout]) }
   for slot in 0..most_pieces {
-    if @run.hung.slots[slot] is none { continue }
+    piece = @run.hung.slots[slot] else continue
+    @check_hanging(slot, piece, hung[slot])
     for number, before in earlier {
       @check_layer(number, before, slot, hung[slot])
       @follow(number, before, slot, hung[slot])
       @watch_sides(number, before, slot, hung[slot])
       @note_touch(number, before, slot, hung[slot])
     }
+  }
+}
+
+// Marbles pass through a piece that's off the wall, so only a hand may take one off.
+fn Referee.check_hanging(edit self, slot: Size, piece: Piece, was: Mount) {
+  is_left_alone = was.is_on_wall() and was.stance.anchor == piece.pose()
+  if is_left_alone and not @run.rig.mounts.items()[slot].is_on_wall() {
+    @fouls.push("piece {slot} came off the wall by itself")
   }
 }
 
