@@ -15,8 +15,21 @@ Those that miss land in the spill tray.
 ```
 stet run      # serves it at http://127.0.0.1:8080
 stet prove    # proves the claims
-stet test     # takes about ten minutes, since the page's tests draw in software
+stet test     # takes about a quarter of an hour, since the page's tests draw in software
 ```
+
+## Questions for the owner
+
+1. **May editing put a track through marbles?** Only a gentle drag pushes them along. Shrinking a bowl
+   of 40 marbles by two steps drops 21 through its rim, and snatching it or raising it in a pause
+   does much the same. The alternative is to refuse such an edit, or to send those marbles to the lift.
+2. **Who is to blame for a marble that touched no piece?** That's over half of the spills in a flood on
+   the grand tour, so "Most go astray here" can point at a small share. They could be charged to the
+   piece under the marbles that they rode on.
+3. **Should a piece be able to stop the bottle?** It pours regardless: past a ramp that's across its
+   cap, and without end into an orange slice that's over its spout. It could wait till there's room.
+4. **Should a bare wall score 100%?** The bottle is right above the chute, so it does.
+5. **Should a family be able to keep several runs?** One is saved, and Undo doesn't outlast the page.
 
 ## Its rules
 
@@ -34,16 +47,18 @@ three by its type, and one in the tray is always below the tray's rim.
   marble in the lift can be poured, and one that's below the rim can only board the lift by way of
   the tray.
 - Proved of the source: the loop that counts the places counts each marble once, where it is.
-- Only tested: where a marble boards, and that the lift pours marbles in order and never two in one
-  place. Every page test checks, after each event, that the three counts add up to the bag.
+- Only tested: that a marble boards when it reaches the lift, and that the lift pours marbles in order
+  and never two in one place at once. Every page test checks, after each event, that the three counts
+  add up to the bag.
 
-**No marble passes through a track.** Each piece has thin wires along the middle of its rim, kept in
-whole numbers. Physics only proposes a marble's move, and an exact check decides. Then each piece
-makes the move that it planned, unless a marble has objected.
+**No marble passes through a track,** except where an edit puts one through it (question 1). Each piece
+has thin wires along the middle of its rim, kept in whole numbers. Physics only proposes a marble's
+move, and an exact check decides. Then each piece makes the move that it planned, unless a marble has
+objected. A loop has two layers, as described further down.
 - Proved: a marble's center that's off a wire of its layer never rolls onto or across it, however far
   it's asked to go. A move within the room is only refused by that check or by the tray's rim.
-- Proved: no marble boards the lift with such a wire of a piece between it and the shaft, and none gets
-  home from lower down than the foot of the chute.
+- Proved: no marble boards the lift through such a wire of a piece, and none gets home from lower
+  down than the foot of the chute.
 - Proved: a marble objects to every planned move that would carry such a wire over its center, and a
   piece that obeys the objections carries none over a marble. Adding a wire or planning its move
   changes no other, and a piece that's held keeps its wires where they are.
@@ -53,8 +68,9 @@ makes the move that it planned, unless a marble has objected.
   marked as held whenever a marble objects. In the pieces' turn, each that stays on the wall keeps
   all its wires, and obeys its mark.
 - Only tested: that a tick takes those two turns in order, with the same marks. That the wires lie
-  inside the drawn pieces and move with them, that the check lets ordinary moves through, and when a
-  marble changes layer. The referee watches crowds that are crushed against each stroke of each kind
+  inside the drawn pieces and move with them, and that the check lets ordinary moves through. That a
+  piece never comes off the wall by itself, and that a change of layer never drops a marble through
+  the side of a loop. The referee watches crowds that are crushed against each stroke of each kind
   of piece, that swing a cup or a spatula, and that go through overlapping loops.
 - A marble's edge can sink into a rim in a crush. On a curve, its center can get up to 2 units past
   the middle of the rim, which is 8 thick.
@@ -67,12 +83,14 @@ spills.**
   worst.
 - Proved of the source: the loop that counts spills adds one to the right piece's counter for each
   fall, and adds nothing else to it. A counter has 32 bits, and is emptied four times a second.
-- Only tested: noticing a touch, forgetting a piece that's gone, bringing the counts back and showing
-  them. On the page, that's tried with the first 6,000 marbles of a bag of 50,000, with the tray shut
-  and then open, and with counts that come back after the run or the bag has changed.
+- Only tested: noticing a touch, forgetting a piece that's gone, counting the marbles that get home,
+  and bringing the counts back and showing them. On the page, that's tried with the first 6,000
+  marbles of a bag of 50,000, with the tray shut and then open, and with counts that come back after
+  the run or the bag has changed.
 
-Spin, bounces, collisions, loops, springs, trails, editing and the picture are only tested. It has
-only been run on a software GPU, so its frame rate on a real one hasn't been measured.
+Spin, bounces, collisions, loops, springs, trails, editing and the picture are only tested. Every page
+test also checks that the wall is saved whenever no piece is held. It has only been run on a software
+GPU, so its frame rate on a real one hasn't been measured.
 
 ## What the brief left open
 
@@ -86,7 +104,8 @@ only been run on a software GPU, so its frame rate on a real one hasn't been mea
 - A marble has spilled as soon as its center passes the tray's rim, and it can't get back over. So a
   piece that hangs across the rim is only blamed for what it touches above it. Marbles that it
   catches below count as in the tray, and stay there until they roll off or it's moved.
-- Changing the run or the bag starts the count again. Only a new bag wipes the trails.
+- Changing the run or the bag starts the count again. Only a new bag wipes the trails, which
+  otherwise lose half of their chalk in a minute and a half.
 - A loop has to cross itself, so its way out is a layer in front of its way in. Each of its two lower
   quarters only stops the marbles in its own layer. A marble changes layer as it goes over the top,
   or if it stalls at the bottom, so one that doesn't get round rolls back down the side that it came
