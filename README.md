@@ -15,7 +15,7 @@ Those that miss land in the spill tray.
 ```
 stet run      # serves it at http://127.0.0.1:8080
 stet prove    # proves the claims
-stet test     # takes about a quarter of an hour, since the page's tests draw in software
+stet test     # takes about ten minutes, since the page's tests draw in software
 ```
 
 ## Questions for the owner
