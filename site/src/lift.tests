@@ -1,33 +1,33 @@
+// Takes a step with a plain list for the queue, and returns the lanes that were poured.
+fn pour_from(edit queue: List<Seat>, row_size: u32) -> List<u32> {
+  poured = u32(queue.count(seat => seat.is_ready(row_size)))
+  var lanes = List<u32>()
+  for k, edit seat in queue {
+    if not seat.step(poured) { continue }
+    expect k == lanes.size
+    lanes.push(seat.ahead)
+  }
+
+  queue.remove_range(0, lanes.size)
+  lanes
+}
+
 test "however marbles arrive, they're poured in order, on the beat, and never two in one place" (
   arrivals: List<u8>,
   bag: Bag,
 ) {
-  var timetable = Timetable(bag), queued: u32 = 0, latest = (-1, u32(0))
-  for now, count in arrivals {
-    for _ in 0..count % 16 {
-      seat = timetable.seat(queued)
-      poured = (now + Int(seat.wait), seat.lane)
-      expect poured > latest
-        and poured.0 % bag.beat == ride_steps % bag.beat
-        and seat.wait >= ride_steps
-      (latest, queued) = (poured, queued + 1)
+  set_time_limit(120s)
+  var timetable = Timetable(bag), queue = List<Seat>(), boarded = List<Int>()
+  for now in 0..arrivals.size + ride_steps + 30 {
+    for _ in 0..(arrivals.get(now) else 0) % 16 {
+      queue.push(Seat { ahead: u32(queue.size) })
+      boarded.push(now)
     }
 
-    queued -= min(queued, timetable.step())
+    // On a beat, the row has all who've had their ride, as far as there are lanes for them.
+    is_on_beat = now % bag.beat == ride_steps % bag.beat
+    due = if is_on_beat { min(boarded.count(at => now - at >= ride_steps), bag.lanes) } else { 0 }
+    expect pour_from(edit queue, timetable.step()) == List.filled_by(due, lane => u32(lane))
+    boarded.remove_range(0, due)
   }
-}
-
-test "a new bag is poured without a gap, and the first to board follow it without taking its seats" {
-  bag = Bag.all[each(0..Bag.all.size)]
-  timetable = Timetable(bag)
-  for number in 0..u32(bag.count) {
-    seat = timetable.first_seat(number)
-    expect seat.lane == number % bag.lanes
-    expect seat.wait == ride_steps % bag.beat + number / bag.lanes * bag.beat
-  }
-
-  last = timetable.first_seat(u32(bag.count - 1))
-  next = timetable.seat(timetable.first_queue(bag.count))
-  expect (next.wait, next.lane) > (last.wait, last.lane)
-  expect next.wait <= max(last.wait + bag.beat, ride_steps)
 }

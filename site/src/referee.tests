@@ -260,9 +260,9 @@ fn Referee.check_place(edit self, number: Size, before: Body, hung: [Mount], edi
   edit record = @records[number]
   if from == :lift {
     if to == :lift { return }
-    is_in_turn = record.boarded >= row.after and not row.lanes.has(before.seat.lane)
+    is_in_turn = record.boarded >= row.after and not row.lanes.has(before.seat.ahead)
     if to != :run or not is_in_turn { @fouls.push("marble {number} was poured out of turn") }
-    row.lanes.add(before.seat.lane)
+    row.lanes.add(before.seat.ahead)
     (@latest_poured, record) = (max(@latest_poured, record.boarded), Record {})
     return
   }
@@ -307,7 +307,7 @@ fn Referee.note_touch(edit self, number: Size, before: Body, slot: Size, was: Mo
   // A marble is poured at the nearest grain to its outlet.
   doubt: F32 = if is_poured { 0.05 } else { slack }
   at = was.pose.to_local(
-    if is_poured { @run.timetable.outlet(before.seat.lane) } else { before.position() }
+    if is_poured { @run.timetable.outlet(before.seat.ahead) } else { before.position() }
   )
   shape = @shapes[slot]
   if at.length() > shape.extent { return }

@@ -8,7 +8,7 @@ import ./crowd { Crowd, Knock }
 import ./hinges
 import ./layout { Layout }
 import ./ledger
-import ./lift { Timetable }
+import ./lift { Seat, Timetable }
 import ./marbles { Marble, Place }
 import ./mounts { Feedback }
 import ./rig { Rig }
@@ -16,7 +16,7 @@ import ./tally { Tally }
 import ./tracks { Track }
 
 // `queued` is a single counter of the seats that are taken in the lift, and `tickets` has its value
-// for each marble that's boarding.
+// for each marble that's boarding. `pouring` counts the marbles in the row that's being poured.
 pub type Simulation {
   pub readonly bag: Bag,
   pub readonly bodies: gpu.Buffer<Body>,
@@ -29,27 +29,29 @@ pub type Simulation {
   feedback: gpu.Buffer<Feedback>,
   queued: gpu.Buffer<u32>,
   tickets: gpu.Buffer<u32?>,
+  pouring: gpu.Buffer<u32>,
   outcomes: gpu.Buffer<u32>,
 }
 
 pub fn Simulation.new(wall: Layout, bag: Bag, material: Material?) -> Simulation {
-  timetable = Timetable(bag)
+  // A new bag is tipped straight into the bottle.
   all = List.filled_by(bag.count, k => Body {
     number: u32(k),
     material: bag.material_of(k, material),
-    seat: timetable.first_seat(u32(k)),
+    seat: Seat { ahead: u32(k), ridden: lift.ride_steps },
   })
 
   Simulation {
     bag,
     bodies: gpu.Buffer.of(all),
-    timetable,
+    timetable: Timetable(bag),
     crowd: Crowd(bag.count, bag.radius),
     hung: wall,
     rig: Rig(wall),
     feedback: rig.no_feedback(),
-    queued: gpu.Buffer.of([timetable.first_queue(bag.count)]),
+    queued: gpu.Buffer.of([u32(bag.count)]),
     tickets: gpu.Buffer<u32?>.filled(bag.count, none),
+    pouring: gpu.Buffer.of([u32(0)]),
     outcomes: tally.no_outcomes(),
   }
 }
@@ -140,6 +142,7 @@ fn count_outcomes(edit all: [Body], edit outcomes: [u32], wall: [Track]) {
 }
 
 fn Simulation.work_lift(edit self) {
+  @count_row()
   (timetable, is_tray_open, steps) = (@timetable, @is_tray_open, @time.steps)
   @queued.scatter_and_fetch_into(
     edit @tickets,
@@ -152,20 +155,32 @@ fn Simulation.work_lift(edit self) {
   @bodies.each((k, edit body) => {
     if @tickets.items()[k] is some(ticket)
         and body.marble.board(is_tray_open, @rig.tracks.items()) {
-      body.seat = timetable.seat(ticket)
+      body.seat = Seat { ahead: ticket }
     }
 
     if body.marble.place != :lift {
       contacts.follow_loops(edit body, timetable.radius, @rig)
-    } else if body.seat.step() {
+    } else if body.seat.step(@pouring.items()[0]) {
       // No two marbles leave the spout in quite the same way.
-      wobble = shading.random(steps *% 64 +% body.seat.lane) * 6 - 3
-      body.pour(timetable.outlet(body.seat.lane), vec2(wobble, lift.pouring_speed))
+      wobble = shading.random(steps *% 64 +% body.seat.ahead) * 6 - 3
+      body.pour(timetable.outlet(body.seat.ahead), vec2(wobble, lift.pouring_speed))
     }
   })
 
-  departed = @timetable.step()
-  @queued.each((_, edit queued) => queued -= min(queued, departed))
+  @queued.each((_, edit queued) => queued = queued -% @pouring.items()[0])
+}
+
+fn Simulation.count_row(edit self) {
+  row_size = @timetable.step()
+  @pouring.each((_, edit count) => count = 0)
+  @pouring.scatter(
+    @bodies.size,
+    (a, b) => a +% b,
+    k => {
+      body = @bodies.items()[k]
+      if body.marble.place == :lift and body.seat.is_ready(row_size) { (0, 1) } else { none }
+    },
+  )
 }
 
 fn Simulation.move_marbles(edit self) {

@@ -15,6 +15,7 @@ fn drop(
 ) -> Simulation {
   var run = Simulation(Layout.of(hung), :single, material)
   run.bodies.each((_, edit body) => body.pour(at, velocity))
+  run.queued = gpu.Buffer.of([u32(0)])
   run
 }
 
@@ -180,7 +181,7 @@ test "a lone marble isn't stranded in a cup" {
 fn placed(hung: [Piece], count: Size, place: pure fn(Size) -> Vec2) -> Simulation {
   var run = Simulation(Layout.of(hung), :jar, none)
   run.bodies.each((k, edit body) => {
-    if k < count { body.pour(place(k), Vec2.zero()) } else { body.seat.wait = 1_000_000 }
+    if k < count { body.pour(place(k), Vec2.zero()) } else { body.seat.ahead = 1_000_000 }
   })
 
   run
@@ -239,6 +240,29 @@ test "a marble's pattern turns clockwise as it rolls to the right, a radian for 
   expect body.position().x.is_near(818, 0.2) and body.angle.is_near(2, 0.03)
 }
 
+test "a new bag is poured without a gap, and the first to board follow it without taking its seats" {
+  set_time_limit(120s)
+  bag = Bag.all[each(0..Bag.all.size)]
+  (count, beat, lanes) = (min(bag.count, 200), Int(bag.beat), Int(bag.lanes))
+  var run = part_of(bag, count, []), poured = List<u32>()
+  for step in 0..lift.ride_steps % beat + count.ceil_div(lanes) * beat + 500 {
+    waiting = run.bodies.items().filter(body => body.marble.place == :lift).map(body => body.number)
+    run.step()
+    for number in waiting {
+      body = run.bodies.items()[number]
+      if body.marble.place == :lift { continue }
+      if poured.size < count {
+        expect number == poured.size and body.seat.ahead == number % lanes
+        expect step == lift.ride_steps % beat + number / lanes * beat
+      }
+
+      poured.push(number)
+    }
+  }
+
+  expect poured.size > count
+}
+
 test "the lift keeps its pace, lap after lap" {
   // A lap is a fall of about two and a half seconds, and a ride of a little over four.
   var run = Simulation(Layout.of([]), :single, none)
@@ -264,7 +288,7 @@ fn part_of(bag: Bag, count: Size, hung: [Piece]) -> Simulation {
 
   run.crowd = Crowd(count, bag.radius)
   run.tickets = gpu.Buffer<u32?>.filled(count, none)
-  run.queued = gpu.Buffer.of([run.timetable.first_queue(count)])
+  run.queued = gpu.Buffer.of([u32(count)])
   run
 }
 
@@ -637,7 +661,7 @@ test "a bowl across the rim keeps its spills in the tray, and they drain once it
   // They're kept in the lift, or some would be poured and spill again before the last had drained.
   for _ in 0..30 {
     referee.play(60)
-    referee.run.bodies.each((_, edit body) => body.seat.wait = 1_000)
+    referee.run.bodies.each((_, edit body) => body.seat.ahead = 1_000)
   }
 
   referee.audit()

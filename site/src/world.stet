@@ -88,7 +88,7 @@ fn World.draw_back(self, edit pass: RenderPass, pixel: F32) {
 }
 
 fn World.draw_marbles(self, edit pass: RenderPass, pixel: F32) {
-  (bag, time) = (@run.bag, @run.time)
+  (bag, timetable, time) = (@run.bag, @run.timetable, @run.time)
   extent = bag.radius + pixel / 2
   pass.draw_quads(
     @run.bodies,
@@ -96,7 +96,11 @@ fn World.draw_marbles(self, edit pass: RenderPass, pixel: F32) {
     body => {
       is_riding = body.marble.place == :lift
       Quad.square(
-        if is_riding { machine.rider_position(body, bag, time) } else { body.position() },
+        if is_riding {
+          machine.rider_position(body, bag, timetable, time)
+        } else {
+          body.position()
+        },
         extent,
       )
     },

@@ -5,6 +5,7 @@ import shading {
 import ../bags { Bag }
 import ../bodies { Body, Time, ticks_per_step }
 import ../fittings
+import ../lift { Timetable }
 import ../room
 import ../strokes { Stroke, half_width }
 import ./light { box, bulge, metal, over, paint, stripes }
@@ -37,7 +38,7 @@ fn breadth_at(height: F32) -> F32 {
 }
 
 // Where to draw a marble that's in the lift. It hops on a scoop, rides up, and joins the queue.
-pub fn rider_position(body: Body, bag: Bag, time: Time) -> Vec2 {
+pub fn rider_position(body: Body, bag: Bag, timetable: Timetable, time: Time) -> Vec2 {
   (boarded_at, ridden) = (body.position(), F32(body.seat.ridden) - unfinished(time))
   boarding_time = Time { steps: time.steps -% body.seat.ridden }
   scoop_y = boarded_at.y + next_scoop(boarded_at.y, boarding_time) - ridden * scoop_speed
@@ -52,7 +53,7 @@ pub fn rider_position(body: Body, bag: Bag, time: Time) -> Vec2 {
   // Some fly for longer than others, so that a scoopful lands as a shower.
   flight = saturate((shaft_top - scoop_y) / (110 + 70 * loft))
   toss = if body.seat.has_arrived() { 1 } else { flight }
-  in_bottle = queue_position(body.seat.wait, across, bag)
+  in_bottle = queue_position(timetable.wait(body.seat), across, bag)
   arch = vec2(120, 10 - in_bottle.y) * (toss * (1 - toss))
   boarded_at.mix(in_scoop, smoothstep(0, 12, ridden)).mix(in_bottle, toss) + arch
 }
