@@ -680,3 +680,109 @@ test "a piece of another run isn't blamed for what its like did in the old one" 
   spills = (await report_after(edit run, 3)).spills
   expect spills[if is_another_run { ledger.taken_down } else { 0 }] == 1 and spills.sum() == 1
 }
+
+// ## Editing while the marbles run
+
+const basin = Piece { kind: :bowl, x: 265, y: 400, size: 160 }
+
+fn filled_basin(bag: Bag, seconds: Int) -> Simulation {
+  var run = Simulation(Layout.of([basin]), bag, none)
+  run.is_tray_open = false
+  _ = await report_after(edit run, seconds)
+  run
+}
+
+fn held_in(bowl: Piece, run: Simulation) -> List<u32> {
+  run.bodies.items()
+    .filter(body => {
+      at = body.position() - bowl.pose().at
+      body.marble.place == :run and at.y > 0 and at.length() < 75 * bowl.scale()
+    })
+    .map(body => body.number)
+}
+
+// Follows some marbles for a second, or until each is in the lift or has gone over a lip, and
+// counts those that are seen under the bowl.
+fn leaks_from(bowl: Piece, edit run: Simulation, take watched: List<u32>) -> Int {
+  var leaks = 0
+  for _ in 0..60 {
+    run.step()
+    watched.retain(number => {
+      body = run.bodies.items()[number]
+      (at, radius) = (body.position() - bowl.pose().at, 75 * bowl.scale())
+      if body.marble.place == :lift or (at.y <= 0 and at.x.abs() > radius) { return false }
+      is_under = at.y > 0 and at.length() > radius + 2
+      if is_under { leaks += 1 }
+      not is_under
+    })
+  }
+
+  leaks
+}
+
+fn total(census: Census) -> Int { census.on_run + census.in_lift + census.in_tray }
+
+type BowlEdit = raised_in_a_pause | snatched | shrunk_twice_in_a_pause
+
+test "no marble comes out under a full bowl that's raised in a pause, snatched or made smaller" {
+  set_time_limit(120s)
+  var run = await filled_basin(:handful, 20)
+  held = held_in(basin, run)
+  expect held.size > 85
+
+  change = BowlEdit.all[each(0..BowlEdit.all.size)]
+  stages: List<Piece> = match change {
+    :raised_in_a_pause => [Piece { ..basin, y: 360 }]
+    :snatched => [Piece { ..basin, y: 340 }]
+    :shrunk_twice_in_a_pause => [basin.resized(-10), basin.resized(-20)]
+  }
+
+  for bowl in stages {
+    run.rearrange(Layout.of([bowl]), can_glide: change == :snatched)
+  }
+
+  expect leaks_from(stages[stages.size - 1], edit run, held) == 0
+  report = await run.take_tally().read()
+  expect total(report.census) == 100 and report.finishes == 0 and report.spills.sum() == 0
+}
+
+test "no marble of a thousand comes out through the rim of a bowl that's made smaller" {
+  set_time_limit(120s)
+  var run = await filled_basin(:jar, 10)
+  held = held_in(basin, run)
+  run.rearrange(Layout.of([basin.resized(-10)]))
+  expect held.size > 250 and leaks_from(basin.resized(-10), edit run, held) == 0
+  expect total((await run.take_tally().read()).census) == 1_000
+}
+
+test "marbles ride up in a bowl that's raised gently, and none is sent back" {
+  set_time_limit(120s)
+  var run = await filled_basin(:handful, 20)
+  held = held_in(basin, run)
+  for step in 1..=90 {
+    run.rearrange(Layout.of([Piece { ..basin, y: max(400 - step, 340) }]))
+    run.step()
+    expect held.all(number => run.bodies.items()[number].marble.place == :run)
+  }
+
+  raised = Piece { ..basin, y: 340 }
+  expect run.rig.pose(0) == raised.pose() and held_in(raised, run).size > 85
+  expect leaks_from(raised, edit run, held) == 0
+}
+
+test "a ramp that's added, resized, flipped and taken down far away disturbs no marble" {
+  set_time_limit(120s)
+  var (run, left_alone) = (await filled_basin(:handful, 20), await filled_basin(:handful, 20))
+  ramp = Piece { kind: :ramp, x: 1200, y: 400, angle: 8 }
+  for extra in [some(ramp), some(ramp.resized(10)), some(ramp.resized(10).flipped()), none] {
+    var wall = Layout.of([basin])
+    wall.set(1, extra)
+    run.rearrange(wall)
+    for _ in 0..10 {
+      run.step()
+      left_alone.step()
+    }
+
+    expect run.bodies.items() == left_alone.bodies.items()
+  }
+}
