@@ -53,8 +53,8 @@ pub fn Mount.tick(
 ) {
   claim if (old self).is_on_wall() { track.has_obeyed(old track, heard.holds > 0) }
 
-  // A piece that's on the wall never loses its wires.
-  claim if (old self).is_on_wall() and @is_on_wall() { track.count == (old track).count }
+  // Marbles get no warning of a tick, so no wire may appear or vanish in one.
+  claim @is_on_wall() == (old self).is_on_wall() and track.count == (old track).count
 
   (home, anchor) = (fitting.home, @stance.anchor)
   lag = (home.at - anchor.at).length() + (home.facing - anchor.facing).length() * 150

@@ -8,7 +8,7 @@ import ./layout { Layout }
 import ./ledger { Slot, most_pieces, slot_count }
 import ./marbles { Place }
 import ./mounts { Mount }
-import ./pieces { Piece }
+import ./pieces { Piece, Pose }
 import ./room
 import ./simulation { Simulation }
 import ./strokes { Stroke, half_width }
@@ -59,6 +59,40 @@ fn Rim.crossings(self, start: Vec2, end: Vec2) -> Int {
   @strokes.count(stroke => is_crossed(stroke, start, end))
 }
 
+// A rubber band that's stretched round a piece. `reaches` has how far it extends in each of many
+// directions, in the piece's own coordinates.
+data Band { pose: Pose, reaches: List<(Vec2, F32)> }
+
+fn Band.around(piece: Piece, pose: Pose) -> Band {
+  shape = piece.strokes()
+  reaches = List.filled_by(720, k => {
+    toward = shading.direction(F32(k) * tau / 720)
+    var reach = -F32.infinity()
+    for stroke in shape {
+      crest = stroke.center + toward * stroke.radius
+      reach = max(reach, max(stroke.from.dot(toward), stroke.to.dot(toward)))
+      if stroke.radius > 0 and is_beside(stroke, crest) { reach = max(reach, crest.dot(toward)) }
+    }
+
+    (toward, reach)
+  })
+
+  Band { pose, reaches }
+}
+
+// Whether a marble has to be sent back from these bands, or none if it's too close to say.
+fn is_in_or_beside(bands: [Band], body: Body) -> Bool? {
+  var least = F32.infinity()
+  for band in bands {
+    at = band.pose.to_local(body.position())
+    var gap: F32 = 0
+    for (toward, reach) in band.reaches { gap = max(gap, at.dot(toward) - reach) }
+    least = min(least, gap)
+  }
+
+  if least < 22 { true } else if least > 25.1 { false } else { none }
+}
+
 // No part of the piece is within 20 of a point that's farther than `extent` from its origin. Only a
 // loop has a `ring`, which is its radius.
 data Shape { back: Rim, front: Rim, extent: F32, ring: F32? }
@@ -96,8 +130,8 @@ fn must_change(was: Layer, at: Vec2, ring: F32, radius: F32, margin: F32 = slack
 // that gets any farther has passed through.
 const deepest: F32 = 2
 
-// A marble is `unsided` if it found itself inside a rim, by being poured there, by changing layer
-// or by having the piece hung over it. It may then leave by either side.
+// A marble is `unsided` if it found itself inside a rim, by being poured there or by changing
+// layer. It may then leave by either side.
 type Side = near | far | unsided
 
 // What's known of one marble and one piece. It `is_up_a_side` of a loop from when it's seen in the
@@ -117,6 +151,7 @@ pub type Referee {
   pub readonly blame: List<Int> = List.filled(slot_count, 0),
   pub readonly finishes: Int = 0,
   pub readonly drained: Int = 0,
+  pub readonly sent_back: Int = 0,
   reported_blame: List<Int> = List.filled(slot_count, 0),
   reported_finishes: Int = 0,
   latest_poured: u32 = 0,
@@ -139,24 +174,82 @@ pub fn Referee.new(take run: Simulation) -> Referee {
   Referee { run, shapes, encounters, records }
 }
 
-// Moves a piece, as a hand does. It keeps its kind and its size.
-pub fn Referee.drag(edit self, wall: Layout) { @run.rearrange(wall) }
-
-// Takes a piece down, and hangs one of another kind in its slot.
-pub fn Referee.swap(edit self, slot: Slot, piece: Piece) {
-  var wall = copy @run.hung
-  wall.set(slot, piece)
-  @run.rearrange(wall)
+// Makes any edit. One that isn't a push has to clear the places that its pieces leave and take, and
+// no edit may disturb a marble anywhere else.
+pub fn Referee.rearrange(edit self, wall: Layout, is_paused: Bool = false) {
+  earlier: List<Body> = @run.bodies.items()
+  hung: List<Mount> = @run.rig.mounts.items()
+  old_wall = copy @run.hung
+  changed = List
+    .filled_by(most_pieces, slot => slot)
+    .filter(slot => wall.slots[slot] != old_wall.slots[slot])
+  @run.rearrange(wall, can_glide: not is_paused)
   @shapes = shapes_of(wall)
-  for number, edit record in @records {
-    record.suspects =
-      record.suspects.map(other => if other == slot { ledger.taken_down } else { other })
-    @encounters[number * slot_count + slot] = Encounter {}
+
+  var bands = List<Band>(), gone = List<Int>()
+  for slot in changed {
+    (was, now) = (old_wall.slots[slot], wall.slots[slot])
+    if changed.size > 1 or was?.kind != now?.kind { gone.push(slot) }
+    piece = now else continue
+    if was is some(old_piece) and old_piece.kind == piece.kind {
+      is_pushed = not is_paused and changed.size == 1 and piece.has_shape_of(old_piece)
+      if is_pushed { continue }
+      if hung[slot].is_on_wall() { bands.push(Band.around(old_piece, hung[slot].pose)) }
+    }
+
+    bands.push(Band.around(piece, piece.pose()))
+    for number in 0..earlier.size { @encounters[number * slot_count + slot] = Encounter {} }
+  }
+
+  for number, before in earlier {
+    @check_edit(number, before, bands)
+    edit suspects = @records[number].suspects
+    suspects = suspects.map(slot => if gone.has(slot) { ledger.taken_down } else { slot })
+  }
+
+  expect @fouls == []
+}
+
+fn Referee.check_edit(edit self, number: Size, before: Body, bands: [Band]) {
+  after = @run.bodies.items()[number]
+  @check_charge(number, before)
+  if @check_sending(number, before, bands) { return }
+
+  // An edit may be the first to notice a fall.
+  is_in_place = after.marble.place == before.marble.place
+    or (has_fallen(before) and before.marble.place == :run and after.marble.place == :tray)
+  if not is_in_place
+      or after.marble.spot != before.marble.spot
+      or after != Body { ..before, marble: after.marble } {
+    @fouls.push("marble {number} was disturbed by an edit")
   }
 }
 
-pub fn Referee.play(edit self, steps: Size) {
-  for _ in 0..steps * bodies.ticks_per_step {
+// Returns whether the marble was rightly sent back. It has to turn up inside the lift's shaft, so
+// that it isn't drawn crossing the wall.
+fn Referee.check_sending(edit self, number: Size, before: Body, bands: [Band]) -> Bool {
+  if before.marble.place == :lift { return false }
+
+  after = @run.bodies.items()[number]
+  is_sent = after.marble.place == :lift and after.position().x < room.left_edge - 20
+  if is_in_or_beside(bands, before) == not is_sent {
+    @fouls.push(
+      "marble {number} was {if is_sent { "sent back" } else { "left" }} at {before.position()}"
+    )
+  }
+
+  if is_sent {
+    @records[number].boarded = @run.time.steps
+    @sent_back += 1
+  }
+
+  is_sent
+}
+
+pub fn Referee.play(edit self, steps: Size) { @play_ticks(steps * bodies.ticks_per_step) }
+
+pub fn Referee.play_ticks(edit self, ticks: Size) {
+  for _ in 0..ticks {
     @tick()
     expect @fouls == []
   }
@@ -180,17 +273,28 @@ fn Referee.tick(edit self) {
   earlier: List<Body> = @run.bodies.items()
   hung: List<Mount> = @run.rig.mounts.items()
   @run.tick()
-  var row = Row { after: @latest_poured }
-  for number, before in earlier { @check_place(number, before, hung, edit row) }
-  for number, before in earlier { @follow(number, before, ledger.spout, hung[ledger.spout]) }
+
+  // A piece that comes off the wall, or is hung again, has to have its place cleared.
+  var bands = List<Band>(), remounted = List<Int>()
   for slot in 0..most_pieces {
     piece = @run.hung.slots[slot] else continue
     @check_hanging(slot, piece, hung[slot])
+    if @run.rig.mounts.items()[slot].is_on_wall() == hung[slot].is_on_wall() { continue }
+    bands.push(Band.around(piece, hung[slot].pose))
+    remounted.push(slot)
+  }
+
+  var row = Row { after: @latest_poured }
+  for number, before in earlier { @check_place(number, before, hung, bands, edit row) }
+  for number, before in earlier { @follow(number, before, ledger.spout, hung[ledger.spout]) }
+  for slot in 0..most_pieces {
+    if @run.hung.slots[slot] is none { continue }
+    met = if remounted.has(slot) { copy @run.rig.mounts.items()[slot] } else { hung[slot] }
     for number, before in earlier {
       @check_layer(number, before, slot, hung[slot])
-      @follow(number, before, slot, hung[slot])
-      @watch_sides(number, before, slot, hung[slot])
-      @note_touch(number, before, slot, hung[slot])
+      @follow(number, before, slot, met)
+      @watch_sides(number, before, slot, met)
+      @note_touch(number, before, slot, met)
     }
   }
 }
@@ -252,11 +356,22 @@ fn Referee.should_board(self, body: Body, hung: [Mount], has_boarded: Bool) -> B
   }
 }
 
-fn Referee.check_place(edit self, number: Size, before: Body, hung: [Mount], edit row: Row) {
+fn Referee.check_place(
+  edit self,
+  number: Size,
+  before: Body,
+  hung: [Mount],
+  bands: [Band],
+  edit row: Row,
+) {
   after = @run.bodies.items()[number]
   (from, to) = (before.marble.place, after.marble.place)
   has_step_begun = @has_step_begun()
-  should_board = has_step_begun and @should_board(before, hung, has_boarded: to == :lift)
+  has_boarded = to == :lift and after.marble.spot == before.marble.spot
+  should_board = has_step_begun and @should_board(before, hung, has_boarded)
+  @check_charge(number, before)
+  if not should_board and @check_sending(number, before, bands) { return }
+
   edit record = @records[number]
   if from == :lift {
     if to == :lift { return }
@@ -286,13 +401,17 @@ fn Referee.check_place(edit self, number: Size, before: Body, hung: [Mount], edi
     record.boarded = @run.time.steps
     if has_fallen(before) { @drained += 1 } else { @finishes += 1 }
   }
+}
 
-  if from == :run and to != :run and has_fallen(before) {
-    charged = before.marble.last_touched
-    @blame[charged] += 1
-    if not record.suspects.has(charged) {
-      @fouls.push("marble {number} blames {charged}, and last touched one of {record.suspects}")
-    }
+// A marble that has fallen is charged as it leaves the run, wherever it goes.
+fn Referee.check_charge(edit self, number: Size, before: Body) {
+  has_left_run = before.marble.place == :run and @run.bodies.items()[number].marble.place != :run
+  if not has_left_run or not has_fallen(before) { return }
+
+  (charged, suspects) = (before.marble.last_touched, @records[number].suspects)
+  @blame[charged] += 1
+  if not suspects.has(charged) {
+    @fouls.push("marble {number} blames {charged}, and last touched one of {suspects}")
   }
 }
 

@@ -1,5 +1,6 @@
 import random
 import shading { Vec2, vec2 }
+import ./ledger { Slot }
 import ./pieces { Kind, Piece }
 import ./referee { Referee }
 import ./room
@@ -363,7 +364,7 @@ fn presses_from(press: Piece, bag: Bag, slot: Size, layer: Layer) -> Int {
   var referee = Referee(run)
   for step in 0..24 {
     hung[slot] = press.moved_by(vec2(0, F32(min(step * 4, 40))))
-    referee.drag(Layout.of(hung))
+    referee.rearrange(Layout.of(hung))
     referee.play(1)
   }
 
@@ -454,15 +455,14 @@ test "the rules hold on any wall, while its pieces are dragged about and replace
   var referee = Referee(run)
   for round in 0..12 {
     slot = rng.below(hung.size)
-    edit piece = hung[slot]
     if round % 4 == 3 {
-      piece.kind = Kind.all[(Int(piece.kind) + 1 + rng.below(8)) % Kind.all.size]
-      referee.swap(slot, piece)
+      hung[slot].kind = Kind.all[(Int(hung[slot].kind) + 1 + rng.below(8)) % Kind.all.size]
+      referee.rearrange(Layout.of(hung))
     }
 
     pull = vec2(F32(rng.below(61) - 30), F32(rng.below(61) - 30))
-    piece = piece.moved_by(pull).turned(rng.below(17) - 8)
-    referee.drag(Layout.of(hung))
+    hung[slot] = hung[slot].moved_by(pull).turned(rng.below(17) - 8)
+    referee.rearrange(Layout.of(hung))
     referee.play(5)
     referee.audit()
   }
@@ -553,7 +553,7 @@ test "a crowd is stopped by the rims of loops that overlap, and of one that's dr
   for step in 0..120 {
     if is_dragged and step % 15 == 0 {
       hung[0] = hung[0].moved_by(vec2(if step % 30 == 0 { 35 } else { -35 }, 0))
-      referee.drag(Layout.of(hung))
+      referee.rearrange(Layout.of(hung))
     }
 
     referee.play(1)
@@ -603,7 +603,7 @@ test "a marble that's wedged between two pieces, and then dropped, is charged to
   var wall = Layout.of(hung)
   for slot in 0..2 {
     wall.set(slot, Piece { ..hung[slot], y: 100 })
-    referee.drag(wall)
+    referee.rearrange(wall)
   }
 
   referee.play(120)
@@ -653,7 +653,7 @@ test "a bowl across the rim keeps its spills in the tray, and they drain once it
   // They can't be lifted back over the rim, so they jam the bowl, which comes off the wall.
   var has_come_off = false
   for step in 0..120 {
-    referee.drag(Layout.of([Piece { ..bowl, y: 880 - step }]))
+    referee.rearrange(Layout.of([Piece { ..bowl, y: 880 - step }]))
     referee.play(1)
     has_come_off = has_come_off or not referee.run.rig.mounts.items()[0].is_on_wall()
   }
@@ -785,4 +785,52 @@ test "a ramp that's added, resized, flipped and taken down far away disturbs no 
 
     expect run.bodies.items() == left_alone.bodies.items()
   }
+}
+
+type Edit = add | take_down | resize | flip | nudge | turn | snatch | another_run
+
+fn edited(take wall: Layout, change: Edit, seed: u32) -> Layout {
+  var rng = random.new(seed)
+  slot = Slot(rng.below(8))
+  piece = wall.get(slot) else random_wall(seed)[0]
+  pull = shading.direction(F32(rng.below(628)) / 100)
+  match change {
+    :add => _ = wall.hang(random_wall(seed)[0].moved_to(piece.pose().at + pull * 60))
+    :take_down => wall.set(slot, none)
+    :resize => wall.set(slot, piece.resized(rng.below(41) - 20))
+    :flip => wall.set(slot, piece.flipped())
+    :nudge => wall.set(slot, piece.moved_by(pull * F32(rng.below(40))))
+    :turn => wall.set(slot, piece.turned(rng.below(81) - 40))
+    :snatch => wall.set(slot, piece.moved_by(pull * F32(50 + rng.below(100))))
+    :another_run => for other in 0..8 {
+      entry = wall.get(other)?.moved_by(pull * 30)
+      wall.set(other, if other < 4 { entry } else { random_wall(seed)[other] })
+    }
+  }
+
+  wall
+}
+
+test "any edit, at any instant, sends back the marbles in its way and disturbs no others" (
+  seed: u32,
+  bag: Bag,
+  is_tray_open: Bool,
+) {
+  set_time_limit(120s)
+  var rng = random.new(seed), changes: List<Edit> = Edit.all
+  hung = random_wall(seed)
+  var run = part_of(bag, min(bag.count, 120), hung)
+  pelt(edit run, hung, seed)
+  run.is_tray_open = is_tray_open
+  var referee = Referee(run)
+  rng.shuffle(edit changes)
+  for change in changes {
+    referee.play_ticks(1 + rng.below(100))
+    wall = edited(referee.run.hung, change, u32(rng.below(1_000_000)))
+    referee.rearrange(wall, is_paused: rng.below(3) == 0)
+    referee.audit()
+  }
+
+  referee.play(12)
+  referee.audit()
 }
