@@ -20,9 +20,6 @@ stet test     # takes about ten minutes, since the page's tests draw in software
 
 ## Questions for the owner
 
-1. **May editing put a track through marbles?** Only a gentle drag pushes them along. Shrinking a bowl
-   of 40 marbles by two steps drops 21 through its rim, and snatching it or raising it in a pause
-   does much the same. The alternative is to refuse such an edit, or to send those marbles to the lift.
 2. **Who is to blame for a marble that touched no piece?** That's over half of the spills in a flood on
    the grand tour, so "Most go astray here" can point at a small share. They could be charged to the
    piece under the marbles that they rode on.
@@ -30,6 +27,24 @@ stet test     # takes about ten minutes, since the page's tests draw in software
    cap, and without end into an orange slice that's over its spout. It could wait till there's room.
 4. **Should a bare wall score 100%?** The bottle is right above the chute, so it does.
 5. **Should a family be able to keep several runs?** One is saved, and Undo doesn't outlast the page.
+
+## Editing while the marbles run
+
+No edit is refused. A piece that's dragged gently pushes marbles along, and one that's taken down lets
+its marbles fall. **Any other change sends back to the lift each marble that's in the piece or beside
+it, in its old place and its new.** That means a marble whose center is inside a rubber band stretched
+round the piece, or within 25 units of the band. All others run on undisturbed, even between the two
+places.
+
+- That goes for adding, resizing, flipping, and moving or turning in a pause. Undo, Redo and the
+  nudge keys count as whichever change they make.
+- When another run is chosen, the old pieces are taken down and the new ones added. Where the same
+  kind takes the same slot, it counts as moved.
+- A piece that's snatched or jammed comes off the wall, and clears the place that it leaves. It's
+  then drawn faint and is no track, so marbles that arrive pass it. Once the hand is steady it's hung
+  again, and clears the place that it takes.
+- A marble that's sent back, from the run or the tray, is neither home nor a new spill. It turns up at
+  the foot of the lift's shaft, rides up, and is poured in its turn.
 
 ## Its rules
 
@@ -51,7 +66,7 @@ three by its type, and one in the tray is always below the tray's rim.
   and never two in one place at once. Every page test checks, after each event, that the three counts
   add up to the bag.
 
-**No marble passes through a track,** except where an edit puts one through it (question 1). Each piece
+**No marble passes through a track,** even while the run is being edited. Each piece
 has thin wires along the middle of its rim, kept in whole numbers. Physics only proposes a marble's
 move, and an exact check decides. Then each piece makes the move that it planned, unless a marble has
 objected. A loop has two layers, as described further down.
@@ -110,10 +125,6 @@ GPU, so its frame rate on a real one hasn't been measured.
   quarters only stops the marbles in its own layer. A marble changes layer as it goes over the top,
   or if it stalls at the bottom, so one that doesn't get round rolls back down the side that it came
   up. Where loops overlap, a marble has a layer at each.
-- A piece that's dragged gently pushes marbles along. One that's snatched or jammed comes off the
-  wall, and isn't a track until it's hung again. A piece that's added, flipped, resized or moved in a
-  pause is hung afresh too. Marbles that it lands on roll out on their side of its wire, or on
-  either if they're exactly on it.
 - One piece is held at a time. While it is, other fingers can't drag anything.
 - A marble boards the lift from within 20 units of the shaft, unless a piece is in the way.
 - The tray drains into the lift unless its gate is shut. The wall holds 30 pieces.

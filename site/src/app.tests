@@ -524,6 +524,28 @@ test "a marble that gets home is seen riding up the lift" {
   expect List.filled_by(70, k => F64(480 + 4 * k)).any(y => is_glass(color(tab, 44, y)))
 }
 
+test "a marble in a bowl that's made smaller in a pause, or snatched, is at once in the lift" {
+  set_time_limit(40m)
+  tab = open_with([Piece { kind: :bowl, x: 265, y: 330 }])
+  run_for(tab, 1s)
+  expect tab.texts(css(".census dd")) == ["1", "0", "0"]
+
+  if each(true, false) {
+    for key in ["n", "s"] { tab.press(key) }
+    wait(300ms)
+  } else {
+    tab.click("Pause")
+    slide(tab, vec2(265, 330), vec2(800, 330))
+    wait(300ms)
+    tab.click("Pause")
+  }
+
+  expect tab.texts(css(".census dd")) == ["0", "1", "0"]
+  expect tab.texts(css(".results dd")) == ["0", "0", "–"]
+  look(tab)
+  expect List.filled_by(60, k => F64(760 + 4 * k)).any(y => is_glass(color(tab, 44, y)))
+}
+
 test "a spill lies in the shut tray, and its piece is pointed at until the run is changed" {
   set_time_limit(40m)
   tab = open_with([

@@ -93,7 +93,8 @@ pub view Help() {
     <p>"Get the marbles from the bottle to the checkered chute, and then try a bigger bag."</p>
     <p>
       "Drag a piece to move it, or its knob to turn it. Move it gently and it pushes marbles along. "
-      "Snatch it, and it comes off the wall. Scroll or pinch to zoom in."
+      "Snatch it, and it comes off the wall. Any change but a gentle one sends the marbles in its "
+      "way back to the lift. Scroll or pinch to zoom in."
     </p>
     <shortcuts.Sheet commands={listed}/>
     <button class="primary" on.click={@shows_help = false}>"Close"</button>

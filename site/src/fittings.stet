@@ -1,4 +1,5 @@
 // A piece as the GPU sees it, with its lists unpacked into arrays.
+import math { pi }
 import shading { Vec2, vec2 }
 import ./layout { Layout }
 import ./ledger
@@ -8,6 +9,9 @@ import ./strokes { Stroke }
 import ./tracks { Depth, RailCount, most_rails }
 
 const most_strokes = 6
+
+// A marble is beside a piece if its center is this near.
+const beside: F32 = 25
 
 pub type StrokeCount = Int where 0 <= it <= most_strokes
 pub data Chord { from: Vec2 = Vec2.zero(), to: Vec2 = Vec2.zero(), depth: Depth = :full }
@@ -43,6 +47,27 @@ pub fn Fitting.of(piece: Piece) -> Fitting {
     scale: piece.scale(),
     bounce: piece.kind.bounce,
   }.shaped(piece.strokes())
+}
+
+// Whether a point, in the piece's own coordinates, is inside a rubber band that's stretched round
+// the piece, or beside that band. From anywhere else, the two take up less than half of the
+// horizon.
+pub fn Fitting.is_around(self, point: Vec2) -> Bool {
+  if (point - point.max(@low).min(@high)).length() > beside { return false }
+
+  ahead = @chords[0].from - point
+  var leftmost: F32 = 0, rightmost: F32 = 0
+  for chord in @chords[..@chord_count] {
+    for corner in [chord.from, chord.to] {
+      sight = corner - point
+      if sight.length() <= beside { return true }
+      bearing = ahead.cross(sight).atan2(ahead.dot(sight))
+      spread = beside.atan2(max(sight.length_squared() - beside * beside, 0).sqrt())
+      (leftmost, rightmost) = (min(leftmost, bearing - spread), max(rightmost, bearing + spread))
+    }
+  }
+
+  rightmost - leftmost >= pi
 }
 
 pub const tray_floor = strokes.line(

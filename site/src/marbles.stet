@@ -157,6 +157,7 @@ spec fn charge_after(marble: Marble, met: Slot, goal: Spot, wall: [Track]) -> Sl
   fallen.touch(met)
   _ = fallen.roll_to(goal, wall)
   _ = fallen.board(true, wall)
+  fallen.send_back()
   fallen.spill()
 }
 
@@ -195,6 +196,24 @@ pub fn Marble.board(edit self, is_tray_open: Bool, wall: [Track]) -> Bool {
   if not @can_board(is_tray_open, wall) { return false }
   @place = :lift
   true
+}
+
+// A marble that has fallen has to be charged first.
+pub fn Marble.can_be_sent_back(self) -> Bool {
+  @place == :tray or (@place == :run and not is_below_rim(@spot))
+}
+
+// Takes a marble out of an edit's way.
+pub fn Marble.send_back(edit self) {
+  spec was = old self
+  claim if was.place == :lift or was.has_fallen() { identical(self, was) } else { @place == :lift }
+
+  // It's put straight into the shaft, so it isn't seen crossing the wall.
+  claim if @place != was.place { @spot.x < room.left_edge * grains_per_unit }
+
+  if not @can_be_sent_back() { return }
+  foot = Spot { x: room.shaft_middle * grains_per_unit, y: room.chute_bottom * grains_per_unit }
+  self = Marble { ..self, place: :lift, spot: foot }
 }
 
 // Starts a marble that's in the lift on a new run, with a clean record.

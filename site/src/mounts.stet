@@ -11,6 +11,8 @@ import ./wires { Wire }
 // A piece that's dragged gently pushes marbles along. One that's snatched, or that marbles have
 // jammed for this many ticks, comes off the wall until the hand has been steady for as long.
 const patience = 70
+const longest_lag: F32 = 45
+const steady_lag: F32 = 6
 
 // What the marbles did to a piece in one tick. A GPU can only add up whole numbers from many
 // threads, so the torque is rounded. `holds` is 1 if any marble is in the way.
@@ -27,6 +29,8 @@ fn Stance.pose(self) -> Pose {
   Pose { ..@anchor, facing: @anchor.facing.rotate(direction(@swing * @anchor.mirror)) }
 }
 
+// A piece that `is_due` to come off the wall, or to be hung again, waits for the next step, when
+// the marbles in its way are sent back.
 pub data Mount {
   stance: Stance,
   plan: Stance,
@@ -35,6 +39,7 @@ pub data Mount {
   hinge: Hinge = Hinge {},
   ticks_jammed: u32 = 0,
   ticks_off_wall: u32 = 0,
+  is_due: Bool = false,
 }
 
 pub fn Mount.new(home: Pose) -> Mount {
@@ -43,6 +48,16 @@ pub fn Mount.new(home: Pose) -> Mount {
 }
 
 pub fn Mount.is_on_wall(self) -> Bool { @ticks_off_wall == 0 }
+
+// How far the piece is behind the hand.
+fn Mount.lag(self, home: Pose) -> F32 {
+  (home.at - @stance.anchor.at).length() + (home.facing - @stance.anchor.facing).length() * 150
+}
+
+// A snatch makes a piece due to come off the wall, and an unsteady hand keeps it off.
+pub fn Mount.steer(edit self, home: Pose) {
+  if @lag(home) > (if @is_on_wall() { longest_lag } else { steady_lag }) { @is_due = @is_on_wall() }
+}
 
 pub fn Mount.tick(
   edit self,
@@ -56,18 +71,31 @@ pub fn Mount.tick(
   // Marbles get no warning of a tick, so no wire may appear or vanish in one.
   claim @is_on_wall() == (old self).is_on_wall() and track.count == (old track).count
 
-  (home, anchor) = (fitting.home, @stance.anchor)
-  lag = (home.at - anchor.at).length() + (home.facing - anchor.facing).length() * 150
+  lag = @lag(fitting.home)
   @ticks_jammed = if heard.holds > 0 and lag > 0 { @ticks_jammed +% 1 } else { 0 }
-  if lag > (if @is_on_wall() { 45 } else { 6 }) or @ticks_jammed > patience {
-    self = Mount { ..Mount(home), ticks_off_wall: patience }
-    track = Track()
-  } else if @ticks_off_wall > 0 {
-    self = Mount { ..Mount(home), ticks_off_wall: @ticks_off_wall - 1 }
-    if @is_on_wall() { track = track_at_home(fitting) }
-  } else {
+  if @is_on_wall() {
+    @is_due = @is_due or @ticks_jammed > patience
     @advance(edit track, heard.holds > 0)
-    @plan_move(edit track, fitting, F32(heard.torque), tipping_load)
+    if not @is_due {
+      @plan_move(edit track, fitting, F32(heard.torque), tipping_load)
+    }
+  } else {
+    ticks_left: u32 = if lag > steady_lag { patience } else { max(@ticks_off_wall - 1, 1) }
+    self = Mount { ..Mount(fitting.home), ticks_off_wall: ticks_left, is_due: ticks_left == 1 }
+  }
+}
+
+// If it's due, takes the piece off the wall, or hangs it again where it's drawn.
+pub fn Mount.remount(edit self, edit track: Track, fitting: Fitting) {
+  claim if not (old self).is_due { identical(self, old self) and identical(track, old track) }
+
+  if not @is_due { return }
+  if @is_on_wall() {
+    self = Mount { ..Mount(fitting.home), ticks_off_wall: patience }
+    track = Track()
+  } else {
+    self = Mount(@pose)
+    track = track_at(fitting, @pose)
   }
 }
 
@@ -109,10 +137,12 @@ fn wire_at(chord: Chord, pose: Pose) -> Wire {
   Wire { from: spot_at(pose.to_wall(chord.from)), to: spot_at(pose.to_wall(chord.to)) }
 }
 
-pub fn track_at_home(fitting: Fitting) -> Track {
+pub fn track_at_home(fitting: Fitting) -> Track { track_at(fitting, fitting.home) }
+
+fn track_at(fitting: Fitting, pose: Pose) -> Track {
   var track = Track()
   for chord in fitting.chords[..fitting.chord_count] {
-    wire = wire_at(chord, fitting.home)
+    wire = wire_at(chord, pose)
     track.add(Rail { wire, plan: wire, depth: chord.depth })
   }
 

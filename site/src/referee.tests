@@ -444,7 +444,9 @@ fn Referee.check_layer(edit self, number: Size, before: Body, slot: Size, was: M
   if before.marble.place == :lift or after.marble.place == :lift { return }
 
   (from, to) = (before.marble.layer_at(slot), after.marble.layer_at(slot))
-  var is_right = to == :back
+
+  // Layers are set once a step, so a marble may keep the one it had at a loop that's just gone.
+  var is_right = to == :back or (from == to and not @has_step_begun())
   if @shapes[slot].ring is some(ring) {
     (at, radius) = (was.pose.to_local(before.position()), @run.bag.radius)
     is_right = if from == to {

@@ -1,8 +1,9 @@
 // All the pieces on the wall, as the GPU keeps them.
 import gpu
+import shading { Vec2 }
 import ./fittings { Fitting }
 import ./layout { Layout }
-import ./ledger { Slot, slot_count }
+import ./ledger { Slot, most_pieces, slot_count }
 import ./mounts { Feedback, Mount, track_at_home }
 import ./pieces { Piece, Pose }
 import ./tracks { Track }
@@ -26,6 +27,26 @@ pub fn Rig.new(wall: Layout) -> Rig {
 pub fn Rig.fitting(self, slot: Slot) -> read Fitting { @fittings.items()[slot] }
 
 pub fn Rig.pose(self, slot: Slot) -> Pose { @mounts.items()[slot].pose }
+
+// Whether a point is in or beside a piece, as that's drawn just now.
+pub fn Rig.is_around(self, slot: Slot, point: Vec2) -> Bool {
+  @fitting(slot).is_around(@pose(slot).to_local(point))
+}
+
+// Whether a point is in or beside any piece that `remount` will take off the wall or hang again.
+pub fn Rig.will_remount_at(self, point: Vec2) -> Bool {
+  for slot in 0..most_pieces {
+    if @mounts.items()[slot].is_due and @is_around(slot, point) { return true }
+  }
+
+  false
+}
+
+pub fn Rig.remount(edit self) {
+  @mounts.edit_items((edit hung) => @tracks.edit_items((edit wall) => {
+    gpu.each_index(hung.size, slot => hung[slot].remount(edit wall[slot], @fittings.items()[slot]))
+  }))
+}
 
 pub fn no_feedback() -> gpu.Buffer<Feedback> { gpu.Buffer.filled(slot_count, Feedback {}) }
 
@@ -57,7 +78,11 @@ fn tick_each(
 }
 
 // Has a piece make its own way to a new place.
-pub fn Rig.steer(edit self, slot: Slot, piece: Piece) { @fittings.write(slot, [Fitting.of(piece)]) }
+pub fn Rig.steer(edit self, slot: Slot, piece: Piece) {
+  home = piece.pose()
+  @fittings.write(slot, [Fitting.of(piece)])
+  @mounts.each((k, edit mount) => if k == slot { mount.steer(home) })
+}
 
 // Takes down whatever is in a slot, and hangs this there at once.
 pub fn Rig.rehang(edit self, slot: Slot, piece: Piece?) {

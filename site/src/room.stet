@@ -11,6 +11,8 @@ pub const right_edge = 1580
 // A marble that falls below the tray's rim has spilled.
 pub const tray_rim = 890
 
+pub const shaft_middle = 64
+
 // The lift's mouth is in the side of its shaft, just above the tray.
 pub const mouth_top = 770
 pub const mouth_edge = 140

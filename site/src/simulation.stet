@@ -7,7 +7,7 @@ import ./contacts
 import ./crowd { Crowd, Knock }
 import ./hinges
 import ./layout { Layout }
-import ./ledger
+import ./ledger { Slot }
 import ./lift { Seat, Timetable }
 import ./marbles { Marble, Place }
 import ./mounts { Feedback }
@@ -58,6 +58,8 @@ pub fn Simulation.new(wall: Layout, bag: Bag, material: Material?) -> Simulation
 
 // Brings the pieces into line with a changed layout. While time stands still, they can't glide.
 pub fn Simulation.rearrange(edit self, wall: Layout, can_glide: Bool = true) {
+  @end_runs(is_lift_working: false)
+
   // A hand changes one piece at a time. If more have changed, they're the pieces of another run,
   // even where one is of the same kind as the last in its slot.
   var changes = 0
@@ -77,13 +79,34 @@ pub fn Simulation.rearrange(edit self, wall: Layout, can_glide: Bool = true) {
         and piece.has_shape_of(was) {
       @rig.steer(slot, piece)
     } else {
+      // A piece that's taken down just lets its marbles fall.
+      if entry?.kind == before?.kind { @clear_around(slot) }
       @rig.rehang(slot, entry)
+      if entry is not none { @clear_around(slot) }
     }
 
     if is_replaced { @bodies.each((_, edit body) => body.marble.forget(slot)) }
   }
 
   @hung = wall
+}
+
+// Sends back to the lift each marble that's in or beside a piece, unless that's off the wall.
+fn Simulation.clear_around(edit self, slot: Slot) {
+  @queued.scatter_and_fetch_into(
+    edit @tickets,
+    (a, b) => a +% b,
+    k => {
+      body = @bodies.items()[k]
+      is_in_way = @rig.mounts.items()[slot].is_on_wall() and @rig.is_around(slot, body.position())
+      if is_in_way and body.marble.can_be_sent_back() { (0, 1) } else { none }
+    },
+  )
+  @bodies.each((k, edit body) => {
+    ticket = @tickets.items()[k] else return
+    body.marble.send_back()
+    body.seat = Seat { ahead: ticket }
+  })
 }
 
 pub fn Simulation.take_tally(edit self) -> Tally {
@@ -98,8 +121,9 @@ pub fn Simulation.step(edit self) {
 // Pieces and marbles take turns to move, so each is checked against the other standing still.
 pub fn Simulation.tick(edit self) {
   if @time.ticks_left == 0 {
-    @end_runs()
+    @end_runs(is_lift_working: true)
     @work_lift()
+    @rig.remount()
     @time = Time { steps: @time.steps +% 1, ticks_left: ticks_per_step }
   }
 
@@ -109,9 +133,9 @@ pub fn Simulation.tick(edit self) {
 }
 
 // Counts each marble that has spilled, or is about to board the lift from the run.
-fn Simulation.end_runs(edit self) {
+fn Simulation.end_runs(edit self, is_lift_working: Bool) {
   @bodies.edit_items((edit all) => @outcomes.edit_items((edit outcomes) => {
-    count_outcomes(edit all, edit outcomes, @rig.tracks.items())
+    count_outcomes(edit all, edit outcomes, @rig.tracks.items(), is_lift_working)
   }))
 }
 
@@ -119,7 +143,7 @@ spec fn falls_from(slot: Int, all: [Body]) -> Int {
   all.count(body => body.marble.has_fallen() and body.marble.last_touched == slot)
 }
 
-fn count_outcomes(edit all: [Body], edit outcomes: [u32], wall: [Track]) {
+fn count_outcomes(edit all: [Body], edit outcomes: [u32], wall: [Track], is_lift_working: Bool) {
   spec was = old all
 
   // Each fall is charged once, to the last piece touched, and nothing else is charged.
@@ -135,12 +159,14 @@ fn count_outcomes(edit all: [Body], edit outcomes: [u32], wall: [Track]) {
   }
 
   gpu.each_index(all.size, k => {
-    is_home = all[k].marble.can_board(is_tray_open: false, wall: wall)
+    is_home = is_lift_working and all[k].marble.can_board(is_tray_open: false, wall: wall)
     outcome: Int = if is_home { tally.home } else { all[k].marble.spill() else return }
     gpu.combine_at(edit outcomes, outcome, 1, (a, b) => a +% b)
   })
 }
 
+// Pours a row, and takes aboard the marbles that are at the lift's openings, along with those in
+// the way of a piece that's about to come off the wall or be hung again.
 fn Simulation.work_lift(edit self) {
   @count_row()
   (timetable, is_tray_open, steps) = (@timetable, @is_tray_open, @time.steps)
@@ -148,13 +174,15 @@ fn Simulation.work_lift(edit self) {
     edit @tickets,
     (a, b) => a +% b,
     k => {
-      marble = @bodies.items()[k].marble
-      if marble.can_board(is_tray_open, @rig.tracks.items()) { (0, 1) } else { none }
+      body = @bodies.items()[k]
+      needs_seat = body.marble.can_board(is_tray_open, @rig.tracks.items())
+        or (body.marble.can_be_sent_back() and @rig.will_remount_at(body.position()))
+      if needs_seat { (0, 1) } else { none }
     },
   )
   @bodies.each((k, edit body) => {
-    if @tickets.items()[k] is some(ticket)
-        and body.marble.board(is_tray_open, @rig.tracks.items()) {
+    if @tickets.items()[k] is some(ticket) {
+      if not body.marble.board(is_tray_open, @rig.tracks.items()) { body.marble.send_back() }
       body.seat = Seat { ahead: ticket }
     }
 

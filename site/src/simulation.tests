@@ -1,5 +1,6 @@
 import random
 import shading { Vec2, vec2 }
+import ./art/machine
 import ./ledger { Slot }
 import ./pieces { Kind, Piece }
 import ./referee { Referee }
@@ -223,9 +224,8 @@ test "a new piece isn't blamed for a marble that left the one it replaced" {
   expect (await report_after(edit run, 3)).spills[ledger.taken_down] == 1
 }
 
-test "a piece that's hung exactly over a marble's center doesn't pin it there" {
-  var run = drop([], vec2(800, 400))
-  run.rearrange(Layout.of([Piece { kind: :spatula, x: 700, y: 400 }]))
+test "a marble whose center is exactly on a wire isn't pinned there" {
+  var run = drop([Piece { kind: :spatula, x: 700, y: 400 }], vec2(800, 400))
   expect (await report_after(edit run, 3)).census == Census { in_tray: 1 }
 }
 
@@ -293,7 +293,7 @@ fn part_of(bag: Bag, count: Size, hung: [Piece]) -> Simulation {
   run
 }
 
-test "marbles that any kind of piece is hung over all work their way out of its rim" {
+test "marbles that find themselves in the rim of any kind of piece all work their way out" {
   piece = Piece { kind: Kind.all[each(0..Kind.all.size)], x: 800, y: 400, angle: 7, size: 160 }
   chords =
     piece.strokes().filter(stroke => stroke.depth == :full).flat_map(stroke => stroke.chords())
@@ -306,9 +306,8 @@ test "marbles that any kind of piece is hung over all work their way out of its 
     piece.pose().to_wall(from.mix(to, F32(k + 1) / 121) + miss)
   })
 
-  var run = part_of(:flood, places.size, [])
+  var run = part_of(:flood, places.size, [piece])
   run.bodies.each((k, edit body) => body.pour(places[k], Vec2.zero()))
-  run.rearrange(Layout.of([piece]))
   for _ in 0..10 { run.step() }
   for body in run.bodies.items() {
     at = piece.pose().to_local(body.position())
@@ -599,13 +598,10 @@ test "a marble that's wedged between two pieces, and then dropped, is charged to
   referee.play(60)
   expect (referee.run.bodies.items()[0].position() - vec2(790, 491.6)).length() < 0.2
 
-  // Both are snatched away before it can move.
-  var wall = Layout.of(hung)
-  for slot in 0..2 {
-    wall.set(slot, Piece { ..hung[slot], y: 100 })
-    referee.rearrange(wall)
-  }
-
+  // It's moved clear of both at once, as it would be if they let go together.
+  referee.run.bodies.each(
+    (_, edit body) => _ = body.marble.roll_to(bodies.spot_at(vec2(790, 600)), [])
+  )
   referee.play(120)
   referee.audit()
   expect referee.blame[1] == 1 and referee.blame.sum() == 1
@@ -638,7 +634,7 @@ test "a marble that dips below the rim has spilled, whatever it hits there and h
   expect referee.blame[0] == 1 and referee.blame.sum() == 1 and referee.count(:tray) == 1
 }
 
-test "a bowl across the rim keeps its spills in the tray, and they drain once it's lifted away" {
+test "a bowl across the rim keeps its spills in the tray, until it's taken down or lifted away" {
   set_time_limit(120s)
   bowl = Piece { kind: :bowl, x: 420, y: 880 }
   var run = part_of(:jar, 40, [bowl])
@@ -651,9 +647,10 @@ test "a bowl across the rim keeps its spills in the tray, and they drain once it
   expect referee.count(:tray) == 40 and referee.blame.sum() == 40 and referee.drained == 0
 
   // They can't be lifted back over the rim, so they jam the bowl, which comes off the wall.
+  is_lifted = each(true, false)
   var has_come_off = false
   for step in 0..120 {
-    referee.rearrange(Layout.of([Piece { ..bowl, y: 880 - step }]))
+    referee.rearrange(Layout.of(if is_lifted { [Piece { ..bowl, y: 880 - step }] } else { [] }))
     referee.play(1)
     has_come_off = has_come_off or not referee.run.rig.mounts.items()[0].is_on_wall()
   }
@@ -665,13 +662,16 @@ test "a bowl across the rim keeps its spills in the tray, and they drain once it
   }
 
   referee.audit()
-  expect has_come_off and referee.blame.sum() == 40 and referee.drained == 40
+  expect has_come_off == is_lifted and referee.blame.sum() == 40 and referee.finishes == 0
+  expect (referee.sent_back, referee.drained) == (if is_lifted { (40, 0) } else { (0, 40) })
 }
 
 test "a piece of another run isn't blamed for what its like did in the old one" {
   hung = [Piece { kind: :ramp, x: 800, y: 400, angle: 30 }, Piece { kind: :cup, x: 300, y: 300 }]
   var run = drop(hung, vec2(800, 380))
-  for _ in 0..30 { run.step() }
+
+  // It has to be clear of the ramp, or it would be sent back.
+  while run.bodies.items()[0].position().y < 550 { run.step() }
 
   // A hand changes one piece at a time, and then it's still the same ramp.
   is_another_run = each(true, false)
@@ -833,4 +833,50 @@ test "any edit, at any instant, sends back the marbles in its way and disturbs n
 
   referee.play(12)
   referee.audit()
+}
+
+test "a marble that has just fallen is charged once, though it's sent back before the next count" {
+  var run = drop([], vec2(800, 889), velocity: vec2(0, 800))
+  run.tick()
+  run.rearrange(Layout.of([Piece { kind: :orange, x: 800, y: 890 }]))
+  report = await report_after(edit run, 1)
+  expect report.census == Census { in_lift: 1 } and report.finishes == 0
+  expect report.spills[ledger.spout] == 1 and report.spills.sum() == 1
+}
+
+test "marbles that are sent back ride up inside the shaft, and are poured again in their turn" {
+  set_time_limit(120s)
+  var referee = Referee(part_of(:jar, 40, [basin]))
+  referee.play(60)
+  referee.rearrange(Layout.of([basin.resized(-10)]))
+  sent = referee.run.bodies.items().filter(body => body.seat.ridden == 0).map(body => body.number)
+  expect sent.size == referee.sent_back > 10
+
+  for _ in 0..160 {
+    run = referee.run
+    for number in sent {
+      at = machine.rider_position(run.bodies.items()[number], run.bag, run.timetable, run.time)
+      expect 0 < at.x < room.left_edge
+    }
+
+    referee.play(1)
+  }
+
+  referee.play(200)
+  referee.audit()
+  expect referee.count(:run) == 40 and referee.finishes == 0 and referee.blame.sum() == 0
+}
+
+test "a marble passes a piece that's off the wall, and is sent back if that's hung again over it" {
+  ramp = Piece { kind: :ramp, x: 1300, y: 400 }
+  is_kept_off = each(true, false)
+  var referee = Referee(drop([ramp], vec2(800, 370), velocity: vec2(0, 200)))
+  for step in 0..30 {
+    shake = if is_kept_off { step % 2 * 20 } else { 0 }
+    referee.rearrange(Layout.of([Piece { ..ramp, x: 800 + shake }]))
+    referee.play(1)
+  }
+
+  expect referee.sent_back == (if is_kept_off { 0 } else { 1 })
+  expect referee.count(:run) == 1 - referee.sent_back
 }

@@ -6,11 +6,10 @@ import ../bags { Bag }
 import ../bodies { Body, Time, ticks_per_step }
 import ../fittings
 import ../lift { Timetable }
-import ../room
+import ../room { shaft_middle }
 import ../strokes { Stroke, half_width }
 import ./light { box, bulge, metal, over, paint, stripes }
 
-const shaft_middle: F32 = 64
 const scoop_speed: F32 = 5
 const steps_between_scoops = 20
 const scoop_spacing: F32 = scoop_speed * steps_between_scoops
@@ -55,7 +54,10 @@ pub fn rider_position(body: Body, bag: Bag, timetable: Timetable, time: Time) ->
   toss = if body.seat.has_arrived() { 1 } else { flight }
   in_bottle = queue_position(timetable.wait(body.seat), across, bag)
   arch = vec2(120, 10 - in_bottle.y) * (toss * (1 - toss))
-  boarded_at.mix(in_scoop, smoothstep(0, 12, ridden)).mix(in_bottle, toss) + arch
+
+  // One that was sent back is in its scoop from the start.
+  hop = if boarded_at.x < room.left_edge { 1 } else { smoothstep(0, 12, ridden) }
+  boarded_at.mix(in_scoop, hop).mix(in_bottle, toss) + arch
 }
 
 // A bag that's too large to lie flat in the bottle fills it several marbles deep.
