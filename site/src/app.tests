@@ -546,6 +546,20 @@ test "a marble in a bowl that's made smaller in a pause, or snatched, is at once
   expect List.filled_by(60, k => F64(760 + 4 * k)).any(y => is_glass(color(tab, 44, y)))
 }
 
+test "the page says which piece blocks the bottle, and nothing is poured until that's taken down" {
+  set_time_limit(40m)
+  tab = open_with([Piece { kind: :orange, x: 265, y: 196 }])
+  tab.click("1,000")
+  run_for(tab, 500ms)
+  expect tab.texts(css(".census dd")) == ["0", "1,000", "0"]
+  expect is_in_view(tab, "The bottle is blocked by Orange")
+
+  for key in ["n", "backspace"] { tab.press(key) }
+  expect not tab.has_text(css("main"), "blocked")
+  run_for(tab, 500ms)
+  expect tab.texts(css(".census dd")) == ["15", "985", "0"]
+}
+
 test "a spill lies in the shut tray, and its piece is pointed at until the run is changed" {
   set_time_limit(40m)
   tab = open_with([

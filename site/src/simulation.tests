@@ -880,3 +880,49 @@ test "a marble passes a piece that's off the wall, and is sent back if that's hu
   expect referee.sent_back == (if is_kept_off { 0 } else { 1 })
   expect referee.count(:run) == 1 - referee.sent_back
 }
+
+// ## A blocked bottle
+
+const stopper = Piece { kind: :orange, x: 265, y: 196 }
+
+fn poured_in_a_second(edit run: Simulation) -> Int {
+  before = (await run.take_tally().read()).census.on_run
+  (await report_after(edit run, 1)).census.on_run - before
+}
+
+test "a bottle with an orange over its spout pours nothing, and goes on at its usual rate once clear" {
+  set_time_limit(120s)
+  var run = Simulation(Layout.of([stopper]), :jar, none)
+  expect (await report_after(edit run, 10)).census == Census { in_lift: 1_000 }
+
+  run.rearrange(Layout.of([]))
+  var fresh = Simulation(Layout.of([]), :jar, none)
+  expect (await poured_in_a_second(edit run) - await poured_in_a_second(edit fresh)).abs() <= 1
+}
+
+test "a level ramp blocks the bottle from its top down to its spout, and nowhere else" {
+  y = each(59, 60, 188, 196, 197, 230)
+  var run = Simulation(Layout.of([Piece { kind: :ramp, x: 265, y }]), :handful, none)
+  expect await poured_in_a_second(edit run) == (if 60 <= y <= 196 { 0 } else { 5 })
+}
+
+test "no marble is poured into an orange that's drawn gently down off the spout" {
+  var run = part_of(:flood, 400, [stopper])
+  for step in 0..90 {
+    run.rearrange(Layout.of([Piece { ..stopper, y: 196 + min(step, 60) }]))
+    run.step()
+    center = run.rig.pose(0).at
+    expect run.bodies.items().all(body => (body.position() - center).length() > 32)
+  }
+
+  expect run.bodies.items().all(body => body.marble.place == :run)
+}
+
+test "a marble that boards while the bottle is blocked waits there, and is poured as soon as it's clear" {
+  var run = drop([stopper], vec2(265, 700))
+  waiting = await report_after(edit run, 10)
+  expect waiting.census == Census { in_lift: 1 } and waiting.finishes == 1
+
+  run.rearrange(Layout.of([]))
+  expect film(run, 10)[9].marble.place == :run
+}
