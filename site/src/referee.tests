@@ -112,6 +112,35 @@ fn Shape.of(all: [Stroke]) -> Shape {
   }
 }
 
+// Half the width of the bottle as it's drawn, from its top at 60 down to its spout at 196.
+fn bottle_side(y: F32) -> F32 { 54 + 58 * shading.smoothstep(188, 126, y) }
+
+// Whether a piece is in a bottle that's larger by `margin`. It is if it starts there, or crosses
+// in.
+fn Shape.is_in_bottle(self, pose: Pose, margin: F32) -> Bool {
+  if (pose.at - vec2(265, 128)).length() > @extent + 140 { return false }
+
+  (top, bottom) = (60 - margin, 196 + margin)
+  corners = List.filled_by(70, k => {
+    y = shading.mix(top, bottom, F32(min(k, 69 - k)) / 34)
+    pose.to_local(vec2(265 + (bottle_side(y) + margin) * (if k < 35 { 1 } else { -1 }), y))
+  })
+
+  (@back.strokes + @front.strokes).any(stroke => {
+    start = pose.to_wall(stroke.from)
+    (top < start.y < bottom and (start.x - 265).abs() < bottle_side(start.y) + margin)
+      or List.filled_by(70, k => k).any(k => is_met(stroke, corners[k], corners[(k + 1) % 70]))
+  })
+}
+
+// A long line can go in and out of an arc, so it's tried in two parts.
+fn is_met(stroke: Stroke, start: Vec2, end: Vec2) -> Bool {
+  span = end - start
+  nearest =
+    start.mix(end, shading.saturate((stroke.center - start).dot(span) / span.length_squared()))
+  is_crossed(stroke, start, nearest) or is_crossed(stroke, nearest, end)
+}
+
 // Whether a marble that was in one layer of a loop may be in the other now. `at` is where it was
 // when a step began, and near a boundary it may go either way.
 fn may_change(was: Layer, at: Vec2, ring: F32, radius: F32) -> Bool {
@@ -144,7 +173,8 @@ data Record { suspects: List<Int> = [ledger.spout], boarded: u32 = 0 }
 
 // `blame` and `finishes` are the referee's own count. `presses` counts the times that a marble's
 // center was within a unit of a rim's middle, so that a test can tell that more than a bounce was
-// holding the marbles back.
+// holding the marbles back. `steps_stalled` counts those since the bottle last poured or was
+// blocked.
 pub type Referee {
   pub run: Simulation,
   pub readonly presses: Int = 0,
@@ -152,9 +182,11 @@ pub type Referee {
   pub readonly finishes: Int = 0,
   pub readonly drained: Int = 0,
   pub readonly sent_back: Int = 0,
+  pub readonly steps_stalled: Int = 0,
   reported_blame: List<Int> = List.filled(slot_count, 0),
   reported_finishes: Int = 0,
   latest_poured: u32 = 0,
+  latest_row: u32? = none,
   fouls: List<Text> = [],
   records: List<Record>,
   shapes: List<Shape>,
@@ -286,6 +318,7 @@ fn Referee.tick(edit self) {
 
   var row = Row { after: @latest_poured }
   for number, before in earlier { @check_place(number, before, hung, bands, edit row) }
+  @check_row(row, hung)
   for number, before in earlier { @follow(number, before, ledger.spout, hung[ledger.spout]) }
   for slot in 0..most_pieces {
     if @run.hung.slots[slot] is none { continue }
@@ -313,6 +346,31 @@ fn Referee.has_step_begun(self) -> Bool { @run.time.ticks_left == bodies.ticks_p
 
 // The marbles that are poured in one tick. None of them may have boarded before the step `after`.
 data Row { after: u32, lanes: Set<u32> = Set() }
+
+// A piece blocks the bottle by where it's to rest, or by where it is on its way there.
+fn Referee.is_bottle_blocked(self, hung: [Mount], margin: F32) -> Bool {
+  for slot in 0..most_pieces {
+    piece = @run.hung.slots[slot] else continue
+    (shape, anchor) = (@shapes[slot], hung[slot].stance.anchor)
+    if shape.is_in_bottle(piece.pose(), margin) { return true }
+    if hung[slot].is_on_wall() and shape.is_in_bottle(anchor, margin) { return true }
+  }
+
+  false
+}
+
+fn Referee.check_row(edit self, row: Row, hung: [Mount]) {
+  if row.lanes.size == 0 {
+    if not @has_step_begun() { return }
+    @steps_stalled = if @is_bottle_blocked(hung, 0.6) { 0 } else { @steps_stalled + 1 }
+    return
+  }
+
+  if @is_bottle_blocked(hung, -0.6) { @fouls.push("the bottle poured while it was blocked") }
+  is_early = @latest_row is some(step) and @run.time.steps < step + @run.bag.beat
+  if is_early or row.lanes.size > @run.bag.lanes { @fouls.push("the bottle poured a burst") }
+  (@latest_row, @steps_stalled) = (@run.time.steps, 0)
+}
 
 // What lies on the level line from a marble to the lift's shaft. It's `doubtful` where that line
 // only grazes a rim, or ends inside one.

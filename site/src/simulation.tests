@@ -926,3 +926,26 @@ test "a marble that boards while the bottle is blocked waits there, and is poure
   run.rearrange(Layout.of([]))
   expect film(run, 10)[9].marble.place == :run
 }
+
+test "the bottle pours, in order and at its usual rate, just while no piece of any kind is in it" (
+  seed: u32,
+  kind: Kind,
+  bag: Bag,
+) {
+  set_time_limit(120s)
+  var rng = random.new(seed)
+  var piece = Piece { ..random_wall(seed)[0], kind, x: 120 + rng.below(400), y: rng.below(350) }
+  var referee = Referee(part_of(bag, min(bag.count, 200), [piece]))
+  for _ in 0..8 {
+    piece = piece.moved_by(vec2(F32(rng.below(81) - 40), F32(rng.below(81) - 40)))
+    referee.rearrange(Layout.of([piece]), is_paused: rng.below(3) == 0)
+    for _ in 0..1 + rng.below(2 * Int(bag.beat)) {
+      referee.play(1)
+      is_anyone_waiting = referee.run.bodies.items()
+        .any(body => body.marble.place == :lift and body.seat.has_arrived())
+      expect referee.steps_stalled < bag.beat or not is_anyone_waiting
+    }
+  }
+
+  referee.audit()
+}
