@@ -23,8 +23,6 @@ stet test     # takes about ten minutes, since the page's tests draw in software
 2. **Who is to blame for a marble that touched no piece?** That's over half of the spills in a flood on
    the grand tour, so "Most go astray here" can point at a small share. They could be charged to the
    piece under the marbles that they rode on.
-3. **Should a piece be able to stop the bottle?** It pours regardless: past a ramp that's across its
-   cap, and without end into an orange slice that's over its spout. It could wait till there's room.
 4. **Should a bare wall score 100%?** The bottle is right above the chute, so it does.
 5. **Should a family be able to keep several runs?** One is saved, and Undo doesn't outlast the page.
 
@@ -45,6 +43,17 @@ places.
   again, and clears the place that it takes.
 - A marble that's sent back, from the run or the tray, is neither home nor a new spill. It turns up at
   the foot of the lift's shaft, rides up, and is poured in its turn.
+
+## A blocked bottle
+
+The bottle is blocked while the middle of any piece's rim, as it hangs at rest, lies within the
+bottle's glass, from its top at y = 60 down to the spout at y = 196, both included. It then pours
+nothing, and marbles that board the lift wait there. The page says "The bottle is blocked by Orange",
+and of several pieces names the one in the lowest slot. Once it's clear, pouring goes on in order at
+the usual rate.
+
+A piece that's dragged gently lags a little behind the hand. So the bottle also waits the moment that
+it takes to get out, or an orange slice would carry off the first marbles inside it.
 
 ## Its rules
 
@@ -137,7 +146,7 @@ It's all in site/src.
 |-|-|
 | The proved rules | wires, tracks, marbles, ledger |
 | The pieces | strokes, pieces, layout, runs, fittings |
-| Motion, on the GPU | simulation (start here), bodies, crowd, contacts, rig, mounts, hinges, lift, tally |
+| Motion, on the GPU | simulation (start here), bodies, crowd, contacts, rig, mounts, hinges, lift, bottle, tally |
 | The picture | world, trails, viewpoint, art/ |
 | The page | app, stage, labels, drawer, panel, commands, pointer, workshop, trial |
 

@@ -552,12 +552,21 @@ test "the page says which piece blocks the bottle, and nothing is poured until t
   tab.click("1,000")
   run_for(tab, 500ms)
   expect tab.texts(css(".census dd")) == ["0", "1,000", "0"]
-  expect is_in_view(tab, "The bottle is blocked by Orange")
+  expect tab.texts(css(".blockage")) == ["The bottle is blocked by Orange"]
+  expect is_in_view(tab, css(".blockage"))
 
   for key in ["n", "backspace"] { tab.press(key) }
   expect not tab.has_text(css("main"), "blocked")
   run_for(tab, 500ms)
   expect tab.texts(css(".census dd")) == ["15", "985", "0"]
+}
+
+test "a blocker is named as the chart would name it, and is the one in the lowest slot" {
+  tab = open_tab("/")
+  ramp = Piece { kind: :ramp, x: 265, y: 188 }
+  hung = [Piece { ..ramp, y: 230 }, ramp, Piece { kind: :orange, x: 265, y: 196 }]
+  tab.store(:local, "run", json.encode(Layout.of(hung)))
+  expect tab.texts(css(".blockage")) == ["The bottle is blocked by Ramp 2"]
 }
 
 test "a spill lies in the shut tray, and its piece is pointed at until the run is changed" {
@@ -682,7 +691,7 @@ SlowCourier is Courier {
   }
 }
 
-const deflector = Piece { kind: :ramp, x: 330, y: 300, angle: 55 }
+const deflector = Piece { kind: :ramp, x: 344, y: 320, angle: 55 }
 
 fn figures(tab: BrowserTab, selector: Str) -> List<Int> {
   tab.texts(css(selector)).filter_map(text => text.replace(",", "").to_int())
@@ -748,7 +757,7 @@ test "in a flood, the blame of several pieces adds up to the tray, and is kept a
   // No marble gets near the cup. The last ramp hangs across the rim, and aims at the tray's gate.
   tab = open_with([
     Piece { kind: :cup, x: 1400, y: 200 },
-    Piece { kind: :ramp, x: 300, y: 300, angle: 58 },
+    Piece { kind: :ramp, x: 315, y: 324, angle: 58 },
     Piece { kind: :orange, x: 560, y: 720, size: 70 },
     Piece { kind: :ramp, x: 480, y: 890, angle: -55, size: 70 },
   ])

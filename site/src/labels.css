@@ -14,9 +14,11 @@
 
 .banner b { padding-inline: 0.6rem; }
 .hint { padding: 0.35rem 1rem; background: #17110d80; color: #ffe2b3; pointer-events: none; }
+.blockage { top: 4.75rem; padding: 0.35rem 1rem; background: #ffe2b3; color: #241505; pointer-events: none; }
 
 @media (max-width: 760px) {
   .banner { top: auto; bottom: 0.2rem; }
+  .blockage { top: 0.2rem; bottom: auto; }
 }
 
 .knob {

@@ -1,6 +1,8 @@
-// What floats over the wall: the pointer to the worst piece, and the tools for the chosen one.
+// What floats over the wall: the pointer to the worst piece, the tools for the chosen one, and
+// word of a blocked bottle.
 import icons { Icon }
 import shading
+import ./bottle
 import ./commands { Tool }
 import ./pointer
 import ./trial
@@ -11,6 +13,7 @@ const half_label: F32 = 100
 
 pub view Labels() {
   <Accusation/>
+  <Blockage/>
   if workshop.selected is some(slot) and workshop.selected_piece is some(piece) {
     knob = pointer.eye.to_page(piece.knob())
     <span class="knob" style.left="{knob.x}px" style.top="{knob.y}px">
@@ -36,6 +39,16 @@ view Accusation() {
 fn tip_at(x: F32) -> F32 {
   short_by = max(half_label - (pointer.eye.canvas.x - x), 0) - max(half_label - x, 0)
   shading.clamp(50 + 50 * short_by / half_label, 8, 94)
+}
+
+view Blockage() {
+  live blocker = bottle.blocker(workshop.wall)
+
+  <div role="status">
+    if @blocker is some(slot) {
+      <p class="banner blockage">"The bottle is blocked by {workshop.wall.name_of(slot)}"</p>
+    }
+  </div>
 }
 
 view PieceTools(name: Str) {

@@ -1,6 +1,7 @@
 // All the pieces on the wall, as the GPU keeps them.
 import gpu
 import shading { Vec2 }
+import ./bottle
 import ./fittings { Fitting }
 import ./layout { Layout }
 import ./ledger { Slot, most_pieces, slot_count }
@@ -37,6 +38,19 @@ pub fn Rig.is_around(self, slot: Slot, point: Vec2) -> Bool {
 pub fn Rig.will_remount_at(self, point: Vec2) -> Bool {
   for slot in 0..most_pieces {
     if @mounts.items()[slot].is_due and @is_around(slot, point) { return true }
+  }
+
+  false
+}
+
+// A piece that's dragged gently lags behind the hand, so it may still be on its way out of the
+// bottle.
+pub fn Rig.lingers_in_bottle(self) -> Bool {
+  for slot in 0..most_pieces {
+    fitting = @fitting(slot)
+    anchor = @mounts.items()[slot].stance.anchor
+    is_gliding = @mounts.items()[slot].is_on_wall() and anchor != fitting.home
+    if is_gliding and bottle.is_blocked_by(fitting, anchor) { return true }
   }
 
   false

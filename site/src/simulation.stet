@@ -3,6 +3,7 @@ import gpu
 import shading { vec2 }
 import ./bags { Bag, Material }
 import ./bodies { Body, Time, ticks_per_step }
+import ./bottle
 import ./contacts
 import ./crowd { Crowd, Knock }
 import ./hinges
@@ -25,6 +26,7 @@ pub type Simulation {
   pub readonly timetable: Timetable,
   pub readonly time: Time = Time {},
   pub is_tray_open: Bool = true,
+  is_blocked: Bool,
   crowd: Crowd,
   feedback: gpu.Buffer<Feedback>,
   queued: gpu.Buffer<u32>,
@@ -47,6 +49,7 @@ pub fn Simulation.new(wall: Layout, bag: Bag, material: Material?) -> Simulation
     timetable: Timetable(bag),
     crowd: Crowd(bag.count, bag.radius),
     hung: wall,
+    is_blocked: bottle.blocker(wall) is not none,
     rig: Rig(wall),
     feedback: rig.no_feedback(),
     queued: gpu.Buffer.of([u32(bag.count)]),
@@ -88,7 +91,7 @@ pub fn Simulation.rearrange(edit self, wall: Layout, can_glide: Bool = true) {
     if is_replaced { @bodies.each((_, edit body) => body.marble.forget(slot)) }
   }
 
-  @hung = wall
+  (@hung, @is_blocked) = (wall, bottle.blocker(wall) is not none)
 }
 
 // Sends back to the lift each marble that's in or beside a piece, unless that's off the wall.
@@ -198,15 +201,17 @@ fn Simulation.work_lift(edit self) {
   @queued.each((_, edit queued) => queued = queued -% @pouring.items()[0])
 }
 
+// While the bottle is blocked the beat stands still, so no rows are saved up.
 fn Simulation.count_row(edit self) {
-  row_size = @timetable.step()
+  row_size: u32 = if @is_blocked { 0 } else { @timetable.step() }
   @pouring.each((_, edit count) => count = 0)
   @pouring.scatter(
     @bodies.size,
     (a, b) => a +% b,
     k => {
       body = @bodies.items()[k]
-      if body.marble.place == :lift and body.seat.is_ready(row_size) { (0, 1) } else { none }
+      is_ready = body.marble.place == :lift and body.seat.is_ready(row_size)
+      if is_ready and not @rig.lingers_in_bottle() { (0, 1) } else { none }
     },
   )
 }

@@ -53,6 +53,12 @@ pub fn Stroke.nearest(self, point: Vec2) -> Vec2 {
   if (point - @from).length_squared() < (point - @to).length_squared() { @from } else { @to }
 }
 
+// The point that's a share of the way from one end to the other.
+pub fn Stroke.point_along(self, share: F32) -> Vec2 {
+  if @radius == 0 { return @from.mix(@to, share) }
+  @center + (@from - @center).rotate(direction(@sweep * share))
+}
+
 // The straight lines that stand in for the stroke.
 pub fn Stroke.chords(self) -> List<(Vec2, Vec2)> {
   if @radius == 0 { return [(@from, @to)] }

@@ -4,6 +4,7 @@ import shading {
 }
 import ../bags { Bag }
 import ../bodies { Body, Time, ticks_per_step }
+import ../bottle { breadth_at }
 import ../fittings
 import ../lift { Timetable }
 import ../room { shaft_middle }
@@ -17,9 +18,6 @@ const scoop_spacing: F32 = scoop_speed * steps_between_scoops
 // A scoop tosses its marbles toward the bottle as it reaches this height.
 const shaft_top: F32 = 48
 
-const neck_breadth: F32 = 54
-const bottle_breadth: F32 = 112
-const bottle_height: F32 = 136
 const pale_glass = rgb(0.55, 0.85, 0.9)
 
 fn unfinished(time: Time) -> F32 { F32(time.ticks_left) / ticks_per_step }
@@ -30,10 +28,6 @@ fn next_scoop(y: F32, time: Time) -> F32 {
     -(F32(time.steps % steps_between_scoops) - unfinished(time)) * scoop_speed - y,
     scoop_spacing,
   )
-}
-
-fn breadth_at(height: F32) -> F32 {
-  shading.mix(neck_breadth, bottle_breadth, smoothstep(8, 70, height))
 }
 
 // Where to draw a marble that's in the lift. It hops on a scoop, rides up, and joins the queue.
@@ -64,7 +58,7 @@ pub fn rider_position(body: Body, bag: Bag, timetable: Timetable, time: Time) ->
 fn queue_position(wait: u32, across: F32, bag: Bag) -> Vec2 {
   ahead = F32(wait) * F32(bag.lanes) / F32(bag.beat)
   fullness = saturate(ahead / max(F32(bag.count), 7000 / (bag.radius * bag.radius)))
-  height = fullness.pow(0.8) * (bottle_height - 10)
+  height = fullness.pow(0.8) * (bottle.full_height - 10)
   vec2(
     room.spout_x + across * (breadth_at(height) - bag.radius - 3) * saturate(height / 8),
     room.spout_y - height,
@@ -86,7 +80,7 @@ pub fn quad(part: Part) -> Quad {
 pub fn behind_marbles(part: Part, at: Vec2, pixel: F32, time: Time) -> Rgba {
   match part {
     :shaft => if at.x < room.left_edge { shaft(at, pixel, time) } else { chute(at, pixel) }
-    :bottle => paint(pale_glass * 0.35, bottle_edge(at), pixel) * 0.25
+    :bottle => paint(pale_glass * 0.35, bottle.edge(at), pixel) * 0.25
     :tray => tray(at, pixel)
   }
 }
@@ -98,7 +92,7 @@ pub fn before_marbles(part: Part, at: Vec2, pixel: F32, time: Time, is_tray_open
     } else {
       transparent
     }
-    :bottle => bottle(at, pixel)
+    :bottle => glass_and_cap(at, pixel)
     :tray => rod(fittings.tray_floor, at, pixel)
   }
 }
@@ -155,14 +149,9 @@ fn chute(at: Vec2, pixel: F32) -> Rgba {
   )
 }
 
-fn bottle_edge(at: Vec2) -> F32 {
-  height = room.spout_y - at.y
-  max(abs(at.x - room.spout_x) - breadth_at(height), max(-height, height - bottle_height))
-}
-
-fn bottle(at: Vec2, pixel: F32) -> Rgba {
+fn glass_and_cap(at: Vec2, pixel: F32) -> Rgba {
   offset = at - vec2(room.spout_x, room.spout_y)
-  (edge, across) = (bottle_edge(at), offset.x / breadth_at(-offset.y))
+  (edge, across) = (bottle.edge(at), offset.x / breadth_at(-offset.y))
   shine = smoothstep(0.09, 0, abs(across + 0.7)) * 0.3 + smoothstep(-4, -1, edge) * 0.55
   ridges = light.cherry * (0.75 + stripes(offset.x, 6) * 0.12)
   cap = paint(
