@@ -583,7 +583,7 @@ test "a spill lies in the shut tray, and its piece is pointed at until the run i
   expect [(132.0, 1043.0), (138.0, 1038.0)].any(at => is_glass(color(tab, at.0, at.1)))
   expect is_red(color(tab, 118, 1000))
 
-  expect tab.texts(css(".accusation")) == ["Most go astray here: 1"]
+  expect tab.texts(css(".accusation")) == ["Worst piece: 1 of 1 spill"]
   (label, foot) = (tab.bounding_box(css(".accusation")), on_page(tab, 560, 790))
   expect (label.x + label.width / 2).is_near(foot.0, 2) and foot.1 < label.y < foot.1 + 30
   expect color(tab, 552, 520).r > 90 and is_tile(color(tab, 520, 470))
