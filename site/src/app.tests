@@ -625,6 +625,21 @@ test "the whole label is in view, in any window, when the worst piece is at eith
   }
 }
 
+test "the whole label stays in view, wherever the view is zoomed and moved" {
+  set_time_limit(40m)
+  tab = open_with([deflector])
+  tab.click("Pause")
+  expect becomes_true(3s, () => tab.texts(css(".blame span")) == ["Ramp"])
+  tab.click("Pause")
+  for key in ["+", "+"] { tab.press(key) }
+  for way in ["left", "up", "right", "down"] {
+    for _ in 0..12 {
+      tab.press("shift+{way}")
+      expect is_in_view(tab, css(".accusation"))
+    }
+  }
+}
+
 test "fifty thousand marbles fill the bottle, pour from it, and are all counted" {
   set_time_limit(40m)
   tab = open_with([])
@@ -747,7 +762,8 @@ fn expect_books_to_balance(tab: BrowserTab, steps: Int) -> (Int, Int) {
 
   worst = names.find_where(name => name != "Touched no piece") else panic("there are pieces")
   expect tab.texts(css(".blame .worst span")) == [names[worst]]
-  expect tab.texts(css(".accusation b")) == [shares[worst].with_commas()]
+  expect tab.texts(css(".accusation"))
+    == ["Worst piece: {shares[worst].with_commas()} of {spilled.with_commas()} spills"]
   (spilled, census[2])
 }
 
@@ -771,4 +787,8 @@ test "in a flood, the blame of several pieces adds up to the tray, and is kept a
   run_for(tab, 500ms)
   (spilled_later, in_tray_later) = expect_books_to_balance(tab, 150)
   expect spilled_later > spilled and in_tray_later < spilled_later - 20
+
+  // The label is at its longest now.
+  resize(tab, 320, 600)
+  expect is_in_view(tab, css(".accusation"))
 }
