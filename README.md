@@ -10,7 +10,8 @@ Those that miss land in the spill tray.
   `?` lists the keys.
 - **Pour** 1, 100, 1,000, 10,000 or 50,000 marbles. Zoom in, or slow things down, to see them spin.
 - **Read the wall.** Chalk trails go from blue to gold as a route gets popular, and a red label points
-  at the piece that spills most.
+  at the piece that spills most, as in "Worst piece: 3,759 of 24,115 spills". If that piece is out of
+  view, the label waits at the nearest edge.
 
 ```
 stet run      # serves it at http://127.0.0.1:8080
@@ -20,9 +21,6 @@ stet test     # takes about ten minutes, since the page's tests draw in software
 
 ## Questions for the owner
 
-2. **Who is to blame for a marble that touched no piece?** That's over half of the spills in a flood on
-   the grand tour, so "Most go astray here" can point at a small share. They could be charged to the
-   piece under the marbles that they rode on.
 4. **Should a bare wall score 100%?** The bottle is right above the chute, so it does.
 5. **Should a family be able to keep several runs?** One is saved, and Undo doesn't outlast the page.
 
@@ -120,7 +118,8 @@ GPU, so its frame rate on a real one hasn't been measured.
 
 - A larger bag has smaller marbles, so that all of them fit in the tray.
 - In a flood, many marbles ride on the others and spill without touching any piece. They have a row
-  of their own in the blame, as do those whose last piece was taken down before they landed. The
+  of their own in the blame, as do those whose last piece was taken down before they landed. No piece
+  is charged for a marble that didn't touch it, and there's no label until some piece is charged. The
   room's walls and the chute aren't pieces. When several pieces change at once, as they do for another
   run, each counts as taken down.
 - A marble that leaves two pieces at the same instant is charged to just one, whichever has the later

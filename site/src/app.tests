@@ -593,6 +593,15 @@ test "a spill lies in the shut tray, and its piece is pointed at until the run i
   expect tab.texts(css(".results dd")) == ["0", "0", "–"] and not tab.is_visible(css(".accusation"))
 }
 
+test "there's no label while every spill has touched no piece" {
+  set_time_limit(40m)
+  tab = open_with([shelf])
+  tab.click("1,000")
+  tab.click("Pause")
+  expect becomes_true(4s, () => tab.texts(css(".blame span")) == ["Touched no piece"])
+  expect not tab.is_visible(css(".accusation"))
+}
+
 test "the worst piece is pointed at, though it hangs down into the tray" {
   set_time_limit(40m)
   tab = open_with([deflector, Piece { kind: :ramp, x: 620, y: 890, angle: 90, size: 160 }])

@@ -35,17 +35,23 @@
   pointer-events: none;
 }
 
+/* --tip is how far along the label its tip is. Near an edge the label slides over, to stay in view. */
 .accusation {
+  --tip: clamp(100% - var(--right) + 1px, 50%, var(--left) - 1px);
   position: absolute;
+  top: var(--above);
+  left: var(--left);
+  box-sizing: border-box;
+  width: max-content;
+  max-width: 100%;
   margin: 0;
   padding: 0.2rem 0.65rem;
-  translate: calc(-1 * var(--tip)) 1.3rem;
+  translate: calc(-1 * var(--tip)) min(1.3rem, var(--below) - 100% - 1px);
   border-radius: 0.5rem;
   background: var(--tomato);
   box-shadow: 2px 4px 8px #0007;
   color: white;
   font-size: 0.8rem;
-  white-space: nowrap;
   pointer-events: none;
 }
 
@@ -59,8 +65,10 @@
   border-bottom-color: var(--tomato);
 }
 
+.adrift::before { content: none; }
+
 @media (prefers-reduced-motion: no-preference) {
   .accusation { animation: jab 0.6s ease-in-out infinite alternate; }
 }
 
-@keyframes jab { to { translate: calc(-1 * var(--tip)) 1.65rem; } }
+@keyframes jab { to { translate: calc(-1 * var(--tip)) min(1.65rem, var(--below) - 100% - 1px); } }

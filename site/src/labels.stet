@@ -1,15 +1,15 @@
 // What floats over the wall: the pointer to the worst piece, the tools for the chosen one, and
 // word of a blocked bottle.
 import icons { Icon }
-import shading
+import shading { vec2 }
 import ./bottle
 import ./commands { Tool }
 import ./pointer
 import ./trial
 import ./workshop
 
-// In pixels. It's enough for a count in the millions.
-const half_label: F32 = 100
+// In pixels. The label's tip stays this far inside the picture, so that it isn't cut off.
+const half_tip: F32 = 7
 
 pub view Labels() {
   <Accusation/>
@@ -28,17 +28,20 @@ pub view Labels() {
 view Accusation() {
   slot = trial.book.worst_piece() else return
   piece = workshop.wall.get(slot) else return
-  at = pointer.eye.to_page(piece.underside())
+  (target, picture) = (pointer.eye.to_page(piece.underside()), pointer.eye.canvas)
+  at = target.max(vec2(half_tip, 0)).min(picture - vec2(half_tip, 0))
 
-  <p class="accusation" style.left="{at.x}px" style.top="{at.y}px" style.--tip="{tip_at(at.x)}%">
-    "Most go astray here: " <b>{trial.book.blame[slot].with_commas()}</b>
+  // If the piece is out of view, the label waits at the nearest edge, with no tip.
+  <p
+    class="accusation"
+    class.adrift={(at - target).length() > half_tip}
+    style.--left="{at.x}px"
+    style.--right="{picture.x - at.x}px"
+    style.--above="{at.y}px"
+    style.--below="{picture.y - at.y}px"
+  >
+    "Worst piece: " <b>{trial.book.describe_share(slot)}</b>
   </p>
-}
-
-// How far along the label its tip is. Near a side of the picture it slides over, to stay in view.
-fn tip_at(x: F32) -> F32 {
-  short_by = max(half_label - (pointer.eye.canvas.x - x), 0) - max(half_label - x, 0)
-  shading.clamp(50 + 50 * short_by / half_label, 8, 94)
 }
 
 view Blockage() {

@@ -68,3 +68,7 @@ pub fn Ledger.worst_piece(self) -> Slot? {
 
   if @blame[leader] > 0 { leader } else { none }
 }
+
+pub fn Ledger.describe_share(self, slot: Slot) -> Text {
+  "{@blame[slot].with_commas()} of {@spills.with_noun("spill")}"
+}

@@ -18,3 +18,15 @@ test "only a piece on the wall can be the worst" {
   book.charge(4, 1)
   expect book.worst_piece() == 4
 }
+
+test "the worst piece's share is out of all the spills, even those that touched no piece" {
+  var book = Ledger()
+  book.charge(4, 1)
+  expect book.describe_share(4) == "1 of 1 spill"
+  book.charge(4, 1)
+  book.charge(spout, 5)
+  expect book.worst_piece() == 4 and book.describe_share(4) == "2 of 7 spills"
+  book.charge(4, 3_757)
+  book.charge(taken_down, 20_351)
+  expect book.describe_share(4) == "3,759 of 24,115 spills"
+}
