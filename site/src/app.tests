@@ -704,6 +704,18 @@ test "every key that the help lists does something, when it's typed as a person 
   expect state_of(tab) != before
 }
 
+test "Backspace leaves the chosen piece alone while the menu of runs is open" {
+  tab = open_tab("/")
+  for key in ["n", "e"] { tab.press(key) }
+  built = saved_pieces(tab)
+  tab.click("Runs")
+  for key in ["backspace", "f", "s"] { tab.press(key) }
+  expect saved_pieces(tab) == built and tab.is_visible("Switchback")
+
+  for key in ["escape", "backspace"] { tab.press(key) }
+  expect saved_pieces(tab) == built[1..]
+}
+
 // ## Counts that come back late
 
 // While it's stalled, this holds up the first count that has a spill in it, and all those behind.
