@@ -716,6 +716,26 @@ test "Backspace leaves the chosen piece alone while the menu of runs is open" {
   expect saved_pieces(tab) == built[1..]
 }
 
+type Popup = menu | help | question
+
+test "no key edits the wall while a menu or a dialog is open" {
+  set_time_limit(10m)
+  tab = open_tab("/")
+  for key in ["n", "e", "e", "ctrl+z"] { tab.press(key) }
+  built = saved_pieces(tab)
+  popup = Popup.all[each(0..Popup.all.size)]
+  match popup {
+    :menu => tab.click("Runs")
+    :help => tab.press("?")
+    :question => start_from(tab, "Switchback")
+  }
+
+  for command in Command.all {
+    tab.press(command.keys.replace("mod", "ctrl").replace("plus", "+"))
+    expect saved_pieces(tab) == built and tab.count(css("[role=menu], dialog")) > 0
+  }
+}
+
 // ## Counts that come back late
 
 // While it's stalled, this holds up the first count that has a spill in it, and all those behind.
