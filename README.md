@@ -7,7 +7,7 @@ Those that miss land in the spill tray.
 - **Build** from ramps, spoons, funnels, tubes, bowls, loops, springy spatulas, tipping cups and
   orange slices, or start from one of three ready-made runs. Drag a piece to move it, and its knob to
   turn it. The run is saved in the browser, and you're asked before a ready-made one replaces it.
-  `?` lists the keys.
+  `?` lists the keys, which do nothing while a menu or a dialog is open.
 - **Pour** 1, 100, 1,000, 10,000 or 50,000 marbles. Zoom in, or slow things down, to see them spin.
 - **Read the wall.** Chalk trails go from blue to gold as a route gets popular, and a red label points
   at the piece that spills most, as in "Worst piece: 3,759 of 24,115 spills". If that piece is out of

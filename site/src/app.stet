@@ -13,10 +13,14 @@ with Courier = PromptCourier {}
 
 var listener = shortcuts.Listener()
 
+// A menu keeps most keys to itself, but lets some through, such as Backspace and Undo's.
+fn is_popup_open() -> Bool { not Window.find("[role=menu], dialog[open]", "").is_empty() }
+
 view Page() {
   <main
     class="dark"
     on.keydown={
+      if is_popup_open() { return }
       if @listener.press(event, commands.heard) is some(command) { commands.obey(command) }
     }
   >
