@@ -19,11 +19,6 @@ stet prove    # proves the claims
 stet test     # takes about ten minutes, since the page's tests draw in software
 ```
 
-## Questions for the owner
-
-4. **Should a bare wall score 100%?** The bottle is right above the chute, so it does.
-5. **Should a family be able to keep several runs?** One is saved, and Undo doesn't outlast the page.
-
 ## Editing while the marbles run
 
 No edit is refused. A piece that's dragged gently pushes marbles along, and one that's taken down lets
@@ -67,16 +62,16 @@ runs on the CPU, with up to 400 marbles of any size, on chosen walls and on rand
 three by its type, and one in the tray is always below the tray's rim.
 - Proved: rolling never changes a marble's place, and never brings one back above the rim. Only a
   marble in the lift can be poured, and one that's below the rim can only board the lift by way of
-  the tray.
+  the tray. Sending a marble back puts it in the lift's shaft, unless it has a fall to be charged first.
 - Proved of the source: the loop that counts the places counts each marble once, where it is.
-- Only tested: that a marble boards when it reaches the lift, and that the lift pours marbles in order
-  and never two in one place at once. Every page test checks, after each event, that the three counts
-  add up to the bag.
+- Only tested: that a marble boards when it reaches the lift, and that the lift pours marbles in order,
+  never two in one place at once, and just while the bottle is clear. Every page test checks, after
+  each event, that the three counts add up to the bag.
 
-**No marble passes through a track,** even while the run is being edited. Each piece
-has thin wires along the middle of its rim, kept in whole numbers. Physics only proposes a marble's
-move, and an exact check decides. Then each piece makes the move that it planned, unless a marble has
-objected. A loop has two layers, as described further down.
+**No marble passes through a track,** even while the run is being edited. Each piece has thin wires
+along the middle of its rim, kept in whole numbers. Physics only proposes a marble's move, and an
+exact check decides. Then each piece makes the move that it planned, unless a marble has objected. A
+loop has two layers, as described further down.
 - Proved: a marble's center that's off a wire of its layer never rolls onto or across it, however far
   it's asked to go. A move within the room is only refused by that check or by the tray's rim.
 - Proved: no marble boards the lift through such a wire of a piece, and none gets home from lower
@@ -87,8 +82,10 @@ objected. A loop has two layers, as described further down.
 - Proved: a marble is poured in the back layer, and setting its layer at one loop leaves it as it was
   at every other.
 - Proved of the source: in the marbles' turn, each moves only as that check allows, and a piece is
-  marked as held whenever a marble objects. In the pieces' turn, each that stays on the wall keeps
-  all its wires, and obeys its mark.
+  marked as held whenever a marble objects. In the pieces' turn, none comes off the wall or is hung
+  again, and each that's on the wall keeps all its wires and obeys its mark.
+- Only tested: which marbles an edit sends back, and that this is done whenever a piece is hung or
+  comes off the wall. The referee watches every kind of edit, made at any instant.
 - Only tested: that a tick takes those two turns in order, with the same marks. That the wires lie
   inside the drawn pieces and move with them, and that the check lets ordinary moves through. That a
   piece never comes off the wall by itself, and that a change of layer never drops a marble through
@@ -100,9 +97,9 @@ objected. A loop has two layers, as described further down.
 **Each spill is charged to the last piece that the marble touched, so the blame adds up to the
 spills.**
 - Proved: a marble on the run that has fallen below the rim is charged once, to the last piece that it
-  was told it touched before it fell, whatever it meets down there. The ledger's blame adds up to its
-  spills, and so does the ranked list. No piece has spilled more than the one that's named as the
-  worst.
+  was told it touched before it fell, whatever it meets down there, and it can't be sent back till
+  then. The ledger's blame adds up to its spills, and so does the ranked list. No piece has spilled
+  more than the one that's named as the worst.
 - Proved of the source: the loop that counts spills adds one to the right piece's counter for each
   fall, and adds nothing else to it. A counter has 32 bits, and is emptied four times a second.
 - Only tested: noticing a touch, forgetting a piece that's gone, counting the marbles that get home,
@@ -121,18 +118,20 @@ GPU, so its frame rate on a real one hasn't been measured.
   of their own in the blame, as do those whose last piece was taken down before they landed. No piece
   is charged for a marble that didn't touch it, and there's no label until some piece is charged. The
   room's walls and the chute aren't pieces. When several pieces change at once, as they do for another
-  run, each counts as taken down.
+  run, each counts as taken down in the blame.
 - A marble that leaves two pieces at the same instant is charged to just one, whichever has the later
   slot on the wall.
 - A marble has spilled as soon as its center passes the tray's rim, and it can't get back over. So a
   piece that hangs across the rim is only blamed for what it touches above it. Marbles that it
-  catches below count as in the tray, and stay there until they roll off or it's moved.
+  catches below count as in the tray, and stay there until they roll off or it's changed.
 - Changing the run or the bag starts the count again. Only a new bag wipes the trails, which
   otherwise lose half of their chalk in a minute and a half.
 - A loop has to cross itself, so its way out is a layer in front of its way in. Each of its two lower
   quarters only stops the marbles in its own layer. A marble changes layer as it goes over the top,
   or if it stalls at the bottom, so one that doesn't get round rolls back down the side that it came
   up. Where loops overlap, a marble has a layer at each.
+- A bare wall scores 100% for a lone marble, since the bottle is right above the chute.
+- One run is saved, and Undo doesn't outlast the page.
 - One piece is held at a time. While it is, other fingers can't drag anything.
 - A marble boards the lift from within 20 units of the shaft, unless a piece is in the way.
 - The tray drains into the lift unless its gate is shut. The wall holds 30 pieces.

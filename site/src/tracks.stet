@@ -143,8 +143,8 @@ pub fn next_near(
   none
 }
 
-// A marble can never roll onto a wire, but a piece may be hung right over one. That marble is on
-// neither side yet, so it may leave by either.
+// A marble can never roll onto a wire, but it may be poured or change layer right on one. That
+// marble is on neither side yet, so it may leave by either.
 fn Rail.lets_pass(self, start: Spot, end: Spot, layer: Layer) -> Bool {
   not stops(@depth, layer) or stays_clear(start, end, @wire, @wire) or start.is_on(@wire)
 }
