@@ -121,24 +121,25 @@ fn Shape.is_in_bottle(self, pose: Pose, margin: F32) -> Bool {
   if (pose.at - vec2(265, 128)).length() > @extent + 140 { return false }
 
   (top, bottom) = (60 - margin, 196 + margin)
-  corners = List.filled_by(70, k => {
-    y = shading.mix(top, bottom, F32(min(k, 69 - k)) / 34)
-    pose.to_local(vec2(265 + (bottle_side(y) + margin) * (if k < 35 { 1 } else { -1 }), y))
+
+  // The outline is a square that's bent into shape. It's tried in short lengths, since `is_crossed`
+  // is only accurate for those.
+  square = [vec2(-1, 0), vec2(1, 0), vec2(1, 1), vec2(-1, 1)]
+  outline = List.filled_by(201, k => {
+    at = square[k / 50 % 4].mix(square[(k / 50 + 1) % 4], F32(k % 50) / 50)
+    y = shading.mix(top, bottom, at.y)
+    pose.to_local(vec2(265 + (bottle_side(y) + margin) * at.x, y))
   })
 
-  (@back.strokes + @front.strokes).any(stroke => {
+  rim = Rim { strokes: @back.strokes + @front.strokes }
+  for k in 1..outline.size {
+    if rim.crossings(outline[k - 1], outline[k]) > 0 { return true }
+  }
+
+  rim.strokes.any(stroke => {
     start = pose.to_wall(stroke.from)
-    (top < start.y < bottom and (start.x - 265).abs() < bottle_side(start.y) + margin)
-      or List.filled_by(70, k => k).any(k => is_met(stroke, corners[k], corners[(k + 1) % 70]))
+    top < start.y < bottom and (start.x - 265).abs() < bottle_side(start.y) + margin
   })
-}
-
-// A long line can go in and out of an arc, so it's tried in two parts.
-fn is_met(stroke: Stroke, start: Vec2, end: Vec2) -> Bool {
-  span = end - start
-  nearest =
-    start.mix(end, shading.saturate((stroke.center - start).dot(span) / span.length_squared()))
-  is_crossed(stroke, start, nearest) or is_crossed(stroke, nearest, end)
 }
 
 // Whether a marble that was in one layer of a loop may be in the other now. `at` is where it was

@@ -949,3 +949,10 @@ test "the bottle pours, in order and at its usual rate, just while no piece of a
 
   referee.audit()
 }
+
+test "a bowl whose lip is just over the bottle's top doesn't block it" {
+  var referee =
+    Referee(part_of(:jar, 10, [Piece { kind: :bowl, x: 380, y: 119, angle: -138, size: 123 }]))
+  referee.play(20)
+  expect referee.count(:run) == 10
+}
