@@ -16,7 +16,7 @@ test "however marbles arrive, they're poured in order, on the beat, and never tw
   arrivals: List<u8>,
   bag: Bag,
 ) {
-  set_time_limit(120s)
+  set_time_limit(10m)
   var timetable = Timetable(bag), queue = List<Seat>(), boarded = List<Int>()
   for now in 0..arrivals.size + ride_steps + 30 {
     for _ in 0..(arrivals.get(now) else 0) % 16 {

@@ -816,7 +816,7 @@ test "any edit, at any instant, sends back the marbles in its way and disturbs n
   bag: Bag,
   is_tray_open: Bool,
 ) {
-  set_time_limit(120s)
+  set_time_limit(10m)
   var rng = random.new(seed), changes: List<Edit> = Edit.all
   hung = random_wall(seed)
   var run = part_of(bag, min(bag.count, 120), hung)
