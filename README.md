@@ -6,18 +6,57 @@ Those that miss land in the spill tray.
 
 - **Build** from ramps, spoons, funnels, tubes, bowls, loops, springy spatulas, tipping cups and
   orange slices, or start from one of three ready-made runs. Drag a piece to move it, and its knob to
-  turn it. The run is saved in the browser, and you're asked before a ready-made one replaces it.
-  `?` lists the keys, which do nothing while a menu or a dialog is open.
+  turn it. The run is saved in the browser, and you're asked before another replaces it, unless it's
+  ready-made or in the scorebook. `?` lists the keys, which do nothing while a menu or a dialog is
+  open.
 - **Pour** 1, 100, 1,000, 10,000 or 50,000 marbles. Zoom in, or slow things down, to see them spin.
 - **Read the wall.** Chalk trails go from blue to gold as a route gets popular, and a red label points
   at the piece that spills most, as in "Worst piece: 3,759 of 24,115 spills". If that piece is out of
   view, the label waits at the nearest edge.
+- **Test** the run to see whether a change helped. Each test earns points, and goes in a scorebook.
 
 ```
 stet run      # serves it at http://127.0.0.1:8080
 stet prove    # proves the claims
 stet test     # takes about ten minutes, since the page's tests draw in software
 ```
+
+## Tests and points
+
+"Test this run" pours a fresh bag of the chosen size and material, and gives each marble one go. It
+ends any pause, and can't start while the bottle is blocked. Pieces start at rest, marbles that get
+home wait in the lift, and the tray stays shut whatever its switch says.
+
+A test ends when every marble is home or spilled, or after 15 seconds in which none was poured, got
+home, spilled or touched a piece that was new to it. Those still on the run are then stuck. All times
+are the marbles' own, so pausing, slow motion and a slow computer don't affect them.
+
+| | |
+|-|-|
+| Score | The percentage of the bag that got home, rounded down |
+| Ride | Their mean time from spout to lift, to the nearest tenth of a second, or "–" if none got home |
+| Points | Score times Ride as they're shown, rounded down, or 0 with no Ride |
+
+So a bare wall gets a lone marble home in 2.5 s for 250 points, and a longer ride that loses few
+marbles beats it. The result also gives the latest earlier entry for the same bag and material, the
+blame, and a list of where marbles stuck. Each of those counts under the piece whose rim is nearest,
+or "No piece" on a bare wall. Ties go to the lower slot, and an amber label points at the first piece.
+
+The world stands still at the result until Done is pressed. Stop, any edit in any tab, or choosing a
+bag or a material calls off a test, which records nothing, and closes a result. Ordinary play then
+begins with a fresh bag.
+
+## The scorebook
+
+Each finished test is saved in the browser, with its wall, bag, material and figures, as "Test 1",
+"Test 2" and so on. No number is reused, and all tabs share the book. It groups the entries by bag and
+material, most points first, and the earlier first on a tie.
+
+- "Bring back" hangs an entry's wall, as choosing a ready-made run does, and Undo reverses it.
+- An entry can be renamed, with up to 40 characters, trimmed. A blank name changes nothing. Deleting
+  an entry asks first.
+- The book holds 30. A new entry then pushes out the oldest that was never renamed. If all were
+  renamed, or the browser can't save, the result says "Not saved in the scorebook".
 
 ## Editing while the marbles run
 
@@ -131,7 +170,7 @@ GPU, so its frame rate on a real one hasn't been measured.
   or if it stalls at the bottom, so one that doesn't get round rolls back down the side that it came
   up. Where loops overlap, a marble has a layer at each.
 - A bare wall scores 100% for a lone marble, since the bottle is right above the chute.
-- One run is saved, and Undo doesn't outlast the page.
+- One run is saved besides those in the scorebook, and Undo doesn't outlast the page.
 - One piece is held at a time. While it is, other fingers can't drag anything.
 - A marble boards the lift from within 20 units of the shaft, unless a piece is in the way.
 - The tray drains into the lift unless its gate is shut. The wall holds 30 pieces.
