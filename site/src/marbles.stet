@@ -7,6 +7,9 @@ import ./wires { Spot }
 
 pub type Place = run | lift | tray
 
+// How many more times a marble may be poured. In a test it starts with one go.
+pub type Goes = endless | one | spent
+
 // Loops may overlap, so `fronts` has a bit for each slot, which is set while the marble is in the
 // front layer of the loop there.
 pub type Marble {
@@ -14,11 +17,14 @@ pub type Marble {
   pub readonly spot: Spot = Spot { x: 0, y: 0 },
   pub readonly last_touched: Slot = ledger.spout,
   pub readonly fronts: u32 = 0,
+  pub readonly goes: Goes = :endless,
 }
   // Whatever is counted as in the tray really is below its rim.
   where place != :tray or is_below_rim(spot)
 
-pub fn Marble.new() -> Marble { Marble {} }
+pub fn Marble.new(is_test: Bool = false) -> Marble {
+  Marble { goes: if is_test { :one } else { :endless } }
+}
 
 fn is_below_rim(spot: Spot) -> Bool { spot.y > room.tray_rim * grains_per_unit }
 
@@ -179,7 +185,7 @@ pub fn Marble.can_board(self, is_tray_open: Bool, wall: [Track]) -> Bool {
 
 pub fn Marble.board(edit self, is_tray_open: Bool, wall: [Track]) -> Bool {
   claim result == (old self).can_board(is_tray_open, wall)
-  claim @place == (if result { Place.lift } else { old @place }) and @spot == old @spot
+  claim identical(self, Marble { ..old self, place: if result { :lift } else { old @place } })
 
   // A marble that has fallen can't slip into the lift without being charged.
   claim if result and is_below_rim(@spot) { old @place == :tray }
@@ -207,6 +213,7 @@ pub fn Marble.can_be_sent_back(self) -> Bool {
 pub fn Marble.send_back(edit self) {
   spec was = old self
   claim if was.place == :lift or was.has_fallen() { identical(self, was) } else { @place == :lift }
+  claim @goes == was.goes
 
   // It's put straight into the shaft, so it isn't seen crossing the wall.
   claim if @place != was.place { @spot.x < room.left_edge * grains_per_unit }
@@ -216,16 +223,21 @@ pub fn Marble.send_back(edit self) {
   self = Marble { ..self, place: :lift, spot: foot }
 }
 
-// Starts a marble that's in the lift on a new run, with a clean record.
+pub fn Marble.can_be_poured(self) -> Bool { @place == :lift and @goes != :spent }
+
+// Starts a marble that's in the lift on a new run, with a clean record, unless it's had its one go.
 pub fn Marble.pour(edit self, spot: Spot) {
-  claim if old @place == :lift {
+  claim if old @place == :lift and old @goes != :spent {
     @place == :run
       and @spot == spot
       and @last_touched == ledger.spout
+      and (@goes == :endless) == (old @goes == :endless)
+      and @goes != :one
       and every slot: Int { @layer_at(slot) == :back }
   } else {
     identical(self, old self)
   }
 
-  if @place == :lift { self = Marble { place: :run, spot } }
+  if not @can_be_poured() { return }
+  self = Marble { place: :run, spot, goes: if @goes == :one { :spent } else { :endless } }
 }

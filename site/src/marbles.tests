@@ -56,3 +56,12 @@ test "a marble objects to each piece that would sweep it in its own layer, and t
   expect marble.next_objection(wall, 0) == 1 and marble.next_objection(wall, 2) == 4
   expect marble.next_objection(wall, 5) is none
 }
+
+test "a marble can be poured again once it's home, unless it's in a test" {
+  is_test = each(true, false)
+  var marble = Marble(is_test: is_test)
+  marble.pour(at(130, 850))
+  expect marble.place == :run and marble.board(false, [])
+  marble.pour(at(265, 196))
+  expect marble.place == (if is_test { Place.lift } else { Place.run })
+}

@@ -25,7 +25,7 @@ pub type Simulation {
   pub readonly rig: Rig,
   pub readonly timetable: Timetable,
   pub readonly time: Time = Time {},
-  pub is_tray_open: Bool = true,
+  pub is_tray_open: Bool,
   is_blocked: Bool,
   crowd: Crowd,
   feedback: gpu.Buffer<Feedback>,
@@ -35,9 +35,16 @@ pub type Simulation {
   outcomes: gpu.Buffer<u32>,
 }
 
-pub fn Simulation.new(wall: Layout, bag: Bag, material: Material?) -> Simulation {
+// In a test, each marble has one go, and the tray starts shut.
+pub fn Simulation.new(
+  wall: Layout,
+  bag: Bag,
+  material: Material?,
+  is_test: Bool = false,
+) -> Simulation {
   // A new bag is tipped straight into the bottle.
   all = List.filled_by(bag.count, k => Body {
+    marble: Marble(is_test: is_test),
     number: u32(k),
     material: bag.material_of(k, material),
     seat: Seat { ahead: u32(k), ridden: lift.ride_steps },
@@ -49,6 +56,7 @@ pub fn Simulation.new(wall: Layout, bag: Bag, material: Material?) -> Simulation
     timetable: Timetable(bag),
     crowd: Crowd(bag.count, bag.radius),
     hung: wall,
+    is_tray_open: not is_test,
     is_blocked: bottle.blocker(wall) is not none,
     rig: Rig(wall),
     feedback: rig.no_feedback(),
@@ -210,7 +218,7 @@ fn Simulation.count_row(edit self) {
     (a, b) => a +% b,
     k => {
       body = @bodies.items()[k]
-      is_ready = body.marble.place == :lift and body.seat.is_ready(row_size)
+      is_ready = body.marble.can_be_poured() and body.seat.is_ready(row_size)
       if is_ready and not @rig.lingers_in_bottle() { (0, 1) } else { none }
     },
   )

@@ -280,8 +280,8 @@ test "a marble rolls down a ramp that sticks out of the room, and stops on nothi
 
 // The first `count` marbles of a bag. Small marbles are the easiest to force into a rim, and a
 // whole bag of them would take too long.
-fn part_of(bag: Bag, count: Size, hung: [Piece]) -> Simulation {
-  var run = Simulation(Layout.of(hung), bag, none)
+fn part_of(bag: Bag, count: Size, hung: [Piece], is_test: Bool = false) -> Simulation {
+  var run = Simulation(Layout.of(hung), bag, none, is_test: is_test)
   run.bodies = gpu.Buffer.of(List.filled_by(count, k => Body {
     ..run.bodies.items()[k],
     material: Material.all[k % 3],
@@ -955,4 +955,37 @@ test "a bowl whose lip is just over the bottle's top doesn't block it" {
     Referee(part_of(:jar, 10, [Piece { kind: :bowl, x: 380, y: 119, angle: -138, size: 123 }]))
   referee.play(20)
   expect referee.count(:run) == 10
+}
+
+// ## One go each
+
+test "in a test, each marble of any bag is poured once, and then waits in the lift or the tray" {
+  set_time_limit(120s)
+  (bag, is_bare) = (Bag.all[each(0..Bag.all.size)], each(true, false))
+  count = min(bag.count, 50)
+  var run = part_of(bag, count, if is_bare { [] } else { scattering[..] }, is_test: true)
+  var pours = List.filled(count, 0)
+  for _ in 0..30 * 60 {
+    was_waiting = run.bodies.items().map(body => body.marble.place == :lift)
+    run.step()
+    for k, body in run.bodies.items() {
+      if was_waiting[k] and body.marble.place != :lift { pours[k] += 1 }
+    }
+  }
+
+  report = await run.take_tally().read()
+  expect pours.all(times => times == 1)
+  expect report.census == Census { in_lift: report.finishes, in_tray: report.spills.sum() }
+  expect (if is_bare { report.census.in_lift } else { report.census.in_tray }) > 0
+}
+
+test "a marble that has had its go lies still in the bottle" {
+  var run = Simulation(Layout.of([]), :single, none, is_test: true)
+  _ = await report_after(edit run, 8)
+  places = List.filled_by(20, _ => {
+    run.step()
+    machine.rider_position(run.bodies.items()[0], run.bag, run.timetable, run.time)
+  })
+
+  expect places.all(at => (at - vec2(room.spout_x, room.spout_y)).length() < 0.01)
 }

@@ -46,7 +46,10 @@ pub fn rider_position(body: Body, bag: Bag, timetable: Timetable, time: Time) ->
   // Some fly for longer than others, so that a scoopful lands as a shower.
   flight = saturate((shaft_top - scoop_y) / (110 + 70 * loft))
   toss = if body.seat.has_arrived() { 1 } else { flight }
-  in_bottle = queue_position(timetable.wait(body.seat), across, bag)
+
+  // One that has had its only go lies still, and doesn't edge forward for each beat.
+  until_beat = if body.marble.can_be_poured() { timetable.until_beat } else { 0 }
+  in_bottle = queue_position(Timetable { ..timetable, until_beat }.wait(body.seat), across, bag)
   arch = vec2(120, 10 - in_bottle.y) * (toss * (1 - toss))
 
   // One that was sent back is in its scoop from the start.
