@@ -70,7 +70,10 @@ fn meet(edit body: Body, radius: F32, slot: Slot, fitting: Fitting, mount: Mount
     is_pinned = body.is_backing_out and overlap > radius + half_width - strokes.widest_sag
     nudge += normal
       * (if is_pinned { -strokes.widest_sag } else { min(overlap, half_width) * easing })
-    if fitting.kind is not none { body.marble.touch(slot) }
+    if fitting.kind is not none {
+      body.marble.touch(slot)
+      body.touched |= marbles.bit(slot)
+    }
   }
 
   nudge

@@ -125,6 +125,11 @@ pub fn Marble.forget(edit self, slot: Slot) {
 
 pub spec fn Marble.has_fallen(self) -> Bool { @place == :run and is_below_rim(@spot) }
 
+// Its place, once any fall has been charged.
+pub fn Marble.whereabouts(self) -> Place {
+  if @place == :run and is_below_rim(@spot) { :tray } else { @place }
+}
+
 // If the marble has just fallen off the run, puts it in the tray and returns the piece to charge.
 pub fn Marble.spill(edit self) -> Slot? {
   spec has_fallen = (old self).has_fallen()

@@ -169,13 +169,15 @@ type Side = near | far | unsided
 data Encounter { side: Side = :unsided, layer: Layer = :back, is_up_a_side: Bool = false }
 
 // What's known of one marble's run. There's one suspect, unless it's too close to say whether the
-// marble has touched another piece since. `boarded` is the step in which it got into the lift.
-data Record { suspects: List<Int> = [ledger.spout], boarded: u32 = 0 }
+// marble has touched another piece since. `boarded` is the step in which it got into the lift, and
+// `met` has each piece that it has touched.
+data Record { suspects: List<Int> = [ledger.spout], boarded: u32 = 0, met: Set<Int> = Set() }
 
 // `blame` and `finishes` are the referee's own count. `presses` counts the times that a marble's
 // center was within a unit of a rim's middle, so that a test can tell that more than a bounce was
 // holding the marbles back. `steps_stalled` counts those since the bottle last poured or was
-// blocked.
+// blocked. `latest_news` is the last step in which a marble was poured, got home, spilled or touched
+// a piece that was new to it.
 pub type Referee {
   pub run: Simulation,
   pub readonly presses: Int = 0,
@@ -184,6 +186,7 @@ pub type Referee {
   pub readonly drained: Int = 0,
   pub readonly sent_back: Int = 0,
   pub readonly steps_stalled: Int = 0,
+  pub readonly latest_news: u32 = 0,
   reported_blame: List<Int> = List.filled(slot_count, 0),
   reported_finishes: Int = 0,
   latest_poured: u32 = 0,
@@ -320,6 +323,7 @@ fn Referee.tick(edit self) {
   var row = Row { after: @latest_poured }
   for number, before in earlier { @check_place(number, before, hung, bands, edit row) }
   @check_row(row, hung)
+  for number, before in earlier { @note_news(number, before) }
   for number, before in earlier { @follow(number, before, ledger.spout, hung[ledger.spout]) }
   for slot in 0..most_pieces {
     if @run.hung.slots[slot] is none { continue }
@@ -474,15 +478,19 @@ fn Referee.check_charge(edit self, number: Size, before: Body) {
   }
 }
 
-// A touch counts until the marble falls past the tray's rim. Of two at once, the later slot's does.
+fn Referee.note_news(edit self, number: Size, before: Body) {
+  after = @run.bodies.items()[number]
+  has_left_or_boarded = (before.marble.place == :lift) != (after.marble.place == :lift)
+  if has_left_or_boarded or has_fallen(before) != has_fallen(after) { @latest_news = @run.time.steps }
+}
+
+// A touch is to blame until the marble falls past the tray's rim. Of two at once, the later slot's is.
 fn Referee.note_touch(edit self, number: Size, before: Body, slot: Size, was: Mount) {
   after = @run.bodies.items()[number]
-  if after.marble.place != :run or not was.is_on_wall() { return }
-
-  is_poured = before.marble.place == :lift
-  if has_fallen(before) and not is_poured { return }
+  if after.marble.place == :lift or not was.is_on_wall() { return }
 
   // A marble is poured at the nearest grain to its outlet.
+  is_poured = before.marble.place == :lift
   doubt: F32 = if is_poured { 0.05 } else { slack }
   at = was.pose.to_local(
     if is_poured { @run.timetable.outlet(before.seat.ahead) } else { before.position() }
@@ -492,6 +500,14 @@ fn Referee.note_touch(edit self, number: Size, before: Body, slot: Size, was: Mo
 
   rim = if after.marble.layer_at(slot) == :front { shape.front } else { shape.back }
   gap = rim.distance_to(at) - half_width - @run.bag.radius
+  is_touching = gap < -doubt or (gap < doubt and (after.touched >> slot) & 1 == 1)
+  if is_touching and not @records[number].met.has(slot) {
+    @records[number].met.add(slot)
+    @latest_news = @run.time.steps
+  }
+
+  if has_fallen(before) and not is_poured { return }
+
   edit suspects = @records[number].suspects
   if gap < -doubt { suspects.clear() }
   if gap < doubt and not suspects.has(slot) { suspects.push(slot) }

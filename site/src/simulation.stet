@@ -13,11 +13,13 @@ import ./lift { Seat, Timetable }
 import ./marbles { Marble, Place }
 import ./mounts { Feedback }
 import ./rig { Rig }
+import ./stopwatch { Stopwatch }
 import ./tally { Tally }
 import ./tracks { Track }
 
 // `queued` is a single counter of the seats that are taken in the lift, and `tickets` has its value
 // for each marble that's boarding. `pouring` counts the marbles in the row that's being poured.
+// Only a test has a `watch`.
 pub type Simulation {
   pub readonly bag: Bag,
   pub readonly bodies: gpu.Buffer<Body>,
@@ -33,6 +35,7 @@ pub type Simulation {
   tickets: gpu.Buffer<u32?>,
   pouring: gpu.Buffer<u32>,
   outcomes: gpu.Buffer<u32>,
+  watch: Stopwatch?,
 }
 
 // In a test, each marble has one go, and the tray starts shut.
@@ -64,6 +67,7 @@ pub fn Simulation.new(
     tickets: gpu.Buffer<u32?>.filled(bag.count, none),
     pouring: gpu.Buffer.of([u32(0)]),
     outcomes: tally.no_outcomes(),
+    watch: if is_test { Stopwatch(bag.count) } else { none },
   }
 }
 
@@ -121,7 +125,7 @@ fn Simulation.clear_around(edit self, slot: Slot) {
 }
 
 pub fn Simulation.take_tally(edit self) -> Tally {
-  Tally(@bodies, replace(edit @outcomes, tally.no_outcomes()))
+  Tally(@bodies, replace(edit @outcomes, tally.no_outcomes()), @time, @watch)
 }
 
 // Moves everything on by a sixtieth of a second.
@@ -141,6 +145,8 @@ pub fn Simulation.tick(edit self) {
   @move_marbles()
   @rig.tick(edit @feedback, hinges.counterweight(@bag.count))
   @time.ticks_left -= 1
+  if @time.ticks_left > 0 { return }
+  if edit @watch is some(watch) { watch.observe(@bodies, @time.steps) }
 }
 
 // Counts each marble that has spilled, or is about to board the lift from the run.

@@ -3,6 +3,7 @@ import shading { Vec2, vec2 }
 import ./art/machine
 import ./ledger { Slot }
 import ./pieces { Kind, Piece }
+import ./progress { Progress }
 import ./referee { Referee }
 import ./room
 import ./tally { Census, Report }
@@ -290,6 +291,7 @@ fn part_of(bag: Bag, count: Size, hung: [Piece], is_test: Bool = false) -> Simul
   run.crowd = Crowd(count, bag.radius)
   run.tickets = gpu.Buffer<u32?>.filled(count, none)
   run.queued = gpu.Buffer.of([u32(count)])
+  if is_test { run.watch = Stopwatch(count) }
   run
 }
 
@@ -988,4 +990,78 @@ test "a marble that has had its go lies still in the bottle" {
   })
 
   expect places.all(at => (at - vec2(room.spout_x, room.spout_y)).length() < 0.01)
+}
+
+// ## The end of a test
+
+// Plays a test as the page does. A tally is taken after each `ticks`, and `lag` more have been
+// taken by the time that it's heard.
+fn play_out(edit run: Simulation, ticks: Size = 120, lag: Size = 1) {
+  var progress = Progress(run.bodies.size), unheard = List<Report>()
+  while not progress.is_over() {
+    for _ in 0..ticks {
+      if progress.allows_tick(run.time) { run.tick() }
+    }
+
+    unheard.push(await run.take_tally().read())
+    if unheard.size > lag { progress.hear(unheard.remove(0)) }
+  }
+}
+
+test "a marble that's stuck ends the test 15 seconds after it first touched the bowl, however late that's heard" {
+  var (run, watched) = (part_of(:single, 1, [basin], is_test: true), part_of(:single, 1, [basin]))
+  while watched.bodies.items()[0].marble.last_touched != 0 { watched.step() }
+
+  await play_out(edit run, ticks: each(1, 13, 120, 20_000), lag: each(0, 1, 9))
+  expect run.time == Time { steps: watched.time.steps + 15 * 60 }
+  expect run.time.steps / 60 == 15
+}
+
+test "a marble that spills in the last step of the 15 seconds isn't stuck, and the test goes on" {
+  var run = part_of(:jar, 2, [basin], is_test: true)
+  var progress = Progress(2)
+  for _ in 0..120 { run.step() }
+  progress.hear(await run.take_tally().read())
+  while progress.allows_tick(Time { steps: run.time.steps + 1 }) { run.step() }
+
+  run.bodies.each((k, edit body) => {
+    if k == 0 { _ = body.marble.roll_to(bodies.spot_at(vec2(800, 888)), []) }
+    if k == 0 { body.velocity = vec2(0, 200) }
+  })
+
+  run.step()
+  expect not progress.allows_tick(run.time)
+  progress.hear(await run.take_tally().read())
+  expect progress.allows_tick(run.time) and not progress.is_over()
+}
+
+// The step at which a test should end, from what the referee sees of each marble.
+fn refereed_end(take run: Simulation) -> u32 {
+  var referee = Referee(run)
+  while referee.run.time.steps < referee.latest_news + 15 * 60 {
+    referee.play(1)
+    if referee.finishes + referee.blame.sum() == referee.run.bodies.size { break }
+  }
+
+  referee.run.time.steps
+}
+
+test "a test of any wall ends when the referee says, however late the page hears" (
+  seed: u32,
+  bag: Bag,
+) {
+  set_time_limit(10m)
+  var rng = random.new(seed)
+  count = min(bag.count, 4)
+
+  // The pieces are under the spout, and one is a bowl, so that marbles often stick.
+  hung = random_wall(seed)[..3]
+      .map(piece => piece.moved_to(vec2(F32(150 + rng.below(300)), F32(480 + rng.below(400)))))
+    + [Piece { ..basin, y: 500 + rng.below(300) }]
+  var run = part_of(bag, count, hung, is_test: true)
+  await play_out(edit run, ticks: 1 + rng.below(500), lag: rng.below(4))
+
+  end = refereed_end(part_of(bag, count, hung, is_test: true))
+  is_anyone_stuck = run.bodies.items().any(body => body.marble.place == :run)
+  expect if is_anyone_stuck { run.time == Time { steps: end } } else { run.time.steps >= end }
 }

@@ -1,8 +1,9 @@
 // Counting marbles on the GPU, and bringing the counts back to the page.
 import gpu
-import ./bodies { Body }
+import ./bodies { Body, Time }
 import ./ledger
 import ./marbles { Place }
+import ./stopwatch { Stopwatch }
 
 pub data Census { on_run: Int = 0, in_lift: Int = 0, in_tray: Int = 0 }
 
@@ -12,13 +13,14 @@ pub const home = ledger.slot_count
 pub fn no_outcomes() -> gpu.Buffer<u32> { gpu.Buffer.filled(home + 1, u32(0)) }
 
 // Where the marbles were at one instant, and how their runs have ended since the last tally.
-pub type Tally { places: gpu.Buffer<u32>, outcomes: gpu.Buffer<u32> }
-pub data Report { census: Census, spills: List<u32>, finishes: Int }
+// `steps` had ended by then, and only a test has any news.
+pub type Tally { places: gpu.Buffer<u32>, outcomes: gpu.Buffer<u32>, steps: u32, latest_news: gpu.Buffer<u32>? }
+pub data Report { census: Census, spills: List<u32>, finishes: Int, steps: u32 = 0, latest_news: u32 = 0 }
 
-pub fn Tally.new(all: gpu.Buffer<Body>, take outcomes: gpu.Buffer<u32>) -> Tally {
+pub fn Tally.new(all: gpu.Buffer<Body>, take outcomes: gpu.Buffer<u32>, time: Time, watch: Stopwatch?) -> Tally {
   var places = gpu.Buffer.filled(Place.all.size, u32(0))
   places.edit_items((edit counts) => count_places(all.items(), edit counts))
-  Tally { places, outcomes }
+  Tally { places, outcomes, steps: time.steps_ended(), latest_news: watch?.latest_news() }
 }
 
 fn count_places(all: [Body], edit counts: [u32]) {
@@ -34,7 +36,12 @@ fn count_places(all: [Body], edit counts: [u32]) {
   })
 }
 
-pub fn Tally.read(self) -> Report { Report.of(await @places.read(), await @outcomes.read()) }
+pub fn Tally.read(self) -> Report {
+  var report = Report.of(await @places.read(), await @outcomes.read())
+  report.steps = @steps
+  if @latest_news is some(latest) { report.latest_news = (await latest.read())[0] }
+  report
+}
 
 fn Report.of(places: [u32], outcomes: [u32]) -> Report {
   Report {
