@@ -15,7 +15,9 @@ pub const tick_seconds: F32 = 1.0 / 480.0
 // `steps` counts those that have begun, and the latest has `ticks_left` to go.
 pub data Time { steps: u32 = 0, ticks_left: u32 = 0 }
 
-pub fn Time.steps_ended(self) -> u32 { if @ticks_left == 0 { @steps } else { @steps -% 1 } }
+pub fn Time.steps_ended(self) -> u32 {
+  if @ticks_left == 0 { @steps } else { @steps -% 1 }
+}
 
 // This is far below the real thing, so that the eye can follow a marble.
 pub const gravity: F32 = 420
@@ -28,8 +30,8 @@ const least_bounce: F32 = 25
 
 // `slack` is the fraction of a grain between the marble's spot and its position. `spin` is the
 // speed of its surface, clockwise. `crossings` has a bit for each loop whose way in it's passing in
-// front of, and `touched` for each piece that it has met on this run. It `is_backing_out` after every
-// other move that's refused.
+// front of, and `touched` for each piece that it has met on this run. It `is_backing_out` after
+// every other move that's refused.
 pub data Body {
   marble: Marble = Marble(),
   number: u32 = 0,

@@ -1,5 +1,6 @@
-// How far a test has got, and when it ends. The page only hears from the GPU now and then, and late.
-// So the world waits at the step where the test would end, until it's known whether there was news.
+// How far a test has got, and when it ends. The page only hears from the GPU now and then, and
+// late. So the world waits at the step where the test would end, until it's known whether there was
+// news.
 import ./bodies { Time }
 import ./tally { Report }
 
@@ -25,6 +26,4 @@ pub fn Progress.allows_tick(self, time: Time) -> Bool {
   time.steps_ended() < Int(@latest_news) + patience
 }
 
-pub fn Progress.is_over(self) -> Bool {
-  @done == @count or @steps >= Int(@latest_news) + patience
-}
+pub fn Progress.is_over(self) -> Bool { @done == @count or @steps >= Int(@latest_news) + patience }

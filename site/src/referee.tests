@@ -176,8 +176,8 @@ data Record { suspects: List<Int> = [ledger.spout], boarded: u32 = 0, met: Set<I
 // `blame` and `finishes` are the referee's own count. `presses` counts the times that a marble's
 // center was within a unit of a rim's middle, so that a test can tell that more than a bounce was
 // holding the marbles back. `steps_stalled` counts those since the bottle last poured or was
-// blocked. `latest_news` is the last step in which a marble was poured, got home, spilled or touched
-// a piece that was new to it.
+// blocked. `latest_news` is the last step in which a marble was poured, got home, spilled or
+// touched a piece that was new to it.
 pub type Referee {
   pub run: Simulation,
   pub readonly presses: Int = 0,
@@ -481,10 +481,13 @@ fn Referee.check_charge(edit self, number: Size, before: Body) {
 fn Referee.note_news(edit self, number: Size, before: Body) {
   after = @run.bodies.items()[number]
   has_left_or_boarded = (before.marble.place == :lift) != (after.marble.place == :lift)
-  if has_left_or_boarded or has_fallen(before) != has_fallen(after) { @latest_news = @run.time.steps }
+  if has_left_or_boarded or has_fallen(before) != has_fallen(after) {
+    @latest_news = @run.time.steps
+  }
 }
 
-// A touch is to blame until the marble falls past the tray's rim. Of two at once, the later slot's is.
+// A touch is to blame until the marble falls past the tray's rim. Of two at once, the later slot's
+// is.
 fn Referee.note_touch(edit self, number: Size, before: Body, slot: Size, was: Mount) {
   after = @run.bodies.items()[number]
   if after.marble.place == :lift or not was.is_on_wall() { return }

@@ -9,6 +9,9 @@ import ./mounts { Feedback, Mount, track_at_home }
 import ./pieces { Piece, Pose }
 import ./tracks { Track }
 
+// Two rims whose distances differ by less than this are equally near, however the sums are rounded.
+const rounding: F32 = 0.01
+
 // Each Buffer has an item for every slot.
 pub type Rig {
   pub readonly fittings: gpu.Buffer<Fitting>,
@@ -32,6 +35,20 @@ pub fn Rig.pose(self, slot: Slot) -> Pose { @mounts.items()[slot].pose }
 // Whether a point is in or beside a piece, as that's drawn just now.
 pub fn Rig.is_around(self, slot: Slot, point: Vec2) -> Bool {
   @fitting(slot).is_around(@pose(slot).to_local(point))
+}
+
+// The piece whose rim is nearest as it's drawn just now, or the one in the lower slot on a tie.
+pub fn Rig.nearest_piece(self, point: Vec2) -> Slot? {
+  var nearest: Slot? = none, least: F32 = 0
+  for slot in 0..most_pieces {
+    (fitting, local) = (@fitting(slot), @pose(slot).to_local(point))
+    for stroke in fitting.strokes[..fitting.stroke_count] {
+      distance = (local - stroke.nearest(local)).length()
+      if nearest is none or distance < least - rounding { (nearest, least) = (slot, distance) }
+    }
+  }
+
+  nearest
 }
 
 // Whether a point is in or beside any piece that `remount` will take off the wall or hang again.

@@ -13,6 +13,7 @@ import ./lift { Seat, Timetable }
 import ./marbles { Marble, Place }
 import ./mounts { Feedback }
 import ./rig { Rig }
+import ./scores { Fate, Outcome }
 import ./stopwatch { Stopwatch }
 import ./tally { Tally }
 import ./tracks { Track }
@@ -22,6 +23,7 @@ import ./tracks { Track }
 // Only a test has a `watch`.
 pub type Simulation {
   pub readonly bag: Bag,
+  material: Material?,
   pub readonly bodies: gpu.Buffer<Body>,
   pub readonly hung: Layout,
   pub readonly rig: Rig,
@@ -55,6 +57,7 @@ pub fn Simulation.new(
 
   Simulation {
     bag,
+    material,
     bodies: gpu.Buffer.of(all),
     timetable: Timetable(bag),
     crowd: Crowd(bag.count, bag.radius),
@@ -73,6 +76,8 @@ pub fn Simulation.new(
 
 // Brings the pieces into line with a changed layout. While time stands still, they can't glide.
 pub fn Simulation.rearrange(edit self, wall: Layout, can_glide: Bool = true) {
+  require @watch is none  // A test is of one wall.
+
   @end_runs(is_lift_working: false)
 
   // A hand changes one piece at a time. If more have changed, they're the pieces of another run,
@@ -126,6 +131,22 @@ fn Simulation.clear_around(edit self, slot: Slot) {
 
 pub fn Simulation.take_tally(edit self) -> Tally {
   Tally(@bodies, replace(edit @outcomes, tally.no_outcomes()), @time, @watch)
+}
+
+// What a test comes to, if it ends now.
+pub fn Simulation.read_outcome(self) -> Outcome? {
+  watch = try @watch
+  var fates = gpu.Buffer.filled(@bodies.size, Fate.waiting)
+  fates.each((k, edit fate) => {
+    body = @bodies.items()[k]
+    fate = Fate.of(
+      body.marble,
+      watch.steps_run(k),
+      @rig.nearest_piece(body.position()) else ledger.spout,
+    )
+  })
+
+  Outcome.of(@hung, @bag, @material, await fates.read())
 }
 
 // Moves everything on by a sixtieth of a second.

@@ -6,6 +6,7 @@ import ./pieces { Kind, Piece }
 import ./progress { Progress }
 import ./referee { Referee }
 import ./room
+import ./runs { Run }
 import ./tally { Census, Report }
 import ./tracks { Layer }
 
@@ -1064,4 +1065,97 @@ test "a test of any wall ends when the referee says, however late the page hears
   end = refereed_end(part_of(bag, count, hung, is_test: true))
   is_anyone_stuck = run.bodies.items().any(body => body.marble.place == :run)
   expect if is_anyone_stuck { run.time == Time { steps: end } } else { run.time.steps >= end }
+}
+
+// ## What a test comes to
+
+fn tested(wall: Layout, bag: Bag, material: Material?) -> (Outcome, Simulation) {
+  var run = Simulation(wall, bag, material, is_test: true)
+  await play_out(edit run)
+  (await run.read_outcome() else panic("the test is over"), run)
+}
+
+test "a lone glass marble scores 250 on a bare wall, and about 1,390 on the grand tour" {
+  bare = (await tested(Layout.of([]), :single, :glass)).0.card
+  expect (bare.home, bare.spilled, bare.stuck, bare.score()) == (1, 0, 0, 100)
+  expect bare.describe_ride() == "2.5 s" and bare.points() == 250
+
+  tour = (await tested(Run.grand_tour.layout(), :single, :glass)).0.card
+  expect tour.describe_ride() == "13.9 s" and tour.points() == 1_390
+  expect (tour.wall, tour.bag, tour.material) == (Run.grand_tour.layout(), :single, some(:glass))
+}
+
+test "the ride is the time from spout to lift, and leaves out both the bottle and the spills" {
+  set_time_limit(120s)
+  var watched = Simulation(Layout.of([]), :handful, none, is_test: true)
+  var steps_on_run = List.filled(100, 0)
+  for _ in 0..40 * 60 {
+    watched.step()
+    for k, body in watched.bodies.items() {
+      if body.marble.place == :run { steps_on_run[k] += 1 }
+    }
+  }
+
+  home = watched.bodies.items().filter(body => body.marble.place == :lift)
+  seconds = F64(home.sum(body => steps_on_run[body.number])) / F64(home.size) / 60
+  card = (await tested(Layout.of([]), :handful, none)).0.card
+  expect card.home == home.size
+    and card.spilled > 0
+    and card.ride == (seconds * 10).round().to_int()
+}
+
+test "one long ramp spills a whole handful, which stays in the tray" {
+  set_time_limit(120s)
+  slide = Piece { kind: :ramp, x: 330, y: 400, angle: 20, size: 160 }
+  (Outcome { card, stuck }, run) = await tested(Layout.of([slide]), :handful, none)
+  expect (card.home, card.spilled, card.stuck, card.score(), card.ride, card.points())
+    == (0, 100, 0, 0, none, 0)
+  expect stuck.worst_piece() is none
+  expect run.bodies.items()
+    .all(body => body.marble.place == :tray and body.marble.last_touched == 0)
+}
+
+test "marbles that pile up in a bowl are all stuck under that bowl, though most never touched it" {
+  set_time_limit(120s)
+  hung: List<Piece> = each([basin, Piece { ..basin, x: 1200 }], [Piece { ..basin, x: 1200 }, basin])
+  slot = hung.find(basin) else panic("it's on the wall")
+  (Outcome { card, stuck }, run) = await tested(Layout.of(hung), :handful, none)
+  expect card.home == 0 and 96 <= card.stuck <= 100 and 35 <= run.time.steps / 60 <= 38
+  expect stuck.ranking().map(share => (share.slot, share.spills)) == [(slot, card.stuck)]
+  expect run.bodies.items().count(body => body.touched == 0) > 50
+}
+
+test "of a thousand on the grand tour, most get home, some spill, and a few stick at the bowl" {
+  set_time_limit(10m)
+  (Outcome { card, stuck }, run) = await tested(Run.grand_tour.layout(), :jar, none)
+  expect (card.home - 912).abs() < 20
+    and (card.spilled - 62).abs() < 20
+    and (card.stuck - 26).abs() < 10
+  expect card.ride is some(137..=141) and stuck.blame[10] > card.stuck * 3 / 4
+
+  var ended = run
+  expect (await ended.take_tally().read()).census
+    == Census { on_run: card.stuck, in_lift: card.home, in_tray: card.spilled }
+}
+
+fn nearest(hung: [Piece], point: Vec2) -> Slot? { Rig(Layout.of(hung)).nearest_piece(point) }
+
+test "a marble counts under the nearest rim, and not the nearest middle, and under the lower slot on a tie" {
+  (ramp, orange) =
+    (Piece { kind: :ramp, x: 800, y: 400, size: 160 }, Piece { kind: :orange, x: 1000, y: 320 })
+  expect nearest([orange, ramp], vec2(1000, 380)) == 1
+    and nearest([ramp, orange], vec2(1000, 370)) == 1
+  expect nearest([], vec2(1000, 380)) is none
+
+  left = Piece { kind: :ramp, x: 680, y: 400, angle: each(20, 45, 61) }
+  right = Piece { ..left.flipped(), x: 900 }
+  expect nearest([left, right], vec2(790, 410)) == 0 and nearest([right, left], vec2(790, 410)) == 0
+}
+
+test "the nearest rim is the one that's drawn, while a cup is tipped" {
+  hung = [Piece { kind: :ramp, x: 255, y: 420, size: 70 }, Piece { kind: :cup, x: 255, y: 300 }]
+  var run = Simulation(Layout.of(hung), :single, none, is_test: true)
+  expect run.rig.nearest_piece(vec2(280, 385)) == 0
+  while run.rig.mounts.items()[1].stance.swing < 1.8 { run.step() }
+  expect run.rig.nearest_piece(vec2(280, 385)) == 1
 }

@@ -25,6 +25,8 @@ pub fn Stopwatch.observe(edit self, all: gpu.Buffer<Body>, step: u32) {
   })
 }
 
+pub fn Stopwatch.steps_run(self, number: Size) -> u32 { @laps.items()[number].steps_run }
+
 // The one item is the latest step that had any news.
 pub fn Stopwatch.latest_news(self) -> gpu.Buffer<u32> {
   var latest = gpu.Buffer.of([u32(0)])

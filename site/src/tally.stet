@@ -14,10 +14,27 @@ pub fn no_outcomes() -> gpu.Buffer<u32> { gpu.Buffer.filled(home + 1, u32(0)) }
 
 // Where the marbles were at one instant, and how their runs have ended since the last tally.
 // `steps` had ended by then, and only a test has any news.
-pub type Tally { places: gpu.Buffer<u32>, outcomes: gpu.Buffer<u32>, steps: u32, latest_news: gpu.Buffer<u32>? }
-pub data Report { census: Census, spills: List<u32>, finishes: Int, steps: u32 = 0, latest_news: u32 = 0 }
+pub type Tally {
+  places: gpu.Buffer<u32>,
+  outcomes: gpu.Buffer<u32>,
+  steps: u32,
+  latest_news: gpu.Buffer<u32>?,
+}
 
-pub fn Tally.new(all: gpu.Buffer<Body>, take outcomes: gpu.Buffer<u32>, time: Time, watch: Stopwatch?) -> Tally {
+pub data Report {
+  census: Census,
+  spills: List<u32>,
+  finishes: Int,
+  steps: u32 = 0,
+  latest_news: u32 = 0,
+}
+
+pub fn Tally.new(
+  all: gpu.Buffer<Body>,
+  take outcomes: gpu.Buffer<u32>,
+  time: Time,
+  watch: Stopwatch?,
+) -> Tally {
   var places = gpu.Buffer.filled(Place.all.size, u32(0))
   places.edit_items((edit counts) => count_places(all.items(), edit counts))
   Tally { places, outcomes, steps: time.steps_ended(), latest_news: watch?.latest_news() }
