@@ -833,3 +833,160 @@ test "in a flood, the blame of several pieces adds up to the tray, and is kept a
   resize(tab, 320, 600)
   expect is_in_view(tab, css(".accusation"))
 }
+
+// ## Testing a run
+
+// The wall isn't drawn, so the frames may as well be as long as the world allows.
+fn open_for_test(hung: [Piece]) -> BrowserTab {
+  tab = open_with(hung)
+  tab.set_frame_rate(30)
+  tab
+}
+
+// Few frames are needed while nothing should move.
+fn idle(tab: BrowserTab, time: Duration) {
+  tab.set_frame_rate(2)
+  wait(time)
+  tab.set_frame_rate(30)
+  wait(500ms)
+}
+
+// These change whenever the lift's scoops move.
+fn shaft_colors(tab: BrowserTab) -> List<TestColor> {
+  look(tab)
+  List.filled_by(20, k => color(tab, 44, F64(500 + 6 * k)))
+}
+
+fn await_result(tab: BrowserTab, within: Duration) -> List<Text> {
+  expect becomes_true(within, () => tab.is_visible("Done"))
+  tab.texts(css(".result dd"))
+}
+
+fn is_playing(tab: BrowserTab) -> Bool {
+  tab.count(css(".progress, .result")) == 0 and tab.is_visible("Since the last change")
+}
+
+const lone_result: List<Text> = ["1", "0", "0", "100%", "2.5 s", "250"]
+
+test "a lone marble on a bare wall gets 250 points, in slow motion and with a long pause too" {
+  set_time_limit(40m)
+  tab = open_for_test([])
+  tab.click("Glass")
+  tab.click("Test this run")
+  expect tab.texts(css(".progress")) == ["Testing: 0 of 1 done"]
+    and tab.is_disabled("Test this run")
+  expect await_result(tab, 3500ms) == lone_result
+  scoops = shaft_colors(tab)
+  idle(tab, 10s)
+  expect tab.texts(css(".census dd")) == ["0", "1", "0"] and shaft_colors(tab) == scoops
+
+  tab.click("Slow motion")
+  tab.click("Test this run")
+  wait(4s)
+  tab.click("Pause")
+  idle(tab, 20s)
+  expect tab.texts(css(".progress")) == ["Testing: 0 of 1 done"]
+  tab.click("Pause")
+  expect await_result(tab, 8s) == lone_result
+}
+
+fn is_gate_shut(tab: BrowserTab) -> Bool { is_red(color(tab, 118, 1000)) }
+
+const long_slide = Piece { kind: :ramp, x: 330, y: 400, angle: 20, size: 160 }
+
+test "a test keeps its spills in the tray though the drain is on, and Done opens its gate again" {
+  set_time_limit(40m)
+  tab = open_for_test([long_slide])
+  tab.click("100")
+  tab.click("Test this run")
+  wait(10s)
+  in_tray = figures(tab, ".census dd")[2]
+  expect in_tray > 20 and tab.texts(css(".progress")) == ["Testing: {in_tray} of 100 done"]
+
+  expect await_result(tab, 15s) == ["0", "100", "0", "0%", "–", "0"]
+  expect tab.texts(css(".census dd")) == ["0", "0", "100"]
+  expect tab.texts(css(".accusation")) == ["Worst piece: 100 of 100 spills"]
+  expect tab.texts(css(".blame li")) == ["Ramp 100"]
+  look(tab)
+  expect is_gate_shut(tab)
+
+  tab.click("Done")
+  expect is_playing(tab) and tab.texts(css(".census dd")) == ["0", "100", "0"]
+  expect tab.is_checked("Drain the tray into the lift")
+  wait(300ms)
+  look(tab)
+  expect figures(tab, ".census dd")[0] > 0 and not is_gate_shut(tab)
+}
+
+type Interruption = nudge | stop | undo | wood | same_bag | other_tab | lost_gpu
+
+fn interrupt(tab: BrowserTab, how: Interruption) {
+  match how {
+    :nudge => tab.press("right")
+    :stop => tab.click(if tab.is_visible("Stop") { "Stop" } else { "Done" })
+    :undo => tab.click("Undo")
+    :wood => tab.click("Wood")
+    :same_bag => tab.click("1")
+    :other_tab => tab.store(:local, "run", json.encode(Layout.of([shelf.flipped()])))
+    :lost_gpu => tab.lose_gpu(missing_for: 1s)
+  }
+}
+
+test "Stop, any edit, or choosing a bag calls off a test or closes its result, and a fresh bag pours" {
+  set_time_limit(40m)
+  tab = open_for_test([shelf])
+  has_ended = each(false, true)
+  ways: List<Interruption> = if has_ended { [:nudge, :stop, :wood] } else { Interruption.all }
+  for how in ways {
+    for key in ["n", "up"] { tab.press(key) }
+    tab.click("Test this run")
+    if has_ended {
+      _ = await_result(tab, 4s)
+    } else {
+      wait(if how == :nudge { 2s } else { 300ms })
+    }
+
+    expect not is_playing(tab)
+
+    interrupt(tab, how)
+    expect is_playing(tab) and tab.texts(css(".census dd")) == ["0", "1", "0"]
+    expect becomes_true(5s, () => tab.texts(css(".census dd")) == ["1", "0", "0"])
+    expect is_playing(tab) and tab.texts(css(".results dd")) == ["0", "0", "–"]
+  }
+}
+
+test "choosing a piece, zooming and the drain's switch don't call off a test" {
+  set_time_limit(40m)
+  tab = open_for_test([shelf])
+  tab.click("Test this run")
+  wait(1s)
+  slide(tab, vec2(1200, 600), vec2(1200, 600))
+  expect tab.texts(css(".banner b")) == ["Ramp"]
+  tab.click("Zoom in")
+  tab.click("Drain the tray into the lift")
+  expect await_result(tab, 2200ms) == lone_result
+}
+
+test "a test that's called off while its last count is on its way back has no result"
+    with Courier = SlowCourier {} {
+  set_time_limit(40m)
+  tab = open_for_test([deflector])
+  tab.click("Test this run")
+  wait(3s)
+  expect tab.texts(css(".progress")) == ["Testing: 0 of 1 done"]
+
+  is_edited = each(true, false)
+  if is_edited { tab.click("Cup") }
+  Courier.is_stalled = false
+  wait(400ms)
+  expect tab.is_visible("Done") == not is_edited
+}
+
+test "no test can start while the bottle is blocked, or with no GPU" {
+  set_time_limit(40m)
+  tab = open_with([Piece { kind: :orange, x: 265, y: 196 }])
+  expect tab.is_disabled("Test this run")
+  for key in ["n", "backspace"] { tab.press(key) }
+  expect tab.is_enabled("Test this run")
+  expect open_tab("/", browser: "old").is_disabled("Test this run")
+}

@@ -2,7 +2,6 @@
 // word of a blocked bottle.
 import icons { Icon }
 import shading { vec2 }
-import ./bottle
 import ./commands { Tool }
 import ./pointer
 import ./trial
@@ -20,7 +19,7 @@ pub view Labels() {
       <Icon name={icons.rotate_cw}/>
     </span>
     <PieceTools name={workshop.wall.name_of(slot)}/>
-  } else {
+  } else if trial.phase is :playing {
     <p class="banner hint">"Drag any piece, or take one from the drawer"</p>
   }
 }
@@ -45,10 +44,8 @@ view Accusation() {
 }
 
 view Blockage() {
-  live blocker = bottle.blocker(workshop.wall)
-
   <div role="status">
-    if @blocker is some(slot) {
+    if workshop.blocker is some(slot) {
       <p class="banner blockage">"The bottle is blocked by {workshop.wall.name_of(slot)}"</p>
     }
   </div>

@@ -23,6 +23,11 @@ h2 { color: var(--muted-foreground); font: 600 0.7rem var(--font-sans); letter-s
 dt { color: var(--muted-foreground); font-size: 0.75rem; }
 dd { color: var(--tint, inherit); font-size: 1.2rem; font-weight: 600; }
 
+section:focus { outline: none; }
+.verdict { display: flex; align-items: center; justify-content: space-between; gap: 0.5rem; font-variant-numeric: tabular-nums; }
+.result { row-gap: 0.4rem; }
+.points { --tint: #ffe2b3; }
+
 .blame { display: grid; gap: 3px; list-style: none; font-variant-numeric: tabular-nums; }
 .blame li { position: relative; isolation: isolate; display: flex; justify-content: space-between; margin: 0; padding: 0.15rem 0.5rem; overflow: hidden; border-radius: 0.3rem; background: #ffffff0a; }
 .blame i { position: absolute; inset: 0 auto 0 0; z-index: -1; background: #ffffff1f; transition: width 0.25s linear; }

@@ -1,5 +1,7 @@
 // The side panel, where a person chooses the marbles and reads how they've fared.
 import ./bags { Bag, Material }
+import ./scores { Outcome }
+import ./stage
 import ./trial
 import ./workshop
 
@@ -7,8 +9,9 @@ pub view Panel() {
   <aside>
     <h1>"Kitchen Marble Flood"</h1>
     <Marbles/>
+    <Test/>
     <Whereabouts/>
-    <Blame/>
+    if trial.phase is :playing { <RunningScore/> }
     <p class="legend muted">"Rare route" <span></span> "Popular"</p>
   </aside>
 }
@@ -39,6 +42,49 @@ view Marbles() {
   </section>
 }
 
+view Test() {
+  live can_start =
+    trial.phase is not :testing(_) and workshop.blocker is none and stage.has_gpu != false
+
+  <section tabindex="-1">
+    <h2>"Test"</h2>
+    <div class="choices">
+      <button disabled={not @can_start} on.click={trial.start_test()}>"Test this run"</button>
+    </div>
+    if trial.phase is :testing(progress) {
+      <div class="verdict">
+        <p class="progress">
+          "Testing: {progress.done.with_commas()} of {progress.count.with_commas()} done"
+        </p>
+        <button on.click={trial.call_off()}>"Stop"</button>
+      </div>
+      <Blame/>
+    }
+    if trial.phase is :ended(outcome) { <Result outcome={outcome}/> }
+  </section>
+}
+
+view Result(outcome: Outcome) {
+  card = outcome.card
+
+  <div class="verdict">
+    <p role="status">"The test is over"</p>
+    <button class="primary" on.click={trial.call_off()}>"Done"</button>
+  </div>
+  <dl class="figures result">
+    <div><dt>"Got home"</dt><dd>{card.home.with_commas()}</dd></div>
+    <div><dt>"Spilled"</dt><dd>{card.spilled.with_commas()}</dd></div>
+    <div><dt>"Stuck"</dt><dd>{card.stuck.with_commas()}</dd></div>
+    <div><dt>"Score"</dt><dd>"{card.score()}%"</dd></div>
+    <div><dt>"Ride"</dt><dd>{card.describe_ride()}</dd></div>
+    <div class="points"><dt>"Points"</dt><dd>{card.points().with_commas()}</dd></div>
+  </dl>
+  if card.spilled > 0 {
+    <h2>"What spilled them"</h2>
+    <Blame/>
+  }
+}
+
 view Whereabouts() {
   <section>
     <h2>"Where they are"</h2>
@@ -64,7 +110,7 @@ view Whereabouts() {
   </section>
 }
 
-view Blame() {
+view RunningScore() {
   live runs = trial.finishes + trial.book.spills
 
   <section>
@@ -82,14 +128,18 @@ view Blame() {
     if trial.book.spills == 0 {
       <p class="muted">"No piece is to blame for anything yet."</p>
     }
-    <ol class="blame" aria-label="Spills by piece">
-      for share in trial.book.ranking() {
-        <li class.worst={trial.book.worst_piece() == share.slot}>
-          <i style.width="{share.spills * 100 / trial.book.spills}%"></i>
-          <span>{workshop.wall.name_of(share.slot)}</span>
-          <b>{share.spills.with_commas()}</b>
-        </li>
-      }
-    </ol>
+    <Blame/>
   </section>
+}
+
+view Blame() {
+  <ol class="blame" aria-label="Spills by piece">
+    for share in trial.book.ranking() {
+      <li class.worst={trial.book.worst_piece() == share.slot}>
+        <i style.width="{share.spills * 100 / trial.book.spills}%"></i>
+        <span>{workshop.wall.name_of(share.slot)}</span>
+        <b>{share.spills.with_commas()}</b>
+      </li>
+    }
+  </ol>
 }

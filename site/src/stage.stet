@@ -14,7 +14,7 @@ const most_ticks_per_frame = 16.5
 const ms_between_tallies = 250.0
 
 var screen: HTMLCanvasElement? = none
-var has_gpu: Bool? = none
+pub var has_gpu: Bool? = none
 
 // A browser may take its GPU away, as after a long sleep, and then have none for a while.
 task find_gpu {
@@ -23,6 +23,7 @@ task find_gpu {
     if @has_gpu == true {
       await gpu.lost()
       @has_gpu = none
+      trial.call_off()
     }
 
     await sleep(2s)
@@ -33,6 +34,7 @@ task find_gpu {
 task forget_old_run {
   restart on workshop.wall
 
+  trial.call_off()
   trial.clear_results()
 }
 
@@ -46,7 +48,8 @@ task play {
   restart on trial.attempt
 
   trial.clear_results()
-  var kitchen = World(workshop.wall, trial.bag, trial.material)
+  is_test = trial.phase is :testing(_)
+  var kitchen = World(workshop.wall, trial.bag, trial.material, is_test)
   var last_frame = await Window.next_frame(), unspent = 0.5
   var last_tally = last_frame
   loop {
@@ -55,9 +58,11 @@ task play {
     // A slow GPU makes the world run slowly, and doesn't fall ever further behind.
     unspent = min(unspent + (now - last_frame) * ticks_per_ms * trial.pace, most_ticks_per_frame)
     last_frame = now
-    catch_up(edit kitchen)
+
+    // A test keeps its wall, and its shut tray.
+    if not is_test { catch_up(edit kitchen) }
     while unspent >= 1.0 {
-      kitchen.tick()
+      if trial.allows_tick(kitchen.run.time) { kitchen.tick() }
       unspent -= 1.0
     }
 
@@ -67,6 +72,11 @@ task play {
     }
 
     show(kitchen, canvas)
+
+    // Calling the test off restarts this task, so an outcome that's on its way back is dropped.
+    if trial.is_test_over {
+      trial.end_test(await kitchen.run.read_outcome() else panic("the whole bag has been poured"))
+    }
   }
 }
 

@@ -1,7 +1,11 @@
-// The test that's under way: which marbles are being poured, and how they've fared.
+// What's under way: which marbles are being poured, whether it's a test, and how they've fared.
 import ./bags { Bag, Material }
+import ./bodies { Time }
 import ./ledger { Ledger }
+import ./progress { Progress }
+import ./scores { Outcome }
 import ./tally { Census, Tally }
+import ./workshop
 
 // A real GPU takes some frames to answer, and a test's takes none. So each report passes through
 // here on its way back, where a test can hold it up.
@@ -15,6 +19,9 @@ pub PromptCourier is Courier {
   fn carry(self, _spills: Int) -> Courier.carry { :delivered }
 }
 
+pub type Phase = playing | testing(Progress) | ended(Outcome)
+
+pub var phase = Phase.playing
 pub var bag = Bag.jar
 pub var material: Material? = none
 pub var is_tray_open = true
@@ -31,12 +38,42 @@ pub var finishes = 0
 
 tested claim @census.on_run + @census.in_lift + @census.in_tray == @bag.count
 
+// A result is for the wall and the bag that are on show, and agrees with the counts and the blame.
+tested claim if @phase is :ended(Outcome { card, .. }) {
+  (card.wall, card.bag, card.material) == (workshop.wall, @bag, @material)
+    and @census == Census { on_run: card.stuck, in_lift: card.home, in_tray: card.spilled }
+    and (@finishes, @book.spills) == (card.home, card.spilled)
+}
+
 pub fn pour(chosen_bag: Bag, chosen_material: Material?) {
-  (@bag, @material) = (chosen_bag, chosen_material)
+  (@bag, @material, @phase) = (chosen_bag, chosen_material, :playing)
   @attempt += 1
   @census = Census { in_lift: chosen_bag.count }
   clear_results()
 }
+
+pub fn start_test() {
+  if workshop.blocker is not none { return }
+  pour(@bag, @material)
+  (@phase, @is_paused) = (:testing(Progress(@bag.count)), false)
+}
+
+// Leaves a test or its result, for ordinary play.
+pub fn call_off() {
+  if @phase is not :playing { pour(@bag, @material) }
+}
+
+pub fn allows_tick(time: Time) -> Bool {
+  match @phase {
+    :playing => true
+    :testing(progress) => progress.allows_tick(time)
+    :ended(_) => false
+  }
+}
+
+pub live is_test_over = @phase is :testing(progress) and progress.is_over()
+
+pub fn end_test(outcome: Outcome) { @phase = :ended(outcome) }
 
 pub fn open_tray(is_open: Bool) { @is_tray_open = is_open }
 
@@ -58,4 +95,5 @@ pub action record(take counted: Tally) {
   @census = report.census
   @finishes += report.finishes
   for slot, spills in report.spills { @book.charge(slot, spills) }
+  if edit @phase is :testing(progress) { progress.hear(report) }
 }

@@ -4,6 +4,7 @@ import storage
 import extra/undo
 import widgets/dialog
 import widgets/toasts
+import ./bottle
 import ./layout { Layout }
 import ./ledger { Slot }
 import ./pieces { Kind, Piece }
@@ -22,6 +23,7 @@ var grip: Grip? = none
 
 pub live selected_piece: Piece? = if @selected is some(slot) { @wall.get(slot) } else { none }
 pub live is_dragging = @grip is not none
+pub live blocker = bottle.blocker(@wall)
 
 // Nothing on the wall is unsaved, unless it's in someone's hand.
 tested claim @grip is not none or @wall == @saved.value

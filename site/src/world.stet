@@ -27,9 +27,9 @@ pub type World {
   slots: gpu.Buffer<Slot>,
 }
 
-pub fn World.new(wall: Layout, bag: Bag, material: Material?) -> World {
+pub fn World.new(wall: Layout, bag: Bag, material: Material?, is_test: Bool) -> World {
   World {
-    run: Simulation(wall, bag, material),
+    run: Simulation(wall, bag, material, is_test: is_test),
     chalk: Trails(),
     parts: gpu.Buffer.of(machine.Part.all),
     slots: gpu.Buffer.of(List.filled_by(ledger.most_pieces, slot => Slot(slot))),
