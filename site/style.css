@@ -6,6 +6,7 @@
   --font-size: 14px;
   --font-heading: Georgia, "Iowan Old Style", serif;
   --tomato: #d8351f;
+  --amber: #ffbf1f;
 }
 
 body { margin: 0; background: #1b1512; }

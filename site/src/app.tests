@@ -990,3 +990,51 @@ test "no test can start while the bottle is blocked, or with no GPU" {
   expect tab.is_enabled("Test this run")
   expect open_tab("/", browser: "old").is_disabled("Test this run")
 }
+
+const basin = Piece { kind: :bowl, x: 265, y: 400, size: 160 }
+
+test "a lone marble that sticks in a bowl ends the test after 16 seconds, with an amber label and no red" {
+  set_time_limit(40m)
+  tab = open_for_test([basin, Piece { ..basin, x: 1200 }])
+  tab.click("Test this run")
+  wait(15s)
+  expect tab.texts(css(".progress")) == ["Testing: 0 of 1 done"]
+  expect await_result(tab, 1500ms) == ["0", "0", "1", "0%", "–", "0"]
+  expect tab.texts(css(".stuck li")) == ["Bowl 1 1"]
+    and tab.count(css(".blame li, .accusation")) == 0
+  expect tab.texts(css(".stuck-here")) == ["1 stuck here"]
+  (label, foot) = (tab.bounding_box(css(".stuck-here")), on_page(tab, 265, 520))
+  expect (label.x + label.width / 2).is_near(foot.0, 12) and foot.1 < label.y < foot.1 + 30
+
+  tab.click("Done")
+  expect tab.count(css(".stuck, .stuck-here")) == 0
+}
+
+test "a bowl keeps some of a handful and spills others, and both labels can be read in any view" {
+  set_time_limit(40m)
+  tab = open_for_test([Piece { ..basin, size: 130 }, Piece { ..basin, x: 1200 }])
+  tab.click("100")
+  tab.click("Test this run")
+  wait(34s)
+  _ = await_result(tab, 15s)
+  [home, spilled, stuck, ..] = figures(tab, ".result dd") else panic("there are three counts")
+  expect spilled > 5 and stuck > 50 and home + spilled + stuck == 100
+  expect tab.texts(css(".stuck li")) == ["Bowl 1 {stuck}"]
+    and figures(tab, ".blame b").sum() == spilled
+  expect tab.texts(css(".stuck-here")) == ["{stuck} stuck here"]
+
+  (red, amber) = (css(".accusation"), css(".stuck-here"))
+  for (width, height) in [(1104, 700), (320, 600)] {
+    resize(tab, width, height)
+    for key in ["+", "+", "shift+up", "shift+left", "shift+down", "-"] {
+      for _ in 0..if key.size > 1 { 12 } else { 2 } {
+        expect is_in_view(tab, red) and is_in_view(tab, amber)
+        expect not tab.bounding_box(red).overlaps(tab.bounding_box(amber))
+        tab.press(key)
+      }
+    }
+
+    tab.press("-")
+    tab.press("-")
+  }
+}

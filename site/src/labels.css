@@ -36,7 +36,7 @@
 }
 
 /* --tip is how far along the label its tip is. Near an edge the label slides over, to stay in view. */
-.accusation {
+.label {
   --tip: clamp(100% - var(--right) + 1px, 50%, var(--left) - 1px);
   position: absolute;
   top: var(--above);
@@ -48,22 +48,30 @@
   padding: 0.2rem 0.65rem;
   translate: calc(-1 * var(--tip)) min(1.3rem, var(--below) - 100% - 1px);
   border-radius: 0.5rem;
-  background: var(--tomato);
+  background: var(--tint);
   box-shadow: 2px 4px 8px #0007;
-  color: white;
   font-size: 0.8rem;
   pointer-events: none;
 }
 
-.accusation::before {
+.accusation { --tint: var(--tomato); color: white; }
+.stuck-here { --tint: var(--amber); color: #241505; }
+
+/* A result's labels aren't covered by the tools of a piece that's chosen. */
+.final { z-index: 1; }
+
+.label::before {
   content: "";
   position: absolute;
   bottom: 100%;
   left: calc(var(--tip) - 0.45rem);
   border: solid transparent;
   border-width: 0 0.45rem 0.7rem;
-  border-bottom-color: var(--tomato);
+  border-bottom-color: var(--tint);
 }
+
+.over { translate: calc(-1 * var(--tip)) calc(-100% - 1.3rem); }
+.over::before { top: 100%; bottom: auto; scale: 1 -1; }
 
 .adrift::before { content: none; }
 

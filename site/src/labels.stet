@@ -1,17 +1,21 @@
-// What floats over the wall: the pointer to the worst piece, the tools for the chosen one, and
-// word of a blocked bottle.
+// What floats over the wall: the pointers to the worst piece and to where marbles stuck, the tools
+// for the chosen piece, and word of a blocked bottle.
 import icons { Icon }
-import shading { vec2 }
 import ./commands { Tool }
+import ./placards { Placard }
 import ./pointer
 import ./trial
 import ./workshop
 
-// In pixels. The label's tip stays this far inside the picture, so that it isn't cut off.
-const half_tip: F32 = 7
+live accusing: Placard? = if trial.book.worst_piece() is some(slot) {
+  workshop.wall.get(slot).map(piece => Placard.under(piece, pointer.eye))
+} else {
+  none
+}
 
 pub view Labels() {
   <Accusation/>
+  <StuckHere/>
   <Blockage/>
   if workshop.selected is some(slot) and workshop.selected_piece is some(piece) {
     knob = pointer.eye.to_page(piece.knob())
@@ -26,20 +30,43 @@ pub view Labels() {
 
 view Accusation() {
   slot = trial.book.worst_piece() else return
-  piece = workshop.wall.get(slot) else return
-  (target, picture) = (pointer.eye.to_page(piece.underside()), pointer.eye.canvas)
-  at = target.max(vec2(half_tip, 0)).min(picture - vec2(half_tip, 0))
+  placard = @accusing else return
 
-  // If the piece is out of view, the label waits at the nearest edge, with no tip.
+  <Label placard={placard} class="accusation">
+    "Worst piece: " <b>{trial.book.describe_share(slot)}</b>
+  </Label>
+}
+
+view StuckHere() {
+  :ended(outcome) = trial.phase else return
+  first = outcome.stuck.ranking().first() else return
+  piece = workshop.wall.get(first.slot) else return
+  placard = if @accusing is some(red) {
+    Placard.avoiding(red, piece, pointer.eye)
+  } else {
+    Placard.under(piece, pointer.eye)
+  }
+
+  <Label placard={placard} class="stuck-here">
+    <b>{first.spills.with_commas()}</b> " stuck here"
+  </Label>
+}
+
+view Label(placard: Placard, children: view(), ...p) {
+  (at, picture) = (placard.at, pointer.eye.canvas)
+
   <p
-    class="accusation"
-    class.adrift={(at - target).length() > half_tip}
+    class="label"
+    class.adrift={placard.is_adrift}
+    class.over={placard.is_over}
+    class.final={trial.phase is :ended(_)}
     style.--left="{at.x}px"
     style.--right="{picture.x - at.x}px"
     style.--above="{at.y}px"
     style.--below="{picture.y - at.y}px"
+    ...
   >
-    "Worst piece: " <b>{trial.book.describe_share(slot)}</b>
+    children()
   </p>
 }
 

@@ -28,10 +28,11 @@ section:focus { outline: none; }
 .result { row-gap: 0.4rem; }
 .points { --tint: #ffe2b3; }
 
-.blame { display: grid; gap: 3px; list-style: none; font-variant-numeric: tabular-nums; }
-.blame li { position: relative; isolation: isolate; display: flex; justify-content: space-between; margin: 0; padding: 0.15rem 0.5rem; overflow: hidden; border-radius: 0.3rem; background: #ffffff0a; }
-.blame i { position: absolute; inset: 0 auto 0 0; z-index: -1; background: #ffffff1f; transition: width 0.25s linear; }
+.chart { display: grid; gap: 3px; list-style: none; font-variant-numeric: tabular-nums; }
+.chart li { position: relative; isolation: isolate; display: flex; justify-content: space-between; margin: 0; padding: 0.15rem 0.5rem; overflow: hidden; border-radius: 0.3rem; background: #ffffff0a; }
+.chart i { position: absolute; inset: 0 auto 0 0; z-index: -1; background: #ffffff1f; transition: width 0.25s linear; }
 .blame .worst i { background: var(--tomato); }
+.stuck .worst i { background: color-mix(in srgb, var(--amber) 55%, black); }
 
 .legend { display: flex; align-items: center; gap: 0.5rem; margin-top: auto; font-size: 0.75rem; }
 .legend span { flex: 1; height: 0.4rem; border-radius: 1rem; background: linear-gradient(to right, #3b4496, #9c3380, #cc8442); }

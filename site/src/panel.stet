@@ -1,5 +1,6 @@
 // The side panel, where a person chooses the marbles and reads how they've fared.
 import ./bags { Bag, Material }
+import ./ledger { Ledger, Slot }
 import ./scores { Outcome }
 import ./stage
 import ./trial
@@ -83,6 +84,12 @@ view Result(outcome: Outcome) {
     <h2>"What spilled them"</h2>
     <Blame/>
   }
+  if card.stuck > 0 {
+    <h2>"Where they stuck"</h2>
+    <Chart counts={outcome.stuck} class="stuck" aria-label="Stuck marbles by piece">
+      view name(slot) { "{outcome.name_of(slot)}" }
+    </Chart>
+  }
 }
 
 view Whereabouts() {
@@ -133,11 +140,17 @@ view RunningScore() {
 }
 
 view Blame() {
-  <ol class="blame" aria-label="Spills by piece">
-    for share in trial.book.ranking() {
-      <li class.worst={trial.book.worst_piece() == share.slot}>
-        <i style.width="{share.spills * 100 / trial.book.spills}%"></i>
-        <span>{workshop.wall.name_of(share.slot)}</span>
+  <Chart counts={trial.book} class="blame" aria-label="Spills by piece">
+    view name(slot) { "{workshop.wall.name_of(slot)}" }
+  </Chart>
+}
+
+view Chart(counts: Ledger, name: view(Slot), ...ol) {
+  <ol class="chart" ...>
+    for share in counts.ranking() {
+      <li class.worst={counts.worst_piece() == share.slot}>
+        <i style.width="{share.spills * 100 / counts.spills}%"></i>
+        <span>name(share.slot)</span>
         <b>{share.spills.with_commas()}</b>
       </li>
     }

@@ -127,15 +127,19 @@ pub fn Piece.distance_to(self, point: Vec2) -> F32 {
   min(from_hollow, (point - @nearest(point)).length())
 }
 
-// Where a label can point at the piece from below. It's never blamed for a part that's out of the
-// room or down in the tray, and a label there might not be seen.
-pub fn Piece.underside(self) -> Vec2 {
+pub fn Piece.underside(self) -> Vec2 { @side_toward(vec2(0, 200)) }
+
+pub fn Piece.topside(self) -> Vec2 { @side_toward(vec2(0, -200)) }
+
+// Where a label can point at the piece from one side. It's never blamed for a part that's out of
+// the room or down in the tray, and a label there might not be seen.
+fn Piece.side_toward(self, offset: Vec2) -> Vec2 {
   pose = @pose()
   points = @strokes()
     .flat_map(stroke => stroke.chords())
     .flat_map(((from, to)) => List.filled_by(9, k => pose.to_wall(from.mix(to, F32(k) / 8))))
     .filter(at => room.left_edge <= at.x <= room.right_edge and 0 <= at.y <= room.tray_rim)
-  points.min_by(at => (at - pose.at - vec2(0, 200)).length().bits()) else pose.at
+  points.min_by(at => (at - pose.at - offset).length().bits()) else pose.at
 }
 
 // Where the knob is by which a person turns the piece.

@@ -58,6 +58,10 @@ pub fn Scorecard.describe_ride(self) -> Text {
 // piece on the wall, they're under the spout.
 pub data Outcome { card: Scorecard, stuck: Ledger }
 
+pub fn Outcome.name_of(self, slot: Slot) -> Text {
+  if slot == ledger.spout { "No piece" } else { @card.wall.name_of(slot) }
+}
+
 spec fn steps_home(fate: Fate) -> Int {
   if fate is :home(steps) { steps } else { 0 }
 }

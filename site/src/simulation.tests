@@ -1138,6 +1138,15 @@ test "of a thousand on the grand tour, most get home, some spill, and a few stic
     == Census { on_run: card.stuck, in_lift: card.home, in_tray: card.spilled }
 }
 
+test "a marble that's on the run of a bare wall counts under no piece" {
+  var run = Simulation(Layout.of([]), :single, none, is_test: true)
+  expect await run.read_outcome() is none
+  _ = await report_after(edit run, 1)
+  outcome = await run.read_outcome() else panic("it's been poured")
+  expect outcome.stuck.ranking().map(share => (outcome.name_of(share.slot), share.spills))
+    == [("No piece", 1)]
+}
+
 fn nearest(hung: [Piece], point: Vec2) -> Slot? { Rig(Layout.of(hung)).nearest_piece(point) }
 
 test "a marble counts under the nearest rim, and not the nearest middle, and under the lower slot on a tie" {
