@@ -1,4 +1,5 @@
 // The bags of marbles that a run can be tested with.
+import json { Json }
 
 // The larger the crowd, the smaller its marbles, so that they all fit in the tray. The spout pours
 // a row of `lanes` marbles once every `beat` steps.
@@ -10,6 +11,8 @@ pub table Bag | count: Size | radius: F32 | lanes: u32 | beat: u32 {
   flood       | 50_000      | 1           | 40         | 1
 }
 
+pub Bag is Json
+
 // `grip` is the coefficient of friction, and `drag` is the share of its speed that the air takes
 // from a marble in a second.
 pub table Material | label: Str | mass: F32 | bounce: F32 | grip: F32 | drag: F32 {
@@ -17,6 +20,8 @@ pub table Material | label: Str | mass: F32 | bounce: F32 | grip: F32 | drag: F3
   wood             | "Wood"     | 0.45      | 0.66        | 0.5       | 0.045
   steel            | "Steel"    | 2         | 0.76        | 0.25      | 0.01
 }
+
+pub Material is Json
 
 // With no material chosen, a bag has all three, in layers like sand in a bottle.
 pub fn Bag.material_of(self, number: Size, chosen: Material?) -> Material {

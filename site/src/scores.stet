@@ -1,4 +1,5 @@
 // What a finished test comes to: its figures, and where its marbles stuck.
+import json { Json }
 import ./bags { Bag, Material }
 import ./layout { Layout }
 import ./ledger { Ledger, Slot }
@@ -32,6 +33,8 @@ pub data Scorecard {
   stuck: Size,
   ride: Size?,
 } where home + spilled + stuck == bag.count and (ride is none) == (home == 0)
+
+pub Scorecard is Json
 
 pub fn Scorecard.score(self) -> Int {
   claim result * @bag.count <= 100 * @home < (result + 1) * @bag.count

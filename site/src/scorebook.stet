@@ -1,0 +1,130 @@
+// The book of finished tests.
+import json { Json }
+import unicode
+import ./bags { Bag, Material }
+import ./layout { Layout }
+import ./scores { Scorecard }
+
+const most_entries = 30
+pub const longest_name = 40
+
+pub type Name = Text where 1 <= it.char_count() <= longest_name
+
+// It has a `given_name` once it's been renamed.
+pub data Entry { key number: Size, card: Scorecard, given_name: Name? = none }
+
+pub Entry is Json
+
+pub fn Entry.name(self) -> Text { @given_name else "Test {@number}" }
+
+// The entries are oldest first, and `latest_number` is the highest that has ever been given out.
+pub type Scorebook { pub readonly entries: List<Entry> = [], latest_number: Size = 0 }
+  where entries.size <= most_entries
+  claim every entry in @entries { entry.number <= @latest_number }
+  claim every later in 0..@entries.size {
+    every earlier in 0..later { @entries[earlier].number < @entries[later].number }
+  }
+
+pub Scorebook is Json
+
+pub fn Scorebook.new() -> Scorebook { Scorebook {} }
+
+pub fn Scorebook.get(self, number: Size) -> Entry? {
+  @entries.first_where(entry => entry.number == number)
+}
+
+// Returns the new entry, or none if the book is full of renamed ones.
+pub fn Scorebook.add(edit self, card: Scorecard) -> Entry? {
+  spec was = old @entries
+  claim (result is none) == (was.size == 30 and was.all(entry => entry.given_name is not none))
+  claim if result is none { identical(self, old self) }
+  claim if result is some(added) {
+    added == Entry { number: @latest_number, card }
+      and @latest_number == old @latest_number + 1
+      and if was.size < 30 {
+        @entries == was + [added]
+      } else {
+        any gone in 0..30 {
+          was[gone].given_name is none
+            and was[..gone].all(entry => entry.given_name is not none)
+            and @entries == was[..gone] + was[gone + 1..] + [added]
+        }
+      }
+  }
+
+  // An entry that someone has named is never pushed out.
+  claim every entry in was { entry.given_name is none or @entries.has(entry) }
+
+  if @entries.size == most_entries {
+    _ = @entries.remove(try @entries.find_where(entry => entry.given_name is none))
+  }
+
+  @latest_number += 1
+  added = Entry { number: @latest_number, card }
+  @entries.push(added)
+  added
+}
+
+// Nothing changes if the name is blank, too long, or the one that the entry has already.
+pub fn Scorebook.rename(edit self, number: Size, typed: Str) {
+  claim @latest_number == old @latest_number and @entries.size == (old @entries).size
+  claim every k, was in old @entries {
+    @entries[k]
+      == if was.number == number {
+        Entry { ..was, given_name: @entries[k].given_name }
+      } else {
+        was
+      }
+  }
+
+  k = @entries.find_where(entry => entry.number == number) else return
+  name = Name.of(unicode.trim(typed)) else return
+  if name != @entries[k].name() { @entries[k].given_name = name }
+}
+
+pub fn Scorebook.delete(edit self, number: Size) {
+  claim @entries == (old @entries).filter(entry => entry.number != number)
+  claim @latest_number == old @latest_number
+
+  @entries.retain(entry => entry.number != number)
+}
+
+fn Entry.is_for(self, bag: Bag, material: Material?) -> Bool {
+  @card.bag == bag and @card.material == material
+}
+
+// The latest entry for a bag and a material.
+pub fn Scorebook.latest(self, bag: Bag, material: Material?) -> Entry? {
+  claim if result is some(found) {
+    @entries.has(found) and found.card.bag == bag and found.card.material == material
+  }
+
+  claim every entry in @entries {
+    if entry.card.bag == bag and entry.card.material == material {
+      result is some(found) and entry.number <= found.number
+    }
+  }
+
+  @entries.last_where(entry => entry.is_for(bag, material))
+}
+
+// The entries for a bag and a material, most points first, and the earlier first on a tie.
+pub fn Scorebook.group(self, bag: Bag, material: Material?) -> List<Entry> {
+  claim is_permutation(
+    result,
+    @entries.filter(entry => entry.card.bag == bag and entry.card.material == material),
+  )
+  claim every k in 1..result.size {
+    (above, below) = (result[k - 1], result[k])
+    above.card.points() > below.card.points()
+      or (above.card.points() == below.card.points() and above.number <= below.number)
+  }
+
+  @entries
+    .filter(entry => entry.is_for(bag, material))
+    .sorted_by(entry => (-entry.card.points(), entry.number))
+}
+
+pub fn Scorebook.has_wall(self, wall: Layout) -> Bool {
+  @entries.any(entry => entry.card.wall == wall)
+}
