@@ -5,6 +5,7 @@ import ./commands { Command }
 import ./layout { Layout }
 import ./pieces { Kind, Piece }
 import ./runs { Run }
+import ./scorebook { Scorebook, book_of, card_of }
 
 with test_tabs
 
@@ -866,6 +867,10 @@ fn is_playing(tab: BrowserTab) -> Bool {
   tab.count(css(".progress, .result")) == 0 and tab.is_visible("Since the last change")
 }
 
+fn saved_book(tab: BrowserTab) -> Scorebook {
+  json.decode<Scorebook>(tab.stored(:local, "scorebook") else return Scorebook())
+}
+
 const lone_result: List<Text> = ["1", "0", "0", "100%", "2.5 s", "250"]
 
 test "a lone marble on a bare wall gets 250 points, in slow motion and with a long pause too" {
@@ -876,6 +881,7 @@ test "a lone marble on a bare wall gets 250 points, in slow motion and with a lo
   expect tab.texts(css(".progress")) == ["Testing: 0 of 1 done"]
     and tab.is_disabled("Test this run")
   expect await_result(tab, 3500ms) == lone_result
+  expect tab.is_visible("Saved as Test 1") and tab.count(css(".comparison")) == 0
   scoops = shaft_colors(tab)
   idle(tab, 10s)
   expect tab.texts(css(".census dd")) == ["0", "1", "0"] and shaft_colors(tab) == scoops
@@ -888,6 +894,8 @@ test "a lone marble on a bare wall gets 250 points, in slow motion and with a lo
   expect tab.texts(css(".progress")) == ["Testing: 0 of 1 done"]
   tab.click("Pause")
   expect await_result(tab, 8s) == lone_result
+  expect tab.texts(css(".comparison")) == ["Test 1 got 1 home and 250 points"]
+  expect saved_book(tab) == book_of([card_of(250), card_of(250)])
 }
 
 fn is_gate_shut(tab: BrowserTab) -> Bool { is_red(color(tab, 118, 1000)) }
@@ -953,6 +961,8 @@ test "Stop, any edit, or choosing a bag calls off a test or closes its result, a
     expect becomes_true(5s, () => tab.texts(css(".census dd")) == ["1", "0", "0"])
     expect is_playing(tab) and tab.texts(css(".results dd")) == ["0", "0", "–"]
   }
+
+  expect saved_book(tab).entries.size == (if has_ended { ways.size } else { 0 })
 }
 
 test "choosing a piece, zooming and the drain's switch don't call off a test" {
@@ -980,6 +990,8 @@ test "a test that's called off while its last count is on its way back has no re
   Courier.is_stalled = false
   wait(400ms)
   expect tab.is_visible("Done") == not is_edited
+  expect saved_book(tab).entries.map(entry => entry.card.wall)
+    == (if is_edited { [] } else { [Layout.of([deflector])] })
 }
 
 test "no test can start while the bottle is blocked, or with no GPU" {
@@ -1037,4 +1049,55 @@ test "a bowl keeps some of a handful and spills others, and both labels can be r
     tab.press("-")
     tab.press("-")
   }
+}
+
+// ## The scorebook
+
+fn store_book(tab: BrowserTab, book: Scorebook, is_heard: Bool = true) {
+  tab.store(:local, "scorebook", json.encode(book), is_heard: is_heard)
+}
+
+fn saved_names(tab: BrowserTab) -> List<Text> { saved_book(tab).entries.map(entry => entry.name()) }
+
+// Tests a lone marble on a bare wall, and returns what's said about saving that.
+fn test_and_file(tab: BrowserTab) -> Text {
+  tab.click("Test this run")
+  expect await_result(tab, 3500ms) == lone_result
+  tab.texts(css(".verdict p"))[0]
+}
+
+test "a result says when it isn't saved, since every entry was renamed or the browser is full" {
+  set_time_limit(40m)
+  tab = open_for_test([])
+  tab.click("Glass")
+  var book = book_of(List.filled(30, card_of(910)))
+  book.rename(1, "Keep me")
+  store_book(tab, book)
+  tab.set_storage_full(true)
+  expect test_and_file(tab) == "Not saved in the scorebook" and saved_book(tab) == book
+
+  tab.set_storage_full(false)
+  expect test_and_file(tab) == "Saved as Test 31"
+  expect tab.texts(css(".comparison")) == ["Test 30 got 1 home and 910 points"]
+  book = saved_book(tab)
+  expect saved_names(tab)[..2] == ["Keep me", "Test 3"] and book.entries.size == 30
+
+  for entry in copy book.entries { book.rename(entry.number, "Mine") }
+  store_book(tab, book)
+  expect test_and_file(tab) == "Not saved in the scorebook" and saved_book(tab) == book
+}
+
+test "no entry is lost to another tab that saves during a test, or in the instant that it ends" {
+  set_time_limit(40m)
+  tab = open_for_test([])
+  var theirs = book_of([card_of(900)])
+  store_book(tab, theirs, is_heard: false)
+  expect test_and_file(tab) == "Saved as Test 2" and tab.count(css(".comparison")) == 0
+
+  // The other tab hadn't seen that one.
+  _ = theirs.add(card_of(800))
+  store_book(tab, theirs)
+  idle(tab, 1s)
+  expect saved_book(tab) == book_of([card_of(900), card_of(800), card_of(250, material: none)])
+  expect tab.is_visible("Saved as Test 3")
 }

@@ -25,6 +25,7 @@ dd { color: var(--tint, inherit); font-size: 1.2rem; font-weight: 600; }
 
 section:focus { outline: none; }
 .verdict { display: flex; align-items: center; justify-content: space-between; gap: 0.5rem; font-variant-numeric: tabular-nums; }
+.verdict p, .comparison { min-width: 0; overflow-wrap: anywhere; }
 .result { row-gap: 0.4rem; }
 .points { --tint: #ffe2b3; }
 

@@ -1,6 +1,8 @@
 // The side panel, where a person chooses the marbles and reads how they've fared.
 import ./bags { Bag, Material }
+import ./bookshelf
 import ./ledger { Ledger, Slot }
+import ./scorebook { Entry }
 import ./scores { Outcome }
 import ./stage
 import ./trial
@@ -65,11 +67,20 @@ view Test() {
   </section>
 }
 
+// An entry may have been renamed since the test ended, or pushed out by it.
+fn name_of(entry: Entry) -> Text { (bookshelf.book.get(entry.number) else entry).name() }
+
 view Result(outcome: Outcome) {
   card = outcome.card
 
   <div class="verdict">
-    <p role="status">"The test is over"</p>
+    <p role="status">
+      if bookshelf.filed is some(entry) {
+        "Saved as {name_of(entry)}"
+      } else {
+        "Not saved in the scorebook"
+      }
+    </p>
     <button class="primary" on.click={trial.call_off()}>"Done"</button>
   </div>
   <dl class="figures result">
@@ -80,6 +91,11 @@ view Result(outcome: Outcome) {
     <div><dt>"Ride"</dt><dd>{card.describe_ride()}</dd></div>
     <div class="points"><dt>"Points"</dt><dd>{card.points().with_commas()}</dd></div>
   </dl>
+  if bookshelf.earlier is some(entry) {
+    <p class="comparison muted">
+      "{name_of(entry)} got {entry.card.home.with_commas()} home and {entry.card.points().with_noun("point")}"
+    </p>
+  }
   if card.spilled > 0 {
     <h2>"What spilled them"</h2>
     <Blame/>

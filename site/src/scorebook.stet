@@ -65,6 +65,12 @@ pub fn Scorebook.add(edit self, card: Scorecard) -> Entry? {
   added
 }
 
+// Whether the book has no record of an entry that was added. One that's been deleted or pushed out
+// isn't lost, since its number has been used up.
+pub fn Scorebook.has_lost(self, entry: Entry) -> Bool {
+  entry.number > @latest_number or (@get(entry.number) is some(other) and other.card != entry.card)
+}
+
 // Nothing changes if the name is blank, too long, or the one that the entry has already.
 pub fn Scorebook.rename(edit self, number: Size, typed: Str) {
   claim @latest_number == old @latest_number and @entries.size == (old @entries).size

@@ -80,3 +80,15 @@ test "a saved book is read back whole, and not at all if its figures don't add u
   expect json.try_decode<Scorebook>(saved) == book
   expect json.try_decode<Scorebook>(saved.replace(`"stuck":0`, `"stuck":1`)) is none
 }
+
+test "an entry is lost if it was written over, and not if it was renamed or deleted" {
+  var book = book_of([card_of(250), card_of(250)])
+  entry = book.get(2) else panic("it was added")
+  expect book_of([card_of(250)]).has_lost(entry)
+    and book_of([card_of(250), card_of(900)]).has_lost(entry)
+
+  book.rename(2, "Mine")
+  expect not book.has_lost(entry)
+  book.delete(2)
+  expect not book.has_lost(entry)
+}

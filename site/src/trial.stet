@@ -1,6 +1,7 @@
 // What's under way: which marbles are being poured, whether it's a test, and how they've fared.
 import ./bags { Bag, Material }
 import ./bodies { Time }
+import ./bookshelf
 import ./ledger { Ledger }
 import ./progress { Progress }
 import ./scores { Outcome }
@@ -73,7 +74,10 @@ pub fn allows_tick(time: Time) -> Bool {
 
 pub live is_test_over = @phase is :testing(progress) and progress.is_over()
 
-pub fn end_test(outcome: Outcome) { @phase = :ended(outcome) }
+pub fn end_test(outcome: Outcome) {
+  @phase = :ended(outcome)
+  bookshelf.file(outcome.card)
+}
 
 pub fn open_tray(is_open: Bool) { @is_tray_open = is_open }
 
