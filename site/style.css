@@ -28,3 +28,14 @@ button.ghost:not([aria-pressed="true"]) { color: #f3e3cc; }
 dialog { width: 40rem; max-width: calc(100vw - 2rem); }
 dl.shortcuts { display: block; columns: 15rem; column-gap: 2rem; }
 dl.shortcuts > * { break-inside: avoid; }
+
+/* Each kind of piece, as it's sketched in the drawer and in the scorebook. */
+.ramp { --tint: #e3b074; }
+.spoon { --tint: #d5d9e0; }
+.funnel { --tint: #74d9a4; }
+.tube { --tint: #c9a57c; }
+.bowl { --tint: #8aa8ec; }
+.loop_the_loop { --tint: #f2a174; }
+.spatula { --tint: #ec4a3c; }
+.cup { --tint: #bfe4ee; }
+.orange { --tint: #ff9420; }

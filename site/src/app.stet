@@ -3,6 +3,7 @@ import widgets/dialog
 import widgets/shortcuts
 import widgets/toasts
 import widgets/tooltips
+import ./album { Album }
 import ./commands
 import ./drawer { Drawer }
 import ./panel { Panel }
@@ -27,6 +28,7 @@ view Page() {
     <Stage/>
     <Drawer/>
     <Panel/>
+    <Album/>
     <commands.Help/>
     <dialog.ConfirmDialog/>
     <toasts.ToastList/>

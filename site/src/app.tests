@@ -1,11 +1,14 @@
 import json
 import shading { Vec2, vec2 }
-import test_tabs { BrowserTab, TestColor, becomes_true, css, open_blank_tab, open_tab, wait }
+import test_tabs {
+  BrowserTab, TestColor, becomes_true, css, in_row, open_blank_tab, open_tab, wait,
+}
 import ./commands { Command }
 import ./layout { Layout }
 import ./pieces { Kind, Piece }
 import ./runs { Run }
 import ./scorebook { Scorebook, book_of, card_of }
+import ./scores { Scorecard }
 
 with test_tabs
 
@@ -965,7 +968,7 @@ test "Stop, any edit, or choosing a bag calls off a test or closes its result, a
   expect saved_book(tab).entries.size == (if has_ended { ways.size } else { 0 })
 }
 
-test "choosing a piece, zooming and the drain's switch don't call off a test" {
+test "choosing a piece, zooming, the drain's switch and opening the book don't call off a test" {
   set_time_limit(40m)
   tab = open_for_test([shelf])
   tab.click("Test this run")
@@ -974,7 +977,11 @@ test "choosing a piece, zooming and the drain's switch don't call off a test" {
   expect tab.texts(css(".banner b")) == ["Ramp"]
   tab.click("Zoom in")
   tab.click("Drain the tray into the lift")
-  expect await_result(tab, 2200ms) == lone_result
+  tab.click("Scorebook")
+  expect tab.count(css(".album .entry")) == 0
+  expect becomes_true(2200ms, () => tab.texts(css(".album .entry")) == ["Test 1"])
+  tab.click("Close")
+  expect tab.texts(css(".result dd")) == lone_result
 }
 
 test "a test that's called off while its last count is on its way back has no result"
@@ -1100,4 +1107,64 @@ test "no entry is lost to another tab that saves during a test, or in the instan
   idle(tab, 1s)
   expect saved_book(tab) == book_of([card_of(900), card_of(800), card_of(250, material: none)])
   expect tab.is_visible("Saved as Test 3")
+}
+
+const tour_card = Scorecard {
+  wall: Run.grand_tour.layout(),
+  bag: :jar,
+  material: none,
+  home: 912,
+  spilled: 62,
+  stuck: 26,
+  ride: 139,
+}
+
+const slide_card = Scorecard {
+  wall: Layout.of([long_slide]),
+  bag: :handful,
+  material: none,
+  home: 0,
+  spilled: 100,
+  stuck: 0,
+  ride: none,
+}
+
+fn open_book(book: Scorebook) -> BrowserTab {
+  tab = open_tab("/")
+  store_book(tab, book)
+  tab.click("Scorebook")
+  tab
+}
+
+test "the book groups its entries by bag and material, most points first, each with its figures and wall" {
+  on_tour = Scorecard { ..card_of(1_390), wall: Run.grand_tour.layout() }
+  tab = open_book(book_of([
+    card_of(250),
+    card_of(250),
+    on_tour,
+    card_of(1_400, material: :steel),
+    tour_card,
+    slide_card,
+  ]))
+  expect tab.texts(css(".album h3"))
+    == ["1 glass marble", "1 steel marble", "100 mixed marbles", "1,000 mixed marbles"]
+  expect tab.texts(css(".album tbody tr")) == [
+    "Test 3 1 0 0 100% 13.9 s 1,390",
+    "Test 1 1 0 0 100% 2.5 s 250",
+    "Test 2 1 0 0 100% 2.5 s 250",
+    "Test 4 1 0 0 100% 14.0 s 1,400",
+    "Test 6 0 100 0 0% – 0",
+    "Test 5 912 62 26 91% 13.9 s 1,264",
+  ]
+  expect tab.count(in_row("Test 3", css(".piece"))) == 11
+    and tab.count(in_row("Test 1", css(".piece"))) == 0
+  expect tab.attribute(in_row("Test 6", css(".piece")), "d") == "M 104 318 L 556 482 "
+}
+
+test "an empty book says so, and a full one shows all 30" {
+  tab = open_book(Scorebook())
+  expect tab.has_text(css(".album"), "nothing here yet")
+  store_book(tab, book_of(List.filled(30, card_of(250))))
+  expect tab.count(css(".album .entry")) == 30
+    and not tab.has_text(css(".album"), "nothing here yet")
 }

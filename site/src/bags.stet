@@ -27,3 +27,7 @@ pub Material is Json
 pub fn Bag.material_of(self, number: Size, chosen: Material?) -> Material {
   chosen else Material.all[number / @count.ceil_div(36) % 3]
 }
+
+pub fn Bag.describe(self, chosen: Material?) -> Text {
+  @count.with_noun("{chosen?.name else "mixed"} marble")
+}

@@ -29,13 +29,3 @@
 .utensil svg { width: 3rem; height: 1.9rem; fill: var(--tint); }
 line { stroke: var(--tint); stroke-width: 3px; stroke-linecap: round; vector-effect: non-scaling-stroke; }
 .ramp svg, .spatula svg { rotate: 14deg; }
-
-.ramp { --tint: #e3b074; }
-.spoon { --tint: #d5d9e0; }
-.funnel { --tint: #74d9a4; }
-.tube { --tint: #c9a57c; }
-.bowl { --tint: #8aa8ec; }
-.loop_the_loop { --tint: #f2a174; }
-.spatula { --tint: #ec4a3c; }
-.cup { --tint: #bfe4ee; }
-.orange { --tint: #ff9420; }

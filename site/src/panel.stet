@@ -1,4 +1,5 @@
 // The side panel, where a person chooses the marbles and reads how they've fared.
+import ./album
 import ./bags { Bag, Material }
 import ./bookshelf
 import ./ledger { Ledger, Slot }
@@ -53,6 +54,7 @@ view Test() {
     <h2>"Test"</h2>
     <div class="choices">
       <button disabled={not @can_start} on.click={trial.start_test()}>"Test this run"</button>
+      <button on.click={album.open()}>"Scorebook"</button>
     </div>
     if trial.phase is :testing(progress) {
       <div class="verdict">

@@ -5,7 +5,7 @@ import ./bags { Bag, Material }
 import ./layout { Layout }
 import ./scores { Scorecard }
 
-const most_entries = 30
+pub const most_entries = 30
 pub const longest_name = 40
 
 pub type Name = Text where 1 <= it.char_count() <= longest_name

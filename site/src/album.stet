@@ -1,0 +1,122 @@
+// The scorebook as it's shown: a table for each bag and material, with a sketch of each wall.
+import fields
+import extra/data_table
+import widgets/dialog
+import ./bags { Bag, Material }
+import ./bookshelf
+import ./fittings
+import ./layout { Layout }
+import ./pieces { Piece }
+import ./room
+import ./scorebook { Entry }
+
+var is_open = false
+
+pub fn open() { @is_open = true }
+
+const mixes: List<Material?> = [none] + Material.all.map(material => some(material))
+
+pub view Album() {
+  if not @is_open { return }
+  <dialog.Dialog class="album" aria-label="Scorebook" on.close={@is_open = false}>
+    <header>
+      <h2>"Scorebook"</h2>
+      <button on.click={@is_open = false}>"Close"</button>
+    </header>
+    if bookshelf.book.entries.is_empty() {
+      <p class="muted">"There's nothing here yet. Test a run, and it's kept with its points."</p>
+    }
+    for bag in Bag.all {
+      for k, material in mixes key k {
+        entries = bookshelf.book.group(bag, material)
+        if entries.is_empty() { continue }
+        <Group title={bag.describe(material)} entries={entries}/>
+      }
+    }
+  </dialog.Dialog>
+}
+
+data Line {
+  number: Size,
+  name: Text,
+  home: Text,
+  spilled: Text,
+  stuck: Text,
+  score: Text,
+  ride: Text,
+  points: Text,
+}
+
+Line is fields.Fields
+
+fn Line.of(entry: Entry) -> Line {
+  card = entry.card
+  Line {
+    number: entry.number,
+    name: entry.name(),
+    home: card.home.with_commas(),
+    spilled: card.spilled.with_commas(),
+    stuck: card.stuck.with_commas(),
+    score: "{card.score()}%",
+    ride: card.describe_ride(),
+    points: card.points().with_commas(),
+  }
+}
+
+fn figure(field: Str, label: Str) -> data_table.Column {
+  data_table.column(field, label, sortable: false, numeric: true)
+}
+
+view Group(title: Str, entries: List<Entry>) {
+  live columns = [
+    data_table.column("name", "Name", sortable: false),
+    figure("home", "Got home"),
+    figure("spilled", "Spilled"),
+    figure("stuck", "Stuck"),
+    figure("score", "Score"),
+    figure("ride", "Ride"),
+    figure("points", "Points"),
+  ]
+  live table = data_table.table(
+    entries.map(Line.of),
+    line => "{line.number}",
+    @columns,
+    query: data_table.Query { page_size: scorebook.most_entries },
+  )
+
+  <h3>{title}</h3>
+  <data_table.Table table={@table} label={title}>
+    view cell(line, field) {
+      entry = entries.first_where(other => other.number == line.number) else return
+      match field {
+        "name" => <div class="entry"><Sketch wall={entry.card.wall}/><b>{line.name}</b></div>
+        else => "{@table.cell_text(line, field)}"
+      }
+    }
+  </data_table.Table>
+}
+
+view Sketch(wall: Layout) {
+  chute = fittings.chute
+
+  <svg class="sketch" viewBox="0 0 {room.width} {room.height}" aria-hidden="true">
+    <path
+      class="fixture"
+      d="M {room.spout_x} 60 V {room.spout_y} M {chute.from.x} {chute.from.y} L {chute.to.x} {chute.to.y}"
+    />
+    for slot, entry in wall.slots key slot {
+      piece = entry else continue
+      <path class="piece {piece.kind.name}" d={outline(piece)}/>
+    }
+  </svg>
+}
+
+fn outline(piece: Piece) -> Text {
+  var path = ""
+  for (from, to) in piece.strokes().flat_map(stroke => stroke.chords()) {
+    (start, end) = (piece.pose().to_wall(from), piece.pose().to_wall(to))
+    path.add("M {start.x.round()} {start.y.round()} L {end.x.round()} {end.y.round()} ")
+  }
+
+  path
+}
