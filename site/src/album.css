@@ -7,3 +7,4 @@ h3 { margin: 1.2rem 0 0.4rem; color: #ffe2b3; font-size: 1rem; }
 .sketch { flex: none; width: 6rem; height: 4rem; border-radius: 0.3rem; background: #143c48; }
 path { fill: none; stroke: var(--tint); stroke-width: 1.5px; stroke-linecap: round; vector-effect: non-scaling-stroke; }
 .fixture { --tint: #ffffff59; }
+.actions { display: flex; align-items: center; justify-content: end; gap: 3px; }

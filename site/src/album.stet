@@ -9,10 +9,17 @@ import ./layout { Layout }
 import ./pieces { Piece }
 import ./room
 import ./scorebook { Entry }
+import ./workshop
 
 var is_open = false
 
 pub fn open() { @is_open = true }
+
+action bring_back(take wall: Layout) {
+  skip if running
+
+  if await workshop.replace_wall(wall) { @is_open = false }
+}
 
 const mixes: List<Material?> = [none] + Material.all.map(material => some(material))
 
@@ -76,6 +83,7 @@ view Group(title: Str, entries: List<Entry>) {
     figure("score", "Score"),
     figure("ride", "Ride"),
     figure("points", "Points"),
+    data_table.actions_column("Actions", width: 190),
   ]
   live table = data_table.table(
     entries.map(Line.of),
@@ -90,10 +98,17 @@ view Group(title: Str, entries: List<Entry>) {
       entry = entries.first_where(other => other.number == line.number) else return
       match field {
         "name" => <div class="entry"><Sketch wall={entry.card.wall}/><b>{line.name}</b></div>
+        "actions" => <Actions entry={entry}/>
         else => "{@table.cell_text(line, field)}"
       }
     }
   </data_table.Table>
+}
+
+view Actions(entry: Entry) {
+  <div class="actions">
+    <button class="small" on.click={bring_back(entry.card.wall)}>"Bring back"</button>
+  </div>
 }
 
 view Sketch(wall: Layout) {

@@ -1148,7 +1148,7 @@ test "the book groups its entries by bag and material, most points first, each w
   ]))
   expect tab.texts(css(".album h3"))
     == ["1 glass marble", "1 steel marble", "100 mixed marbles", "1,000 mixed marbles"]
-  expect tab.texts(css(".album tbody tr")) == [
+  expect tab.texts(css(".album tbody tr")).map(row => row.replace(" Bring back", "")) == [
     "Test 3 1 0 0 100% 13.9 s 1,390",
     "Test 1 1 0 0 100% 2.5 s 250",
     "Test 2 1 0 0 100% 2.5 s 250",
@@ -1167,4 +1167,44 @@ test "an empty book says so, and a full one shows all 30" {
   store_book(tab, book_of(List.filled(30, card_of(250))))
   expect tab.count(css(".album .entry")) == 30
     and not tab.has_text(css(".album"), "nothing here yet")
+}
+
+fn saved_wall(tab: BrowserTab) -> Layout? { json.try_decode<Layout>(try tab.stored(:local, "run")) }
+
+test "a wall that's in the book is replaced with no question, and is brought back as one step to undo" {
+  tab = open_tab("/")
+  tab.store(:local, "run", json.encode(slide_card.wall))
+  store_book(tab, book_of([slide_card]))
+  start_from(tab, "Switchback")
+  expect saved_wall(tab) == Run.switchback.layout()
+
+  tab.reload()
+  tab.click("Scorebook")
+  tab.click("Bring back")
+  expect saved_wall(tab) == slide_card.wall and tab.count(css("dialog")) == 0
+  tab.click("Undo")
+  expect saved_wall(tab) == Run.switchback.layout()
+
+  for key in ["n", "right"] { tab.press(key) }
+  nudged = saved_wall(tab)
+  tab.click("Scorebook")
+  tab.click("Bring back")
+  expect tab.is_visible("Replace your run?")
+  tab.click("Keep it")
+  expect saved_wall(tab) == nudged and nudged != Run.switchback.layout()
+  tab.click("Bring back")
+  tab.click("Replace it")
+  expect saved_wall(tab) == slide_card.wall and tab.count(css("dialog")) == 0
+}
+
+test "an entry's wall comes back with each piece in its own slot" {
+  var gapped = Run.fruit_salad.layout()
+  gapped.set(2, none)
+  tab = open_book(book_of([slide_card, Scorecard { ..tour_card, wall: gapped }]))
+  tab.click(in_row("Test 2", "Bring back"))
+  expect saved_wall(tab) == gapped
+
+  tab.click("Scorebook")
+  tab.click(in_row("Test 1", "Bring back"))
+  expect saved_wall(tab) == slide_card.wall
 }

@@ -4,6 +4,7 @@ import storage
 import extra/undo
 import widgets/dialog
 import widgets/toasts
+import ./bookshelf
 import ./bottle
 import ./layout { Layout }
 import ./ledger { Slot }
@@ -53,13 +54,19 @@ pub fn select_next() { @selected = @wall.piece_after(@selected) }
 pub action start_from(run: Run) {
   skip if running
 
-  if not await may_replace_wall() { return }
-  change_to(run.layout())
+  _ = await replace_wall(run.layout())
+}
+
+// Returns false if the person would rather keep the wall that's there.
+pub fn replace_wall(other: Layout) -> Bool {
+  if not await may_replace_wall() { return false }
+  change_to(other)
   @selected = none
+  true
 }
 
 fn may_replace_wall() -> Bool {
-  if Run.all.any(run => run.layout() == @wall) { return true }
+  if Run.all.any(run => run.layout() == @wall) or bookshelf.book.has_wall(@wall) { return true }
   await dialog.confirm(
     "Replace your run?",
     detail: "Undo can bring it back, but not after this page is closed or reloaded.",
