@@ -1,5 +1,6 @@
 // The scorebook as it's shown: a table for each bag and material, with a sketch of each wall.
 import fields
+import icons { Icon }
 import extra/data_table
 import widgets/dialog
 import ./bags { Bag, Material }
@@ -12,6 +13,7 @@ import ./scorebook { Entry }
 import ./workshop
 
 var is_open = false
+var renaming: Entry? = none
 
 pub fn open() { @is_open = true }
 
@@ -21,11 +23,24 @@ action bring_back(take wall: Layout) {
   if await workshop.replace_wall(wall) { @is_open = false }
 }
 
+action ask_to_delete(take entry: Entry) {
+  skip if running
+
+  is_sure = await dialog.confirm(
+    "Delete {entry.name()}?",
+    detail: "Its wall and its figures leave the scorebook for good.",
+    accept: "Delete it",
+    decline: "Keep it",
+    is_destructive: true,
+  )
+  if is_sure { bookshelf.delete(entry.number) }
+}
+
 const mixes: List<Material?> = [none] + Material.all.map(material => some(material))
 
 pub view Album() {
   if not @is_open { return }
-  <dialog.Dialog class="album" aria-label="Scorebook" on.close={@is_open = false}>
+  <dialog.Dialog class="album" tabindex="-1" aria-label="Scorebook" on.close={@is_open = false}>
     <header>
       <h2>"Scorebook"</h2>
       <button on.click={@is_open = false}>"Close"</button>
@@ -40,6 +55,33 @@ pub view Album() {
         <Group title={bag.describe(material)} entries={entries}/>
       }
     }
+  </dialog.Dialog>
+  if @renaming is some(entry) { <Renamer key={entry.number} entry={entry}/> }
+}
+
+view Renamer(entry: Entry) {
+  var typed = entry.name()
+  live is_too_long = scorebook.is_too_long(@typed)
+
+  fn rename() {
+    bookshelf.rename(entry.number, @typed)
+    @renaming = none
+  }
+
+  <dialog.Dialog class="renamer" aria-label="Rename the entry" on.close={@renaming = none}>
+    <form on.submit={rename()}>
+      <label>
+        "New name"
+        <input autofocus autocomplete="off" aria-invalid={@is_too_long} value={edit @typed}/>
+      </label>
+      <p class={if @is_too_long { "danger" } else { "muted" }}>
+        "Up to {scorebook.longest_name} characters. An entry that's been renamed is never pushed out."
+      </p>
+      <footer>
+        <button type="button" on.click={@renaming = none}>"Cancel"</button>
+        <button class="primary" disabled={@is_too_long}>"Save"</button>
+      </footer>
+    </form>
   </dialog.Dialog>
 }
 
@@ -83,7 +125,7 @@ view Group(title: Str, entries: List<Entry>) {
     figure("score", "Score"),
     figure("ride", "Ride"),
     figure("points", "Points"),
-    data_table.actions_column("Actions", width: 190),
+    data_table.actions_column("Actions", width: 170),
   ]
   live table = data_table.table(
     entries.map(Line.of),
@@ -108,6 +150,12 @@ view Group(title: Str, entries: List<Entry>) {
 view Actions(entry: Entry) {
   <div class="actions">
     <button class="small" on.click={bring_back(entry.card.wall)}>"Bring back"</button>
+    <button class="icon ghost" aria-label="Rename {entry.name()}" on.click={@renaming = entry}>
+      <Icon name={icons.pencil}/>
+    </button>
+    <button class="icon ghost" aria-label="Delete {entry.name()}" on.click={ask_to_delete(entry)}>
+      <Icon name={icons.trash}/>
+    </button>
   </div>
 }
 

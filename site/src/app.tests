@@ -720,7 +720,7 @@ test "Backspace leaves the chosen piece alone while the menu of runs is open" {
   expect saved_pieces(tab) == built[1..]
 }
 
-type Popup = menu | help | question
+type Popup = menu | help | question | scorebook
 
 test "no key edits the wall while a menu or a dialog is open" {
   set_time_limit(10m)
@@ -732,6 +732,7 @@ test "no key edits the wall while a menu or a dialog is open" {
     :menu => tab.click("Runs")
     :help => tab.press("?")
     :question => start_from(tab, "Switchback")
+    :scorebook => tab.click("Scorebook")
   }
 
   for command in Command.all {
@@ -1207,4 +1208,101 @@ test "an entry's wall comes back with each piece in its own slot" {
   tab.click("Scorebook")
   tab.click(in_row("Test 1", "Bring back"))
   expect saved_wall(tab) == slide_card.wall
+}
+
+fn rename(tab: BrowserTab, name: Str, typed: Str) {
+  tab.click("Rename {name}")
+  tab.type("New name", typed)
+  tab.press("enter")
+}
+
+test "an entry is renamed while a piece is chosen, and no key that's typed edits the wall" {
+  tab = open_tab("/")
+  tab.store(:local, "run", json.encode(slide_card.wall))
+  store_book(tab, book_of([slide_card]))
+  tab.press("n")
+  tab.click("Scorebook")
+  tab.click("Rename Test 1")
+  expect tab.is_focused("New name") and tab.value("New name") == "Test 1"
+  tab.type("New name", " Sam's slide pfqn?")
+  for _ in 0..5 { tab.press("backspace") }
+  tab.press("enter")
+  expect tab.texts(css(".album .entry")) == ["Sam's slide"] and saved_names(tab) == ["Sam's slide"]
+
+  tab.click("Close")
+  expect saved_wall(tab) == slide_card.wall and tab.texts(css(".banner b")) == ["Ramp"]
+  expect tab.count(css("dialog")) == 0 and tab.attribute("Pause", "aria-pressed") == "false"
+}
+
+test "a blank name changes nothing, and one that's too long can't be saved" {
+  book = book_of([slide_card])
+  tab = open_book(book)
+  rename(tab, "Test 1", "   ")
+  expect saved_book(tab) == book and tab.count(css(".renamer")) == 0
+
+  rename(tab, "Test 1", "x".repeat(41))
+  expect saved_book(tab) == book and tab.is_disabled("Save")
+  tab.type("New name", " {"x".repeat(40)} ")
+  tab.click("Save")
+  expect saved_names(tab) == ["x".repeat(40)]
+}
+
+test "deleting an entry asks first, and then its wall is no longer safe to replace" {
+  tab = open_book(book_of([slide_card, tour_card]))
+  tab.store(:local, "run", json.encode(slide_card.wall))
+  tab.click("Delete Test 1")
+  tab.click("Keep it")
+  expect saved_names(tab) == ["Test 1", "Test 2"]
+  tab.click("Delete Test 1")
+  tab.click("Delete it")
+  expect saved_names(tab) == ["Test 2"] and tab.texts(css(".album .entry")) == ["Test 2"]
+
+  tab.click("Bring back")
+  expect tab.is_visible("Replace your run?")
+}
+
+test "a change that the browser can't save is refused, and says so" {
+  tab = open_book(book_of([slide_card]))
+  tab.set_storage_full(true)
+  rename(tab, "Test 1", "A longer name")
+  expect tab.texts(css(".album .entry")) == ["Test 1"]
+  expect tab.is_visible("This browser couldn't save the scorebook.")
+}
+
+test "two tabs rename and delete at the same time, and neither undoes the other's work" {
+  first = open_book(book_of([card_of(300), card_of(200), card_of(100)]))
+  second = open_tab("/")
+  second.click("Scorebook")
+  first.click("Rename Test 1")
+  first.type("New name", "Ann's")
+  second.click("Delete Test 2")
+  first.click("Save")
+  first.click("Rename Test 2")
+  second.click("Delete it")
+  first.type("New name", "Too late")
+  first.click("Save")
+  rename(second, "Test 3", "Bo's")
+  for tab in [first, second] { expect tab.texts(css(".album .entry")) == ["Ann's", "Bo's"] }
+}
+
+test "on a phone, the whole of each entry and its buttons fit, even with the longest name" {
+  set_time_limit(10m)
+  var book = book_of([
+    tour_card,
+    Scorecard { ..tour_card, bag: :flood, home: 29_912, spilled: 10_062, stuck: 10_026 },
+  ])
+  book.rename(2, "W".repeat(40))
+  tab = open_book(book)
+  for width in [320, 390, 600, 740, 770, 800, 1280] {
+    tab.resize(width, 700)
+    expect not tab.overflows_horizontally(css(".album"))
+    expect tab.bounding_boxes(css(".entry b")).all(box => box.width >= 90)
+    for box in tab.bounding_boxes(css(".album button, .album .entry, .album td")) {
+      expect 0 <= box.x and box.x + box.width <= F64(width)
+    }
+  }
+
+  tab.resize(320, 600)
+  rename(tab, "Test 1", "On the phone")
+  expect saved_names(tab)[0] == "On the phone"
 }

@@ -1,5 +1,6 @@
 // The scorebook as it's kept in the browser, for every tab.
 import storage
+import widgets/toasts
 import ./scorebook { Entry, Scorebook }
 import ./scores { Scorecard }
 
@@ -24,6 +25,14 @@ pub action file(take card: Scorecard) {
 fn add(card: Scorecard) {
   @earlier = @book.latest(card.bag, card.material)
   @filed = save(it => it.add(card)) else none
+}
+
+pub fn rename(number: Size, typed: Str) { amend(it => it.rename(number, typed)) }
+
+pub fn delete(number: Size) { amend(it => it.delete(number)) }
+
+fn amend(make_change: pure fn(edit Scorebook)) {
+  if save(make_change) is none { toasts.show("This browser couldn't save the scorebook.") }
 }
 
 // Returns none if the browser can't save. A slot would then go on showing the change, so that's

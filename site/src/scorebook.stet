@@ -10,6 +10,8 @@ pub const longest_name = 40
 
 pub type Name = Text where 1 <= it.char_count() <= longest_name
 
+pub fn is_too_long(typed: Str) -> Bool { unicode.trim(typed).char_count() > longest_name }
+
 // It has a `given_name` once it's been renamed.
 pub data Entry { key number: Size, card: Scorecard, given_name: Name? = none }
 
