@@ -677,10 +677,11 @@ test "the marbles are poured afresh when a lost GPU comes back" {
   expect tab.texts(css(".results dd")) == ["0", "0", "–"]
 }
 
-test "the help lists the keys" {
+test "the help lists the keys, and explains points" {
   tab = open_tab("/")
   tab.press("?")
   expect tab.is_visible("Choose the next piece")
+  expect tab.has_text(css("dialog"), "Points are Score times Ride")
   tab.click("Close")
   expect not tab.is_visible("Choose the next piece")
 }

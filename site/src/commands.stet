@@ -96,6 +96,16 @@ pub view Help() {
       "Snatch it, and it comes off the wall. Any change but a gentle one sends the marbles in its "
       "way back to the lift. Scroll or pinch to zoom in."
     </p>
+    <p>
+      "“Test this run” gives each marble in the bag one go. It ends when they're all home or spilled, "
+      "or after 15 seconds in which nothing new happens, and any that are left are stuck. An edit "
+      "calls it off."
+    </p>
+    <p>
+      "Score is the percentage that got home, and Ride is their mean time from spout to lift. Points "
+      "are Score times Ride, so build a long run that loses few marbles. The scorebook keeps 30 tests, "
+      "and can bring back their walls. Rename one, and it's never pushed out."
+    </p>
     <shortcuts.Sheet commands={listed}/>
     <button class="primary" on.click={@shows_help = false}>"Close"</button>
   </dialog.Dialog>
