@@ -686,6 +686,13 @@ test "the help lists the keys, and explains points" {
   expect not tab.is_visible("Choose the next piece")
 }
 
+test "the help opens at its top, in a window that's too short for it" {
+  tab = open_tab("/")
+  tab.resize(390, 600)
+  tab.press("?")
+  expect tab.bounding_box(css("dialog h2")).y > 0
+}
+
 test "the + key zooms in" {
   tab = open_tab("/")
   tab.press("+")

@@ -89,7 +89,11 @@ pub view Tool(command: Command, children: view(), ...button) {
 pub view Help() {
   if not @shows_help { return }
   <dialog.Dialog aria-label="How to play" on.close={@shows_help = false}>
-    <h2>"How to play"</h2>
+    // The button takes the focus, so at the foot it would open a long sheet scrolled to its end.
+    <header class="row">
+      <h2>"How to play"</h2>
+      <button class="primary end" on.click={@shows_help = false}>"Close"</button>
+    </header>
     <p>"Get the marbles from the bottle to the checkered chute, and then try a bigger bag."</p>
     <p>
       "Drag a piece to move it, or its knob to turn it. Move it gently and it pushes marbles along. "
@@ -107,6 +111,5 @@ pub view Help() {
       "and can bring back their walls. Rename one, and it's never pushed out."
     </p>
     <shortcuts.Sheet commands={listed}/>
-    <button class="primary" on.click={@shows_help = false}>"Close"</button>
   </dialog.Dialog>
 }
