@@ -1269,12 +1269,17 @@ test "deleting an entry asks first, and then its wall is no longer safe to repla
   expect tab.is_visible("Replace your run?")
 }
 
-test "a change that the browser can't save is refused, and says so" {
+test "a change that the browser can't save is refused, and another tab's are still heard" {
   tab = open_book(book_of([slide_card]))
   tab.set_storage_full(true)
   rename(tab, "Test 1", "A longer name")
   expect tab.texts(css(".album .entry")) == ["Test 1"]
   expect tab.is_visible("This browser couldn't save the scorebook.")
+
+  tab.set_storage_full(false)
+  store_book(tab, book_of([slide_card, tour_card]))
+  rename(tab, "Test 1", "Mine")
+  expect saved_names(tab) == ["Mine", "Test 2"]
 }
 
 test "two tabs rename and delete at the same time, and neither undoes the other's work" {
