@@ -18,7 +18,7 @@ Those that miss land in the spill tray.
 ```
 stet run      # serves it at http://127.0.0.1:8080
 stet prove    # proves the claims
-stet test     # takes about ten minutes, since the page's tests draw in software
+stet test     # takes about twenty minutes, since the page's tests draw in software
 ```
 
 ## Tests and points
@@ -146,6 +146,32 @@ spills.**
   marbles of a bag of 50,000, with the tray shut and then open, and with counts that come back after
   the run or the bag has changed.
 
+**In a test every marble has exactly one go, so Got home, Spilled and Stuck add up to the bag.**
+- Proved: pouring a test's marble uses up its go, and one that has used it up can't be poured. Rolling,
+  spilling, boarding and being sent back don't give it another. A test has no figures until every marble
+  has been poured, and each is then counted as just one of home, spilled and stuck.
+- Checked whenever figures are made or read from the browser: the three add up to the bag.
+- Only tested: that the lift pours the whole bag, that the tray stays shut, and when a test ends. The
+  referee works out that step for itself, and it's the same however late the page hears from the GPU.
+
+**A stuck marble is never a spill.**
+- Proved: a marble counts as stuck just if it's on the run and not below the tray's rim, and as spilled
+  just if it's in the tray or has fallen. The list of stuck marbles adds up to Stuck, most first.
+- Only tested: finding the nearest rim, the order of ties, and keeping the two labels apart. Every page
+  test checks that a result agrees with the blame, and with where the marbles are.
+
+**An entry's figures come from one whole test of exactly the wall, bag and material saved with it.**
+- Proved: Score, Ride and Points are rounded as the table above says, and Score is 100% only if no marble
+  was lost. Timing each marble is only tested.
+- Checked on every call: a test's pieces are never rearranged. Its figures take the wall, the bag and the
+  material from the simulation that ran it.
+- Proved: a new entry has the figures that it was given, and a number higher than any before. A full
+  book pushes out just the oldest entry that was never renamed, and refuses one only if there's none.
+  Renaming changes only that entry's name, and deleting removes only that entry. A group has just its
+  own entries, in order, and the latest of a group is the one with the highest number.
+- Only tested: calling a test off, what a new name becomes, saving, sharing the book between tabs, and
+  all that the page shows. On the page, whole tests are tried with 1 marble and with 100.
+
 Spin, bounces, collisions, loops, springs, trails, editing and the picture are only tested. Every page
 test also checks that the wall is saved whenever no piece is held. It has only been run on a software
 GPU, so its frame rate on a real one hasn't been measured.
@@ -171,6 +197,17 @@ GPU, so its frame rate on a real one hasn't been measured.
   up. Where loops overlap, a marble has a layer at each.
 - A bare wall scores 100% for a lone marble, since the bottle is right above the chute.
 - One run is saved besides those in the scorebook, and Undo doesn't outlast the page.
+- The same test of a crowd may give slightly different figures on another GPU, or a second time.
+- In a test, a marble that has spilled still counts as touching a new piece in the tray. The nearest
+  rim is the one that's drawn when the test ends, so a tipped cup counts as tipped.
+- Choosing the wall that's already there isn't an edit, so it doesn't call off a test. Losing the GPU
+  does. "Bring back" leaves the bag and the material as they are.
+- A result is compared with the latest earlier entry even if it has just pushed that one out.
+- A name that's too long can't be saved, and saving the name that an entry has already isn't a renaming.
+  A renaming or a deletion that the browser can't save is refused, with a notice.
+- A browser has no lock on what it saves, so two tabs that save within a few milliseconds can clash. A
+  tab looks again a second after it adds an entry, and adds it afresh if it was written over. A renaming
+  or a deletion in such a clash has to be made again, and two identical tests would be kept as one.
 - One piece is held at a time. While it is, other fingers can't drag anything.
 - A marble boards the lift from within 20 units of the shaft, unless a piece is in the way.
 - The tray drains into the lift unless its gate is shut. The wall holds 30 pieces.
@@ -181,12 +218,13 @@ It's all in site/src.
 
 | | |
 |-|-|
-| The proved rules | wires, tracks, marbles, ledger |
+| The proved rules | wires, tracks, marbles, ledger, scores, scorebook |
 | The pieces | strokes, pieces, layout, runs, fittings |
-| Motion, on the GPU | simulation (start here), bodies, crowd, contacts, rig, mounts, hinges, lift, bottle, tally |
+| Motion, on the GPU | simulation (start here), bodies, crowd, contacts, rig, mounts, hinges, lift, bottle, tally, stopwatch |
 | The picture | world, trails, viewpoint, art/ |
-| The page | app, stage, labels, drawer, panel, commands, pointer, workshop, trial |
+| The page | app, stage, labels, placards, drawer, panel, album, commands, pointer, workshop, trial, progress, bookshelf |
 
-The page uses Stet's look, icons, menus, dialog, toasts, tooltips, shortcuts, extra/gestures and
-extra/undo. It leaves extra/zoomable, which would enlarge the canvas's pixels and take the drags that
-move pieces, and extra/data_table, since the blame is a bar chart in a fixed order and not a table.
+The page uses Stet's look, icons, menus, dialog, toasts, tooltips, shortcuts, extra/gestures,
+extra/undo, and extra/data_table for the scorebook. It leaves extra/zoomable, which would enlarge the
+canvas's pixels and take the drags that move pieces. The blame and the stuck marbles are bar charts in a
+fixed order, and not tables.
