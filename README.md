@@ -13,6 +13,7 @@ Those that miss land in the spill tray.
 - **Read the wall.** Chalk trails go from blue to gold as a route gets popular, and a red label points
   at the piece that spills most, as in "Worst piece: 3,759 of 24,115 spills". If that piece is out of
   view, the label waits at the nearest edge.
+- **Drop** a lone marble by hand, to try any part of the run without waiting for it to get there.
 - **Test** the run to see whether a change helped. Each test earns points, and goes in a scorebook.
 
 ```
@@ -20,6 +21,24 @@ stet run      # serves it at http://127.0.0.1:8080
 stet prove    # proves the claims
 stet test     # takes about twenty minutes, since the page's tests draw in software
 ```
+
+## Dropping the marble
+
+"Drop the marble", in the tools under the wall or by the key D, is a switch that starts off. It's only
+for the bag of 1, and a larger bag turns it off and disables it. While it's on, a click or a tap on the
+picture takes the marble from wherever it is, and lets it go with its center at that point, at rest and
+with no spin. No piece is chosen. Dragging, pinching and scrolling work as usual, and drop nothing.
+
+- The marble has to fit, with the pieces as they are at that moment. It mustn't overlap a rim, an orange
+  slice or the chute, or reach outside the room, and its center must be above the tray's rim. Otherwise
+  it's left alone, and the page says "There's no room for the marble there". The hollow of a bowl, cup,
+  funnel, tube or loop is fine.
+- It starts afresh, having touched no piece. Being picked up is neither home nor a spill. When it does
+  get home or spill, that counts as usual, and the lift later pours it from the bottle.
+- In a pause, it's shown at that point and waits there. A blocked bottle doesn't prevent a drop.
+- The wall, Undo, the trails and the counts so far are left as they are.
+- **It can't be dropped during a test, or while the result is on show,** since a test gives each marble
+  exactly one go, from the spout. The page says so, the test goes on, and the switch stays as it is.
 
 ## Tests and points
 
