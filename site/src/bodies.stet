@@ -2,6 +2,7 @@
 import math { tau }
 import shading { Vec2, clamp, vec2 }
 import ./bags { Material }
+import ./ledger
 import ./lift { Seat }
 import ./marbles { Marble }
 import ./room { grains_per_unit }
@@ -64,6 +65,25 @@ pub fn Body.mass(self, radius: F32) -> F32 { @material.mass * radius * radius / 
 pub fn Body.pour(edit self, at: Vec2, velocity: Vec2) {
   @marble.pour(spot_at(at))
   (@slack, @velocity, @spin, @crossings, @touched) = (Vec2.zero(), velocity, 0, 0, 0)
+}
+
+// Lets the marble go at rest, as a new one would be. If the rules refuse that, it's left alone.
+pub fn Body.drop_at(edit self, at: Vec2) -> Bool {
+  claim if result { @is_let_go_at(at) } else { identical(self, old self) }
+
+  if not @marble.drop_at(spot_at(at)) { return false }
+  slack = at - point_at(@marble.spot)
+  self = Body { marble: @marble, number: @number, material: @material, slack }
+  true
+}
+
+pub spec fn Body.is_let_go_at(self, at: Vec2) -> Bool {
+  @marble.place == :run
+    and @marble.spot == spot_at(at)
+    and @marble.last_touched == ledger.spout
+    and @touched == 0
+    and @velocity == Vec2.zero()
+    and @spin == 0
 }
 
 pub fn Body.fall(edit self) {

@@ -70,6 +70,18 @@ pub fn Fitting.is_around(self, point: Vec2) -> Bool {
   rightmost - leftmost >= pi
 }
 
+// Whether a marble at a point, in the piece's own coordinates, would overlap it in either layer. Only
+// an orange slice has no hollow.
+pub fn Fitting.overlaps(self, point: Vec2, radius: F32) -> Bool {
+  if @kind == :orange and point.length() < pieces.orange_radius * @scale { return true }
+
+  for stroke in @strokes[..@stroke_count] {
+    if (point - stroke.nearest(point)).length() < radius + strokes.half_width { return true }
+  }
+
+  false
+}
+
 pub const tray_floor = strokes.line(
   vec2(room.left_edge, room.tray_deep_floor),
   vec2(room.right_edge, room.tray_shallow_floor),

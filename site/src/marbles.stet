@@ -246,3 +246,28 @@ pub fn Marble.pour(edit self, spot: Spot) {
   if not @can_be_poured() { return }
   self = Marble { place: :run, spot, goes: if @goes == :one { :spent } else { :endless } }
 }
+
+// Takes the marble from wherever it is, and starts it on a new run from a spot, with a clean
+// record. Otherwise it stays put and returns false.
+pub fn Marble.drop_at(edit self, spot: Spot) -> Bool {
+  spec was = old self
+  claim result
+    == (was.goes == :endless
+      and not was.has_fallen()
+      and is_in_room(spot)
+      and not is_below_rim(spot))
+  claim if result {
+    @place == :run and @spot == spot and @last_touched == ledger.spout and @fronts == 0
+  } else {
+    identical(self, was)
+  }
+
+  // A hand can't interfere with a test, or use up a go. Nor can it make a spill, or hide one.
+  claim @goes == was.goes and (was.goes == :endless or identical(self, was))
+  claim @has_fallen() == was.has_fallen()
+
+  is_free = @goes == :endless and (@place == :lift or @can_be_sent_back())
+  if not is_free or not is_in_room(spot) or is_below_rim(spot) { return false }
+  self = Marble { place: :run, spot }
+  true
+}

@@ -65,3 +65,15 @@ test "a marble can be poured again once it's home, unless it's in a test" {
   marble.pour(at(265, 196))
   expect marble.place == (if is_test { Place.lift } else { Place.run })
 }
+
+test "a hand can't take a test's marble, or one whose fall hasn't been charged" {
+  var tested = Marble(is_test: true)
+  expect not tested.drop_at(at(500, 300))
+  tested.pour(at(265, 196))
+  expect not tested.drop_at(at(500, 300)) and tested.spot == at(265, 196)
+
+  var marble = poured_at(at(500, 890))
+  marble.touch(3)
+  expect marble.roll_to(at(500, 891), []) and not marble.drop_at(at(500, 300))
+  expect marble.spill() == 3 and marble.drop_at(at(500, 300)) and marble == poured_at(at(500, 300))
+}

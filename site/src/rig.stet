@@ -7,6 +7,7 @@ import ./layout { Layout }
 import ./ledger { Slot, most_pieces, slot_count }
 import ./mounts { Feedback, Mount, track_at_home }
 import ./pieces { Piece, Pose }
+import ./room
 import ./tracks { Track }
 
 // Two rims whose distances differ by less than this are equally near, however the sums are rounded.
@@ -49,6 +50,19 @@ pub fn Rig.nearest_piece(self, point: Vec2) -> Slot? {
   }
 
   nearest
+}
+
+// Whether a marble fits above the tray, among the pieces as they're drawn just now. The room's walls
+// and the chute have a slot too.
+pub fn Rig.has_room_at(self, point: Vec2, radius: F32) -> Bool {
+  if not (room.left_edge < point.x < room.right_edge and 0 < point.y < room.tray_rim) { return false }
+
+  for slot in 0..slot_count {
+    is_in_way = @fitting(slot).overlaps(@pose(slot).to_local(point), radius)
+    if is_in_way and @mounts.items()[slot].is_on_wall() { return false }
+  }
+
+  true
 }
 
 // Whether a point is in or beside any piece that `remount` will take off the wall or hang again.

@@ -1,6 +1,6 @@
 // A bag of marbles on a run. The marbles stay on the GPU, and each loop here runs there.
 import gpu
-import shading { vec2 }
+import shading { Vec2, vec2 }
 import ./bags { Bag, Material }
 import ./bodies { Body, Time, ticks_per_step }
 import ./bottle
@@ -126,6 +126,35 @@ fn Simulation.clear_around(edit self, slot: Slot) {
     ticket = @tickets.items()[k] else return
     body.marble.send_back()
     body.seat = Seat { ahead: ticket }
+  })
+}
+
+// Lets a lone marble go at a point, if it fits there. The result's one item says whether it did.
+pub fn Simulation.drop_at(edit self, point: Vec2) -> gpu.Buffer<Bool> {
+  require @bag == :single
+  claim identical(@hung, old @hung) and identical(@rig, old @rig)
+
+  // A marble that has just fallen has spilled, though it's picked up before the next step.
+  @end_runs(is_lift_working: false)
+
+  var dropped = gpu.Buffer.filled(@bodies.size, false)
+  radius = @bag.radius
+  @bodies.edit_items((edit all) => dropped.edit_items((edit answers) => {
+    drop_each(edit all, edit answers, point, radius, @rig)
+  }))
+
+  // It gives up its seat in the lift, or next time it would wait behind itself for ever.
+  @queued.each((_, edit queued) => if dropped.items()[0] { queued = 0 })
+  dropped
+}
+
+fn drop_each(edit all: [Body], edit dropped: [Bool], point: Vec2, radius: F32, wall: Rig) {
+  claim every k in 0..all.size {
+    if dropped[k] { all[k].is_let_go_at(point) } else { identical(all[k], (old all)[k]) }
+  }
+
+  gpu.each_index(all.size, k => {
+    dropped[k] = wall.has_room_at(point, radius) and all[k].drop_at(point)
   })
 }
 

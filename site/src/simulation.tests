@@ -1168,3 +1168,151 @@ test "the nearest rim is the one that's drawn, while a cup is tipped" {
   while run.rig.mounts.items()[1].stance.swing < 1.8 { run.step() }
   expect run.rig.nearest_piece(vec2(280, 385)) == 1
 }
+
+// ## Dropping the marble by hand
+
+fn lone_marble(hung: [Piece], is_tray_open: Bool = true) -> Simulation {
+  var run = Simulation(Layout.of(hung), :single, :glass)
+  run.is_tray_open = is_tray_open
+  run
+}
+
+fn let_go(edit run: Simulation, x: F32, y: F32) -> Bool { run.drop_at(vec2(x, y)).items()[0] }
+
+fn fits(take run: Simulation, x: F32, y: F32) -> Bool { let_go(edit run, x, y) }
+
+// Runs until the first marble is in a place, and returns how many seconds that took.
+fn seconds_until(edit run: Simulation, place: Place) -> F64 {
+  for steps in 0..1200 {
+    if run.bodies.items()[0].marble.place == place { return F64(steps) / 60 }
+    run.step()
+  }
+
+  panic("it never got to the {place}")
+}
+
+test "a marble that's taken from the bottle, the run or the lift gets home, and is poured again" {
+  (seconds, finishes) = each((0, 0), (1, 0), (4, 1))
+  var run = lone_marble([])
+  for _ in 0..seconds * 60 { run.step() }
+  expect let_go(edit run, 250, 800)
+  report = await run.take_tally().read()
+  expect report.census == Census { on_run: 1 } and report.finishes == finishes
+
+  expect seconds_until(edit run, :lift).is_near(2.7, 0.1)
+  expect (await run.take_tally().read()).finishes == 1
+  expect seconds_until(edit run, :run).is_near(4.4, 0.15)
+  expect run.bodies.items()[0].position().y.is_near(196, 10)
+}
+
+test "a marble is let go at the very point, at rest and with no spin, and falls straight down" {
+  var run = lone_marble([deflecting_ramp], is_tray_open: false)
+  for _ in 0..45 { run.step() }
+  expect run.bodies.items()[0].spin != 0 and let_go(edit run, 1000.01, 300.02)
+  body = run.bodies.items()[0]
+  expect body.position() == vec2(1000.01, 300.02)
+    and body.velocity == Vec2.zero()
+    and body.spin == 0
+
+  expect seconds_until(edit run, :tray).is_near(1.7, 0.1)
+  expect run.bodies.items()[0].position().x.is_near(1000.01, 0.001)
+  expect (await report_after(edit run, 5)).spills[ledger.spout] == 1
+
+  expect let_go(edit run, 250, 800)
+  report = await report_after(edit run, 3)
+  expect report.census == Census { in_lift: 1 }
+    and report.finishes == 1
+    and report.spills.sum() == 0
+}
+
+const deflecting_ramp = Piece { kind: :ramp, x: 330, y: 330, angle: 30 }
+const lone_ramp = Piece { kind: :ramp, x: 800, y: 500, angle: 20 }
+
+test "a dropped marble's spill is charged only to a piece that it has touched since" {
+  var run = lone_marble([lone_ramp], is_tray_open: false)
+  expect let_go(edit run, 800, 450) and seconds_until(edit run, :tray).is_near(3, 0.15)
+
+  expect let_go(edit run, 800, 450)
+  for _ in 0..60 { run.step() }
+  expect run.bodies.items()[0].marble.last_touched == 0 and let_go(edit run, 1200, 300)
+  spills = (await report_after(edit run, 2)).spills
+  expect spills[0] == 1 and spills[ledger.spout] == 1 and spills.sum() == 2
+}
+
+test "a marble that has just fallen is charged once, though it's picked up before the next count" {
+  var run = drop([], vec2(800, 889), velocity: vec2(0, 800))
+  run.tick()
+  expect let_go(edit run, 250, 800)
+  report = await report_after(edit run, 3)
+  expect report.finishes == 1 and report.spills[ledger.spout] == 1 and report.spills.sum() == 1
+}
+
+test "on the grand tour, a marble gets home from the funnel and the long ramp, and stays in the bowl" {
+  var run = Simulation(Run.grand_tour.layout(), :single, :glass)
+  expect let_go(edit run, 1252, 400) and seconds_until(edit run, :lift).is_near(10.2, 0.2)
+
+  expect let_go(edit run, 1450, 770)
+  body = film(run, 1800)[1799]
+  expect body.marble.last_touched == 10 and body.position().y < 850 and body.velocity.length() < 20
+
+  expect let_go(edit run, 740, 785) and seconds_until(edit run, :lift).is_near(6.7, 0.2)
+  report = await run.take_tally().read()
+  expect report.finishes == 2 and report.spills.sum() == 0
+}
+
+test "where there's no room, the marble goes on undisturbed, and the lift keeps its seat" {
+  var run = lone_marble([lone_ramp, Piece { kind: :orange, x: 500, y: 300, size: 160 }])
+  var left_alone = copy run
+  crowded = [
+    vec2(800, 500), vec2(800, 490), vec2(500, 300), vec2(250, 865), vec2(125, 400), vec2(60, 400),
+    vec2(800, 950), vec2(-90_000, 400), vec2(800, 90_000),
+  ]
+  for at in crowded {
+    expect not let_go(edit run, at.x, at.y)
+    for _ in 0..60 {
+      run.step()
+      left_alone.step()
+    }
+
+    expect run.bodies.items() == left_alone.bodies.items()
+    expect run.queued.items() == left_alone.queued.items()
+  }
+
+  expect let_go(edit run, 800, 480)
+}
+
+test "a marble may touch a rim or a wall, but not overlap it, and has to be above the tray's rim" {
+  run = lone_marble([Piece { kind: :ramp, x: 800, y: 400 }])
+  expect fits(run, 800, 387) and not fits(run, 800, 387.1)
+  expect fits(run, 963, 400) and not fits(run, 962.9, 400)
+  expect fits(run, 133, 400) and not fits(run, 132.9, 400)
+  expect fits(run, 1567, 400) and not fits(run, 1567.1, 400)
+  expect fits(run, 800, 13) and not fits(run, 800, 12.9) and not fits(run, 800, -20)
+  expect fits(run, 800, 889.99) and not fits(run, 800, 890)
+}
+
+test "a marble fits in the hollow of a bowl, a cup, a funnel, a tube or a loop, of any size" {
+  kind = each(Kind.bowl, Kind.cup, Kind.funnel, Kind.tube, Kind.loop_the_loop)
+  expect fits(lone_marble([Piece { kind, x: 800, y: 400, size: each(70, 160) }]), 800, 400)
+}
+
+test "there's room where a tipped cup used to be, and none where it is" {
+  var run = lone_marble([Piece { kind: :cup, x: 240, y: 330 }])
+  on_rim = vec2(70, -52)
+  at_rest = run.rig.pose(0).to_wall(on_rim)
+  expect not fits(run, at_rest.x, at_rest.y)
+
+  for _ in 0..170 { run.step() }
+  tipped = run.rig.pose(0).to_wall(on_rim)
+  expect fits(run, at_rest.x, at_rest.y) and not fits(run, tipped.x, tipped.y)
+}
+
+test "a marble is dropped though the bottle is blocked, and then waits in the lift" {
+  var run = lone_marble([Piece { kind: :orange, x: 265, y: 196 }])
+  expect let_go(edit run, 250, 800) and seconds_until(edit run, :lift).is_near(2.7, 0.1)
+  report = await report_after(edit run, 10)
+  expect report.census == Census { in_lift: 1 } and report.finishes == 1
+
+  run.rearrange(Layout.of([]))
+  expect seconds_until(edit run, :run) < 0.2
+}
