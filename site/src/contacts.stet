@@ -110,3 +110,19 @@ pub fn follow_loops(edit body: Body, radius: F32, wall: Rig) {
 }
 
 const stalling_speed: F32 = 120
+
+// A marble that's dropped into a loop starts in the layer of the side that it's on, as if it had come
+// down from the top. In the other, it would fall through the rim that's drawn under it.
+pub fn enter_loops(edit body: Body, wall: Rig) {
+  spec was = old body.marble
+  claim identical(body, Body { ..old body, marble: body.marble })
+  claim body.marble.place == was.place
+    and body.marble.spot == was.spot
+    and body.marble.last_touched == was.last_touched
+
+  for slot in 0..ledger.most_pieces {
+    (fitting, at) = (wall.fitting(slot), wall.pose(slot).to_local(body.position()))
+    is_inside = fitting.kind == :loop_the_loop and at.length() < pieces.loop_radius * fitting.scale
+    body.marble.set_layer(slot, if is_inside and at.x < 0 { :front } else { :back })
+  }
+}

@@ -155,6 +155,7 @@ fn drop_each(edit all: [Body], edit dropped: [Bool], point: Vec2, radius: F32, w
 
   gpu.each_index(all.size, k => {
     dropped[k] = wall.has_room_at(point, radius) and all[k].drop_at(point)
+    if dropped[k] { contacts.enter_loops(edit all[k], wall) }
   })
 }
 

@@ -1316,3 +1316,20 @@ test "a marble is dropped though the bottle is blocked, and then waits in the li
   run.rearrange(Layout.of([]))
   expect seconds_until(edit run, :run) < 0.2
 }
+
+test "a marble that's dropped in either side of a loop is caught by the rim that's drawn under it" {
+  ring = Piece { kind: :loop_the_loop, x: 800, y: 400, is_flipped: each(false, true) }
+  var run = lone_marble([ring])
+  for _ in 0..each(0, 3) { run.tick() }
+  expect let_go(edit run, each(F32(755), F32(845)), each(F32(380), F32(410)))
+
+  route = film(run, 120).map(body => body.position() - ring.pose().at)
+  bottom = route.find_where(at => at.x.abs() < 21) else panic("it fell through the side")
+  expect route[..bottom].all(at => at.length() < 57)
+}
+
+test "a marble that's dropped on a loop's way in passes behind its way out" {
+  var run = lone_marble([Piece { kind: :loop_the_loop, x: 800, y: 400, angle: 8 }])
+  expect let_go(edit run, 720, 440)
+  expect film(run, 180).any(body => body.position().x > 800)
+}
