@@ -282,6 +282,49 @@ fn Referee.check_sending(edit self, number: Size, before: Body, bands: [Band]) -
   is_sent
 }
 
+// Drops the lone marble, and returns whether it was let go. It has to be just if it fits, and
+// nothing else may change, except that a fall may be noticed.
+pub fn Referee.drop_at(edit self, point: Vec2) -> Bool {
+  earlier = copy @run
+  before = earlier.bodies.items()[0]
+  is_dropped = @run.drop_at(point).items()[0]
+  after = @run.bodies.items()[0]
+
+  gap = @gap_around(point)
+  if gap.abs() > slack { expect is_dropped == (gap > 0) }
+  expect @run.hung == earlier.hung and @run.rig.mounts.items() == earlier.rig.mounts.items()
+
+  if is_dropped {
+    expect after.position() == point and after.velocity == Vec2.zero() and after.spin == 0
+    expect after.marble.place == :run and after.touched == 0
+    if before.marble.place == :run and has_fallen(before) { @charge(0, before) }
+    @records[0] = Record {}
+    @encounters.fill(Encounter {})
+  } else {
+    @check_edit(0, before, [])
+  }
+
+  expect @fouls == []
+  is_dropped
+}
+
+// How much room a marble would have to spare at a point. It's negative if it wouldn't fit.
+fn Referee.gap_around(self, point: Vec2) -> F32 {
+  var nearest = min(point.y, min(point.x - room.left_edge, room.right_edge - point.x))
+  for slot, shape in @shapes {
+    mount = @run.rig.mounts.items()[slot]
+    if not mount.is_on_wall() { continue }
+
+    at = mount.pose.to_local(point)
+    nearest = min(nearest, min(shape.back.distance_to(at), shape.front.distance_to(at)))
+    if @run.hung.get(slot)?.kind == :orange {
+      nearest = min(nearest, height_over(shape.back.strokes[0], at))
+    }
+  }
+
+  min(nearest - half_width - @run.bag.radius, room.tray_rim - point.y)
+}
+
 pub fn Referee.play(edit self, steps: Size) { @play_ticks(steps * bodies.ticks_per_step) }
 
 pub fn Referee.play_ticks(edit self, ticks: Size) {
@@ -469,8 +512,10 @@ fn Referee.check_place(
 // A marble that has fallen is charged as it leaves the run, wherever it goes.
 fn Referee.check_charge(edit self, number: Size, before: Body) {
   has_left_run = before.marble.place == :run and @run.bodies.items()[number].marble.place != :run
-  if not has_left_run or not has_fallen(before) { return }
+  if has_left_run and has_fallen(before) { @charge(number, before) }
+}
 
+fn Referee.charge(edit self, number: Size, before: Body) {
   (charged, suspects) = (before.marble.last_touched, @records[number].suspects)
   @blame[charged] += 1
   if not suspects.has(charged) {

@@ -1333,3 +1333,35 @@ test "a marble that's dropped on a loop's way in passes behind its way out" {
   expect let_go(edit run, 720, 440)
   expect film(run, 180).any(body => body.position().x > 800)
 }
+
+test "on any wall, among any edits, the marble is let go just where it fits, and keeps the rules" (
+  seed: u32,
+  is_tray_open: Bool,
+) {
+  set_time_limit(10m)
+  var rng = random.new(seed), drops = 0
+  hung = random_wall(seed)
+  var referee = Referee(lone_marble(hung, is_tray_open: is_tray_open))
+  for round in 0..40 {
+    if round % 4 == 3 {
+      change = Edit.all[rng.below(Edit.all.size)]
+      wall = edited(referee.run.hung, change, u32(rng.below(1_000_000)))
+      referee.rearrange(wall, is_paused: rng.below(3) == 0)
+      referee.play_ticks(rng.below(20))
+    }
+
+    // Most points are among the pieces, and the rest are anywhere in the room or just outside it.
+    scatter = vec2(F32(rng.float()), F32(rng.float()))
+    point = if round % 5 == 0 {
+      scatter * vec2(1700, 1100) - 50
+    } else {
+      hung[rng.below(hung.size)].pose().at + scatter * 200 - 100
+    }
+
+    if referee.drop_at(point) { drops += 1 }
+    referee.play_ticks(rng.below(if round % 3 == 0 { 600 } else { 10 }))
+    referee.audit()
+  }
+
+  expect drops > 0
+}
