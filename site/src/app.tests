@@ -709,6 +709,7 @@ test "every key that the help lists does something, when it's typed as a person 
   set_time_limit(10m)
   command = Command.all[each(0..Command.all.size)]
   tab = open_tab("/")
+  tab.click("1")
   for key in ["n", "e", "e", "ctrl+z"] { tab.press(key) }
   tab.press_in("Zoom in", "enter")
   before = state_of(tab)
@@ -1318,4 +1319,162 @@ test "on a phone, the whole of each entry and its buttons fit, even with the lon
   tab.resize(320, 600)
   rename(tab, "Test 1", "On the phone")
   expect saved_names(tab)[0] == "On the phone"
+}
+
+// ## Dropping the marble by hand
+
+const no_room = "There's no room for the marble there"
+
+// Leaves the world paused, with one glass marble in the bottle and the switch on.
+fn open_for_drops(hung: [Piece]) -> BrowserTab {
+  tab = open_for_test(hung)
+  tab.click("Glass")
+  tab.click("Drop the marble")
+  tab
+}
+
+fn click_at(tab: BrowserTab, x: F64, y: F64) {
+  point_at(tab, x, y)
+  tab.pointer_down()
+  tab.pointer_up()
+}
+
+fn is_dropping(tab: BrowserTab) -> Bool {
+  tab.attribute("Drop the marble", "aria-pressed") == "true"
+}
+
+// The cat's eye may cover any one part of a marble.
+fn shows_marble_at(tab: BrowserTab, x: F64, y: F64) -> Bool {
+  look(tab)
+  [(-3.0, -4.0), (3.0, 4.0), (4.0, -3.0), (-4.0, 3.0)].any(
+    step => is_glass(color(tab, x + step.0, y + step.1))
+  )
+}
+
+fn census_of(tab: BrowserTab) -> List<Int> { figures(tab, ".census dd") }
+
+// How many have got home, and how many have spilled.
+fn counts_of(tab: BrowserTab) -> List<Int> { figures(tab, ".results dd") }
+
+test "the switch is only for the bag of 1, and a larger bag or a reload turns it off" {
+  tab = open_tab("/")
+  expect tab.is_disabled("Drop the marble") and not is_dropping(tab)
+  tab.click("1")
+  expect tab.is_enabled("Drop the marble") and not is_dropping(tab)
+  tab.click("Drop the marble")
+  tab.click("Steel")
+  expect is_dropping(tab)
+
+  tab.click(each("100", "1,000", "10,000", "50,000"))
+  expect tab.is_disabled("Drop the marble") and not is_dropping(tab)
+  tab.press("d")
+  expect not is_dropping(tab)
+  tab.click("1")
+  expect not is_dropping(tab)
+  for is_on in [true, false, true] {
+    tab.press("d")
+    expect is_dropping(tab) == is_on
+  }
+
+  tab.reload()
+  tab.click("1")
+  expect not is_dropping(tab)
+}
+
+test "a marble that's dropped in a pause waits there, and then gets home and is poured again" {
+  set_time_limit(40m)
+  tab = open_for_drops([])
+  expect not shows_marble_at(tab, 250, 800)
+  click_at(tab, 250, 800)
+  idle(tab, 2s)
+  expect shows_marble_at(tab, 250, 800) and census_of(tab) == [1, 0, 0]
+
+  run_for(tab, 2600ms)
+  expect census_of(tab) == [1, 0, 0] and counts_of(tab) == [0, 0]
+  run_for(tab, 200ms)
+  expect census_of(tab) == [0, 1, 0] and counts_of(tab) == [1, 0]
+  run_for(tab, 4100ms)
+  expect census_of(tab) == [0, 1, 0]
+  run_for(tab, 400ms)
+  expect census_of(tab) == [1, 0, 0] and not tab.is_visible(no_room)
+}
+
+test "a dropped marble spills under no piece, and that still counts once it's taken from the tray" {
+  set_time_limit(40m)
+  tab = open_for_drops([])
+  tab.click("Drain the tray into the lift")
+  tab.click("Pause")
+  click_at(tab, 1000, 300)
+  wait(1600ms)
+  expect counts_of(tab) == [0, 0]
+  wait(400ms)
+  expect tab.texts(css(".blame li")) == ["Touched no piece 1"]
+
+  wait(5s)
+  expect census_of(tab) == [0, 0, 1]
+  click_at(tab, 250, 800)
+  wait(300ms)
+  expect census_of(tab) == [1, 0, 0] and counts_of(tab) == [0, 1]
+  wait(2800ms)
+  expect census_of(tab) == [0, 1, 0] and counts_of(tab) == [1, 1]
+}
+
+test "a blocked bottle doesn't prevent a drop, and the marble then waits in the lift" {
+  set_time_limit(40m)
+  tab = open_for_drops([Piece { kind: :orange, x: 265, y: 196 }])
+  click_at(tab, 250, 800)
+  run_for(tab, 2800ms)
+  expect counts_of(tab) == [1, 0]
+  run_for(tab, 4600ms)
+  expect census_of(tab) == [0, 1, 0]
+}
+
+test "of two quick clicks, one with no room leaves the marble where the other put it" {
+  set_time_limit(40m)
+  tab = open_for_drops([])
+  click_at(tab, 600, 400)
+  click_at(tab, 800, 950)
+  wait(300ms)
+  expect shows_marble_at(tab, 600, 400) and tab.is_visible(no_room)
+}
+
+test "a drop isn't saved up for the next bag, or for when the GPU comes back" {
+  set_time_limit(40m)
+  tab = open_for_drops([])
+  click_at(tab, 600, 400)
+  tab.click("100")
+  wait(400ms)
+  expect census_of(tab) == [0, 100, 0]
+
+  tab.click("1")
+  tab.press("d")
+  tab.lose_gpu(missing_for: 1s)
+  wait(500ms)
+  click_at(tab, 600, 400)
+  idle(tab, 4s)
+  expect census_of(tab) == [0, 1, 0]
+  click_at(tab, 600, 400)
+  wait(400ms)
+  expect census_of(tab) == [1, 0, 0]
+}
+
+test "the marble can't be dropped in a test or at its result, and can be again after Done" {
+  set_time_limit(40m)
+  tab = open_for_drops([])
+  tab.click("Test this run")
+  wait(1s)
+  click_at(tab, 1000, 300)
+  expect tab.is_visible("The marble can't be dropped during a test")
+  expect await_result(tab, 2500ms) == lone_result
+
+  click_at(tab, 1000, 300)
+  wait(300ms)
+  expect tab.is_visible("Press Done, and then drop the marble") and census_of(tab) == [0, 1, 0]
+  expect saved_book(tab) == book_of([card_of(250)])
+
+  tab.click("Pause")
+  tab.click("Done")
+  click_at(tab, 600, 400)
+  wait(300ms)
+  expect shows_marble_at(tab, 600, 400)
 }

@@ -23,6 +23,7 @@ pub table Command | label: Str              | keys: Str {
   redo            | "Redo"                  | "mod+shift+z"
   pause           | "Pause"                 | "p"
   slow_motion     | "Slow motion"           | "m"
+  drop            | "Drop the marble"       | "d"
   help            | "Help"                  | "?"
   zoom_in         | "Zoom in"               | "plus"
   zoom_out        | "Zoom out"              | "-"
@@ -48,6 +49,7 @@ pub fn obey(command: Command) {
     :redo => workshop.go_forward()
     :pause => trial.toggle_pause()
     :slow_motion => trial.toggle_slow_motion()
+    :drop => trial.toggle_dropping()
     :help => @shows_help = true
     :zoom_in => pointer.zoom(2)
     :zoom_out => pointer.zoom(0.5)

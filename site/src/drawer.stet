@@ -31,6 +31,9 @@ pub view Drawer() {
         <Icon name={icons.zoom_out}/>
       </Tool>
       <Tool command={:zoom_in}><Icon name={icons.zoom_in}/></Tool>
+      <Tool command={:drop} aria-pressed={trial.is_dropping} disabled={not trial.can_drop}>
+        <Icon name={icons.arrow_down_to_dot}/>
+      </Tool>
       <Tool command={:slow_motion} aria-pressed={trial.is_slow}><Icon name={icons.snail}/></Tool>
       <Tool command={:pause} aria-pressed={trial.is_paused}><Icon name={icons.pause}/></Tool>
       <Tool command={:help}><Icon name={icons.info}/></Tool>

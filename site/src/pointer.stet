@@ -2,6 +2,7 @@
 import browser
 import shading { Vec2, vec2 }
 import extra/gestures
+import ./trial
 import ./viewpoint { Viewpoint }
 import ./workshop
 
@@ -39,7 +40,11 @@ pub fn move(event: PointerEvent) {
 }
 
 pub fn lift(event: PointerEvent) {
-  if @panning.lift(event) { workshop.select(none) }
+  if @panning.lift(event) {
+    workshop.select(none)
+    if trial.is_dropping { trial.drop_at(wall_point(event)) }
+  }
+
   cancel(event)
 }
 

@@ -2,4 +2,5 @@
 canvas { position: absolute; inset: 0; width: 100%; height: 100%; touch-action: none; }
 .alert { position: absolute; top: 40%; left: 50%; translate: -50%; }
 .over-piece { cursor: grab; }
+.dropping { cursor: crosshair; }
 .dragging { cursor: grabbing; }

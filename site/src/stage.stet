@@ -2,6 +2,7 @@
 import browser
 import gpu
 import graphics
+import widgets/toasts
 import ./labels { Labels }
 import ./ledger
 import ./pointer
@@ -48,6 +49,9 @@ task play {
   restart on trial.attempt
 
   trial.clear_results()
+
+  // A drop that was meant for the last bag, or made while the GPU was away, mustn't happen now.
+  _ = trial.take_drops()
   is_test = trial.phase is :testing(_)
   var kitchen = World(workshop.wall, trial.bag, trial.material, is_test)
   var last_frame = await Window.next_frame(), unspent = 0.5
@@ -61,6 +65,11 @@ task play {
 
     // A test keeps its wall, and its shut tray.
     if not is_test { catch_up(edit kitchen) }
+    for point in trial.take_drops() {
+      dropped = await kitchen.run.drop_at(point).read()
+      if not dropped[0] { toasts.show("There's no room for the marble there") }
+    }
+
     while unspent >= 1.0 {
       if trial.allows_tick(kitchen.run.time) { kitchen.tick() }
       unspent -= 1.0
@@ -102,6 +111,7 @@ pub view Stage() {
       role="img"
       aria-label="A marble run on a kitchen wall, with a lift on the left and a spill tray below"
       class.over-piece={pointer.is_over_piece}
+      class.dropping={trial.is_dropping}
       class.dragging={workshop.is_dragging}
       on.mount={@screen = element}
       on.pointerdown={pointer.press(event)}

@@ -1,4 +1,6 @@
 // What's under way: which marbles are being poured, whether it's a test, and how they've fared.
+import shading { Vec2 }
+import widgets/toasts
 import ./bags { Bag, Material }
 import ./bodies { Time }
 import ./bookshelf
@@ -30,6 +32,13 @@ pub var is_paused = false
 pub var is_slow = false
 pub live pace = if @is_paused { 0.0 } else if @is_slow { 0.25 } else { 1.0 }
 
+// While this is on, a tap drops the marble. `drops` has the points that wait for the next frame.
+pub var is_dropping = false
+pub live can_drop = @bag == :single
+var drops: List<Vec2> = []
+
+tested claim @can_drop or not @is_dropping
+
 // This goes up whenever a fresh bag is to be poured.
 pub var attempt = 0
 
@@ -48,6 +57,7 @@ tested claim if @phase is :ended(Outcome { card, .. }) {
 
 pub fn pour(chosen_bag: Bag, chosen_material: Material?) {
   (@bag, @material, @phase) = (chosen_bag, chosen_material, :playing)
+  if not @can_drop { @is_dropping = false }
   @attempt += 1
   @census = Census { in_lift: chosen_bag.count }
   clear_results()
@@ -84,6 +94,19 @@ pub fn open_tray(is_open: Bool) { @is_tray_open = is_open }
 pub fn toggle_pause() { @is_paused = not @is_paused }
 
 pub fn toggle_slow_motion() { @is_slow = not @is_slow }
+
+pub fn toggle_dropping() { @is_dropping = @can_drop and not @is_dropping }
+
+// A test gives its marble one go, from the spout, and the world stands still at its result.
+pub fn drop_at(point: Vec2) {
+  match @phase {
+    :playing => @drops.push(point)
+    :testing(_) => toasts.show("The marble can't be dropped during a test")
+    :ended(_) => toasts.show("Press Done, and then drop the marble")
+  }
+}
+
+pub fn take_drops() -> List<Vec2> { replace(edit @drops, []) }
 
 // A count that's still on its way back belongs to the old results, so it's dropped too.
 pub fn clear_results() {
