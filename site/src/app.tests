@@ -1344,10 +1344,10 @@ fn is_dropping(tab: BrowserTab) -> Bool {
 }
 
 // The cat's eye may cover any one part of a marble.
-fn shows_marble_at(tab: BrowserTab, x: F64, y: F64) -> Bool {
+fn shows_marble_at(tab: BrowserTab, x: F64, y: F64, zoom: F64 = 1) -> Bool {
   look(tab)
   [(-3.0, -4.0), (3.0, 4.0), (4.0, -3.0), (-4.0, 3.0)].any(
-    step => is_glass(color(tab, x + step.0, y + step.1))
+    step => is_glass(color(tab, x + step.0 * zoom, y + step.1 * zoom))
   )
 }
 
@@ -1477,4 +1477,169 @@ test "the marble can't be dropped in a test or at its result, and can be again a
   click_at(tab, 600, 400)
   wait(300ms)
   expect shows_marble_at(tab, 600, 400)
+}
+
+const lone_ramp = Piece { kind: :ramp, x: 800, y: 500, angle: 20 }
+
+fn chosen_piece(tab: BrowserTab) -> List<Text> { tab.texts(css(".banner b")) }
+
+test "a ramp is blamed for a marble that's dropped on it, but not for one that's picked off it" {
+  set_time_limit(40m)
+  tab = open_for_drops([lone_ramp])
+  tab.click("Drain the tray into the lift")
+  tab.click("Pause")
+  click_at(tab, 800, 450)
+  wait(2800ms)
+  expect counts_of(tab) == [0, 0]
+  wait(600ms)
+  expect tab.texts(css(".accusation")) == ["Worst piece: 1 of 1 spill"]
+
+  click_at(tab, 800, 450)
+  wait(1s)
+  click_at(tab, 1200, 300)
+  wait(2s)
+  expect tab.texts(css(".accusation")) == ["Worst piece: 1 of 2 spills"]
+  expect tab.texts(css(".blame li")) == ["Ramp 1", "Touched no piece 1"]
+}
+
+test "drops on the grand tour choose no piece, and leave the wall, Undo and the trails alone" {
+  set_time_limit(40m)
+  tab = open_kitchen()
+  tab.set_frame_rate(30)
+  for label in ["Pause", "1", "Glass", "Drop the marble"] { tab.click(label) }
+  look(tab)
+  bare = color(tab, 1252, 406)
+  click_at(tab, 1252, 400)
+  run_for(tab, 10s)
+  expect counts_of(tab) == [0, 0]
+  run_for(tab, 400ms)
+  expect counts_of(tab) == [1, 0]
+
+  click_at(tab, 1450, 770)
+  run_for(tab, 2s)
+  expect census_of(tab) == [1, 0, 0] and chosen_piece(tab) == []
+
+  click_at(tab, 740, 785)
+  run_for(tab, 6500ms)
+  expect counts_of(tab) == [1, 0]
+  play_for(tab, 400ms)
+  expect counts_of(tab) == [2, 0] and color(tab, 1252, 406).r > bare.r + 40
+  expect tab.is_disabled("Undo") and tab.stored(:local, "run") is none
+}
+
+test "where the marble doesn't fit, the page says so and leaves it where it was" {
+  set_time_limit(40m)
+  tab = open_for_drops([lone_ramp, Piece { kind: :orange, x: 500, y: 300, size: 160 }])
+  click_at(tab, 1200, 300)
+  crowded = [(800, 500), (800, 490), (500, 300), (250, 865), (125, 400), (60, 400), (800, 950)]
+  for (x, y) in crowded {
+    expect not tab.is_visible(no_room)
+    click_at(tab, F64(x), F64(y))
+    wait(100ms)
+    expect tab.is_visible(no_room) and chosen_piece(tab) == []
+    tab.click("Dismiss")
+    wait(400ms)
+  }
+
+  expect shows_marble_at(tab, 1200, 300)
+  click_at(tab, 800, 480)
+  wait(100ms)
+  expect shows_marble_at(tab, 800, 480) and not tab.is_visible(no_room)
+}
+
+test "a shaky click on a piece or its knob drops the marble, and only a drag moves or turns it" {
+  set_time_limit(40m)
+  bowl = Piece { kind: :bowl, x: 800, y: 400 }
+  tab = open_for_drops([bowl])
+  for at in [vec2(800, 400), bowl.knob()] {
+    tab.press("n")
+    slide(tab, at, at + vec2(0, 4))
+    wait(100ms)
+    expect shows_marble_at(tab, F64(at.x), F64(at.y + 4)) and chosen_piece(tab) == []
+    expect saved_pieces(tab) == [bowl] and tab.is_disabled("Undo")
+  }
+
+  // A drag that comes back to where it began isn't a click.
+  tab.click("1")
+  point_at(tab, 800, 400)
+  tab.pointer_down()
+  expect chosen_piece(tab) == []
+  point_at(tab, 900, 400)
+  point_at(tab, 800, 400)
+  tab.pointer_up()
+  expect chosen_piece(tab) == ["Bowl"]
+
+  slide(tab, bowl.knob(), vec2(800, 600))
+  tab.scroll_by(canvas, 0, -200)
+  wait(400ms)
+  expect saved_pieces(tab) == [bowl.turned(90)] and tab.is_enabled("Zoom out")
+  expect census_of(tab) == [0, 1, 0] and not tab.is_visible(no_room)
+}
+
+// At four times the usual scale, with the view still centered, that's where a point is drawn.
+fn zoomed(x: F64, y: F64) -> (F64, F64) { (800 + (x - 800) * 4, 530 + (y - 530) * 4) }
+
+fn touch(tab: BrowserTab, at: (F64, F64), finger: Int = 1) {
+  (left, top) = on_page(tab, at.0, at.1)
+  tab.finger_down(canvas, left, top, finger: finger)
+}
+
+fn swipe(tab: BrowserTab, to: (F64, F64), finger: Int = 1) {
+  (left, top) = on_page(tab, to.0, to.1)
+  tab.finger_move(canvas, left, top, finger: finger)
+  tab.finger_up(finger: finger)
+}
+
+test "on a phone, a tap drops the marble under the finger, and a drag or a pinch drops nothing" {
+  set_time_limit(40m)
+  tab = open_for_drops([lone_ramp])
+  resize(tab, 390, 800)
+  for _ in 0..2 { tab.click("Zoom in") }
+  above = zoomed(800, 484)
+  touch(tab, above)
+  tab.finger_up()
+  wait(100ms)
+  expect shows_marble_at(tab, above.0, above.1, zoom: 4) and chosen_piece(tab) == []
+
+  tab.press("d")
+  touch(tab, above)
+  tab.finger_up()
+  expect chosen_piece(tab) == ["Ramp"]
+
+  // This puts the marble back in the bottle.
+  tab.press("d")
+  tab.press_in("Glass", "enter")
+  touch(tab, zoomed(800, 500))
+  swipe(tab, zoomed(760, 500))
+  expect saved_pieces(tab) == [Piece { ..lone_ramp, x: 760 }]
+
+  knob = tab.bounding_box(css(".knob"))
+  touch(tab, (600, 800))
+  swipe(tab, (400, 800))
+  expect tab.bounding_box(css(".knob")).x.is_near(knob.x - 200.0 * 390.0 / 1600.0, 1)
+
+  // The finger that stays still in a pinch hasn't tapped.
+  touch(tab, (200, 800), finger: 1)
+  touch(tab, (1400, 800), finger: 2)
+  swipe(tab, (400, 800), finger: 2)
+  tab.finger_up(finger: 1)
+  expect tab.is_disabled("Zoom out")
+
+  // Nor have two that tap together, or one that's interrupted.
+  for first in [(760.0, 500.0), (1200.0, 200.0)] {
+    touch(tab, first, finger: 1)
+    touch(tab, (400, 700), finger: 2)
+    tab.finger_up(finger: 2)
+    tab.finger_up(finger: 1)
+    touch(tab, first)
+    tab.cancel_touch()
+  }
+
+  wait(400ms)
+  expect census_of(tab) == [0, 1, 0] and not tab.is_visible(no_room)
+
+  touch(tab, (1200, 200))
+  tab.finger_up()
+  wait(400ms)
+  expect census_of(tab) == [1, 0, 0]
 }

@@ -128,8 +128,12 @@ pub fn grab(hand: Int, point: Vec2, reach: F32) -> Bool {
     and (chosen.knob() - point).length() < min(reach, chosen.distance_to(point))
   slot = (if is_turning { @selected } else { @wall.piece_near(point, reach) }) else return false
   piece = @wall.get(slot) else return false
-  (@selected, @grip) = (slot, Grip { hand, slot, piece, point, is_turning, before: @wall })
+  @grip = Grip { hand, slot, piece, point, is_turning, before: @wall }
   true
+}
+
+pub fn select_held() {
+  if @grip is some(held) { @selected = held.slot }
 }
 
 pub fn drag_to(hand: Int, point: Vec2) {
