@@ -686,6 +686,13 @@ test "the help lists the keys, and explains points" {
   expect not tab.is_visible("Choose the next piece")
 }
 
+test "the help explains dropping the marble, and lists its key" {
+  tab = open_tab("/")
+  tab.press("?")
+  expect tab.has_text(css("dialog"), "pour 1 marble and turn on “Drop the marble”")
+  expect tab.has_text(css("dialog .shortcuts"), "Drop the marble")
+}
+
 test "the help opens at its top, in a window that's too short for it" {
   tab = open_tab("/")
   tab.resize(390, 600)

@@ -103,6 +103,10 @@ pub view Help() {
       "way back to the lift. Scroll or pinch to zoom in."
     </p>
     <p>
+      "To try one part of the run, pour 1 marble and turn on “Drop the marble”. Then click or tap "
+      "wherever it fits, and it's let go there. It can't be dropped during a test."
+    </p>
+    <p>
       "“Test this run” gives each marble in the bag one go. It ends when they're all home or spilled, "
       "or after 15 seconds in which nothing new happens, and any that are left are stuck. An edit "
       "calls it off."
