@@ -191,6 +191,20 @@ spills.**
 - Only tested: calling a test off, what a new name becomes, saving, sharing the book between tabs, and
   all that the page shows. On the page, whole tests are tried with 1 marble and with 100.
 
+**A dropped marble is let go exactly where it was asked for, or isn't moved at all. A drop never changes
+the wall.**
+- Proved: a drop puts the marble on the run at the spot that it's given, having touched no piece, or else
+  leaves it just as it was. It never takes a test's marble, never lets one go below the tray's rim, and
+  can't take one that has fallen until that's been charged.
+- Proved of the source: the loop that drops the marble leaves it at rest and with no spin, at the point
+  rounded to a sixteenth of a unit, or else leaves it untouched, and says which. A drop changes none of
+  the simulation's pieces.
+- Only tested: whether the marble fits, keeping the fraction that was rounded off, its layer in a loop,
+  and giving up its seat in the lift. The referee watches drops on random walls, among edits, and works
+  out for itself whether each fits.
+- Only tested: the switch, finding the point under the pointer, and telling a tap from a drag, so that a
+  tap doesn't move or choose a piece.
+
 Spin, bounces, collisions, loops, springs, trails, editing and the picture are only tested. Every page
 test also checks that the wall is saved whenever no piece is held. It has only been run on a software
 GPU, so its frame rate on a real one hasn't been measured.
@@ -205,7 +219,7 @@ GPU, so its frame rate on a real one hasn't been measured.
   run, each counts as taken down in the blame.
 - A marble that leaves two pieces at the same instant is charged to just one, whichever has the later
   slot on the wall.
-- A marble has spilled as soon as its center passes the tray's rim, and it can't get back over. So a
+- A marble has spilled as soon as its center passes the tray's rim, and it can't roll back over. So a
   piece that hangs across the rim is only blamed for what it touches above it. Marbles that it
   catches below count as in the tray, and stay there until they roll off or it's changed.
 - Changing the run or the bag starts the count again. Only a new bag wipes the trails, which
@@ -227,7 +241,13 @@ GPU, so its frame rate on a real one hasn't been measured.
 - A browser has no lock on what it saves, so two tabs that save within a few milliseconds can clash. A
   tab looks again a second after it adds an entry, and adds it afresh if it was written over. A renaming
   or a deletion in such a clash has to be made again, and two identical tests would be kept as one.
-- One piece is held at a time. While it is, other fingers can't drag anything.
+- One piece is held at a time. While it is, other fingers can't drag anything, or drop the marble.
+- A dropped marble may touch a rim. The room ends at the faces that marbles bounce off, so its center can
+  be from x = 133 to 1,567, and from y = 13 down. The bottle's glass isn't in its way, and nor is a piece
+  that's off the wall. In the hollow of a loop, it starts in the layer of the side that it's on.
+- While "Drop the marble" is on, a press that strays a few pixels is still a tap, and the marble is let go
+  where it ends. Any piece that was chosen no longer is, even if there's no room. A tap does nothing to
+  the marble while the GPU is away.
 - A marble boards the lift from within 20 units of the shaft, unless a piece is in the way.
 - The tray drains into the lift unless its gate is shut. The wall holds 30 pieces.
 
