@@ -194,7 +194,7 @@ spills.**
 **A dropped marble is let go exactly where it was asked for, or isn't moved at all. A drop never changes
 the wall.**
 - Proved: a drop puts the marble on the run at the spot that it's given, having touched no piece, or else
-  leaves it just as it was. It never takes a test's marble, never lets one go below the tray's rim, and
+  leaves it just as it was. It never takes a test's marble, never puts one below the tray's rim, and
   can't take one that has fallen until that's been charged.
 - Proved of the source: the loop that drops the marble leaves it at rest and with no spin, at the point
   rounded to a sixteenth of a unit, or else leaves it untouched, and says which. A drop changes none of

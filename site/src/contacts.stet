@@ -111,8 +111,8 @@ pub fn follow_loops(edit body: Body, radius: F32, wall: Rig) {
 
 const stalling_speed: F32 = 120
 
-// A marble that's dropped into a loop starts in the layer of the side that it's on, as if it had come
-// down from the top. In the other, it would fall through the rim that's drawn under it.
+// A marble that's dropped into a loop starts in the layer of the side that it's on, as if it had
+// come down from the top. In the other, it would fall through the rim that's drawn under it.
 pub fn enter_loops(edit body: Body, wall: Rig) {
   spec was = old body.marble
   claim identical(body, Body { ..old body, marble: body.marble })

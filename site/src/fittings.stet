@@ -70,8 +70,8 @@ pub fn Fitting.is_around(self, point: Vec2) -> Bool {
   rightmost - leftmost >= pi
 }
 
-// Whether a marble at a point, in the piece's own coordinates, would overlap it in either layer. Only
-// an orange slice has no hollow.
+// Whether a marble at a point, in the piece's own coordinates, would overlap it in either layer.
+// Only an orange slice has no hollow.
 pub fn Fitting.overlaps(self, point: Vec2, radius: F32) -> Bool {
   if @kind == :orange and point.length() < pieces.orange_radius * @scale { return true }
 

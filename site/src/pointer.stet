@@ -14,8 +14,9 @@ pub var is_over_piece = false
 var canvas_corner = Vec2.zero()
 var panning = gestures.Pointers.new()
 
-// `pressing` has every pointer that's down on the picture, and `dropper` is the one that will drop the
-// marble if its press turns out to be a tap. Until that's known, its piece isn't chosen or moved.
+// `pressing` has every pointer that's down on the picture, and `dropper` is the one that will drop
+// the marble if its press turns out to be a tap. Until that's known, its piece isn't chosen or
+// moved.
 var pressing = gestures.Pointers.new()
 var dropper: Int? = none
 

@@ -52,10 +52,12 @@ pub fn Rig.nearest_piece(self, point: Vec2) -> Slot? {
   nearest
 }
 
-// Whether a marble fits above the tray, among the pieces as they're drawn just now. The room's walls
-// and the chute have a slot too.
+// Whether a marble fits above the tray, among the pieces as they're drawn just now. The room's
+// walls and the chute have a slot too.
 pub fn Rig.has_room_at(self, point: Vec2, radius: F32) -> Bool {
-  if not (room.left_edge < point.x < room.right_edge and 0 < point.y < room.tray_rim) { return false }
+  if not (room.left_edge < point.x < room.right_edge and 0 < point.y < room.tray_rim) {
+    return false
+  }
 
   for slot in 0..slot_count {
     is_in_way = @fitting(slot).overlaps(@pose(slot).to_local(point), radius)
