@@ -108,9 +108,14 @@ it takes to get out, or an orange slice would carry off the first marbles inside
 
 ## Its rules
 
-There are three kinds of check below. **Proved** holds for every input. **Proved of the source** is
+There are four kinds of check below. **Proved** holds for every input. **Proved of the source** is
 proved too, and `stet prove` fails if it's broken, but Stet doesn't promise it on a browser's GPU,
-since that code also works with floats. The rest is **only tested**.
+since that code also works with floats. **Checked** means that the page tests it as it runs. The rest
+is **only tested**.
+
+Each proof covers one step, such as rolling a marble or charging a spill. That the page takes those
+steps at the right times, and gives them the right values, is only tested. So no rule in bold is proved
+from end to end.
 
 Much of that testing is done by a referee, in referee.tests. It follows every marble through every
 tick, against the shapes that are drawn, and works out each touch, spill and finish for itself. It
@@ -121,17 +126,19 @@ three by its type, and one in the tray is always below the tray's rim.
 - Proved: rolling never changes a marble's place, and never brings one back above the rim. Only a
   marble in the lift can be poured, and one that's below the rim can only board the lift by way of
   the tray. Sending a marble back puts it in the lift's shaft, unless it has a fall to be charged first.
-- Proved of the source: the loop that counts the places counts each marble once, where it is.
+- Proved of the source: each marble is counted once, in the place where it is.
 - Only tested: that a marble boards when it reaches the lift, and that the lift pours marbles in order,
   never two in one place at once, and just while the bottle is clear. Every page test checks, after
   each event, that the three counts add up to the bag.
 
 **No marble passes through a track,** even while the run is being edited. Each piece has thin wires
 along the middle of its rim, kept in whole numbers. Physics only proposes a marble's move, and an
-exact check decides. Then each piece makes the move that it planned, unless a marble has objected. A
-loop has two layers, as described further down.
-- Proved: a marble's center that's off a wire of its layer never rolls onto or across it, however far
-  it's asked to go. A move within the room is only refused by that check or by the tray's rim.
+exact check decides. Then each piece makes the move that it planned, unless a marble in its way objects,
+which holds the piece still. Every wire stops a marble, except in a loop. That has two layers, and each
+of its two lower quarters only stops the marbles in its own.
+- Proved: a marble's center never rolls onto or across a wire of its layer, however far it's asked to
+  go. One that starts exactly on a wire may leave by either side. A move within the room is only
+  refused by that check or by the tray's rim.
 - Proved: no marble boards the lift through such a wire of a piece, and none gets home from lower
   down than the foot of the chute.
 - Proved: a marble objects to every planned move that would carry such a wire over its center, and a
@@ -142,6 +149,8 @@ loop has two layers, as described further down.
 - Proved of the source: in the marbles' turn, each moves only as that check allows, and a piece is
   marked as held whenever a marble objects. In the pieces' turn, none comes off the wall or is hung
   again, and each that's on the wall keeps all its wires and obeys its mark.
+- Only tested: when a marble changes layer, and which one a dropped marble starts in. In a loop that's
+  turned steeply, a dropped marble can fall through the rim under it, as REVIEWS.md shows.
 - Only tested: which marbles an edit sends back, and that this is done whenever a piece is hung or
   comes off the wall. The referee watches every kind of edit, made at any instant.
 - Only tested: that a tick takes those two turns in order, with the same marks. That the wires lie
@@ -153,13 +162,13 @@ loop has two layers, as described further down.
   the middle of the rim, which is 8 thick.
 
 **Each spill is charged to the last piece that the marble touched, so the blame adds up to the
-spills.**
-- Proved: a marble on the run that has fallen below the rim is charged once, to the last piece that it
-  was told it touched before it fell, whatever it meets down there, and it can't be sent back till
-  then. The ledger's blame adds up to its spills, and so does the ranked list. No piece has spilled
-  more than the one that's named as the worst.
-- Proved of the source: the loop that counts spills adds one to the right piece's counter for each
-  fall, and adds nothing else to it. A counter has 32 bits, and is emptied four times a second.
+spills.** The blame also has a row for marbles that touched no piece, and one for pieces that are gone.
+- Proved: a marble that falls below the tray's rim is charged once, for the last touch that was noticed
+  before it fell, whatever it meets down there. It can't be sent back until it's charged. The blame
+  adds up to the spills, and so does the ranked list. No piece is charged with more than the one that's
+  named as the worst.
+- Proved of the source: counting the spills adds one to the right piece's counter for each fall, and
+  adds nothing else to it. A counter has 32 bits, and is emptied four times a second.
 - Only tested: noticing a touch, forgetting a piece that's gone, counting the marbles that get home,
   and bringing the counts back and showing them. On the page, that's tried with the first 6,000
   marbles of a bag of 50,000, with the tray shut and then open, and with counts that come back after
@@ -170,8 +179,10 @@ spills.**
   spilling, boarding and being sent back don't give it another. A test has no figures until every marble
   has been poured, and each is then counted as just one of home, spilled and stuck.
 - Checked whenever figures are made or read from the browser: the three add up to the bag.
+- Only tested: that a test starts each marble with just one go. Every proof about "a test's marble"
+  relies on that.
 - Only tested: that the lift pours the whole bag, that the tray stays shut, and when a test ends. The
-  referee works out that step for itself, and it's the same however late the page hears from the GPU.
+  referee works out that moment for itself, and it's the same however late the page hears from the GPU.
 
 **A stuck marble is never a spill.**
 - Proved: a marble counts as stuck just if it's on the run and not below the tray's rim, and as spilled
@@ -180,30 +191,31 @@ spills.**
   test checks that a result agrees with the blame, and with where the marbles are.
 
 **An entry's figures come from one whole test of exactly the wall, bag and material saved with it.**
-- Proved: Score, Ride and Points are rounded as the table above says, and Score is 100% only if no marble
-  was lost. Timing each marble is only tested.
-- Checked on every call: a test's pieces are never rearranged. Its figures take the wall, the bag and the
-  material from the simulation that ran it.
+- Proved: a test's Score, Ride and Points are rounded as the table above says, and its Score is 100% only
+  if no marble was lost.
+- Checked on every call: a test's pieces are never rearranged.
+- Only tested: timing each marble, and that the figures are saved with the wall, the bag and the material
+  that were really used.
 - Proved: a new entry has the figures that it was given, and a number higher than any before. A full
   book pushes out just the oldest entry that was never renamed, and refuses one only if there's none.
-  Renaming changes only that entry's name, and deleting removes only that entry. A group has just its
-  own entries, in order, and the latest of a group is the one with the highest number.
-- Only tested: calling a test off, what a new name becomes, saving, sharing the book between tabs, and
-  all that the page shows. On the page, whole tests are tried with 1 marble and with 100.
+  Renaming changes nothing but that entry's name, and deleting removes only that entry. A group has just
+  its own entries, in order, and the latest of a group is the one with the highest number.
+- Only tested: calling a test off, that a renaming takes effect, saving, sharing the book between tabs,
+  and all that the page shows. On the page, whole tests are tried with 1 marble and with 100.
 
 **A dropped marble is let go exactly where it was asked for, or isn't moved at all. A drop never changes
 the wall.**
 - Proved: a drop puts the marble on the run at the spot that it's given, having touched no piece, or else
   leaves it just as it was. It never takes a test's marble, never puts one below the tray's rim, and
   can't take one that has fallen until that's been charged.
-- Proved of the source: the loop that drops the marble leaves it at rest and with no spin, at the point
-  rounded to a sixteenth of a unit, or else leaves it untouched, and says which. A drop changes none of
-  the simulation's pieces.
-- Only tested: whether the marble fits, keeping the fraction that was rounded off, its layer in a loop,
-  and giving up its seat in the lift. The referee watches drops on random walls, among edits, and works
-  out for itself whether each fits.
-- Only tested: the switch, finding the point under the pointer, and telling a tap from a drag, so that a
-  tap doesn't move or choose a piece.
+- Proved of the source: a drop leaves the marble at rest and with no spin, at the point to the nearest
+  sixteenth of a unit, or else leaves it untouched, and says which. It changes nothing in the
+  simulation's own copy of the wall.
+- Only tested: that the marble is let go whenever it fits and never when it doesn't, that it's at the
+  exact point, and that it gives up its seat in the lift. The referee watches drops on random walls,
+  among edits, and works out for itself whether each fits.
+- Only tested: the switch, finding the point under the pointer, telling a tap from a drag, and that a tap
+  chooses no piece and leaves the saved wall, Undo, the trails and the counts alone.
 
 Spin, bounces, collisions, loops, springs, trails, editing and the picture are only tested. Every page
 test also checks that the wall is saved whenever no piece is held. It has only been run on a software
