@@ -54,3 +54,68 @@ I saw each of these, and none breaks a written rule.
   one of 10,000 added up to the bag, and their blame to the tray. All 50,000 do fit in the tray.
 
 I didn't try a real GPU, or a whole test of a crowd on the page.
+
+## 2027-01-09, of 84d344e
+
+The code is the same as above, so that bug is still open. I found two more, and four more things for the
+owner to decide. I saw each on the built page, in Chromium with a software GPU and, for a phone, its
+emulated touch screen.
+
+### Bug 1: a tap that chooses a piece can also turn it, flip it, resize it or take it down
+
+- **Input.** On a touch screen of 390 by 844, open a new page, which has the grand tour. Press "Zoom in"
+  once, and with no piece chosen, tap the long ramp at (830, 810) on the wall.
+- **The right answer.** The ramp is chosen, and the wall stays as it is. TICKET.md's case 7 says that a
+  tap chooses the ramp, and nobody asked for an edit.
+- **What it did.** The piece's tools appeared under the finger, and the same tap pressed Flip. The
+  flipped ramp was saved. A tap at (770, 816) turned it, and one at (900, 802) made it smaller.
+
+At that zoom, with one level ramp of size 100 at (1100, 790), a tap at (1135, 790) took the ramp down, and
+called off the test that was running. With the phone on its side, at 844 by 390, it needs no zoom: a tap
+on the grand tour's loop at (532, 340) turned it. Undo brings back the wall, but not the test. It didn't
+happen with a mouse, or with "Drop the marble" on. To see it, send the touches to Chromium itself, by
+`Input.dispatchTouchEvent`.
+
+### Bug 2: marbles pour through a spatula that's right under the spout
+
+- **Input.** On a bare wall, hang a level spatula of size 100 at (150, 197). It lies across the whole
+  spout, one unit too low to block the bottle. Test 100 steel marbles.
+- **The right answer.** Each marble lands on the spatula or waits in the bottle, and can only get past it
+  by an end. SPEC.md says that no marble passes through a track.
+- **What it did.** Some came out underneath it, and left a trail straight down from the spout to the
+  chute. On the CPU, I counted 10 of the 100.
+
+This one is narrow. On the CPU, 6 glass marbles got through, and no wooden one. At y = 198 it was 1 of
+steel and 1 of glass, and from 199 to 201 none.
+
+### For the owner to decide
+
+None of these breaks a rule in README.md.
+
+1. **A marble can be called stuck in midair.** Hang a ramp of size 70 at (200, 240), turned by 1 degree,
+   and a level one of size 160 at (540, 252). Test 1 wood marble. It rolls slowly along the second and off
+   its end, and the test ends as it falls past (825, 458). The label says "1 stuck here" at the empty ramp,
+   and that result is saved. Points reward slow runs, so should a marble that's getting somewhere be given
+   more than 15 seconds?
+2. **A poured marble crosses a turned loop's rim too.** Hang a loop of size 160 at (315, 500), turned by
+   90 degrees, and test 1 glass marble. It falls in through the top of the ring without touching it, and
+   is then stuck inside. That's README.md's rule for layers, but it looks like passing through a track,
+   and a cure for drops alone would leave it. Is it wanted?
+3. **On a phone, scrolling from the drawer adds a piece, and calls off a test.** At 390 by 844, the
+   buttons for pieces lie across the middle of the screen, and a test's figures are below its foot. Swipe
+   up 70 pixels from "Spatula" during a test. The finger never reaches the picture, but a spatula is hung
+   on the tray's rim, and the test ends with no result. Should a piece wait until it's over the picture?
+4. **A new piece can be hung out of sight.** At 390 by 844, with one ramp at (800, 500), zoom in once and
+   tap "Cup". It's hung at (1340, 240), outside the view. Should it go in the part that's shown?
+
+### What else I tried, and found sound
+
+- **In Chromium.** Whole tests of 100 and 1,000 on the grand tour. Their figures, blame, lists of stuck
+  marbles and labels all agreed, and the test of 100 gave the same again. Keys after the button with the
+  focus is removed or disabled. Escape in the renaming dialog. A window too short for any picture, and
+  then a tall one. Coming Back to a cached page after another tab had edited the wall, and editing there.
+- **On the CPU.** Cups of three sizes tip under 100 and 1,000 marbles of each material. A flood of 50,000
+  on the fruit salad, and one crushed into a bowl with an orange slice under the spout, left no marble
+  inside a slice, in three looks a second for 21 seconds.
+
+I didn't try a real phone, a real GPU or another browser.
