@@ -1650,3 +1650,74 @@ test "on a phone, a tap drops the marble under the finger, and a drag or a pinch
   wait(400ms)
   expect census_of(tab) == [1, 0, 0]
 }
+
+// ## Taps and pinches
+
+// Leaves the world paused on a touch screen, with these pieces on the wall, or else the first run.
+fn open_phone(hung: Layout? = none, width: Int = 390, height: Int = 844) -> BrowserTab {
+  tab = open_blank_tab()
+  tab.add_gpu()
+  tab.add_touch_screen()
+  tab.resize(width, height)
+  tab.set_gpu_drawing(false)
+  tab.set_frame_rate(30)
+  if hung is some(wall) { tab.store(:local, "run", json.encode(wall)) }
+  tab.visit("/")
+  tab.press("p")
+  wait(100ms)
+  tab
+}
+
+// Where a point is in the canvas, while the view is centered.
+fn pixel_of(tab: BrowserTab, point: Vec2, zoom: F64 = 1) -> (F64, F64) {
+  on_page(tab, 800 + F64(point.x - 800) * zoom, 530 + F64(point.y - 530) * zoom)
+}
+
+fn tap_at(tab: BrowserTab, pixel: (F64, F64)) {
+  tab.finger_down(canvas, pixel.0, pixel.1)
+  tab.finger_up()
+}
+
+fn is_unedited(tab: BrowserTab, wall: Layout? = none) -> Bool {
+  saved_wall(tab) == wall and tab.is_disabled("Undo")
+}
+
+test "a tap chooses a piece without pressing the tool that appears under it, and the next tap does" {
+  set_time_limit(40m)
+  tab = open_phone()
+  tab.tap("Zoom in")
+  tap_at(tab, pixel_of(tab, each(vec2(830, 810), vec2(770, 816), vec2(900, 802)), zoom: 2))
+  expect chosen_piece(tab) == ["Ramp 2"] and is_unedited(tab)
+
+  tab.tap("Flip")
+  expect saved_piece(tab, 7) == Run.grand_tour.layout().get(7)?.flipped()
+  tab.tap("Undo")
+  expect is_unedited(tab, wall: Run.grand_tour.layout())
+}
+
+test "with the phone on its side, a tap on the loop only chooses it" {
+  set_time_limit(40m)
+  tab = open_phone(width: 844, height: 390)
+  tap_at(tab, pixel_of(tab, vec2(532, 340)))
+  expect chosen_piece(tab) == ["Loop"] and is_unedited(tab)
+}
+
+// The buttons are below the picture, and may have scrolled it out of the window.
+fn test_a_handful(tab: BrowserTab) {
+  for label in ["100", "Test this run"] { tab.tap(label) }
+  tab.scroll_by(css("h1"), 0, -2000)
+  wait(100ms)
+}
+
+fn is_testing(tab: BrowserTab) -> Bool { tab.count(css(".progress")) == 1 }
+
+test "a tap on a piece, where its tool for taking it down appears, doesn't call off a test" {
+  set_time_limit(40m)
+  wall = Layout.of([Piece { kind: :ramp, x: 1100, y: 790 }])
+  tab = open_phone(hung: wall)
+  test_a_handful(tab)
+  tab.tap("Zoom in")
+  tap_at(tab, pixel_of(tab, vec2(1135, 790), zoom: 2))
+  wait(100ms)
+  expect chosen_piece(tab) == ["Ramp"] and is_unedited(tab, wall: wall) and is_testing(tab)
+}
