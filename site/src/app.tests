@@ -9,6 +9,7 @@ import ./pieces { Kind, Piece }
 import ./runs { Run }
 import ./scorebook { Scorebook, book_of, card_of }
 import ./scores { Scorecard }
+import ./viewpoint { Viewpoint }
 
 with test_tabs
 
@@ -1720,4 +1721,27 @@ test "a tap on a piece, where its tool for taking it down appears, doesn't call 
   tap_at(tab, pixel_of(tab, vec2(1135, 790), zoom: 2))
   wait(100ms)
   expect chosen_piece(tab) == ["Ramp"] and is_unedited(tab, wall: wall) and is_testing(tab)
+}
+
+test "in any window, a tap on the picture presses none of the tools, wherever they appear" {
+  set_time_limit(40m)
+  tab = open_phone()
+  tab.press("+")
+  for (width, height) in [(390, 844), (844, 390), (1104, 700)] {
+    resize(tab, width, height)
+    tab.store(:local, "run", json.encode(Layout.of([shelf])))
+    tab.press("n")
+    (stage, tools) = (tab.bounding_box(canvas), tab.bounding_boxes(css(".stage button")))
+    eye = Viewpoint { canvas: vec2(F32(stage.width), F32(stage.height)), zoom: 2 }
+    expect tools.size >= 6
+
+    // A new wall has no piece chosen, so its tools are away until the tap.
+    for box in tools {
+      (x, y) = (box.x + box.width / 2 - stage.x, box.y + box.height / 2 - stage.y)
+      wall = Layout.of([lone_ramp.moved_to(eye.to_wall(vec2(F32(x), F32(y))))])
+      tab.store(:local, "run", json.encode(wall))
+      tap_at(tab, (x, y))
+      expect is_unedited(tab, wall: wall) and chosen_piece(tab) == ["Ramp"]
+    }
+  }
 }
