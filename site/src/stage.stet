@@ -119,6 +119,8 @@ pub view Stage() {
       on.pointerup={pointer.lift(event)}
       on.pointercancel={pointer.cancel(event)}
       on.wheel={pointer.wheel(event)}
+      // A browser would follow a tap with a click, on whatever is under the finger by then.
+      on.touchend={event.prevent_default()}
     ></canvas>
     <Labels/>
     if @has_gpu == false { <p class="alert">"This page needs WebGPU."</p> }
