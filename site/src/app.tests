@@ -1674,8 +1674,14 @@ fn pixel_of(tab: BrowserTab, point: Vec2, zoom: F64 = 1) -> (F64, F64) {
   on_page(tab, 800 + F64(point.x - 800) * zoom, 530 + F64(point.y - 530) * zoom)
 }
 
-fn tap_at(tab: BrowserTab, pixel: (F64, F64)) {
+// Puts the first finger down, and lets it slip to the right.
+fn press_at(tab: BrowserTab, pixel: (F64, F64), slip: F64) {
   tab.finger_down(canvas, pixel.0, pixel.1)
+  if slip > 0 { tab.finger_move(canvas, pixel.0 + slip, pixel.1) }
+}
+
+fn tap_at(tab: BrowserTab, pixel: (F64, F64), slip: F64 = 0) {
+  press_at(tab, pixel, slip)
   tab.finger_up()
 }
 
@@ -1712,13 +1718,13 @@ fn test_a_handful(tab: BrowserTab) {
 
 fn is_testing(tab: BrowserTab) -> Bool { tab.count(css(".progress")) == 1 }
 
-test "a tap on a piece, where its tool for taking it down appears, doesn't call off a test" {
+test "a tap that slips a little on a piece, where its tools appear, doesn't call off a test" {
   set_time_limit(40m)
   wall = Layout.of([Piece { kind: :ramp, x: 1100, y: 790 }])
   tab = open_phone(hung: wall)
   test_a_handful(tab)
   tab.tap("Zoom in")
-  tap_at(tab, pixel_of(tab, vec2(1135, 790), zoom: 2))
+  tap_at(tab, pixel_of(tab, vec2(1135, 790), zoom: 2), slip: 1)
   wait(100ms)
   expect chosen_piece(tab) == ["Ramp"] and is_unedited(tab, wall: wall) and is_testing(tab)
 }
@@ -1744,4 +1750,33 @@ test "in any window, a tap on the picture presses none of the tools, wherever th
       expect is_unedited(tab, wall: wall) and chosen_piece(tab) == ["Ramp"]
     }
   }
+}
+
+// The first finger slips by a pixel before the second lands, 60 pixels to its right.
+fn spread_from(tab: BrowserTab, pixel: (F64, F64)) {
+  (x, y) = pixel
+  press_at(tab, pixel, 1)
+  tab.finger_down(canvas, x + 60, y, finger: 2)
+  tab.finger_move(canvas, x - 30, y, finger: 1)
+  tab.finger_move(canvas, x + 90, y, finger: 2)
+  for finger in [1, 2] { tab.finger_up(finger: finger) }
+}
+
+test "a pinch that starts by a piece or on its knob only zooms, and a drag still calls off the test" {
+  set_time_limit(40m)
+  wall = Layout.of([lone_ramp])
+  tab = open_phone(hung: wall)
+  test_a_handful(tab)
+  for is_chosen in [false, true] {
+    if is_chosen { tab.press("n") }
+    spread_from(tab, pixel_of(tab, if is_chosen { lone_ramp.knob() } else { vec2(800, 540) }))
+    wait(100ms)
+    expect tab.is_enabled("Zoom out") and is_unedited(tab, wall: wall) and is_testing(tab)
+    expect chosen_piece(tab).is_empty() == not is_chosen
+    for _ in 0..2 { tab.press("-") }
+  }
+
+  press_at(tab, pixel_of(tab, vec2(800, 500)), 40)
+  tab.finger_up()
+  expect saved_pieces(tab) == [Piece { ..lone_ramp, x: 964 }] and is_playing(tab)
 }
