@@ -1,4 +1,5 @@
 import json
+import random
 import shading { Vec2, vec2 }
 import test_tabs {
   BrowserTab, TestColor, becomes_true, css, in_row, open_blank_tab, open_tab, wait,
@@ -1677,7 +1678,7 @@ fn pixel_of(tab: BrowserTab, point: Vec2, zoom: F64 = 1) -> (F64, F64) {
 // Puts the first finger down, and lets it slip to the right.
 fn press_at(tab: BrowserTab, pixel: (F64, F64), slip: F64) {
   tab.finger_down(canvas, pixel.0, pixel.1)
-  if slip > 0 { tab.finger_move(canvas, pixel.0 + slip, pixel.1) }
+  if slip != 0 { tab.finger_move(canvas, pixel.0 + slip, pixel.1) }
 }
 
 fn tap_at(tab: BrowserTab, pixel: (F64, F64), slip: F64 = 0) {
@@ -1779,4 +1780,63 @@ test "a pinch that starts by a piece or on its knob only zooms, and a drag still
   press_at(tab, pixel_of(tab, vec2(800, 500)), 40)
   tab.finger_up()
   expect saved_pieces(tab) == [Piece { ..lone_ramp, x: 964 }] and is_playing(tab)
+}
+
+test "no tap or pinch edits the wall or calls off a test, wherever the fingers land" {
+  set_time_limit(40m)
+  wall = Layout.of([lone_ramp, shelf])
+  tab = open_phone(hung: wall)
+
+  // The test is paused, and even a move that's taken back would call it off.
+  for label in ["1", "Test this run"] { tab.press_in(label, "enter") }
+  tab.press("p")
+  tab.scroll_by(css("h1"), 0, -2000)
+  tab.press("n")
+  (stage, flip) = (tab.bounding_box(canvas), tab.bounding_box("Flip"))
+  on_tools = (flip.x + flip.width / 2 - stage.x, flip.y + flip.height / 2 - stage.y)
+  (on_ramp, on_bare) = (pixel_of(tab, vec2(800, 500)), pixel_of(tab, vec2(400, 200)))
+  places = [on_ramp, on_bare, pixel_of(tab, lone_ramp.knob()), pixel_of(tab, vec2(1250, 640))]
+  var rng = random.new(1)
+  for first in places {
+    for second in places[..] + [on_tools] {
+      is_chosen = rng.below(2) == 0 or second == on_tools
+      tap_at(tab, if is_chosen { on_ramp } else { on_bare }, slip: F64(rng.below(10)))
+      expect chosen_piece(tab) == (if is_chosen { ["Ramp 1"] } else { [] })
+      chosen = chosen_piece(tab)
+
+      is_dropping = rng.below(3) == 0
+      if is_dropping { tab.press("d") }
+      press_at(tab, first, F64(rng.below(10)))
+      (x, y) = (second.0 - 15, second.1)
+      tab.finger_down(canvas, x, y, finger: 2)
+      tab.finger_move(canvas, first.0 + (x - first.0) * 2, first.1 + (y - first.1) * 2, finger: 2)
+
+      // The finger that's left goes on moving.
+      last = 1 + rng.below(2)
+      tab.finger_up(finger: 3 - last)
+      tab.finger_move(canvas, 100, 100, finger: last)
+      tab.finger_up(finger: last)
+      expect is_testing(tab) and is_unedited(tab, wall: wall) and chosen_piece(tab) == chosen
+      expect tab.is_enabled("Zoom out")
+
+      if is_dropping { tab.press("d") }
+      while tab.is_enabled("Zoom out") { tab.press("-") }
+    }
+  }
+}
+
+test "other fingers do nothing during a drag, and one that stays down can then start a pinch" {
+  set_time_limit(40m)
+  tab = open_phone(hung: Layout.of([lone_ramp, shelf]))
+  (x, y) = pixel_of(tab, vec2(1200, 600))
+  press_at(tab, pixel_of(tab, vec2(800, 500)), -39)
+  tab.finger_down(canvas, x, y, finger: 2)
+  tab.finger_move(canvas, x + 40, y, finger: 2)
+  tab.finger_up(finger: 1)
+  moved = [Piece { ..lone_ramp, x: 640 }, shelf]
+  expect saved_pieces(tab) == moved and tab.is_disabled("Zoom out")
+
+  press_at(tab, (x, y), -40)
+  for finger in [1, 2] { tab.finger_up(finger: finger) }
+  expect saved_pieces(tab) == moved and tab.is_enabled("Zoom out")
 }
