@@ -22,6 +22,17 @@ stet prove    # proves the claims
 stet test     # takes about twenty minutes, since the page's tests draw in software
 ```
 
+## On a touch screen
+
+A tap on a piece chooses it, and a tap on the bare wall chooses none. A touch that begins on the
+picture never presses a tool, even one that appears under the finger. The next tap does.
+
+A finger doesn't choose, move or turn a piece until it's lifted, or has strayed more than 10 pixels,
+which is too far for a tap. If a second finger lands before then, it's a pinch, wherever on the picture
+either is, even on the chosen piece's tools. A pinch only moves the view, and leaves the choice as it
+was. Once a drag has begun, other fingers can't drag anything, zoom or drop the marble. A pen waits as
+a finger does, and a mouse takes its piece at once.
+
 ## Dropping the marble
 
 "Drop the marble", in the tools under the wall or by the key D, is a switch that starts off. It's only
@@ -253,7 +264,6 @@ GPU, so its frame rate on a real one hasn't been measured.
 - A browser has no lock on what it saves, so two tabs that save within a few milliseconds can clash. A
   tab looks again a second after it adds an entry, and adds it afresh if it was written over. A renaming
   or a deletion in such a clash has to be made again, and two identical tests would be kept as one.
-- One piece is held at a time. While it is, other fingers can't drag anything, or drop the marble.
 - A dropped marble may touch a rim. The room ends at the faces that marbles bounce off, so its center can
   be from x = 133 to 1,567, and from y = 13 down. The bottle's glass isn't in its way, and nor is a piece
   that's off the wall. In the hollow of a loop, it starts in the layer of the side that it's on.

@@ -440,7 +440,14 @@ test "however two fingers take turns, each piece ends where its own finger put i
         steps[hand] += 1
       }
 
+      // Two fingers that land on the picture before either moves are a pinch.
       hung = saved_pieces(tab)
+      if sources == 2 and turns & 1 != (turns >> 1) & 1 {
+        expect hung == errands.filter_map(errand => errand.was)
+        while tab.is_enabled("Zoom out") { tab.press("-") }
+        continue
+      }
+
       ends = errands.map(errand => hung.first_where(piece => piece.kind == errand.goal.kind))
       for hand, errand in errands { expect ends[hand] == errand.goal or ends[hand] == errand.was }
       expect hung.size == ends.count(end => end is not none) and (hung.has(cup) or hung.has(bowl))
@@ -1675,10 +1682,13 @@ fn pixel_of(tab: BrowserTab, point: Vec2, zoom: F64 = 1) -> (F64, F64) {
   on_page(tab, 800 + F64(point.x - 800) * zoom, 530 + F64(point.y - 530) * zoom)
 }
 
+// The canvas, along with the tools that float over it.
+const picture = css(".stage")
+
 // Puts the first finger down, and lets it slip to the right.
 fn press_at(tab: BrowserTab, pixel: (F64, F64), slip: F64) {
-  tab.finger_down(canvas, pixel.0, pixel.1)
-  if slip != 0 { tab.finger_move(canvas, pixel.0 + slip, pixel.1) }
+  tab.finger_down(picture, pixel.0, pixel.1)
+  if slip != 0 { tab.finger_move(picture, pixel.0 + slip, pixel.1) }
 }
 
 fn tap_at(tab: BrowserTab, pixel: (F64, F64), slip: F64 = 0) {
@@ -1757,9 +1767,9 @@ test "in any window, a tap on the picture presses none of the tools, wherever th
 fn spread_from(tab: BrowserTab, pixel: (F64, F64)) {
   (x, y) = pixel
   press_at(tab, pixel, 1)
-  tab.finger_down(canvas, x + 60, y, finger: 2)
-  tab.finger_move(canvas, x - 30, y, finger: 1)
-  tab.finger_move(canvas, x + 90, y, finger: 2)
+  tab.finger_down(picture, x + 60, y, finger: 2)
+  tab.finger_move(picture, x - 30, y, finger: 1)
+  tab.finger_move(picture, x + 90, y, finger: 2)
   for finger in [1, 2] { tab.finger_up(finger: finger) }
 }
 
@@ -1795,11 +1805,17 @@ test "no tap or pinch edits the wall or calls off a test, wherever the fingers l
   (stage, flip) = (tab.bounding_box(canvas), tab.bounding_box("Flip"))
   on_tools = (flip.x + flip.width / 2 - stage.x, flip.y + flip.height / 2 - stage.y)
   (on_ramp, on_bare) = (pixel_of(tab, vec2(800, 500)), pixel_of(tab, vec2(400, 200)))
-  places = [on_ramp, on_bare, pixel_of(tab, lone_ramp.knob()), pixel_of(tab, vec2(1250, 640))]
+  places = [
+    on_ramp,
+    on_bare,
+    pixel_of(tab, lone_ramp.knob()),
+    pixel_of(tab, vec2(1250, 640)),
+    on_tools,
+  ]
   var rng = random.new(1)
   for first in places {
-    for second in places[..] + [on_tools] {
-      is_chosen = rng.below(2) == 0 or second == on_tools
+    for second in places {
+      is_chosen = rng.below(2) == 0 or first == on_tools or second == on_tools
       tap_at(tab, if is_chosen { on_ramp } else { on_bare }, slip: F64(rng.below(10)))
       expect chosen_piece(tab) == (if is_chosen { ["Ramp 1"] } else { [] })
       chosen = chosen_piece(tab)
@@ -1808,13 +1824,13 @@ test "no tap or pinch edits the wall or calls off a test, wherever the fingers l
       if is_dropping { tab.press("d") }
       press_at(tab, first, F64(rng.below(10)))
       (x, y) = (second.0 - 15, second.1)
-      tab.finger_down(canvas, x, y, finger: 2)
-      tab.finger_move(canvas, first.0 + (x - first.0) * 2, first.1 + (y - first.1) * 2, finger: 2)
+      tab.finger_down(picture, x, y, finger: 2)
+      tab.finger_move(picture, x + (x - first.0) * 0.3, y + (y - first.1) * 0.3, finger: 2)
 
       // The finger that's left goes on moving.
       last = 1 + rng.below(2)
       tab.finger_up(finger: 3 - last)
-      tab.finger_move(canvas, 100, 100, finger: last)
+      tab.finger_move(picture, 100, 100, finger: last)
       tab.finger_up(finger: last)
       expect is_testing(tab) and is_unedited(tab, wall: wall) and chosen_piece(tab) == chosen
       expect tab.is_enabled("Zoom out")
@@ -1830,8 +1846,8 @@ test "other fingers do nothing during a drag, and one that stays down can then s
   tab = open_phone(hung: Layout.of([lone_ramp, shelf]))
   (x, y) = pixel_of(tab, vec2(1200, 600))
   press_at(tab, pixel_of(tab, vec2(800, 500)), -39)
-  tab.finger_down(canvas, x, y, finger: 2)
-  tab.finger_move(canvas, x + 40, y, finger: 2)
+  tab.finger_down(picture, x, y, finger: 2)
+  tab.finger_move(picture, x + 40, y, finger: 2)
   tab.finger_up(finger: 1)
   moved = [Piece { ..lone_ramp, x: 640 }, shelf]
   expect saved_pieces(tab) == moved and tab.is_disabled("Zoom out")

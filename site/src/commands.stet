@@ -100,7 +100,8 @@ pub view Help() {
     <p>
       "Drag a piece to move it, or its knob to turn it. Move it gently and it pushes marbles along. "
       "Snatch it, and it comes off the wall. Any change but a gentle one sends the marbles in its "
-      "way back to the lift. Scroll or pinch to zoom in."
+      "way back to the lift. Tap a piece for its tools, and scroll or pinch anywhere to zoom in. A "
+      "tap or a pinch never changes the wall."
     </p>
     <p>
       "To try one part of the run, pour 1 marble and turn on “Drop the marble”. Then click or tap "

@@ -79,7 +79,12 @@ view Blockage() {
 }
 
 view PieceTools(name: Str) {
-  <div class="banner" role="group" aria-label="The chosen piece">
+  <div
+    class="banner"
+    role="group"
+    aria-label="The chosen piece"
+    on.pointerdown={pointer.press_tools(event)}
+  >
     <b>{name}</b>
     <Tool command={:turn_left}><Icon name={icons.rotate_ccw}/></Tool>
     <Tool command={:turn_right}><Icon name={icons.rotate_cw}/></Tool>

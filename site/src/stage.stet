@@ -106,7 +106,13 @@ fn show(kitchen: World, canvas: HTMLCanvasElement) {
 }
 
 pub view Stage() {
-  <div class="stage">
+  // These hear of the pointers that land on the tools, as well as those on the canvas.
+  <div
+    class="stage"
+    on.pointermove={pointer.move(event)}
+    on.pointerup={pointer.lift(event)}
+    on.pointercancel={pointer.cancel(event)}
+  >
     <canvas
       role="img"
       aria-label="A marble run on a kitchen wall, with a lift on the left and a spill tray below"
@@ -115,9 +121,8 @@ pub view Stage() {
       class.dragging={workshop.is_dragging}
       on.mount={@screen = element}
       on.pointerdown={pointer.press(event)}
-      on.pointermove={pointer.move(event)}
-      on.pointerup={pointer.lift(event)}
-      on.pointercancel={pointer.cancel(event)}
+      // With this, a drag is followed beyond the canvas's edges.
+      on.pointermove={}
       on.wheel={pointer.wheel(event)}
       // A browser would follow a tap with a click, on whatever is under the finger by then.
       on.touchend={event.prevent_default()}
