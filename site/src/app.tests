@@ -1120,6 +1120,40 @@ test "a result says when it isn't saved, since every entry was renamed or the br
   expect test_and_file(tab) == "Not saved in the scorebook" and saved_book(tab) == book
 }
 
+test "a full book keeps its best run, and the result names the entry that was pushed out" {
+  set_time_limit(40m)
+  tab = open_for_test([])
+  tab.click("Glass")
+  best = Scorecard { ..card_of(1_000), wall: Layout.of([long_slide]) }
+  store_book(tab, book_of([best] + List.filled(29, card_of(250))))
+  expect test_and_file(tab) == "Saved as Test 31"
+  expect saved_names(tab)[..2] == ["Test 1", "Test 3"]
+  expect tab.texts(css(".pushed-out")) == ["Test 2 was pushed out to make room"]
+
+  var book = saved_book(tab)
+  for number in 2..=31 { book.rename(number, "Mine") }
+  store_book(tab, book)
+  expect test_and_file(tab) == "Not saved in the scorebook" and saved_book(tab) == book
+  expect tab.count(css(".pushed-out")) == 0
+
+  tab.reload()
+  tab.click("Scorebook")
+  tab.click(in_row("Test 1", "Bring back"))
+  expect saved_wall(tab) == best.wall
+}
+
+test "a result whose entry is deleted says that it isn't saved, and keeps its figures" {
+  set_time_limit(40m)
+  tab = open_for_test([])
+  expect test_and_file(tab) == "Saved as Test 1" and not tab.has_text(css("aside"), "pushed out")
+  for label in ["Scorebook", "Delete Test 1", "Delete it", "Close"] { tab.click(label) }
+  expect tab.texts(css(".verdict p")) == ["Not saved in the scorebook"]
+
+  idle(tab, 2s)
+  expect tab.texts(css(".verdict p")) == ["Not saved in the scorebook"]
+  expect tab.texts(css(".result dd")) == lone_result and saved_names(tab) == []
+}
+
 test "no entry is lost to another tab that saves during a test, or in the instant that it ends" {
   set_time_limit(40m)
   tab = open_for_test([])

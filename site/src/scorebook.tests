@@ -47,6 +47,26 @@ test "a full book pushes out the oldest entry that was never renamed, and reuses
   expect book.add(card_of(250)) is none and book == before
 }
 
+test "a full book keeps the first of each group, as the book stood before the new entry" {
+  (first, second, gone) = each(
+    (card_of(1_000), card_of(250), 2),
+    (card_of(250), card_of(250), 2),
+    (card_of(1_000), card_of(250, bag: :handful, material: none), 3),
+    (card_of(250), card_of(1_000), 1),
+  )
+  var book = book_of([first, second] + List.filled(28, card_of(250)))
+  _ = book.add(card_of(each(250, 2_000)))
+  expect book.entries.map(entry => Int(entry.number))
+    == List.filled_by(31, k => k + 1).filter(number => number != gone)
+}
+
+test "a full book takes no more if the only entry that was never renamed is its best" {
+  var book = book_of([card_of(1_000)] + List.filled(29, card_of(250)))
+  for number in 2..=30 { book.rename(number, "Mine") }
+  before = copy book
+  expect book.add(card_of(each(250, 2_000))) is none and book == before
+}
+
 test "a name is trimmed, and may have 40 characters however many bytes they take" {
   var book = book_of([card_of(250)])
   (typed, kept) = each(
