@@ -1154,6 +1154,28 @@ test "a result whose entry is deleted says that it isn't saved, and keeps its fi
   expect tab.texts(css(".result dd")) == lone_result and saved_names(tab) == []
 }
 
+test "whatever another tab does to the book, a result says that it's saved just while its entry is there" {
+  set_time_limit(40m)
+  tab = open_for_test([])
+  tab.click("Glass")
+  store_book(tab, book_of(List.filled(30, card_of(900))))
+  expect test_and_file(tab) == "Saved as Test 31"
+  idle(tab, 1s)
+
+  var (renamed, deleted, crowded) = (saved_book(tab), saved_book(tab), saved_book(tab))
+  renamed.rename(31, "Mine")
+  deleted.delete(31)
+  for _ in 0..30 { _ = crowded.add(card_of(900)) }
+  written_over = book_of(List.filled(31, card_of(900)))
+  for book in [renamed, deleted, crowded, written_over, Scorebook()] {
+    store_book(tab, book)
+    verdict = if book == renamed { "Saved as Mine" } else { "Not saved in the scorebook" }
+    expect tab.texts(css(".verdict p")) == [verdict]
+    expect tab.texts(css(".pushed-out")) == ["Test 2 was pushed out to make room"]
+    expect tab.texts(css(".result dd")) == lone_result and saved_book(tab) == book
+  }
+}
+
 test "no entry is lost to another tab that saves during a test, or in the instant that it ends" {
   set_time_limit(40m)
   tab = open_for_test([])

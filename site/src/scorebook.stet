@@ -35,6 +35,16 @@ pub fn Scorebook.get(self, number: Size) -> Entry? {
   @entries.first_where(entry => entry.number == number)
 }
 
+// Whether an entry for the same bag and material has more points, or as many and is earlier.
+spec fn is_beaten(entry: Entry, entries: [Entry]) -> Bool {
+  any other in entries {
+    other.card.bag == entry.card.bag
+      and other.card.material == entry.card.material
+      and (other.card.points() > entry.card.points()
+        or (other.card.points() == entry.card.points() and other.number < entry.number))
+  }
+}
+
 // Returns the new entry, or none if the book is full of renamed ones.
 pub fn Scorebook.add(edit self, card: Scorecard) -> Entry? {
   spec was = old @entries
@@ -56,6 +66,9 @@ pub fn Scorebook.add(edit self, card: Scorecard) -> Entry? {
 
   // An entry that someone has named is never pushed out.
   claim every entry in was { entry.given_name is none or @entries.has(entry) }
+
+  // Nor is the best of a group.
+  claim every entry in was { @entries.has(entry) or is_beaten(entry, was) }
 
   if @entries.size == most_entries {
     _ = @entries.remove(try @entries.find_where(entry => entry.given_name is none))
