@@ -85,8 +85,10 @@ material, most points first, and the earlier first on a tie.
 - "Bring back" hangs an entry's wall, as choosing a ready-made run does, and Undo reverses it.
 - An entry can be renamed, with up to 40 characters, trimmed. A blank name changes nothing. Deleting
   an entry asks first.
-- The book holds 30. A new entry then pushes out the oldest that was never renamed. If all were
-  renamed, or the browser can't save, the result says "Not saved in the scorebook".
+- The book holds 30. A new entry then pushes out the oldest that was never renamed and isn't first in
+  its group, as the book stood before. The result says "Test 2 was pushed out to make room".
+- If there's no such entry, or the browser can't save, the result says "Not saved in the scorebook". It
+  also says that once its entry has left the book, by any tab, and it still names any that was pushed out.
 
 ## Editing while the marbles run
 
@@ -207,12 +209,16 @@ spills.** The blame also has a row for marbles that touched no piece, and one fo
 - Checked on every call: a test's pieces are never rearranged.
 - Only tested: timing each marble, and that the figures are saved with the wall, the bag and the material
   that were really used.
-- Proved: a new entry has the figures that it was given, and a number higher than any before. A full
-  book pushes out just the oldest entry that was never renamed, and refuses one only if there's none.
-  Renaming changes nothing but that entry's name, and deleting removes only that entry. A group has just
+- Proved: a new entry has the figures that it was given, and a number higher than any before. Renaming
+  changes nothing but that entry's name, and deleting removes only that entry. A group has just
   its own entries, in order, and the latest of a group is the one with the highest number.
 - Only tested: calling a test off, that a renaming takes effect, saving, sharing the book between tabs,
   and all that the page shows. On the page, whole tests are tried with 1 marble and with 100.
+
+**A group's best entry is never pushed out, and the result names any entry that is.**
+- Proved: a full book pushes out just the oldest entry that was never renamed and isn't first in its
+  group, and refuses a new one only if there's none. Adding an entry reports any that it pushed out.
+- Only tested: that the page shows that report, and that it says "Saved" just while the entry is there.
 
 **A dropped marble is let go exactly where it was asked for, or isn't moved at all. A drop never changes
 the wall.**
@@ -262,8 +268,9 @@ GPU, so its frame rate on a real one hasn't been measured.
 - A name that's too long can't be saved, and saving the name that an entry has already isn't a renaming.
   A renaming or a deletion that the browser can't save is refused, with a notice.
 - A browser has no lock on what it saves, so two tabs that save within a few milliseconds can clash. A
-  tab looks again a second after it adds an entry, and adds it afresh if it was written over. A renaming
-  or a deletion in such a clash has to be made again, and two identical tests would be kept as one.
+  tab looks again a second after it adds an entry, and adds it afresh if it was written over. A notice
+  then names any entry that's pushed out. A renaming or a deletion in such a clash has to be made again,
+  and two identical tests would be kept as one.
 - A dropped marble may touch a rim. The room ends at the faces that marbles bounce off, so its center can
   be from x = 133 to 1,567, and from y = 13 down. The bottle's glass isn't in its way, and nor is a piece
   that's off the wall. In the hollow of a loop, it starts in the layer of the side that it's on.

@@ -1191,6 +1191,21 @@ test "no entry is lost to another tab that saves during a test, or in the instan
   expect tab.is_visible("Saved as Test 3")
 }
 
+test "an entry that's added afresh after its result is closed still names the one that it pushes out" {
+  set_time_limit(40m)
+  tab = open_for_test([])
+  tab.click("Glass")
+  store_book(tab, book_of(List.filled(30, card_of(900))))
+  expect test_and_file(tab) == "Saved as Test 31"
+  tab.click("Done")
+
+  // The other tab hadn't seen that one, and pushed out Test 2 for its own.
+  store_book(tab, book_of(List.filled(31, card_of(900))))
+  wait(1s)
+  expect saved_names(tab)[..2] == ["Test 1", "Test 4"]
+  expect tab.is_visible("Test 3 was pushed out to make room")
+}
+
 const tour_card = Scorecard {
   wall: Run.grand_tour.layout(),
   bag: :jar,

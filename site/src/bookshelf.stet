@@ -1,16 +1,22 @@
 // The scorebook as it's kept in the browser, for every tab.
 import storage
 import widgets/toasts
-import ./scorebook { Entry, Scorebook }
+import ./scorebook { Entry, Filing, Scorebook }
 import ./scores { Scorecard }
 
 live saved = storage.slot("scorebook", Scorebook(), shows_notice: false)
 
 pub live book = @saved.value
 
-// This tab's latest test, unless that couldn't be saved, and the entry that it's compared with.
-pub var filed: Entry? = none
+// How this tab's latest test was filed, if it could be, and the entry that it's compared with.
+var filing: Filing? = none
 pub var earlier: Entry? = none
+
+// That test's entry, for as long as it's in the book.
+pub live filed: Entry? = if @filing is some(latest) { @book.find(latest.entry) } else { none }
+
+pub live pushed_out_notice: Text? =
+  @filing?.pushed_out.map(entry => "{entry.name()} was pushed out to make room")
 
 pub action file(take card: Scorecard) {
   restart if running
@@ -19,12 +25,17 @@ pub action file(take card: Scorecard) {
 
   // A browser has no lock, so a tab that saves in the same instant may write over the new entry.
   await sleep(1s)
-  if @filed is some(entry) and @book.has_lost(entry) { add(card) }
+  if @filing is some(latest) and @book.has_lost(latest.entry) {
+    add(card)
+
+    // The result may have been closed by now.
+    if @pushed_out_notice is some(notice) { toasts.show(notice) }
+  }
 }
 
 fn add(card: Scorecard) {
   @earlier = @book.latest(card.bag, card.material)
-  @filed = save(it => it.add(card)) else none
+  @filing = save(it => it.add(card)) else none
 }
 
 pub fn rename(number: Size, typed: Str) { amend(it => it.rename(number, typed)) }

@@ -115,7 +115,9 @@ pub view Help() {
     <p>
       "Score is the percentage that got home, and Ride is their mean time from spout to lift. Points "
       "are Score times Ride, so build a long run that loses few marbles. The scorebook keeps 30 tests, "
-      "and can bring back their walls. Rename one, and it's never pushed out."
+      "and can bring back their walls. When it's full, a new test pushes out the oldest, and the result "
+      "says which. The best for each bag and material is never pushed out, and nor is one that you've "
+      "renamed."
     </p>
     <shortcuts.Sheet commands={listed}/>
   </dialog.Dialog>

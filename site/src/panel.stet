@@ -78,13 +78,16 @@ view Result(outcome: Outcome) {
   <div class="verdict">
     <p role="status">
       if bookshelf.filed is some(entry) {
-        "Saved as {name_of(entry)}"
+        "Saved as {entry.name()}"
       } else {
         "Not saved in the scorebook"
       }
     </p>
     <button class="primary" on.click={trial.call_off()}>"Done"</button>
   </div>
+  if bookshelf.pushed_out_notice is some(notice) {
+    <p class="pushed-out" role="status">{notice}</p>
+  }
   <dl class="figures result">
     <div><dt>"Got home"</dt><dd>{card.home.with_commas()}</dd></div>
     <div><dt>"Spilled"</dt><dd>{card.spilled.with_commas()}</dd></div>

@@ -45,21 +45,46 @@ spec fn is_beaten(entry: Entry, entries: [Entry]) -> Bool {
   }
 }
 
-// Returns the new entry, or none if the book is full of renamed ones.
-pub fn Scorebook.add(edit self, card: Scorecard) -> Entry? {
+spec fn is_spare(entry: Entry, entries: [Entry]) -> Bool {
+  entry.given_name is none and is_beaten(entry, entries)
+}
+
+fn Scorebook.is_first_in_group(self, entry: Entry) -> Bool {
+  claim if @entries.has(entry) { result == not is_beaten(entry, @entries) }
+
+  ranked = @group(entry.card.bag, entry.card.material)
+  first = ranked.first() else return false
+  prove ranked.has(first)
+  prove @entries.has(first) and first.is_for(entry.card.bag, entry.card.material)
+  prove if @entries.has(entry) { ranked.has(entry) }
+  prove if @entries.has(entry) and first.number == entry.number { first == entry }
+  prove every other in ranked {
+    other.card.points() < first.card.points()
+      or (other.card.points() == first.card.points() and first.number <= other.number)
+  }
+
+  first == entry
+}
+
+// A new entry, and the one that made room for it.
+pub data Filing { entry: Entry, pushed_out: Entry? }
+
+// Returns none if the book is full, and has no entry to spare.
+pub fn Scorebook.add(edit self, card: Scorecard) -> Filing? {
   spec was = old @entries
-  claim (result is none) == (was.size == 30 and was.all(entry => entry.given_name is not none))
+  claim (result is none) == (was.size == 30 and was.all(entry => not is_spare(entry, was)))
   claim if result is none { identical(self, old self) }
-  claim if result is some(added) {
-    added == Entry { number: @latest_number, card }
+  claim if result is some(filing) {
+    filing.entry == Entry { number: @latest_number, card }
       and @latest_number == old @latest_number + 1
       and if was.size < 30 {
-        @entries == was + [added]
+        @entries == was + [filing.entry] and filing.pushed_out is none
       } else {
         any gone in 0..30 {
-          was[gone].given_name is none
-            and was[..gone].all(entry => entry.given_name is not none)
-            and @entries == was[..gone] + was[gone + 1..] + [added]
+          is_spare(was[gone], was)
+            and was[..gone].all(entry => not is_spare(entry, was))
+            and @entries == was[..gone] + was[gone + 1..] + [filing.entry]
+            and filing.pushed_out == was[gone]
         }
       }
   }
@@ -67,17 +92,28 @@ pub fn Scorebook.add(edit self, card: Scorecard) -> Entry? {
   // An entry that someone has named is never pushed out.
   claim every entry in was { entry.given_name is none or @entries.has(entry) }
 
-  // Nor is the best of a group.
+  // Nor is the best of a group, and no entry goes without a word.
   claim every entry in was { @entries.has(entry) or is_beaten(entry, was) }
+  claim every entry in was {
+    @entries.has(entry) or (result is some(filing) and filing.pushed_out == entry)
+  }
 
+  var pushed_out: Entry? = none
   if @entries.size == most_entries {
-    _ = @entries.remove(try @entries.find_where(entry => entry.given_name is none))
+    spare =
+      try @entries.find_where(entry => entry.given_name is none and not @is_first_in_group(entry))
+    pushed_out = @entries.remove(spare)
   }
 
   @latest_number += 1
   added = Entry { number: @latest_number, card }
   @entries.push(added)
-  added
+  Filing { entry: added, pushed_out }
+}
+
+// An entry that was added, under the name that it has now, unless it has left the book.
+pub fn Scorebook.find(self, added: Entry) -> Entry? {
+  @entries.first_where(entry => entry.number == added.number and entry.card == added.card)
 }
 
 // Whether the book has no record of an entry that was added. One that's been deleted or pushed out

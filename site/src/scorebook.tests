@@ -33,14 +33,14 @@ test "a group has one bag and one material, with most points first and the earli
   expect book.latest(:single, :glass)?.number == 3 and book.latest(:single, :wood) is none
 }
 
-test "a full book pushes out the oldest entry that was never renamed, and reuses no number" {
+test "a full book pushes out the oldest entry that it can spare, and reuses no number" {
   var book = book_of(List.filled(30, card_of(250)))
   book.rename(1, "Keep me")
-  expect book.add(card_of(250))?.name() == "Test 31"
+  expect book.add(card_of(250))?.entry.name() == "Test 31"
   expect names(book.entries[..2]) == ["Keep me", "Test 3"] and book.entries.size == 30
 
   book.delete(31)
-  expect book.add(card_of(250))?.name() == "Test 32" and book.get(3) is not none
+  expect book.add(card_of(250))?.entry.name() == "Test 32" and book.get(3) is not none
 
   for number in 1..=32 { book.rename(number, "Mine") }
   before = copy book
@@ -55,7 +55,7 @@ test "a full book keeps the first of each group, as the book stood before the ne
     (card_of(250), card_of(1_000), 1),
   )
   var book = book_of([first, second] + List.filled(28, card_of(250)))
-  _ = book.add(card_of(each(250, 2_000)))
+  expect book.add(card_of(each(250, 2_000)))?.pushed_out?.name() == "Test {gone}"
   expect book.entries.map(entry => Int(entry.number))
     == List.filled_by(31, k => k + 1).filter(number => number != gone)
 }
