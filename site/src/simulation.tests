@@ -1365,3 +1365,38 @@ test "on any wall, among any edits, the marble is let go just where it fits, and
 
   expect drops > 0
 }
+
+// ## A loop's ring
+
+const turned_loop = Piece { kind: :loop_the_loop, x: 800, y: 500, angle: 90, size: 160 }
+
+fn is_in_ring(ring: Piece, body: Body) -> Bool {
+  (body.position() - ring.pose().at).length() < 68 * ring.scale()
+}
+
+test "a marble that's dropped in the hollow of a turned loop lands on the rim, and stays in the ring" {
+  var run = lone_marble([turned_loop], is_tray_open: false)
+  expect let_go(edit run, 770, each(F32(480), F32(520)))
+  frames = film(run, 600)
+  expect frames.all(body => is_in_ring(turned_loop, body))
+  expect frames[599].marble.last_touched == 0 and frames[599].position().y > 580
+}
+
+test "a marble that's poured on a turned loop meets the outside of its ring, and doesn't fall in" {
+  ring = Piece { ..turned_loop, x: 315 }
+  frames = film(Simulation(Layout.of([ring]), :single, :glass, is_test: true), 300)
+  met = frames.first_where(body => body.touched != 0) else panic("it missed the loop")
+  expect not is_in_ring(ring, met) and met.position().y < 400
+
+  // It can only get in along the straight rim, whose middle is at x = 206.2.
+  entry = frames.first_where(body => is_in_ring(ring, body))
+  expect entry is none or (entry is some(body) and body.position().x < 236.2)
+}
+
+test "on the grand tour, a lone marble of any material goes over the top of the loop and gets home" {
+  wall = Run.grand_tour.layout()
+  ring = wall.get(1) else panic("the loop is the second piece")
+  frames = film(Simulation(wall, :single, Material.all[each(0..3)], is_test: true), 16 * 60)
+  expect frames.any(body => is_in_ring(ring, body) and body.position().y < F32(ring.y) - 45)
+  expect frames[16 * 60 - 1].marble.place == :lift
+}
