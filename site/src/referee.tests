@@ -166,7 +166,8 @@ type Side = near | far | unsided
 
 // What's known of one marble and one piece. It `is_up_a_side` of a loop from when it's seen in the
 // upper half until it next comes to the middle, whether that's at the top or the bottom.
-data Encounter { side: Side = :unsided, layer: Layer = :back, is_up_a_side: Bool = false }
+// `is_in_ring` is none until it's seen clear of the ring, away from where it may cross.
+data Encounter { side: Side = :unsided, layer: Layer = :back, is_up_a_side: Bool = false, is_in_ring: Bool? = none }
 
 // What's known of one marble's run. There's one suspect, unless it's too close to say whether the
 // marble has touched another piece since. `boarded` is the step in which it got into the lift, and
@@ -375,6 +376,7 @@ fn Referee.tick(edit self) {
       @check_layer(number, before, slot, hung[slot])
       @follow(number, before, slot, met)
       @watch_sides(number, before, slot, met)
+      @watch_ring(number, slot)
       @note_touch(number, before, slot, met)
     }
   }
@@ -599,6 +601,27 @@ fn Referee.watch_sides(edit self, number: Size, before: Body, slot: Size, was: M
     met.is_up_a_side = true
   } else if met.is_up_a_side and at.length() > ring + deepest {
     @fouls.push("marble {number} fell through the side of loop {slot}")
+  }
+}
+
+// Whatever its layer is, a marble only gets in or out of a loop's ring within 30 units of the
+// middle of the straight rim. A wire's end may be rounded by half a grain each way.
+fn Referee.watch_ring(edit self, number: Size, slot: Size) {
+  ring = @shapes[slot].ring else return
+  (body, mount) = (@run.bodies.items()[number], @run.rig.mounts.items()[slot])
+  if body.marble.place == :lift or not mount.is_on_wall() { return }
+
+  at = mount.pose.to_local(body.position())
+  edit met = @encounters[number * slot_count + slot]
+  if (at.y - ring).abs() < 30.05 {
+    met.is_in_ring = none
+  } else if (at.length() - ring).abs() > deepest {
+    is_in_ring = at.length() < ring
+    if met.is_in_ring == not is_in_ring {
+      @fouls.push("marble {number} crossed the ring of loop {slot} at {at}")
+    }
+
+    met.is_in_ring = is_in_ring
   }
 }
 

@@ -1400,3 +1400,37 @@ test "on the grand tour, a lone marble of any material goes over the top of the 
   expect frames.any(body => is_in_ring(ring, body) and body.position().y < F32(ring.y) - 45)
   expect frames[16 * 60 - 1].marble.place == :lift
 }
+
+test "a ring of any angle, size or flip stops marbles in either layer, from inside and outside" (
+  seed: u32,
+  bag: Bag,
+) {
+  set_time_limit(10m)
+  ring = Piece { ..random_wall(seed)[0], kind: :loop_the_loop, x: 800, y: 400 }
+  var run = part_of(bag, min(bag.count, 90), [ring])
+
+  // Each is thrown straight at the ring, from somewhere round it.
+  run.bodies.each((k, edit body) => {
+    spoke = shading.direction(shading.random(seed +% u32(k)) * 6.28)
+    side: F32 = if k % 2 == 0 { 1 } else { -1 }
+    at = ring.pose().at + spoke * (68 * ring.scale() + side * (bag.radius + 5))
+    body.pour(at, spoke * (-side * F32(200 + k * 7)))
+    body.marble.set_layer(0, if k % 4 < 2 { :back } else { :front })
+  })
+
+  var referee = Referee(run)
+  referee.play(45)
+}
+
+test "a marble that's dropped in or over a loop at any angle only crosses its ring at the bottom" (
+  seed: u32,
+) {
+  set_time_limit(10m)
+  var rng = random.new(seed)
+  ring = Piece { ..random_wall(seed)[0], kind: :loop_the_loop, x: 800, y: 400 }
+  var referee = Referee(lone_marble([ring]))
+  for _ in 0..6 {
+    scatter = vec2(F32(rng.below(137) - 68), F32(rng.below(170) - 102))
+    if referee.drop_at(ring.pose().at + scatter * ring.scale()) { referee.play(90) }
+  }
+}
