@@ -119,6 +119,19 @@ the usual rate.
 A piece that's dragged gently lags a little behind the hand. So the bottle also waits the moment that
 it takes to get out, or an orange slice would carry off the first marbles inside it.
 
+## Loops
+
+A loop has to cross itself, so its way out is a layer in front of its way in. A marble's center can only
+cross the ring where those meet, within 30 units of the middle of the straight rim. Everywhere else the
+ring stops every marble from both sides, at any angle, size or flip.
+
+- The 30 units are measured from the line along the middle of that rim, and not from its midpoint. A lone
+  marble that rolls along the rim meets the ring 35 to 53 units from that point.
+- So a marble that lands on the outside of a turned loop can still roll down to the straight rim, and get
+  in by the way in.
+- A marble changes layer as it goes over the top, or if it stalls at the bottom, so one that doesn't get
+  round rolls back down the side that it came up. Where loops overlap, a marble has a layer at each.
+
 ## Its rules
 
 There are four kinds of check below. **Proved** holds for every input. **Proved of the source** is
@@ -147,8 +160,8 @@ three by its type, and one in the tray is always below the tray's rim.
 **No marble passes through a track,** even while the run is being edited. Each piece has thin wires
 along the middle of its rim, kept in whole numbers. Physics only proposes a marble's move, and an
 exact check decides. Then each piece makes the move that it planned, unless a marble in its way objects,
-which holds the piece still. Every wire stops a marble, except in a loop. That has two layers, and each
-of its two lower quarters only stops the marbles in its own.
+which holds the piece still. Every wire stops every marble, except at the foot of a loop's ring. That has
+two layers, and each of them only stops the marbles in its own.
 - Proved: a marble's center never rolls onto or across a wire of its layer, however far it's asked to
   go. One that starts exactly on a wire may leave by either side. A move within the room is only
   refused by that check or by the tray's rim.
@@ -162,8 +175,8 @@ of its two lower quarters only stops the marbles in its own.
 - Proved of the source: in the marbles' turn, each moves only as that check allows, and a piece is
   marked as held whenever a marble objects. In the pieces' turn, none comes off the wall or is hung
   again, and each that's on the wall keeps all its wires and obeys its mark.
-- Only tested: when a marble changes layer, and which one a dropped marble starts in. In a loop that's
-  turned steeply, a dropped marble can fall through the rim under it, as REVIEWS.md shows.
+- Only tested: that a ring can only be crossed within 30 units of its straight rim, when a marble changes
+  layer, and which one a dropped marble starts in. The referee watches loops of any angle, size and flip.
 - Only tested: which marbles an edit sends back, and that this is done whenever a piece is hung or
   comes off the wall. The referee watches every kind of edit, made at any instant.
 - Only tested: that a tick takes those two turns in order, with the same marks. That the wires lie
@@ -253,10 +266,6 @@ GPU, so its frame rate on a real one hasn't been measured.
   catches below count as in the tray, and stay there until they roll off or it's changed.
 - Changing the run or the bag starts the count again. Only a new bag wipes the trails, which
   otherwise lose half of their chalk in a minute and a half.
-- A loop has to cross itself, so its way out is a layer in front of its way in. Each of its two lower
-  quarters only stops the marbles in its own layer. A marble changes layer as it goes over the top,
-  or if it stalls at the bottom, so one that doesn't get round rolls back down the side that it came
-  up. Where loops overlap, a marble has a layer at each.
 - A bare wall scores 100% for a lone marble, since the bottle is right above the chute.
 - One run is saved besides those in the scorebook, and Undo doesn't outlast the page.
 - The same test of a crowd may give slightly different figures on another GPU, or a second time.

@@ -79,7 +79,7 @@ fn meet(edit body: Body, radius: F32, slot: Slot, fitting: Fitting, mount: Mount
   nudge
 }
 
-// In the upper half of a loop, a marble is in the layer of the quarter that's below it, so it
+// In the upper half of a loop, a marble is in the layer of the side that it's on, so it
 // changes as it goes over the top. It also comes to the front if it stalls at the bottom, where the
 // two layers meet, and stays there until it's clear of the ring.
 pub fn follow_loops(edit body: Body, radius: F32, wall: Rig) {
@@ -112,7 +112,7 @@ pub fn follow_loops(edit body: Body, radius: F32, wall: Rig) {
 const stalling_speed: F32 = 120
 
 // A marble that's dropped into a loop starts in the layer of the side that it's on, as if it had
-// come down from the top. In the other, it would fall through the rim that's drawn under it.
+// come down from the top. In the other, it would fall through the foot of that side.
 pub fn enter_loops(edit body: Body, wall: Rig) {
   spec was = old body.marble
   claim identical(body, Body { ..old body, marble: body.marble })

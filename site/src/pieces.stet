@@ -103,13 +103,18 @@ fn spoon(scale: F32) -> List<Stroke> {
   [bowl, line(bowl.to, bowl.to + vec2(-0.866, -0.5) * (150 * scale))]
 }
 
+// A loop's way in and way out pass through its ring, up to this far from the middle of its straight
+// rim. That leaves the largest marble a little headroom.
+const crossing_height: F32 = 30
+
 fn loop_the_loop(scale: F32) -> List<Stroke> {
   radius = loop_radius * scale
+  crossing = (1 - crossing_height / radius).acos().to_degrees()
   [
     line(vec2(-150 * scale, radius), vec2(150 * scale, radius)),
-    arc(Vec2.zero(), radius, 0, 90, depth: :back),
-    arc(Vec2.zero(), radius, 180, 360),
-    arc(Vec2.zero(), radius, 90, 180, depth: :front),
+    arc(Vec2.zero(), radius, 90 - crossing, 90, depth: :back),
+    arc(Vec2.zero(), radius, 90 + crossing, 450 - crossing),
+    arc(Vec2.zero(), radius, 90, 90 + crossing, depth: :front),
   ]
 }
 

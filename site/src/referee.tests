@@ -167,7 +167,12 @@ type Side = near | far | unsided
 // What's known of one marble and one piece. It `is_up_a_side` of a loop from when it's seen in the
 // upper half until it next comes to the middle, whether that's at the top or the bottom.
 // `is_in_ring` is none until it's seen clear of the ring, away from where it may cross.
-data Encounter { side: Side = :unsided, layer: Layer = :back, is_up_a_side: Bool = false, is_in_ring: Bool? = none }
+data Encounter {
+  side: Side = :unsided,
+  layer: Layer = :back,
+  is_up_a_side: Bool = false,
+  is_in_ring: Bool? = none,
+}
 
 // What's known of one marble's run. There's one suspect, unless it's too close to say whether the
 // marble has touched another piece since. `boarded` is the step in which it got into the lift, and

@@ -497,10 +497,10 @@ test "marbles board the lift past any piece that's by its mouth or the tray's ga
 test "a marble that has gone over the top of a loop stays in it, though it passes through another" {
   ring = Piece { kind: :loop_the_loop, x: 800, y: 400, size: 160 }
 
-  // The marble comes in by this one's open quarter, and through its upper half.
+  // The marble comes in along this one's straight rim, and through its upper half.
   other = Piece { kind: :loop_the_loop, x: 705, y: 420, angle: 180, size: 70 }
   hung: List<Piece> = each([ring, other], [other, ring])
-  frames = film(drop(hung, vec2(770, 380), velocity: vec2(-300, 300)), 20)
+  frames = film(drop(hung, vec2(770, 386), velocity: vec2(-400, 0)), 60)
   expect frames.all(body => (body.position() - ring.pose().at).length() < 109)
   expect frames.any(body => body.marble.layer_at(0) == :front and body.marble.layer_at(1) == :front)
 }

@@ -50,18 +50,16 @@ pub fn color_at(fitting: Fitting, pose: Pose, point: Vec2, pixel: F32) -> Rgba {
   )
 }
 
-// The part of a loop that's drawn over the marbles, which pass behind it on their way in.
+// The quarter of a loop that's drawn over the marbles, which pass behind its foot on their way in.
 pub fn front_color_at(fitting: Fitting, pose: Pose, point: Vec2, pixel: F32) -> Rgba {
   at = pose.to_local(point)
-  for stroke in fitting.strokes[..fitting.stroke_count] {
-    if stroke.depth != :front or at.x > 0 or at.y < 0 { continue }
-    offset = point - pose.to_wall(stroke.nearest(at))
-    shadow =
-      paint(shading.black, offset.length() - 8, 8) * (0.5 * smoothstep(0, 25, min(-at.x, at.y)))
-    return over(rim(:loop_the_loop, at, offset, pixel), shadow)
-  }
+  if fitting.kind != :loop_the_loop or at.x > 0 or at.y < 0 { return transparent }
 
-  transparent
+  spoke = at.normalize() else return transparent
+  offset = point - pose.to_wall(spoke * (pieces.loop_radius * fitting.scale))
+  shadow =
+    paint(shading.black, offset.length() - 8, 8) * (0.5 * smoothstep(0, 25, min(-at.x, at.y)))
+  over(rim(:loop_the_loop, at, offset, pixel), shadow)
 }
 
 fn rim(kind: Kind, at: Vec2, offset: Vec2, pixel: F32) -> Rgba {
