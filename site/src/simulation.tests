@@ -2,7 +2,7 @@ import random
 import shading { Vec2, vec2 }
 import ./art/machine
 import ./ledger { Slot }
-import ./pieces { Kind, Piece }
+import ./pieces { Kind, Piece, Pose }
 import ./progress { Progress }
 import ./referee { Referee }
 import ./room
@@ -1433,4 +1433,36 @@ test "a marble that's dropped in or over a loop at any angle only crosses its ri
     scatter = vec2(F32(rng.below(137) - 68), F32(rng.below(170) - 102))
     if referee.drop_at(ring.pose().at + scatter * ring.scale()) { referee.play(90) }
   }
+}
+
+// ## Pieces that swing into the bottle
+
+// How far a marble is under a spatula of size 100, or none if it's beyond either end.
+fn depth_under(pose: Pose, body: Body) -> F32? {
+  at = pose.to_local(body.position())
+  if body.marble.place == :run and 0 < at.x < 170 { at.y } else { none }
+}
+
+test "no marble starts under a spatula that's just below the spout, or crosses it, and the test ends" {
+  set_time_limit(10m)
+  wall = Layout.of([Piece { kind: :spatula, x: 150, y: each(197, 198, 199) }])
+  material = each(some(Material.steel), some(Material.glass), none)
+  expect bottle.blocker(wall) is none
+
+  var run = Simulation(wall, :handful, material, is_test: true)
+  for _ in 0..21 * 480 {
+    (pose, earlier) = (run.rig.pose(0), copy run.bodies.items())
+    run.tick()
+    for k, body in run.bodies.items() {
+      was_over = earlier[k].marble.place == :lift or (depth_under(pose, earlier[k]) else 1) < 0
+      if was_over { expect (depth_under(run.rig.pose(0), body) else 0) < 0.1 }
+    }
+  }
+
+  card = (await tested(wall, :handful, material)).0.card
+  expect card.home + card.spilled + card.stuck == 100
+}
+
+test "a spatula that's level with the spout blocks the bottle" {
+  expect bottle.blocker(Layout.of([Piece { kind: :spatula, x: 150, y: 196 }])) == 0
 }
