@@ -160,7 +160,7 @@ fn must_change(was: Layer, at: Vec2, ring: F32, radius: F32, margin: F32 = slack
 // that gets any farther has passed through.
 const deepest: F32 = 2
 
-// A marble is `unsided` if it found itself inside a rim, by being poured there or by changing
+// A marble is `unsided` if it found itself inside a rim, by being put there or by changing
 // layer. It may then leave by either side.
 type Side = near | far | unsided
 
@@ -357,6 +357,17 @@ pub fn Referee.count(self, place: Place) -> Int {
 fn Referee.tick(edit self) {
   earlier: List<Body> = @run.bodies.items()
   hung: List<Mount> = @run.rig.mounts.items()
+  @run.begin_step()
+
+  // A marble that's poured now is followed from where it starts.
+  var started = copy earlier
+  for number, before in earlier {
+    body = @run.bodies.items()[number]
+    if before.marble.place != :lift or body.marble.place == :lift { continue }
+    started[number] = body
+    @check_pour(number, @run.timetable.outlet(before.seat.ahead), body.position())
+  }
+
   @run.tick()
 
   // A piece that comes off the wall, or is hung again, has to have its place cleared.
@@ -379,10 +390,10 @@ fn Referee.tick(edit self) {
     met = if remounted.has(slot) { copy @run.rig.mounts.items()[slot] } else { hung[slot] }
     for number, before in earlier {
       @check_layer(number, before, slot, hung[slot])
-      @follow(number, before, slot, met)
+      @follow(number, started[number], slot, met)
       @watch_sides(number, before, slot, met)
       @watch_ring(number, slot)
-      @note_touch(number, before, slot, met)
+      @note_touch(number, started[number], slot, met)
     }
   }
 }
@@ -425,6 +436,40 @@ fn Referee.check_row(edit self, row: Row, hung: [Mount]) {
   is_early = @latest_row is some(step) and @run.time.steps < step + @run.bag.beat
   if is_early or row.lanes.size > @run.bag.lanes { @fouls.push("the bottle poured a burst") }
   (@latest_row, @steps_stalled) = (@run.time.steps, 0)
+}
+
+// Whether a rim, as it's drawn, lies across the bottle anywhere above a point. One that only grazes
+// that line doesn't count.
+fn Rim.lies_over(self, pose: Pose, point: Vec2) -> Bool {
+  [F32(-0.1), 0.1].all(aside => {
+    (top, foot) = (vec2(point.x + aside, 60.1), point + vec2(aside, -0.1))
+    line = List.filled_by(41, k => pose.to_local(top.mix(foot, F32(k) / 40)))
+    List.filled_by(40, k => @crossings(line[k], line[k + 1])).sum() > 0
+  })
+}
+
+// A marble comes down from the bottle, so it can't start under any piece. It starts at its outlet,
+// to the nearest grain, unless it has landed on a piece on the way.
+fn Referee.check_pour(edit self, number: Size, outlet: Vec2, start: Vec2) {
+  var has_landed = false
+  for slot in 0..most_pieces {
+    (mount, rim) = (@run.rig.mounts.items()[slot], @shapes[slot].back)
+    if rim.strokes.is_empty() or not mount.is_on_wall() { continue }
+    if rim.lies_over(mount.pose, start) {
+      @fouls.push("marble {number} was poured under piece {slot} in step {@run.time.steps}")
+    }
+
+    distance = rim.distance_to(mount.pose.to_local(start))
+    has_landed = has_landed or distance < half_width
+    if distance > 0.1 {
+      @encounters[number * slot_count + slot] = Encounter { side: :near }
+    }
+  }
+
+  is_on_way = (start.x - outlet.x).abs() < 0.05 and 60 <= start.y <= outlet.y
+  if not is_on_way or (start.y != outlet.y and not has_landed) {
+    @fouls.push("marble {number} was poured at {start}")
+  }
 }
 
 // What lies on the level line from a marble to the lift's shaft. It's `doubtful` where that line
@@ -544,28 +589,23 @@ fn Referee.note_touch(edit self, number: Size, before: Body, slot: Size, was: Mo
   after = @run.bodies.items()[number]
   if after.marble.place == :lift or not was.is_on_wall() { return }
 
-  // A marble is poured at the nearest grain to its outlet.
-  is_poured = before.marble.place == :lift
-  doubt: F32 = if is_poured { 0.05 } else { slack }
-  at = was.pose.to_local(
-    if is_poured { @run.timetable.outlet(before.seat.ahead) } else { before.position() }
-  )
+  at = was.pose.to_local(before.position())
   shape = @shapes[slot]
   if at.length() > shape.extent { return }
 
   rim = if after.marble.layer_at(slot) == :front { shape.front } else { shape.back }
   gap = rim.distance_to(at) - half_width - @run.bag.radius
-  is_touching = gap < -doubt or (gap < doubt and (after.touched >> slot) & 1 == 1)
+  is_touching = gap < -slack or (gap < slack and (after.touched >> slot) & 1 == 1)
   if is_touching and not @records[number].met.has(slot) {
     @records[number].met.add(slot)
     @latest_news = @run.time.steps
   }
 
-  if has_fallen(before) and not is_poured { return }
+  if has_fallen(before) { return }
 
   edit suspects = @records[number].suspects
-  if gap < -doubt { suspects.clear() }
-  if gap < doubt and not suspects.has(slot) { suspects.push(slot) }
+  if gap < -slack { suspects.clear() }
+  if gap < slack and not suspects.has(slot) { suspects.push(slot) }
 }
 
 // A marble's layer at one loop depends on where that loop is just now, and on no other piece.

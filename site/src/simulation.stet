@@ -184,15 +184,19 @@ pub fn Simulation.step(edit self) {
   for _ in 0..ticks_per_step { @tick() }
 }
 
+// Begins the next step, unless one is under way.
+pub fn Simulation.begin_step(edit self) {
+  if @time.ticks_left > 0 { return }
+
+  @end_runs(is_lift_working: true)
+  @work_lift()
+  @rig.remount()
+  @time = Time { steps: @time.steps +% 1, ticks_left: ticks_per_step }
+}
+
 // Pieces and marbles take turns to move, so each is checked against the other standing still.
 pub fn Simulation.tick(edit self) {
-  if @time.ticks_left == 0 {
-    @end_runs(is_lift_working: true)
-    @work_lift()
-    @rig.remount()
-    @time = Time { steps: @time.steps +% 1, ticks_left: ticks_per_step }
-  }
-
+  @begin_step()
   @move_marbles()
   @rig.tick(edit @feedback, hinges.counterweight(@bag.count))
   @time.ticks_left -= 1

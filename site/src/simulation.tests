@@ -1466,3 +1466,41 @@ test "no marble starts under a spatula that's just below the spout, or crosses i
 test "a spatula that's level with the spout blocks the bottle" {
   expect bottle.blocker(Layout.of([Piece { kind: :spatula, x: 150, y: 196 }])) == 0
 }
+
+// The piece is drawn out of the bottle, mostly downward, until it's only just clear.
+fn just_clear(kind: Kind, seed: u32) -> Piece {
+  var rng = random.new(seed)
+  tilt = if rng.below(2) == 0 { rng.below(21) - 10 } else { rng.below(361) - 180 }
+  upright = Piece { ..random_wall(seed)[0], kind, angle: tilt }
+  chords = upright.strokes().flat_map(stroke => stroke.chords())
+  (from, to) = chords[rng.below(chords.size)]
+  piece = upright.moved_by(vec2(265, 190) - upright.pose().to_wall(from.mix(to, F32(rng.float()))))
+  away = vec2(F32(rng.float()) - 0.5, 1)
+  var distance: F32 = 0
+  while bottle.blocker(Layout.of([piece.moved_by(away * distance)])) is not none { distance += 1 }
+  piece.moved_by(away * distance)
+}
+
+test "a test's whole bag is poured on time past any piece that's just clear of the bottle, and not through it" (
+  seed: u32,
+  bag: Bag,
+) {
+  set_time_limit(10m)
+  count = min(bag.count, if bag == :handful { 20 } else { 80 })
+  for kind in [Kind.spatula, Kind.cup, Kind.all[seed % Kind.all.size]] {
+    var referee = Referee(part_of(bag, count, [just_clear(kind, seed)], is_test: true))
+    referee.play(count.ceil_div(Int(bag.lanes)) * bag.beat)
+    expect referee.run.bodies.items().all(body => body.marble.goes == :spent)
+    referee.play(10)
+    referee.audit()
+  }
+}
+
+test "no marble is poured under a piece that's hung again just as it's drawn out of the bottle" {
+  ramp = Piece { kind: :ramp, x: 265, y: 194 }
+  var referee = Referee(part_of(:flood, 40, [Piece { ..ramp, x: 800, y: 100 }]))
+  referee.rearrange(Layout.of([ramp]))
+  referee.play(each(1..12))
+  referee.rearrange(Layout.of([Piece { ..ramp, y: 198 }]))
+  referee.play(30)
+}
