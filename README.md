@@ -119,6 +119,10 @@ the usual rate.
 A piece that's dragged gently lags a little behind the hand. So the bottle also waits the moment that
 it takes to get out, or an orange slice would carry off the first marbles inside it.
 
+A spatula or a cup that hangs clear of the bottle can still swing into it. That doesn't block it, and
+pouring goes on at the usual rate. But each marble comes straight down the bottle, so it then starts on
+top of the piece instead of at the spout, and can only get past it round an end.
+
 ## Loops
 
 A loop has to cross itself, so its way out is a layer in front of its way in. A marble's center can only
@@ -157,7 +161,8 @@ three by its type, and one in the tray is always below the tray's rim.
   never two in one place at once, and just while the bottle is clear. Every page test checks, after
   each event, that the three counts add up to the bag.
 
-**No marble passes through a track,** even while the run is being edited. Each piece has thin wires
+**No marble passes through a track,** whether it's rolling, dropped or being poured, and even while the
+run is being edited. Each piece has thin wires
 along the middle of its rim, kept in whole numbers. Physics only proposes a marble's move, and an
 exact check decides. Then each piece makes the move that it planned, unless a marble in its way objects,
 which holds the piece still. Every wire stops every marble, except at the foot of a loop's ring. That has
@@ -165,6 +170,8 @@ two layers, and each of them only stops the marbles in its own.
 - Proved: a marble's center never rolls onto or across a wire of its layer, however far it's asked to
   go. One that starts exactly on a wire may leave by either side. A move within the room is only
   refused by that check or by the tray's rim.
+- Proved: a marble that's poured meets no such wire between the top of the bottle and where it starts.
+  That's at the spout, unless a wire is in its way or within half a unit under it.
 - Proved: no marble boards the lift through such a wire of a piece, and none gets home from lower
   down than the foot of the chute.
 - Proved: a marble objects to every planned move that would carry such a wire over its center, and a
@@ -183,7 +190,8 @@ two layers, and each of them only stops the marbles in its own.
   inside the drawn pieces and move with them, and that the check lets ordinary moves through. That a
   piece never comes off the wall by itself, and that a change of layer never drops a marble through
   the side of a loop. The referee watches crowds that are crushed against each stroke of each kind
-  of piece, that swing a cup or a spatula, and that go through overlapping loops.
+  of piece, that swing a cup or a spatula, that are poured on a piece just under the spout, and that go
+  through overlapping loops.
 - A marble's edge can sink into a rim in a crush. On a curve, its center can get up to 2 units past
   the middle of the rim, which is 8 thick.
 

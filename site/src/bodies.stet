@@ -62,8 +62,8 @@ pub fn Body.position(self) -> Vec2 { point_at(@marble.spot) + @slack }
 // The largest glass marble has a mass of 1.
 pub fn Body.mass(self, radius: F32) -> F32 { @material.mass * radius * radius / 81 }
 
-pub fn Body.pour(edit self, at: Vec2, velocity: Vec2) {
-  @marble.pour(spot_at(at))
+pub fn Body.pour(edit self, outlet: Vec2, velocity: Vec2, wall: [Track]) {
+  @marble.pour(spot_at(outlet), wall)
   (@slack, @velocity, @spin, @crossings, @touched) = (Vec2.zero(), velocity, 0, 0, 0)
 }
 

@@ -6,7 +6,7 @@ import ./ledger { Slot }
 import ./pieces { Pose }
 import ./room
 
-pub const full_height: F32 = 136
+pub const full_height: F32 = room.spout_y - room.bottle_top
 const neck_breadth: F32 = 54
 const body_breadth: F32 = 112
 const middle = vec2(room.spout_x, room.spout_y - full_height / 2)

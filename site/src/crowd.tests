@@ -7,6 +7,7 @@ fn scattered(seed: Int) -> Body {
   body.pour(
     vec2(300 + random(2 * seed) * 90, 300 + random(2 * seed + 1) * 90),
     direction(F32(seed % 9)) * 40,
+    [],
   )
   body
 }

@@ -230,11 +230,26 @@ pub fn Marble.send_back(edit self) {
 
 pub fn Marble.can_be_poured(self) -> Bool { @place == :lift and @goes != :spent }
 
+// Where a marble's way down through the bottle begins.
+fn bottle_top_over(outlet: Spot) -> Spot {
+  Spot { x: outlet.x, y: min(outlet.y, room.bottle_top * grains_per_unit) }
+}
+
+// A marble is poured at least this far above a wire, so that rounding can't make it seem to be
+// under the rim.
+const clearance = grains_per_unit / 2
+
+fn just_under(spot: Spot) -> Spot { Spot { x: spot.x, y: min(spot.y + clearance, wires.most_y) } }
+
 // Starts a marble that's in the lift on a new run, with a clean record, unless it's had its one go.
-pub fn Marble.pour(edit self, spot: Spot) {
+// A piece may have swung into the bottle, and then the marble starts on that. It doesn't wait,
+// since a load could keep the piece there for good.
+pub fn Marble.pour(edit self, outlet: Spot, wall: [Track]) {
+  spec top = bottle_top_over(outlet)
   claim if old @place == :lift and old @goes != :spent {
     @place == :run
-      and @spot == spot
+      and @spot.x == outlet.x
+      and top.y <= @spot.y <= outlet.y
       and @last_touched == ledger.spout
       and (@goes == :endless) == (old @goes == :endless)
       and @goes != :one
@@ -243,8 +258,29 @@ pub fn Marble.pour(edit self, spot: Spot) {
     identical(self, old self)
   }
 
+  // It meets no wire on its way down the bottle, and only stops short of the outlet for one.
+  claim if (old self).can_be_poured() { is_clear(top, @spot, wall) }
+  claim if (old self).can_be_poured()
+      and is_clear(top, outlet, wall)
+      and is_clear(top, just_under(outlet), wall) {
+    @spot == outlet
+  }
+
   if not @can_be_poured() { return }
-  self = Marble { place: :run, spot, goes: if @goes == :one { :spent } else { :endless } }
+  goes: Goes = if @goes == :one { :spent } else { :endless }
+  self = Marble { place: :run, spot: bottle_top_over(outlet), goes }
+
+  var start = outlet
+  while start.y > @spot.y
+      and not (@has_clear_way(start, wall) and @has_clear_way(just_under(start), wall)) {
+    start.y = max(start.y - 2 * grains_per_unit, @spot.y)
+  }
+
+  @spot = start
+}
+
+spec fn is_clear(from: Spot, to: Spot, wall: [Track]) -> Bool {
+  every slot in 0..wall.size { wall[slot].lets_pass(from, to, :back) }
 }
 
 // Takes the marble from wherever it is, and starts it on a new run from a spot, with a clean

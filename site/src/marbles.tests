@@ -5,7 +5,7 @@ fn at(x: i32, y: i32) -> Spot { Spot { x: x * grains_per_unit, y: y * grains_per
 
 fn poured_at(spot: Spot) -> Marble {
   var marble = Marble()
-  marble.pour(spot)
+  marble.pour(spot, [])
   marble
 }
 
@@ -60,16 +60,29 @@ test "a marble objects to each piece that would sweep it in its own layer, and t
 test "a marble can be poured again once it's home, unless it's in a test" {
   is_test = each(true, false)
   var marble = Marble(is_test: is_test)
-  marble.pour(at(130, 850))
+  marble.pour(at(130, 850), [])
   expect marble.place == :run and marble.board(false, [])
-  marble.pour(at(265, 196))
+  marble.pour(at(265, 196), [])
   expect marble.place == (if is_test { Place.lift } else { Place.run })
+}
+
+test "a marble that's poured starts just over the highest wire in the bottle, or else at the outlet" {
+  (heights, start) = each(([59, 197], 196), ([196, 300], 194), ([150, 190], 148), ([61, 190], 60))
+  var track = Track()
+  for y in heights {
+    wire = Wire { from: at(200, i32(y)), to: at(300, i32(y)) }
+    track.add(Rail { wire, plan: wire })
+  }
+
+  var marble = Marble()
+  marble.pour(at(265, 196), [track])
+  expect marble.spot == at(265, i32(start))
 }
 
 test "a hand can't take a test's marble, or one whose fall hasn't been charged" {
   var tested = Marble(is_test: true)
   expect not tested.drop_at(at(500, 300))
-  tested.pour(at(265, 196))
+  tested.pour(at(265, 196), [])
   expect not tested.drop_at(at(500, 300)) and tested.spot == at(265, 196)
 
   var marble = poured_at(at(500, 890))

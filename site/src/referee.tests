@@ -419,7 +419,8 @@ fn Referee.is_bottle_blocked(self, hung: [Mount], margin: F32) -> Bool {
     piece = @run.hung.slots[slot] else continue
     (shape, anchor) = (@shapes[slot], hung[slot].stance.anchor)
     if shape.is_in_bottle(piece.pose(), margin) { return true }
-    if hung[slot].is_on_wall() and shape.is_in_bottle(anchor, margin) { return true }
+    is_track = hung[slot].is_on_wall() or hung[slot].is_due
+    if is_track and shape.is_in_bottle(anchor, margin) { return true }
   }
 
   false

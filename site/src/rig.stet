@@ -77,13 +77,13 @@ pub fn Rig.will_remount_at(self, point: Vec2) -> Bool {
 }
 
 // A piece that's dragged gently lags behind the hand, so it may still be on its way out of the
-// bottle.
+// bottle. One that's off the wall may be about to be hung again there.
 pub fn Rig.lingers_in_bottle(self) -> Bool {
   for slot in 0..most_pieces {
     fitting = @fitting(slot)
     anchor = @mounts.items()[slot].stance.anchor
-    is_gliding = @mounts.items()[slot].is_on_wall() and anchor != fitting.home
-    if is_gliding and bottle.is_blocked_by(fitting, anchor) { return true }
+    is_track = @mounts.items()[slot].is_on_wall() or @mounts.items()[slot].is_due
+    if is_track and anchor != fitting.home and bottle.is_blocked_by(fitting, anchor) { return true }
   }
 
   false

@@ -29,3 +29,4 @@ pub const tray_deep_floor = 1052
 // The lift ends in an upturned bottle, whose spout pours the marbles onto the run.
 pub const spout_x = 265
 pub const spout_y = 196
+pub const bottle_top = 60

@@ -263,7 +263,11 @@ fn Simulation.work_lift(edit self) {
     } else if body.seat.step(@pouring.items()[0]) {
       // No two marbles leave the spout in quite the same way.
       wobble = shading.random(steps *% 64 +% body.seat.ahead) * 6 - 3
-      body.pour(timetable.outlet(body.seat.ahead), vec2(wobble, lift.pouring_speed))
+      body.pour(
+        timetable.outlet(body.seat.ahead),
+        vec2(wobble, lift.pouring_speed),
+        @rig.tracks.items(),
+      )
     }
   })
 

@@ -18,7 +18,7 @@ fn drop(
   material: Material = :glass,
 ) -> Simulation {
   var run = Simulation(Layout.of(hung), :single, material)
-  run.bodies.each((_, edit body) => body.pour(at, velocity))
+  run.bodies.each((_, edit body) => body.pour(at, velocity, []))
   run.queued = gpu.Buffer.of([u32(0)])
   run
 }
@@ -93,8 +93,8 @@ test "a steel marble knocks a wooden one away faster than it came, and momentum 
   var run = Simulation(Layout.of([]), :handful, none)
   run.bodies.each((k, edit body) => {
     body.material = if k == 0 { :steel } else { :wood }
-    if k == 0 { body.pour(vec2(500, 300), vec2(150, 0)) }
-    if k == 1 { body.pour(vec2(520, 300), Vec2.zero()) }
+    if k == 0 { body.pour(vec2(500, 300), vec2(150, 0), []) }
+    if k == 1 { body.pour(vec2(520, 300), Vec2.zero(), []) }
   })
 
   for _ in 0..6 { run.step() }
@@ -185,7 +185,7 @@ test "a lone marble isn't stranded in a cup" {
 fn placed(hung: [Piece], count: Size, place: pure fn(Size) -> Vec2) -> Simulation {
   var run = Simulation(Layout.of(hung), :jar, none)
   run.bodies.each((k, edit body) => {
-    if k < count { body.pour(place(k), Vec2.zero()) } else { body.seat.ahead = 1_000_000 }
+    if k < count { body.pour(place(k), Vec2.zero(), []) } else { body.seat.ahead = 1_000_000 }
   })
 
   run
@@ -310,7 +310,7 @@ test "marbles that find themselves in the rim of any kind of piece all work thei
   })
 
   var run = part_of(:flood, places.size, [piece])
-  run.bodies.each((k, edit body) => body.pour(places[k], Vec2.zero()))
+  run.bodies.each((k, edit body) => body.pour(places[k], Vec2.zero(), []))
   for _ in 0..10 { run.step() }
   for body in run.bodies.items() {
     at = piece.pose().to_local(body.position())
@@ -332,7 +332,7 @@ test "a ramp that's stood across the lift's mouth keeps every marble out" {
 
 test "a marble that flies in under the chute has spilled, and hasn't got home" {
   var run = part_of(:flood, 1, [])
-  run.bodies.each((_, edit body) => body.pour(vec2(142, 888), vec2(-200, 0)))
+  run.bodies.each((_, edit body) => body.pour(vec2(142, 888), vec2(-200, 0), []))
   report = await report_after(edit run, 1)
   expect report.finishes == 0 and report.spills.sum() == 1
 }
@@ -359,7 +359,7 @@ fn presses_from(press: Piece, bag: Bag, slot: Size, layer: Layer) -> Int {
   hung[slot] = press
   var run = part_of(bag, 60, hung)
   run.bodies.each((k, edit body) => {
-    body.pour(vec2(800, 406) + shading.direction(F32(k)) * F32(k % 11), Vec2.zero())
+    body.pour(vec2(800, 406) + shading.direction(F32(k)) * F32(k % 11), Vec2.zero(), [])
     body.marble.set_layer(slot, layer)
   })
 
@@ -421,7 +421,7 @@ fn pelt(edit run: Simulation, hung: [Piece], seed: u32) {
     }
 
     scatter = vec2(F32(rng.float()), F32(rng.float())) * (run.bag.radius * 3)
-    all[k].pour(at.max(vec2(125, 5)).min(vec2(1540, 850)) + scatter, velocity)
+    all[k].pour(at.max(vec2(125, 5)).min(vec2(1540, 850)) + scatter, velocity, [])
   }
 
   run.bodies = gpu.Buffer.of(all)
@@ -486,7 +486,7 @@ test "marbles board the lift past any piece that's by its mouth or the tray's ga
 
   var run = part_of(bag, min(bag.count, 30), [piece])
   run.bodies.each((k, edit body) => {
-    body.pour(vec2(F32(130 + k % 3 * 20), F32(780 + k / 3 * 25)), vec2(-200, 0))
+    body.pour(vec2(F32(130 + k % 3 * 20), F32(780 + k / 3 * 25)), vec2(-200, 0), [])
   })
 
   var referee = Referee(run)
@@ -527,7 +527,7 @@ test "a marble that's sent round a loop, either way and at any speed, never fall
   start = pose.to_wall(vec2(0, 68 * ring.scale() - 4 - bag.radius))
   speed = F32(150 + rng.below(400)) * (if is_backward { -pose.mirror } else { pose.mirror })
   var run = part_of(bag, 1, [ring])
-  run.bodies.each((_, edit body) => body.pour(start, pose.facing * speed))
+  run.bodies.each((_, edit body) => body.pour(start, pose.facing * speed, []))
   var referee = Referee(run)
   referee.play(120)
 }
@@ -548,7 +548,7 @@ test "a crowd is stopped by the rims of loops that overlap, and of one that's dr
   var run = part_of(bag, 150, hung)
   run.bodies.each((k, edit body) => {
     at = vec2(F32(k / 5) * -8.5 - 80, 65 - F32(k % 5) * 8.5)
-    body.pour(entrance.to_wall(at), entrance.facing * F32(700 - k * 3))
+    body.pour(entrance.to_wall(at), entrance.facing * F32(700 - k * 3), [])
   })
 
   var referee = Referee(run), went_over = Set<u32>()
@@ -642,7 +642,7 @@ test "a bowl across the rim keeps its spills in the tray, until it's taken down 
   bowl = Piece { kind: :bowl, x: 420, y: 880 }
   var run = part_of(:jar, 40, [bowl])
   run.bodies.each(
-    (k, edit body) => body.pour(vec2(F32(390 + k % 8 * 9), F32(840 + k / 8 * 9)), Vec2.zero())
+    (k, edit body) => body.pour(vec2(F32(390 + k % 8 * 9), F32(840 + k / 8 * 9)), Vec2.zero(), [])
   )
   var referee = Referee(run)
   referee.play(180)
@@ -1414,7 +1414,7 @@ test "a ring of any angle, size or flip stops marbles in either layer, from insi
     spoke = shading.direction(shading.random(seed +% u32(k)) * 6.28)
     side: F32 = if k % 2 == 0 { 1 } else { -1 }
     at = ring.pose().at + spoke * (68 * ring.scale() + side * (bag.radius + 5))
-    body.pour(at, spoke * (-side * F32(200 + k * 7)))
+    body.pour(at, spoke * (-side * F32(200 + k * 7)), [])
     body.marble.set_layer(0, if k % 4 < 2 { :back } else { :front })
   })
 

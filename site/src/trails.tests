@@ -1,6 +1,6 @@
 fn marble_at(point: Vec2, velocity: Vec2) -> gpu.Buffer<Body> {
   var body = Body { material: :glass }
-  body.pour(point, velocity)
+  body.pour(point, velocity, [])
   gpu.Buffer.of([body])
 }
 
