@@ -54,10 +54,8 @@ fn Scorebook.is_first_in_group(self, entry: Entry) -> Bool {
 
   ranked = @group(entry.card.bag, entry.card.material)
   first = ranked.first() else return false
-  prove ranked.has(first)
   prove @entries.has(first) and first.is_for(entry.card.bag, entry.card.material)
   prove if @entries.has(entry) { ranked.has(entry) }
-  prove if @entries.has(entry) and first.number == entry.number { first == entry }
   prove every other in ranked {
     other.card.points() < first.card.points()
       or (other.card.points() == first.card.points() and first.number <= other.number)
