@@ -162,11 +162,11 @@ three by its type, and one in the tray is always below the tray's rim.
   each event, that the three counts add up to the bag.
 
 **No marble passes through a track,** whether it's rolling, dropped or being poured, and even while the
-run is being edited. Each piece has thin wires
-along the middle of its rim, kept in whole numbers. Physics only proposes a marble's move, and an
-exact check decides. Then each piece makes the move that it planned, unless a marble in its way objects,
-which holds the piece still. Every wire stops every marble, except at the foot of a loop's ring. That has
-two layers, and each of them only stops the marbles in its own.
+run is being edited. Each piece has thin wires along the middle of its rim, kept in whole numbers.
+Physics only proposes a marble's move, and an exact check decides. Then each piece makes the move that
+it planned, unless a marble in its way objects, which holds the piece still. Every wire stops every
+marble, except at the foot of a loop's ring. That has two layers, and each of them only stops the
+marbles in its own.
 - Proved: a marble's center never rolls onto or across a wire of its layer, however far it's asked to
   go. One that starts exactly on a wire may leave by either side. A move within the room is only
   refused by that check or by the tray's rim.
@@ -188,10 +188,10 @@ two layers, and each of them only stops the marbles in its own.
   comes off the wall. The referee watches every kind of edit, made at any instant.
 - Only tested: that a tick takes those two turns in order, with the same marks. That the wires lie
   inside the drawn pieces and move with them, and that the check lets ordinary moves through. That a
-  piece never comes off the wall by itself, and that a change of layer never drops a marble through
-  the side of a loop. The referee watches crowds that are crushed against each stroke of each kind
-  of piece, that swing a cup or a spatula, that are poured on a piece just under the spout, and that go
-  through overlapping loops.
+  piece never comes off the wall by itself, and that a change of layer never drops a marble through the
+  side of a loop. The referee watches crowds that are crushed against each stroke of each kind of piece,
+  that swing a cup or a spatula, that are poured on a piece just under the spout, and that go through
+  overlapping loops.
 - A marble's edge can sink into a rim in a crush. On a curve, its center can get up to 2 units past
   the middle of the rim, which is 8 thick.
 
@@ -231,8 +231,8 @@ spills.** The blame also has a row for marbles that touched no piece, and one fo
 - Only tested: timing each marble, and that the figures are saved with the wall, the bag and the material
   that were really used.
 - Proved: a new entry has the figures that it was given, and a number higher than any before. Renaming
-  changes nothing but that entry's name, and deleting removes only that entry. A group has just
-  its own entries, in order, and the latest of a group is the one with the highest number.
+  changes nothing but that entry's name, and deleting removes only that entry. A group has just its own
+  entries, in order, and the latest of a group is the one with the highest number.
 - Only tested: calling a test off, that a renaming takes effect, saving, sharing the book between tabs,
   and all that the page shows. On the page, whole tests are tried with 1 marble and with 100.
 
@@ -255,18 +255,36 @@ the wall.**
 - Only tested: the switch, finding the point under the pointer, telling a tap from a drag, and that a tap
   chooses no piece and leaves the saved wall, Undo, the trails and the counts alone.
 
+**A tap or a pinch on the picture never changes the wall or calls off a test.**
+- Only tested, with Chromium's own touch events: taps under each tool in three windows, and pinches between
+  pieces, a knob, the tools and the bare wall. It hasn't been tried on a real phone, or with a pen.
+
 Spin, bounces, collisions, loops, springs, trails, editing and the picture are only tested. Every page
 test also checks that the wall is saved whenever no piece is held. It has only been run on a software
 GPU, so its frame rate on a real one hasn't been measured.
 
+## Limits
+
+- **The 15 seconds can end a slow marble's go.** Rolling along a piece that it has already touched isn't
+  news, and nor is falling. So a very slow marble can be called stuck while it's still moving, even in
+  midair.
+- **In a flood, most spills can be under "Touched no piece",** since many marbles ride on the others. The
+  worst piece is then chosen from the rest, which may be fewer than half.
+- **Undo can be lost while the page is still open.** An edit in another tab clears it, and it only goes
+  back 1,000 edits, of which each press of a key is one. A replaced run that isn't in the scorebook is
+  then gone.
+- **On a phone, a swipe up that starts on a piece in the drawer adds that piece,** and doesn't scroll,
+  even if it never reaches the picture. That's an edit, so it calls off a test.
+- **A new piece can be hung out of sight.** A click or a tap in the drawer hangs it in the clearest part
+  of the wall, which may be outside the view when that's zoomed in.
+
 ## What the brief left open
 
 - A larger bag has smaller marbles, so that all of them fit in the tray.
-- In a flood, many marbles ride on the others and spill without touching any piece. They have a row
-  of their own in the blame, as do those whose last piece was taken down before they landed. No piece
-  is charged for a marble that didn't touch it, and there's no label until some piece is charged. The
-  room's walls and the chute aren't pieces. When several pieces change at once, as they do for another
-  run, each counts as taken down in the blame.
+- Marbles that spill without touching any piece have a row of their own in the blame, as do those whose
+  last piece was taken down before they landed. No piece is charged for a marble that didn't touch it,
+  and there's no label until some piece is charged. The room's walls and the chute aren't pieces. When
+  several pieces change at once, as they do for another run, each counts as taken down in the blame.
 - A marble that leaves two pieces at the same instant is charged to just one, whichever has the later
   slot on the wall.
 - A marble has spilled as soon as its center passes the tray's rim, and it can't roll back over. So a

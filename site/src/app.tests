@@ -702,6 +702,14 @@ test "the help explains dropping the marble, and lists its key" {
   expect tab.has_text(css("dialog .shortcuts"), "Drop the marble")
 }
 
+test "the help explains taps and pinches, loops, and which entries are never pushed out" {
+  tab = open_tab("/")
+  tab.press("?")
+  expect tab.has_text(css("dialog"), "A tap or a pinch never changes the wall")
+  expect tab.has_text(css("dialog"), "only lets them in and out along its straight rim")
+  expect tab.has_text(css("dialog"), "The best for each bag and material is never pushed out")
+}
+
 test "the help opens at its top, in a window that's too short for it" {
   tab = open_tab("/")
   tab.resize(390, 600)

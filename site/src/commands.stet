@@ -104,6 +104,10 @@ pub view Help() {
       "tap or a pinch never changes the wall."
     </p>
     <p>
+      "No marble passes through a piece. A loop's ring only lets them in and out along its straight "
+      "rim, and a piece that swings up into the bottle catches them as they're poured."
+    </p>
+    <p>
       "To try one part of the run, pour 1 marble and turn on “Drop the marble”. Then click or tap "
       "wherever it fits, and it's let go there. It can't be dropped during a test."
     </p>
