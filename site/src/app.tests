@@ -574,6 +574,16 @@ test "the page says which piece blocks the bottle, and nothing is poured until t
   expect tab.texts(css(".census dd")) == ["15", "985", "0"]
 }
 
+test "marbles that are poured on a spatula just under the spout leave no trail beneath it" {
+  set_time_limit(40m)
+  tab = open_for_test([Piece { kind: :spatula, x: 150, y: 197 }])
+  for label in ["100", "Steel"] { tab.click(label) }
+  look(tab)
+  bare = color(tab, 265, 300)
+  play_for(tab, 10s)
+  expect counts_of(tab).sum() > 10 and color(tab, 265, 300) == bare
+}
+
 test "a blocker is named as the chart would name it, and is the one in the lowest slot" {
   tab = open_tab("/")
   ramp = Piece { kind: :ramp, x: 265, y: 188 }
