@@ -57,6 +57,48 @@ fn is_orange(seen: TestColor) -> Bool { seen.r > 230 and seen.r > seen.g > seen.
 
 fn is_tile(seen: TestColor) -> Bool { seen.r < 60 and seen.r < seen.g < 100 and seen.b < 100 }
 
+// A count has to be written with its commas.
+fn count_in(text: Str) -> Int {
+  count = text.replace(",", "").to_int() else panic("{text} isn't a count")
+  expect text == count.with_commas()
+  count
+}
+
+// How many marbles are on the run, in the lift and in the tray.
+fn census_of(tab: BrowserTab) -> List<Int> { tab.texts(css(".census dd")).map(count_in) }
+
+// Got home, Spilled and Score, since the last change.
+fn running_score(tab: BrowserTab) -> List<Text> { tab.texts(css(".results dd")) }
+
+// How many have got home, and how many have spilled.
+fn counts_of(tab: BrowserTab) -> List<Int> { running_score(tab)[..2].map(count_in) }
+
+// The names in the blame, worst first.
+fn culprits_of(tab: BrowserTab) -> List<Text> { tab.texts(css(".blame span")) }
+
+// The spills of each of those.
+fn shares_of(tab: BrowserTab) -> List<Int> { tab.texts(css(".blame b")).map(count_in) }
+
+// The name of the piece whose tools are on show, if any.
+fn chosen_piece(tab: BrowserTab) -> List<Text> { tab.texts(css(".banner b")) }
+
+// The page hears of this as it would of an edit in another tab.
+fn store_wall(tab: BrowserTab, wall: Layout) { tab.store(:local, "run", json.encode(wall)) }
+
+// It's none until a wall has been saved.
+fn saved_wall(tab: BrowserTab) -> Layout? {
+  text = try tab.stored(:local, "run")
+  wall = json.decode<Layout>(text)
+  expect text == json.encode(wall)
+  wall
+}
+
+fn saved_piece(tab: BrowserTab, slot: Size) -> Piece? { (try saved_wall(tab)).slots[slot] }
+
+fn saved_pieces(tab: BrowserTab) -> List<Piece> {
+  (saved_wall(tab) else return []).slots.filter_map(piece => piece)
+}
+
 test "the page says when there's no WebGPU" {
   expect open_tab("/").is_visible("This page needs WebGPU.")
 }
@@ -68,9 +110,9 @@ test "the first run is drawn, and a new bag starts in the lift" {
   expect is_orange(color(tab, 654, 732)) and is_tile(color(tab, 400, 660))
 
   tab.click("100")
-  expect tab.texts(css(".census dd")) == ["0", "100", "0"]
+  expect census_of(tab) == [0, 100, 0]
   wait(600ms)
-  expect tab.texts(css(".census dd")) == ["3", "97", "0"]
+  expect census_of(tab) == [3, 97, 0]
 }
 
 fn point_at(tab: BrowserTab, x: F64, y: F64) {
@@ -93,7 +135,7 @@ test "a ramp is dragged from the drawer, moved, turned, put back by Undo and kep
   tab = open_kitchen()
   tab.hover("Ramp")
   drag_to(tab, 800, 200)
-  expect is_wood(color(tab, 800, 200)) and tab.texts(css(".banner b")) == ["Ramp 4"]
+  expect is_wood(color(tab, 800, 200)) and chosen_piece(tab) == ["Ramp 4"]
 
   drag_to(tab, 350, 600)
   expect is_wood(color(tab, 350, 600)) and not is_wood(color(tab, 800, 200))
@@ -109,17 +151,9 @@ test "a ramp is dragged from the drawer, moved, turned, put back by Undo and kep
   expect is_wood(color(tab, 450, 614)) and is_tile(color(tab, 350, 700))
 }
 
-fn saved_piece(tab: BrowserTab, slot: Size) -> Piece? {
-  (try json.try_decode<Layout>(try tab.stored(:local, "run"))).slots[slot]
-}
-
 fn start_from(tab: BrowserTab, run: Str) {
   tab.click("Runs")
   tab.click(run)
-}
-
-fn saved_pieces(tab: BrowserTab) -> List<Piece> {
-  List.filled_by(30, slot => saved_piece(tab, slot)).filter_map(piece => piece)
 }
 
 test "a piece that's dragged out of the drawer and back again is hung once" {
@@ -228,17 +262,17 @@ test "any run replaces a ready-made one at once, and any other only if the perso
   var before = first.layout()
   if added is some(piece) { _ = before.hang(piece) }
   tab = open_tab("/")
-  tab.store(:local, "run", json.encode(before))
+  store_wall(tab, before)
   start_from(tab, chosen.label)
   if added is not none {
-    expect tab.stored(:local, "run") == json.encode(before)
+    expect saved_wall(tab) == before
     tab.click(if agrees { "Replace it" } else { "Keep it" })
   }
 
   after = if agrees or added is none { chosen.layout() } else { before }
-  expect tab.stored(:local, "run") == json.encode(after)
+  expect saved_wall(tab) == after
   tab.press("ctrl+z")
-  expect tab.stored(:local, "run") == json.encode(before)
+  expect saved_wall(tab) == before
 }
 
 test "a full wall says so" {
@@ -246,7 +280,7 @@ test "a full wall says so" {
   start_from(tab, "Bare wall")
   notice = "The wall holds 30 pieces. Take one down first."
   for _ in 0..30 { tab.click("Cup") }
-  expect tab.texts(css(".banner b")) == ["Cup 30"] and not tab.is_visible(notice)
+  expect chosen_piece(tab) == ["Cup 30"] and not tab.is_visible(notice)
   tab.click("Cup")
   expect tab.is_visible(notice)
 }
@@ -324,12 +358,12 @@ test "nothing is poured during a pause, and a quarter as much in slow motion" {
   tab.click("Pause")
   tab.click("100")
   wait(600ms)
-  expect tab.texts(css(".census dd")) == ["0", "100", "0"]
+  expect census_of(tab) == [0, 100, 0]
 
   tab.click("Slow motion")
   tab.click("Pause")
   wait(1600ms)
-  expect tab.texts(css(".census dd")) == ["2", "98", "0"]
+  expect census_of(tab) == [2, 98, 0]
 }
 
 // ## On a phone
@@ -363,7 +397,7 @@ test "in any window, the smallest of any piece moves by its middle and turns by 
     resize(tab, width, height)
     for kind in Kind.all {
       piece = Piece { kind, x: 800, y: 400, size: 70 }
-      tab.store(:local, "run", json.encode(Layout.of([piece])))
+      store_wall(tab, Layout.of([piece]))
       tab.press("n")
       slide(tab, vec2(800, 400), vec2(500, 300))
       moved = Piece { ..piece, x: 500, y: 300 }
@@ -432,7 +466,7 @@ test "however two fingers take turns, each piece ends where its own finger put i
     // Each finger goes down, moves and lifts. A bit of `turns` says whose step comes next.
     for turns in 0..64 {
       if u32(turns).count_ones() != 3 { continue }
-      tab.store(:local, "run", json.encode(Layout.of(errands.filter_map(errand => errand.was))))
+      store_wall(tab, Layout.of(errands.filter_map(errand => errand.was)))
       var steps = [0, 0]
       for k in 0..6 {
         hand = (turns >> k) & 1
@@ -461,7 +495,7 @@ test "however two fingers take turns, each piece ends where its own finger put i
 // Leaves the world paused, with these pieces on the wall and one marble in the bottle.
 fn open_with(hung: [Piece]) -> BrowserTab {
   tab = open_kitchen()
-  tab.store(:local, "run", json.encode(Layout.of(hung)))
+  store_wall(tab, Layout.of(hung))
   tab.click("Pause")
   tab.click("1")
   tab
@@ -532,8 +566,8 @@ test "a marble that gets home is seen riding up the lift" {
   set_time_limit(40m)
   tab = open_with([])
   play_for(tab, 3500ms)
-  expect tab.texts(css(".census dd")) == ["0", "1", "0"]
-  expect tab.texts(css(".results dd")) == ["1", "0", "100%"]
+  expect census_of(tab) == [0, 1, 0]
+  expect running_score(tab) == ["1", "0", "100%"]
   expect List.filled_by(70, k => F64(480 + 4 * k)).any(y => is_glass(color(tab, 44, y)))
 }
 
@@ -541,7 +575,7 @@ test "a marble in a bowl that's made smaller in a pause, or snatched, is at once
   set_time_limit(40m)
   tab = open_with([Piece { kind: :bowl, x: 265, y: 330 }])
   run_for(tab, 1s)
-  expect tab.texts(css(".census dd")) == ["1", "0", "0"]
+  expect census_of(tab) == [1, 0, 0]
 
   if each(true, false) {
     for key in ["n", "s"] { tab.press(key) }
@@ -553,8 +587,8 @@ test "a marble in a bowl that's made smaller in a pause, or snatched, is at once
     tab.click("Pause")
   }
 
-  expect tab.texts(css(".census dd")) == ["0", "1", "0"]
-  expect tab.texts(css(".results dd")) == ["0", "0", "–"]
+  expect census_of(tab) == [0, 1, 0]
+  expect running_score(tab) == ["0", "0", "–"]
   look(tab)
   expect List.filled_by(60, k => F64(760 + 4 * k)).any(y => is_glass(color(tab, 44, y)))
 }
@@ -564,14 +598,14 @@ test "the page says which piece blocks the bottle, and nothing is poured until t
   tab = open_with([Piece { kind: :orange, x: 265, y: 196 }])
   tab.click("1,000")
   run_for(tab, 500ms)
-  expect tab.texts(css(".census dd")) == ["0", "1,000", "0"]
+  expect census_of(tab) == [0, 1_000, 0]
   expect tab.texts(css(".blockage")) == ["The bottle is blocked by Orange"]
   expect is_in_view(tab, css(".blockage"))
 
   for key in ["n", "backspace"] { tab.press(key) }
   expect not tab.has_text(css("main"), "blocked")
   run_for(tab, 500ms)
-  expect tab.texts(css(".census dd")) == ["15", "985", "0"]
+  expect census_of(tab) == [15, 985, 0]
 }
 
 test "marbles that are poured on a spatula just under the spout leave no trail beneath it" {
@@ -588,7 +622,7 @@ test "a blocker is named as the chart would name it, and is the one in the lowes
   tab = open_tab("/")
   ramp = Piece { kind: :ramp, x: 265, y: 188 }
   hung = [Piece { ..ramp, y: 230 }, ramp, Piece { kind: :orange, x: 265, y: 196 }]
-  tab.store(:local, "run", json.encode(Layout.of(hung)))
+  store_wall(tab, Layout.of(hung))
   expect tab.texts(css(".blockage")) == ["The bottle is blocked by Ramp 2"]
 }
 
@@ -600,9 +634,9 @@ test "a spill lies in the shut tray, and its piece is pointed at until the run i
   ])
   tab.click("Drain the tray into the lift")
   play_for(tab, 8500ms)
-  expect tab.texts(css(".census dd")) == ["0", "0", "1"]
-  expect tab.texts(css(".results dd")) == ["0", "1", "0%"]
-  expect tab.texts(css(".blame .worst span")) == ["Ramp 2"] and tab.texts(css(".blame b")) == ["1"]
+  expect census_of(tab) == [0, 0, 1]
+  expect running_score(tab) == ["0", "1", "0%"]
+  expect tab.texts(css(".blame .worst span")) == ["Ramp 2"] and shares_of(tab) == [1]
   expect [(132.0, 1043.0), (138.0, 1038.0)].any(at => is_glass(color(tab, at.0, at.1)))
   expect is_red(color(tab, 118, 1000))
 
@@ -613,7 +647,7 @@ test "a spill lies in the shut tray, and its piece is pointed at until the run i
 
   tab.click("Cup")
   wait(300ms)
-  expect tab.texts(css(".results dd")) == ["0", "0", "–"] and not tab.is_visible(css(".accusation"))
+  expect running_score(tab) == ["0", "0", "–"] and not tab.is_visible(css(".accusation"))
 }
 
 test "there's no label while every spill has touched no piece" {
@@ -621,7 +655,7 @@ test "there's no label while every spill has touched no piece" {
   tab = open_with([shelf])
   tab.click("1,000")
   tab.click("Pause")
-  expect becomes_true(4s, () => tab.texts(css(".blame span")) == ["Touched no piece"])
+  expect becomes_true(4s, () => culprits_of(tab) == ["Touched no piece"])
   expect not tab.is_visible(css(".accusation"))
 }
 
@@ -630,7 +664,7 @@ test "the worst piece is pointed at, though it hangs down into the tray" {
   tab = open_with([deflector, Piece { kind: :ramp, x: 620, y: 890, angle: 90, size: 160 }])
   resize(tab, 1440, 700)
   tab.click("Pause")
-  expect becomes_true(3s, () => tab.texts(css(".blame span")) == ["Ramp 2"])
+  expect becomes_true(3s, () => culprits_of(tab) == ["Ramp 2"])
   expect is_in_view(tab, css(".accusation"))
 }
 
@@ -645,10 +679,10 @@ test "the whole label is in view, in any window, when the worst piece is at eith
 
   tab = open_with([])
   for (hung, name) in [(on_left[..], "Ramp"), (on_right[..], "Ramp 3")] {
-    tab.store(:local, "run", json.encode(Layout.of(hung)))
+    store_wall(tab, Layout.of(hung))
     tab.click("1")
     tab.click("Pause")
-    expect becomes_true(6s, () => tab.texts(css(".blame span")) == [name])
+    expect becomes_true(6s, () => culprits_of(tab) == [name])
     tab.click("Pause")
     for (width, height) in [(320, 600), (390, 800), (800, 700), (1104, 700)] {
       resize(tab, width, height)
@@ -661,7 +695,7 @@ test "the whole label stays in view, wherever the view is zoomed and moved" {
   set_time_limit(40m)
   tab = open_with([deflector])
   tab.click("Pause")
-  expect becomes_true(3s, () => tab.texts(css(".blame span")) == ["Ramp"])
+  expect becomes_true(3s, () => culprits_of(tab) == ["Ramp"])
   tab.click("Pause")
   for key in ["+", "+"] { tab.press(key) }
   for way in ["left", "up", "right", "down"] {
@@ -678,8 +712,7 @@ test "fifty thousand marbles fill the bottle, pour from it, and are all counted"
   tab.click("Glass")
   tab.click("50,000")
   play_for(tab, 300ms)
-  counts = tab.texts(css(".census dd"))
-    .map(text => text.replace(",", "").to_int() else panic("not a count"))
+  counts = census_of(tab)
   expect counts.sum() == 50_000 and counts[0] > 500
   expect is_glass(color(tab, 300, 110))
   expect List.filled_by(8, k => F64(240 + 2 * k)).any(y => color(tab, 290, y).g > 110)
@@ -690,10 +723,10 @@ test "the marbles are poured afresh when a lost GPU comes back" {
   tab = open_with([])
   tab.click("Pause")
   wait(3s)
-  expect tab.texts(css(".results dd")) == ["1", "0", "100%"]
+  expect running_score(tab) == ["1", "0", "100%"]
   tab.lose_gpu(missing_for: 1s)
-  expect becomes_true(4s, () => tab.texts(css(".census dd")) == ["1", "0", "0"])
-  expect tab.texts(css(".results dd")) == ["0", "0", "–"]
+  expect becomes_true(4s, () => census_of(tab) == [1, 0, 0])
+  expect running_score(tab) == ["0", "0", "–"]
 }
 
 test "the help lists the keys, and explains points" {
@@ -734,9 +767,9 @@ test "the + key zooms in" {
 }
 
 // All that a key could change. The knob moves with the view.
-fn state_of(tab: BrowserTab) -> (Text, Text?, Text?) {
+fn state_of(tab: BrowserTab) -> (Text, Layout?, Text?) {
   knob = if tab.count(css(".knob")) > 0 { tab.attribute(css(".knob"), "style") } else { none }
-  (tab.screen(), tab.stored(:local, "run"), knob)
+  (tab.screen(), saved_wall(tab), knob)
 }
 
 test "every key that the help lists does something, when it's typed as a person would" {
@@ -797,10 +830,6 @@ SlowCourier is Courier {
 
 const deflector = Piece { kind: :ramp, x: 344, y: 320, angle: 55 }
 
-fn figures(tab: BrowserTab, selector: Str) -> List<Int> {
-  tab.texts(css(selector)).filter_map(text => text.replace(",", "").to_int())
-}
-
 type Change = nothing | run | bag
 
 test "spills that are on their way back count only if the run and the bag are still the same"
@@ -810,41 +839,41 @@ test "spills that are on their way back count only if the run and the bag are st
   tab.click("Drain the tray into the lift")
   tab.click("100")
   run_for(tab, 2100ms)
-  expect tab.texts(css(".results dd")) == ["0", "0", "–"]
+  expect running_score(tab) == ["0", "0", "–"]
 
   change = each(Change.nothing, Change.run, Change.bag)
   if change == :run { tab.click("Cup") }
   if change == :bag { tab.click("1") }
   Courier.is_stalled = false
   wait(300ms)
-  (census, spilled) = (figures(tab, ".census dd"), figures(tab, ".results dd")[1])
+  (census, spilled) = (census_of(tab), counts_of(tab)[1])
   if change == :bag { expect census == [0, 1, 0] } else { expect census[2] >= 3 }
   expect spilled == (if change == :nothing { census[2] } else { 0 })
-  expect figures(tab, ".blame b").sum() == spilled
+  expect shares_of(tab).sum() == spilled
 }
 
 test "a change to the run wipes the blame, even while the GPU is away" {
   set_time_limit(40m)
   tab = open_with([deflector])
   tab.click("Pause")
-  expect becomes_true(3s, () => tab.texts(css(".blame span")) == ["Ramp"])
+  expect becomes_true(3s, () => culprits_of(tab) == ["Ramp"])
   tab.lose_gpu(missing_for: 1m)
   start_from(tab, "Switchback")
   tab.click("Replace it")
-  expect tab.texts(css(".results dd")) == ["0", "0", "–"] and not tab.is_visible(css(".accusation"))
+  expect running_score(tab) == ["0", "0", "–"] and not tab.is_visible(css(".accusation"))
 }
 
 // ## A flood on the GPU
 
 // Returns how many have spilled, and how many are in the tray.
 fn expect_books_to_balance(tab: BrowserTab, steps: Int) -> (Int, Int) {
-  (census, results) = (figures(tab, ".census dd"), figures(tab, ".results dd"))
+  (census, results) = (census_of(tab), counts_of(tab))
   (home, spilled) = (results[0], results[1])
 
   // Each step pours 40 marbles, and each of those is still running, got home or has spilled.
   expect census[0] + home + spilled == 40 * steps
 
-  (names, shares) = (tab.texts(css(".blame span")), figures(tab, ".blame b"))
+  (names, shares) = (culprits_of(tab), shares_of(tab))
   expect census.sum() == 50_000 and shares.sum() == spilled
   expect names.sorted() == ["Orange", "Ramp 1", "Ramp 2", "Touched no piece"]
   expect shares == shares.sorted().reversed()
@@ -931,7 +960,7 @@ test "a lone marble on a bare wall gets 250 points, in slow motion and with a lo
   expect tab.is_visible("Saved as Test 1") and tab.count(css(".comparison")) == 0
   scoops = shaft_colors(tab)
   idle(tab, 10s)
-  expect tab.texts(css(".census dd")) == ["0", "1", "0"] and shaft_colors(tab) == scoops
+  expect census_of(tab) == [0, 1, 0] and shaft_colors(tab) == scoops
 
   tab.click("Slow motion")
   tab.click("Test this run")
@@ -955,22 +984,22 @@ test "a test keeps its spills in the tray though the drain is on, and Done opens
   tab.click("100")
   tab.click("Test this run")
   wait(10s)
-  in_tray = figures(tab, ".census dd")[2]
+  in_tray = census_of(tab)[2]
   expect in_tray > 20 and tab.texts(css(".progress")) == ["Testing: {in_tray} of 100 done"]
 
   expect await_result(tab, 15s) == ["0", "100", "0", "0%", "–", "0"]
-  expect tab.texts(css(".census dd")) == ["0", "0", "100"]
+  expect census_of(tab) == [0, 0, 100]
   expect tab.texts(css(".accusation")) == ["Worst piece: 100 of 100 spills"]
   expect tab.texts(css(".blame li")) == ["Ramp 100"]
   look(tab)
   expect is_gate_shut(tab)
 
   tab.click("Done")
-  expect is_playing(tab) and tab.texts(css(".census dd")) == ["0", "100", "0"]
+  expect is_playing(tab) and census_of(tab) == [0, 100, 0]
   expect tab.is_checked("Drain the tray into the lift")
   wait(300ms)
   look(tab)
-  expect figures(tab, ".census dd")[0] > 0 and not is_gate_shut(tab)
+  expect census_of(tab)[0] > 0 and not is_gate_shut(tab)
 }
 
 type Interruption = nudge | stop | undo | wood | same_bag | other_tab | lost_gpu
@@ -982,7 +1011,7 @@ fn interrupt(tab: BrowserTab, how: Interruption) {
     :undo => tab.click("Undo")
     :wood => tab.click("Wood")
     :same_bag => tab.click("1")
-    :other_tab => tab.store(:local, "run", json.encode(Layout.of([shelf.flipped()])))
+    :other_tab => store_wall(tab, Layout.of([shelf.flipped()]))
     :lost_gpu => tab.lose_gpu(missing_for: 1s)
   }
 }
@@ -1004,9 +1033,9 @@ test "Stop, any edit, or choosing a bag calls off a test or closes its result, a
     expect not is_playing(tab)
 
     interrupt(tab, how)
-    expect is_playing(tab) and tab.texts(css(".census dd")) == ["0", "1", "0"]
-    expect becomes_true(5s, () => tab.texts(css(".census dd")) == ["1", "0", "0"])
-    expect is_playing(tab) and tab.texts(css(".results dd")) == ["0", "0", "–"]
+    expect is_playing(tab) and census_of(tab) == [0, 1, 0]
+    expect becomes_true(5s, () => census_of(tab) == [1, 0, 0])
+    expect is_playing(tab) and running_score(tab) == ["0", "0", "–"]
   }
 
   expect saved_book(tab).entries.size == (if has_ended { ways.size } else { 0 })
@@ -1018,7 +1047,7 @@ test "choosing a piece, zooming, the drain's switch and opening the book don't c
   tab.click("Test this run")
   wait(1s)
   slide(tab, vec2(1200, 600), vec2(1200, 600))
-  expect tab.texts(css(".banner b")) == ["Ramp"]
+  expect chosen_piece(tab) == ["Ramp"]
   tab.click("Zoom in")
   tab.click("Drain the tray into the lift")
   tab.click("Scorebook")
@@ -1079,11 +1108,10 @@ test "a bowl keeps some of a handful and spills others, and both labels can be r
   tab.click("100")
   tab.click("Test this run")
   wait(34s)
-  _ = await_result(tab, 15s)
-  [home, spilled, stuck, ..] = figures(tab, ".result dd") else panic("there are three counts")
+  result = await_result(tab, 15s)
+  (home, spilled, stuck) = (count_in(result[0]), count_in(result[1]), count_in(result[2]))
   expect spilled > 5 and stuck > 50 and home + spilled + stuck == 100
-  expect tab.texts(css(".stuck li")) == ["Bowl 1 {stuck}"]
-    and figures(tab, ".blame b").sum() == spilled
+  expect tab.texts(css(".stuck li")) == ["Bowl 1 {stuck}"] and shares_of(tab).sum() == spilled
   expect tab.texts(css(".stuck-here")) == ["{stuck} stuck here"]
 
   (red, amber) = (css(".accusation"), css(".stuck-here"))
@@ -1284,11 +1312,9 @@ test "an empty book says so, and a full one shows all 30" {
     and not tab.has_text(css(".album"), "nothing here yet")
 }
 
-fn saved_wall(tab: BrowserTab) -> Layout? { json.try_decode<Layout>(try tab.stored(:local, "run")) }
-
 test "a wall that's in the book is replaced with no question, and is brought back as one step to undo" {
   tab = open_tab("/")
-  tab.store(:local, "run", json.encode(slide_card.wall))
+  store_wall(tab, slide_card.wall)
   store_book(tab, book_of([slide_card]))
   start_from(tab, "Switchback")
   expect saved_wall(tab) == Run.switchback.layout()
@@ -1332,7 +1358,7 @@ fn rename(tab: BrowserTab, name: Str, typed: Str) {
 
 test "an entry is renamed while a piece is chosen, and no key that's typed edits the wall" {
   tab = open_tab("/")
-  tab.store(:local, "run", json.encode(slide_card.wall))
+  store_wall(tab, slide_card.wall)
   store_book(tab, book_of([slide_card]))
   tab.press("n")
   tab.click("Scorebook")
@@ -1344,7 +1370,7 @@ test "an entry is renamed while a piece is chosen, and no key that's typed edits
   expect tab.texts(css(".album .entry")) == ["Sam's slide"] and saved_names(tab) == ["Sam's slide"]
 
   tab.click("Close")
-  expect saved_wall(tab) == slide_card.wall and tab.texts(css(".banner b")) == ["Ramp"]
+  expect saved_wall(tab) == slide_card.wall and chosen_piece(tab) == ["Ramp"]
   expect tab.count(css("dialog")) == 0 and tab.attribute("Pause", "aria-pressed") == "false"
 }
 
@@ -1363,7 +1389,7 @@ test "a blank name changes nothing, and one that's too long can't be saved" {
 
 test "deleting an entry asks first, and then its wall is no longer safe to replace" {
   tab = open_book(book_of([slide_card, tour_card]))
-  tab.store(:local, "run", json.encode(slide_card.wall))
+  store_wall(tab, slide_card.wall)
   tab.click("Delete Test 1")
   tab.click("Keep it")
   expect saved_names(tab) == ["Test 1", "Test 2"]
@@ -1455,11 +1481,6 @@ fn shows_marble_at(tab: BrowserTab, x: F64, y: F64, zoom: F64 = 1) -> Bool {
     step => is_glass(color(tab, x + step.0 * zoom, y + step.1 * zoom))
   )
 }
-
-fn census_of(tab: BrowserTab) -> List<Int> { figures(tab, ".census dd") }
-
-// How many have got home, and how many have spilled.
-fn counts_of(tab: BrowserTab) -> List<Int> { figures(tab, ".results dd") }
 
 test "the switch is only for the bag of 1, and a larger bag or a reload turns it off" {
   tab = open_tab("/")
@@ -1586,8 +1607,6 @@ test "the marble can't be dropped in a test or at its result, and can be again a
 
 const lone_ramp = Piece { kind: :ramp, x: 800, y: 500, angle: 20 }
 
-fn chosen_piece(tab: BrowserTab) -> List<Text> { tab.texts(css(".banner b")) }
-
 test "a ramp is blamed for a marble that's dropped on it, but not for one that's picked off it" {
   set_time_limit(40m)
   tab = open_for_drops([lone_ramp])
@@ -1629,7 +1648,7 @@ test "drops on the grand tour choose no piece, and leave the wall, Undo and the 
   expect counts_of(tab) == [1, 0]
   play_for(tab, 400ms)
   expect counts_of(tab) == [2, 0] and color(tab, 1252, 406).r > bare.r + 40
-  expect tab.is_disabled("Undo") and tab.stored(:local, "run") is none
+  expect tab.is_disabled("Undo") and saved_wall(tab) is none
 }
 
 test "where the marble doesn't fit, the page says so and leaves it where it was" {
@@ -1759,7 +1778,7 @@ fn open_phone(hung: Layout? = none, width: Int = 390, height: Int = 844) -> Brow
   tab.resize(width, height)
   tab.set_gpu_drawing(false)
   tab.set_frame_rate(30)
-  if hung is some(wall) { tab.store(:local, "run", json.encode(wall)) }
+  if hung is some(wall) { store_wall(tab, wall) }
   tab.visit("/")
   tab.press("p")
   wait(100ms)
@@ -1835,7 +1854,7 @@ test "in any window, a tap on the picture presses none of the tools, wherever th
   tab.press("+")
   for (width, height) in [(390, 844), (844, 390), (1104, 700)] {
     resize(tab, width, height)
-    tab.store(:local, "run", json.encode(Layout.of([shelf])))
+    store_wall(tab, Layout.of([shelf]))
     tab.press("n")
     (stage, tools) = (tab.bounding_box(canvas), tab.bounding_boxes(css(".stage button")))
     eye = Viewpoint { canvas: vec2(F32(stage.width), F32(stage.height)), zoom: 2 }
@@ -1845,7 +1864,7 @@ test "in any window, a tap on the picture presses none of the tools, wherever th
     for box in tools {
       (x, y) = (box.x + box.width / 2 - stage.x, box.y + box.height / 2 - stage.y)
       wall = Layout.of([lone_ramp.moved_to(eye.to_wall(vec2(F32(x), F32(y))))])
-      tab.store(:local, "run", json.encode(wall))
+      store_wall(tab, wall)
       tap_at(tab, (x, y))
       expect is_unedited(tab, wall: wall) and chosen_piece(tab) == ["Ramp"]
     }
