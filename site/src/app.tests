@@ -26,11 +26,15 @@ fn open_kitchen() -> BrowserTab {
   tab
 }
 
-// The room is fitted in the middle of the canvas. In the usual window, that's at half scale.
-fn on_page(tab: BrowserTab, x: F64, y: F64) -> (F64, F64) {
+// Pixels from the canvas's top left corner.
+type Pixel = (F64, F64)
+
+// Where a point on the wall is drawn, while the view is centered. The room is fitted in the middle
+// of the canvas, which in the usual window is at half scale.
+fn pixel_of(tab: BrowserTab, point: Vec2, zoom: F64 = 1) -> Pixel {
   box = tab.bounding_box(canvas)
-  scale = min(box.width / 1600, box.height / 1100)
-  ((x - 800) * scale + box.width / 2, (y - 530) * scale + box.height / 2)
+  scale = min(box.width / 1600, box.height / 1100) * zoom
+  ((F64(point.x) - 800) * scale + box.width / 2, (F64(point.y) - 530) * scale + box.height / 2)
 }
 
 fn is_in_view(tab: BrowserTab, target: Str) -> Bool {
@@ -42,14 +46,15 @@ fn is_in_view(tab: BrowserTab, target: Str) -> Bool {
 }
 
 // Drawing in software is slow, so it's only turned on for the frames that a test looks at.
-fn look(tab: BrowserTab) {
+fn look(tab: BrowserTab, after: Duration = 0s) {
+  if after > 0s { wait(after) }
   tab.set_gpu_drawing(true)
   wait(35ms)
   tab.set_gpu_drawing(false)
 }
 
-fn color(tab: BrowserTab, x: F64, y: F64) -> TestColor {
-  (left, top) = on_page(tab, x, y)
+fn color(tab: BrowserTab, x: F32, y: F32, zoom: F64 = 1) -> TestColor {
+  (left, top) = pixel_of(tab, vec2(x, y), zoom: zoom)
   tab.color_at(canvas, left, top)
 }
 
@@ -115,17 +120,38 @@ test "the first run is drawn, and a new bag starts in the lift" {
   expect census_of(tab) == [3, 97, 0]
 }
 
-fn point_at(tab: BrowserTab, x: F64, y: F64) {
-  (left, top) = on_page(tab, x, y)
+fn point_at(tab: BrowserTab, point: Vec2) {
+  (left, top) = pixel_of(tab, point)
   tab.point_at(canvas, left, top)
 }
 
-fn drag_to(tab: BrowserTab, x: F64, y: F64) {
+// Presses the mouse at the first point, or else on a piece in the drawer, takes it through the rest
+// and lets go.
+fn drag(tab: BrowserTab, path: [Vec2], from_drawer: Str? = none) {
+  if from_drawer is some(label) { tab.hover(label) } else { point_at(tab, path[0]) }
   tab.pointer_down()
-  point_at(tab, x, y)
+  for point in path[if from_drawer is none { 1 } else { 0 }..] { point_at(tab, point) }
   tab.pointer_up()
-  wait(250ms)
-  look(tab)
+}
+
+fn click_at(tab: BrowserTab, x: F32, y: F32) { drag(tab, [vec2(x, y)]) }
+
+// The canvas, along with the tools that float over it.
+const picture = css(".stage")
+
+// Puts a finger down, and lets it slip to the right.
+fn touch(tab: BrowserTab, pixel: Pixel, slip: F64 = 0, finger: Int = 1) {
+  tab.finger_down(picture, pixel.0, pixel.1, finger: finger)
+  if slip != 0 { move_finger(tab, (pixel.0 + slip, pixel.1), finger: finger) }
+}
+
+fn move_finger(tab: BrowserTab, to: Pixel, finger: Int = 1) {
+  tab.finger_move(picture, to.0, to.1, finger: finger)
+}
+
+fn tap_at(tab: BrowserTab, pixel: Pixel, slip: F64 = 0) {
+  touch(tab, pixel, slip: slip)
+  tab.finger_up()
 }
 
 fn is_wood(seen: TestColor) -> Bool { seen.r > 130 and seen.r > seen.g > seen.b }
@@ -133,15 +159,16 @@ fn is_wood(seen: TestColor) -> Bool { seen.r > 130 and seen.r > seen.g > seen.b 
 test "a ramp is dragged from the drawer, moved, turned, put back by Undo and kept over a reload" {
   set_time_limit(40m)
   tab = open_kitchen()
-  tab.hover("Ramp")
-  drag_to(tab, 800, 200)
+  drag(tab, [vec2(800, 200)], from_drawer: "Ramp")
+  look(tab, after: 250ms)
   expect is_wood(color(tab, 800, 200)) and chosen_piece(tab) == ["Ramp 4"]
 
-  drag_to(tab, 350, 600)
+  drag(tab, [vec2(800, 200), vec2(350, 600)])
+  look(tab, after: 250ms)
   expect is_wood(color(tab, 350, 600)) and not is_wood(color(tab, 800, 200))
 
-  point_at(tab, 534, 626)
-  drag_to(tab, 350, 780)
+  drag(tab, [vec2(534, 626), vec2(350, 780)])
+  look(tab, after: 250ms)
   expect is_wood(color(tab, 350, 700)) and is_tile(color(tab, 450, 614))
 
   tab.click("Undo")
@@ -173,7 +200,7 @@ test "a piece that's drawn slowly out of the drawer is hung where the pointer le
   tab.hover("Ramp")
   tab.pointer_down()
   tab.point_at("Ramp", 20, -2)
-  point_at(tab, 800, 400)
+  point_at(tab, vec2(800, 400))
   tab.pointer_up()
   expect saved_pieces(tab).map(piece => (piece.x, piece.y)) == [(800, 400)]
 }
@@ -184,22 +211,14 @@ test "a dragged piece ends up in the same place, whichever way the pointer went"
 
   // These are in the drawer's edge, the tray, the shaft, the cupboard, the ceiling and the wall.
   detours = [
-    (90.0, 1110.0), (700.0, 950.0), (40.0, 500.0), (1596.0, 500.0), (700.0, -30.0), (500.0, 500.0),
+    vec2(90, 1110), vec2(700, 950), vec2(40, 500), vec2(1596, 500), vec2(700, -30), vec2(500, 500),
   ]
-  for (x, y) in detours {
-    tab.hover("Cup")
-    tab.pointer_down()
-    point_at(tab, x, y)
-    point_at(tab, 800, 860)
-    tab.pointer_up()
+  for detour in detours {
+    drag(tab, [detour, vec2(800, 860)], from_drawer: "Cup")
     expect saved_pieces(tab) == [Piece { kind: :cup, x: 800, y: 860 }]
 
     // On the wall, it keeps its distance from the point that it was taken by.
-    point_at(tab, 810, 840)
-    tab.pointer_down()
-    point_at(tab, x, y)
-    point_at(tab, 410, 280)
-    tab.pointer_up()
+    drag(tab, [vec2(810, 840), detour, vec2(410, 280)])
     expect saved_pieces(tab) == [Piece { kind: :cup, x: 400, y: 300 }]
     tab.click("Take down")
   }
@@ -300,8 +319,8 @@ test "zooming magnifies the wall about its middle, and dragging the bare wall pa
   look(tab)
   expect is_orange(color(tab, 508, 934))
 
-  point_at(tab, 300, 700)
-  drag_to(tab, 700, 600)
+  drag(tab, [vec2(300, 700), vec2(700, 600)])
+  look(tab, after: 250ms)
   expect is_orange(color(tab, 908, 834)) and is_tile(color(tab, 508, 834))
 }
 
@@ -373,20 +392,13 @@ fn resize(tab: BrowserTab, width: Int, height: Int) {
   wait(50ms)
 }
 
-fn slide(tab: BrowserTab, from: Vec2, to: Vec2) {
-  point_at(tab, F64(from.x), F64(from.y))
-  tab.pointer_down()
-  point_at(tab, F64(to.x), F64(to.y))
-  tab.pointer_up()
-}
-
 test "on a phone, a small orange that's chosen can be dragged by its middle" {
   set_time_limit(40m)
   orange = Piece { kind: :orange, x: 800, y: 400, size: 80 }
   tab = open_with([orange])
   resize(tab, 390, 800)
   tab.press("n")
-  slide(tab, vec2(800, 400), vec2(500, 600))
+  drag(tab, [vec2(800, 400), vec2(500, 600)])
   expect saved_pieces(tab) == [Piece { ..orange, x: 500, y: 600 }]
 }
 
@@ -399,11 +411,11 @@ test "in any window, the smallest of any piece moves by its middle and turns by 
       piece = Piece { kind, x: 800, y: 400, size: 70 }
       store_wall(tab, Layout.of([piece]))
       tab.press("n")
-      slide(tab, vec2(800, 400), vec2(500, 300))
+      drag(tab, [vec2(800, 400), vec2(500, 300)])
       moved = Piece { ..piece, x: 500, y: 300 }
       expect saved_pieces(tab) == [moved]
 
-      slide(tab, moved.knob(), vec2(500, 700))
+      drag(tab, [moved.knob(), vec2(500, 700)])
       expect saved_pieces(tab) == [moved.turned(90)]
     }
   }
@@ -417,9 +429,8 @@ test "a cup that one finger brings from the drawer is saved, though another taps
   set_time_limit(40m)
   tab = open_with([shelf])
   tab.finger_down("Cup", 20, 20, finger: 1)
-  tab.finger_move(canvas, 200, 200, finger: 1)
-  (left, top) = on_page(tab, 1200, 600)
-  tab.finger_down(canvas, left, top, finger: 2)
+  move_finger(tab, (200, 200), finger: 1)
+  touch(tab, pixel_of(tab, vec2(1200, 600)), finger: 2)
   tab.finger_up(finger: 2)
   tab.finger_up(finger: 1)
   expect saved_pieces(tab).map(piece => piece.kind) == [:ramp, :cup]
@@ -434,11 +445,11 @@ fn carry_out(tab: BrowserTab, errand: Errand, step: Int) {
   if step == 2 {
     tab.finger_up(finger: finger)
   } else if (if step == 0 { errand.was } else { errand.goal }) is some(piece) {
-    (left, top) = on_page(tab, F64(piece.x), F64(piece.y))
+    pixel = pixel_of(tab, piece.pose().at)
     if step == 0 {
-      tab.finger_down(canvas, left, top, finger: finger)
+      touch(tab, pixel, finger: finger)
     } else {
-      tab.finger_move(canvas, left, top, finger: finger)
+      move_finger(tab, pixel, finger: finger)
     }
   } else {
     tab.finger_down(errand.goal.kind.label, 20, 20, finger: finger)
@@ -541,7 +552,7 @@ test "a marble is drawn in its material where it comes to rest, below the trail 
   set_time_limit(40m)
   tab = open_with([Piece { kind: :bowl, x: 265, y: 330 }])
   play_for(tab, 1s)
-  expect [(261.0, 397.0), (270.0, 392.0)].any(at => is_glass(color(tab, at.0, at.1)))
+  expect [vec2(261, 397), vec2(270, 392)].any(at => is_glass(color(tab, at.x, at.y)))
   expect color(tab, 265, 290).b > 110 and is_tile(color(tab, 225, 290))
 
   tab.click("Wood")
@@ -568,7 +579,7 @@ test "a marble that gets home is seen riding up the lift" {
   play_for(tab, 3500ms)
   expect census_of(tab) == [0, 1, 0]
   expect running_score(tab) == ["1", "0", "100%"]
-  expect List.filled_by(70, k => F64(480 + 4 * k)).any(y => is_glass(color(tab, 44, y)))
+  expect List.filled_by(70, k => F32(480 + 4 * k)).any(y => is_glass(color(tab, 44, y)))
 }
 
 test "a marble in a bowl that's made smaller in a pause, or snatched, is at once in the lift" {
@@ -582,7 +593,7 @@ test "a marble in a bowl that's made smaller in a pause, or snatched, is at once
     wait(300ms)
   } else {
     tab.click("Pause")
-    slide(tab, vec2(265, 330), vec2(800, 330))
+    drag(tab, [vec2(265, 330), vec2(800, 330)])
     wait(300ms)
     tab.click("Pause")
   }
@@ -590,7 +601,7 @@ test "a marble in a bowl that's made smaller in a pause, or snatched, is at once
   expect census_of(tab) == [0, 1, 0]
   expect running_score(tab) == ["0", "0", "–"]
   look(tab)
-  expect List.filled_by(60, k => F64(760 + 4 * k)).any(y => is_glass(color(tab, 44, y)))
+  expect List.filled_by(60, k => F32(760 + 4 * k)).any(y => is_glass(color(tab, 44, y)))
 }
 
 test "the page says which piece blocks the bottle, and nothing is poured until that's taken down" {
@@ -637,11 +648,11 @@ test "a spill lies in the shut tray, and its piece is pointed at until the run i
   expect census_of(tab) == [0, 0, 1]
   expect running_score(tab) == ["0", "1", "0%"]
   expect tab.texts(css(".blame .worst span")) == ["Ramp 2"] and shares_of(tab) == [1]
-  expect [(132.0, 1043.0), (138.0, 1038.0)].any(at => is_glass(color(tab, at.0, at.1)))
+  expect [vec2(132, 1043), vec2(138, 1038)].any(at => is_glass(color(tab, at.x, at.y)))
   expect is_red(color(tab, 118, 1000))
 
   expect tab.texts(css(".accusation")) == ["Worst piece: 1 of 1 spill"]
-  (label, foot) = (tab.bounding_box(css(".accusation")), on_page(tab, 560, 790))
+  (label, foot) = (tab.bounding_box(css(".accusation")), pixel_of(tab, vec2(560, 790)))
   expect (label.x + label.width / 2).is_near(foot.0, 2) and foot.1 < label.y < foot.1 + 30
   expect color(tab, 552, 520).r > 90 and is_tile(color(tab, 520, 470))
 
@@ -715,7 +726,7 @@ test "fifty thousand marbles fill the bottle, pour from it, and are all counted"
   counts = census_of(tab)
   expect counts.sum() == 50_000 and counts[0] > 500
   expect is_glass(color(tab, 300, 110))
-  expect List.filled_by(8, k => F64(240 + 2 * k)).any(y => color(tab, 290, y).g > 110)
+  expect List.filled_by(8, k => F32(240 + 2 * k)).any(y => color(tab, 290, y).g > 110)
 }
 
 test "the marbles are poured afresh when a lost GPU comes back" {
@@ -931,7 +942,7 @@ fn idle(tab: BrowserTab, time: Duration) {
 // These change whenever the lift's scoops move.
 fn shaft_colors(tab: BrowserTab) -> List<TestColor> {
   look(tab)
-  List.filled_by(20, k => color(tab, 44, F64(500 + 6 * k)))
+  List.filled_by(20, k => color(tab, 44, F32(500 + 6 * k)))
 }
 
 fn await_result(tab: BrowserTab, within: Duration) -> List<Text> {
@@ -997,8 +1008,7 @@ test "a test keeps its spills in the tray though the drain is on, and Done opens
   tab.click("Done")
   expect is_playing(tab) and census_of(tab) == [0, 100, 0]
   expect tab.is_checked("Drain the tray into the lift")
-  wait(300ms)
-  look(tab)
+  look(tab, after: 300ms)
   expect census_of(tab)[0] > 0 and not is_gate_shut(tab)
 }
 
@@ -1046,7 +1056,7 @@ test "choosing a piece, zooming, the drain's switch and opening the book don't c
   tab = open_for_test([shelf])
   tab.click("Test this run")
   wait(1s)
-  slide(tab, vec2(1200, 600), vec2(1200, 600))
+  drag(tab, [vec2(1200, 600), vec2(1200, 600)])
   expect chosen_piece(tab) == ["Ramp"]
   tab.click("Zoom in")
   tab.click("Drain the tray into the lift")
@@ -1095,7 +1105,7 @@ test "a lone marble that sticks in a bowl ends the test after 16 seconds, with a
   expect tab.texts(css(".stuck li")) == ["Bowl 1 1"]
     and tab.count(css(".blame li, .accusation")) == 0
   expect tab.texts(css(".stuck-here")) == ["1 stuck here"]
-  (label, foot) = (tab.bounding_box(css(".stuck-here")), on_page(tab, 265, 520))
+  (label, foot) = (tab.bounding_box(css(".stuck-here")), pixel_of(tab, vec2(265, 520)))
   expect (label.x + label.width / 2).is_near(foot.0, 12) and foot.1 < label.y < foot.1 + 30
 
   tab.click("Done")
@@ -1464,21 +1474,15 @@ fn open_for_drops(hung: [Piece]) -> BrowserTab {
   tab
 }
 
-fn click_at(tab: BrowserTab, x: F64, y: F64) {
-  point_at(tab, x, y)
-  tab.pointer_down()
-  tab.pointer_up()
-}
-
 fn is_dropping(tab: BrowserTab) -> Bool {
   tab.attribute("Drop the marble", "aria-pressed") == "true"
 }
 
 // The cat's eye may cover any one part of a marble.
-fn shows_marble_at(tab: BrowserTab, x: F64, y: F64, zoom: F64 = 1) -> Bool {
+fn shows_marble_at(tab: BrowserTab, x: F32, y: F32, zoom: F64 = 1) -> Bool {
   look(tab)
-  [(-3.0, -4.0), (3.0, 4.0), (4.0, -3.0), (-4.0, 3.0)].any(
-    step => is_glass(color(tab, x + step.0 * zoom, y + step.1 * zoom))
+  [vec2(-3, -4), vec2(3, 4), vec2(4, -3), vec2(-4, 3)].any(
+    step => is_glass(color(tab, x + step.x, y + step.y, zoom: zoom))
   )
 }
 
@@ -1658,7 +1662,7 @@ test "where the marble doesn't fit, the page says so and leaves it where it was"
   crowded = [(800, 500), (800, 490), (500, 300), (250, 865), (125, 400), (60, 400), (800, 950)]
   for (x, y) in crowded {
     expect not tab.is_visible(no_room)
-    click_at(tab, F64(x), F64(y))
+    click_at(tab, F32(x), F32(y))
     wait(100ms)
     expect tab.is_visible(no_room) and chosen_piece(tab) == []
     tab.click("Dismiss")
@@ -1677,41 +1681,27 @@ test "a shaky click on a piece or its knob drops the marble, and only a drag mov
   tab = open_for_drops([bowl])
   for at in [vec2(800, 400), bowl.knob()] {
     tab.press("n")
-    slide(tab, at, at + vec2(0, 4))
+    drag(tab, [at, at + vec2(0, 4)])
     wait(100ms)
-    expect shows_marble_at(tab, F64(at.x), F64(at.y + 4)) and chosen_piece(tab) == []
+    expect shows_marble_at(tab, at.x, at.y + 4) and chosen_piece(tab) == []
     expect saved_pieces(tab) == [bowl] and tab.is_disabled("Undo")
   }
 
   // A drag that comes back to where it began isn't a click.
   tab.click("1")
-  point_at(tab, 800, 400)
+  point_at(tab, vec2(800, 400))
   tab.pointer_down()
   expect chosen_piece(tab) == []
-  point_at(tab, 900, 400)
-  point_at(tab, 800, 400)
+  point_at(tab, vec2(900, 400))
+  point_at(tab, vec2(800, 400))
   tab.pointer_up()
   expect chosen_piece(tab) == ["Bowl"]
 
-  slide(tab, bowl.knob(), vec2(800, 600))
+  drag(tab, [bowl.knob(), vec2(800, 600)])
   tab.scroll_by(canvas, 0, -200)
   wait(400ms)
   expect saved_pieces(tab) == [bowl.turned(90)] and tab.is_enabled("Zoom out")
   expect census_of(tab) == [0, 1, 0] and not tab.is_visible(no_room)
-}
-
-// At four times the usual scale, with the view still centered, that's where a point is drawn.
-fn zoomed(x: F64, y: F64) -> (F64, F64) { (800 + (x - 800) * 4, 530 + (y - 530) * 4) }
-
-fn touch(tab: BrowserTab, at: (F64, F64), finger: Int = 1) {
-  (left, top) = on_page(tab, at.0, at.1)
-  tab.finger_down(canvas, left, top, finger: finger)
-}
-
-fn swipe(tab: BrowserTab, to: (F64, F64), finger: Int = 1) {
-  (left, top) = on_page(tab, to.0, to.1)
-  tab.finger_move(canvas, left, top, finger: finger)
-  tab.finger_up(finger: finger)
 }
 
 test "on a phone, a tap drops the marble under the finger, and a drag or a pinch drops nothing" {
@@ -1719,42 +1709,41 @@ test "on a phone, a tap drops the marble under the finger, and a drag or a pinch
   tab = open_for_drops([lone_ramp])
   resize(tab, 390, 800)
   for _ in 0..2 { tab.click("Zoom in") }
-  above = zoomed(800, 484)
-  touch(tab, above)
-  tab.finger_up()
+  above = pixel_of(tab, vec2(800, 484), zoom: 4)
+  tap_at(tab, above)
   wait(100ms)
-  expect shows_marble_at(tab, above.0, above.1, zoom: 4) and chosen_piece(tab) == []
+  expect shows_marble_at(tab, 800, 484, zoom: 4) and chosen_piece(tab) == []
 
   tab.press("d")
-  touch(tab, above)
-  tab.finger_up()
+  tap_at(tab, above)
   expect chosen_piece(tab) == ["Ramp"]
 
   // This puts the marble back in the bottle.
   tab.press("d")
   tab.press_in("Glass", "enter")
-  touch(tab, zoomed(800, 500))
-  swipe(tab, zoomed(760, 500))
+  touch(tab, pixel_of(tab, vec2(800, 500), zoom: 4))
+  move_finger(tab, pixel_of(tab, vec2(760, 500), zoom: 4))
+  tab.finger_up()
   expect saved_pieces(tab) == [Piece { ..lone_ramp, x: 760 }]
 
   knob = tab.bounding_box(css(".knob"))
-  touch(tab, (600, 800))
-  swipe(tab, (400, 800))
+  touch(tab, pixel_of(tab, vec2(600, 800)))
+  move_finger(tab, pixel_of(tab, vec2(400, 800)))
+  tab.finger_up()
   expect tab.bounding_box(css(".knob")).x.is_near(knob.x - 200.0 * 390.0 / 1600.0, 1)
 
   // The finger that stays still in a pinch hasn't tapped.
-  touch(tab, (200, 800), finger: 1)
-  touch(tab, (1400, 800), finger: 2)
-  swipe(tab, (400, 800), finger: 2)
-  tab.finger_up(finger: 1)
+  touch(tab, pixel_of(tab, vec2(200, 800)), finger: 1)
+  touch(tab, pixel_of(tab, vec2(1400, 800)), finger: 2)
+  move_finger(tab, pixel_of(tab, vec2(400, 800)), finger: 2)
+  for finger in [2, 1] { tab.finger_up(finger: finger) }
   expect tab.is_disabled("Zoom out")
 
   // Nor have two that tap together, or one that's interrupted.
-  for first in [(760.0, 500.0), (1200.0, 200.0)] {
+  for first in [pixel_of(tab, vec2(760, 500)), pixel_of(tab, vec2(1200, 200))] {
     touch(tab, first, finger: 1)
-    touch(tab, (400, 700), finger: 2)
-    tab.finger_up(finger: 2)
-    tab.finger_up(finger: 1)
+    touch(tab, pixel_of(tab, vec2(400, 700)), finger: 2)
+    for finger in [2, 1] { tab.finger_up(finger: finger) }
     touch(tab, first)
     tab.cancel_touch()
   }
@@ -1762,8 +1751,7 @@ test "on a phone, a tap drops the marble under the finger, and a drag or a pinch
   wait(400ms)
   expect census_of(tab) == [0, 1, 0] and not tab.is_visible(no_room)
 
-  touch(tab, (1200, 200))
-  tab.finger_up()
+  tap_at(tab, pixel_of(tab, vec2(1200, 200)))
   wait(400ms)
   expect census_of(tab) == [1, 0, 0]
 }
@@ -1783,25 +1771,6 @@ fn open_phone(hung: Layout? = none, width: Int = 390, height: Int = 844) -> Brow
   tab.press("p")
   wait(100ms)
   tab
-}
-
-// Where a point is in the canvas, while the view is centered.
-fn pixel_of(tab: BrowserTab, point: Vec2, zoom: F64 = 1) -> (F64, F64) {
-  on_page(tab, 800 + F64(point.x - 800) * zoom, 530 + F64(point.y - 530) * zoom)
-}
-
-// The canvas, along with the tools that float over it.
-const picture = css(".stage")
-
-// Puts the first finger down, and lets it slip to the right.
-fn press_at(tab: BrowserTab, pixel: (F64, F64), slip: F64) {
-  tab.finger_down(picture, pixel.0, pixel.1)
-  if slip != 0 { tab.finger_move(picture, pixel.0 + slip, pixel.1) }
-}
-
-fn tap_at(tab: BrowserTab, pixel: (F64, F64), slip: F64 = 0) {
-  press_at(tab, pixel, slip)
-  tab.finger_up()
 }
 
 fn is_unedited(tab: BrowserTab, wall: Layout? = none) -> Bool {
@@ -1872,12 +1841,12 @@ test "in any window, a tap on the picture presses none of the tools, wherever th
 }
 
 // The first finger slips by a pixel before the second lands, 60 pixels to its right.
-fn spread_from(tab: BrowserTab, pixel: (F64, F64)) {
+fn spread_from(tab: BrowserTab, pixel: Pixel) {
   (x, y) = pixel
-  press_at(tab, pixel, 1)
-  tab.finger_down(picture, x + 60, y, finger: 2)
-  tab.finger_move(picture, x - 30, y, finger: 1)
-  tab.finger_move(picture, x + 90, y, finger: 2)
+  touch(tab, pixel, slip: 1)
+  touch(tab, (x + 60, y), finger: 2)
+  move_finger(tab, (x - 30, y), finger: 1)
+  move_finger(tab, (x + 90, y), finger: 2)
   for finger in [1, 2] { tab.finger_up(finger: finger) }
 }
 
@@ -1895,7 +1864,7 @@ test "a pinch that starts by a piece or on its knob only zooms, and a drag still
     for _ in 0..2 { tab.press("-") }
   }
 
-  press_at(tab, pixel_of(tab, vec2(800, 500)), 40)
+  touch(tab, pixel_of(tab, vec2(800, 500)), slip: 40)
   tab.finger_up()
   expect saved_pieces(tab) == [Piece { ..lone_ramp, x: 964 }] and is_playing(tab)
 }
@@ -1930,15 +1899,15 @@ test "no tap or pinch edits the wall or calls off a test, wherever the fingers l
 
       is_dropping = rng.below(3) == 0
       if is_dropping { tab.press("d") }
-      press_at(tab, first, F64(rng.below(10)))
+      touch(tab, first, slip: F64(rng.below(10)))
       (x, y) = (second.0 - 15, second.1)
-      tab.finger_down(picture, x, y, finger: 2)
-      tab.finger_move(picture, x + (x - first.0) * 0.3, y + (y - first.1) * 0.3, finger: 2)
+      touch(tab, (x, y), finger: 2)
+      move_finger(tab, (x + (x - first.0) * 0.3, y + (y - first.1) * 0.3), finger: 2)
 
       // The finger that's left goes on moving.
       last = 1 + rng.below(2)
       tab.finger_up(finger: 3 - last)
-      tab.finger_move(picture, 100, 100, finger: last)
+      move_finger(tab, (100, 100), finger: last)
       tab.finger_up(finger: last)
       expect is_testing(tab) and is_unedited(tab, wall: wall) and chosen_piece(tab) == chosen
       expect tab.is_enabled("Zoom out")
@@ -1953,14 +1922,14 @@ test "other fingers do nothing during a drag, and one that stays down can then s
   set_time_limit(40m)
   tab = open_phone(hung: Layout.of([lone_ramp, shelf]))
   (x, y) = pixel_of(tab, vec2(1200, 600))
-  press_at(tab, pixel_of(tab, vec2(800, 500)), -39)
-  tab.finger_down(picture, x, y, finger: 2)
-  tab.finger_move(picture, x + 40, y, finger: 2)
+  touch(tab, pixel_of(tab, vec2(800, 500)), slip: -39)
+  touch(tab, (x, y), finger: 2)
+  move_finger(tab, (x + 40, y), finger: 2)
   tab.finger_up(finger: 1)
   moved = [Piece { ..lone_ramp, x: 640 }, shelf]
   expect saved_pieces(tab) == moved and tab.is_disabled("Zoom out")
 
-  press_at(tab, (x, y), -40)
+  touch(tab, (x, y), slip: -40)
   for finger in [1, 2] { tab.finger_up(finger: finger) }
   expect saved_pieces(tab) == moved and tab.is_enabled("Zoom out")
 }
