@@ -16,13 +16,28 @@ with test_tabs
 
 const canvas = css("canvas")
 
-fn open_kitchen() -> BrowserTab {
+// The page as a newcomer finds it, with a thousand marbles pouring on the grand tour. It has a GPU,
+// which a plain `open_tab` lacks.
+fn open_running(window: (Int, Int) = (1104, 700), has_touch_screen: Bool = false) -> BrowserTab {
   tab = open_blank_tab()
   tab.add_gpu()
-  tab.resize(1104, 700)
+  if has_touch_screen { tab.add_touch_screen() }
+  tab.resize(window.0, window.1)
   tab.set_gpu_drawing(false)
   tab.visit("/")
   wait(50ms)
+  tab
+}
+
+// A test that waits long asks for this frame rate. With fewer frames, the world would fall behind.
+const few_frames = 30
+
+// The same, but paused, with these pieces on the wall and one marble in the bottle.
+fn open_paused(hung: [Piece], frame_rate: Int? = none) -> BrowserTab {
+  tab = open_running()
+  store_wall(tab, Layout.of(hung))
+  for label in ["Pause", "1"] { tab.click(label) }
+  if frame_rate is some(rate) { tab.set_frame_rate(rate) }
   tab
 }
 
@@ -110,7 +125,7 @@ test "the page says when there's no WebGPU" {
 
 test "the first run is drawn, and a new bag starts in the lift" {
   set_time_limit(40m)
-  tab = open_kitchen()
+  tab = open_running()
   look(tab)
   expect is_orange(color(tab, 654, 732)) and is_tile(color(tab, 400, 660))
 
@@ -158,7 +173,7 @@ fn is_wood(seen: TestColor) -> Bool { seen.r > 130 and seen.r > seen.g > seen.b 
 
 test "a ramp is dragged from the drawer, moved, turned, put back by Undo and kept over a reload" {
   set_time_limit(40m)
-  tab = open_kitchen()
+  tab = open_running()
   drag(tab, [vec2(800, 200)], from_drawer: "Ramp")
   look(tab, after: 250ms)
   expect is_wood(color(tab, 800, 200)) and chosen_piece(tab) == ["Ramp 4"]
@@ -196,7 +211,7 @@ test "a piece that's dragged out of the drawer and back again is hung once" {
 
 test "a piece that's drawn slowly out of the drawer is hung where the pointer lets go" {
   set_time_limit(40m)
-  tab = open_with([])
+  tab = open_paused([])
   tab.hover("Ramp")
   tab.pointer_down()
   tab.point_at("Ramp", 20, -2)
@@ -207,7 +222,7 @@ test "a piece that's drawn slowly out of the drawer is hung where the pointer le
 
 test "a dragged piece ends up in the same place, whichever way the pointer went" {
   set_time_limit(40m)
-  tab = open_with([])
+  tab = open_paused([])
 
   // These are in the drawer's edge, the tray, the shaft, the cupboard, the ceiling and the wall.
   detours = [
@@ -314,7 +329,7 @@ test "two tabs build on the same run, and neither can undo the other's work" {
 
 test "zooming magnifies the wall about its middle, and dragging the bare wall pans it" {
   set_time_limit(40m)
-  tab = open_kitchen()
+  tab = open_running()
   tab.click("Zoom in")
   look(tab)
   expect is_orange(color(tab, 508, 934))
@@ -326,7 +341,7 @@ test "zooming magnifies the wall about its middle, and dragging the bare wall pa
 
 test "the view can be moved by keys alone" {
   set_time_limit(40m)
-  tab = open_with([Piece { kind: :orange, x: 1450, y: 150 }])
+  tab = open_paused([Piece { kind: :orange, x: 1450, y: 150 }])
   for key in ["n", "+"] { tab.press(key) }
   expect not is_in_view(tab, css(".knob"))
 
@@ -350,7 +365,7 @@ fn room_corner(tab: BrowserTab, scale: F64) -> (F64, F64) {
 test "at every zoom, keys reach each edge of the room, and don't move the chosen piece" {
   set_time_limit(40m)
   orange = Piece { kind: :orange, x: 800, y: 400 }
-  tab = open_with([orange])
+  tab = open_paused([orange])
   tab.press("n")
   stage = tab.bounding_box(canvas)
   for zoom in [2, 4, 8, 12] {
@@ -373,7 +388,7 @@ test "at every zoom, keys reach each edge of the room, and don't move the chosen
 
 test "nothing is poured during a pause, and a quarter as much in slow motion" {
   set_time_limit(40m)
-  tab = open_kitchen()
+  tab = open_running()
   tab.click("Pause")
   tab.click("100")
   wait(600ms)
@@ -395,7 +410,7 @@ fn resize(tab: BrowserTab, width: Int, height: Int) {
 test "on a phone, a small orange that's chosen can be dragged by its middle" {
   set_time_limit(40m)
   orange = Piece { kind: :orange, x: 800, y: 400, size: 80 }
-  tab = open_with([orange])
+  tab = open_paused([orange])
   resize(tab, 390, 800)
   tab.press("n")
   drag(tab, [vec2(800, 400), vec2(500, 600)])
@@ -404,7 +419,7 @@ test "on a phone, a small orange that's chosen can be dragged by its middle" {
 
 test "in any window, the smallest of any piece moves by its middle and turns by its knob" {
   set_time_limit(40m)
-  tab = open_with([])
+  tab = open_paused([])
   for (width, height) in [(1104, 700), (320, 600)] {
     resize(tab, width, height)
     for kind in Kind.all {
@@ -427,7 +442,7 @@ const shelf = Piece { kind: :ramp, x: 1200, y: 600 }
 
 test "a cup that one finger brings from the drawer is saved, though another taps the wall" {
   set_time_limit(40m)
-  tab = open_with([shelf])
+  tab = open_paused([shelf])
   tab.finger_down("Cup", 20, 20, finger: 1)
   move_finger(tab, (200, 200), finger: 1)
   touch(tab, pixel_of(tab, vec2(1200, 600)), finger: 2)
@@ -458,7 +473,7 @@ fn carry_out(tab: BrowserTab, errand: Errand, step: Int) {
 
 test "however two fingers take turns, each piece ends where its own finger put it, or is left alone" {
   set_time_limit(40m)
-  tab = open_with([])
+  tab = open_paused([])
   (cup, bowl) = (Piece { kind: :cup, x: 400, y: 300 }, Piece { kind: :bowl, x: 1200, y: 300 })
   for sources in 0..3 {
     errands = [
@@ -503,15 +518,6 @@ test "however two fingers take turns, each piece ends where its own finger put i
 
 // ## What the marbles do
 
-// Leaves the world paused, with these pieces on the wall and one marble in the bottle.
-fn open_with(hung: [Piece]) -> BrowserTab {
-  tab = open_kitchen()
-  store_wall(tab, Layout.of(hung))
-  tab.click("Pause")
-  tab.click("1")
-  tab
-}
-
 // The last wait is for a count of where the marbles stopped.
 fn run_for(tab: BrowserTab, time: Duration) {
   tab.click("Pause")
@@ -533,7 +539,7 @@ fn is_gray(seen: TestColor) -> Bool { seen.g > 130 and (Int(seen.r) - seen.b).ab
 
 test "each kind of piece is drawn in its own color, where marbles would meet it" {
   set_time_limit(40m)
-  tab = open_with([
+  tab = open_paused([
     Piece { kind: :spoon, x: 400, y: 400 },
     Piece { kind: :funnel, x: 700, y: 400 },
     Piece { kind: :tube, x: 1000, y: 400 },
@@ -550,7 +556,7 @@ test "each kind of piece is drawn in its own color, where marbles would meet it"
 
 test "a marble is drawn in its material where it comes to rest, below the trail that it left" {
   set_time_limit(40m)
-  tab = open_with([Piece { kind: :bowl, x: 265, y: 330 }])
+  tab = open_paused([Piece { kind: :bowl, x: 265, y: 330 }])
   play_for(tab, 1s)
   expect [vec2(261, 397), vec2(270, 392)].any(at => is_glass(color(tab, at.x, at.y)))
   expect color(tab, 265, 290).b > 110 and is_tile(color(tab, 225, 290))
@@ -566,7 +572,7 @@ test "a marble is drawn in its material where it comes to rest, below the trail 
 
 test "a cup is drawn tipped while it pours" {
   set_time_limit(40m)
-  tab = open_with([Piece { kind: :cup, x: 240, y: 330 }])
+  tab = open_paused([Piece { kind: :cup, x: 240, y: 330 }])
   look(tab)
   expect is_tile(color(tab, 250, 403))
   play_for(tab, 2850ms)
@@ -575,7 +581,7 @@ test "a cup is drawn tipped while it pours" {
 
 test "a marble that gets home is seen riding up the lift" {
   set_time_limit(40m)
-  tab = open_with([])
+  tab = open_paused([])
   play_for(tab, 3500ms)
   expect census_of(tab) == [0, 1, 0]
   expect running_score(tab) == ["1", "0", "100%"]
@@ -584,7 +590,7 @@ test "a marble that gets home is seen riding up the lift" {
 
 test "a marble in a bowl that's made smaller in a pause, or snatched, is at once in the lift" {
   set_time_limit(40m)
-  tab = open_with([Piece { kind: :bowl, x: 265, y: 330 }])
+  tab = open_paused([Piece { kind: :bowl, x: 265, y: 330 }])
   run_for(tab, 1s)
   expect census_of(tab) == [1, 0, 0]
 
@@ -606,7 +612,7 @@ test "a marble in a bowl that's made smaller in a pause, or snatched, is at once
 
 test "the page says which piece blocks the bottle, and nothing is poured until that's taken down" {
   set_time_limit(40m)
-  tab = open_with([Piece { kind: :orange, x: 265, y: 196 }])
+  tab = open_paused([Piece { kind: :orange, x: 265, y: 196 }])
   tab.click("1,000")
   run_for(tab, 500ms)
   expect census_of(tab) == [0, 1_000, 0]
@@ -621,7 +627,7 @@ test "the page says which piece blocks the bottle, and nothing is poured until t
 
 test "marbles that are poured on a spatula just under the spout leave no trail beneath it" {
   set_time_limit(40m)
-  tab = open_for_test([Piece { kind: :spatula, x: 150, y: 197 }])
+  tab = open_paused([Piece { kind: :spatula, x: 150, y: 197 }], frame_rate: few_frames)
   for label in ["100", "Steel"] { tab.click(label) }
   look(tab)
   bare = color(tab, 265, 300)
@@ -639,7 +645,7 @@ test "a blocker is named as the chart would name it, and is the one in the lowes
 
 test "a spill lies in the shut tray, and its piece is pointed at until the run is changed" {
   set_time_limit(40m)
-  tab = open_with([
+  tab = open_paused([
     Piece { kind: :ramp, x: 330, y: 400, angle: 40 },
     Piece { kind: :ramp, x: 560, y: 640, angle: 90 },
   ])
@@ -663,7 +669,7 @@ test "a spill lies in the shut tray, and its piece is pointed at until the run i
 
 test "there's no label while every spill has touched no piece" {
   set_time_limit(40m)
-  tab = open_with([shelf])
+  tab = open_paused([shelf])
   tab.click("1,000")
   tab.click("Pause")
   expect becomes_true(4s, () => culprits_of(tab) == ["Touched no piece"])
@@ -672,7 +678,7 @@ test "there's no label while every spill has touched no piece" {
 
 test "the worst piece is pointed at, though it hangs down into the tray" {
   set_time_limit(40m)
-  tab = open_with([deflector, Piece { kind: :ramp, x: 620, y: 890, angle: 90, size: 160 }])
+  tab = open_paused([deflector, Piece { kind: :ramp, x: 620, y: 890, angle: 90, size: 160 }])
   resize(tab, 1440, 700)
   tab.click("Pause")
   expect becomes_true(3s, () => culprits_of(tab) == ["Ramp 2"])
@@ -688,7 +694,7 @@ test "the whole label is in view, in any window, when the worst piece is at eith
     Piece { kind: :ramp, x: 1450, y: 780, angle: 90 },
   ]
 
-  tab = open_with([])
+  tab = open_paused([])
   for (hung, name) in [(on_left[..], "Ramp"), (on_right[..], "Ramp 3")] {
     store_wall(tab, Layout.of(hung))
     tab.click("1")
@@ -704,7 +710,7 @@ test "the whole label is in view, in any window, when the worst piece is at eith
 
 test "the whole label stays in view, wherever the view is zoomed and moved" {
   set_time_limit(40m)
-  tab = open_with([deflector])
+  tab = open_paused([deflector])
   tab.click("Pause")
   expect becomes_true(3s, () => culprits_of(tab) == ["Ramp"])
   tab.click("Pause")
@@ -719,7 +725,7 @@ test "the whole label stays in view, wherever the view is zoomed and moved" {
 
 test "fifty thousand marbles fill the bottle, pour from it, and are all counted" {
   set_time_limit(40m)
-  tab = open_with([])
+  tab = open_paused([])
   tab.click("Glass")
   tab.click("50,000")
   play_for(tab, 300ms)
@@ -731,7 +737,7 @@ test "fifty thousand marbles fill the bottle, pour from it, and are all counted"
 
 test "the marbles are poured afresh when a lost GPU comes back" {
   set_time_limit(40m)
-  tab = open_with([])
+  tab = open_paused([])
   tab.click("Pause")
   wait(3s)
   expect running_score(tab) == ["1", "0", "100%"]
@@ -846,7 +852,7 @@ type Change = nothing | run | bag
 test "spills that are on their way back count only if the run and the bag are still the same"
     with Courier = SlowCourier {} {
   set_time_limit(40m)
-  tab = open_with([deflector])
+  tab = open_paused([deflector])
   tab.click("Drain the tray into the lift")
   tab.click("100")
   run_for(tab, 2100ms)
@@ -865,7 +871,7 @@ test "spills that are on their way back count only if the run and the bag are st
 
 test "a change to the run wipes the blame, even while the GPU is away" {
   set_time_limit(40m)
-  tab = open_with([deflector])
+  tab = open_paused([deflector])
   tab.click("Pause")
   expect becomes_true(3s, () => culprits_of(tab) == ["Ramp"])
   tab.lose_gpu(missing_for: 1m)
@@ -900,7 +906,7 @@ test "in a flood, the blame of several pieces adds up to the tray, and is kept a
   set_time_limit(40m)
 
   // No marble gets near the cup. The last ramp hangs across the rim, and aims at the tray's gate.
-  tab = open_with([
+  tab = open_paused([
     Piece { kind: :cup, x: 1400, y: 200 },
     Piece { kind: :ramp, x: 315, y: 324, angle: 58 },
     Piece { kind: :orange, x: 560, y: 720, size: 70 },
@@ -924,18 +930,11 @@ test "in a flood, the blame of several pieces adds up to the tray, and is kept a
 
 // ## Testing a run
 
-// The wall isn't drawn, so the frames may as well be as long as the world allows.
-fn open_for_test(hung: [Piece]) -> BrowserTab {
-  tab = open_with(hung)
-  tab.set_frame_rate(30)
-  tab
-}
-
 // Few frames are needed while nothing should move.
 fn idle(tab: BrowserTab, time: Duration) {
   tab.set_frame_rate(2)
   wait(time)
-  tab.set_frame_rate(30)
+  tab.set_frame_rate(few_frames)
   wait(500ms)
 }
 
@@ -962,7 +961,7 @@ const lone_result: List<Text> = ["1", "0", "0", "100%", "2.5 s", "250"]
 
 test "a lone marble on a bare wall gets 250 points, in slow motion and with a long pause too" {
   set_time_limit(40m)
-  tab = open_for_test([])
+  tab = open_paused([], frame_rate: few_frames)
   tab.click("Glass")
   tab.click("Test this run")
   expect tab.texts(css(".progress")) == ["Testing: 0 of 1 done"]
@@ -991,7 +990,7 @@ const long_slide = Piece { kind: :ramp, x: 330, y: 400, angle: 20, size: 160 }
 
 test "a test keeps its spills in the tray though the drain is on, and Done opens its gate again" {
   set_time_limit(40m)
-  tab = open_for_test([long_slide])
+  tab = open_paused([long_slide], frame_rate: few_frames)
   tab.click("100")
   tab.click("Test this run")
   wait(10s)
@@ -1028,7 +1027,7 @@ fn interrupt(tab: BrowserTab, how: Interruption) {
 
 test "Stop, any edit, or choosing a bag calls off a test or closes its result, and a fresh bag pours" {
   set_time_limit(40m)
-  tab = open_for_test([shelf])
+  tab = open_paused([shelf], frame_rate: few_frames)
   has_ended = each(false, true)
   ways: List<Interruption> = if has_ended { [:nudge, :stop, :wood] } else { Interruption.all }
   for how in ways {
@@ -1053,7 +1052,7 @@ test "Stop, any edit, or choosing a bag calls off a test or closes its result, a
 
 test "choosing a piece, zooming, the drain's switch and opening the book don't call off a test" {
   set_time_limit(40m)
-  tab = open_for_test([shelf])
+  tab = open_paused([shelf], frame_rate: few_frames)
   tab.click("Test this run")
   wait(1s)
   drag(tab, [vec2(1200, 600), vec2(1200, 600)])
@@ -1070,7 +1069,7 @@ test "choosing a piece, zooming, the drain's switch and opening the book don't c
 test "a test that's called off while its last count is on its way back has no result"
     with Courier = SlowCourier {} {
   set_time_limit(40m)
-  tab = open_for_test([deflector])
+  tab = open_paused([deflector], frame_rate: few_frames)
   tab.click("Test this run")
   wait(3s)
   expect tab.texts(css(".progress")) == ["Testing: 0 of 1 done"]
@@ -1086,7 +1085,7 @@ test "a test that's called off while its last count is on its way back has no re
 
 test "no test can start while the bottle is blocked, or with no GPU" {
   set_time_limit(40m)
-  tab = open_with([Piece { kind: :orange, x: 265, y: 196 }])
+  tab = open_paused([Piece { kind: :orange, x: 265, y: 196 }])
   expect tab.is_disabled("Test this run")
   for key in ["n", "backspace"] { tab.press(key) }
   expect tab.is_enabled("Test this run")
@@ -1097,7 +1096,7 @@ const basin = Piece { kind: :bowl, x: 265, y: 400, size: 160 }
 
 test "a lone marble that sticks in a bowl ends the test after 16 seconds, with an amber label and no red" {
   set_time_limit(40m)
-  tab = open_for_test([basin, Piece { ..basin, x: 1200 }])
+  tab = open_paused([basin, Piece { ..basin, x: 1200 }], frame_rate: few_frames)
   tab.click("Test this run")
   wait(15s)
   expect tab.texts(css(".progress")) == ["Testing: 0 of 1 done"]
@@ -1114,7 +1113,10 @@ test "a lone marble that sticks in a bowl ends the test after 16 seconds, with a
 
 test "a bowl keeps some of a handful and spills others, and both labels can be read in any view" {
   set_time_limit(40m)
-  tab = open_for_test([Piece { ..basin, size: 130 }, Piece { ..basin, x: 1200 }])
+  tab = open_paused(
+    [Piece { ..basin, size: 130 }, Piece { ..basin, x: 1200 }],
+    frame_rate: few_frames,
+  )
   tab.click("100")
   tab.click("Test this run")
   wait(34s)
@@ -1157,7 +1159,7 @@ fn test_and_file(tab: BrowserTab) -> Text {
 
 test "a result says when it isn't saved, since every entry was renamed or the browser is full" {
   set_time_limit(40m)
-  tab = open_for_test([])
+  tab = open_paused([], frame_rate: few_frames)
   tab.click("Glass")
   var book = book_of(List.filled(30, card_of(910)))
   book.rename(1, "Keep me")
@@ -1178,7 +1180,7 @@ test "a result says when it isn't saved, since every entry was renamed or the br
 
 test "a full book keeps its best run, and the result names the entry that was pushed out" {
   set_time_limit(40m)
-  tab = open_for_test([])
+  tab = open_paused([], frame_rate: few_frames)
   tab.click("Glass")
   best = Scorecard { ..card_of(1_000), wall: Layout.of([long_slide]) }
   store_book(tab, book_of([best] + List.filled(29, card_of(250))))
@@ -1200,7 +1202,7 @@ test "a full book keeps its best run, and the result names the entry that was pu
 
 test "a result whose entry is deleted says that it isn't saved, and keeps its figures" {
   set_time_limit(40m)
-  tab = open_for_test([])
+  tab = open_paused([], frame_rate: few_frames)
   expect test_and_file(tab) == "Saved as Test 1" and not tab.has_text(css("aside"), "pushed out")
   for label in ["Scorebook", "Delete Test 1", "Delete it", "Close"] { tab.click(label) }
   expect tab.texts(css(".verdict p")) == ["Not saved in the scorebook"]
@@ -1212,7 +1214,7 @@ test "a result whose entry is deleted says that it isn't saved, and keeps its fi
 
 test "whatever another tab does to the book, a result says that it's saved just while its entry is there" {
   set_time_limit(40m)
-  tab = open_for_test([])
+  tab = open_paused([], frame_rate: few_frames)
   tab.click("Glass")
   store_book(tab, book_of(List.filled(30, card_of(900))))
   expect test_and_file(tab) == "Saved as Test 31"
@@ -1234,7 +1236,7 @@ test "whatever another tab does to the book, a result says that it's saved just 
 
 test "no entry is lost to another tab that saves during a test, or in the instant that it ends" {
   set_time_limit(40m)
-  tab = open_for_test([])
+  tab = open_paused([], frame_rate: few_frames)
   var theirs = book_of([card_of(900)])
   store_book(tab, theirs, is_heard: false)
   expect test_and_file(tab) == "Saved as Test 2" and tab.count(css(".comparison")) == 0
@@ -1249,7 +1251,7 @@ test "no entry is lost to another tab that saves during a test, or in the instan
 
 test "an entry that's added afresh after its result is closed still names the one that it pushes out" {
   set_time_limit(40m)
-  tab = open_for_test([])
+  tab = open_paused([], frame_rate: few_frames)
   tab.click("Glass")
   store_book(tab, book_of(List.filled(30, card_of(900))))
   expect test_and_file(tab) == "Saved as Test 31"
@@ -1466,12 +1468,9 @@ test "on a phone, the whole of each entry and its buttons fit, even with the lon
 
 const no_room = "There's no room for the marble there"
 
-// Leaves the world paused, with one glass marble in the bottle and the switch on.
-fn open_for_drops(hung: [Piece]) -> BrowserTab {
-  tab = open_for_test(hung)
-  tab.click("Glass")
-  tab.click("Drop the marble")
-  tab
+// Chooses glass, so that the marble can be told from the wall, and turns the switch on.
+fn start_dropping(tab: BrowserTab) {
+  for label in ["Glass", "Drop the marble"] { tab.click(label) }
 }
 
 fn is_dropping(tab: BrowserTab) -> Bool {
@@ -1513,7 +1512,8 @@ test "the switch is only for the bag of 1, and a larger bag or a reload turns it
 
 test "a marble that's dropped in a pause waits there, and then gets home and is poured again" {
   set_time_limit(40m)
-  tab = open_for_drops([])
+  tab = open_paused([], frame_rate: few_frames)
+  start_dropping(tab)
   expect not shows_marble_at(tab, 250, 800)
   click_at(tab, 250, 800)
   idle(tab, 2s)
@@ -1531,7 +1531,8 @@ test "a marble that's dropped in a pause waits there, and then gets home and is 
 
 test "a dropped marble spills under no piece, and that still counts once it's taken from the tray" {
   set_time_limit(40m)
-  tab = open_for_drops([])
+  tab = open_paused([], frame_rate: few_frames)
+  start_dropping(tab)
   tab.click("Drain the tray into the lift")
   tab.click("Pause")
   click_at(tab, 1000, 300)
@@ -1551,7 +1552,8 @@ test "a dropped marble spills under no piece, and that still counts once it's ta
 
 test "a blocked bottle doesn't prevent a drop, and the marble then waits in the lift" {
   set_time_limit(40m)
-  tab = open_for_drops([Piece { kind: :orange, x: 265, y: 196 }])
+  tab = open_paused([Piece { kind: :orange, x: 265, y: 196 }], frame_rate: few_frames)
+  start_dropping(tab)
   click_at(tab, 250, 800)
   run_for(tab, 2800ms)
   expect counts_of(tab) == [1, 0]
@@ -1561,7 +1563,8 @@ test "a blocked bottle doesn't prevent a drop, and the marble then waits in the 
 
 test "of two quick clicks, one with no room leaves the marble where the other put it" {
   set_time_limit(40m)
-  tab = open_for_drops([])
+  tab = open_paused([], frame_rate: few_frames)
+  start_dropping(tab)
   click_at(tab, 600, 400)
   click_at(tab, 800, 950)
   wait(300ms)
@@ -1570,7 +1573,8 @@ test "of two quick clicks, one with no room leaves the marble where the other pu
 
 test "a drop isn't saved up for the next bag, or for when the GPU comes back" {
   set_time_limit(40m)
-  tab = open_for_drops([])
+  tab = open_paused([], frame_rate: few_frames)
+  start_dropping(tab)
   click_at(tab, 600, 400)
   tab.click("100")
   wait(400ms)
@@ -1590,7 +1594,8 @@ test "a drop isn't saved up for the next bag, or for when the GPU comes back" {
 
 test "the marble can't be dropped in a test or at its result, and can be again after Done" {
   set_time_limit(40m)
-  tab = open_for_drops([])
+  tab = open_paused([], frame_rate: few_frames)
+  start_dropping(tab)
   tab.click("Test this run")
   wait(1s)
   click_at(tab, 1000, 300)
@@ -1613,7 +1618,8 @@ const lone_ramp = Piece { kind: :ramp, x: 800, y: 500, angle: 20 }
 
 test "a ramp is blamed for a marble that's dropped on it, but not for one that's picked off it" {
   set_time_limit(40m)
-  tab = open_for_drops([lone_ramp])
+  tab = open_paused([lone_ramp], frame_rate: few_frames)
+  start_dropping(tab)
   tab.click("Drain the tray into the lift")
   tab.click("Pause")
   click_at(tab, 800, 450)
@@ -1632,9 +1638,10 @@ test "a ramp is blamed for a marble that's dropped on it, but not for one that's
 
 test "drops on the grand tour choose no piece, and leave the wall, Undo and the trails alone" {
   set_time_limit(40m)
-  tab = open_kitchen()
-  tab.set_frame_rate(30)
-  for label in ["Pause", "1", "Glass", "Drop the marble"] { tab.click(label) }
+  tab = open_running()
+  tab.set_frame_rate(few_frames)
+  for label in ["Pause", "1"] { tab.click(label) }
+  start_dropping(tab)
   look(tab)
   bare = color(tab, 1252, 406)
   click_at(tab, 1252, 400)
@@ -1657,7 +1664,11 @@ test "drops on the grand tour choose no piece, and leave the wall, Undo and the 
 
 test "where the marble doesn't fit, the page says so and leaves it where it was" {
   set_time_limit(40m)
-  tab = open_for_drops([lone_ramp, Piece { kind: :orange, x: 500, y: 300, size: 160 }])
+  tab = open_paused(
+    [lone_ramp, Piece { kind: :orange, x: 500, y: 300, size: 160 }],
+    frame_rate: few_frames,
+  )
+  start_dropping(tab)
   click_at(tab, 1200, 300)
   crowded = [(800, 500), (800, 490), (500, 300), (250, 865), (125, 400), (60, 400), (800, 950)]
   for (x, y) in crowded {
@@ -1678,7 +1689,8 @@ test "where the marble doesn't fit, the page says so and leaves it where it was"
 test "a shaky click on a piece or its knob drops the marble, and only a drag moves or turns it" {
   set_time_limit(40m)
   bowl = Piece { kind: :bowl, x: 800, y: 400 }
-  tab = open_for_drops([bowl])
+  tab = open_paused([bowl], frame_rate: few_frames)
+  start_dropping(tab)
   for at in [vec2(800, 400), bowl.knob()] {
     tab.press("n")
     drag(tab, [at, at + vec2(0, 4)])
@@ -1706,7 +1718,8 @@ test "a shaky click on a piece or its knob drops the marble, and only a drag mov
 
 test "on a phone, a tap drops the marble under the finger, and a drag or a pinch drops nothing" {
   set_time_limit(40m)
-  tab = open_for_drops([lone_ramp])
+  tab = open_paused([lone_ramp], frame_rate: few_frames)
+  start_dropping(tab)
   resize(tab, 390, 800)
   for _ in 0..2 { tab.click("Zoom in") }
   above = pixel_of(tab, vec2(800, 484), zoom: 4)
@@ -1758,17 +1771,12 @@ test "on a phone, a tap drops the marble under the finger, and a drag or a pinch
 
 // ## Taps and pinches
 
-// Leaves the world paused on a touch screen, with these pieces on the wall, or else the first run.
-fn open_phone(hung: Layout? = none, width: Int = 390, height: Int = 844) -> BrowserTab {
-  tab = open_blank_tab()
-  tab.add_gpu()
-  tab.add_touch_screen()
-  tab.resize(width, height)
-  tab.set_gpu_drawing(false)
-  tab.set_frame_rate(30)
-  if hung is some(wall) { store_wall(tab, wall) }
-  tab.visit("/")
+// Leaves the world paused on a touch screen, with this wall or else the first run.
+fn open_paused_on_phone(wall: Layout? = none, window: (Int, Int) = (390, 844)) -> BrowserTab {
+  tab = open_running(window: window, has_touch_screen: true)
+  if wall is some(hung) { store_wall(tab, hung) }
   tab.press("p")
+  tab.set_frame_rate(few_frames)
   wait(100ms)
   tab
 }
@@ -1779,7 +1787,7 @@ fn is_unedited(tab: BrowserTab, wall: Layout? = none) -> Bool {
 
 test "a tap chooses a piece without pressing the tool that appears under it, and the next tap does" {
   set_time_limit(40m)
-  tab = open_phone()
+  tab = open_paused_on_phone()
   tab.tap("Zoom in")
   tap_at(tab, pixel_of(tab, each(vec2(830, 810), vec2(770, 816), vec2(900, 802)), zoom: 2))
   expect chosen_piece(tab) == ["Ramp 2"] and is_unedited(tab)
@@ -1792,7 +1800,7 @@ test "a tap chooses a piece without pressing the tool that appears under it, and
 
 test "with the phone on its side, a tap on the loop only chooses it" {
   set_time_limit(40m)
-  tab = open_phone(width: 844, height: 390)
+  tab = open_paused_on_phone(window: (844, 390))
   tap_at(tab, pixel_of(tab, vec2(532, 340)))
   expect chosen_piece(tab) == ["Loop"] and is_unedited(tab)
 }
@@ -1809,7 +1817,7 @@ fn is_testing(tab: BrowserTab) -> Bool { tab.count(css(".progress")) == 1 }
 test "a tap that slips a little on a piece, where its tools appear, doesn't call off a test" {
   set_time_limit(40m)
   wall = Layout.of([Piece { kind: :ramp, x: 1100, y: 790 }])
-  tab = open_phone(hung: wall)
+  tab = open_paused_on_phone(wall: wall)
   test_a_handful(tab)
   tab.tap("Zoom in")
   tap_at(tab, pixel_of(tab, vec2(1135, 790), zoom: 2), slip: 1)
@@ -1819,7 +1827,7 @@ test "a tap that slips a little on a piece, where its tools appear, doesn't call
 
 test "in any window, a tap on the picture presses none of the tools, wherever they appear" {
   set_time_limit(40m)
-  tab = open_phone()
+  tab = open_paused_on_phone()
   tab.press("+")
   for (width, height) in [(390, 844), (844, 390), (1104, 700)] {
     resize(tab, width, height)
@@ -1853,7 +1861,7 @@ fn spread_from(tab: BrowserTab, pixel: Pixel) {
 test "a pinch that starts by a piece or on its knob only zooms, and a drag still calls off the test" {
   set_time_limit(40m)
   wall = Layout.of([lone_ramp])
-  tab = open_phone(hung: wall)
+  tab = open_paused_on_phone(wall: wall)
   test_a_handful(tab)
   for is_chosen in [false, true] {
     if is_chosen { tab.press("n") }
@@ -1872,7 +1880,7 @@ test "a pinch that starts by a piece or on its knob only zooms, and a drag still
 test "no tap or pinch edits the wall or calls off a test, wherever the fingers land" {
   set_time_limit(40m)
   wall = Layout.of([lone_ramp, shelf])
-  tab = open_phone(hung: wall)
+  tab = open_paused_on_phone(wall: wall)
 
   // The test is paused, and even a move that's taken back would call it off.
   for label in ["1", "Test this run"] { tab.press_in(label, "enter") }
@@ -1920,7 +1928,7 @@ test "no tap or pinch edits the wall or calls off a test, wherever the fingers l
 
 test "other fingers do nothing during a drag, and one that stays down can then start a pinch" {
   set_time_limit(40m)
-  tab = open_phone(hung: Layout.of([lone_ramp, shelf]))
+  tab = open_paused_on_phone(wall: Layout.of([lone_ramp, shelf]))
   (x, y) = pixel_of(tab, vec2(1200, 600))
   touch(tab, pixel_of(tab, vec2(800, 500)), slip: -39)
   touch(tab, (x, y), finger: 2)
