@@ -1,9 +1,6 @@
-import json
 import random
-import shading { Vec2, vec2 }
-import test_tabs {
-  BrowserTab, TestColor, becomes_true, css, in_row, open_blank_tab, open_tab, wait,
-}
+import shading { vec2 }
+import test_tabs { BrowserTab, TestColor, becomes_true, css, in_row, open_tab, wait }
 import ./commands { Command }
 import ./layout { Layout }
 import ./pieces { Kind, Piece }
@@ -11,113 +8,16 @@ import ./runs { Run }
 import ./scorebook { Scorebook, book_of, card_of }
 import ./scores { Scorecard }
 import ./viewpoint { Viewpoint }
+import ./page_tests/helpers {
+  Pixel, SlowCourier, await_result, basin, canvas, census_of, chosen_piece, click_at, color,
+  count_in, counts_of, culprits_of, deflector, drag, few_frames, idle, is_gate_shut, is_glass,
+  is_in_view, is_orange, is_playing, is_red, is_testing, is_tile, is_wood, lone_ramp, lone_result,
+  long_slide, look, no_room, open_paused, open_running, pixel_of, play_for, point_at, resize,
+  run_for, running_score, saved_book, saved_piece, saved_pieces, saved_wall, shares_of, shelf,
+  shows_marble_at, start_dropping, start_from, stopper, store_book, store_wall,
+}
 
 with test_tabs
-
-const canvas = css("canvas")
-
-// The page as a newcomer finds it, with a thousand marbles pouring on the grand tour. It has a GPU,
-// which a plain `open_tab` lacks.
-fn open_running(window: (Int, Int) = (1104, 700), has_touch_screen: Bool = false) -> BrowserTab {
-  tab = open_blank_tab()
-  tab.add_gpu()
-  if has_touch_screen { tab.add_touch_screen() }
-  tab.resize(window.0, window.1)
-  tab.set_gpu_drawing(false)
-  tab.visit("/")
-  wait(50ms)
-  tab
-}
-
-// A test that waits long asks for this frame rate. With fewer frames, the world would fall behind.
-const few_frames = 30
-
-// The same, but paused, with these pieces on the wall and one marble in the bottle.
-fn open_paused(hung: [Piece], frame_rate: Int? = none) -> BrowserTab {
-  tab = open_running()
-  store_wall(tab, Layout.of(hung))
-  for label in ["Pause", "1"] { tab.click(label) }
-  if frame_rate is some(rate) { tab.set_frame_rate(rate) }
-  tab
-}
-
-// Pixels from the canvas's top left corner.
-type Pixel = (F64, F64)
-
-// Where a point on the wall is drawn, while the view is centered. The room is fitted in the middle
-// of the canvas, which in the usual window is at half scale.
-fn pixel_of(tab: BrowserTab, point: Vec2, zoom: F64 = 1) -> Pixel {
-  box = tab.bounding_box(canvas)
-  scale = min(box.width / 1600, box.height / 1100) * zoom
-  ((F64(point.x) - 800) * scale + box.width / 2, (F64(point.y) - 530) * scale + box.height / 2)
-}
-
-fn is_in_view(tab: BrowserTab, target: Str) -> Bool {
-  (box, stage) = (tab.bounding_box(target), tab.bounding_box(canvas))
-  stage.x <= box.x
-    and box.x + box.width <= stage.x + stage.width
-    and stage.y <= box.y
-    and box.y + box.height <= stage.y + stage.height
-}
-
-// Drawing in software is slow, so it's only turned on for the frames that a test looks at.
-fn look(tab: BrowserTab, after: Duration = 0s) {
-  if after > 0s { wait(after) }
-  tab.set_gpu_drawing(true)
-  wait(35ms)
-  tab.set_gpu_drawing(false)
-}
-
-fn color(tab: BrowserTab, x: F32, y: F32, zoom: F64 = 1) -> TestColor {
-  (left, top) = pixel_of(tab, vec2(x, y), zoom: zoom)
-  tab.color_at(canvas, left, top)
-}
-
-fn is_orange(seen: TestColor) -> Bool { seen.r > 230 and seen.r > seen.g > seen.b }
-
-fn is_tile(seen: TestColor) -> Bool { seen.r < 60 and seen.r < seen.g < 100 and seen.b < 100 }
-
-// A count has to be written with its commas.
-fn count_in(text: Str) -> Int {
-  count = text.replace(",", "").to_int() else panic("{text} isn't a count")
-  expect text == count.with_commas()
-  count
-}
-
-// How many marbles are on the run, in the lift and in the tray.
-fn census_of(tab: BrowserTab) -> List<Int> { tab.texts(css(".census dd")).map(count_in) }
-
-// Got home, Spilled and Score, since the last change.
-fn running_score(tab: BrowserTab) -> List<Text> { tab.texts(css(".results dd")) }
-
-// How many have got home, and how many have spilled.
-fn counts_of(tab: BrowserTab) -> List<Int> { running_score(tab)[..2].map(count_in) }
-
-// The names in the blame, worst first.
-fn culprits_of(tab: BrowserTab) -> List<Text> { tab.texts(css(".blame span")) }
-
-// The spills of each of those.
-fn shares_of(tab: BrowserTab) -> List<Int> { tab.texts(css(".blame b")).map(count_in) }
-
-// The name of the piece whose tools are on show, if any.
-fn chosen_piece(tab: BrowserTab) -> List<Text> { tab.texts(css(".banner b")) }
-
-// The page hears of this as it would of an edit in another tab.
-fn store_wall(tab: BrowserTab, wall: Layout) { tab.store(:local, "run", json.encode(wall)) }
-
-// It's none until a wall has been saved.
-fn saved_wall(tab: BrowserTab) -> Layout? {
-  text = try tab.stored(:local, "run")
-  wall = json.decode<Layout>(text)
-  expect text == json.encode(wall)
-  wall
-}
-
-fn saved_piece(tab: BrowserTab, slot: Size) -> Piece? { (try saved_wall(tab)).slots[slot] }
-
-fn saved_pieces(tab: BrowserTab) -> List<Piece> {
-  (saved_wall(tab) else return []).slots.filter_map(piece => piece)
-}
 
 test "the page says when there's no WebGPU" {
   expect open_tab("/").is_visible("This page needs WebGPU.")
@@ -134,22 +34,6 @@ test "the first run is drawn, and a new bag starts in the lift" {
   wait(600ms)
   expect census_of(tab) == [3, 97, 0]
 }
-
-fn point_at(tab: BrowserTab, point: Vec2) {
-  (left, top) = pixel_of(tab, point)
-  tab.point_at(canvas, left, top)
-}
-
-// Presses the mouse at the first point, or else on a piece in the drawer, takes it through the rest
-// and lets go.
-fn drag(tab: BrowserTab, path: [Vec2], from_drawer: Str? = none) {
-  if from_drawer is some(label) { tab.hover(label) } else { point_at(tab, path[0]) }
-  tab.pointer_down()
-  for point in path[if from_drawer is none { 1 } else { 0 }..] { point_at(tab, point) }
-  tab.pointer_up()
-}
-
-fn click_at(tab: BrowserTab, x: F32, y: F32) { drag(tab, [vec2(x, y)]) }
 
 // The canvas, along with the tools that float over it.
 const picture = css(".stage")
@@ -168,8 +52,6 @@ fn tap_at(tab: BrowserTab, pixel: Pixel, slip: F64 = 0) {
   touch(tab, pixel, slip: slip)
   tab.finger_up()
 }
-
-fn is_wood(seen: TestColor) -> Bool { seen.r > 130 and seen.r > seen.g > seen.b }
 
 test "a ramp is dragged from the drawer, moved, turned, put back by Undo and kept over a reload" {
   set_time_limit(40m)
@@ -191,11 +73,6 @@ test "a ramp is dragged from the drawer, moved, turned, put back by Undo and kep
   wait(50ms)
   look(tab)
   expect is_wood(color(tab, 450, 614)) and is_tile(color(tab, 350, 700))
-}
-
-fn start_from(tab: BrowserTab, run: Str) {
-  tab.click("Runs")
-  tab.click(run)
 }
 
 test "a piece that's dragged out of the drawer and back again is hung once" {
@@ -402,11 +279,6 @@ test "nothing is poured during a pause, and a quarter as much in slow motion" {
 
 // ## On a phone
 
-fn resize(tab: BrowserTab, width: Int, height: Int) {
-  tab.resize(width, height)
-  wait(50ms)
-}
-
 test "on a phone, a small orange that's chosen can be dragged by its middle" {
   set_time_limit(40m)
   orange = Piece { kind: :orange, x: 800, y: 400, size: 80 }
@@ -437,8 +309,6 @@ test "in any window, the smallest of any piece moves by its middle and turns by 
 }
 
 // ## Two hands at once
-
-const shelf = Piece { kind: :ramp, x: 1200, y: 600 }
 
 test "a cup that one finger brings from the drawer is saved, though another taps the wall" {
   set_time_limit(40m)
@@ -518,23 +388,6 @@ test "however two fingers take turns, each piece ends where its own finger put i
 
 // ## What the marbles do
 
-// The last wait is for a count of where the marbles stopped.
-fn run_for(tab: BrowserTab, time: Duration) {
-  tab.click("Pause")
-  wait(time)
-  tab.click("Pause")
-  wait(300ms)
-}
-
-fn play_for(tab: BrowserTab, time: Duration) {
-  run_for(tab, time)
-  look(tab)
-}
-
-fn is_glass(seen: TestColor) -> Bool { seen.b > 170 and Int(seen.b) > Int(seen.r) + 60 }
-
-fn is_red(seen: TestColor) -> Bool { seen.r > 120 and Int(seen.r) > 3 * Int(seen.g) / 2 }
-
 fn is_gray(seen: TestColor) -> Bool { seen.g > 130 and (Int(seen.r) - seen.b).abs() < 25 }
 
 test "each kind of piece is drawn in its own color, where marbles would meet it" {
@@ -612,7 +465,7 @@ test "a marble in a bowl that's made smaller in a pause, or snatched, is at once
 
 test "the page says which piece blocks the bottle, and nothing is poured until that's taken down" {
   set_time_limit(40m)
-  tab = open_paused([Piece { kind: :orange, x: 265, y: 196 }])
+  tab = open_paused([stopper])
   tab.click("1,000")
   run_for(tab, 500ms)
   expect census_of(tab) == [0, 1_000, 0]
@@ -638,7 +491,7 @@ test "marbles that are poured on a spatula just under the spout leave no trail b
 test "a blocker is named as the chart would name it, and is the one in the lowest slot" {
   tab = open_tab("/")
   ramp = Piece { kind: :ramp, x: 265, y: 188 }
-  hung = [Piece { ..ramp, y: 230 }, ramp, Piece { kind: :orange, x: 265, y: 196 }]
+  hung = [Piece { ..ramp, y: 230 }, ramp, stopper]
   store_wall(tab, Layout.of(hung))
   expect tab.texts(css(".blockage")) == ["The bottle is blocked by Ramp 2"]
 }
@@ -655,7 +508,7 @@ test "a spill lies in the shut tray, and its piece is pointed at until the run i
   expect running_score(tab) == ["0", "1", "0%"]
   expect tab.texts(css(".blame .worst span")) == ["Ramp 2"] and shares_of(tab) == [1]
   expect [vec2(132, 1043), vec2(138, 1038)].any(at => is_glass(color(tab, at.x, at.y)))
-  expect is_red(color(tab, 118, 1000))
+  expect is_gate_shut(tab)
 
   expect tab.texts(css(".accusation")) == ["Worst piece: 1 of 1 spill"]
   (label, foot) = (tab.bounding_box(css(".accusation")), pixel_of(tab, vec2(560, 790)))
@@ -836,17 +689,6 @@ test "no key edits the wall while a menu or a dialog is open" {
 
 // ## Counts that come back late
 
-// While it's stalled, this holds up the first count that has a spill in it, and all those behind.
-shared type SlowCourier { is_stalled: Bool = true }
-
-SlowCourier is Courier {
-  fn carry(self, spills: Int) -> Courier.carry {
-    if spills > 0 and @is_stalled { :timed_out } else { :delivered }
-  }
-}
-
-const deflector = Piece { kind: :ramp, x: 344, y: 320, angle: 55 }
-
 type Change = nothing | run | bag
 
 test "spills that are on their way back count only if the run and the bag are still the same"
@@ -930,34 +772,11 @@ test "in a flood, the blame of several pieces adds up to the tray, and is kept a
 
 // ## Testing a run
 
-// Few frames are needed while nothing should move.
-fn idle(tab: BrowserTab, time: Duration) {
-  tab.set_frame_rate(2)
-  wait(time)
-  tab.set_frame_rate(few_frames)
-  wait(500ms)
-}
-
 // These change whenever the lift's scoops move.
 fn shaft_colors(tab: BrowserTab) -> List<TestColor> {
   look(tab)
   List.filled_by(20, k => color(tab, 44, F32(500 + 6 * k)))
 }
-
-fn await_result(tab: BrowserTab, within: Duration) -> List<Text> {
-  expect becomes_true(within, () => tab.is_visible("Done"))
-  tab.texts(css(".result dd"))
-}
-
-fn is_playing(tab: BrowserTab) -> Bool {
-  tab.count(css(".progress, .result")) == 0 and tab.is_visible("Since the last change")
-}
-
-fn saved_book(tab: BrowserTab) -> Scorebook {
-  json.decode<Scorebook>(tab.stored(:local, "scorebook") else return Scorebook())
-}
-
-const lone_result: List<Text> = ["1", "0", "0", "100%", "2.5 s", "250"]
 
 test "a lone marble on a bare wall gets 250 points, in slow motion and with a long pause too" {
   set_time_limit(40m)
@@ -983,10 +802,6 @@ test "a lone marble on a bare wall gets 250 points, in slow motion and with a lo
   expect tab.texts(css(".comparison")) == ["Test 1 got 1 home and 250 points"]
   expect saved_book(tab) == book_of([card_of(250), card_of(250)])
 }
-
-fn is_gate_shut(tab: BrowserTab) -> Bool { is_red(color(tab, 118, 1000)) }
-
-const long_slide = Piece { kind: :ramp, x: 330, y: 400, angle: 20, size: 160 }
 
 test "a test keeps its spills in the tray though the drain is on, and Done opens its gate again" {
   set_time_limit(40m)
@@ -1085,14 +900,12 @@ test "a test that's called off while its last count is on its way back has no re
 
 test "no test can start while the bottle is blocked, or with no GPU" {
   set_time_limit(40m)
-  tab = open_paused([Piece { kind: :orange, x: 265, y: 196 }])
+  tab = open_paused([stopper])
   expect tab.is_disabled("Test this run")
   for key in ["n", "backspace"] { tab.press(key) }
   expect tab.is_enabled("Test this run")
   expect open_tab("/", browser: "old").is_disabled("Test this run")
 }
-
-const basin = Piece { kind: :bowl, x: 265, y: 400, size: 160 }
 
 test "a lone marble that sticks in a bowl ends the test after 16 seconds, with an amber label and no red" {
   set_time_limit(40m)
@@ -1143,10 +956,6 @@ test "a bowl keeps some of a handful and spills others, and both labels can be r
 }
 
 // ## The scorebook
-
-fn store_book(tab: BrowserTab, book: Scorebook, is_heard: Bool = true) {
-  tab.store(:local, "scorebook", json.encode(book), is_heard: is_heard)
-}
 
 fn saved_names(tab: BrowserTab) -> List<Text> { saved_book(tab).entries.map(entry => entry.name()) }
 
@@ -1466,23 +1275,8 @@ test "on a phone, the whole of each entry and its buttons fit, even with the lon
 
 // ## Dropping the marble by hand
 
-const no_room = "There's no room for the marble there"
-
-// Chooses glass, so that the marble can be told from the wall, and turns the switch on.
-fn start_dropping(tab: BrowserTab) {
-  for label in ["Glass", "Drop the marble"] { tab.click(label) }
-}
-
 fn is_dropping(tab: BrowserTab) -> Bool {
   tab.attribute("Drop the marble", "aria-pressed") == "true"
-}
-
-// The cat's eye may cover any one part of a marble.
-fn shows_marble_at(tab: BrowserTab, x: F32, y: F32, zoom: F64 = 1) -> Bool {
-  look(tab)
-  [vec2(-3, -4), vec2(3, 4), vec2(4, -3), vec2(-4, 3)].any(
-    step => is_glass(color(tab, x + step.x, y + step.y, zoom: zoom))
-  )
 }
 
 test "the switch is only for the bag of 1, and a larger bag or a reload turns it off" {
@@ -1552,7 +1346,7 @@ test "a dropped marble spills under no piece, and that still counts once it's ta
 
 test "a blocked bottle doesn't prevent a drop, and the marble then waits in the lift" {
   set_time_limit(40m)
-  tab = open_paused([Piece { kind: :orange, x: 265, y: 196 }], frame_rate: few_frames)
+  tab = open_paused([stopper], frame_rate: few_frames)
   start_dropping(tab)
   click_at(tab, 250, 800)
   run_for(tab, 2800ms)
@@ -1613,8 +1407,6 @@ test "the marble can't be dropped in a test or at its result, and can be again a
   wait(300ms)
   expect shows_marble_at(tab, 600, 400)
 }
-
-const lone_ramp = Piece { kind: :ramp, x: 800, y: 500, angle: 20 }
 
 test "a ramp is blamed for a marble that's dropped on it, but not for one that's picked off it" {
   set_time_limit(40m)
@@ -1811,8 +1603,6 @@ fn test_a_handful(tab: BrowserTab) {
   tab.scroll_by(css("h1"), 0, -2000)
   wait(100ms)
 }
-
-fn is_testing(tab: BrowserTab) -> Bool { tab.count(css(".progress")) == 1 }
 
 test "a tap that slips a little on a piece, where its tools appear, doesn't call off a test" {
   set_time_limit(40m)
