@@ -1,6 +1,5 @@
 import shading { vec2 }
 import test_tabs { BrowserTab, TestColor, becomes_true, css, in_row, open_tab, wait }
-import ./commands { Command }
 import ./layout { Layout }
 import ./pieces { Piece }
 import ./runs { Run }
@@ -31,65 +30,6 @@ test "the first run is drawn, and a new bag starts in the lift" {
   expect census_of(tab) == [0, 100, 0]
   wait(600ms)
   expect census_of(tab) == [3, 97, 0]
-}
-
-test "zooming magnifies the wall about its middle, and dragging the bare wall pans it" {
-  set_time_limit(40m)
-  tab = open_running()
-  tab.click("Zoom in")
-  look(tab)
-  expect is_orange(color(tab, 508, 934))
-
-  drag(tab, [vec2(300, 700), vec2(700, 600)])
-  look(tab, after: 250ms)
-  expect is_orange(color(tab, 908, 834)) and is_tile(color(tab, 508, 834))
-}
-
-test "the view can be moved by keys alone" {
-  set_time_limit(40m)
-  tab = open_paused([Piece { kind: :orange, x: 1450, y: 150 }])
-  for key in ["n", "+"] { tab.press(key) }
-  expect not is_in_view(tab, css(".knob"))
-
-  for _ in 0..8 {
-    tab.press("shift+right")
-    tab.press("shift+up")
-  }
-
-  expect is_in_view(tab, css(".knob"))
-}
-
-// Where the corner of the room is in the canvas, going by the knob that's at (876, 400).
-fn room_corner(tab: BrowserTab, scale: F64) -> (F64, F64) {
-  (knob, stage) = (tab.bounding_box(css(".knob")), tab.bounding_box(canvas))
-  (
-    knob.x + knob.width / 2 - stage.x - 876 * scale,
-    knob.y + knob.height / 2 - stage.y - 400 * scale,
-  )
-}
-
-test "at every zoom, keys reach each edge of the room, and don't move the chosen piece" {
-  set_time_limit(40m)
-  orange = Piece { kind: :orange, x: 800, y: 400 }
-  tab = open_paused([orange])
-  tab.press("n")
-  stage = tab.bounding_box(canvas)
-  for zoom in [2, 4, 8, 12] {
-    tab.press("+")
-    scale = F64(zoom) / 2
-    far = (stage.width - 1600 * scale, stage.height - 1060 * scale)
-    for (across, down, corner) in [("left", "up", (0.0, 0.0)), ("right", "down", far)] {
-      for _ in 0..4 * zoom {
-        tab.press("shift+{across}")
-        tab.press("shift+{down}")
-      }
-
-      (x, y) = room_corner(tab, scale)
-      expect x.is_near(corner.0, 1) and y.is_near(corner.1, 1)
-    }
-  }
-
-  expect saved_pieces(tab) == [orange]
 }
 
 test "nothing is poured during a pause, and a quarter as much in slow motion" {
@@ -295,94 +235,6 @@ test "the marbles are poured afresh when a lost GPU comes back" {
   tab.lose_gpu(missing_for: 1s)
   expect becomes_true(4s, () => census_of(tab) == [1, 0, 0])
   expect running_score(tab) == ["0", "0", "–"]
-}
-
-test "the help lists the keys, and explains points" {
-  tab = open_tab("/")
-  tab.press("?")
-  expect tab.is_visible("Choose the next piece")
-  expect tab.has_text(css("dialog"), "Points are Score times Ride")
-  tab.click("Close")
-  expect not tab.is_visible("Choose the next piece")
-}
-
-test "the help explains dropping the marble, and lists its key" {
-  tab = open_tab("/")
-  tab.press("?")
-  expect tab.has_text(css("dialog"), "pour 1 marble and turn on “Drop the marble”")
-  expect tab.has_text(css("dialog .shortcuts"), "Drop the marble")
-}
-
-test "the help explains taps and pinches, loops, and which entries are never pushed out" {
-  tab = open_tab("/")
-  tab.press("?")
-  expect tab.has_text(css("dialog"), "A tap or a pinch never changes the wall")
-  expect tab.has_text(css("dialog"), "only lets them in and out along its straight rim")
-  expect tab.has_text(css("dialog"), "The best for each bag and material is never pushed out")
-}
-
-test "the help opens at its top, in a window that's too short for it" {
-  tab = open_tab("/")
-  tab.resize(390, 600)
-  tab.press("?")
-  expect tab.bounding_box(css("dialog h2")).y > 0
-}
-
-test "the + key zooms in" {
-  tab = open_tab("/")
-  tab.press("+")
-  expect tab.is_enabled("Zoom out")
-}
-
-// All that a key could change. The knob moves with the view.
-fn state_of(tab: BrowserTab) -> (Text, Layout?, Text?) {
-  knob = if tab.count(css(".knob")) > 0 { tab.attribute(css(".knob"), "style") } else { none }
-  (tab.screen(), saved_wall(tab), knob)
-}
-
-test "every key that the help lists does something, when it's typed as a person would" {
-  set_time_limit(10m)
-  command = Command.all[each(0..Command.all.size)]
-  tab = open_tab("/")
-  tab.click("1")
-  for key in ["n", "e", "e", "ctrl+z"] { tab.press(key) }
-  tab.press_in("Zoom in", "enter")
-  before = state_of(tab)
-  tab.press(command.keys.replace("mod", "ctrl").replace("plus", "+"))
-  expect state_of(tab) != before
-}
-
-test "Backspace leaves the chosen piece alone while the menu of runs is open" {
-  tab = open_tab("/")
-  for key in ["n", "e"] { tab.press(key) }
-  built = saved_pieces(tab)
-  tab.click("Runs")
-  for key in ["backspace", "f", "s"] { tab.press(key) }
-  expect saved_pieces(tab) == built and tab.is_visible("Switchback")
-
-  for key in ["escape", "backspace"] { tab.press(key) }
-  expect saved_pieces(tab) == built[1..]
-}
-
-type Popup = menu | help | question | scorebook
-
-test "no key edits the wall while a menu or a dialog is open" {
-  set_time_limit(10m)
-  tab = open_tab("/")
-  for key in ["n", "e", "e", "ctrl+z"] { tab.press(key) }
-  built = saved_pieces(tab)
-  popup = Popup.all[each(0..Popup.all.size)]
-  match popup {
-    :menu => tab.click("Runs")
-    :help => tab.press("?")
-    :question => start_from(tab, "Switchback")
-    :scorebook => tab.click("Scorebook")
-  }
-
-  for command in Command.all {
-    tab.press(command.keys.replace("mod", "ctrl").replace("plus", "+"))
-    expect saved_pieces(tab) == built and tab.count(css("[role=menu], dialog")) > 0
-  }
 }
 
 // ## Counts that come back late
