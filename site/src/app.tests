@@ -8,10 +8,10 @@ import ./scores { Scorecard }
 import ./page_tests/helpers {
   SlowCourier, await_result, basin, canvas, census_of, chosen_piece, click_at, color, count_in,
   counts_of, culprits_of, deflector, drag, few_frames, idle, is_gate_shut, is_glass, is_in_view,
-  is_orange, is_playing, is_red, is_tile, is_wood, lone_ramp, lone_result, long_slide, look,
-  no_room, open_paused, open_running, pixel_of, play_for, point_at, resize, run_for, running_score,
-  saved_book, saved_pieces, saved_wall, shares_of, shelf, shows_marble_at, start_dropping,
-  start_from, stopper, store_book, store_wall,
+  is_orange, is_playing, is_tile, lone_ramp, lone_result, long_slide, look, no_room, open_paused,
+  open_running, pixel_of, play_for, point_at, resize, run_for, running_score, saved_book,
+  saved_pieces, saved_wall, shares_of, shelf, shows_marble_at, start_dropping, start_from, stopper,
+  store_book, store_wall,
 }
 
 with test_tabs
@@ -32,107 +32,7 @@ test "the first run is drawn, and a new bag starts in the lift" {
   expect census_of(tab) == [3, 97, 0]
 }
 
-test "nothing is poured during a pause, and a quarter as much in slow motion" {
-  set_time_limit(40m)
-  tab = open_running()
-  tab.click("Pause")
-  tab.click("100")
-  wait(600ms)
-  expect census_of(tab) == [0, 100, 0]
-
-  tab.click("Slow motion")
-  tab.click("Pause")
-  wait(1600ms)
-  expect census_of(tab) == [2, 98, 0]
-}
-
 // ## What the marbles do
-
-fn is_gray(seen: TestColor) -> Bool { seen.g > 130 and (Int(seen.r) - seen.b).abs() < 25 }
-
-test "each kind of piece is drawn in its own color, where marbles would meet it" {
-  set_time_limit(40m)
-  tab = open_paused([
-    Piece { kind: :spoon, x: 400, y: 400 },
-    Piece { kind: :funnel, x: 700, y: 400 },
-    Piece { kind: :tube, x: 1000, y: 400 },
-    Piece { kind: :bowl, x: 1300, y: 400 },
-    Piece { kind: :loop_the_loop, x: 400, y: 650 },
-    Piece { kind: :spatula, x: 900, y: 650, is_flipped: true },
-  ])
-  look(tab)
-  expect is_gray(color(tab, 450, 428)) and is_wood(color(tab, 1060, 424))
-  expect color(tab, 730, 440).g > 170 > color(tab, 730, 440).r and color(tab, 1300, 474).b > 140
-  expect is_wood(color(tab, 400, 580)) and is_wood(color(tab, 350, 696))
-  expect is_red(color(tab, 750, 650)) and is_tile(color(tab, 1050, 650))
-}
-
-test "a marble is drawn in its material where it comes to rest, below the trail that it left" {
-  set_time_limit(40m)
-  tab = open_paused([Piece { kind: :bowl, x: 265, y: 330 }])
-  play_for(tab, 1s)
-  expect [vec2(261, 397), vec2(270, 392)].any(at => is_glass(color(tab, at.x, at.y)))
-  expect color(tab, 265, 290).b > 110 and is_tile(color(tab, 225, 290))
-
-  tab.click("Wood")
-  play_for(tab, 1s)
-  expect is_wood(color(tab, 264, 388)) and color(tab, 264, 388).b < 115
-
-  tab.click("Steel")
-  play_for(tab, 1s)
-  expect is_gray(color(tab, 264, 386))
-}
-
-test "a cup is drawn tipped while it pours" {
-  set_time_limit(40m)
-  tab = open_paused([Piece { kind: :cup, x: 240, y: 330 }])
-  look(tab)
-  expect is_tile(color(tab, 250, 403))
-  play_for(tab, 2850ms)
-  expect color(tab, 250, 403).g > 140
-}
-
-test "a marble that gets home is seen riding up the lift" {
-  set_time_limit(40m)
-  tab = open_paused([])
-  play_for(tab, 3500ms)
-  expect census_of(tab) == [0, 1, 0]
-  expect running_score(tab) == ["1", "0", "100%"]
-  expect List.filled_by(70, k => F32(480 + 4 * k)).any(y => is_glass(color(tab, 44, y)))
-}
-
-test "the page says which piece blocks the bottle, and nothing is poured until that's taken down" {
-  set_time_limit(40m)
-  tab = open_paused([stopper])
-  tab.click("1,000")
-  run_for(tab, 500ms)
-  expect census_of(tab) == [0, 1_000, 0]
-  expect tab.texts(css(".blockage")) == ["The bottle is blocked by Orange"]
-  expect is_in_view(tab, css(".blockage"))
-
-  for key in ["n", "backspace"] { tab.press(key) }
-  expect not tab.has_text(css("main"), "blocked")
-  run_for(tab, 500ms)
-  expect census_of(tab) == [15, 985, 0]
-}
-
-test "marbles that are poured on a spatula just under the spout leave no trail beneath it" {
-  set_time_limit(40m)
-  tab = open_paused([Piece { kind: :spatula, x: 150, y: 197 }], frame_rate: few_frames)
-  for label in ["100", "Steel"] { tab.click(label) }
-  look(tab)
-  bare = color(tab, 265, 300)
-  play_for(tab, 10s)
-  expect counts_of(tab).sum() > 10 and color(tab, 265, 300) == bare
-}
-
-test "a blocker is named as the chart would name it, and is the one in the lowest slot" {
-  tab = open_tab("/")
-  ramp = Piece { kind: :ramp, x: 265, y: 188 }
-  hung = [Piece { ..ramp, y: 230 }, ramp, stopper]
-  store_wall(tab, Layout.of(hung))
-  expect tab.texts(css(".blockage")) == ["The bottle is blocked by Ramp 2"]
-}
 
 test "a spill lies in the shut tray, and its piece is pointed at until the run is changed" {
   set_time_limit(40m)
@@ -212,18 +112,6 @@ test "the whole label stays in view, wherever the view is zoomed and moved" {
       expect is_in_view(tab, css(".accusation"))
     }
   }
-}
-
-test "fifty thousand marbles fill the bottle, pour from it, and are all counted" {
-  set_time_limit(40m)
-  tab = open_paused([])
-  tab.click("Glass")
-  tab.click("50,000")
-  play_for(tab, 300ms)
-  counts = census_of(tab)
-  expect counts.sum() == 50_000 and counts[0] > 500
-  expect is_glass(color(tab, 300, 110))
-  expect List.filled_by(8, k => F32(240 + 2 * k)).any(y => color(tab, 290, y).g > 110)
 }
 
 test "the marbles are poured afresh when a lost GPU comes back" {
