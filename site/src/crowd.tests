@@ -1,13 +1,14 @@
 import shading { random, vec2 }
+import ./bodies { launch }
 import ./ledger { Slot }
 import ./marbles
 
 fn scattered(seed: Int) -> Body {
   var body = Body { material: :glass }
-  body.pour(
+  launch(
+    edit body,
     vec2(300 + random(2 * seed) * 90, 300 + random(2 * seed + 1) * 90),
     direction(F32(seed % 9)) * 40,
-    [],
   )
   body
 }

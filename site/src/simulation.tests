@@ -1,6 +1,7 @@
 import random
 import shading { Vec2, vec2 }
 import ./art/machine
+import ./bodies { launch }
 import ./ledger { Slot }
 import ./pieces { Kind, Piece, Pose }
 import ./progress { Progress }
@@ -10,18 +11,62 @@ import ./runs { Run }
 import ./tally { Census, Report }
 import ./tracks { Layer }
 
-// One marble, let go by hand.
-fn drop(
+// One marble, which is waiting in the bottle.
+fn lone_marble(
+  hung: [Piece],
+  material: Material = :glass,
+  is_tray_open: Bool = true,
+) -> Simulation {
+  var run = Simulation(Layout.of(hung), :single, material)
+  run.is_tray_open = is_tray_open
+  run
+}
+
+// The first `count` marbles of a bag. Small marbles are the easiest to force into a rim, and a
+// whole bag of them would take too long.
+fn part_of(bag: Bag, count: Size, hung: [Piece], is_test: Bool = false) -> Simulation {
+  var run = Simulation(Layout.of(hung), bag, none, is_test: is_test)
+  run.bodies = gpu.Buffer.of(List.filled_by(count, k => Body {
+    ..run.bodies.items()[k],
+    material: Material.all[k % 3],
+  }))
+
+  run.crowd = Crowd(count, bag.radius)
+  run.tickets = gpu.Buffer<u32?>.filled(count, none)
+  run.queued = gpu.Buffer.of([u32(count)])
+  if is_test { run.watch = Stopwatch(count) }
+  run
+}
+
+// Only this file may write to a simulation's marbles, so other tests do it through here.
+fn alter_each(edit run: Simulation, alter: pure fn(Size, edit Body)) { run.bodies.each(alter) }
+
+data Start { at: Vec2, velocity: Vec2 = Vec2.zero() }
+
+// Empties the lift, and launches each marble from anywhere, whether or not it fits there.
+fn launch_each(edit run: Simulation, start_of: pure fn(Size) -> Start) {
+  run.bodies.each((k, edit body) => {
+    start = start_of(k)
+    launch(edit body, start.at, start.velocity)
+  })
+
+  run.queued = gpu.Buffer.of([u32(0)])
+}
+
+// One marble, which has just been launched.
+fn launched(
   hung: [Piece],
   at: Vec2,
   velocity: Vec2 = Vec2.zero(),
   material: Material = :glass,
 ) -> Simulation {
-  var run = Simulation(Layout.of(hung), :single, material)
-  run.bodies.each((_, edit body) => body.pour(at, velocity, []))
-  run.queued = gpu.Buffer.of([u32(0)])
+  var run = lone_marble(hung, material: material)
+  launch_each(edit run, _ => Start { at, velocity })
   run
 }
+
+// Drops the lone marble as a click on the page does, and returns whether there was room.
+fn drop_by_hand(edit run: Simulation, x: F32, y: F32) -> Bool { run.drop_at(vec2(x, y)).items()[0] }
 
 // The first marble after each step.
 fn film(take run: Simulation, steps: Size) -> List<Body> {
@@ -33,7 +78,7 @@ fn film(take run: Simulation, steps: Size) -> List<Body> {
 
 test "a marble rolls down a ramp without slipping, at five sevenths of a slide's pace" {
   ramp = Piece { kind: :ramp, x: 800, y: 400, angle: 20, size: 160 }
-  body = film(drop([ramp], ramp.pose().to_wall(vec2(-200, -13)), material: :steel), 60)[59]
+  body = film(launched([ramp], ramp.pose().to_wall(vec2(-200, -13)), material: :steel), 60)[59]
 
   // 420 × sin 20° × 5/7 is 102.6.
   expect body.velocity.length().is_near(102.6, 1.5)
@@ -41,8 +86,8 @@ test "a marble rolls down a ramp without slipping, at five sevenths of a slide's
 }
 
 test "a spinning marble that's dropped on a level ramp runs off the way it spins" {
-  var run = drop([Piece { kind: :ramp, x: 800, y: 400 }], vec2(800, 380))
-  run.bodies.each((_, edit body) => body.spin = -140)
+  var run = launched([Piece { kind: :ramp, x: 800, y: 400 }], vec2(800, 380))
+  alter_each(edit run, (_, edit body) => body.spin = -140)
   expect film(run, 60)[59].velocity.x.is_near(-40, 2)
 }
 
@@ -50,7 +95,7 @@ test "a spatula bounces glass highest, then steel, then wood" {
   materials: List<Material> = [:glass, :steel, :wood]
   peaks = materials.map(material => {
     frames = film(
-      drop([Piece { kind: :spatula, x: 700, y: 600 }], vec2(800, 390), material: material),
+      launched([Piece { kind: :spatula, x: 700, y: 600 }], vec2(800, 390), material: material),
       130,
     )
     frames[65..].map(body => body.marble.spot.y / 16).min() else panic("there are frames")
@@ -71,8 +116,10 @@ test "a fast marble goes over the top of a loop, a slow one doesn't, and both co
 
   pose = ring.pose()
   speed: F32 = if is_fast { 520 } else { 200 }
-  frames =
-    film(drop([ring], pose.to_wall(vec2(-140, 55)), pose.facing * (speed * pose.mirror)), 480)
+  frames = film(
+    launched([ring], pose.to_wall(vec2(-140, 55)), velocity: pose.facing * (speed * pose.mirror)),
+    480,
+  )
   route = frames.map(body => pose.to_local(body.position()))
   expect route.any(at => at.y < -50 and at.x.abs() < 20) == is_fast
   expect route.any(at => at.x > 140 and at.y.is_near(55, 2))
@@ -80,7 +127,7 @@ test "a fast marble goes over the top of a loop, a slow one doesn't, and both co
 
 test "a marble that gets just over halfway up a loop rolls back down the rim that it came up" {
   ring = Piece { kind: :loop_the_loop, x: 800, y: 400 }
-  frames = film(drop([ring], vec2(660, 455), velocity: vec2(280, 0)), 150)
+  frames = film(launched([ring], vec2(660, 455), velocity: vec2(280, 0)), 150)
   route = frames.map(body => body.position() - ring.pose().at)
   peak = route.find_where(at => at.y < 0) else panic("it didn't get halfway up")
   expect route[peak..].any(at => at.x < 0)
@@ -90,13 +137,10 @@ test "a marble that gets just over halfway up a loop rolls back down the rim tha
 }
 
 test "a steel marble knocks a wooden one away faster than it came, and momentum is kept" {
-  var run = Simulation(Layout.of([]), :handful, none)
-  run.bodies.each((k, edit body) => {
-    body.material = if k == 0 { :steel } else { :wood }
-    if k == 0 { body.pour(vec2(500, 300), vec2(150, 0), []) }
-    if k == 1 { body.pour(vec2(520, 300), Vec2.zero(), []) }
-  })
-
+  var run = part_of(:handful, 2, [])
+  starts = [Start { at: vec2(500, 300), velocity: vec2(150, 0) }, Start { at: vec2(520, 300) }]
+  launch_each(edit run, k => starts[k])
+  alter_each(edit run, (k, edit body) => body.material = if k == 0 { :steel } else { :wood })
   for _ in 0..6 { run.step() }
 
   (steel, wood) = (run.bodies.items()[0].velocity.x, run.bodies.items()[1].velocity.x)
@@ -117,10 +161,9 @@ test "a marble that lands in the chute rides the lift, and is poured again" {
   expect falling.census == Census { on_run: 1 } and falling.finishes == 0
 }
 
-const astray = [
-  Piece { kind: :ramp, x: 330, y: 330, angle: 30 },
-  Piece { kind: :ramp, x: 640, y: 520, angle: 20, size: 160 },
-]
+const deflecting_ramp = Piece { kind: :ramp, x: 330, y: 330, angle: 30 }
+
+const astray = [deflecting_ramp, Piece { kind: :ramp, x: 640, y: 520, angle: 20, size: 160 }]
 
 test "a spill is charged to the last piece touched, and is only returned when the tray is open" {
   var run = Simulation(Layout.of(astray), :single, none)
@@ -136,7 +179,7 @@ test "a spill is charged to the last piece touched, and is only returned when th
 }
 
 test "a marble that spills without touching a piece is charged to the spout" {
-  var run = drop([], vec2(1500, 300), vec2(400, 0))
+  var run = launched([], vec2(1500, 300), velocity: vec2(400, 0))
   expect (await report_after(edit run, 3)).spills[ledger.spout] == 1
 }
 
@@ -163,7 +206,7 @@ fn swings(take run: Simulation, steps: Size) -> List<F32> {
 test "a spatula dips under a marble, and springs back past its rest" {
   is_flipped = each(false, true)
   spatula = Piece { kind: :spatula, x: if is_flipped { 940 } else { 660 }, y: 600, is_flipped }
-  angles = swings(drop([spatula], vec2(800, 390)), 90)
+  angles = swings(launched([spatula], vec2(800, 390)), 90)
   expect angles[50] == 0 and angles[65] > 0.04 and angles[78] < -0.02
 }
 
@@ -181,37 +224,30 @@ test "a lone marble isn't stranded in a cup" {
   expect report.finishes + report.spills.sum() > 0
 }
 
-// `count` marbles of the jar are put on the run by hand, and the rest stay in the lift.
-fn placed(hung: [Piece], count: Size, place: pure fn(Size) -> Vec2) -> Simulation {
-  var run = Simulation(Layout.of(hung), :jar, none)
-  run.bodies.each((k, edit body) => {
-    if k < count { body.pour(place(k), Vec2.zero(), []) } else { body.seat.ahead = 1_000_000 }
-  })
-
-  run
-}
-
 test "no marble gets out of a ring that's crammed with four times what fits, and then dragged about" {
   ring = Piece { kind: :orange, x: 800, y: 400 }
-  var run = placed([ring], 200, k => vec2(800, 400) + shading.direction(F32(k)) * F32(k % 25))
+  var run = part_of(:jar, 200, [ring])
+  launch_each(edit run, k => Start { at: vec2(800, 400) + shading.direction(F32(k)) * F32(k % 25) })
   for step in 0..90 {
     run.rearrange(Layout.of([Piece { ..ring, x: 800 + min(step, 90 - step) * 5, angle: step / 2 }]))
     run.step()
     mount = run.rig.mounts.items()[0]
     expect mount.is_on_wall()
-    expect run.bodies.items()[..200].all(body => (body.position() - mount.pose.at).length() < 34.1)
+    expect run.bodies.items().all(body => (body.position() - mount.pose.at).length() < 34.1)
   }
 }
 
 test "marbles that are pinched hold a piece back, until it gives up and comes off the wall" {
   (ring, press) = (Piece { kind: :orange, x: 800, y: 400 }, Piece { kind: :ramp, x: 800, y: 410 })
-  var run = placed([ring, press], 3, k => vec2(792 + 8 * F32(k), 424)), was_held = false
+  var run = part_of(:jar, 3, [ring, press]), was_held = false
+  launch_each(edit run, k => Start { at: vec2(792 + 8 * F32(k), 424) })
+  alter_each(edit run, (_, edit body) => body.material = :glass)
   run.rearrange(Layout.of([ring, Piece { ..press, y: 445 }]))
   while run.rig.mounts.items()[1].is_on_wall() {
     mount = run.rig.mounts.items()[1]
     was_held = was_held or mount.ticks_jammed > 0
     expect run.time.steps < 600
-    expect run.bodies.items()[..3].all(body => mount.pose.at.y - 0.07 < body.position().y < 434.07)
+    expect run.bodies.items().all(body => mount.pose.at.y - 0.07 < body.position().y < 434.07)
     run.step()
   }
 
@@ -220,25 +256,26 @@ test "marbles that are pinched hold a piece back, until it gives up and comes of
 }
 
 test "a new piece isn't blamed for a marble that left the one it replaced" {
-  var run = drop([Piece { kind: :ramp, x: 800, y: 400, angle: 30 }], vec2(800, 380))
+  var run = launched([Piece { kind: :ramp, x: 800, y: 400, angle: 30 }], vec2(800, 380))
   for _ in 0..30 { run.step() }
   run.rearrange(Layout.of([Piece { kind: :cup, x: 300, y: 300 }]))
   expect (await report_after(edit run, 3)).spills[ledger.taken_down] == 1
 }
 
 test "a marble whose center is exactly on a wire isn't pinned there" {
-  var run = drop([Piece { kind: :spatula, x: 700, y: 400 }], vec2(800, 400))
+  var run = launched([Piece { kind: :spatula, x: 700, y: 400 }], vec2(800, 400))
   expect (await report_after(edit run, 3)).census == Census { in_tray: 1 }
 }
 
 test "a bounce off the room's wall doesn't take the blame from a piece" {
-  var run = drop([Piece { kind: :ramp, x: 1380, y: 400 }], vec2(1500, 387), velocity: vec2(400, 0))
+  var run =
+    launched([Piece { kind: :ramp, x: 1380, y: 400 }], vec2(1500, 387), velocity: vec2(400, 0))
   expect (await report_after(edit run, 3)).spills[0] == 1
 }
 
 test "a marble's pattern turns clockwise as it rolls to the right, a radian for each radius" {
-  var run = drop([Piece { kind: :ramp, x: 800, y: 400 }], vec2(800, 387), velocity: vec2(45, 0))
-  run.bodies.each((_, edit body) => body.spin = 45)
+  var run = launched([Piece { kind: :ramp, x: 800, y: 400 }], vec2(800, 387), velocity: vec2(45, 0))
+  alter_each(edit run, (_, edit body) => body.spin = 45)
   body = film(run, 24)[23]
   expect body.position().x.is_near(818, 0.2) and body.angle.is_near(2, 0.03)
 }
@@ -275,25 +312,9 @@ test "the lift keeps its pace, lap after lap" {
 
 test "a marble rolls down a ramp that sticks out of the room, and stops on nothing above it" {
   ramp = Piece { kind: :ramp, x: 150, y: 500, angle: 30, size: 160 }
-  frames = film(drop([ramp], vec2(135, 400)), 120)
+  frames = film(launched([ramp], vec2(135, 400)), 120)
   expect frames.all(body => body.velocity != Vec2.zero())
   expect frames[119].position().x > 300 and frames[119].marble.last_touched == 0
-}
-
-// The first `count` marbles of a bag. Small marbles are the easiest to force into a rim, and a
-// whole bag of them would take too long.
-fn part_of(bag: Bag, count: Size, hung: [Piece], is_test: Bool = false) -> Simulation {
-  var run = Simulation(Layout.of(hung), bag, none, is_test: is_test)
-  run.bodies = gpu.Buffer.of(List.filled_by(count, k => Body {
-    ..run.bodies.items()[k],
-    material: Material.all[k % 3],
-  }))
-
-  run.crowd = Crowd(count, bag.radius)
-  run.tickets = gpu.Buffer<u32?>.filled(count, none)
-  run.queued = gpu.Buffer.of([u32(count)])
-  if is_test { run.watch = Stopwatch(count) }
-  run
 }
 
 test "marbles that find themselves in the rim of any kind of piece all work their way out" {
@@ -310,7 +331,7 @@ test "marbles that find themselves in the rim of any kind of piece all work thei
   })
 
   var run = part_of(:flood, places.size, [piece])
-  run.bodies.each((k, edit body) => body.pour(places[k], Vec2.zero(), []))
+  launch_each(edit run, k => Start { at: places[k] })
   for _ in 0..10 { run.step() }
   for body in run.bodies.items() {
     at = piece.pose().to_local(body.position())
@@ -332,7 +353,7 @@ test "a ramp that's stood across the lift's mouth keeps every marble out" {
 
 test "a marble that flies in under the chute has spilled, and hasn't got home" {
   var run = part_of(:flood, 1, [])
-  run.bodies.each((_, edit body) => body.pour(vec2(142, 888), vec2(-200, 0), []))
+  launch_each(edit run, _ => Start { at: vec2(142, 888), velocity: vec2(-200, 0) })
   report = await report_after(edit run, 1)
   expect report.finishes == 0 and report.spills.sum() == 1
 }
@@ -358,10 +379,8 @@ fn presses_from(press: Piece, bag: Bag, slot: Size, layer: Layer) -> Int {
   var hung = [ring, ring]
   hung[slot] = press
   var run = part_of(bag, 60, hung)
-  run.bodies.each((k, edit body) => {
-    body.pour(vec2(800, 406) + shading.direction(F32(k)) * F32(k % 11), Vec2.zero(), [])
-    body.marble.set_layer(slot, layer)
-  })
+  launch_each(edit run, k => Start { at: vec2(800, 406) + shading.direction(F32(k)) * F32(k % 11) })
+  alter_each(edit run, (_, edit body) => body.marble.set_layer(slot, layer))
 
   var referee = Referee(run)
   for step in 0..24 {
@@ -408,9 +427,9 @@ test "no marble passes through a cup or a spatula that swings under a crowd" {
 
 // Throws the marbles at the pieces from all sides, in clumps that burst.
 fn pelt(edit run: Simulation, hung: [Piece], seed: u32) {
-  var rng = random.new(seed), all: List<Body> = copy run.bodies.items()
+  var rng = random.new(seed), starts = List<Start>()
   var (at, velocity) = (Vec2.zero(), Vec2.zero())
-  for k in 0..all.size {
+  for k in 0..run.bodies.size {
     if k % 30 == 0 {
       piece = hung[k / 30 % hung.size]
       chords = piece.strokes().flat_map(stroke => stroke.chords())
@@ -421,10 +440,10 @@ fn pelt(edit run: Simulation, hung: [Piece], seed: u32) {
     }
 
     scatter = vec2(F32(rng.float()), F32(rng.float())) * (run.bag.radius * 3)
-    all[k].pour(at.max(vec2(125, 5)).min(vec2(1540, 850)) + scatter, velocity, [])
+    starts.push(Start { at: at.max(vec2(125, 5)).min(vec2(1540, 850)) + scatter, velocity })
   }
 
-  run.bodies = gpu.Buffer.of(all)
+  launch_each(edit run, k => starts[k])
 }
 
 // Pieces of any kind, size and angle in a heap, which may be in any corner of the room.
@@ -485,8 +504,9 @@ test "marbles board the lift past any piece that's by its mouth or the tray's ga
   }
 
   var run = part_of(bag, min(bag.count, 30), [piece])
-  run.bodies.each((k, edit body) => {
-    body.pour(vec2(F32(130 + k % 3 * 20), F32(780 + k / 3 * 25)), vec2(-200, 0), [])
+  launch_each(edit run, k => Start {
+    at: vec2(F32(130 + k % 3 * 20), F32(780 + k / 3 * 25)),
+    velocity: vec2(-200, 0),
   })
 
   var referee = Referee(run)
@@ -500,7 +520,7 @@ test "a marble that has gone over the top of a loop stays in it, though it passe
   // The marble comes in along this one's straight rim, and through its upper half.
   other = Piece { kind: :loop_the_loop, x: 705, y: 420, angle: 180, size: 70 }
   hung: List<Piece> = each([ring, other], [other, ring])
-  frames = film(drop(hung, vec2(770, 386), velocity: vec2(-400, 0)), 60)
+  frames = film(launched(hung, vec2(770, 386), velocity: vec2(-400, 0)), 60)
   expect frames.all(body => (body.position() - ring.pose().at).length() < 109)
   expect frames.any(body => body.marble.layer_at(0) == :front and body.marble.layer_at(1) == :front)
 }
@@ -527,7 +547,7 @@ test "a marble that's sent round a loop, either way and at any speed, never fall
   start = pose.to_wall(vec2(0, 68 * ring.scale() - 4 - bag.radius))
   speed = F32(150 + rng.below(400)) * (if is_backward { -pose.mirror } else { pose.mirror })
   var run = part_of(bag, 1, [ring])
-  run.bodies.each((_, edit body) => body.pour(start, pose.facing * speed, []))
+  launch_each(edit run, _ => Start { at: start, velocity: pose.facing * speed })
   var referee = Referee(run)
   referee.play(120)
 }
@@ -546,9 +566,9 @@ test "a crowd is stopped by the rims of loops that overlap, and of one that's dr
   // They come in along the first loop's floor, and some are too slow to get over its top.
   entrance = hung[0].pose()
   var run = part_of(bag, 150, hung)
-  run.bodies.each((k, edit body) => {
-    at = vec2(F32(k / 5) * -8.5 - 80, 65 - F32(k % 5) * 8.5)
-    body.pour(entrance.to_wall(at), entrance.facing * F32(700 - k * 3), [])
+  launch_each(edit run, k => Start {
+    at: entrance.to_wall(vec2(F32(k / 5) * -8.5 - 80, 65 - F32(k % 5) * 8.5)),
+    velocity: entrance.facing * F32(700 - k * 3),
   })
 
   var referee = Referee(run), went_over = Set<u32>()
@@ -597,13 +617,14 @@ test "a marble that's wedged between two pieces, and then dropped, is charged to
   left = Piece { kind: :ramp, x: 680, y: 400, angle: 45 }
   hung: List<Piece> =
     each([left, Piece { ..left.flipped(), x: 900 }], [Piece { ..left.flipped(), x: 900 }, left])
-  var referee = Referee(drop(hung, vec2(790, 485)))
+  var referee = Referee(launched(hung, vec2(790, 485)))
   referee.play(60)
   expect (referee.run.bodies.items()[0].position() - vec2(790, 491.6)).length() < 0.2
 
   // It's moved clear of both at once, as it would be if they let go together.
-  referee.run.bodies.each(
-    (_, edit body) => _ = body.marble.roll_to(bodies.spot_at(vec2(790, 600)), [])
+  alter_each(
+    edit referee.run,
+    (_, edit body) => _ = body.marble.roll_to(bodies.spot_at(vec2(790, 600)), []),
   )
   referee.play(120)
   referee.audit()
@@ -616,7 +637,7 @@ test "a marble that leaves two pieces in turn is charged to the one that it left
   is_floor_last = each(true, false)
   brush = Piece { kind: :ramp, x: if is_floor_last { 700 } else { 810 }, y: 375, size: 100 }
   hung: List<Piece> = each([floor, brush], [brush, floor])
-  var referee = Referee(drop(hung, vec2(820, 387.5), velocity: vec2(500, 0)))
+  var referee = Referee(launched(hung, vec2(820, 387.5), velocity: vec2(500, 0)))
   referee.play(150)
   referee.audit()
   culprit = hung.find(if is_floor_last { floor } else { brush }) else panic("it's on the wall")
@@ -630,7 +651,7 @@ test "a marble that dips below the rim has spilled, whatever it hits there and h
   above = Piece { kind: :ramp, x: 600, y: 300, angle: 90, size: 70 }
   below = Piece { kind: :spatula, x: 560, y: 890, angle: 16 }
   height = F32(each(0..8))
-  var referee = Referee(drop([above, below], vec2(612.5, 390 + height), velocity: vec2(0, 400)))
+  var referee = Referee(launched([above, below], vec2(612.5, 390 + height), velocity: vec2(0, 400)))
   referee.run.is_tray_open = false
   referee.play(90)
   referee.audit()
@@ -641,9 +662,7 @@ test "a bowl across the rim keeps its spills in the tray, until it's taken down 
   set_time_limit(120s)
   bowl = Piece { kind: :bowl, x: 420, y: 880 }
   var run = part_of(:jar, 40, [bowl])
-  run.bodies.each(
-    (k, edit body) => body.pour(vec2(F32(390 + k % 8 * 9), F32(840 + k / 8 * 9)), Vec2.zero(), [])
-  )
+  launch_each(edit run, k => Start { at: vec2(F32(390 + k % 8 * 9), F32(840 + k / 8 * 9)) })
   var referee = Referee(run)
   referee.play(180)
   referee.audit()
@@ -661,7 +680,7 @@ test "a bowl across the rim keeps its spills in the tray, until it's taken down 
   // They're kept in the lift, or some would be poured and spill again before the last had drained.
   for _ in 0..30 {
     referee.play(60)
-    referee.run.bodies.each((_, edit body) => body.seat.ahead = 1_000)
+    alter_each(edit referee.run, (_, edit body) => body.seat.ahead = 1_000)
   }
 
   referee.audit()
@@ -671,7 +690,7 @@ test "a bowl across the rim keeps its spills in the tray, until it's taken down 
 
 test "a piece of another run isn't blamed for what its like did in the old one" {
   hung = [Piece { kind: :ramp, x: 800, y: 400, angle: 30 }, Piece { kind: :cup, x: 300, y: 300 }]
-  var run = drop(hung, vec2(800, 380))
+  var run = launched(hung, vec2(800, 380))
 
   // It has to be clear of the ramp, or it would be sent back.
   while run.bodies.items()[0].position().y < 550 { run.step() }
@@ -839,7 +858,7 @@ test "any edit, at any instant, sends back the marbles in its way and disturbs n
 }
 
 test "a marble that has just fallen is charged once, though it's sent back before the next count" {
-  var run = drop([], vec2(800, 889), velocity: vec2(0, 800))
+  var run = launched([], vec2(800, 889), velocity: vec2(0, 800))
   run.tick()
   run.rearrange(Layout.of([Piece { kind: :orange, x: 800, y: 890 }]))
   report = await report_after(edit run, 1)
@@ -873,7 +892,7 @@ test "marbles that are sent back ride up inside the shaft, and are poured again 
 test "a marble passes a piece that's off the wall, and is sent back if that's hung again over it" {
   ramp = Piece { kind: :ramp, x: 1300, y: 400 }
   is_kept_off = each(true, false)
-  var referee = Referee(drop([ramp], vec2(800, 370), velocity: vec2(0, 200)))
+  var referee = Referee(launched([ramp], vec2(800, 370), velocity: vec2(0, 200)))
   for step in 0..30 {
     shake = if is_kept_off { step % 2 * 20 } else { 0 }
     referee.rearrange(Layout.of([Piece { ..ramp, x: 800 + shake }]))
@@ -922,7 +941,7 @@ test "no marble is poured into an orange that's drawn gently down off the spout"
 }
 
 test "a marble that boards while the bottle is blocked waits there, and is poured as soon as it's clear" {
-  var run = drop([stopper], vec2(265, 700))
+  var run = launched([stopper], vec2(265, 700))
   waiting = await report_after(edit run, 10)
   expect waiting.census == Census { in_lift: 1 } and waiting.finishes == 1
 
@@ -1025,7 +1044,7 @@ test "a marble that spills in the last step of the 15 seconds isn't stuck, and t
   progress.hear(await run.take_tally().read())
   while progress.allows_tick(Time { steps: run.time.steps + 1 }) { run.step() }
 
-  run.bodies.each((k, edit body) => {
+  alter_each(edit run, (k, edit body) => {
     if k == 0 { _ = body.marble.roll_to(bodies.spot_at(vec2(800, 888)), []) }
     if k == 0 { body.velocity = vec2(0, 200) }
   })
@@ -1171,15 +1190,7 @@ test "the nearest rim is the one that's drawn, while a cup is tipped" {
 
 // ## Dropping the marble by hand
 
-fn lone_marble(hung: [Piece], is_tray_open: Bool = true) -> Simulation {
-  var run = Simulation(Layout.of(hung), :single, :glass)
-  run.is_tray_open = is_tray_open
-  run
-}
-
-fn let_go(edit run: Simulation, x: F32, y: F32) -> Bool { run.drop_at(vec2(x, y)).items()[0] }
-
-fn fits(take run: Simulation, x: F32, y: F32) -> Bool { let_go(edit run, x, y) }
+fn fits(take run: Simulation, x: F32, y: F32) -> Bool { drop_by_hand(edit run, x, y) }
 
 // Runs until the first marble is in a place, and returns how many seconds that took.
 fn seconds_until(edit run: Simulation, place: Place) -> F64 {
@@ -1195,7 +1206,7 @@ test "a marble that's taken from the bottle, the run or the lift gets home, and 
   (seconds, finishes) = each((0, 0), (1, 0), (4, 1))
   var run = lone_marble([])
   for _ in 0..seconds * 60 { run.step() }
-  expect let_go(edit run, 250, 800)
+  expect drop_by_hand(edit run, 250, 800)
   report = await run.take_tally().read()
   expect report.census == Census { on_run: 1 } and report.finishes == finishes
 
@@ -1208,7 +1219,7 @@ test "a marble that's taken from the bottle, the run or the lift gets home, and 
 test "a marble is let go at the very point, at rest and with no spin, and falls straight down" {
   var run = lone_marble([deflecting_ramp], is_tray_open: false)
   for _ in 0..45 { run.step() }
-  expect run.bodies.items()[0].spin != 0 and let_go(edit run, 1000.01, 300.02)
+  expect run.bodies.items()[0].spin != 0 and drop_by_hand(edit run, 1000.01, 300.02)
   body = run.bodies.items()[0]
   expect body.position() == vec2(1000.01, 300.02)
     and body.velocity == Vec2.zero()
@@ -1218,44 +1229,43 @@ test "a marble is let go at the very point, at rest and with no spin, and falls 
   expect run.bodies.items()[0].position().x.is_near(1000.01, 0.001)
   expect (await report_after(edit run, 5)).spills[ledger.spout] == 1
 
-  expect let_go(edit run, 250, 800)
+  expect drop_by_hand(edit run, 250, 800)
   report = await report_after(edit run, 3)
   expect report.census == Census { in_lift: 1 }
     and report.finishes == 1
     and report.spills.sum() == 0
 }
 
-const deflecting_ramp = Piece { kind: :ramp, x: 330, y: 330, angle: 30 }
 const lone_ramp = Piece { kind: :ramp, x: 800, y: 500, angle: 20 }
 
 test "a dropped marble's spill is charged only to a piece that it has touched since" {
   var run = lone_marble([lone_ramp], is_tray_open: false)
-  expect let_go(edit run, 800, 450) and seconds_until(edit run, :tray).is_near(3, 0.15)
+  expect drop_by_hand(edit run, 800, 450) and seconds_until(edit run, :tray).is_near(3, 0.15)
 
-  expect let_go(edit run, 800, 450)
+  expect drop_by_hand(edit run, 800, 450)
   for _ in 0..60 { run.step() }
-  expect run.bodies.items()[0].marble.last_touched == 0 and let_go(edit run, 1200, 300)
+  expect run.bodies.items()[0].marble.last_touched == 0 and drop_by_hand(edit run, 1200, 300)
   spills = (await report_after(edit run, 2)).spills
   expect spills[0] == 1 and spills[ledger.spout] == 1 and spills.sum() == 2
 }
 
 test "a marble that has just fallen is charged once, though it's picked up before the next count" {
-  var run = drop([], vec2(800, 889), velocity: vec2(0, 800))
+  var run = launched([], vec2(800, 889), velocity: vec2(0, 800))
   run.tick()
-  expect let_go(edit run, 250, 800)
+  expect drop_by_hand(edit run, 250, 800)
   report = await report_after(edit run, 3)
   expect report.finishes == 1 and report.spills[ledger.spout] == 1 and report.spills.sum() == 1
 }
 
 test "on the grand tour, a marble gets home from the funnel and the long ramp, and stays in the bowl" {
   var run = Simulation(Run.grand_tour.layout(), :single, :glass)
-  expect let_go(edit run, 1252, 400) and seconds_until(edit run, :lift).is_near(10.2, 0.2)
+  expect drop_by_hand(edit run, 1252, 400) and seconds_until(edit run, :lift).is_near(10.2, 0.2)
 
-  expect let_go(edit run, 1450, 770)
+  expect drop_by_hand(edit run, 1450, 770)
   body = film(run, 1800)[1799]
   expect body.marble.last_touched == 10 and body.position().y < 850 and body.velocity.length() < 20
 
-  expect let_go(edit run, 740, 785) and seconds_until(edit run, :lift).is_near(6.7, 0.2)
+  expect drop_by_hand(edit run, 740, 785) and seconds_until(edit run, :lift).is_near(6.7, 0.2)
   report = await run.take_tally().read()
   expect report.finishes == 2 and report.spills.sum() == 0
 }
@@ -1268,7 +1278,7 @@ test "where there's no room, the marble goes on undisturbed, and the lift keeps 
     vec2(800, 950), vec2(-90_000, 400), vec2(800, 90_000),
   ]
   for at in crowded {
-    expect not let_go(edit run, at.x, at.y)
+    expect not drop_by_hand(edit run, at.x, at.y)
     for _ in 0..60 {
       run.step()
       left_alone.step()
@@ -1278,7 +1288,7 @@ test "where there's no room, the marble goes on undisturbed, and the lift keeps 
     expect run.queued.items() == left_alone.queued.items()
   }
 
-  expect let_go(edit run, 800, 480)
+  expect drop_by_hand(edit run, 800, 480)
 }
 
 test "a marble may touch a rim or a wall, but not overlap it, and has to be above the tray's rim" {
@@ -1309,7 +1319,7 @@ test "there's room where a tipped cup used to be, and none where it is" {
 
 test "a marble is dropped though the bottle is blocked, and then waits in the lift" {
   var run = lone_marble([Piece { kind: :orange, x: 265, y: 196 }])
-  expect let_go(edit run, 250, 800) and seconds_until(edit run, :lift).is_near(2.7, 0.1)
+  expect drop_by_hand(edit run, 250, 800) and seconds_until(edit run, :lift).is_near(2.7, 0.1)
   report = await report_after(edit run, 10)
   expect report.census == Census { in_lift: 1 } and report.finishes == 1
 
@@ -1321,7 +1331,7 @@ test "a marble that's dropped in either side of a loop is caught by the rim that
   ring = Piece { kind: :loop_the_loop, x: 800, y: 400, is_flipped: each(false, true) }
   var run = lone_marble([ring])
   for _ in 0..each(0, 3) { run.tick() }
-  expect let_go(edit run, each(F32(755), F32(845)), each(F32(380), F32(410)))
+  expect drop_by_hand(edit run, each(F32(755), F32(845)), each(F32(380), F32(410)))
 
   route = film(run, 120).map(body => body.position() - ring.pose().at)
   bottom = route.find_where(at => at.x.abs() < 21) else panic("it fell through the side")
@@ -1330,7 +1340,7 @@ test "a marble that's dropped in either side of a loop is caught by the rim that
 
 test "a marble that's dropped on a loop's way in passes behind its way out" {
   var run = lone_marble([Piece { kind: :loop_the_loop, x: 800, y: 400, angle: 8 }])
-  expect let_go(edit run, 720, 440)
+  expect drop_by_hand(edit run, 720, 440)
   expect film(run, 180).any(body => body.position().x > 800)
 }
 
@@ -1376,7 +1386,7 @@ fn is_in_ring(ring: Piece, body: Body) -> Bool {
 
 test "a marble that's dropped in the hollow of a turned loop lands on the rim, and stays in the ring" {
   var run = lone_marble([turned_loop], is_tray_open: false)
-  expect let_go(edit run, 770, each(F32(480), F32(520)))
+  expect drop_by_hand(edit run, 770, each(F32(480), F32(520)))
   frames = film(run, 600)
   expect frames.all(body => is_in_ring(turned_loop, body))
   expect frames[599].marble.last_touched == 0 and frames[599].position().y > 580
@@ -1410,11 +1420,14 @@ test "a ring of any angle, size or flip stops marbles in either layer, from insi
   var run = part_of(bag, min(bag.count, 90), [ring])
 
   // Each is thrown straight at the ring, from somewhere round it.
-  run.bodies.each((k, edit body) => {
+  launch_each(edit run, k => {
     spoke = shading.direction(shading.random(seed +% u32(k)) * 6.28)
     side: F32 = if k % 2 == 0 { 1 } else { -1 }
     at = ring.pose().at + spoke * (68 * ring.scale() + side * (bag.radius + 5))
-    body.pour(at, spoke * (-side * F32(200 + k * 7)), [])
+    Start { at, velocity: spoke * (-side * F32(200 + k * 7)) }
+  })
+
+  alter_each(edit run, (k, edit body) => {
     body.marble.set_layer(0, if k % 4 < 2 { :back } else { :front })
   })
 

@@ -1,6 +1,8 @@
+import ./bodies { launch }
+
 fn marble_at(point: Vec2, velocity: Vec2) -> gpu.Buffer<Body> {
   var body = Body { material: :glass }
-  body.pour(point, velocity, [])
+  launch(edit body, point, velocity)
   gpu.Buffer.of([body])
 }
 
