@@ -1,3 +1,21 @@
+// ## Pieces that many tests hang
+
+// A marble from the spout goes nowhere near these two.
+pub const shelf = Piece { kind: :ramp, x: 1200, y: 600 }
+pub const lone_ramp = Piece { kind: :ramp, x: 800, y: 500, angle: 20 }
+
+// These two spill every marble from the spout.
+pub const deflector = Piece { kind: :ramp, x: 344, y: 320, angle: 55 }
+pub const long_slide = Piece { kind: :ramp, x: 330, y: 400, angle: 20, size: 160 }
+
+// This catches what the spout pours.
+pub const basin = Piece { kind: :bowl, x: 265, y: 400, size: 160 }
+
+// This blocks the bottle.
+pub const stopper = Piece { kind: :orange, x: 265, y: 196 }
+
+// ## Their shapes
+
 test "every piece's wires fit in a track, and lie well inside its strokes" {
   piece = Piece { kind: Kind.all[each(0..Kind.all.size)], x: 500, y: 500, size: each(70, 160) }
   expect piece.strokes().sum(stroke => stroke.chords().size) <= 24

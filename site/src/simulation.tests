@@ -1,9 +1,7 @@
 import random
-import shading { Vec2, vec2 }
 import ./art/machine
 import ./bodies { launch }
-import ./ledger { Slot }
-import ./pieces { Kind, Piece, Pose }
+import ./pieces { Kind, Piece, Pose, basin, lone_ramp, long_slide, stopper }
 import ./progress { Progress }
 import ./referee { Referee }
 import ./room
@@ -11,8 +9,43 @@ import ./runs { Run }
 import ./tally { Census, Report }
 import ./tracks { Layer }
 
+// ## Walls
+
+// The first ramp throws a marble onto the second, which spills it.
+pub const astray = [
+  Piece { kind: :ramp, x: 330, y: 330, angle: 30 },
+  Piece { kind: :ramp, x: 640, y: 520, angle: 20, size: 160 },
+]
+
+// The first ramp throws the stream at the rest, which scatter it.
+pub const scattering = [
+  Piece { kind: :ramp, x: 330, y: 400, angle: 40 },
+  Piece { kind: :orange, x: 560, y: 620, size: 80 },
+  Piece { kind: :ramp, x: 480, y: 760, angle: 50, size: 70 },
+  Piece { kind: :spatula, x: 660, y: 760, angle: 35 },
+]
+
+// Pieces of any kind, size and angle in a heap, which may be in any corner of the room.
+pub fn random_wall(seed: u32) -> List<Piece> {
+  var rng = random.new(seed)
+  corner = vec2(F32(rng.below(4) * 460), F32(rng.below(3) * 380 - 60))
+  List.filled_by(
+    8,
+    _ => Piece {
+      kind: Kind.all[rng.below(Kind.all.size)],
+      x: 800,
+      y: 400,
+      angle: rng.below(361) - 180,
+      size: 70 + rng.below(91),
+      is_flipped: rng.below(2) == 1,
+    }.moved_to(corner + vec2(F32(rng.below(350)), F32(rng.below(300)))),
+  )
+}
+
+// ## Setting marbles going
+
 // One marble, which is waiting in the bottle.
-fn lone_marble(
+pub fn lone_marble(
   hung: [Piece],
   material: Material = :glass,
   is_tray_open: Bool = true,
@@ -24,7 +57,7 @@ fn lone_marble(
 
 // The first `count` marbles of a bag. Small marbles are the easiest to force into a rim, and a
 // whole bag of them would take too long.
-fn part_of(bag: Bag, count: Size, hung: [Piece], is_test: Bool = false) -> Simulation {
+pub fn part_of(bag: Bag, count: Size, hung: [Piece], is_test: Bool = false) -> Simulation {
   var run = Simulation(Layout.of(hung), bag, none, is_test: is_test)
   run.bodies = gpu.Buffer.of(List.filled_by(count, k => Body {
     ..run.bodies.items()[k],
@@ -39,12 +72,12 @@ fn part_of(bag: Bag, count: Size, hung: [Piece], is_test: Bool = false) -> Simul
 }
 
 // Only this file may write to a simulation's marbles, so other tests do it through here.
-fn alter_each(edit run: Simulation, alter: pure fn(Size, edit Body)) { run.bodies.each(alter) }
+pub fn alter_each(edit run: Simulation, alter: pure fn(Size, edit Body)) { run.bodies.each(alter) }
 
-data Start { at: Vec2, velocity: Vec2 = Vec2.zero() }
+pub data Start { at: Vec2, velocity: Vec2 = Vec2.zero() }
 
 // Empties the lift, and launches each marble from anywhere, whether or not it fits there.
-fn launch_each(edit run: Simulation, start_of: pure fn(Size) -> Start) {
+pub fn launch_each(edit run: Simulation, start_of: pure fn(Size) -> Start) {
   run.bodies.each((k, edit body) => {
     start = start_of(k)
     launch(edit body, start.at, start.velocity)
@@ -54,7 +87,7 @@ fn launch_each(edit run: Simulation, start_of: pure fn(Size) -> Start) {
 }
 
 // One marble, which has just been launched.
-fn launched(
+pub fn launched(
   hung: [Piece],
   at: Vec2,
   velocity: Vec2 = Vec2.zero(),
@@ -65,16 +98,62 @@ fn launched(
   run
 }
 
+// Throws the marbles at the pieces from all sides, in clumps that burst.
+pub fn pelt(edit run: Simulation, hung: [Piece], seed: u32) {
+  var rng = random.new(seed), starts = List<Start>()
+  var (at, velocity) = (Vec2.zero(), Vec2.zero())
+  for k in 0..run.bodies.size {
+    if k % 30 == 0 {
+      piece = hung[k / 30 % hung.size]
+      chords = piece.strokes().flat_map(stroke => stroke.chords())
+      (from, to) = chords[rng.below(chords.size)]
+      heading = shading.direction(F32(rng.below(628)) / 100)
+      at = piece.pose().to_wall(from.mix(to, F32(rng.float()))) - heading * 20
+      velocity = heading * F32(300 + rng.below(600))
+    }
+
+    scatter = vec2(F32(rng.float()), F32(rng.float())) * (run.bag.radius * 3)
+    starts.push(Start { at: at.max(vec2(125, 5)).min(vec2(1540, 850)) + scatter, velocity })
+  }
+
+  launch_each(edit run, k => starts[k])
+}
+
 // Drops the lone marble as a click on the page does, and returns whether there was room.
-fn drop_by_hand(edit run: Simulation, x: F32, y: F32) -> Bool { run.drop_at(vec2(x, y)).items()[0] }
+pub fn drop_by_hand(edit run: Simulation, x: F32, y: F32) -> Bool {
+  run.drop_at(vec2(x, y)).items()[0]
+}
+
+// ## Letting them run
 
 // The first marble after each step.
-fn film(take run: Simulation, steps: Size) -> List<Body> {
+pub fn film(take run: Simulation, steps: Size) -> List<Body> {
   List.filled_by(steps, _ => {
     run.step()
     run.bodies.items()[0]
   })
 }
+
+pub fn report_after(edit run: Simulation, seconds: Int) -> Report {
+  for _ in 0..seconds * 60 { run.step() }
+  await run.take_tally().read()
+}
+
+// Plays a test as the page does. A tally is taken after each `ticks`, and `lag` more have been
+// taken by the time that it's heard.
+pub fn play_out(edit run: Simulation, ticks: Size = 120, lag: Size = 1) {
+  var progress = Progress(run.bodies.size), unheard = List<Report>()
+  while not progress.is_over() {
+    for _ in 0..ticks {
+      if progress.allows_tick(run.time) { run.tick() }
+    }
+
+    unheard.push(await run.take_tally().read())
+    if unheard.size > lag { progress.hear(unheard.remove(0)) }
+  }
+}
+
+// ## Motion
 
 test "a marble rolls down a ramp without slipping, at five sevenths of a slide's pace" {
   ramp = Piece { kind: :ramp, x: 800, y: 400, angle: 20, size: 160 }
@@ -148,26 +227,16 @@ test "a steel marble knocks a wooden one away faster than it came, and momentum 
   expect (steel * 2 + wood * 0.45).is_near(300, 1)
 }
 
-fn report_after(edit run: Simulation, seconds: Int) -> Report {
-  for _ in 0..seconds * 60 { run.step() }
-  await run.take_tally().read()
-}
-
 test "a marble that lands in the chute rides the lift, and is poured again" {
-  var run = Simulation(Layout.of([]), :single, none)
+  var run = lone_marble([])
   riding = await report_after(edit run, 5)
   expect riding.census == Census { in_lift: 1 } and riding.finishes == 1
   falling = await report_after(edit run, 3)
   expect falling.census == Census { on_run: 1 } and falling.finishes == 0
 }
 
-const deflecting_ramp = Piece { kind: :ramp, x: 330, y: 330, angle: 30 }
-
-const astray = [deflecting_ramp, Piece { kind: :ramp, x: 640, y: 520, angle: 20, size: 160 }]
-
 test "a spill is charged to the last piece touched, and is only returned when the tray is open" {
-  var run = Simulation(Layout.of(astray), :single, none)
-  run.is_tray_open = false
+  var run = lone_marble(astray, is_tray_open: false)
   spilled = await report_after(edit run, 30)
   expect spilled.census == Census { in_tray: 1 }
     and spilled.spills[1] == 1
@@ -219,7 +288,7 @@ test "a cup holds its first marbles, tips once it has filled, and rights itself"
 
 test "a lone marble isn't stranded in a cup" {
   cup = Piece { kind: :cup, x: 255, y: 300, size: each(70, 160) }
-  var run = Simulation(Layout.of([cup]), :single, :wood)
+  var run = lone_marble([cup], material: :wood)
   report = await report_after(edit run, 10)
   expect report.finishes + report.spills.sum() > 0
 }
@@ -305,7 +374,7 @@ test "a new bag is poured without a gap, and the first to board follow it withou
 
 test "the lift keeps its pace, lap after lap" {
   // A lap is a fall of about two and a half seconds, and a ride of a little over four.
-  var run = Simulation(Layout.of([]), :single, none)
+  var run = lone_marble([])
   _ = await report_after(edit run, 140)
   expect 20 <= (await report_after(edit run, 140)).finishes <= 22
 }
@@ -423,44 +492,6 @@ test "no marble passes through a cup or a spatula that swings under a crowd" {
   }
 
   expect widest > (if kind == :cup { 1.8 } else { 0.1 })
-}
-
-// Throws the marbles at the pieces from all sides, in clumps that burst.
-fn pelt(edit run: Simulation, hung: [Piece], seed: u32) {
-  var rng = random.new(seed), starts = List<Start>()
-  var (at, velocity) = (Vec2.zero(), Vec2.zero())
-  for k in 0..run.bodies.size {
-    if k % 30 == 0 {
-      piece = hung[k / 30 % hung.size]
-      chords = piece.strokes().flat_map(stroke => stroke.chords())
-      (from, to) = chords[rng.below(chords.size)]
-      heading = shading.direction(F32(rng.below(628)) / 100)
-      at = piece.pose().to_wall(from.mix(to, F32(rng.float()))) - heading * 20
-      velocity = heading * F32(300 + rng.below(600))
-    }
-
-    scatter = vec2(F32(rng.float()), F32(rng.float())) * (run.bag.radius * 3)
-    starts.push(Start { at: at.max(vec2(125, 5)).min(vec2(1540, 850)) + scatter, velocity })
-  }
-
-  launch_each(edit run, k => starts[k])
-}
-
-// Pieces of any kind, size and angle in a heap, which may be in any corner of the room.
-fn random_wall(seed: u32) -> List<Piece> {
-  var rng = random.new(seed)
-  corner = vec2(F32(rng.below(4) * 460), F32(rng.below(3) * 380 - 60))
-  List.filled_by(
-    8,
-    _ => Piece {
-      kind: Kind.all[rng.below(Kind.all.size)],
-      x: 800,
-      y: 400,
-      angle: rng.below(361) - 180,
-      size: 70 + rng.below(91),
-      is_flipped: rng.below(2) == 1,
-    }.moved_to(corner + vec2(F32(rng.below(350)), F32(rng.below(300)))),
-  )
 }
 
 test "the rules hold on any wall, while its pieces are dragged about and replaced" (
@@ -592,14 +623,6 @@ test "a crowd is stopped by the rims of loops that overlap, and of one that's dr
 
 // ## Blame
 
-// The first ramp throws the stream at the rest, which scatter it.
-const scattering = [
-  Piece { kind: :ramp, x: 330, y: 400, angle: 40 },
-  Piece { kind: :orange, x: 560, y: 620, size: 80 },
-  Piece { kind: :ramp, x: 480, y: 760, angle: 50, size: 70 },
-  Piece { kind: :spatula, x: 660, y: 760, angle: 35 },
-]
-
 test "a crowd that spills and drains, lap after lap, is charged each time to the last piece touched" {
   set_time_limit(120s)
   var referee = Referee(part_of(:bucket, 150, scattering))
@@ -704,8 +727,6 @@ test "a piece of another run isn't blamed for what its like did in the old one" 
 }
 
 // ## Editing while the marbles run
-
-const basin = Piece { kind: :bowl, x: 265, y: 400, size: 160 }
 
 fn filled_basin(bag: Bag, seconds: Int) -> Simulation {
   var run = Simulation(Layout.of([basin]), bag, none)
@@ -905,8 +926,6 @@ test "a marble passes a piece that's off the wall, and is sent back if that's hu
 
 // ## A blocked bottle
 
-const stopper = Piece { kind: :orange, x: 265, y: 196 }
-
 fn poured_in_a_second(edit run: Simulation) -> Int {
   before = (await run.take_tally().read()).census.on_run
   (await report_after(edit run, 1)).census.on_run - before
@@ -1014,20 +1033,6 @@ test "a marble that has had its go lies still in the bottle" {
 
 // ## The end of a test
 
-// Plays a test as the page does. A tally is taken after each `ticks`, and `lag` more have been
-// taken by the time that it's heard.
-fn play_out(edit run: Simulation, ticks: Size = 120, lag: Size = 1) {
-  var progress = Progress(run.bodies.size), unheard = List<Report>()
-  while not progress.is_over() {
-    for _ in 0..ticks {
-      if progress.allows_tick(run.time) { run.tick() }
-    }
-
-    unheard.push(await run.take_tally().read())
-    if unheard.size > lag { progress.hear(unheard.remove(0)) }
-  }
-}
-
 test "a marble that's stuck ends the test 15 seconds after it first touched the bowl, however late that's heard" {
   var (run, watched) = (part_of(:single, 1, [basin], is_test: true), part_of(:single, 1, [basin]))
   while watched.bodies.items()[0].marble.last_touched != 0 { watched.step() }
@@ -1125,8 +1130,7 @@ test "the ride is the time from spout to lift, and leaves out both the bottle an
 
 test "one long ramp spills a whole handful, which stays in the tray" {
   set_time_limit(120s)
-  slide = Piece { kind: :ramp, x: 330, y: 400, angle: 20, size: 160 }
-  (Outcome { card, stuck }, run) = await tested(Layout.of([slide]), :handful, none)
+  (Outcome { card, stuck }, run) = await tested(Layout.of([long_slide]), :handful, none)
   expect (card.home, card.spilled, card.stuck, card.score(), card.ride, card.points())
     == (0, 100, 0, 0, none, 0)
   expect stuck.worst_piece() is none
@@ -1217,7 +1221,7 @@ test "a marble that's taken from the bottle, the run or the lift gets home, and 
 }
 
 test "a marble is let go at the very point, at rest and with no spin, and falls straight down" {
-  var run = lone_marble([deflecting_ramp], is_tray_open: false)
+  var run = lone_marble(astray[..1], is_tray_open: false)
   for _ in 0..45 { run.step() }
   expect run.bodies.items()[0].spin != 0 and drop_by_hand(edit run, 1000.01, 300.02)
   body = run.bodies.items()[0]
@@ -1235,8 +1239,6 @@ test "a marble is let go at the very point, at rest and with no spin, and falls 
     and report.finishes == 1
     and report.spills.sum() == 0
 }
-
-const lone_ramp = Piece { kind: :ramp, x: 800, y: 500, angle: 20 }
 
 test "a dropped marble's spill is charged only to a piece that it has touched since" {
   var run = lone_marble([lone_ramp], is_tray_open: false)
@@ -1318,7 +1320,7 @@ test "there's room where a tipped cup used to be, and none where it is" {
 }
 
 test "a marble is dropped though the bottle is blocked, and then waits in the lift" {
-  var run = lone_marble([Piece { kind: :orange, x: 265, y: 196 }])
+  var run = lone_marble([stopper])
   expect drop_by_hand(edit run, 250, 800) and seconds_until(edit run, :lift).is_near(2.7, 0.1)
   report = await report_after(edit run, 10)
   expect report.census == Census { in_lift: 1 } and report.finishes == 1

@@ -2,12 +2,12 @@
 import shading { vec2 }
 import test_tabs { BrowserTab, becomes_true, css, wait }
 import ../layout { Layout }
-import ../pieces { Piece }
+import ../pieces { Piece, deflector, shelf }
 import ../trial { Courier }
 import ./helpers {
-  SlowCourier, census_of, color, counts_of, culprits_of, deflector, is_gate_shut, is_glass,
-  is_in_view, is_tile, open_paused, pixel_of, play_for, resize, run_for, running_score, shares_of,
-  shelf, start_from, store_wall,
+  SlowCourier, census_of, color, counts_of, culprits_of, is_gate_shut, is_glass, is_in_view,
+  is_tile, open_paused, pixel_of, play_for, resize, run_for, running_score, shares_of, start_from,
+  store_wall,
 }
 
 with test_tabs

@@ -1,12 +1,12 @@
 // Dropping the marble by hand, with a mouse. Taps are in phones.tests.
 import shading { vec2 }
 import test_tabs { BrowserTab, css, open_tab, wait }
-import ../pieces { Piece }
+import ../pieces { Piece, lone_ramp, stopper }
 import ../scorebook { book_of, card_of }
 import ./helpers {
   await_result, canvas, census_of, chosen_piece, click_at, color, counts_of, drag, few_frames, idle,
-  lone_ramp, lone_result, look, no_room, open_paused, open_running, play_for, point_at, run_for,
-  saved_book, saved_pieces, saved_wall, shows_marble_at, start_dropping, stopper,
+  lone_result, look, no_room, open_paused, open_running, play_for, point_at, run_for, saved_book,
+  saved_pieces, saved_wall, shows_marble_at, start_dropping,
 }
 
 with test_tabs

@@ -42,22 +42,6 @@ pub fn resize(tab: BrowserTab, width: Int, height: Int) {
   wait(50ms)
 }
 
-// ## Pieces that many tests hang
-
-// A marble from the spout goes nowhere near these two.
-pub const shelf = Piece { kind: :ramp, x: 1200, y: 600 }
-pub const lone_ramp = Piece { kind: :ramp, x: 800, y: 500, angle: 20 }
-
-// These two spill every marble from the spout.
-pub const deflector = Piece { kind: :ramp, x: 344, y: 320, angle: 55 }
-pub const long_slide = Piece { kind: :ramp, x: 330, y: 400, angle: 20, size: 160 }
-
-// This catches what the spout pours.
-pub const basin = Piece { kind: :bowl, x: 265, y: 400, size: 160 }
-
-// This blocks the bottle.
-pub const stopper = Piece { kind: :orange, x: 265, y: 196 }
-
 // ## Letting time pass
 
 // Runs a paused world for a while. The last wait is for a count of where the marbles stopped.

@@ -3,13 +3,13 @@ import random
 import shading { vec2 }
 import test_tabs { BrowserTab, css, wait }
 import ../layout { Layout }
-import ../pieces { Kind, Piece }
+import ../pieces { Kind, Piece, lone_ramp, shelf }
 import ../runs { Run }
 import ../viewpoint { Viewpoint }
 import ./helpers {
-  Pixel, canvas, census_of, chosen_piece, drag, few_frames, is_playing, is_testing, lone_ramp,
-  no_room, open_paused, open_running, pixel_of, resize, saved_piece, saved_pieces, saved_wall,
-  shelf, shows_marble_at, start_dropping, store_wall,
+  Pixel, canvas, census_of, chosen_piece, drag, few_frames, is_playing, is_testing, no_room,
+  open_paused, open_running, pixel_of, resize, saved_piece, saved_pieces, saved_wall,
+  shows_marble_at, start_dropping, store_wall,
 }
 
 with test_tabs

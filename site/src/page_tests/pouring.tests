@@ -1,10 +1,10 @@
 // Pouring a bag: its pace, and what blocks the bottle.
 import test_tabs { css, open_tab, wait }
 import ../layout { Layout }
-import ../pieces { Piece }
+import ../pieces { Piece, stopper }
 import ./helpers {
   census_of, color, counts_of, few_frames, is_glass, is_in_view, look, open_paused, open_running,
-  play_for, run_for, stopper, store_wall,
+  play_for, run_for, store_wall,
 }
 
 with test_tabs

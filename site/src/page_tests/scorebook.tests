@@ -1,12 +1,13 @@
 // The scorebook: saving a result, showing the entries, and changing them.
 import test_tabs { BrowserTab, css, in_row, open_tab, wait }
 import ../layout { Layout }
+import ../pieces { long_slide }
 import ../runs { Run }
 import ../scorebook { Scorebook, book_of, card_of }
 import ../scores { Scorecard }
 import ./helpers {
-  await_result, chosen_piece, few_frames, idle, lone_result, long_slide, open_paused, saved_book,
-  saved_wall, start_from, store_book, store_wall,
+  await_result, chosen_piece, few_frames, idle, lone_result, open_paused, saved_book, saved_wall,
+  start_from, store_book, store_wall,
 }
 
 with test_tabs

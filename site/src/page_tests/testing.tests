@@ -2,13 +2,13 @@
 import shading { vec2 }
 import test_tabs { BrowserTab, TestColor, becomes_true, css, open_tab, wait }
 import ../layout { Layout }
-import ../pieces { Piece }
+import ../pieces { Piece, basin, deflector, long_slide, shelf, stopper }
 import ../scorebook { book_of, card_of }
 import ../trial { Courier }
 import ./helpers {
-  SlowCourier, await_result, basin, census_of, chosen_piece, color, count_in, deflector, drag,
-  few_frames, idle, is_gate_shut, is_in_view, is_playing, lone_result, long_slide, look,
-  open_paused, pixel_of, resize, running_score, saved_book, shares_of, shelf, stopper, store_wall,
+  SlowCourier, await_result, census_of, chosen_piece, color, count_in, drag, few_frames, idle,
+  is_gate_shut, is_in_view, is_playing, lone_result, look, open_paused, pixel_of, resize,
+  running_score, saved_book, shares_of, store_wall,
 }
 
 with test_tabs
