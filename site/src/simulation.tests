@@ -1,7 +1,7 @@
 import random
 import ./art/machine
 import ./bodies { launch }
-import ./pieces { Kind, Piece, Pose, basin, lone_ramp, long_slide, stopper }
+import ./pieces { Kind, Piece, basin, lone_ramp, long_slide, stopper }
 import ./progress { Progress }
 import ./referee { Referee }
 import ./room
@@ -153,6 +153,13 @@ pub fn play_out(edit run: Simulation, ticks: Size = 120, lag: Size = 1) {
   }
 }
 
+// Plays a whole test, and returns what it came to along with the marbles as it left them.
+pub fn tested(wall: Layout, bag: Bag, material: Material?) -> (Outcome, Simulation) {
+  var run = Simulation(wall, bag, material, is_test: true)
+  await play_out(edit run)
+  (await run.read_outcome() else panic("the test is over"), run)
+}
+
 // ## Motion
 
 test "a marble rolls down a ramp without slipping, at five sevenths of a slide's pace" {
@@ -193,14 +200,6 @@ test "a steel marble knocks a wooden one away faster than it came, and momentum 
   (steel, wood) = (run.bodies.items()[0].velocity.x, run.bodies.items()[1].velocity.x)
   expect steel < 120 and wood > 160
   expect (steel * 2 + wood * 0.45).is_near(300, 1)
-}
-
-test "a marble that lands in the chute rides the lift, and is poured again" {
-  var run = lone_marble([])
-  riding = await report_after(edit run, 5)
-  expect riding.census == Census { in_lift: 1 } and riding.finishes == 1
-  falling = await report_after(edit run, 3)
-  expect falling.census == Census { on_run: 1 } and falling.finishes == 0
 }
 
 test "a spill is charged to the last piece touched, and is only returned when the tray is open" {
@@ -317,36 +316,6 @@ test "a marble's pattern turns clockwise as it rolls to the right, a radian for 
   expect body.position().x.is_near(818, 0.2) and body.angle.is_near(2, 0.03)
 }
 
-test "a new bag is poured without a gap, and the first to board follow it without taking its seats" {
-  set_time_limit(120s)
-  bag = Bag.all[each(0..Bag.all.size)]
-  (count, beat, lanes) = (min(bag.count, 200), Int(bag.beat), Int(bag.lanes))
-  var run = part_of(bag, count, []), poured = List<u32>()
-  for step in 0..lift.ride_steps % beat + count.ceil_div(lanes) * beat + 500 {
-    waiting = run.bodies.items().filter(body => body.marble.place == :lift).map(body => body.number)
-    run.step()
-    for number in waiting {
-      body = run.bodies.items()[number]
-      if body.marble.place == :lift { continue }
-      if poured.size < count {
-        expect number == poured.size and body.seat.ahead == number % lanes
-        expect step == lift.ride_steps % beat + number / lanes * beat
-      }
-
-      poured.push(number)
-    }
-  }
-
-  expect poured.size > count
-}
-
-test "the lift keeps its pace, lap after lap" {
-  // A lap is a fall of about two and a half seconds, and a ride of a little over four.
-  var run = lone_marble([])
-  _ = await report_after(edit run, 140)
-  expect 20 <= (await report_after(edit run, 140)).finishes <= 22
-}
-
 test "a marble rolls down a ramp that sticks out of the room, and stops on nothing above it" {
   ramp = Piece { kind: :ramp, x: 150, y: 500, angle: 30, size: 160 }
   frames = film(launched([ramp], vec2(135, 400)), 120)
@@ -374,25 +343,6 @@ test "marbles that find themselves in the rim of any kind of piece all work thei
     at = piece.pose().to_local(body.position())
     expect piece.strokes().all(rim => rim.depth != :full or (at - rim.nearest(at)).length() > 2)
   }
-}
-
-// ## The way into the lift
-
-test "a ramp that's stood across the lift's mouth keeps every marble out" {
-  barrier = Piece { kind: :ramp, x: each(room.left_edge, 130), y: 800, angle: 90 }
-  bag = each(Bag.single, Bag.flood)
-  var run = part_of(bag, min(bag.count, 40), [barrier])
-  expect (await report_after(edit run, 8)).finishes == 0
-
-  run.rearrange(Layout.of([]))
-  expect (await report_after(edit run, 3)).finishes == run.bodies.size
-}
-
-test "a marble that flies in under the chute has spilled, and hasn't got home" {
-  var run = part_of(:flood, 1, [])
-  launch_each(edit run, _ => Start { at: vec2(142, 888), velocity: vec2(-200, 0) })
-  report = await report_after(edit run, 1)
-  expect report.finishes == 0 and report.spills.sum() == 1
 }
 
 // ## Crowds under a referee
@@ -486,31 +436,6 @@ test "the rules hold on any wall, while its pieces are dragged about and replace
     referee.play(5)
     referee.audit()
   }
-}
-
-test "marbles board the lift past any piece that's by its mouth or the tray's gate, and never through it" (
-  seed: u32,
-  kind: Kind,
-  bag: Bag,
-) {
-  set_time_limit(120s)
-  var rng = random.new(seed)
-  piece = Piece {
-    kind,
-    x: 120 + rng.below(40),
-    y: 790 + rng.below(101),
-    angle: rng.below(361) - 180,
-  }
-
-  var run = part_of(bag, min(bag.count, 30), [piece])
-  launch_each(edit run, k => Start {
-    at: vec2(F32(130 + k % 3 * 20), F32(780 + k / 3 * 25)),
-    velocity: vec2(-200, 0),
-  })
-
-  var referee = Referee(run)
-  referee.play(30)
-  referee.audit()
 }
 
 // ## Blame
@@ -816,80 +741,6 @@ test "a marble passes a piece that's off the wall, and is sent back if that's hu
   expect referee.count(:run) == 1 - referee.sent_back
 }
 
-// ## A blocked bottle
-
-fn poured_in_a_second(edit run: Simulation) -> Int {
-  before = (await run.take_tally().read()).census.on_run
-  (await report_after(edit run, 1)).census.on_run - before
-}
-
-test "a bottle with an orange over its spout pours nothing, and goes on at its usual rate once clear" {
-  set_time_limit(120s)
-  var run = Simulation(Layout.of([stopper]), :jar, none)
-  expect (await report_after(edit run, 10)).census == Census { in_lift: 1_000 }
-
-  run.rearrange(Layout.of([]))
-  var fresh = Simulation(Layout.of([]), :jar, none)
-  expect (await poured_in_a_second(edit run) - await poured_in_a_second(edit fresh)).abs() <= 1
-}
-
-test "a level ramp blocks the bottle from its top down to its spout, and nowhere else" {
-  y = each(59, 60, 188, 196, 197, 230)
-  var run = Simulation(Layout.of([Piece { kind: :ramp, x: 265, y }]), :handful, none)
-  expect await poured_in_a_second(edit run) == (if 60 <= y <= 196 { 0 } else { 5 })
-}
-
-test "no marble is poured into an orange that's drawn gently down off the spout" {
-  var run = part_of(:flood, 400, [stopper])
-  for step in 0..90 {
-    run.rearrange(Layout.of([Piece { ..stopper, y: 196 + min(step, 60) }]))
-    run.step()
-    center = run.rig.pose(0).at
-    expect run.bodies.items().all(body => (body.position() - center).length() > 32)
-  }
-
-  expect run.bodies.items().all(body => body.marble.place == :run)
-}
-
-test "a marble that boards while the bottle is blocked waits there, and is poured as soon as it's clear" {
-  var run = launched([stopper], vec2(265, 700))
-  waiting = await report_after(edit run, 10)
-  expect waiting.census == Census { in_lift: 1 } and waiting.finishes == 1
-
-  run.rearrange(Layout.of([]))
-  expect film(run, 10)[9].marble.place == :run
-}
-
-test "the bottle pours, in order and at its usual rate, just while no piece of any kind is in it" (
-  seed: u32,
-  kind: Kind,
-  bag: Bag,
-) {
-  set_time_limit(120s)
-  var rng = random.new(seed)
-  var piece = Piece { ..random_wall(seed)[0], kind, x: 120 + rng.below(400), y: rng.below(350) }
-  var referee = Referee(part_of(bag, min(bag.count, 200), [piece]))
-  for _ in 0..8 {
-    piece = piece.moved_by(vec2(F32(rng.below(81) - 40), F32(rng.below(81) - 40)))
-    referee.rearrange(Layout.of([piece]), is_paused: rng.below(3) == 0)
-    for _ in 0..1 + rng.below(2 * Int(bag.beat)) {
-      referee.play(1)
-      is_anyone_waiting = referee.run.bodies.items()
-        .any(body => body.marble.place == :lift and body.seat.has_arrived())
-      expect referee.steps_stalled < bag.beat or not is_anyone_waiting
-    }
-  }
-
-  referee.audit()
-}
-
-test "a bowl whose lip is just over the bottle's top doesn't block it" {
-  var referee =
-    Referee(part_of(:jar, 10, [Piece { kind: :bowl, x: 380, y: 119, angle: -138, size: 123 }]))
-  referee.play(20)
-  expect referee.count(:run) == 10
-}
-
 // ## One go each
 
 test "in a test, each marble of any bag is poured once, and then waits in the lift or the tray" {
@@ -984,12 +835,6 @@ test "a test of any wall ends when the referee says, however late the page hears
 }
 
 // ## What a test comes to
-
-fn tested(wall: Layout, bag: Bag, material: Material?) -> (Outcome, Simulation) {
-  var run = Simulation(wall, bag, material, is_test: true)
-  await play_out(edit run)
-  (await run.read_outcome() else panic("the test is over"), run)
-}
 
 test "a lone glass marble scores 250 on a bare wall, and about 1,390 on the grand tour" {
   bare = (await tested(Layout.of([]), :single, :glass)).0.card
@@ -1251,74 +1096,4 @@ test "on any wall, among any edits, the marble is let go just where it fits, and
   }
 
   expect drops > 0
-}
-
-// ## Pieces that swing into the bottle
-
-// How far a marble is under a spatula of size 100, or none if it's beyond either end.
-fn depth_under(pose: Pose, body: Body) -> F32? {
-  at = pose.to_local(body.position())
-  if body.marble.place == :run and 0 < at.x < 170 { at.y } else { none }
-}
-
-test "no marble starts under a spatula that's just below the spout, or crosses it, and the test ends" {
-  set_time_limit(10m)
-  wall = Layout.of([Piece { kind: :spatula, x: 150, y: each(197, 198, 199) }])
-  material = each(some(Material.steel), some(Material.glass), none)
-  expect bottle.blocker(wall) is none
-
-  var run = Simulation(wall, :handful, material, is_test: true)
-  for _ in 0..21 * 480 {
-    (pose, earlier) = (run.rig.pose(0), copy run.bodies.items())
-    run.tick()
-    for k, body in run.bodies.items() {
-      was_over = earlier[k].marble.place == :lift or (depth_under(pose, earlier[k]) else 1) < 0
-      if was_over { expect (depth_under(run.rig.pose(0), body) else 0) < 0.1 }
-    }
-  }
-
-  card = (await tested(wall, :handful, material)).0.card
-  expect card.home + card.spilled + card.stuck == 100
-}
-
-test "a spatula that's level with the spout blocks the bottle" {
-  expect bottle.blocker(Layout.of([Piece { kind: :spatula, x: 150, y: 196 }])) == 0
-}
-
-// The piece is drawn out of the bottle, mostly downward, until it's only just clear.
-fn just_clear(kind: Kind, seed: u32) -> Piece {
-  var rng = random.new(seed)
-  tilt = if rng.below(2) == 0 { rng.below(21) - 10 } else { rng.below(361) - 180 }
-  upright = Piece { ..random_wall(seed)[0], kind, angle: tilt }
-  chords = upright.strokes().flat_map(stroke => stroke.chords())
-  (from, to) = chords[rng.below(chords.size)]
-  piece = upright.moved_by(vec2(265, 190) - upright.pose().to_wall(from.mix(to, F32(rng.float()))))
-  away = vec2(F32(rng.float()) - 0.5, 1)
-  var distance: F32 = 0
-  while bottle.blocker(Layout.of([piece.moved_by(away * distance)])) is not none { distance += 1 }
-  piece.moved_by(away * distance)
-}
-
-test "a test's whole bag is poured on time past any piece that's just clear of the bottle, and not through it" (
-  seed: u32,
-  bag: Bag,
-) {
-  set_time_limit(10m)
-  count = min(bag.count, if bag == :handful { 20 } else { 80 })
-  for kind in [Kind.spatula, Kind.cup, Kind.all[seed % Kind.all.size]] {
-    var referee = Referee(part_of(bag, count, [just_clear(kind, seed)], is_test: true))
-    referee.play(count.ceil_div(Int(bag.lanes)) * bag.beat)
-    expect referee.run.bodies.items().all(body => body.marble.goes == :spent)
-    referee.play(10)
-    referee.audit()
-  }
-}
-
-test "no marble is poured under a piece that's hung again just as it's drawn out of the bottle" {
-  ramp = Piece { kind: :ramp, x: 265, y: 194 }
-  var referee = Referee(part_of(:flood, 40, [Piece { ..ramp, x: 800, y: 100 }]))
-  referee.rearrange(Layout.of([ramp]))
-  referee.play(each(1..12))
-  referee.rearrange(Layout.of([Piece { ..ramp, y: 198 }]))
-  referee.play(30)
 }
