@@ -2,6 +2,7 @@ import shading { random, vec2 }
 import ./bodies { launch }
 import ./ledger { Slot }
 import ./marbles
+import ./simulation { Start, alter_each, launch_each, part_of }
 
 fn scattered(seed: Int) -> Body {
   var body = Body { material: :glass }
@@ -49,4 +50,16 @@ test "two marbles only pass each other at a loop that one is crossing and the ot
   var in_both = Body { ..crossing, crossings: 0 }
   in_both.marble.set_layer(other, :front)
   expect not pass_each_other(crossing, in_both) and not pass_each_other(in_both, behind)
+}
+
+test "a steel marble knocks a wooden one away faster than it came, and momentum is kept" {
+  var run = part_of(:handful, 2, [])
+  starts = [Start { at: vec2(500, 300), velocity: vec2(150, 0) }, Start { at: vec2(520, 300) }]
+  launch_each(edit run, k => starts[k])
+  alter_each(edit run, (k, edit body) => body.material = if k == 0 { :steel } else { :wood })
+  for _ in 0..6 { run.step() }
+
+  (steel, wood) = (run.bodies.items()[0].velocity.x, run.bodies.items()[1].velocity.x)
+  expect steel < 120 and wood > 160
+  expect (steel * 2 + wood * 0.45).is_near(300, 1)
 }
