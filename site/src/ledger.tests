@@ -1,4 +1,3 @@
-// ## Ranking the blame
 import shading { vec2 }
 import ./bodies
 import ./layout { Layout }
@@ -9,6 +8,8 @@ import ./simulation {
   scattering,
 }
 import ./tally { Census }
+
+// ## Ranking the blame
 
 test "the ranking puts the worst first, breaks a tie by slot, and leaves out the blameless" {
   var book = Ledger()

@@ -1,7 +1,9 @@
+// The helpers for every test that runs a simulation, and then the tests of editing and dropping.
+// Other subjects, such as loops and the bottle, are tested beside their own modules.
 import random
 import ./art/machine
 import ./bodies { launch }
-import ./pieces { Kind, Piece, basin, lone_ramp, long_slide, stopper }
+import ./pieces { Kind, Piece, basin, lone_ramp, stopper }
 import ./progress { Progress }
 import ./referee { Referee }
 import ./room
@@ -355,194 +357,6 @@ test "a marble passes a piece that's off the wall, and is sent back if that's hu
 
   expect referee.sent_back == (if is_kept_off { 0 } else { 1 })
   expect referee.count(:run) == 1 - referee.sent_back
-}
-
-// ## One go each
-
-test "in a test, each marble of any bag is poured once, and then waits in the lift or the tray" {
-  set_time_limit(120s)
-  (bag, is_bare) = (Bag.all[each(0..Bag.all.size)], each(true, false))
-  count = min(bag.count, 50)
-  var run = part_of(bag, count, if is_bare { [] } else { scattering[..] }, is_test: true)
-  var pours = List.filled(count, 0)
-  for _ in 0..30 * 60 {
-    was_waiting = run.bodies.items().map(body => body.marble.place == :lift)
-    run.step()
-    for k, body in run.bodies.items() {
-      if was_waiting[k] and body.marble.place != :lift { pours[k] += 1 }
-    }
-  }
-
-  report = await run.take_tally().read()
-  expect pours.all(times => times == 1)
-  expect report.census == Census { in_lift: report.finishes, in_tray: report.spills.sum() }
-  expect (if is_bare { report.census.in_lift } else { report.census.in_tray }) > 0
-}
-
-test "a marble that has had its go lies still in the bottle" {
-  var run = Simulation(Layout.of([]), :single, none, is_test: true)
-  _ = await report_after(edit run, 8)
-  places = List.filled_by(20, _ => {
-    run.step()
-    machine.rider_position(run.bodies.items()[0], run.bag, run.timetable, run.time)
-  })
-
-  expect places.all(at => (at - vec2(room.spout_x, room.spout_y)).length() < 0.01)
-}
-
-// ## The end of a test
-
-test "a marble that's stuck ends the test 15 seconds after it first touched the bowl, however late that's heard" {
-  var (run, watched) = (part_of(:single, 1, [basin], is_test: true), part_of(:single, 1, [basin]))
-  while watched.bodies.items()[0].marble.last_touched != 0 { watched.step() }
-
-  await play_out(edit run, ticks: each(1, 13, 120, 20_000), lag: each(0, 1, 9))
-  expect run.time == Time { steps: watched.time.steps + 15 * 60 }
-  expect run.time.steps / 60 == 15
-}
-
-test "a marble that spills in the last step of the 15 seconds isn't stuck, and the test goes on" {
-  var run = part_of(:jar, 2, [basin], is_test: true)
-  var progress = Progress(2)
-  for _ in 0..120 { run.step() }
-  progress.hear(await run.take_tally().read())
-  while progress.allows_tick(Time { steps: run.time.steps + 1 }) { run.step() }
-
-  alter_each(edit run, (k, edit body) => {
-    if k == 0 { _ = body.marble.roll_to(bodies.spot_at(vec2(800, 888)), []) }
-    if k == 0 { body.velocity = vec2(0, 200) }
-  })
-
-  run.step()
-  expect not progress.allows_tick(run.time)
-  progress.hear(await run.take_tally().read())
-  expect progress.allows_tick(run.time) and not progress.is_over()
-}
-
-// The step at which a test should end, from what the referee sees of each marble.
-fn refereed_end(take run: Simulation) -> u32 {
-  var referee = Referee(run)
-  while referee.run.time.steps < referee.latest_news + 15 * 60 {
-    referee.play(1)
-    if referee.finishes + referee.blame.sum() == referee.run.bodies.size { break }
-  }
-
-  referee.run.time.steps
-}
-
-test "a test of any wall ends when the referee says, however late the page hears" (
-  seed: u32,
-  bag: Bag,
-) {
-  set_time_limit(10m)
-  var rng = random.new(seed)
-  count = min(bag.count, 4)
-
-  // The pieces are under the spout, and one is a bowl, so that marbles often stick.
-  hung = random_wall(seed)[..3]
-      .map(piece => piece.moved_to(vec2(F32(150 + rng.below(300)), F32(480 + rng.below(400)))))
-    + [Piece { ..basin, y: 500 + rng.below(300) }]
-  var run = part_of(bag, count, hung, is_test: true)
-  await play_out(edit run, ticks: 1 + rng.below(500), lag: rng.below(4))
-
-  end = refereed_end(part_of(bag, count, hung, is_test: true))
-  is_anyone_stuck = run.bodies.items().any(body => body.marble.place == :run)
-  expect if is_anyone_stuck { run.time == Time { steps: end } } else { run.time.steps >= end }
-}
-
-// ## What a test comes to
-
-test "a lone glass marble scores 250 on a bare wall, and about 1,390 on the grand tour" {
-  bare = (await tested(Layout.of([]), :single, :glass)).0.card
-  expect (bare.home, bare.spilled, bare.stuck, bare.score()) == (1, 0, 0, 100)
-  expect bare.describe_ride() == "2.5 s" and bare.points() == 250
-
-  tour = (await tested(Run.grand_tour.layout(), :single, :glass)).0.card
-  expect tour.describe_ride() == "13.9 s" and tour.points() == 1_390
-  expect (tour.wall, tour.bag, tour.material) == (Run.grand_tour.layout(), :single, some(:glass))
-}
-
-test "the ride is the time from spout to lift, and leaves out both the bottle and the spills" {
-  set_time_limit(120s)
-  var watched = Simulation(Layout.of([]), :handful, none, is_test: true)
-  var steps_on_run = List.filled(100, 0)
-  for _ in 0..40 * 60 {
-    watched.step()
-    for k, body in watched.bodies.items() {
-      if body.marble.place == :run { steps_on_run[k] += 1 }
-    }
-  }
-
-  home = watched.bodies.items().filter(body => body.marble.place == :lift)
-  seconds = F64(home.sum(body => steps_on_run[body.number])) / F64(home.size) / 60
-  card = (await tested(Layout.of([]), :handful, none)).0.card
-  expect card.home == home.size
-    and card.spilled > 0
-    and card.ride == (seconds * 10).round().to_int()
-}
-
-test "one long ramp spills a whole handful, which stays in the tray" {
-  set_time_limit(120s)
-  (Outcome { card, stuck }, run) = await tested(Layout.of([long_slide]), :handful, none)
-  expect (card.home, card.spilled, card.stuck, card.score(), card.ride, card.points())
-    == (0, 100, 0, 0, none, 0)
-  expect stuck.worst_piece() is none
-  expect run.bodies.items()
-    .all(body => body.marble.place == :tray and body.marble.last_touched == 0)
-}
-
-test "marbles that pile up in a bowl are all stuck under that bowl, though most never touched it" {
-  set_time_limit(120s)
-  hung: List<Piece> = each([basin, Piece { ..basin, x: 1200 }], [Piece { ..basin, x: 1200 }, basin])
-  slot = hung.find(basin) else panic("it's on the wall")
-  (Outcome { card, stuck }, run) = await tested(Layout.of(hung), :handful, none)
-  expect card.home == 0 and 96 <= card.stuck <= 100 and 35 <= run.time.steps / 60 <= 38
-  expect stuck.ranking().map(share => (share.slot, share.spills)) == [(slot, card.stuck)]
-  expect run.bodies.items().count(body => body.touched == 0) > 50
-}
-
-test "of a thousand on the grand tour, most get home, some spill, and a few stick at the bowl" {
-  set_time_limit(10m)
-  (Outcome { card, stuck }, run) = await tested(Run.grand_tour.layout(), :jar, none)
-  expect (card.home - 912).abs() < 20
-    and (card.spilled - 62).abs() < 20
-    and (card.stuck - 26).abs() < 10
-  expect card.ride is some(137..=141) and stuck.blame[10] > card.stuck * 3 / 4
-
-  var ended = run
-  expect (await ended.take_tally().read()).census
-    == Census { on_run: card.stuck, in_lift: card.home, in_tray: card.spilled }
-}
-
-test "a marble that's on the run of a bare wall counts under no piece" {
-  var run = Simulation(Layout.of([]), :single, none, is_test: true)
-  expect await run.read_outcome() is none
-  _ = await report_after(edit run, 1)
-  outcome = await run.read_outcome() else panic("it's been poured")
-  expect outcome.stuck.ranking().map(share => (outcome.name_of(share.slot), share.spills))
-    == [("No piece", 1)]
-}
-
-fn nearest(hung: [Piece], point: Vec2) -> Slot? { Rig(Layout.of(hung)).nearest_piece(point) }
-
-test "a marble counts under the nearest rim, and not the nearest middle, and under the lower slot on a tie" {
-  (ramp, orange) =
-    (Piece { kind: :ramp, x: 800, y: 400, size: 160 }, Piece { kind: :orange, x: 1000, y: 320 })
-  expect nearest([orange, ramp], vec2(1000, 380)) == 1
-    and nearest([ramp, orange], vec2(1000, 370)) == 1
-  expect nearest([], vec2(1000, 380)) is none
-
-  left = Piece { kind: :ramp, x: 680, y: 400, angle: each(20, 45, 61) }
-  right = Piece { ..left.flipped(), x: 900 }
-  expect nearest([left, right], vec2(790, 410)) == 0 and nearest([right, left], vec2(790, 410)) == 0
-}
-
-test "the nearest rim is the one that's drawn, while a cup is tipped" {
-  hung = [Piece { kind: :ramp, x: 255, y: 420, size: 70 }, Piece { kind: :cup, x: 255, y: 300 }]
-  var run = Simulation(Layout.of(hung), :single, none, is_test: true)
-  expect run.rig.nearest_piece(vec2(280, 385)) == 0
-  while run.rig.mounts.items()[1].stance.swing < 1.8 { run.step() }
-  expect run.rig.nearest_piece(vec2(280, 385)) == 1
 }
 
 // ## Dropping the marble by hand
