@@ -8,7 +8,7 @@ import ./pieces { Piece, basin }
 import ./referee { Referee }
 import ./room
 import ./simulation {
-  Simulation, alter_each, part_of, play_out, random_wall, report_after, scattering,
+  Simulation, alter_each, part_of, play_out, random_wall, report_after, scattering, tested,
 }
 import ./tally { Census }
 
@@ -70,6 +70,18 @@ test "a marble that spills in the last step of the 15 seconds isn't stuck, and t
   expect not progress.allows_tick(run.time)
   progress.hear(await run.take_tally().read())
   expect progress.allows_tick(run.time) and not progress.is_over()
+}
+
+test "a marble that's still moving when the 15 seconds are up is called stuck" {
+  wall = Layout.of([
+    Piece { kind: :ramp, x: 200, y: 240, angle: 1, size: 70 },
+    Piece { kind: :ramp, x: 540, y: 252, size: 160 },
+  ])
+  (outcome, run) = await tested(wall, :single, :wood)
+  expect run.time == Time { steps: 1_125 } and run.bodies.items()[0].velocity.length() > 100
+  expect (outcome.card.home, outcome.card.spilled, outcome.card.stuck) == (0, 0, 1)
+  expect outcome.stuck.ranking().map(share => (outcome.name_of(share.slot), share.spills))
+    == [("Ramp 2", 1)]
 }
 
 // The step at which a test should end, from what the referee sees of each marble.

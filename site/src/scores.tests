@@ -78,13 +78,26 @@ test "one long ramp spills a whole handful, which stays in the tray" {
     .all(body => body.marble.place == :tray and body.marble.last_touched == 0)
 }
 
+// Got home, Spilled, Stuck, Ride and Points.
+fn result_of(card: Scorecard) -> (Int, Int, Int, Text, Int) {
+  (card.home, card.spilled, card.stuck, card.describe_ride(), card.points())
+}
+
+test "a mixed handful gets the same figures each time on each ready-made run" {
+  set_time_limit(120s)
+  (run, expected) = each(
+    (Run.grand_tour, (92, 2, 6, "14.0 s", 1_288)),
+    (Run.fruit_salad, (82, 18, 0, "11.1 s", 910)),
+    (Run.switchback, (93, 7, 0, "13.8 s", 1_283)),
+  )
+  expect result_of((await tested(run.layout(), :handful, none)).0.card) == expected
+}
+
 test "of a thousand on the grand tour, most get home, some spill, and a few stick at the bowl" {
   set_time_limit(10m)
   (Outcome { card, stuck }, run) = await tested(Run.grand_tour.layout(), :jar, none)
-  expect (card.home - 912).abs() < 20
-    and (card.spilled - 62).abs() < 20
-    and (card.stuck - 26).abs() < 10
-  expect card.ride is some(137..=141) and stuck.blame[10] > card.stuck * 3 / 4
+  expect result_of(card) == (906, 67, 27, "13.8 s", 1_242)
+  expect stuck.blame[10] > card.stuck * 3 / 4
 
   var ended = run
   expect (await ended.take_tally().read()).census
