@@ -1,6 +1,7 @@
 // Building a run: hanging, moving and adjusting pieces, and keeping the wall.
 import shading { vec2 }
 import test_tabs { css, open_tab, wait }
+import ../layout { Layout }
 import ../pieces { Piece }
 import ../runs { Run }
 import ./helpers {
@@ -98,6 +99,22 @@ test "each press in the drawer hangs one piece, as one step to undo, wherever th
       expect saved_pieces(tab) == []
     }
   }
+}
+
+test "N passes over an empty slot, and a click in the drawer fills it, in the clearest place" {
+  (ramp, cup) = (Piece { kind: :ramp, x: 800, y: 500 }, Piece { kind: :cup, x: 400, y: 300 })
+  var wall = Layout.of([ramp])
+  wall.set(2, cup)
+  tab = open_tab("/")
+  store_wall(tab, wall)
+  for name in ["Ramp", "Cup", "Ramp"] {
+    tab.press("n")
+    expect chosen_piece(tab) == [name]
+  }
+
+  tab.click("Ramp")
+  expect saved_wall(tab) == Layout.of([ramp, Piece { kind: :ramp, x: 1340, y: 240, angle: 8 }, cup])
+  expect chosen_piece(tab) == ["Ramp 2"]
 }
 
 test "a full wall says so" {

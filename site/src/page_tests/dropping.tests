@@ -5,17 +5,15 @@ import ../pieces { Piece, lone_ramp, stopper }
 import ../scorebook { book_of, card_of }
 import ./helpers {
   await_result, canvas, census_of, chosen_piece, click_at, color, counts_of, drag, few_frames, idle,
-  lone_result, look, no_room, open_paused, open_running, play_for, point_at, run_for, saved_book,
-  saved_pieces, saved_wall, shows_marble_at, start_dropping,
+  is_pressed, lone_result, look, no_room, open_paused, open_running, play_for, point_at, run_for,
+  saved_book, saved_pieces, saved_wall, shows_marble_at, start_dropping,
 }
 
 with test_tabs
 
 // ## The switch, and when it works
 
-fn is_dropping(tab: BrowserTab) -> Bool {
-  tab.attribute("Drop the marble", "aria-pressed") == "true"
-}
+fn is_dropping(tab: BrowserTab) -> Bool { is_pressed(tab, "Drop the marble") }
 
 test "the switch is only for the bag of 1, and a larger bag or a reload turns it off" {
   tab = open_tab("/")

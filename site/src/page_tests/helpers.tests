@@ -179,6 +179,12 @@ pub fn shares_of(tab: BrowserTab) -> List<Int> { tab.texts(css(".blame b")).map(
 // The name of the piece whose tools are on show, if any.
 pub fn chosen_piece(tab: BrowserTab) -> List<Text> { tab.texts(css(".banner b")) }
 
+pub fn is_pressed(tab: BrowserTab, label: Str) -> Bool {
+  state = tab.attribute(label, "aria-pressed")
+  expect state == "true" or state == "false"
+  state == "true"
+}
+
 pub fn is_playing(tab: BrowserTab) -> Bool {
   tab.count(css(".progress, .result")) == 0 and tab.is_visible("Since the last change")
 }
@@ -212,6 +218,11 @@ pub fn saved_piece(tab: BrowserTab, slot: Size) -> Piece? { (try saved_wall(tab)
 
 pub fn saved_pieces(tab: BrowserTab) -> List<Piece> {
   (saved_wall(tab) else return []).slots.filter_map(piece => piece)
+}
+
+// Whether this is still the saved wall, with nothing to undo.
+pub fn is_unedited(tab: BrowserTab, wall: Layout? = none) -> Bool {
+  saved_wall(tab) == wall and tab.is_disabled("Undo")
 }
 
 pub fn store_book(tab: BrowserTab, book: Scorebook, is_heard: Bool = true) {

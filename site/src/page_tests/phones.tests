@@ -7,9 +7,9 @@ import ../pieces { Kind, Piece, lone_ramp, shelf }
 import ../runs { Run }
 import ../viewpoint { Viewpoint }
 import ./helpers {
-  Pixel, canvas, census_of, chosen_piece, drag, few_frames, is_playing, is_testing, no_room,
-  open_paused, open_running, pixel_of, resize, saved_piece, saved_pieces, saved_wall,
-  shows_marble_at, start_dropping, store_wall,
+  Pixel, canvas, census_of, chosen_piece, drag, few_frames, is_playing, is_testing, is_unedited,
+  no_room, open_paused, open_running, pixel_of, resize, saved_piece, saved_pieces, shows_marble_at,
+  start_dropping, store_wall,
 }
 
 with test_tabs
@@ -40,10 +40,6 @@ fn move_finger(tab: BrowserTab, to: Pixel, finger: Int = 1) {
 fn tap_at(tab: BrowserTab, pixel: Pixel, slip: F64 = 0) {
   touch(tab, pixel, slip: slip)
   tab.finger_up()
-}
-
-fn is_unedited(tab: BrowserTab, wall: Layout? = none) -> Bool {
-  saved_wall(tab) == wall and tab.is_disabled("Undo")
 }
 
 // The buttons are below the picture, and may have scrolled it out of the window.

@@ -1,13 +1,13 @@
 // The scorebook: saving a result, showing the entries, and changing them.
 import test_tabs { BrowserTab, css, in_row, open_tab, wait }
 import ../layout { Layout }
-import ../pieces { long_slide }
+import ../pieces { lone_ramp, long_slide }
 import ../runs { Run }
 import ../scorebook { Scorebook, book_of, card_of }
 import ../scores { Scorecard }
 import ./helpers {
-  await_result, chosen_piece, few_frames, idle, lone_result, open_paused, saved_book, saved_wall,
-  start_from, store_book, store_wall,
+  await_result, chosen_piece, few_frames, idle, is_playing, is_pressed, is_testing, is_unedited,
+  lone_result, open_paused, saved_book, saved_wall, start_from, store_book, store_wall,
 }
 
 with test_tabs
@@ -40,6 +40,12 @@ fn open_book(book: Scorebook) -> BrowserTab {
 }
 
 fn saved_names(tab: BrowserTab) -> List<Text> { saved_book(tab).entries.map(entry => entry.name()) }
+
+fn rename(tab: BrowserTab, name: Str, typed: Str) {
+  tab.click("Rename {name}")
+  tab.type("New name", typed)
+  tab.press("enter")
+}
 
 // ## Saving a result
 
@@ -91,6 +97,31 @@ test "a full book keeps its best run, and the result names the entry that was pu
   tab.click("Scorebook")
   tab.click(in_row("Test 1", "Bring back"))
   expect saved_wall(tab) == best.wall
+}
+
+test "a result is compared with the latest earlier entry, even if it has just pushed that one out" {
+  set_time_limit(40m)
+  tab = open_paused([], frame_rate: few_frames)
+  tab.click("Glass")
+  var book = book_of([card_of(1_000)] + List.filled(29, card_of(300)))
+  for number in 1..30 { book.rename(number, "Mine") }
+  store_book(tab, book)
+  expect test_and_file(tab) == "Saved as Test 31"
+  expect tab.texts(css(".pushed-out")) == ["Test 30 was pushed out to make room"]
+  expect tab.texts(css(".comparison")) == ["Test 30 got 1 home and 300 points"]
+}
+
+test "a result takes up the new name of the entry that it's compared with" {
+  set_time_limit(40m)
+  tab = open_paused([], frame_rate: few_frames)
+  tab.click("Glass")
+  store_book(tab, book_of([card_of(300)]))
+  expect test_and_file(tab) == "Saved as Test 2"
+  tab.click("Scorebook")
+  rename(tab, "Test 1", "Mine")
+  tab.click("Close")
+  expect tab.texts(css(".verdict p")) == ["Saved as Test 2"]
+  expect tab.texts(css(".comparison")) == ["Mine got 1 home and 300 points"]
 }
 
 test "a result whose entry is deleted says that it isn't saved, and keeps its figures" {
@@ -254,13 +285,23 @@ test "an entry's wall comes back with each piece in its own slot" {
   expect saved_wall(tab) == slide_card.wall
 }
 
-// ## Renaming and deleting
+test "bringing back a wall calls off a test only if it's another wall, and keeps the bag and material" {
+  set_time_limit(40m)
+  tab = open_paused([lone_ramp], frame_rate: few_frames)
+  wall = Layout.of([lone_ramp])
+  store_book(tab, book_of([Scorecard { ..card_of(250), wall }, card_of(250)]))
+  for label in ["100", "Wood", "Test this run", "Scorebook"] { tab.click(label) }
+  tab.click(in_row("Test 1", "Bring back"))
+  wait(100ms)
+  expect is_testing(tab) and is_unedited(tab, wall: wall)
 
-fn rename(tab: BrowserTab, name: Str, typed: Str) {
-  tab.click("Rename {name}")
-  tab.type("New name", typed)
-  tab.press("enter")
+  tab.click("Scorebook")
+  tab.click(in_row("Test 2", "Bring back"))
+  expect tab.count(css("dialog")) == 0 and is_playing(tab) and saved_wall(tab) == Layout.of([])
+  expect is_pressed(tab, "100") and is_pressed(tab, "Wood")
 }
+
+// ## Renaming and deleting
 
 test "an entry is renamed while a piece is chosen, and no key that's typed edits the wall" {
   tab = open_tab("/")
@@ -277,7 +318,7 @@ test "an entry is renamed while a piece is chosen, and no key that's typed edits
 
   tab.click("Close")
   expect saved_wall(tab) == slide_card.wall and chosen_piece(tab) == ["Ramp"]
-  expect tab.count(css("dialog")) == 0 and tab.attribute("Pause", "aria-pressed") == "false"
+  expect tab.count(css("dialog")) == 0 and not is_pressed(tab, "Pause")
 }
 
 test "a blank name changes nothing, and one that's too long can't be saved" {

@@ -7,8 +7,8 @@ import ../scorebook { book_of, card_of }
 import ../trial { Courier }
 import ./helpers {
   SlowCourier, await_result, census_of, chosen_piece, color, count_in, drag, few_frames, idle,
-  is_gate_shut, is_in_view, is_playing, lone_result, look, open_paused, pixel_of, resize,
-  running_score, saved_book, shares_of, store_wall,
+  is_gate_shut, is_in_view, is_playing, is_testing, is_unedited, lone_result, look, open_paused,
+  pixel_of, resize, running_score, saved_book, saved_pieces, shares_of, store_wall,
 }
 
 with test_tabs
@@ -183,6 +183,19 @@ test "choosing a piece, zooming, the drain's switch and opening the book don't c
   expect becomes_true(2200ms, () => tab.texts(css(".album .entry")) == ["Test 1"])
   tab.click("Close")
   expect tab.texts(css(".result dd")) == lone_result
+}
+
+test "a key that can't change the piece is no edit, and one that turns it past 180 degrees is" {
+  set_time_limit(40m)
+  ramp = Piece { kind: :ramp, x: 1580, y: 500, angle: 179, size: 160 }
+  tab = open_paused([ramp], frame_rate: few_frames)
+  for label in ["100", "Test this run"] { tab.click(label) }
+  for key in ["n", "l", "right"] { tab.press(key) }
+  wait(100ms)
+  expect is_unedited(tab, wall: Layout.of([ramp])) and is_testing(tab)
+
+  tab.press("e")
+  expect saved_pieces(tab) == [Piece { ..ramp, angle: -179 }] and is_playing(tab)
 }
 
 test "a test that's called off while its last count is on its way back has no result"
