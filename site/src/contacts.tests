@@ -1,4 +1,3 @@
-// ## Marbles inside a rim
 import random
 import shading { vec2 }
 import ./bags { Bag }
@@ -10,6 +9,8 @@ import ./simulation {
 }
 import ./tally { Census }
 import ./tracks { Layer }
+
+// ## Marbles inside a rim
 
 test "a marble whose center is exactly on a wire isn't pinned there" {
   var run = launched([Piece { kind: :spatula, x: 700, y: 400 }], vec2(800, 400))

@@ -1,10 +1,11 @@
-// ## The queue
 import random
 import ./layout { Layout }
 import ./pieces { Kind, Piece }
 import ./referee { Referee }
 import ./simulation { Start, launch_each, lone_marble, part_of, report_after }
 import ./tally { Census }
+
+// ## The queue
 
 // Takes a step with a plain list for the queue, and returns the lanes that were poured.
 fn pour_from(edit queue: List<Seat>, row_size: u32) -> List<u32> {

@@ -1,4 +1,3 @@
-// ## One go each
 import random
 import shading { vec2 }
 import ./art/machine
@@ -11,6 +10,8 @@ import ./simulation {
   Simulation, alter_each, part_of, play_out, random_wall, report_after, scattering, tested,
 }
 import ./tally { Census }
+
+// ## One go each
 
 test "in a test, each marble of any bag is poured once, and then waits in the lift or the tray" {
   set_time_limit(120s)
