@@ -118,7 +118,7 @@ pub view Stage() {
       aria-label="A marble run on a kitchen wall, with a lift on the left and a spill tray below"
       class.over-piece={pointer.is_over_piece}
       class.dropping={trial.is_dropping}
-      class.dragging={workshop.is_dragging}
+      class.dragging={workshop.is_holding}
       on.mount={@screen = element}
       on.pointerdown={pointer.press(event)}
       // With this, a drag is followed beyond the canvas's edges.

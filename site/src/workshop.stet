@@ -23,7 +23,7 @@ pub var history = undo.History<Layout>.new()
 var grip: Grip? = none
 
 pub live selected_piece: Piece? = if @selected is some(slot) { @wall.get(slot) } else { none }
-pub live is_dragging = @grip is not none
+pub live is_holding = @grip is not none
 pub live blocker = bottle.blocker(@wall)
 
 // Nothing on the wall is unsaved, unless it's in someone's hand.
@@ -102,7 +102,7 @@ pub fn add(kind: Kind) {
 
 // Hangs a new piece as near to a point as the room allows, and begins to drag it by its middle.
 pub fn take_out(hand: Int, kind: Kind, point: Vec2) {
-  if @is_dragging { return }
+  if @is_holding { return }
   before = copy @wall
   piece = Piece.fresh(kind).moved_to(point)
   slot = hang_on(edit @wall, piece) else return
@@ -119,9 +119,10 @@ fn hang_on(edit layout: Layout, piece: Piece) -> Slot? {
   slot
 }
 
-// Takes hold of the knob or the piece that's at a point, and returns false if it can't.
+// Takes hold of the knob or the piece that's at a point, and returns false if it can't. That alone
+// doesn't choose the piece or move it.
 pub fn grab(hand: Int, point: Vec2, reach: F32) -> Bool {
-  if @is_dragging { return false }
+  if @is_holding { return false }
 
   // On a small screen, the knob is within reach from much of its piece, so the nearer one is taken.
   is_turning = @selected_piece is some(chosen)
