@@ -80,7 +80,7 @@ pub fn Body.drop_at(edit self, at: Vec2) -> Bool {
 pub spec fn Body.is_let_go_at(self, at: Vec2) -> Bool {
   @marble.place == :run
     and @marble.spot == spot_at(at)
-    and @marble.last_touched == ledger.spout
+    and @marble.last_touched == ledger.touched_no_piece
     and @touched == 0
     and @velocity == Vec2.zero()
     and @spin == 0

@@ -2,7 +2,7 @@
 import math { pi }
 import shading { Vec2, vec2 }
 import ./layout { Layout }
-import ./ledger
+import ./ledger { Slot }
 import ./pieces { Kind, Piece, Pose }
 import ./room
 import ./strokes { Stroke }
@@ -31,10 +31,13 @@ pub data Fitting {
   high: Vec2 = Vec2.zero(),
 }
 
-// A fitting for every slot. The spout has no shape of its own, so the fixtures use its slot.
+// The room's walls, the tray's floor and the chute are tracks too, in the slot after the pieces'.
+pub const fixtures_slot: Slot = ledger.most_pieces
+
+// A fitting for every slot.
 pub fn for_layout(wall: Layout) -> List<Fitting> {
   List.filled_by(ledger.slot_count, slot => {
-    if slot == ledger.spout { return Fitting {}.shaped(fixtures()) }
+    if slot == fixtures_slot { return Fitting {}.shaped(fixtures()) }
     piece = wall.get(slot) else return Fitting {}
     Fitting.of(piece)
   })

@@ -7,7 +7,7 @@ import ./pointer
 import ./trial
 import ./workshop
 
-live accusing: Placard? = if trial.book.worst_piece() is some(slot) {
+live accusing: Placard? = if trial.blame.worst_piece() is some(slot) {
   workshop.wall.get(slot).map(piece => Placard.under(piece, pointer.eye))
 } else {
   none
@@ -29,11 +29,11 @@ pub view Labels() {
 }
 
 view Accusation() {
-  slot = trial.book.worst_piece() else return
+  slot = trial.blame.worst_piece() else return
   placard = @accusing else return
 
   <Label placard={placard} class="accusation">
-    "Worst piece: " <b>{trial.book.describe_share(slot)}</b>
+    "Worst piece: " <b>{trial.blame.describe_share(slot)}</b>
   </Label>
 }
 

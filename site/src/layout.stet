@@ -48,7 +48,7 @@ pub fn Layout.piece_near(self, point: Vec2, reach: F32) -> Slot? {
 
 // Pieces are numbered if there are several of a kind.
 pub fn Layout.name_of(self, slot: Slot) -> Text {
-  if slot == ledger.spout { return "Touched no piece" }
+  if slot == ledger.touched_no_piece { return "Touched no piece" }
   piece = @get(slot) else return "A piece now gone"
   if @slots.count(other => other?.kind == piece.kind) == 1 { return piece.kind.label }
   "{piece.kind.label} {@slots[..=slot].count(other => other?.kind == piece.kind)}"

@@ -10,7 +10,7 @@ test "a new piece takes the first free slot, until the wall is full" {
 
 test "only pieces that share a kind are numbered" {
   wall = Layout.of([ramp, cup, ramp])
-  slots: List<Slot> = [0, 1, 2, ledger.spout, ledger.taken_down]
+  slots: List<Slot> = [0, 1, 2, ledger.touched_no_piece, ledger.taken_down]
   expect slots.map(slot => wall.name_of(slot))
     == ["Ramp 1", "Cup", "Ramp 2", "Touched no piece", "A piece now gone"]
 }

@@ -7,7 +7,7 @@ pub const slot_count = most_pieces + 2
 pub type Slot = Int where 0 <= it < slot_count
 
 // This is charged for a marble that spills without touching any piece.
-pub const spout: Slot = most_pieces
+pub const touched_no_piece: Slot = most_pieces
 
 // This is charged for a marble whose last piece was taken down before it landed.
 pub const taken_down: Slot = most_pieces + 1

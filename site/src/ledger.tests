@@ -12,36 +12,36 @@ import ./tally { Census }
 // ## Ranking the blame
 
 test "the ranking puts the worst first, breaks a tie by slot, and leaves out the blameless" {
-  var book = Ledger()
-  expect book.ranking().is_empty()
+  var blame = Ledger()
+  expect blame.ranking().is_empty()
 
-  book.charge(9, 2)
-  book.charge(4, 2)
-  book.charge(5, 0)
-  book.charge(7, 1)
-  book.charge(7, 2)
-  expect book.ranking().map(share => (share.slot, share.spills)) == [(7, 3), (4, 2), (9, 2)]
-  expect book.spills == 7
+  blame.charge(9, 2)
+  blame.charge(4, 2)
+  blame.charge(5, 0)
+  blame.charge(7, 1)
+  blame.charge(7, 2)
+  expect blame.ranking().map(share => (share.slot, share.spills)) == [(7, 3), (4, 2), (9, 2)]
+  expect blame.spills == 7
 }
 
 test "only a piece on the wall can be the worst" {
-  var book = Ledger()
-  book.charge(each(spout, taken_down), 9)
-  expect book.worst_piece() is none
-  book.charge(4, 1)
-  expect book.worst_piece() == 4
+  var blame = Ledger()
+  blame.charge(each(touched_no_piece, taken_down), 9)
+  expect blame.worst_piece() is none
+  blame.charge(4, 1)
+  expect blame.worst_piece() == 4
 }
 
 test "the worst piece's share is out of all the spills, even those that touched no piece" {
-  var book = Ledger()
-  book.charge(4, 1)
-  expect book.describe_share(4) == "1 of 1 spill"
-  book.charge(4, 1)
-  book.charge(spout, 5)
-  expect book.worst_piece() == 4 and book.describe_share(4) == "2 of 7 spills"
-  book.charge(4, 3_757)
-  book.charge(taken_down, 20_351)
-  expect book.describe_share(4) == "3,759 of 24,115 spills"
+  var blame = Ledger()
+  blame.charge(4, 1)
+  expect blame.describe_share(4) == "1 of 1 spill"
+  blame.charge(4, 1)
+  blame.charge(touched_no_piece, 5)
+  expect blame.worst_piece() == 4 and blame.describe_share(4) == "2 of 7 spills"
+  blame.charge(4, 3_757)
+  blame.charge(taken_down, 20_351)
+  expect blame.describe_share(4) == "3,759 of 24,115 spills"
 }
 
 // ## Which piece is charged
@@ -58,9 +58,9 @@ test "a spill is charged to the last piece touched, and is only returned when th
   expect returned.census == Census { in_lift: 1 } and returned.finishes == 0
 }
 
-test "a marble that spills without touching a piece is charged to the spout" {
+test "a marble that spills without touching a piece is charged to none" {
   var run = launched([], vec2(1500, 300), velocity: vec2(400, 0))
-  expect (await report_after(edit run, 3)).spills[spout] == 1
+  expect (await report_after(edit run, 3)).spills[touched_no_piece] == 1
 }
 
 test "a bounce off the room's wall doesn't take the blame from a piece" {

@@ -15,7 +15,7 @@ pub type Goes = endless | one | spent
 pub type Marble {
   pub readonly place: Place = :lift,
   pub readonly spot: Spot = Spot { x: 0, y: 0 },
-  pub readonly last_touched: Slot = ledger.spout,
+  pub readonly last_touched: Slot = ledger.touched_no_piece,
   pub readonly fronts: u32 = 0,
   pub readonly goes: Goes = :endless,
 }
@@ -250,7 +250,7 @@ pub fn Marble.pour(edit self, outlet: Spot, wall: [Track]) {
     @place == :run
       and @spot.x == outlet.x
       and top.y <= @spot.y <= outlet.y
-      and @last_touched == ledger.spout
+      and @last_touched == ledger.touched_no_piece
       and (@goes == :endless) == (old @goes == :endless)
       and @goes != :one
       and every slot: Int { @layer_at(slot) == :back }
@@ -293,7 +293,7 @@ pub fn Marble.drop_at(edit self, spot: Spot) -> Bool {
       and is_in_room(spot)
       and not is_below_rim(spot))
   claim if result {
-    @place == :run and @spot == spot and @last_touched == ledger.spout and @fronts == 0
+    @place == :run and @spot == spot and @last_touched == ledger.touched_no_piece and @fronts == 0
   } else {
     identical(self, was)
   }

@@ -139,13 +139,13 @@ view Whereabouts() {
 }
 
 view RunningScore() {
-  live runs = trial.finishes + trial.book.spills
+  live runs = trial.finishes + trial.blame.spills
 
   <section>
     <h2>"Since the last change"</h2>
     <dl class="figures results">
       <div><dt>"Got home"</dt><dd>{trial.finishes.with_commas()}</dd></div>
-      <div><dt>"Spilled"</dt><dd>{trial.book.spills.with_commas()}</dd></div>
+      <div><dt>"Spilled"</dt><dd>{trial.blame.spills.with_commas()}</dd></div>
       <div>
         <dt>"Score"</dt>
         <dd>
@@ -153,7 +153,7 @@ view RunningScore() {
         </dd>
       </div>
     </dl>
-    if trial.book.spills == 0 {
+    if trial.blame.spills == 0 {
       <p class="muted">"No piece is to blame for anything yet."</p>
     }
     <Blame/>
@@ -161,7 +161,7 @@ view RunningScore() {
 }
 
 view Blame() {
-  <Chart counts={trial.book} class="blame" aria-label="Spills by piece">
+  <Chart counts={trial.blame} class="blame" aria-label="Spills by piece">
     view name(slot) { "{workshop.wall.name_of(slot)}" }
   </Chart>
 }

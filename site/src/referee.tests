@@ -3,7 +3,7 @@
 import math { tau }
 import shading { Vec2, vec2 }
 import ./bodies { Body }
-import ./fittings
+import ./fittings { fixtures_slot }
 import ./layout { Layout }
 import ./ledger { Slot, most_pieces, slot_count }
 import ./marbles { Place }
@@ -177,7 +177,11 @@ data Encounter {
 // What's known of one marble's run. There's one suspect, unless it's too close to say whether the
 // marble has touched another piece since. `boarded` is the step in which it got into the lift, and
 // `met` has each piece that it has touched.
-data Record { suspects: List<Int> = [ledger.spout], boarded: u32 = 0, met: Set<Int> = Set() }
+data Record {
+  suspects: List<Int> = [ledger.touched_no_piece],
+  boarded: u32 = 0,
+  met: Set<Int> = Set(),
+}
 
 // `blame` and `finishes` are the referee's own count. `presses` counts the times that a marble's
 // center was within a unit of a rim's middle, so that a test can tell that more than a bounce was
@@ -384,7 +388,7 @@ fn Referee.tick(edit self) {
   for number, before in earlier { @check_place(number, before, hung, bands, edit row) }
   @check_row(row, hung)
   for number, before in earlier { @note_news(number, before) }
-  for number, before in earlier { @follow(number, before, ledger.spout, hung[ledger.spout]) }
+  for number, before in earlier { @follow(number, before, fixtures_slot, hung[fixtures_slot]) }
   for slot in 0..most_pieces {
     if @run.hung.slots[slot] is none { continue }
     met = if remounted.has(slot) { copy @run.rig.mounts.items()[slot] } else { hung[slot] }

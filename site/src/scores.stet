@@ -7,6 +7,9 @@ import ./marbles { Marble }
 
 const steps_per_tenth = 6
 
+// A marble that's stuck on a bare wall counts under this, in place of its nearest piece.
+pub const no_piece: Slot = ledger.most_pieces
+
 // How a marble's go has ended. One that's `waiting` hasn't had it yet.
 pub type Fate = waiting | home(steps_run: u32) | spilled | stuck(nearest: Slot)
 
@@ -57,12 +60,11 @@ pub fn Scorecard.describe_ride(self) -> Text {
   "{(tenths / 10).with_commas()}.{tenths % 10} s"
 }
 
-// `stuck` counts the stuck marbles by their nearest piece, as the blame counts spills. With no
-// piece on the wall, they're under the spout.
+// `stuck` counts the stuck marbles by their nearest piece.
 pub data Outcome { card: Scorecard, stuck: Ledger }
 
 pub fn Outcome.name_of(self, slot: Slot) -> Text {
-  if slot == ledger.spout { "No piece" } else { @card.wall.name_of(slot) }
+  if slot == no_piece { "No piece" } else { @card.wall.name_of(slot) }
 }
 
 spec fn steps_home(fate: Fate) -> Int {

@@ -172,7 +172,7 @@ pub fn Simulation.read_outcome(self) -> Outcome? {
     fate = Fate.of(
       body.marble,
       watch.steps_run(k),
-      @rig.nearest_piece(body.position()) else ledger.spout,
+      @rig.nearest_piece(body.position()) else scores.no_piece,
     )
   })
 

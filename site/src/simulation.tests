@@ -319,7 +319,7 @@ test "a marble that has just fallen is charged once, though it's sent back befor
   run.rearrange(Layout.of([Piece { kind: :orange, x: 800, y: 890 }]))
   report = await report_after(edit run, 1)
   expect report.census == Census { in_lift: 1 } and report.finishes == 0
-  expect report.spills[ledger.spout] == 1 and report.spills.sum() == 1
+  expect report.spills[ledger.touched_no_piece] == 1 and report.spills.sum() == 1
 }
 
 test "marbles that are sent back ride up inside the shaft, and are poured again in their turn" {
@@ -398,7 +398,7 @@ test "a marble is let go at the very point, at rest and with no spin, and falls 
 
   expect seconds_until(edit run, :tray).is_near(1.7, 0.1)
   expect run.bodies.items()[0].position().x.is_near(1000.01, 0.001)
-  expect (await report_after(edit run, 5)).spills[ledger.spout] == 1
+  expect (await report_after(edit run, 5)).spills[ledger.touched_no_piece] == 1
 
   expect drop_by_hand(edit run, 250, 800)
   report = await report_after(edit run, 3)
@@ -415,7 +415,7 @@ test "a dropped marble's spill is charged only to a piece that it has touched si
   for _ in 0..60 { run.step() }
   expect run.bodies.items()[0].marble.last_touched == 0 and drop_by_hand(edit run, 1200, 300)
   spills = (await report_after(edit run, 2)).spills
-  expect spills[0] == 1 and spills[ledger.spout] == 1 and spills.sum() == 2
+  expect spills[0] == 1 and spills[ledger.touched_no_piece] == 1 and spills.sum() == 2
 }
 
 test "a marble that has just fallen is charged once, though it's picked up before the next count" {
@@ -423,7 +423,9 @@ test "a marble that has just fallen is charged once, though it's picked up befor
   run.tick()
   expect drop_by_hand(edit run, 250, 800)
   report = await report_after(edit run, 3)
-  expect report.finishes == 1 and report.spills[ledger.spout] == 1 and report.spills.sum() == 1
+  expect report.finishes == 1
+    and report.spills[ledger.touched_no_piece] == 1
+    and report.spills.sum() == 1
 }
 
 test "on the grand tour, a marble gets home from the funnel and the long ramp, and stays in the bowl" {

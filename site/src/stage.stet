@@ -41,7 +41,7 @@ task forget_old_run {
 
 // Only a piece that's on the wall is ever blamed by name.
 tested claim every slot in 0..ledger.most_pieces {
-  trial.book.blame[slot] == 0 or workshop.wall.slots[slot] is not none
+  trial.blame.blame[slot] == 0 or workshop.wall.slots[slot] is not none
 }
 
 task play {
@@ -102,7 +102,7 @@ fn catch_up(edit kitchen: World) {
 fn show(kitchen: World, canvas: HTMLCanvasElement) {
   graphics.resize_to_display(canvas)
   pointer.measure(canvas)
-  kitchen.draw(canvas, pointer.eye.camera(), trial.book.worst_piece(), workshop.selected)
+  kitchen.draw(canvas, pointer.eye.camera(), trial.blame.worst_piece(), workshop.selected)
 }
 
 pub view Stage() {

@@ -43,7 +43,7 @@ tested claim @can_drop or not @is_dropping
 pub var attempt = 0
 
 pub var census = Census { in_lift: Bag.jar.count }
-pub var book = Ledger()
+pub var blame = Ledger()
 pub var finishes = 0
 
 tested claim @census.on_run + @census.in_lift + @census.in_tray == @bag.count
@@ -52,7 +52,7 @@ tested claim @census.on_run + @census.in_lift + @census.in_tray == @bag.count
 tested claim if @phase is :ended(Outcome { card, .. }) {
   (card.wall, card.bag, card.material) == (workshop.wall, @bag, @material)
     and @census == Census { on_run: card.stuck, in_lift: card.home, in_tray: card.spilled }
-    and (@finishes, @book.spills) == (card.home, card.spilled)
+    and (@finishes, @blame.spills) == (card.home, card.spilled)
 }
 
 pub fn pour(chosen_bag: Bag, chosen_material: Material?) {
@@ -111,7 +111,7 @@ pub fn take_drops() -> List<Vec2> { replace(edit @drops, []) }
 // A count that's still on its way back belongs to the old results, so it's dropped too.
 pub fn clear_results() {
   record.stop()
-  (@book, @finishes) = (Ledger(), 0)
+  (@blame, @finishes) = (Ledger(), 0)
 }
 
 pub action record(take counted: Tally) {
@@ -121,6 +121,6 @@ pub action record(take counted: Tally) {
   _ = await Courier.carry(report.spills.sum(spills => Int(spills)))
   @census = report.census
   @finishes += report.finishes
-  for slot, spills in report.spills { @book.charge(slot, spills) }
+  for slot, spills in report.spills { @blame.charge(slot, spills) }
   if edit @phase is :testing(progress) { progress.hear(report) }
 }

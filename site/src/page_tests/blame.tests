@@ -72,7 +72,7 @@ test "spills that are on their way back count only if the run and the bag are st
 }
 
 // Returns how many have spilled, and how many are in the tray.
-fn expect_books_to_balance(tab: BrowserTab, steps: Int) -> (Int, Int) {
+fn expect_blame_to_add_up(tab: BrowserTab, steps: Int) -> (Int, Int) {
   (census, results) = (census_of(tab), counts_of(tab))
   (home, spilled) = (results[0], results[1])
 
@@ -104,12 +104,12 @@ test "in a flood, the blame of several pieces adds up to the tray, and is kept a
   tab.click("Drain the tray into the lift")
   tab.click("50,000")
   run_for(tab, 2s)
-  (spilled, in_tray) = expect_books_to_balance(tab, 120)
+  (spilled, in_tray) = expect_blame_to_add_up(tab, 120)
   expect spilled == in_tray > 500
 
   tab.click("Drain the tray into the lift")
   run_for(tab, 500ms)
-  (spilled_later, in_tray_later) = expect_books_to_balance(tab, 150)
+  (spilled_later, in_tray_later) = expect_blame_to_add_up(tab, 150)
   expect spilled_later > spilled and in_tray_later < spilled_later - 20
 
   // The label is at its longest now.
