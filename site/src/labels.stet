@@ -39,8 +39,8 @@ view Accusation() {
 
 view StuckHere() {
   :ended(outcome) = trial.phase else return
-  first = outcome.stuck.ranking().first() else return
-  piece = workshop.wall.get(first.slot) else return
+  slot = outcome.stickiest_piece() else return
+  piece = workshop.wall.get(slot) else return
   placard = if @accusing is some(red) {
     Placard.avoiding(red, piece, pointer.eye)
   } else {
@@ -48,7 +48,7 @@ view StuckHere() {
   }
 
   <Label placard={placard} class="stuck-here">
-    <b>{first.spills.with_commas()}</b> " stuck here"
+    <b>{outcome.stuck.by_slot[slot].with_commas()}</b> " stuck here"
   </Label>
 }
 

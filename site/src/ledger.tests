@@ -9,20 +9,7 @@ import ./simulation {
 }
 import ./tally { Census }
 
-// ## Ranking the blame
-
-test "the ranking puts the worst first, breaks a tie by slot, and leaves out the blameless" {
-  var blame = Ledger()
-  expect blame.ranking().is_empty()
-
-  blame.charge(9, 2)
-  blame.charge(4, 2)
-  blame.charge(5, 0)
-  blame.charge(7, 1)
-  blame.charge(7, 2)
-  expect blame.ranking().map(share => (share.slot, share.spills)) == [(7, 3), (4, 2), (9, 2)]
-  expect blame.spills == 7
-}
+// ## The worst piece
 
 test "only a piece on the wall can be the worst" {
   var blame = Ledger()

@@ -2,7 +2,8 @@
 import ./album
 import ./bags { Bag, Material }
 import ./bookshelf
-import ./ledger { Ledger, Slot }
+import ./counts { Counts }
+import ./ledger { Slot }
 import ./scorebook { Entry }
 import ./scores { Outcome }
 import ./stage
@@ -107,7 +108,12 @@ view Result(outcome: Outcome) {
   }
   if card.stuck > 0 {
     <h2>"Where they stuck"</h2>
-    <Chart counts={outcome.stuck} class="stuck" aria-label="Stuck marbles by piece">
+    <Chart
+      counts={outcome.stuck}
+      marked={outcome.stickiest_piece()}
+      class="stuck"
+      aria-label="Stuck marbles by piece"
+    >
       view name(slot) { "{outcome.name_of(slot)}" }
     </Chart>
   }
@@ -139,13 +145,13 @@ view Whereabouts() {
 }
 
 view RunningScore() {
-  live runs = trial.finishes + trial.blame.spills
+  live runs = trial.finishes + trial.blame.spills.total
 
   <section>
     <h2>"Since the last change"</h2>
     <dl class="figures results">
       <div><dt>"Got home"</dt><dd>{trial.finishes.with_commas()}</dd></div>
-      <div><dt>"Spilled"</dt><dd>{trial.blame.spills.with_commas()}</dd></div>
+      <div><dt>"Spilled"</dt><dd>{trial.blame.spills.total.with_commas()}</dd></div>
       <div>
         <dt>"Score"</dt>
         <dd>
@@ -153,7 +159,7 @@ view RunningScore() {
         </dd>
       </div>
     </dl>
-    if trial.blame.spills == 0 {
+    if trial.blame.spills.total == 0 {
       <p class="muted">"No piece is to blame for anything yet."</p>
     }
     <Blame/>
@@ -161,18 +167,24 @@ view RunningScore() {
 }
 
 view Blame() {
-  <Chart counts={trial.blame} class="blame" aria-label="Spills by piece">
+  <Chart
+    counts={trial.blame.spills}
+    marked={trial.blame.worst_piece()}
+    class="blame"
+    aria-label="Spills by piece"
+  >
     view name(slot) { "{workshop.wall.name_of(slot)}" }
   </Chart>
 }
 
-view Chart(counts: Ledger, name: view(Slot), ...ol) {
+// The bar of the `marked` piece has the color of its label on the wall.
+view Chart(counts: Counts, marked: Slot?, name: view(Slot), ...ol) {
   <ol class="chart" ...>
     for share in counts.ranking() {
-      <li class.worst={counts.worst_piece() == share.slot}>
-        <i style.width="{share.spills * 100 / counts.spills}%"></i>
+      <li class.worst={marked == share.slot}>
+        <i style.width="{share.count * 100 / counts.total}%"></i>
         <span>name(share.slot)</span>
-        <b>{share.spills.with_commas()}</b>
+        <b>{share.count.with_commas()}</b>
       </li>
     }
   </ol>

@@ -81,7 +81,7 @@ test "a marble that's still moving when the 15 seconds are up is called stuck" {
   (outcome, run) = await tested(wall, :single, :wood)
   expect run.time == Time { steps: 1_125 } and run.bodies.items()[0].velocity.length() > 100
   expect (outcome.card.home, outcome.card.spilled, outcome.card.stuck) == (0, 0, 1)
-  expect outcome.stuck.ranking().map(share => (outcome.name_of(share.slot), share.spills))
+  expect outcome.stuck.ranking().map(share => (outcome.name_of(share.slot), share.count))
     == [("Ramp 2", 1)]
 }
 

@@ -1,8 +1,9 @@
 // What a finished test comes to: its figures, and where its marbles stuck.
 import json { Json }
 import ./bags { Bag, Material }
+import ./counts { Counts }
 import ./layout { Layout }
-import ./ledger { Ledger, Slot }
+import ./ledger { Slot }
 import ./marbles { Marble }
 
 const steps_per_tenth = 6
@@ -61,10 +62,16 @@ pub fn Scorecard.describe_ride(self) -> Text {
 }
 
 // `stuck` counts the stuck marbles by their nearest piece.
-pub data Outcome { card: Scorecard, stuck: Ledger }
+pub data Outcome { card: Scorecard, stuck: Counts }
 
 pub fn Outcome.name_of(self, slot: Slot) -> Text {
   if slot == no_piece { "No piece" } else { @card.wall.name_of(slot) }
+}
+
+// The piece that most marbles are stuck by, if any are.
+pub fn Outcome.stickiest_piece(self) -> Slot? {
+  first = try @stuck.ranking().first()
+  if first.slot == no_piece { none } else { first.slot }
 }
 
 spec fn steps_home(fate: Fate) -> Int {
@@ -82,12 +89,12 @@ pub fn Outcome.of(wall: Layout, bag: Bag, material: Material?, fates: [Fate]) ->
       and card.home == fates.count(fate => fate is :home(_))
       and card.spilled == fates.count(fate => fate is :spilled)
       and card.stuck == fates.count(fate => fate is :stuck(_))
-      and card.stuck == outcome.stuck.spills
+      and card.stuck == outcome.stuck.total
   }
 
   claim if result is some(outcome) {
     every slot: Slot {
-      outcome.stuck.blame[slot] == fates.count(fate => fate == :stuck(slot))
+      outcome.stuck.by_slot[slot] == fates.count(fate => fate == :stuck(slot))
     }
   }
 
@@ -100,20 +107,20 @@ pub fn Outcome.of(wall: Layout, bag: Bag, material: Material?, fates: [Fate]) ->
 
   if fates.size != bag.count { return none }
 
-  var home = 0, spilled = 0, steps = 0, stuck = Ledger()
+  var home = 0, spilled = 0, steps = 0, stuck = Counts()
   for fate in fates {
     match fate {
       :waiting => return none
       :home(steps_run) => (home, steps) = (home + 1, steps + steps_run)
       :spilled => spilled += 1
-      :stuck(nearest) => stuck.charge(nearest, 1)
+      :stuck(nearest) => stuck.add(nearest, 1)
     }
   }
 
   tenth = home * steps_per_tenth
   ride: Size? = if home == 0 { none } else { (steps + tenth / 2) / tenth }
   Outcome {
-    card: Scorecard { wall, bag, material, home, spilled, stuck: stuck.spills, ride },
+    card: Scorecard { wall, bag, material, home, spilled, stuck: stuck.total, ride },
     stuck,
   }
 }

@@ -73,7 +73,7 @@ test "one long ramp spills a whole handful, which stays in the tray" {
   (Outcome { card, stuck }, run) = await tested(Layout.of([long_slide]), :handful, none)
   expect (card.home, card.spilled, card.stuck, card.score(), card.ride, card.points())
     == (0, 100, 0, 0, none, 0)
-  expect stuck.worst_piece() is none
+  expect stuck.ranking().is_empty()
   expect run.bodies.items()
     .all(body => body.marble.place == :tray and body.marble.last_touched == 0)
 }
@@ -97,7 +97,7 @@ test "of a thousand on the grand tour, most get home, some spill, and a few stic
   set_time_limit(10m)
   (Outcome { card, stuck }, run) = await tested(Run.grand_tour.layout(), :jar, none)
   expect result_of(card) == (906, 67, 27, "13.8 s", 1_242)
-  expect stuck.blame[10] > card.stuck * 3 / 4
+  expect stuck.by_slot[10] > card.stuck * 3 / 4
 
   var ended = run
   expect (await ended.take_tally().read()).census
@@ -109,8 +109,9 @@ test "of a thousand on the grand tour, most get home, some spill, and a few stic
 test "stuck marbles are listed most first, and the lower slot first on a tie" {
   outcome =
     outcome_of(:handful, [(20, :stuck(7)), (50, :stuck(9)), (20, :stuck(2)), (10, :spilled)])
-  expect outcome?.stuck.ranking().map(share => (share.slot, share.spills))
+  expect outcome?.stuck.ranking().map(share => (share.slot, share.count))
     == [(9, 50), (2, 20), (7, 20)]
+  expect outcome?.stickiest_piece() == 9
 }
 
 test "marbles that pile up in a bowl are all stuck under that bowl, though most never touched it" {
@@ -119,7 +120,7 @@ test "marbles that pile up in a bowl are all stuck under that bowl, though most 
   slot = hung.find(basin) else panic("it's on the wall")
   (Outcome { card, stuck }, run) = await tested(Layout.of(hung), :handful, none)
   expect card.home == 0 and 96 <= card.stuck <= 100 and 35 <= run.time.steps / 60 <= 38
-  expect stuck.ranking().map(share => (share.slot, share.spills)) == [(slot, card.stuck)]
+  expect stuck.ranking().map(share => (share.slot, share.count)) == [(slot, card.stuck)]
   expect run.bodies.items().count(body => body.touched == 0) > 50
 }
 
@@ -128,8 +129,9 @@ test "a marble that's on the run of a bare wall counts under no piece" {
   expect await run.read_outcome() is none
   _ = await report_after(edit run, 1)
   outcome = await run.read_outcome() else panic("it's been poured")
-  expect outcome.stuck.ranking().map(share => (outcome.name_of(share.slot), share.spills))
+  expect outcome.stuck.ranking().map(share => (outcome.name_of(share.slot), share.count))
     == [("No piece", 1)]
+  expect outcome.stickiest_piece() is none
 }
 
 fn nearest(hung: [Piece], point: Vec2) -> Slot? { Rig(Layout.of(hung)).nearest_piece(point) }

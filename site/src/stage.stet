@@ -41,7 +41,7 @@ task forget_old_run {
 
 // Only a piece that's on the wall is ever blamed by name.
 tested claim every slot in 0..ledger.most_pieces {
-  trial.blame.blame[slot] == 0 or workshop.wall.slots[slot] is not none
+  trial.blame.spills.by_slot[slot] == 0 or workshop.wall.slots[slot] is not none
 }
 
 task play {

@@ -52,7 +52,7 @@ tested claim @census.on_run + @census.in_lift + @census.in_tray == @bag.count
 tested claim if @phase is :ended(Outcome { card, .. }) {
   (card.wall, card.bag, card.material) == (workshop.wall, @bag, @material)
     and @census == Census { on_run: card.stuck, in_lift: card.home, in_tray: card.spilled }
-    and (@finishes, @blame.spills) == (card.home, card.spilled)
+    and (@finishes, @blame.spills.total) == (card.home, card.spilled)
 }
 
 pub fn pour(chosen_bag: Bag, chosen_material: Material?) {
