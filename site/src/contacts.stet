@@ -6,7 +6,6 @@ import ./hinges
 import ./ledger { Slot }
 import ./marbles
 import ./mounts { Mount }
-import ./pieces
 import ./rig { Rig }
 import ./room
 import ./strokes { half_width }
@@ -79,40 +78,25 @@ fn meet(edit body: Body, radius: F32, slot: Slot, fitting: Fitting, mount: Mount
   nudge
 }
 
-// In the upper half of a loop, a marble is in the layer of the side that it's on, so it
-// changes as it goes over the top. It also comes to the front if it stalls at the bottom, where the
-// two layers meet, and stays there until it's clear of the ring.
+// Brings a marble's layer at each loop up to date, and notes in its `crossings` each loop whose way
+// in it's passing in front of.
 pub fn follow_loops(edit body: Body, radius: F32, wall: Rig) {
   body.crossings = 0
   for slot in 0..ledger.most_pieces {
-    fitting = wall.fitting(slot)
-    if fitting.kind != :loop_the_loop {
+    ring = wall.fitting(slot).ring() else {
       body.marble.set_layer(slot, :back)
       continue
     }
 
-    (pose, ring) = (wall.pose(slot), pieces.loop_radius * fitting.scale)
-    at = pose.to_local(body.position())
-    has_stalled = at.y > ring * 0.5
-      and at.x.abs() < ring * 0.3
-      and body.velocity.dot(pose.facing) * pose.mirror < stalling_speed
-    is_in_front = if at.length() < ring and at.y < 0 {
-      at.x < 0
-    } else if body.marble.layer_at(slot) == :front {
-      at.length() < ring + half_width + radius
-    } else {
-      at.length() < ring and has_stalled
-    }
-
-    body.marble.set_layer(slot, if is_in_front { :front } else { :back })
-    if is_in_front and at.y > ring * 0.2 { body.crossings |= marbles.bit(slot) }
+    pose = wall.pose(slot)
+    (at, speed) = (pose.to_local(body.position()), body.velocity.dot(pose.facing) * pose.mirror)
+    layer = ring.next_layer(body.marble.layer_at(slot), at, speed, radius)
+    body.marble.set_layer(slot, layer)
+    if ring.is_crossing(layer, at) { body.crossings |= marbles.bit(slot) }
   }
 }
 
-const stalling_speed: F32 = 120
-
-// A marble that's dropped into a loop starts in the layer of the side that it's on, as if it had
-// come down from the top. In the other, it would fall through the foot of that side.
+// Gives a marble that has just been dropped its layer at each loop.
 pub fn enter_loops(edit body: Body, wall: Rig) {
   spec was = old body.marble
   claim identical(body, Body { ..old body, marble: body.marble })
@@ -121,8 +105,7 @@ pub fn enter_loops(edit body: Body, wall: Rig) {
     and body.marble.last_touched == was.last_touched
 
   for slot in 0..ledger.most_pieces {
-    (fitting, at) = (wall.fitting(slot), wall.pose(slot).to_local(body.position()))
-    is_inside = fitting.kind == :loop_the_loop and at.length() < pieces.loop_radius * fitting.scale
-    body.marble.set_layer(slot, if is_inside and at.x < 0 { :front } else { :back })
+    at = wall.pose(slot).to_local(body.position())
+    body.marble.set_layer(slot, wall.fitting(slot).ring()?.first_layer(at) else :back)
   }
 }

@@ -3,6 +3,7 @@ import math { pi }
 import shading { Vec2, vec2 }
 import ./layout { Layout }
 import ./ledger { Slot }
+import ./loops { Ring }
 import ./pieces { Kind, Piece, Pose }
 import ./room
 import ./strokes { Stroke }
@@ -50,6 +51,11 @@ pub fn Fitting.of(piece: Piece) -> Fitting {
     scale: piece.scale(),
     bounce: piece.kind.bounce,
   }.shaped(piece.strokes())
+}
+
+// Only a loop has one.
+pub fn Fitting.ring(self) -> Ring? {
+  if @kind == :loop_the_loop { Ring(@scale) } else { none }
 }
 
 // Whether a point, in the piece's own coordinates, is inside a rubber band that's stretched round

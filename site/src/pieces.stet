@@ -1,6 +1,7 @@
 // The things in the kitchen drawer, and their shapes.
 import json { Json }
 import shading { Vec2, direction, vec2 }
+import ./loops
 import ./room
 import ./strokes { Stroke, arc, line }
 
@@ -66,7 +67,6 @@ pub fn Piece.has_shape_of(self, other: Piece) -> Bool {
 
 pub fn Piece.scale(self) -> F32 { F32(@size) / 100 }
 
-pub const loop_radius: F32 = 68
 pub const tube_radius: F32 = 25
 pub const bowl_radius: F32 = 75
 pub const orange_radius: F32 = 34
@@ -81,7 +81,7 @@ pub fn Piece.strokes(self) -> List<Stroke> {
       + path([vec2(105, -65), vec2(31, 25), vec2(29, 60)], scale)
     :tube => tube_side(scale, -1) + tube_side(scale, 1)
     :bowl => [arc(Vec2.zero(), bowl_radius * scale, 0, 180)]
-    :loop_the_loop => loop_the_loop(scale)
+    :loop_the_loop => loops.shape(scale)
     :spatula => path([vec2(0, 0), vec2(170, 0)], scale)
     :cup => path([vec2(-42, -52), vec2(-28, 31), vec2(52, 37), vec2(70, -52)], scale)
     :orange => [arc(Vec2.zero(), orange_radius * scale, 0, 360)]
@@ -101,21 +101,6 @@ fn tube_side(scale: F32, side: F32) -> List<Stroke> {
 fn spoon(scale: F32) -> List<Stroke> {
   bowl = arc(vec2(50, -70) * scale, 100 * scale, 58, 120)
   [bowl, line(bowl.to, bowl.to + vec2(-0.866, -0.5) * (150 * scale))]
-}
-
-// A loop's way in and way out pass through its ring, up to this far from the middle of its straight
-// rim. That leaves the largest marble a little headroom.
-const crossing_height: F32 = 30
-
-fn loop_the_loop(scale: F32) -> List<Stroke> {
-  radius = loop_radius * scale
-  crossing = (1 - crossing_height / radius).acos().to_degrees()
-  [
-    line(vec2(-150 * scale, radius), vec2(150 * scale, radius)),
-    arc(Vec2.zero(), radius, 90 - crossing, 90, depth: :back),
-    arc(Vec2.zero(), radius, 90 + crossing, 450 - crossing),
-    arc(Vec2.zero(), radius, 90, 90 + crossing, depth: :front),
-  ]
 }
 
 fn Piece.nearest(self, point: Vec2) -> Vec2 {

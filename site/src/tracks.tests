@@ -9,7 +9,7 @@ fn shelf(depth: Depth) -> Track {
 const above = Spot { x: 150, y: 90 }
 const below = Spot { x: 150, y: 105 }
 
-test "an ordinary rail stops both layers, and each half of a loop stops its own" {
+test "an ordinary rail stops both layers, and each foot of a loop's ring stops only its own" {
   expect shelf(:full).blocks(above, below, each(Layer.back, Layer.front))
   expect shelf(:back).blocks(above, below, :back) and not shelf(:back).blocks(above, below, :front)
   expect shelf(:front).blocks(above, below, :front)

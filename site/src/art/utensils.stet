@@ -2,6 +2,7 @@
 // side, which is only there to be seen.
 import shading { Quad, Rgb, Rgba, Vec2, abs, clamp, cos, noise, rgb, smoothstep, transparent, vec2 }
 import ../fittings { Fitting }
+import ../loops
 import ../pieces { Kind, Pose }
 import ../strokes { half_width }
 import ./light { box, bulge, glossy, matte, metal, over, paint, stripes }
@@ -52,13 +53,14 @@ pub fn color_at(fitting: Fitting, pose: Pose, point: Vec2, pixel: F32) -> Rgba {
 
 // The quarter of a loop that's drawn over the marbles, which pass behind its foot on their way in.
 pub fn front_color_at(fitting: Fitting, pose: Pose, point: Vec2, pixel: F32) -> Rgba {
+  ring = fitting.ring() else return transparent
   at = pose.to_local(point)
-  if fitting.kind != :loop_the_loop or at.x > 0 or at.y < 0 { return transparent }
+  depth = loops.depth_in_front_quarter(at)
+  if depth < 0 { return transparent }
 
   spoke = at.normalize() else return transparent
-  offset = point - pose.to_wall(spoke * (pieces.loop_radius * fitting.scale))
-  shadow =
-    paint(shading.black, offset.length() - 8, 8) * (0.5 * smoothstep(0, 25, min(-at.x, at.y)))
+  offset = point - pose.to_wall(spoke * ring.radius)
+  shadow = paint(shading.black, offset.length() - 8, 8) * (0.5 * smoothstep(0, 25, depth))
   over(rim(:loop_the_loop, at, offset, pixel), shadow)
 }
 
@@ -167,8 +169,8 @@ fn mixing_bowl(at: Vec2, pixel: F32) -> Rgba {
 fn sieve(at: Vec2, pixel: F32) -> Rgba {
   bulged = at * (1 + at.length_squared() * 0.00005)
   threads = min(stripes(bulged.x + bulged.y, 12), stripes(bulged.x - bulged.y, 12)) - 0.5
-  mesh = paint(light.copper * 0.5, max(threads, at.length() - pieces.loop_radius), pixel) * 0.3
-  over(mesh, tape(vec2(abs(at.x) - 115, at.y - pieces.loop_radius), pixel))
+  mesh = paint(light.copper * 0.5, max(threads, at.length() - loops.usual_radius), pixel) * 0.3
+  over(mesh, tape(vec2(abs(at.x) - 115, at.y - loops.usual_radius), pixel))
 }
 
 fn spatula(at: Vec2, pixel: F32) -> Rgba {
