@@ -165,7 +165,7 @@ view Sketch(wall: Layout) {
   <svg class="sketch" viewBox="0 0 {room.width} {room.height}" aria-hidden="true">
     <path
       class="fixture"
-      d="M {room.spout_x} 60 V {room.spout_y} M {chute.from.x} {chute.from.y} L {chute.to.x} {chute.to.y}"
+      d="M {room.spout_x} {room.bottle_top} V {room.spout_y} M {chute.from.x} {chute.from.y} L {chute.to.x} {chute.to.y}"
     />
     for slot, entry in wall.slots key slot {
       piece = entry else continue

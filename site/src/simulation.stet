@@ -113,20 +113,25 @@ pub fn Simulation.rearrange(edit self, wall: Layout, can_glide: Bool = true) {
 
 // Sends back to the lift each marble that's in or beside a piece, unless that's off the wall.
 fn Simulation.clear_around(edit self, slot: Slot) {
-  @queued.scatter_and_fetch_into(
-    edit @tickets,
-    (a, b) => a +% b,
-    k => {
-      body = @bodies.items()[k]
-      is_in_way = @rig.mounts.items()[slot].is_on_wall() and @rig.is_around(slot, body.position())
-      if is_in_way and body.marble.can_be_sent_back() { (0, 1) } else { none }
-    },
-  )
+  @hand_out_tickets((body, wall) => {
+    is_in_way = wall.mounts.items()[slot].is_on_wall() and wall.is_around(slot, body.position())
+    is_in_way and body.marble.can_be_sent_back()
+  })
+
   @bodies.each((k, edit body) => {
     ticket = @tickets.items()[k] else return
     body.marble.send_back()
     body.seat = Seat { ahead: ticket }
   })
+}
+
+// Gives each marble that needs a seat in the lift a ticket for the back of the queue.
+fn Simulation.hand_out_tickets(edit self, needs_seat: pure fn(Body, Rig) -> Bool) {
+  @queued.scatter_and_fetch_into(
+    edit @tickets,
+    (a, b) => a +% b,
+    k => if needs_seat(@bodies.items()[k], @rig) { (0, 1) } else { none },
+  )
 }
 
 // Lets a lone marble go at a point, if it fits there. The result's one item says whether it did.
@@ -189,7 +194,10 @@ pub fn Simulation.begin_step(edit self) {
   if @time.ticks_left > 0 { return }
 
   @end_runs(is_lift_working: true)
-  @work_lift()
+  @count_row()
+  @call_riders()
+  @ready_marbles()
+  @shorten_queue()
   @rig.remount()
   @time = Time { steps: @time.steps +% 1, ticks_left: ticks_per_step }
 }
@@ -237,44 +245,8 @@ fn count_outcomes(edit all: [Body], edit outcomes: [u32], wall: [Track], is_lift
   })
 }
 
-// Pours a row, and takes aboard the marbles that are at the lift's openings, along with those in
-// the way of a piece that's about to come off the wall or be hung again.
-fn Simulation.work_lift(edit self) {
-  @count_row()
-  (timetable, is_tray_open, steps) = (@timetable, @is_tray_open, @time.steps)
-  @queued.scatter_and_fetch_into(
-    edit @tickets,
-    (a, b) => a +% b,
-    k => {
-      body = @bodies.items()[k]
-      needs_seat = body.marble.can_board(is_tray_open, @rig.tracks.items())
-        or (body.marble.can_be_sent_back() and @rig.will_remount_at(body.position()))
-      if needs_seat { (0, 1) } else { none }
-    },
-  )
-  @bodies.each((k, edit body) => {
-    if @tickets.items()[k] is some(ticket) {
-      if not body.marble.board(is_tray_open, @rig.tracks.items()) { body.marble.send_back() }
-      body.seat = Seat { ahead: ticket }
-    }
-
-    if body.marble.place != :lift {
-      contacts.follow_loops(edit body, timetable.radius, @rig)
-    } else if body.seat.step(@pouring.items()[0]) {
-      // No two marbles leave the spout in quite the same way.
-      wobble = shading.random(steps *% 64 +% body.seat.ahead) * 6 - 3
-      body.pour(
-        timetable.outlet(body.seat.ahead),
-        vec2(wobble, lift.pouring_speed),
-        @rig.tracks.items(),
-      )
-    }
-  })
-
-  @queued.each((_, edit queued) => queued = queued -% @pouring.items()[0])
-}
-
-// While the bottle is blocked the beat stands still, so no rows are saved up.
+// Counts the marbles that are to be poured in this step. While the bottle is blocked the beat
+// stands still, so no rows are saved up.
 fn Simulation.count_row(edit self) {
   row_size: u32 = if @is_blocked { 0 } else { @timetable.step() }
   @pouring.each((_, edit count) => count = 0)
@@ -287,6 +259,52 @@ fn Simulation.count_row(edit self) {
       if is_ready and not @rig.lingers_in_bottle() { (0, 1) } else { none }
     },
   )
+}
+
+// Gives tickets to the marbles that are at the lift's openings, and to those in the way of a piece
+// that's about to come off the wall or be hung again.
+fn Simulation.call_riders(edit self) {
+  is_tray_open = @is_tray_open
+  @hand_out_tickets((body, wall) => {
+    body.marble.can_board(is_tray_open, wall.tracks.items())
+      or (body.marble.can_be_sent_back() and wall.will_remount_at(body.position()))
+  })
+}
+
+// Each marble takes any seat that it has a ticket for. Then it rides the lift if it's there, and
+// otherwise has its layers set at the loops. These share one pass, since each pass over a flood
+// takes time.
+fn Simulation.ready_marbles(edit self) {
+  (timetable, is_tray_open, steps) = (@timetable, @is_tray_open, @time.steps)
+  @bodies.each((k, edit body) => {
+    if @tickets.items()[k] is some(ticket) { take_seat(edit body, ticket, is_tray_open, @rig) }
+    if body.marble.place != :lift {
+      contacts.follow_loops(edit body, timetable.radius, @rig)
+    } else if body.seat.step(@pouring.items()[0]) {
+      pour_from_spout(edit body, timetable, steps, @rig)
+    }
+  })
+}
+
+// A marble that has a ticket but can't board is in a piece's way, so it's sent back.
+fn take_seat(edit body: Body, ticket: u32, is_tray_open: Bool, wall: Rig) {
+  if not body.marble.board(is_tray_open, wall.tracks.items()) { body.marble.send_back() }
+  body.seat = Seat { ahead: ticket }
+}
+
+fn pour_from_spout(edit body: Body, timetable: Timetable, steps: u32, wall: Rig) {
+  // No two marbles leave the spout in quite the same way.
+  wobble = shading.random(steps *% 64 +% body.seat.ahead) * 6 - 3
+  body.pour(
+    timetable.outlet(body.seat.ahead),
+    vec2(wobble, lift.pouring_speed),
+    wall.tracks.items(),
+  )
+}
+
+// The row that has been poured gives up its seats.
+fn Simulation.shorten_queue(edit self) {
+  @queued.each((_, edit queued) => queued = queued -% @pouring.items()[0])
 }
 
 fn Simulation.move_marbles(edit self) {
