@@ -8,7 +8,8 @@ import ../trial { Courier }
 import ./helpers {
   SlowCourier, await_result, census_of, chosen_piece, color, count_in, drag, few_frames, idle,
   is_gate_shut, is_in_view, is_playing, is_testing, is_unedited, lone_result, look, open_paused,
-  pixel_of, resize, running_score, saved_book, saved_pieces, shares_of, store_wall,
+  open_running, pixel_of, resize, running_score, saved_book, saved_pieces, shares_of, start_from,
+  store_wall,
 }
 
 with test_tabs
@@ -76,6 +77,27 @@ test "a test keeps its spills in the tray though the drain is on, and Done opens
   expect tab.is_checked("Drain the tray into the lift")
   look(tab, after: 300ms)
   expect census_of(tab)[0] > 0 and not is_gate_shut(tab)
+}
+
+test "README.md's example runs as it's shown" {
+  set_time_limit(40m)
+  tab = open_running()
+  tab.set_frame_rate(few_frames)
+  start_from(tab, "Bare wall")
+  for label in ["1", "Glass", "Ramp"] { tab.click(label) }
+  for _ in 0..6 { tab.press("l") }
+  for _ in 0..5 { tab.press("left") }
+  tab.click("Test this run")
+  expect await_result(tab, 10s) == ["0", "1", "0", "0%", "–", "0"]
+  expect tab.texts(css(".accusation")) == ["Worst piece: 1 of 1 spill"]
+
+  tab.press("f")
+  tab.click("Test this run")
+  expect await_result(tab, 4s) == ["1", "0", "0", "100%", "2.1 s", "210"]
+
+  start_from(tab, "Grand tour")
+  tab.click("Test this run")
+  expect await_result(tab, 16s) == ["1", "0", "0", "100%", "13.9 s", "1,390"]
 }
 
 // ## Stuck marbles
