@@ -28,7 +28,7 @@ pub fn open_running(
 // A test that waits long asks for this frame rate. With fewer frames, the world would fall behind.
 pub const few_frames = 30
 
-// The same, but paused, with these pieces on the wall and one marble in the bottle.
+// Leaves the world paused, with these pieces on the wall and one marble in the bottle.
 pub fn open_paused(hung: [Piece], frame_rate: Int? = none) -> BrowserTab {
   tab = open_running()
   store_wall(tab, Layout.of(hung))
